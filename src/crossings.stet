@@ -43,27 +43,57 @@ pub simd fn scan(
   edit offsets: [Offset],
 ) -> Size {
   require levels.size <= max_block, levels.size <= offsets.size
-  tested claim same as plain_scan
+  claim same as plain_scan
+  claim never allocates
+  claim never frees
 
   var count: Size = 0, at: Size = 0
   while at + 64 <= levels.size {
+    invariant count <= at <= levels.size
+    invariant count == plain_scan.after(at).count and offsets == plain_scan.after(at).offsets
+    invariant is_armed == plain_scan.after(at).is_armed
+
     batch = levels[at..at + 64]
     arming = masks.bitmask_x64(k => batch[k] < -threshold)
     negative = masks.bitmask_x64(k => batch[k] < 0)
     armed = armed_before(arming, negative, is_armed)
+    prove every i in at..at + 64 { plain_scan.after(i).is_armed == has_bit(armed, i - at) }
 
     var found = armed & ~negative
+    spec var from = 0
     while found != 0 {
-      offsets[count] = u16(at + masks.first_set_bit(found))
+      invariant 0 <= from <= 64 and count <= at + from
+      invariant every k in 0..64 {
+        has_bit(found, k) == (k >= from and has_bit(armed, k) and levels[at + k] >= 0)
+      }
+
+      invariant count == plain_scan.after(at + from).count
+      invariant offsets == plain_scan.after(at + from).offsets
+
+      lane = masks.first_set_bit(found)
+      prove every i in at + from..=at + lane {
+        plain_scan.after(i).count == count and plain_scan.after(i).offsets == offsets
+      }
+
+      offsets[count] = u16(at + lane)
       count += 1
       found = masks.clear_first_set_bit(found)
+      spec from = lane + 1
     }
 
-    is_armed = (arming | (armed & negative)) >> 63 == 1
+    prove every i in at + from..=at + 64 {
+      plain_scan.after(i).count == count and plain_scan.after(i).offsets == offsets
+    }
+
+    is_armed = batch[63] < -threshold or (batch[63] < 0 and armed >> 63 == 1)
     at += 64
   }
 
   for rest in at..levels.size {
+    invariant count <= rest
+    invariant count == plain_scan.after(rest).count and offsets == plain_scan.after(rest).offsets
+    invariant is_armed == plain_scan.after(rest).is_armed
+
     if levels[rest] < -threshold {
       is_armed = true
     } else if is_armed and levels[rest] >= 0 {
@@ -79,6 +109,16 @@ pub simd fn scan(
 // Bit k says whether the scan is armed when it comes to level k. Being armed travels as the carry
 // of an addition does: an arming level starts it, a negative one passes it on, and others end it.
 inline fn armed_before(arming: u64, negative: u64, is_armed: Bool) -> u64 {
+  claim has_bit(result, 0) == is_armed by bits
+  claim every k in 0..63 {
+    has_bit(result, k + 1)
+      == if has_bit(arming, k) == has_bit(negative, k) {
+        has_bit(arming, k)
+      } else {
+        has_bit(result, k)
+      }
+  } by bits
+
   carry: u64 = if is_armed { 1 } else { 0 }
   (arming +% negative +% carry) ^ arming ^ negative
 }
