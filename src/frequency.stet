@@ -1,0 +1,32 @@
+// Turns the time between crossings into a frequency.
+//
+// The analysis compares whole numbers of samples throughout, and only what's reported is turned
+// into hertz. These ranges are chosen together, so that any span at any rate is a real frequency.
+
+// Samples a second. The upper limit sizes the filter's fixed buffer.
+pub type Rate = Int where 8_000 <= it <= 8_000_000
+
+// The lowest frequency to listen for, in hertz.
+pub type Lowest = Int where 1_000 <= it <= 4_000_000
+
+// The samples from one rising crossing to the next. There's a trough between them, so it's never 1.
+pub type Cycle = Int where 2 <= it <= 8_000
+
+// Each frequency is measured over this many cycles: a zero-crossing detector's division ratio.
+pub const cycles_per_dot = 8
+
+// The samples that `cycles_per_dot` cycles take. A longer span is a lower frequency.
+pub type Span = Int where 2 * cycles_per_dot <= it <= 8_000 * cycles_per_dot
+
+// Rounds down, since rounding to the nearest could pass half of an odd rate.
+pub fn hertz(span: Span, rate: Rate) -> Int {
+  claim result * span <= cycles_per_dot * rate < (result + 1) * span
+  claim result > 0 and 2 * result <= rate
+
+  cycles_per_dot * rate / span
+}
+
+expect hertz(64, 384_000) == 48_000
+expect hertz(67, 384_000) == 45_850  // It's 45,850.75 before rounding.
+expect hertz(16, 44_101) == 22_050
+expect hertz(64_000, 8_000) == 1
