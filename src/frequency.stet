@@ -30,3 +30,13 @@ expect hertz(64, 384_000) == 48_000
 expect hertz(67, 384_000) == 45_850  // It's 45,850.75 before rounding.
 expect hertz(16, 44_101) == 22_050
 expect hertz(64_000, 8_000) == 1
+
+// The whole samples in a time of up to a second.
+pub fn samples_in(micros: Int, rate: Rate) -> Int {
+  require 0 <= micros <= 1_000_000
+  claim 0 <= result <= rate
+
+  micros * rate / 1_000_000
+}
+
+expect samples_in(500, 384_000) == 192

@@ -1,0 +1,88 @@
+// At this rate a sample is a microsecond, and a span of 200 is 40 kHz.
+const rate = 1_000_000
+
+// Each stretch is a gap, and then dots that touch, with these spans.
+fn dots_of(stretches: [(Int, List<Int>)]) -> List<Dot> {
+  var dots = List<Dot>(), at = 0
+  for (gap, spans) in stretches {
+    at += gap
+    for span in spans {
+      dots.push(Dot { start: at, span })
+      at += span
+    }
+  }
+
+  dots
+}
+
+fn pulses_of(stretches: [(Int, List<Int>)]) -> List<Pulse> {
+  var tracker = Tracker(rate), pulses = List<Pulse>()
+  for dot in dots_of(stretches) {
+    if tracker.add(dot) is some(pulse) { pulses.push(pulse) }
+  }
+
+  while tracker.next_finished(Int.max_value()) is some(pulse) { pulses.push(pulse) }
+  pulses
+}
+
+fn first_and_last(stretches: [(Int, List<Int>)]) -> List<(Int, Int)> {
+  pulses_of(stretches).map(pulse => (Int(pulse.first), Int(pulse.last)))
+}
+
+test "a pulse has its times, its first and last spans, and its extremes" {
+  expect pulses_of([(50, [120, 100, 160, 200, 195])])
+    == [Pulse { start: 50, end: 825, first: 120, last: 195, shortest: 100, longest: 200 }]
+}
+
+test "a run of under three dots or half a millisecond is noise" {
+  expect pulses_of([(0, [400, 400]), (1, [166, 166, 167])]) == []
+  expect first_and_last([(0, [166, 167, 167])]) == [(166, 167)]
+}
+
+test "a steady pulse survives a dropout of a millisecond" {
+  expect first_and_last([(0, [200, 200, 200]), (1_000, [201, 201, 201])]) == [(200, 201)]
+  expect pulses_of([(0, [200, 200, 200]), (1_001, [201, 201, 201])]).size == 2
+}
+
+test "a falling sweep resumes lower down within three milliseconds" {
+  expect first_and_last([(0, [160, 180, 200]), (3_000, [260, 280, 300])]) == [(160, 300)]
+  expect pulses_of([(0, [160, 180, 200]), (3_001, [260, 280, 300])]).size == 2
+  expect pulses_of([(0, [200, 200, 200]), (2_000, [260, 280, 300])]).size == 2
+}
+
+test "an echo that overtakes a sweep is another pulse" {
+  expect first_and_last([(0, [160, 180, 200]), (each(0, 100), [165, 180, 200])])
+    == [(160, 200), (165, 200)]
+}
+
+test "a harmonic that touches its call is another pulse" {
+  expect first_and_last([(0, List.filled(6, 100) + [200, 200, 200] + List.filled(6, 100))]).first()
+    == (100, 100)
+  expect first_and_last([(0, List.filled(6, 100) + [200, 200, 200])]) == [(100, 100), (200, 200)]
+}
+
+test "a call carries on after its harmonic shows through" {
+  expect first_and_last([
+    (0, [160, 180, 200]),
+    (10, [102, 105, 110, 115, 120]),
+    (10, [250, 270, 290]),
+  ]) == [(160, 290), (102, 120)]
+}
+
+test "asking early changes no pulse, and none starts before a horizon" (drawn: List<(u8, u8, u8)>) {
+  stretches = drawn.map(((gap, span, count)) => {
+    (Int(gap % 16) * 250, List.filled_by(count % 8, i => 100 + Int(span) + i * Int(count / 16)))
+  })
+
+  var tracker = Tracker(rate), pulses = List<Pulse>(), horizons: List<(Int, Int)> = []
+  for dot in dots_of(stretches) {
+    while tracker.next_finished(dot.start) is some(pulse) { pulses.push(pulse) }
+    horizons.push((pulses.size, tracker.horizon(dot.start)))
+    if tracker.add(dot) is some(pulse) { pulses.push(pulse) }
+  }
+
+  while tracker.next_finished(Int.max_value()) is some(pulse) { pulses.push(pulse) }
+  expect pulses == pulses_of(stretches)
+  expect pulses.map(pulse => pulse.start).is_sorted()
+  for (seen, horizon) in horizons { expect pulses[seen..].all(pulse => pulse.start >= horizon) }
+}
