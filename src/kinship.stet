@@ -1,0 +1,78 @@
+// The rule that says, from timing and frequency alone, whether a call caused a pulse.
+import ./frequency { Rate }
+import ./pulses { Pulse }
+
+const harmonic_window_micros = 2_000
+
+// The longest delay of an echo. The upper limit sizes the fixed buffer of waiting calls.
+pub type EchoMicros = Int where 0 <= it <= 100_000
+
+// Both are in samples.
+pub data Windows { echo: u32, harmonic: u32 }
+
+pub fn Windows.new(echo_micros: EchoMicros, rate: Rate) -> Windows {
+  Windows {
+    echo: u32(frequency.samples_in(echo_micros, rate)),
+    harmonic: u32(frequency.samples_in(harmonic_window_micros, rate)),
+  }
+}
+
+// A pulse that starts after this time has nothing to do with the call.
+pub fn Windows.last_chance(self, call: Pulse) -> Int { call.end + max(@echo, @harmonic) }
+
+pub type Kinship = echo | harmonic
+
+// True if the pulse's band meets `multiple` times the call's band, widened by a tenth each way.
+fn meets_band(call: Pulse, pulse: Pulse, multiple: u8) -> Bool {
+  10 * call.shortest <= 11 * Int(multiple) * pulse.longest
+    and 10 * call.longest >= 9 * Int(multiple) * pulse.shortest
+}
+
+// A long call hides the start of its echo, and then only the two ends show the delay.
+fn is_delayed(call: Pulse, pulse: Pulse, windows: Windows) -> Bool {
+  pulse.start >= call.start
+    and (pulse.start - call.start <= windows.echo or pulse.end - call.end <= windows.echo)
+}
+
+// A harmonic shows wherever its call is the weaker of the two, which may be before the call shows.
+fn is_alongside(call: Pulse, pulse: Pulse, windows: Windows) -> Bool {
+  pulse.start - call.end <= windows.harmonic and call.start - pulse.end <= windows.harmonic
+}
+
+// The echo of a harmonic counts as a harmonic.
+pub fn kinship(call: Pulse, pulse: Pulse, windows: Windows) -> Kinship? {
+  delayed = is_delayed(call, pulse, windows)
+  if delayed and meets_band(call, pulse, 1) { return :echo }
+  if (delayed or is_alongside(call, pulse, windows)) and meets_band(call, pulse, 2) {
+    return :harmonic
+  }
+
+  none
+}
+
+// The next three claims are about what a surveyor would mind, and don't use the rule's helpers.
+
+// Any part of a call that comes back off a wall within the window is folded, and so is any part of
+// its harmonic.
+pub proof fn reflections_are_folded(call: Pulse, pulse: Pulse, windows: Windows) {
+  require call.start <= pulse.start, pulse.end <= call.end + windows.echo
+  claim if call.shortest <= pulse.shortest and pulse.longest <= call.longest {
+    kinship(call, pulse, windows) is some(:echo)
+  }
+
+  claim if call.shortest <= 2 * pulse.shortest and 2 * pulse.longest <= call.longest {
+    kinship(call, pulse, windows) is not none
+  }
+}
+
+// A bat's next call is safe once both windows have passed.
+pub proof fn later_calls_are_spared(call: Pulse, pulse: Pulse, windows: Windows) {
+  require pulse.start > call.end + windows.echo, pulse.start > call.end + windows.harmonic
+  claim kinship(call, pulse, windows) is none and kinship(pulse, call, windows) is none
+}
+
+// A pulse that stays more than a tenth below a call is never folded into it.
+pub proof fn lower_calls_are_spared(call: Pulse, pulse: Pulse, windows: Windows) {
+  require 9 * pulse.shortest > 10 * call.longest
+  claim kinship(call, pulse, windows) is none
+}
