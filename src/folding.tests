@@ -1,0 +1,65 @@
+const windows = Windows(30_000, 1_000_000)
+
+// A steady pulse. A sample is a microsecond, so a span of 200 is 40 kHz.
+fn tone(start: Int, end: Int, span: Int) -> Pulse {
+  Pulse { start, end, first: span, last: span, shortest: span, longest: span }
+}
+
+fn calls_of(pulses: [Pulse]) -> List<Call> {
+  var folder = Folder(windows), calls = List<Call>()
+  for pulse in pulses {
+    while folder.next_finished(pulse.start) is some(call) { calls.push(call) }
+    folder.add(pulse)
+  }
+
+  while folder.next_finished(Int.max_value()) is some(call) { calls.push(call) }
+  calls
+}
+
+test "a call with a harmonic and an echo is one call" {
+  call = tone(0, 5_000, 200)
+  expect calls_of([call, tone(5_000, 6_000, 100), tone(12_000, 17_000, 200)])
+    == [Call { pulse: call, harmonics: 1, echoes: 1 }]
+}
+
+test "a harmonic that shows first is folded into the call that follows it" {
+  call = tone(2_000, 7_000, 200)
+  expect calls_of([tone(0, 1_500, 100), call]) == [Call { pulse: call, harmonics: 1 }]
+}
+
+test "each of two bats keeps its own echo" {
+  high = tone(0, 5_000, 150)
+  low = tone(8_000, 13_000, 220)
+  expect calls_of([high, low, tone(15_000, 19_000, 150), tone(20_000, 25_000, 220)])
+    == [Call { pulse: high, echoes: 1 }, Call { pulse: low, echoes: 1 }]
+}
+
+test "an echo doesn't hold the window open" {
+  pulses = List.filled_by(4, i => tone(20_000 * i, 20_000 * i + 3_000, 200))
+  expect calls_of(pulses)
+    == [Call { pulse: pulses[0], echoes: 1 }, Call { pulse: pulses[2], echoes: 1 }]
+}
+
+test "a call waits until its window has passed" {
+  var folder = Folder(windows)
+  folder.add(tone(0, 5_000, 200))
+  expect folder.next_finished(35_000) is none
+  expect folder.next_finished(35_001) == Call { pulse: tone(0, 5_000, 200) }
+}
+
+test "every pulse is counted once, and no call is kin to another" (drawn: List<(u8, u8, u8)>) {
+  var pulses = List<Pulse>(), at = 0
+  for (gap, length, pitch) in drawn {
+    start = at + Int(gap % 16) * if gap < 200 { 200 } else { 3_000 }
+    at = start + 500 + Int(length) * 20
+    pulses.push(tone(start, at, [50, 100, 140, 200, 215, 400][pitch % 6]))
+  }
+
+  calls = calls_of(pulses)
+  expect calls.sum(call => 1 + call.harmonics + call.echoes) == pulses.size
+  expect calls.map(call => call.pulse.start).is_sorted()
+  for call in calls {
+    expect pulses.has(call.pulse)
+    expect calls.all(other => other == call or kinship(call.pulse, other.pulse, windows) is none)
+  }
+}
