@@ -39,8 +39,18 @@ fn is_alongside(call: Pulse, pulse: Pulse, windows: Windows) -> Bool {
   pulse.start - call.end <= windows.harmonic and call.start - pulse.end <= windows.harmonic
 }
 
+// A sweep of an octave meets the band of its own harmonic. If the harmonic shows first, the sweep
+// could pass for its echo, but no echo goes lower than what caused it.
+fn is_fundamental_of(pulse: Pulse, other: Pulse, windows: Windows) -> Bool {
+  9 * pulse.longest > 10 * other.longest
+    and is_alongside(pulse, other, windows)
+    and meets_band(pulse, other, 2)
+}
+
 // The echo of a harmonic counts as a harmonic.
 pub fn kinship(call: Pulse, pulse: Pulse, windows: Windows) -> Kinship? {
+  if is_fundamental_of(pulse, call, windows) { return none }
+
   delayed = is_delayed(call, pulse, windows)
   if delayed and meets_band(call, pulse, 1) { return :echo }
   if (delayed or is_alongside(call, pulse, windows)) and meets_band(call, pulse, 2) {
@@ -50,7 +60,7 @@ pub fn kinship(call: Pulse, pulse: Pulse, windows: Windows) -> Kinship? {
   none
 }
 
-// The next three claims are about what a surveyor would mind, and don't use the rule's helpers.
+// The claims below are about what a surveyor would mind, and don't use the rule's helpers.
 
 // Any part of a call that comes back off a wall within the window is folded, and so is any part of
 // its harmonic.
@@ -63,6 +73,14 @@ pub proof fn reflections_are_folded(call: Pulse, pulse: Pulse, windows: Windows)
   claim if call.shortest <= 2 * pulse.shortest and 2 * pulse.longest <= call.longest {
     kinship(call, pulse, windows) is not none
   }
+}
+
+// Of a call and its harmonic that touch or overlap, it's the harmonic that's folded, whichever of
+// them shows first.
+pub proof fn harmonics_give_way(call: Pulse, harmonic: Pulse, windows: Windows) {
+  require harmonic.start <= call.end, call.start <= harmonic.end
+  require call.shortest == 2 * harmonic.shortest, call.longest == 2 * harmonic.longest
+  claim kinship(call, harmonic, windows) is not none and kinship(harmonic, call, windows) is none
 }
 
 // A bat's next call is safe once both windows have passed.

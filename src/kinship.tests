@@ -38,3 +38,16 @@ test "harmonics are folded even with no echo window" {
 test "a horseshoe bat's long calls aren't echoes of each other" {
   expect kinship(tone(0, 50_000, 73), tone(70_000, 120_000, 73), windows) is none
 }
+
+test "a sweep of an octave isn't an echo of its own harmonic" {
+  harmonic = Pulse { start: 0, end: 10_000, first: 57, last: 133, shortest: 57, longest: 133 }
+  call = Pulse { start: 2_000, end: 8_000, first: 129, last: 210, shortest: 129, longest: 210 }
+  expect kinship(harmonic, call, windows) is none
+  expect kinship(call, harmonic, windows) == :harmonic
+}
+
+test "a sweep of an octave isn't a harmonic of its own echo" {
+  call = Pulse { start: 0, end: 3_000, first: 89, last: 266, shortest: 89, longest: 266 }
+  echo = Pulse { start: 3_100, end: 4_000, first: 178, last: 266, shortest: 178, longest: 266 }
+  expect kinship(call, echo, windows) == :echo
+}

@@ -1,0 +1,98 @@
+// The whole analysis, from samples to calls, a block at a time and in fixed buffers.
+import ./crossings { Offset, Threshold, max_block }
+import ./dots { Divider, Dot }
+import ./folding { Call, Folder }
+import ./frequency { Lowest, Rate }
+import ./high_pass { Filter }
+import ./kinship { EchoMicros, Windows }
+import ./pulses { Tracker }
+
+// A dot takes at least 16 samples, and the first may have begun in an earlier block.
+const max_block_dots = max_block / 16 + 1
+
+// How far below zero a 16-bit sample has to go for its cycle to count.
+pub type Amplitude = Int where 0 <= it <= 32_767
+
+pub data Tuning { threshold: Amplitude, lowest: Lowest, echo_micros: EchoMicros }
+
+pub fn Tuning.suits(self, rate: Rate) -> Bool { 2 * @lowest <= rate }
+
+pub type Analyzer {
+  filter: Filter,
+  threshold: Threshold,
+  is_armed: Bool = false,
+  divider: Divider,
+  tracker: Tracker,
+  folder: Folder,
+  // The time of the next level to be scanned.
+  now: Size,
+  // No more pulses will start before this time.
+  horizon: Int = 0,
+  levels: [i32; max_block] = [0; max_block],
+  offsets: [Offset; max_block] = [0; max_block],
+  dots: [Dot; max_block_dots] = [Dot { start: 0, span: 16 }; max_block_dots],
+  dot_count: Size = 0,
+}
+
+pub fn Analyzer.new(rate: Rate, tuning: Tuning) -> Analyzer {
+  require tuning.suits(rate)
+
+  // A window of half the longest cycle passes a third of the lowest frequency, and all of its
+  // double.
+  longest_cycle = rate / tuning.lowest
+  filter = Filter(max(longest_cycle / 4, 1))
+  Analyzer {
+    threshold: i32(tuning.threshold * filter.width()),
+    now: filter.reach,
+    filter,
+    divider: Divider(longest_cycle),
+    tracker: Tracker(rate),
+    folder: Folder(Windows(tuning.echo_micros, rate)),
+  }
+}
+
+// Analyzes the next samples. Take every `next_call` before adding more, to leave room.
+pub fn Analyzer.add_block(edit self, samples: [i16]) {
+  require samples.size <= max_block
+  claim never allocates
+  claim never frees
+
+  level_count = @filter.apply(samples, edit @levels)
+  crossing_count = crossings.scan(@levels[..level_count], @threshold, edit @is_armed, edit @offsets)
+
+  @dot_count = 0
+  for offset in @offsets[..crossing_count] {
+    dot = @divider.add(@now + offset) else continue
+    @dots[@dot_count] = dot
+    @dot_count += 1
+    if @tracker.add(dot) is some(pulse) { @folder.add(pulse) }
+  }
+
+  @now += level_count
+  @settle(@divider.horizon(@now))
+}
+
+// Ends the recording, so that `next_call` gives up the calls that were still waiting.
+pub fn Analyzer.finish(edit self) {
+  claim never allocates
+  claim never frees
+
+  @dot_count = 0
+  @settle(Int.max_value())
+}
+
+// Returns the next call that can gain no more harmonics or echoes.
+pub fn Analyzer.next_call(edit self) -> Call? {
+  claim never allocates
+  claim never frees
+
+  @folder.next_finished(@horizon)
+}
+
+// The dots that ended in the latest block, whether or not they belong to a call.
+pub fn Analyzer.latest_dots(self) -> [Dot] { @dots[..@dot_count] }
+
+fn Analyzer.settle(edit self, dot_horizon: Int) {
+  while @tracker.next_finished(dot_horizon) is some(pulse) { @folder.add(pulse) }
+  @horizon = @tracker.horizon(dot_horizon)
+}

@@ -1,0 +1,131 @@
+import random
+import ./frequency { hertz }
+import ./sounds { Chirp, recording }
+
+const usual = Tuning { threshold: 100, lowest: 8_000, echo_micros: 30_000 }
+const pipistrelle = Chirp { at: 2.0, length: 5.0, from: 70.0, to: 45.0 }
+
+fn calls_in(
+  samples: [i16],
+  rate: Rate,
+  block_size: Int = max_block,
+  tuning: Tuning = usual,
+) -> List<Call> {
+  var analyzer = Analyzer(rate, tuning), calls = List<Call>()
+  for block in samples.chunks(block_size) {
+    analyzer.add_block(block)
+    while analyzer.next_call() is some(call) { calls.push(call) }
+  }
+
+  analyzer.finish()
+  while analyzer.next_call() is some(call) { calls.push(call) }
+  calls
+}
+
+// A call may lose up to a dot at each end, and a span may be off by a sample.
+fn expect_match(call: Call, chirp: Chirp, rate: Rate) {
+  per_ms = F64(rate) / 1000.0
+  sweep = (chirp.to - chirp.from).abs() / chirp.length
+  for (time, span, true_time, true_khz) in [
+    (call.pulse.start, call.pulse.first, chirp.at, chirp.from),
+    (call.pulse.end, call.pulse.last, chirp.at + chirp.length, chirp.to),
+  ] {
+    dot_ms = 8.0 / true_khz
+    expect (F64(time) / per_ms - true_time).abs() <= 0.1 + dot_ms
+    expect (F64(hertz(span, rate)) / 1000.0 - true_khz).abs()
+      <= sweep * (0.1 + 1.5 * dot_ms) + true_khz / F64(span)
+  }
+}
+
+fn only_call(samples: [i16], rate: Rate) -> Call {
+  calls = calls_in(samples, rate)
+  expect calls.size == 1
+  calls[0]
+}
+
+test "each kind of call is measured at each usual rate" {
+  rate = each(256_000, 384_000, 500_000)
+  chirp = each(
+    pipistrelle,
+    Chirp { at: 1.0, length: 3.0, from: 100.0, to: 30.0 },
+    Chirp { at: 1.0, length: 15.0, from: 22.0, to: 18.0 },
+    Chirp { at: 1.0, length: 15.0, from: 110.0, to: 110.0 },
+    Chirp { at: 1.0, length: 4.0, from: 30.0, to: 60.0 },
+  )
+
+  call = only_call(recording(rate, 18.0, [chirp], hiss: 50), rate)
+  expect_match(call, chirp, rate)
+  expect call.harmonics == 0 and call.echoes == 0
+}
+
+test "a call is found under loud wind, and in hiss above the threshold" {
+  wind = Chirp { at: 0.0, length: 10.0, from: 0.3, to: 0.3, amplitude: 20_000.0 }
+  expect_match(
+    only_call(recording(384_000, 10.0, [pipistrelle, wind], hiss: 1_000), 384_000),
+    pipistrelle,
+    384_000,
+  )
+}
+
+test "hiss alone makes no calls" {
+  rate = each(192_000, 384_000)
+  expect calls_in(recording(rate, 200.0, [], hiss: each(150, 20_000)), rate) == []
+}
+
+test "a call with its harmonic and two walls is one call" {
+  first_delay = each(1.5, 3.0, 6.0, 12.0)
+  echoes = [
+    pipistrelle.echo(first_delay),
+    pipistrelle.echo(28.0),
+    pipistrelle.harmonic().echo(18.0),
+  ]
+  call =
+    only_call(recording(384_000, 36.0, [pipistrelle, pipistrelle.harmonic()] + echoes), 384_000)
+  expect call.echoes == 2 and call.harmonics == 1
+  expect_match(call, pipistrelle, 384_000)
+}
+
+test "a harmonic that shows before, inside and after its call leaves one call" {
+  whole = Chirp { at: 1.0, length: 10.0, from: 70.0, to: 30.0 }
+  early = Chirp { at: 3.0, length: 2.0, from: 62.0, to: 54.0 }
+  late = Chirp { at: 7.0, length: 2.0, from: 46.0, to: 38.0 }
+  call = only_call(recording(384_000, 12.0, [whole.harmonic(), early, late]), 384_000)
+  expect call.harmonics == 1 and call.echoes == 0  // The harmonic is followed as one pulse.
+  expect_match(call, Chirp { at: 3.0, length: 6.0, from: 62.0, to: 38.0 }, 384_000)
+}
+
+test "a call that the recording cuts off is still reported" {
+  call = only_call(recording(384_000, 4.5, [pipistrelle]), 384_000)
+  expect_match(call, Chirp { ..pipistrelle, length: 2.5, to: 57.5 }, 384_000)
+}
+
+test "the size of the blocks changes nothing" (drawn: [(u8, u8, u8); 4], block_size: u8) {
+  chirps = drawn.map(((at, from, to)) => {
+    Chirp { at: F64(at) / 20.0, length: 2.0, from: 15.0 + F64(from % 64), to: 15.0 + F64(to % 64) }
+  })
+
+  samples = recording(192_000, 16.0, chirps, hiss: 120)
+  tuning = Tuning { ..usual, echo_micros: 3_000 }
+  expect calls_in(samples, 192_000, 1 + Int(block_size), tuning)
+    == calls_in(samples, 192_000, max_block, tuning)
+}
+
+test "a full-scale tone at half the sample rate fills every buffer" {
+  rate = each(16_000, 384_000, 8_000_000)
+  samples =
+    List.filled_by(3 * max_block, i => if i % 2 == 0 { i16.min_value() } else { i16.max_value() })
+  expect hertz(only_call(samples, rate).pulse.first, rate) == rate / 2
+}
+
+test "the shortest pulses, packed into the longest echo window, fit" {
+  var rng = random.new(2), samples = List<i16>()
+  while samples.size < 20_000 {
+    half_cycle = 1 + rng.below(4)
+    for i in 0..50 * half_cycle {
+      samples.push(if i / half_cycle % 2 == 0 { -9_000 } else { 9_000 })
+    }
+  }
+
+  calls = calls_in(samples, 96_000, max_block, Tuning { ..usual, echo_micros: 100_000 })
+  expect calls.sum(call => 1 + call.harmonics + call.echoes) > 50
+}

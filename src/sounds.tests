@@ -1,0 +1,35 @@
+// Makes the sounds that the tests listen to.
+import math { tau }
+import random
+
+// Times are in milliseconds, and frequencies in kilohertz.
+pub data Chirp { at: F64, length: F64, from: F64, to: F64, amplitude: F64 = 10_000.0 }
+
+pub fn Chirp.echo(self, delay: F64) -> Chirp {
+  Chirp { ..self, at: @at + delay, amplitude: @amplitude / 4.0 }
+}
+
+pub fn Chirp.harmonic(self) -> Chirp {
+  Chirp { ..self, from: 2.0 * @from, to: 2.0 * @to, amplitude: @amplitude / 8.0 }
+}
+
+// Each chirp sweeps in a straight line, and fades in and out over a tenth of a millisecond.
+pub fn recording(rate: Int, length: F64, chirps: [Chirp], hiss: Int = 0) -> List<i16> {
+  per_ms = F64(rate) / 1000.0
+  var rng = random.new(1)
+  var mix = List.filled_by(sample_at(length, rate), _ => F64(rng.below(2 * hiss + 1) - hiss))
+  for chirp in chirps {
+    for i in sample_at(chirp.at, rate)..min(sample_at(chirp.at + chirp.length, rate), mix.size) {
+      t = F64(i) / per_ms - chirp.at
+      cycles = t * (chirp.from + (chirp.to - chirp.from) * t / (2.0 * chirp.length))
+      fade = (10.0 * min(t, chirp.length - t)).clamp(0.0, 1.0)
+      mix[i] += chirp.amplitude * fade * (tau * cycles).sin()
+    }
+  }
+
+  mix.map(level => i16(level.to_int_clamped(-32_768, 32_767)))
+}
+
+fn sample_at(ms: F64, rate: Int) -> Int {
+  (ms * F64(rate) / 1000.0).to_int() else panic("a test's times are finite")
+}
