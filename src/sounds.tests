@@ -33,3 +33,9 @@ pub fn recording(rate: Int, length: F64, chirps: [Chirp], hiss: Int = 0) -> List
 fn sample_at(ms: F64, rate: Int) -> Int {
   (ms * F64(rate) / 1000.0).to_int() else panic("a test's times are finite")
 }
+
+pub fn raw_bytes(samples: [i16]) -> List<u8> {
+  var bytes = List<u8>()
+  for sample in samples { bytes.put_le16(u16.wrap(sample)) }
+  bytes
+}

@@ -1,0 +1,26 @@
+#!/usr/bin/env python3
+# Feeds the built program through a real pipe, and waits for each call before sending the next.
+import math, os, signal, struct, subprocess
+
+signal.alarm(60)  # A call that's held back would otherwise hang this script.
+rate = 384_000
+tone = [round(9000 * math.sin(2 * math.pi * (i + 0.5) / 8)) for i in range(rate // 200)]
+samples = [0] * (rate // 200) + tone + [0] * (rate // 25)
+feed = struct.pack(f"<{len(samples)}h", *samples)
+
+tool = subprocess.Popen(
+    [os.environ["PROGRAM"], "--rate", str(rate)], stdin=subprocess.PIPE, stdout=subprocess.PIPE
+)
+assert tool.stdout.readline().startswith(b"file,time_s,")
+for n in range(20):
+    tool.stdin.write(feed)
+    tool.stdin.flush()
+    _, time, start, end, slope, duration, interval, *_ = tool.stdout.readline().decode().split(",")
+    assert abs(float(time) - (0.005 + 0.05 * n)) < 0.0001, time
+    assert (start, end, slope) == ("48.000", "48.000", "0.000"), (start, end, slope)
+    assert 4.8 <= float(duration) <= 5.0, duration
+    assert interval == ("50.000" if n else ""), interval
+
+tool.stdin.close()
+assert tool.stdout.read() == b""
+assert tool.wait() == 0
