@@ -5,19 +5,23 @@ import system
 import ./analyzer { Amplitude, Analyzer, Tuning }
 import ./crossings { max_block }
 import ./frequency { Lowest, Rate }
+import ./pcm { Channel }
 import ./recording { Damage, Recording }
 import ./report { Report }
+import ./wav
 
 type EchoWindow = Duration where 0ms <= it <= 100ms, "has to be from 0ms to 100ms"
 
 // Measures the bat calls in ultrasonic recordings, and prints them as CSV.
 data Options {
   files: List<cli.FileOrDash>,     // recordings to read (standard input if there are none)
-  rate: Rate,                      // the sample rate
+  raw: Bool,                       // read bare 16-bit little-endian samples, and not WAV
+  rate: Rate?,                     // the true sample rate, for raw or time-expanded sound
+  channel: Channel = 1,            // the channel to analyze
   threshold: Amplitude = 100,      // ignore sound that's no louder than this, out of 32767
   lowest: Lowest = 8_000,          // ignore sound below this frequency
   echo_window: EchoWindow = 30ms,  // fold echoes that are delayed by up to this long
-}
+} where not raw or rate is not none, "--raw needs --rate"
 
 Options is cli.Cli {
   files as "FILE", rate as "--rate HZ", lowest as "--lowest HZ", echo_window as "--echo-window TIME"
@@ -34,17 +38,33 @@ fn print_calls(edit analyzer: Analyzer, edit report: Report) {
   while analyzer.next_call() is some(call) { Console.print(report.call_line(call)) }
 }
 
-fn analyze(name: Str, path: Path?, options: Options) {
-  var recording = Recording.raw(io.reader_or_stdin(path), options.rate)
+fn open(path: Path?, options: Options) -> Recording {
+  input = io.reader_or_stdin(path)
+  recording = if options.raw and options.rate is some(rate) {
+    Recording.raw(input, rate)
+  } else {
+    Recording.wav(input, options.rate)
+  }
+
+  if options.channel > recording.layout.channels {
+    fail Mismatch { message: "there's no channel {options.channel}" }
+  }
+
   rate = recording.layout.rate
   if not options.tuning().suits(rate) {
     fail Mismatch { message: "--lowest is more than half the sample rate of {rate} Hz" }
   }
 
+  recording
+}
+
+fn analyze(name: Str, path: Path?, options: Options) {
+  var recording = open(path, options)
+  rate = recording.layout.rate
   var analyzer = Analyzer(rate, options.tuning()), report = Report(name, rate)
   var block = [i16(0); max_block]
   loop {
-    read = recording.read_block(1, edit block) catch e {
+    read = recording.read_block(options.channel, edit block) catch e {
       // The calls before the damage are still good.
       analyzer.finish()
       print_calls(edit analyzer, edit report)
@@ -65,6 +85,7 @@ fn analyze_or_explain(name: Str, path: Path?, options: Options) -> u8 {
   analyze(name, path, options) catch failure {
     message: Text = match failure {
       io.Error(e) => e.unquoted()
+      wav.Problem(problem) => "{name}: {problem.message}"
       Damage(damage) => "{name}: {damage.message}"
       Mismatch(mismatch) => "{name}: {mismatch.message}"
     }

@@ -26,16 +26,16 @@ fn with_tool(scene: fn()) {
 
 test "each file's calls are timed from its own start" with scenarios {
   with_tool(() => {
-    expect run_command("--rate 192000 a.raw -", input: raw_bytes(bat_pass()))
+    expect run_command("--raw --rate 192000 a.raw -", input: raw_bytes(bat_pass()))
       == CommandResult { stdout: header + lines("a.raw") + lines("-") }
-    expect run_command("--rate 192000") == CommandResult { stdout: header }
+    expect run_command("--raw --rate 192000") == CommandResult { stdout: header }
   })
 }
 
 test "a live feed's call is printed while the feed is still open" with scenarios {
   with_tool(() => {
     feed = raw_bytes(bat_pass())
-    process = start_command("--rate 192000")
+    process = start_command("--raw --rate 192000")
     process.type_bytes(feed[..14_001])  // This ends inside a sample, 31 ms after the first call.
     expect becomes_true(1s, () => process.stdout() == header + first_line("-"))
 
@@ -48,17 +48,17 @@ test "a live feed's call is printed while the feed is still open" with scenarios
 
 test "the options tune the analysis" with scenarios {
   with_tool(() => {
-    expect run_command("--rate 192000 a.raw --threshold 20000").stdout == header
-    expect run_command("--rate 192000 a.raw --lowest 60000").stdout == header
-    expect run_command("--rate 192000 a.raw --echo-window 5ms").stdout.lines().size == 4
-    expect run_command("--rate 192000 a.raw --echo-window 100ms").stdout.lines().size == 2
+    expect run_command("--raw --rate 192000 a.raw --threshold 20000").stdout == header
+    expect run_command("--raw --rate 192000 a.raw --lowest 60000").stdout == header
+    expect run_command("--raw --rate 192000 a.raw --echo-window 5ms").stdout.lines().size == 4
+    expect run_command("--raw --rate 192000 a.raw --echo-window 100ms").stdout.lines().size == 2
   })
 }
 
 test "a file that can't be read doesn't stop the others" with scenarios {
   with_tool(() => {
     write_file("cut.raw", raw_bytes(bat_pass()) + [u8(0)])
-    expect run_command("--rate 192000 gone.raw cut.raw a.raw") == CommandResult {
+    expect run_command("--raw --rate 192000 gone.raw cut.raw a.raw") == CommandResult {
       exit_code: 1,
       stdout: header + lines("cut.raw") + lines("a.raw"),
       stderr: "batzc: gone.raw: no such file or folder\nbatzc: cut.raw: the recording is cut short\n",
@@ -68,7 +68,7 @@ test "a file that can't be read doesn't stop the others" with scenarios {
 
 test "a rate that's too low to hold a call is an error, and not a quiet night" with scenarios {
   with_tool(() => {
-    expect run_command("--rate 8000 a.raw") == CommandResult {
+    expect run_command("--raw --rate 8000 a.raw") == CommandResult {
       exit_code: 1,
       stdout: header,
       stderr: "batzc: a.raw: --lowest is more than half the sample rate of 8000 Hz\n",
@@ -79,7 +79,7 @@ test "a rate that's too low to hold a call is an error, and not a quiet night" w
 test "options out of range are refused" with scenarios {
   with_tool(() => {
     for option in ["--rate 0", "--threshold 32768", "--lowest 999", "--echo-window 101ms"] {
-      refusal = run_command("--rate 192000 a.raw {option}")
+      refusal = run_command("--raw --rate 192000 a.raw {option}")
       expect refusal.exit_code == 2 and refusal.stdout == ""
     }
   })
@@ -87,8 +87,152 @@ test "options out of range are refused" with scenarios {
 
 test "a reader that goes away ends the tool with 141" with scenarios {
   with_tool(() => {
-    process = start_command("--rate 192000 a.raw")
+    process = start_command("--raw --rate 192000 a.raw")
     process.close_output()
     expect process.wait_for_exit(1m) == 141
+  })
+}
+
+fn chunk(id: Str, body: [u8], size: Int? = none) -> List<u8> {
+  concat([id, u32(size else body.size).le_bytes(), body, List.filled(body.size % 2, u8(0))])
+}
+
+fn format(rate: u32 = 192_000, channels: u16 = 1, bits: u16 = 16, tag: u16 = 1) -> List<u8> {
+  frame_size = channels * bits / 8
+  concat([
+    tag.le_bytes(),
+    channels.le_bytes(),
+    rate.le_bytes(),
+    (rate * frame_size).le_bytes(),
+    frame_size.le_bytes(),
+    bits.le_bytes(),
+  ])
+}
+
+fn riff(chunks: [List<u8>]) -> List<u8> { chunk("RIFF", concat(["WAVE", chunks.join([])])) }
+
+fn usual_wav(data_size: Int? = none) -> List<u8> {
+  riff([chunk("fmt ", format()), chunk("data", raw_bytes(bat_pass()), data_size)])
+}
+
+// Expects the same answer from a file and from a pipe.
+fn expect_wav(bytes: [u8], options: Str, has_calls: Bool, problem: Str = "") {
+  write_file("a.wav", bytes)
+  for (name, input) in [("a.wav", bytes[..0]), ("-", bytes)] {
+    expect run_command("{options} {name}", input: input) == CommandResult {
+      exit_code: if problem == "" { 0 } else { 1 },
+      stdout: if has_calls { header + lines(name) } else { header },
+      stderr: if problem == "" { "" } else { "batzc: {name}: {problem}\n" },
+    }
+  }
+}
+
+test "a WAV file's other chunks aren't taken for sound" with scenarios {
+  sound = raw_bytes(bat_pass())
+  bytes = riff([
+    chunk("LIST", "odd"),
+    chunk("fmt ", format()),
+    chunk("data", sound),
+    chunk("guan", sound),
+  ])
+  with_tool(() => expect_wav(bytes, "", true))
+}
+
+test "one channel of an extensible 24-bit file is analyzed" with scenarios {
+  sound = bat_pass().flat_map(sample => concat([[u8(0); 4], u16.wrap(sample).le_bytes()]))
+  extension: List<u8> = [22, 0, 24, 0, 3, 0, 0, 0, 1, 0] + List.filled(14, u8(0))
+  bytes = riff([
+    chunk("fmt ", format(channels: 2, bits: 24, tag: 0xfffe) + extension),
+    chunk("data", sound),
+  ])
+  with_tool(() => {
+    expect_wav(bytes, "--channel 2", true)
+    expect_wav(bytes, "", false)
+    expect_wav(bytes, "--channel 3", false, "there's no channel 3")
+  })
+}
+
+test "a file of floats is analyzed" with scenarios {
+  sound = bat_pass().flat_map(sample => copy (F32(sample) / 32_768.0).bits().le_bytes()[..])
+  with_tool(
+    () => expect_wav(
+      riff([chunk("fmt ", format(bits: 32, tag: 3)), chunk("data", sound)]),
+      "",
+      true,
+    )
+  )
+}
+
+test "--rate restores a time-expanded recording" with scenarios {
+  bytes = riff([chunk("fmt ", format(each(19_200, 0))), chunk("data", raw_bytes(bat_pass()))])
+  with_tool(() => expect_wav(bytes, "--rate 192000", true))
+}
+
+test "a WAV file that doesn't know its size is read to its end" with scenarios {
+  with_tool(() => {
+    expect_wav(usual_wav(0), "", true)
+    expect_wav(usual_wav(0xffff_ffff), "", true)
+    expect run_command("", input: usual_wav(0x7fff_f000))
+      == CommandResult { stdout: header + lines("-") }
+  })
+}
+
+fn rf64(data_size: u64) -> List<u8> {
+  sizes = chunk("ds64", concat([[u8(0); 8], data_size.le_bytes(), [u8(0); 12]]))
+  concat(["RF64", [u8(0xff); 4], "WAVE", sizes, usual_wav(0xffff_ffff)[12..]])
+}
+
+test "an RF64 file has its size in another chunk" with scenarios {
+  sound = raw_bytes(bat_pass())
+  with_tool(() => {
+    expect_wav(rf64(u64(sound.size)) + chunk("guan", sound), "", true)
+    expect_wav(rf64(0), "", true)
+    expect_wav(rf64(1 << 35), "", true, "the recording is cut short")
+  })
+}
+
+test "a WAV file that's cut short gives its calls, and an error" with scenarios {
+  with_tool(
+    () => expect_wav(usual_wav(each(20_000, 17_663)), "", true, "the recording is cut short")
+  )
+}
+
+test "what can't be analyzed is refused, with the reason" with scenarios {
+  data = chunk("data", [0, 0])
+  damaged = "the WAV header is damaged"
+  with_tool(() => {
+    for (bytes, problem) in [
+      (List<u8>(), "this isn't a WAV file (for bare samples, use --raw)"),
+      (chunk("RIFF", "AVI "), "this isn't a WAV file (for bare samples, use --raw)"),
+      (riff([data]), damaged),
+      (riff([chunk("fmt ", format())]), damaged),
+      (riff([chunk("fmt ", format()[..14]), data]), damaged),
+      (riff([chunk("fmt ", format(channels: 0)), data]), damaged),
+      (riff([chunk("fmt ", format(tag: 0xfffe)), data]), damaged),
+      (riff([chunk("junk", [], 0xffff_ffff), data]), damaged),
+      (riff([chunk("fmt ", format(0)), data]), "the sample rate isn't from 8000 to 8000000 Hz"),
+      (
+        riff([chunk("fmt ", format(bits: 8)), data]),
+        "the samples aren't 16, 24 or 32-bit integers, or 32-bit floats",
+      ),
+    ] {
+      expect_wav(bytes, "", false, problem)
+    }
+
+    expect run_command("--raw a.raw").exit_code == 2
+  })
+}
+
+test "a damaged header is read or refused, and a truncated file is always refused" (
+  position: u8,
+  new_byte: u8?,
+) with scenarios {
+  var bytes = riff([chunk("fmt ", format()), chunk("data", List.filled(8, u8(0)))])
+  at = Int(position) % bytes.size
+  if new_byte is some(byte) { bytes[at] = byte } else { bytes.truncate(at) }
+  with_tool(() => {
+    outcome = run_command("", input: bytes)
+    is_refused = new_byte is none or outcome.stderr != ""
+    expect outcome.stdout == header and outcome.exit_code == Int(is_refused)
   })
 }

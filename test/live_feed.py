@@ -9,7 +9,9 @@ samples = [0] * (rate // 200) + tone + [0] * (rate // 25)
 feed = struct.pack(f"<{len(samples)}h", *samples)
 
 tool = subprocess.Popen(
-    [os.environ["PROGRAM"], "--rate", str(rate)], stdin=subprocess.PIPE, stdout=subprocess.PIPE
+    [os.environ["PROGRAM"], "--raw", "--rate", str(rate)],
+    stdin=subprocess.PIPE,
+    stdout=subprocess.PIPE,
 )
 assert tool.stdout.readline().startswith(b"file,time_s,")
 for n in range(20):

@@ -1,0 +1,106 @@
+// Reads the header of a WAV file, in order, so that it can come down a pipe.
+must not panic
+
+import io
+import ./frequency { Rate }
+import ./pcm { Channel, Encoding, Layout }
+
+const integer_tag = 1
+const float_tag = 3
+const extensible_tag = 0xfffe
+
+// An extensible format chunk is the longest, and has its real tag in the last of these bytes.
+const format_bytes_needed = 26
+
+pub table Problem  | message: Str {
+  not_wav          | "this isn't a WAV file (for bare samples, use --raw)"
+  bad_header       | "the WAV header is damaged"
+  unknown_encoding | "the samples aren't 16, 24 or 32-bit integers, or 32-bit floats"
+  bad_rate         | "the sample rate isn't from 8000 to 8000000 Hz"
+}
+
+// `data_size` is in bytes, and is none if the samples go on to the end of the input.
+pub data Header { layout: Layout, data_size: Size? }
+
+table encoding_of(tag: u16, bits: u16) -> Encoding? {
+  wav.integer_tag | 16 => :int16
+  wav.integer_tag | 24 => :int24
+  wav.integer_tag | 32 => :int32
+  wav.float_tag   | 32 => :float32
+  _               | _  => none
+}
+
+fn parse_format(chunk: [u8], true_rate: Rate?) -> Layout {
+  if chunk.size < 16 { fail Problem.bad_header }
+
+  var tag = chunk.load_le16(0)
+  if tag == extensible_tag { tag = chunk.le16(24) else fail Problem.bad_header }
+  layout = Layout {
+    encoding: encoding_of(tag, chunk.load_le16(14)) else fail Problem.unknown_encoding,
+    channels: Channel.of(chunk.load_le16(2)) else fail Problem.bad_header,
+    rate: true_rate else Rate.of(chunk.load_le32(4)) else fail Problem.bad_rate,
+  }
+
+  if layout.frame_size() != chunk.load_le16(12) { fail Problem.bad_header }
+  layout
+}
+
+// A recorder that lost power leaves 0. A program that writes to a pipe can't know the size, and
+// puts a number near 2 or 4 GB. RF64 puts all ones, and has the real size in a chunk of its own.
+fn is_placeholder(data_size: u32, is_stream: Bool) -> Bool {
+  data_size == 0 or data_size == 0xffff_ffff or (is_stream and data_size >= 0x7fff_0000)
+}
+
+fn parse_rf64_size(chunk: [u8]) -> Size? {
+  data_size = chunk.le64(8) else fail Problem.bad_header
+  if data_size == 0 { return none }
+  Size.of(data_size) else fail Problem.bad_header
+}
+
+// Returns the next `size` bytes, or as many as there are, without moving past them.
+fn peek(edit input: io.Reader, size: Size) -> List<u8> {
+  _ = input.fill(size)
+  input.buffered().first_items(size)
+}
+
+fn pass_over(edit input: io.Reader, size: Int) {
+  offset = input.position().checked_add(size) else fail Problem.bad_header
+  if not input.seek(Size.of(offset) else fail Problem.bad_header) { fail Problem.bad_header }
+}
+
+// Leaves `input` at the first sample. `true_rate` overrides the header's.
+pub fn read_header(edit input: io.Reader, true_rate: Rate?) -> Header {
+  start = peek(edit input, 12)
+  if not (start.starts_with("RIFF") or start.starts_with("RF64"))
+      or start.slice(8, 12) != "WAVE".bytes {
+    fail Problem.not_wav
+  }
+
+  pass_over(edit input, 12)
+  var layout: Layout? = none, rf64_size: Size? = none
+  loop {
+    chunk_header = peek(edit input, 8)
+    size = chunk_header.le32(4) else fail Problem.bad_header
+    is_format = chunk_header.starts_with("fmt ")
+    is_rf64_sizes = chunk_header.starts_with("ds64")
+    is_data = chunk_header.starts_with("data")
+    pass_over(edit input, 8)
+
+    if is_data {
+      return Header {
+        layout: layout else fail Problem.bad_header,
+        data_size: if is_placeholder(size, input.size() is none) { rf64_size } else { Int(size) },
+      }
+    }
+
+    if is_format {
+      layout = parse_format(peek(edit input, min(Int(size), format_bytes_needed)), true_rate)
+    }
+
+    if is_rf64_sizes {
+      rf64_size = parse_rf64_size(peek(edit input, min(Int(size), 16)))
+    }
+
+    pass_over(edit input, Int(size).round_up(2))
+  }
+}
