@@ -15,6 +15,7 @@ type EchoWindow = Duration where 0ms <= it <= 100ms, "has to be from 0ms to 100m
 // Measures the bat calls in ultrasonic recordings, and prints them as CSV.
 data Options {
   files: List<cli.FileOrDash>,     // recordings to read (standard input if there are none)
+  dots: Bool,                      // print the zero-crossing view, and not the calls
   raw: Bool,                       // read bare 16-bit little-endian samples, and not WAV
   rate: Rate?,                     // the true sample rate, for raw or time-expanded sound
   channel: Channel = 1,            // the channel to analyze
@@ -34,8 +35,15 @@ fn Options.tuning(self) -> Tuning {
 // A sound recording that the options don't fit.
 type Mismatch { message: Text }
 
-fn print_calls(edit analyzer: Analyzer, edit report: Report) {
-  while analyzer.next_call() is some(call) { Console.print(report.call_line(call)) }
+// The calls are taken even if they aren't shown, to make room for more.
+fn print_findings(edit analyzer: Analyzer, edit report: Report, shows_dots: Bool) {
+  while analyzer.next_call() is some(call) {
+    if not shows_dots { Console.print(report.call_line(call)) }
+  }
+
+  if shows_dots {
+    for dot in analyzer.latest_dots() { Console.print(report.dot_line(dot)) }
+  }
 }
 
 fn open(path: Path?, options: Options) -> Recording {
@@ -67,17 +75,17 @@ fn analyze(name: Str, path: Path?, options: Options) {
     read = recording.read_block(options.channel, edit block) catch e {
       // The calls before the damage are still good.
       analyzer.finish()
-      print_calls(edit analyzer, edit report)
+      print_findings(edit analyzer, edit report, options.dots)
       fail e
     }
 
     count = read else break
     analyzer.add_block(block[..count])
-    print_calls(edit analyzer, edit report)
+    print_findings(edit analyzer, edit report, options.dots)
   }
 
   analyzer.finish()
-  print_calls(edit analyzer, edit report)
+  print_findings(edit analyzer, edit report, options.dots)
 }
 
 // Returns the exit code, after saying what went wrong, if anything did.
@@ -98,7 +106,7 @@ fn analyze_or_explain(name: Str, path: Path?, options: Options) -> u8 {
 
 fn main() -> u8 {
   options = cli.read<Options>("batzc") catch e { return cli.report(e) }
-  Console.print(report.call_header)
+  Console.print(if options.dots { report.dot_header } else { report.call_header })
   if options.files.is_empty() { return analyze_or_explain("-", none, options) }
 
   var exit_code: u8 = 0

@@ -46,6 +46,17 @@ test "a live feed's call is printed while the feed is still open" with scenarios
   })
 }
 
+test "--dots prints a time and a frequency for every eight cycles, echoes and all" with scenarios {
+  with_tool(() => {
+    dots = run_command("--raw --rate 192000 --dots a.raw").stdout
+    expect dots.starts_with("file,time_s,khz\na.raw,0.001005,48.000\n")
+    expect dots.ends_with("\na.raw,0.044682,24.774\n")
+
+    // Each sweep has 144 cycles, but the echo fades in and out below the threshold.
+    expect dots.lines().size == 1 + 18 + 17 + 18
+  })
+}
+
 test "the options tune the analysis" with scenarios {
   with_tool(() => {
     expect run_command("--raw --rate 192000 a.raw --threshold 20000").stdout == header

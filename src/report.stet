@@ -1,10 +1,13 @@
-// Measures calls in a surveyor's units, and writes them as lines of CSV.
+// Measures calls in a surveyor's units, and writes them and their dots as lines of CSV.
 import csv
+import ./dots { Dot }
 import ./folding { Call }
 import ./frequency { Rate, hertz }
 
 pub const call_header =
   "file,time_s,start_khz,end_khz,slope_khz_per_ms,duration_ms,interval_ms,harmonics,echoes"
+
+pub const dot_header = "file,time_s,khz"
 
 type Thousandths = Decimal(3)
 type Millionths = Decimal(6)
@@ -40,6 +43,10 @@ pub fn Report.call_line(edit self, call: Call) -> Text {
   ]
 
   cells.join(",")
+}
+
+pub fn Report.dot_line(self, dot: Dot) -> Text {
+  "{@name_cell},{@seconds(dot.start)},{thousandths(hertz(dot.span, @rate))}"
 }
 
 fn thousandths(count: Int) -> Text { Thousandths.units(count).text() }
