@@ -39,10 +39,15 @@ fn is_alongside(call: Pulse, pulse: Pulse, windows: Windows) -> Bool {
   pulse.start - call.end <= windows.harmonic and call.start - pulse.end <= windows.harmonic
 }
 
-// A sweep of an octave meets the band of its own harmonic. If the harmonic shows first, the sweep
-// could pass for its echo, but no echo goes lower than what caused it.
+// A sweep of an octave meets the band of its own harmonic, so if the harmonic shows first, the
+// sweep could pass for its echo. Going a little lower doesn't settle it, since an echo that hides
+// the end of a call does that too. But such an echo starts above where the call was cut off, and
+// outlasts it.
 fn is_fundamental_of(pulse: Pulse, other: Pulse, windows: Windows) -> Bool {
-  9 * pulse.longest > 10 * other.longest
+  is_lower = 9 * pulse.longest > 10 * other.longest
+  is_octave_lower = 10 * pulse.longest >= 19 * other.longest
+  has_overtaken = pulse.first < other.last and pulse.end > other.end
+  (is_octave_lower or (is_lower and not has_overtaken))
     and is_alongside(pulse, other, windows)
     and meets_band(pulse, other, 2)
 }

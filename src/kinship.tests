@@ -51,3 +51,9 @@ test "a sweep of an octave isn't a harmonic of its own echo" {
   echo = Pulse { start: 3_100, end: 4_000, first: 178, last: 266, shortest: 178, longest: 266 }
   expect kinship(call, echo, windows) == :echo
 }
+
+test "a sweep isn't a harmonic of an echo that hid its end" {
+  call = Pulse { start: 0, end: 2_400, first: 84, last: 182, shortest: 84, longest: 182 }
+  echo = Pulse { start: 2_700, end: 4_300, first: 125, last: 252, shortest: 125, longest: 252 }
+  expect kinship(call, echo, windows) == :echo
+}
