@@ -32,11 +32,13 @@ pub simd fn Filter.apply(edit self, samples: [i16], edit levels: [i32]) -> Size 
 
   width = @width()
   filled = @kept + samples.size
-  var total = @totals[@kept - 1]
+
+  // An i32 here would be widened again after each sum, which slows this loop.
+  var total = Int(@totals[@kept - 1])
   edit added = @totals[@kept..filled]
   for i, sample in samples {
-    total = total +% i32(sample)
-    added[i] = total
+    total = total +% Int(sample)
+    added[i] = i32.wrap(total)
   }
 
   count = max(filled - width, 0)
