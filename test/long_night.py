@@ -1,0 +1,46 @@
+#!/usr/bin/env python3
+# Pipes hours of a calling bat through the built program, as one WAV stream, and checks every call.
+# Four hours pass 2^32 samples. For a whole night, give 12 as the argument.
+import math, os, random, struct, subprocess, sys, threading
+
+hours = int(sys.argv[1]) if len(sys.argv) > 1 else 4
+rate = 384_000
+
+# A tenth of a second: hiss, and a 5 ms sweep from 70 to 45 kHz with its harmonic and two echoes.
+random.seed(1)
+mix = [random.gauss(500, 30) for _ in range(rate // 10)]
+for at_ms, amplitude in [(10, 12_000), (18, 3_000), (32, 1_500)]:
+    for i in range(5 * 384):
+        ms = i / 384
+        phase = 2 * math.pi * ms * (70 - 2.5 * ms)
+        fade = min(1, 10 * ms, 10 * (5 - ms))
+        mix[at_ms * 384 + i] += amplitude * fade * (math.sin(phase) + 0.1 * math.sin(2 * phase))
+second = struct.pack(f"<{len(mix)}h", *map(round, mix)) * 10
+
+tool = subprocess.Popen([os.environ["PROGRAM"]], stdin=subprocess.PIPE, stdout=subprocess.PIPE)
+
+
+def record():
+    unknown = 0xFFFFFFFF
+    tool.stdin.write(struct.pack("<4sI4s", b"RIFF", unknown, b"WAVE"))
+    tool.stdin.write(struct.pack("<4sIHHIIHH", b"fmt ", 16, 1, 1, rate, 2 * rate, 2, 16))
+    tool.stdin.write(struct.pack("<4sI", b"data", unknown))
+    for _ in range(3600 * hours):
+        tool.stdin.write(second)
+    tool.stdin.close()
+
+
+threading.Thread(target=record, daemon=True).start()
+assert tool.stdout.readline().startswith(b"file,time_s,")
+count = 0
+for line in tool.stdout:
+    _, time, start, end, slope, duration, interval, harmonics, echoes = line.decode().split(",")
+    assert abs(float(time) - (0.01 + count / 10)) < 0.0001, line
+    assert abs(float(start) - 70) < 2 and abs(float(end) - 45) < 2, line
+    assert abs(float(slope) + 5) < 0.5 and abs(float(duration) - 5) < 0.25, line
+    assert interval == ("100.000" if count else ""), line
+    assert (int(harmonics), int(echoes)) == (0, 2), line
+    count += 1
+
+assert tool.wait() == 0
+assert count == 36_000 * hours, count
