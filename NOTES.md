@@ -5,6 +5,8 @@
   names only timing and frequency, so only those decide. The price is that a feeding buzz, or a
   second bat in the same band, is folded as echoes wherever its calls fall inside the echo window.
   The window is an option, and each call says how many pulses were folded into it.
+- **Are the defaults right for the field?** SPEC.md gives no numbers, so the windows, the threshold
+  and the limits below come from typical calls, and haven't met a real night's recordings.
 
 ## Rules that must always hold
 1. Every frequency that I'm shown is above zero and at most half the sample rate. It comes from a
@@ -15,3 +17,27 @@
 5. A live feed can run all night: analyzing a block never allocates or frees.
 6. A recording gives the same calls from a file as from a pipe, however the pipe cuts it up.
 7. A damaged recording never passes for a quiet night, and never stops the other files being read.
+
+## Other rules
+- Sound well below `--lowest` is filtered out before the scan. The threshold applies after that, to
+  the top 16 bits of each sample, and a call has to be louder the nearer it is to `--lowest`.
+- A dot's longest cycle is at most a quarter and one sample longer than its shortest. Up to seven
+  cycles at the end of a call make no dot, so a steep call's end frequency reads high.
+- Dots count toward a pulse only if at least three touch, and last at least 0.5 ms.
+- A pulse carries on across a gap of 1 ms if it resumes no higher, or 3 ms if it's a falling sweep
+  that resumes lower. A jump in frequency of 7 to 4 starts a new pulse, and so does a falling
+  sweep's jump back up by an eighth.
+- An echo that runs on from its call at the same frequency can't be told from it, and adds to the
+  call's duration.
+- Where a pulse could be either the echo of an earlier one or its fundamental, it's the fundamental
+  if it goes about an octave lower, or goes a tenth lower and didn't overtake it from above.
+- A pulse that several calls could have caused is counted for the earliest. The echo of a harmonic
+  counts as a harmonic. A folded pulse doesn't hold the window open.
+- `--dots` shows every dot, including those of echoes, harmonics and noise.
+- Each file is timed from its own start, and nothing is folded from one file into another.
+- A live call is printed once its echo window has passed, and any pulse that began in it has ended.
+  A steady tone is one long call, which is printed when it stops.
+- A WAV whose data size is 0 or all ones is read to its end, and so is a piped one that gives about
+  2 GB or more, unless an RF64 header has the real size.
+- A recording that's cut short still gives its calls, and then an error. One whose rate is under
+  twice `--lowest` is an error.
