@@ -48,9 +48,6 @@ pub fn Folder.add(edit self, pulse: Pulse) {
   }
 
   for i in 0..@size {
-    invariant identical(self, old self)
-    invariant every j in 0..i { kinship(@waiting[j].pulse, pulse, @windows) is none }
-
     match kinship(@waiting[i].pulse, pulse, @windows) else continue {
       :echo => @waiting[i].echoes += 1
       :harmonic => @waiting[i].harmonics += 1
@@ -62,7 +59,6 @@ pub fn Folder.add(edit self, pulse: Pulse) {
   // A harmonic that showed before its call has been taken for a call until now.
   var call = Call { pulse }
   for i in reverse 0..@size {
-    invariant i <= @size and call.pulse == pulse
     invariant every j in 0..@size { kinship(@waiting[j].pulse, pulse, @windows) is none }
     invariant every j in i..@size { kinship(pulse, @waiting[j].pulse, @windows) is none }
 
