@@ -1,9 +1,9 @@
 #!/usr/bin/env python3
 # Pipes hours of a calling bat through the built program, as one WAV stream, and checks every call.
-# Four hours pass 2^32 samples. For a whole night, give 12 as the argument.
+# The argument is how many hours. slow/whole_night.sh gives 12.
 import math, os, random, struct, subprocess, sys, threading
 
-hours = int(sys.argv[1]) if len(sys.argv) > 1 else 4
+hours = int(sys.argv[1]) if len(sys.argv) > 1 else 1
 rate = 384_000
 
 # A tenth of a second: hiss, and a 5 ms sweep from 70 to 45 kHz with its harmonic and two echoes.

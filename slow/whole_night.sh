@@ -1,0 +1,4 @@
+#!/bin/sh
+# Runs a 12-hour night through $PROGRAM, which takes it well past 2^32 samples.
+set -e
+"$(dirname "$0")/../test/long_night.py" 12
