@@ -27,8 +27,8 @@ It reads WAV and RF64 (16, 24 or 32-bit integers, or 32-bit floats) from files o
 | `--rate HZ` | the file's | The true sample rate, for raw or time-expanded sound |
 | `--channel N` | 1 | The channel to analyze |
 
-It exits with 0 if all was read, with 1 if a recording couldn't be (the others still are), and with
-2 for a wrong option.
+It exits with 0 if all was read, with 1 if a recording couldn't be (the others still are), with
+2 for a wrong option, and with 101 if its output was lost.
 
 ## What the numbers mean
 Eight steady cycles make a *dot*. Its frequency is 8 × the sample rate ÷ the whole samples that
