@@ -60,11 +60,8 @@ pub fn Analyzer.add_block(edit self, samples: [i16]) {
   level_count = @filter.apply(samples, edit @levels)
   crossing_count = crossings.scan(@levels[..level_count], @threshold, edit @is_armed, edit @offsets)
 
-  @dot_count = 0
-  for offset in @offsets[..crossing_count] {
-    dot = @divider.add(@now + offset) else continue
-    @dots[@dot_count] = dot
-    @dot_count += 1
+  @dot_count = dots.divide(edit @divider, @now, @offsets[..crossing_count], edit @dots)
+  for dot in @dots[..@dot_count] {
     if @tracker.add(dot) is some(pulse) { @folder.add(pulse) }
   }
 

@@ -1,3 +1,5 @@
+import random
+
 // Returns the dots of crossings that begin at sample 100, and are these lengths apart.
 fn dots_of(cycles: [Int]) -> List<Dot> {
   var divider = Divider(48), at = 100, dots = List<Dot>()
@@ -49,4 +51,47 @@ test "a silence moves the horizon up to now" {
   for at in [100, 110, 120] { _ = divider.add(at) }
   expect divider.horizon(168) == 100
   expect divider.horizon(169) == 169
+}
+
+// Each stretch is a steady tone, a wavering one or noise, and some go below the lowest frequency.
+fn any_crossings(seed: u32, size: Size) -> List<Int> {
+  var rng = random.new(Int(seed)), times = List<Int>(), at = 0
+  while times.size < size {
+    shortest = 2 + rng.below(if rng.below(4) == 0 { 50 } else { 8 })
+    spread = [1, 2, 2 + shortest / 4, 3 + shortest / 4, 12][rng.below(5)]
+    for _ in 0..1 + rng.below(if spread == 12 { 150 } else { 20 }) {
+      at += shortest + rng.below(spread)
+      times.push(at)
+    }
+  }
+
+  times
+}
+
+test "the fast divider agrees with the plain one, after every block" (seed: u32, block: u16) {
+  block_size = 1 + Int(block) * 37 % 4_000
+  var fast = Divider(48), plain = Divider(48)
+  for times in any_crossings(seed, 800).chunks_by(time => time / block_size) {
+    now = times[0].round_down(block_size)
+    offsets = times.map(time => u16(time - now))
+    var fast_dots = List.filled(offsets.size / 8 + 1, Dot { start: 0, span: 16 })
+    var plain_dots = copy fast_dots
+    expect divide(edit fast, now, offsets, edit fast_dots)
+      == plain_divide(edit plain, now, offsets, edit plain_dots)
+    expect fast_dots == plain_dots and fast == plain
+  }
+}
+
+test "a lone dot is found wherever it lies in noise" {
+  noise = List.filled_by(140, i => if i % 2 == 0 { 2 } else { 5 })
+  before = each(0..=140)
+  var offsets: List<Offset> = [0], at = 0
+  for cycle in noise[..before] + List.filled(8, 12) + noise[before..] {
+    at += cycle
+    offsets.push(u16(at))
+  }
+
+  var divider = Divider(48), dots = [Dot { start: 0, span: 16 }; 2]
+  expect divide(edit divider, 0, offsets, edit dots) == 1
+  expect dots[0] == Dot { start: noise[..before].sum(), span: 96 }
 }
