@@ -1,17 +1,14 @@
 // The whole analysis, from samples to calls, a block at a time and in fixed buffers.
-import ./crossings { Offset, Threshold, max_block }
+import ./crossings { Offset, Signs, max_block, offsets_room }
 import ./dots { Divider, Dot }
 import ./folding { Call, Folder }
 import ./frequency { Lowest, Rate }
-import ./high_pass { Filter }
+import ./high_pass { Amplitude, Filter }
 import ./kinship { EchoMicros, Windows }
 import ./pulses { Tracker }
 
 // A dot takes at least 16 samples, and the first may have begun in an earlier block.
 const max_block_dots = max_block / 16 + 1
-
-// How far below zero a 16-bit sample has to go for its cycle to count.
-pub type Amplitude = Int where 0 <= it <= 32_767
 
 pub data Tuning { threshold: Amplitude, lowest: Lowest, echo_micros: EchoMicros }
 
@@ -19,7 +16,6 @@ pub fn Tuning.suits(self, rate: Rate) -> Bool { 2 * @lowest <= rate }
 
 pub type Analyzer {
   filter: Filter,
-  threshold: Threshold,
   is_armed: Bool = false,
   divider: Divider,
   tracker: Tracker,
@@ -28,8 +24,8 @@ pub type Analyzer {
   now: Size,
   // No more pulses will start before this time.
   horizon: Int = 0,
-  levels: [i32; max_block] = [0; max_block],
-  offsets: [Offset; max_block] = [0; max_block],
+  signs: Signs = Signs {},
+  offsets: [Offset; offsets_room] = [0; offsets_room],
   dots: [Dot; max_block_dots] = [Dot { start: 0, span: 16 }; max_block_dots],
   dot_count: Size = 0,
 }
@@ -40,32 +36,36 @@ pub fn Analyzer.new(rate: Rate, tuning: Tuning) -> Analyzer {
   // A window of half the longest cycle passes a third of the lowest frequency, and all of its
   // double.
   longest_cycle = rate / tuning.lowest
-  filter = Filter(max(longest_cycle / 4, 1))
+  reach = max(longest_cycle / 4, 1)
   Analyzer {
-    threshold: i32(tuning.threshold * filter.width()),
-    now: filter.reach,
-    filter,
+    filter: Filter(reach, tuning.threshold),
+    now: reach,
     divider: Divider(longest_cycle),
     tracker: Tracker(rate),
     folder: Folder(Windows(tuning.echo_micros, rate)),
   }
 }
 
-// Analyzes the next samples. Take every `next_call` before adding more, to leave room.
-pub fn Analyzer.add_block(edit self, samples: [i16]) {
-  require samples.size <= max_block
+// Analyzes the next 16-bit little-endian samples. Take every `next_call` before adding more, to
+// leave room.
+pub fn Analyzer.add_block(edit self, sound: [u8]) {
+  require sound.size <= 2 * max_block, sound.size % 2 == 0
   claim never allocates
   claim never frees
 
-  level_count = @filter.apply(samples, edit @levels)
-  crossing_count = crossings.scan(@levels[..level_count], @threshold, edit @is_armed, edit @offsets)
+  @filter.load(sound)
+  @dot_count = 0
+  if @is_armed or not @filter.is_quiet() {
+    @filter.compare(edit @signs)
+    count = crossings.scan(@signs, edit @is_armed, edit @offsets)
+    @dot_count = dots.divide(edit @divider, @now, @offsets[..count], edit @dots)
+  }
 
-  @dot_count = dots.divide(edit @divider, @now, @offsets[..crossing_count], edit @dots)
   for dot in @dots[..@dot_count] {
     if @tracker.add(dot) is some(pulse) { @folder.add(pulse) }
   }
 
-  @now += level_count
+  @now += @filter.level_count()
   @settle(@divider.horizon(@now))
 }
 

@@ -1,6 +1,6 @@
 import random
 import ./frequency { hertz }
-import ./sounds { Chirp, recording }
+import ./sounds { Chirp, raw_bytes, recording }
 
 const usual = Tuning { threshold: 100, lowest: 8_000, echo_micros: 30_000 }
 const pipistrelle = Chirp { at: 2.0, length: 5.0, from: 70.0, to: 45.0 }
@@ -12,7 +12,7 @@ fn calls_in(
   tuning: Tuning = usual,
 ) -> List<Call> {
   var analyzer = Analyzer(rate, tuning), calls = List<Call>()
-  for block in samples.chunks(block_size) {
+  for block in raw_bytes(samples).chunks(2 * block_size) {
     analyzer.add_block(block)
     while analyzer.next_call() is some(call) { calls.push(call) }
   }

@@ -5,105 +5,83 @@
 // where its time would depend on how loud the call is.
 import masks
 
-pub const max_block = 4096
+// A *batch* is 64 levels.
+pub const batches_per_block = 64
+pub const max_block = 64 * batches_per_block
 
 // A position in a block.
 pub type Offset = u16
-pub type Threshold = i32 where it >= 0
+
+// Room for a crossing at every other level, and for a row that's written past the last.
+pub const offsets_room = max_block / 2 + 8
+
+// A block's levels, as a bit each. One that's negative and not arming changes nothing in a scan.
+pub data Signs {
+  arming: [u64; batches_per_block] = [0; batches_per_block],
+  negative: [u64; batches_per_block] = [0; batches_per_block],
+}
+
+// Fills out a short block with levels that change nothing.
+pub inline fn Signs.end_at(edit self, count: Size) {
+  for batch in count / 64..batches_per_block {
+    unused = u64.max_value() <<% max(count - 64 * batch, 0)
+    @arming[batch] &= ~unused
+    @negative[batch] |= unused
+  }
+}
+
+fn is_set(mask: u64, bit: masks.Lane64) -> Bool { (mask >> bit) & 1 == 1 }
 
 // The definition of a crossing. Writes their positions to the start of `offsets`, and returns how
-// many there are. `is_armed` carries the scan from one block to the next.
-fn plain_scan(
-  levels: [i32],
-  threshold: Threshold,
-  edit is_armed: Bool,
-  edit offsets: [Offset],
-) -> Size {
-  require levels.size <= max_block, levels.size <= offsets.size
-
+// many there are. It clears the next eight, which `scan` writes on. `is_armed` carries the scan
+// from one block to the next.
+fn plain_scan(signs: Signs, edit is_armed: Bool, edit offsets: [Offset; offsets_room]) -> Size {
   var count: Size = 0
-  for at in 0..levels.size {
-    if levels[at] < -threshold {
+  for at in 0..max_block {
+    if is_set(signs.arming[at / 64], at % 64) {
       is_armed = true
-    } else if is_armed and levels[at] >= 0 {
+    } else if is_armed and not is_set(signs.negative[at / 64], at % 64) {
       is_armed = false
       offsets[count] = u16(at)
       count += 1
     }
   }
 
+  offsets[count..count + 8].fill(0)
   count
 }
 
-// Does what `plain_scan` does, 64 levels at a time.
-pub simd fn scan(
-  levels: [i32],
-  threshold: Threshold,
-  edit is_armed: Bool,
-  edit offsets: [Offset],
-) -> Size {
-  require levels.size <= max_block, levels.size <= offsets.size
-  claim same as plain_scan
+// Does what `plain_scan` does, a batch at a time.
+pub simd fn scan(signs: Signs, edit is_armed: Bool, edit offsets: [Offset; offsets_room]) -> Size {
+  tested claim same as plain_scan
   claim never allocates
   claim never frees
 
-  var count: Size = 0, at: Size = 0
-  while at + 64 <= levels.size {
-    invariant count <= at <= levels.size
-    invariant count == plain_scan.after(at).count and offsets == plain_scan.after(at).offsets
-    invariant is_armed == plain_scan.after(at).is_armed
+  // A whole batch acts like one level: it arms the scan, changes nothing, or leaves it unarmed.
+  arms = masks.bitmask_x64(batch => ends_armed(signs.arming[batch], signs.negative[batch], false))
+  keeps = masks.bitmask_x64(batch => ends_armed(signs.arming[batch], signs.negative[batch], true))
+  starts_armed = armed_before(arms, keeps, is_armed)
+  is_armed = ends_armed(arms, keeps, is_armed)
 
-    batch = levels[at..at + 64]
-    arming = masks.bitmask_x64(k => batch[k] < -threshold)
-    negative = masks.bitmask_x64(k => batch[k] < 0)
-    armed = armed_before(arming, negative, is_armed)
-    prove every i in at..at + 64 { plain_scan.after(i).is_armed == has_bit(armed, i - at) }
-
-    var found = armed & ~negative
-    spec var from = 0
-    while found != 0 {
-      invariant 0 <= from <= 64 and count <= at + from
-      invariant every k in 0..64 {
-        has_bit(found, k) == (k >= from and has_bit(armed, k) and levels[at + k] >= 0)
-      }
-
-      invariant count == plain_scan.after(at + from).count
-      invariant offsets == plain_scan.after(at + from).offsets
-
-      lane = masks.first_set_bit(found)
-      prove every i in at + from..=at + lane {
-        plain_scan.after(i).count == count and plain_scan.after(i).offsets == offsets
-      }
-
-      offsets[count] = u16(at + lane)
-      count += 1
-      found = masks.clear_first_set_bit(found)
-      spec from = lane + 1
-    }
-
-    prove every i in at + from..=at + 64 {
-      plain_scan.after(i).count == count and plain_scan.after(i).offsets == offsets
-    }
-
-    is_armed = batch[63] < -threshold or (batch[63] < 0 and armed >> 63 == 1)
-    at += 64
+  var count: Size = 0
+  var busy = starts_armed | masks.bitmask_x64(batch => signs.arming[batch] != 0)
+  while busy != 0 {
+    batch = masks.first_set_bit(busy)
+    negative = signs.negative[batch] | signs.arming[batch]
+    armed = armed_before(signs.arming[batch], negative, is_set(starts_armed, batch))
+    count = list_bits(armed & ~negative, 64 * batch, edit offsets, count)
+    busy = masks.clear_first_set_bit(busy)
   }
 
-  for rest in at..levels.size {
-    invariant count <= rest
-    invariant count == plain_scan.after(rest).count and offsets == plain_scan.after(rest).offsets
-    invariant is_armed == plain_scan.after(rest).is_armed
-
-    if levels[rest] < -threshold {
-      is_armed = true
-    } else if is_armed and levels[rest] >= 0 {
-      is_armed = false
-      offsets[count] = u16(rest)
-      count += 1
-    }
-  }
-
+  offsets[count..count + 8].fill(0)
   count
+}
+
+// Whether the scan is armed after a batch. The last level that changes anything decides, and the
+// mask that has that level is the greater number.
+inline fn ends_armed(arming: u64, negative: u64, is_armed: Bool) -> Bool {
+  disarming = ~(negative | arming)
+  if is_armed { arming >= disarming } else { arming > disarming }
 }
 
 // Bit k says whether the scan is armed when it comes to level k. Being armed travels as the carry
@@ -121,4 +99,46 @@ inline fn armed_before(arming: u64, negative: u64, is_armed: Bool) -> u64 {
 
   carry: u64 = if is_armed { 1 } else { 0 }
   (arming +% negative +% carry) ^ arming ^ negative
+}
+
+// Crossings are never side by side, so those in this many levels fit in a row of eight.
+const piece_bits = 11
+
+// The positions of the first eight bits that are set in each piece of a batch.
+const bit_positions = list_bit_positions()
+
+fn list_bit_positions() -> [[u8; 8]; 1 << piece_bits] {
+  var positions = [[u8(0); 8]; 1 << piece_bits]
+  for piece, edit row in positions {
+    var rest = u64(piece)
+    for edit position in row {
+      position = u8(masks.first_set_bit(rest))
+      rest = masks.clear_first_set_bit(rest)
+    }
+  }
+
+  positions
+}
+
+// Writes an offset for each of a batch's crossings from `count` on, and returns the new count. It
+// writes whole rows, since in hiss a branch for each crossing can't be predicted.
+inline fn list_bits(
+  found: u64,
+  start: Size,
+  edit offsets: [Offset; offsets_room],
+  count: Size,
+) -> Size {
+  require start < max_block
+
+  var end = count, starts = [u16(start); 8]
+  for i in 0..6 {
+    piece = Int((found >> (piece_bits * i)) % (1 << piece_bits))
+    var row = [u16(0); 8]
+    for k in 0..8 { row[k] = starts[k] +% u16(bit_positions[piece][k]) }
+    offsets[end..end + 8].copy_from(row)
+    for k in 0..8 { starts[k] = starts[k] +% piece_bits }
+    end += piece.count_ones()
+  }
+
+  end
 }

@@ -1,8 +1,18 @@
-fn crossings_of(levels: [i32], threshold: Threshold) -> List<Offset> {
-  var is_armed = false, offsets = List.filled(levels.size, u16(0))
-  count = scan(levels, threshold, edit is_armed, edit offsets)
-  offsets.truncate(count)
-  offsets
+fn signs_of(levels: [i32], threshold: i32) -> Signs {
+  var signs = Signs {}
+  for at, level in levels {
+    if level < -threshold { signs.arming[at / 64] |= u64(1) << (at % 64) }
+    if level < 0 { signs.negative[at / 64] |= u64(1) << (at % 64) }
+  }
+
+  signs.end_at(levels.size)
+  signs
+}
+
+fn crossings_of(levels: [i32], threshold: i32) -> List<Offset> {
+  var is_armed = false, offsets = [u16(0); offsets_room]
+  count = scan(signs_of(levels, threshold), edit is_armed, edit offsets)
+  offsets[..count]
 }
 
 test "a crossing is the first level at or above zero after a trough" {
@@ -19,6 +29,13 @@ test "a trough is remembered across batches" {
   rise = each(128, 191, 192, 199)
   levels[rise] = 0
   expect crossings_of(levels, 10) == [u16(rise)]
+}
+
+test "a short block ends as its last level left it" {
+  size = each(1, 63, 64, 65, 4_095, 4_096)
+  var levels = List.filled(size, i32(5)), is_armed = false, offsets = [u16(0); offsets_room]
+  levels[size - 1] = -11
+  expect scan(signs_of(levels, 10), edit is_armed, edit offsets) == 0 and is_armed
 }
 
 test "a full block at half the sample rate crosses at every other level" {
@@ -38,12 +55,16 @@ table Level | value: i32 {
 
 test "the fast scan agrees with the plain one" (runs: List<(Level, u8)>, starts_armed: Bool) {
   var levels = List<i32>()
-  for (level, length) in runs { levels.grow_by(1 + length % 40, level.value) }
+  for (level, length) in runs {
+    levels.grow_by(1 + if length < 240 { Int(length) % 40 } else { Int(length) }, level.value)
+  }
+
   levels.truncate(max_block)
 
-  var fast = List.filled(levels.size, u16(0)), is_fast_armed = starts_armed
-  var plain = List.filled(levels.size, u16(0)), is_plain_armed = starts_armed
-  expect scan(levels, 10, edit is_fast_armed, edit fast)
-    == plain_scan(levels, 10, edit is_plain_armed, edit plain)
+  signs = signs_of(levels, 10)
+  var fast = [u16(0); offsets_room], is_fast_armed = starts_armed
+  var plain = [u16(0); offsets_room], is_plain_armed = starts_armed
+  count = scan(signs, edit is_fast_armed, edit fast)
+  expect count == plain_scan(signs, edit is_plain_armed, edit plain)
   expect fast == plain and is_fast_armed == is_plain_armed
 }

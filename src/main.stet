@@ -2,9 +2,9 @@
 import cli
 import io
 import system
-import ./analyzer { Amplitude, Analyzer, Tuning }
-import ./crossings { max_block }
+import ./analyzer { Analyzer, Tuning }
 import ./frequency { Lowest, Rate }
+import ./high_pass { Amplitude }
 import ./pcm { Channel }
 import ./recording { Damage, Recording }
 import ./report { Report }
@@ -70,18 +70,14 @@ fn analyze(name: Str, path: Path?, options: Options) {
   var recording = open(path, options)
   rate = recording.layout.rate
   var analyzer = Analyzer(rate, options.tuning()), report = Report(name, rate)
-  var block = [i16(0); max_block]
-  loop {
-    read = recording.read_block(options.channel, edit block) catch e {
-      // The calls before the damage are still good.
-      analyzer.finish()
-      print_findings(edit analyzer, edit report, options.dots)
-      fail e
-    }
-
-    count = read else break
-    analyzer.add_block(block[..count])
+  recording.each_block(options.channel, sound => {
+    analyzer.add_block(sound)
     print_findings(edit analyzer, edit report, options.dots)
+  }) catch e {
+    // The calls before the damage are still good.
+    analyzer.finish()
+    print_findings(edit analyzer, edit report, options.dots)
+    fail e
   }
 
   analyzer.finish()

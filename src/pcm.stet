@@ -21,26 +21,25 @@ pub data Layout { rate: Rate, encoding: Encoding, channels: Channel }
 // The bytes of one sample from every channel.
 pub fn Layout.frame_size(self) -> Int { @encoding.size * @channels }
 
-// Fills `samples` from as many frames. Wider samples are scaled to 16 bits.
-pub simd fn Layout.decode(self, bytes: [u8], channel: Channel, edit samples: [i16]) {
-  require channel <= @channels, samples.size * @frame_size() == bytes.size
+// True if the frames are already what `decode` would write. Nearly every bat recorder's are.
+pub fn Layout.is_plain(self) -> Bool { @encoding is :int16 and @channels == 1 }
+
+// Fills `sound` with a 16-bit little-endian sample from each frame. Wider samples are scaled down.
+pub simd fn Layout.decode(self, frames: [u8], channel: Channel, edit sound: [u8]) {
+  require channel <= @channels, sound.size / 2 * @frame_size() == frames.size
   claim never allocates
   claim never frees
 
-  // Nearly every bat recorder writes this, and a fixed stride lets it be vectorized.
-  if @encoding is :int16 and @channels == 1 {
-    for i in 0..samples.size { samples[i] = i16.wrap(bytes.load_le16(2 * i)) }
-    return
-  }
-
   stride = @frame_size()
   channel_end = channel * @encoding.size
-  for i in 0..samples.size {
+  for i in 0..sound.size / 2 {
     end = i * stride + channel_end
-    samples[i] = match @encoding {
-      :int16 | :int24 | :int32 => i16.wrap(bytes.load_le16(end - 2))
-      :float32 => from_float(F32.from_bits(bytes.load_le32(end - 4)))
+    sample = match @encoding {
+      :int16 | :int24 | :int32 => frames.load_le16(end - 2)
+      :float32 => u16.wrap(from_float(F32.from_bits(frames.load_le32(end - 4))))
     }
+
+    sound.store_le16(2 * i, sample)
   }
 }
 

@@ -1,8 +1,9 @@
 fn decoded(encoding: Encoding, channels: Channel, channel: Channel, bytes: [u8]) -> List<i16> {
   layout = Layout { rate: 384_000, encoding, channels }
-  var samples = List.filled(bytes.size / layout.frame_size(), i16(0))
-  layout.decode(bytes, channel, edit samples)
-  samples
+  var sound = List.filled(2 * (bytes.size / layout.frame_size()), u8(0))
+  layout.decode(bytes, channel, edit sound)
+  expect not layout.is_plain() or sound == bytes
+  sound.load_le16s(sample => i16.wrap(sample))
 }
 
 test "16-bit samples come from the chosen channel" {

@@ -27,19 +27,22 @@ pub fn Recording.wav(take input: io.Reader, true_rate: Rate?) -> Recording {
   Recording { input, layout: header.layout, remaining: header.data_size }
 }
 
-// Reads samples into `block`, and returns how many, or none at the end. It returns whatever has
+// Passes a channel to `handle` as blocks of 16-bit little-endian samples. It passes on whatever has
 // arrived and doesn't wait for a full block, so that a live feed's calls aren't held up.
-pub fn Recording.read_block(edit self, channel: Channel, edit block: [i16; max_block]) -> Size? {
+pub fn Recording.each_block<E>(edit self, channel: Channel, handle: fn([u8]) fails E) {
   frame_size = @layout.frame_size()
-  if @remaining == 0 { return none }
-  buffered = @input.fill(frame_size)
-  if buffered == 0 and @remaining is none { return none }
-  available = min(buffered, @remaining else buffered)
-  if available < frame_size { fail Damage.cut_short }
+  var decoded = [u8(0); 2 * max_block]
+  while @remaining != 0 {
+    buffered = @input.fill(frame_size)
+    if buffered == 0 and @remaining is none { return }
+    available = min(buffered, @remaining else buffered)
+    if available < frame_size { fail Damage.cut_short }
 
-  count = min(available / frame_size, max_block)
-  @layout.decode(@input.buffered()[..count * frame_size], channel, edit block[..count])
-  @input.skip(count * frame_size)
-  if @remaining is some(left) { @remaining = left - count * frame_size }
-  count
+    count = min(available / frame_size, max_block)
+    frames = @input.buffered()[..count * frame_size]
+    if not @layout.is_plain() { @layout.decode(frames, channel, edit decoded[..2 * count]) }
+    handle(if @layout.is_plain() { frames } else { decoded[..2 * count] })
+    @input.skip(count * frame_size)
+    if @remaining is some(left) { @remaining = left - count * frame_size }
+  }
 }
