@@ -104,9 +104,19 @@ fn Divider.grouped_cycles(self) -> Int { @group?.cycles else 0 }
 inline fn steady_cycles(offsets: [Offset], longest_cycle: Cycle) -> Int {
   require offsets.size == cycles_per_dot + 1
 
+  // The offsets only rise, so this doesn't wrap.
+  var cycles = [u16(0); cycles_per_dot]
+  for k in 0..cycles_per_dot { cycles[k] = offsets[k + 1] -% offsets[k] }
+
+  // In a call it's nearly always all of them, which one test can tell.
+  var least = u16.max_value(), most: u16 = 0
+  for k in 0..cycles_per_dot { least = min(least, cycles[k]) }
+  for k in 0..cycles_per_dot { most = max(most, cycles[k]) }
+  if most <= longest_cycle and is_steady(least, most) { return cycles_per_dot }
+
   var shortest = longest_cycle, longest = 2
   for i in 0..cycles_per_dot {
-    cycle = Int(offsets[i + 1]) - offsets[i]
+    cycle = Int(cycles[i])
     shortest = min(shortest, cycle)
     longest = max(longest, cycle)
     if cycle > longest_cycle or not is_steady(shortest, longest) { return i }
