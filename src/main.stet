@@ -36,14 +36,22 @@ fn Options.tuning(self) -> Tuning {
 type Mismatch { message: Text }
 
 // The calls are taken even if they aren't shown, to make room for more.
-fn print_findings(edit analyzer: Analyzer, edit report: Report, shows_dots: Bool) {
+fn print_findings(
+  edit analyzer: Analyzer,
+  edit report: Report,
+  edit lines: List<u8>,
+  shows_dots: Bool,
+) {
+  lines.clear()
   while analyzer.next_call() is some(call) {
-    if not shows_dots { Console.print(report.call_line(call)) }
+    if not shows_dots { report.add_call(edit lines, call) }
   }
 
   if shows_dots {
-    for dot in analyzer.latest_dots() { Console.print(report.dot_line(dot)) }
+    for dot in analyzer.latest_dots() { report.add_dot(edit lines, dot) }
   }
+
+  if not lines.is_empty() { Stdout.write(lines) }
 }
 
 fn open(path: Path?, options: Options) -> Recording {
@@ -69,19 +77,19 @@ fn open(path: Path?, options: Options) -> Recording {
 fn analyze(name: Str, path: Path?, options: Options) {
   var recording = open(path, options)
   rate = recording.layout.rate
-  var analyzer = Analyzer(rate, options.tuning()), report = Report(name, rate)
+  var analyzer = Analyzer(rate, options.tuning()), report = Report(name, rate), lines = List<u8>()
   recording.each_block(options.channel, sound => {
     analyzer.add_block(sound)
-    print_findings(edit analyzer, edit report, options.dots)
+    print_findings(edit analyzer, edit report, edit lines, options.dots)
   }) catch e {
     // The calls before the damage are still good.
     analyzer.finish()
-    print_findings(edit analyzer, edit report, options.dots)
+    print_findings(edit analyzer, edit report, edit lines, options.dots)
     fail e
   }
 
   analyzer.finish()
-  print_findings(edit analyzer, edit report, options.dots)
+  print_findings(edit analyzer, edit report, edit lines, options.dots)
 }
 
 // Returns the exit code, after saying what went wrong, if anything did.

@@ -13,6 +13,13 @@ fn sweep(start: Int, length: Int, first: Int, last: Int) -> Call {
   }
 }
 
+fn Report.call_line(edit self, call: Call) -> Text {
+  var line = List<u8>()
+  @add_call(edit line, call)
+  expect line.pop() == '\n'
+  line.utf8_lossy()
+}
+
 test "a line has a call's measurements, and the interval since the one before" {
   var report = Report("a.wav", 384_000)
   expect report.call_line(Call { ..sweep(3_840, 1_920, 48, 64), harmonics: 1, echoes: 2 })
@@ -33,4 +40,35 @@ test "a name is quoted if it has to be" {
   var report = Report("north, \"B\".wav", 384_000)
   expect report.call_line(sweep(0, 384, 64, 64))
     == `"north, ""B"".wav",0.000000,48.000,48.000,0.000,1.000,,0,0`
+}
+
+type Thousandths = Decimal(3)
+type Millionths = Decimal(6)
+
+test "a number is written as a Decimal writes it" (count: i32) {
+  var out = List<u8>()
+  add_thousandths(edit out, count)
+  expect out.utf8_lossy() == Thousandths.units(count).text()
+}
+
+test "a dot's line is the one that Decimals and exact arithmetic make" (
+  seconds: u32,
+  samples: u32,
+  span: frequency.Span,
+  rate: Rate,
+) {
+  start = Int(seconds) * rate + samples
+  time = Millionths.units(Int(i128(start) * 1_000_000 / rate))
+  var out = List<u8>(), report = Report("a.wav", rate)
+  report.add_dot(edit out, Dot { start, span })
+  expect out.utf8_lossy() == "a.wav,{time},{Thousandths.units(8 * rate / span)}\n"
+}
+
+test "a line's time doesn't depend on the line before" (times: List<u16>) {
+  var report = Report("a", 8_000)
+  for time in times {
+    var out = List<u8>()
+    report.add_dot(edit out, Dot { start: Int(time) / 4 * 1_000, span: 16 })
+    expect out.utf8_lossy() == "a,{Millionths.units(Int(time) / 4 * 125_000)},4.000\n"
+  }
 }
