@@ -1,14 +1,21 @@
-// The command: reads each recording in turn, and prints its calls as they're found.
+// The command: analyzes files side by side and feeds as they arrive, and prints their calls in
+// order.
 import cli
+import cores
 import io
 import system
 import ./analyzer { Analyzer, Tuning }
+import ./findings { Findings }
 import ./frequency { Lowest, Rate }
 import ./high_pass { Amplitude }
 import ./pcm { Channel }
 import ./recording { Damage, Recording }
-import ./report { Report }
+import ./report
 import ./wav
+
+// The most that a file may hold while it waits for its turn to print: 16,000 calls, or about
+// 500,000 dots. One that has more is read again in its turn.
+const max_held_bytes = 1 << 20
 
 type EchoWindow = Duration where 0ms <= it <= 100ms, "has to be from 0ms to 100ms"
 
@@ -35,25 +42,6 @@ fn Options.tuning(self) -> Tuning {
 // A sound recording that the options don't fit.
 type Mismatch { message: Text }
 
-// The calls are taken even if they aren't shown, to make room for more.
-fn print_findings(
-  edit analyzer: Analyzer,
-  edit report: Report,
-  edit lines: List<u8>,
-  shows_dots: Bool,
-) {
-  lines.clear()
-  while analyzer.next_call() is some(call) {
-    if not shows_dots { report.add_call(edit lines, call) }
-  }
-
-  if shows_dots {
-    for dot in analyzer.latest_dots() { report.add_dot(edit lines, dot) }
-  }
-
-  if not lines.is_empty() { Stdout.write(lines) }
-}
-
 fn open(path: Path?, options: Options) -> Recording {
   input = io.reader_or_stdin(path)
   recording = if options.raw and options.rate is some(rate) {
@@ -74,27 +62,39 @@ fn open(path: Path?, options: Options) -> Recording {
   recording
 }
 
-fn analyze(name: Str, path: Path?, options: Options) {
-  var recording = open(path, options)
-  rate = recording.layout.rate
-  var analyzer = Analyzer(rate, options.tuning()), report = Report(name, rate), lines = List<u8>()
+// Passes the findings to `handle` after each block, and at the end.
+fn analyze<E>(
+  edit recording: Recording,
+  options: Options,
+  edit findings: Findings,
+  handle: fn(edit Findings) fails E,
+) {
+  var analyzer = Analyzer(recording.layout.rate, options.tuning())
   recording.each_block(options.channel, sound => {
     analyzer.add_block(sound)
-    print_findings(edit analyzer, edit report, edit lines, options.dots)
+    findings.gather(edit analyzer)
+    handle(edit findings)
   }) catch e {
     // The calls before the damage are still good.
     analyzer.finish()
-    print_findings(edit analyzer, edit report, edit lines, options.dots)
+    findings.gather(edit analyzer)
+    handle(edit findings)
     fail e
   }
 
   analyzer.finish()
-  print_findings(edit analyzer, edit report, edit lines, options.dots)
+  findings.gather(edit analyzer)
+  handle(edit findings)
 }
 
-// Returns the exit code, after saying what went wrong, if anything did.
-fn analyze_or_explain(name: Str, path: Path?, options: Options) -> u8 {
-  analyze(name, path, options) catch failure {
+// Prints findings as they come. Returns the exit code, after saying what went wrong, if anything
+// did.
+fn analyze_in_turn(name: Str, path: Path?, options: Options) -> u8 {
+  {
+    var recording = open(path, options), lines = List<u8>()
+    var findings = Findings(name, recording.layout.rate, options.dots)
+    analyze(edit recording, options, edit findings, (edit found) => found.print(edit lines))
+  } catch failure {
     message: Text = match failure {
       io.Error(e) => e.unquoted()
       wav.Problem(problem) => "{name}: {problem.message}"
@@ -108,15 +108,77 @@ fn analyze_or_explain(name: Str, path: Path?, options: Options) -> u8 {
   0
 }
 
-fn main() -> u8 {
+type TooMuchToHold {}
+
+// Returns none if the file has to wait for its turn, because it has too much to hold or a problem
+// to report.
+fn analyze_ahead(file: cli.FileOrDash, options: Options, max_held: Size) -> Findings? {
+  {
+    var recording = open(file.path(), options)
+    var findings = Findings(file.text(), recording.layout.rate, options.dots)
+    analyze(edit recording, options, edit findings, (edit found) => {
+      if found.size() > max_held { fail TooMuchToHold {} }
+    })
+
+    findings
+  } catch _ {
+    none
+  }
+}
+
+// Analyzes files on every core, and prints what `analyze_in_turn` would for each of them.
+fn analyze_together(files: [cli.FileOrDash], options: Options, max_held: Size) -> u8 {
+  printer = cores.fold(
+    files,
+    :in_order,
+    Printer {},
+    file => analyze_ahead(file, options, max_held),
+    (edit printer, take ahead) => {
+      file = files[printer.next]
+      printer.next += 1
+      if edit ahead is some(findings) {
+        findings.print(edit printer.lines)
+      } else {
+        printer.exit_code =
+          max(printer.exit_code, analyze_in_turn(file.text(), file.path(), options))
+      }
+    },
+  )
+
+  printer.exit_code
+}
+
+type Printer { next: Size = 0, lines: List<u8> = [], exit_code: u8 = 0 }
+
+// Anything else may be live, and can't be read twice.
+fn is_regular(file: cli.FileOrDash) -> Bool {
+  stat = io.stat(file.path() else return false) catch _ { none }
+  stat?.kind is some(:file)
+}
+
+fn run(max_held: Size) -> u8 {
   options = cli.read<Options>("batzc") catch e { return cli.report(e) }
   Console.print(if options.dots { report.dot_header } else { report.call_header })
-  if options.files.is_empty() { return analyze_or_explain("-", none, options) }
+  if options.files.is_empty() { return analyze_in_turn("-", none, options) }
 
-  var exit_code: u8 = 0
-  for file in options.files {
-    exit_code = max(exit_code, analyze_or_explain(file.text(), file.path(), options))
+  // Nothing is looked at until any feed before it has ended, since it may not be complete till
+  // then.
+  var exit_code: u8 = 0, rest = options.files[..]
+  while rest.first() is some(first) {
+    count = max(rest.find_where(file => not is_regular(file)) else rest.size, 1)
+    exit_code = max(
+      exit_code,
+      if count == 1 {
+        analyze_in_turn(first.text(), first.path(), options)
+      } else {
+        analyze_together(rest[..count], options, max_held)
+      },
+    )
+
+    rest = rest[count..]
   }
 
   exit_code
 }
+
+fn main() -> u8 { run(max_held_bytes) }

@@ -77,6 +77,42 @@ test "a file that can't be read doesn't stop the others" with scenarios {
   })
 }
 
+test "files print together what they print alone, however little each may hold" with scenarios {
+  max_held = each(0, 100, max_held_bytes)
+  options = each("--raw --rate 192000", "--raw --rate 192000 --dots")
+  names = ["a.raw", "quiet.raw", "cut.raw", "one.raw", "-", "one.raw", "gone.raw", "a.raw", "a.raw"]
+  sound = raw_bytes(bat_pass())
+  scenarios.run(() => run(max_held), autostart: false, () => {
+    write_file("a.raw", sound)
+    write_file("one.raw", sound[..3_000])
+    write_file("cut.raw", sound[..3_001])
+    write_file("quiet.raw", List.filled(500, u8(0)))
+
+    var expected = CommandResult { exit_code: 1, stdout: run_command(options).stdout }
+    for name in names {
+      alone = run_command("{options} {name}", input: sound)
+      expected.stdout += alone.stdout.cut('\n').1 else ""
+      expected.stderr += alone.stderr
+    }
+
+    expect run_command("{options} {names.join(" ")}", input: sound) == expected
+  })
+}
+
+test "files that come after a live feed are read once it has ended" with scenarios {
+  with_tool(() => {
+    write_file("later.raw", "")
+    process = start_command("--raw --rate 192000 a.raw a.raw - later.raw a.raw")
+    before = header + lines("a.raw") + lines("a.raw")
+    expect becomes_true(1s, () => process.stdout() == before)
+
+    write_file("later.raw", raw_bytes(bat_pass()))
+    process.close_input()
+    expect process.wait_for_exit(1s) == 0
+    expect process.stdout() == before + lines("later.raw") + lines("a.raw")
+  })
+}
+
 test "a rate that's too low to hold a call is an error, and not a quiet night" with scenarios {
   with_tool(() => {
     expect run_command("--raw --rate 8000 a.raw") == CommandResult {
