@@ -110,6 +110,68 @@ test "the size of the blocks changes nothing" (drawn: [(u8, u8, u8); 4], block_s
     == calls_in(samples, 192_000, max_block, tuning)
 }
 
+// The dots of a whole recording, found a sample at a time and with no blocks.
+fn plain_dots(samples: [i16], rate: Rate, tuning: Tuning) -> List<Dot> {
+  longest_cycle = rate / tuning.lowest
+  reach = max(longest_cycle / 4, 1)
+  var is_armed = false, found = List<Dot>(), last: Int? = none, cycles = List<Int>()
+  for at in reach..samples.size - reach {
+    level = samples[at - reach..at + reach + 1].sum(other => Int(samples[at]) - other)
+    if level < -tuning.threshold * (2 * reach + 1) { is_armed = true }
+    if level < 0 or not is_armed { continue }
+
+    is_armed = false
+    cycle = at - (replace(edit last, at) else continue)
+    if cycles.any(other => (cycle - other).abs() > 1 + min(cycle, other) / 4) { cycles.clear() }
+    if cycle > longest_cycle { cycles.clear() } else { cycles.push(cycle) }
+    if cycles.size == 8 {
+      found.push(Dot { start: at - cycles.sum(), span: cycles.sum() })
+      cycles.clear()
+    }
+  }
+
+  found
+}
+
+fn dots_in(samples: [i16], rate: Rate, block_size: Int, tuning: Tuning) -> List<Dot> {
+  var analyzer = Analyzer(rate, tuning), found = List<Dot>()
+  for block in raw_bytes(samples).chunks(2 * block_size) {
+    analyzer.add_block(block)
+    found.extend(analyzer.latest_dots())
+  }
+
+  found
+}
+
+test "the dots are those that a plain analysis finds, in silence, hiss and calls" (seed: u32) {
+  var rng = random.new(Int(seed)), samples = List<i16>()
+  for _ in 0..4 {
+    length = 0.1 + 2.0 * rng.float()
+    chirp = Chirp {
+      at: 0.0,
+      length,
+      from: 5.0 + 90.0 * rng.float(),
+      to: 5.0 + 90.0 * rng.float(),
+      amplitude: F64(rng.below(1 << rng.below(16))),
+    }
+
+    samples.append(recording(192_000, 1.5 * length, [chirp], hiss: rng.below(1 << rng.below(11))))
+  }
+
+  tuning = Tuning { ..usual, threshold: rng.below(200), lowest: 4_000 + rng.below(30_000) }
+  expect dots_in(samples, 192_000, 1 + rng.below(16 << rng.below(9)), tuning)
+    == plain_dots(samples, 192_000, tuning)
+}
+
+test "a crossing that was armed in one block is found in a quiet one" {
+  // The tone stops in a trough, and a ripple holds off its last crossing until all else is quiet.
+  var samples = List.filled_by(500, i => if i < 350 and i % 40 < 20 { i16(400) } else { -400 })
+  samples[345] = -399
+  expected = plain_dots(samples, 384_000, usual)
+  expect expected.size == 1
+  expect dots_in(samples, 384_000, each(1..20), usual) == expected
+}
+
 test "a full-scale tone at half the sample rate fills every buffer" {
   rate = each(16_000, 384_000, 8_000_000)
   samples =

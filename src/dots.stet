@@ -115,14 +115,14 @@ inline fn steady_cycles(offsets: [Offset], longest_cycle: Cycle) -> Int {
   if most <= longest_cycle and is_steady(least, most) { return cycles_per_dot }
 
   var shortest = longest_cycle, longest = 2
-  for i in 0..cycles_per_dot {
+  for i in 0..cycles_per_dot - 1 {
     cycle = Int(cycles[i])
     shortest = min(shortest, cycle)
     longest = max(longest, cycle)
     if cycle > longest_cycle or not is_steady(shortest, longest) { return i }
   }
 
-  cycles_per_dot
+  cycles_per_dot - 1
 }
 
 // Returns a crossing that begins a group, given that `from` does, with no dot between the two.
