@@ -35,6 +35,8 @@
   counts as a harmonic. A folded pulse doesn't hold the window open.
 - `--dots` shows every dot, including those of echoes, harmonics and noise.
 - Each file is timed from its own start, and nothing is folded from one file into another.
+- Files are read ahead of their turn to print, but never past a pipe or standard input that's named
+  before them and hasn't ended.
 - A live call is printed once its echo window has passed, and any pulse that began in it has ended.
   A steady tone is one long call, which is printed when it stops.
 - A WAV whose data size is 0 or all ones is read to its end, and so is a piped one that gives about

@@ -16,8 +16,12 @@ Build it with `stet release -o out/batzc`, and put out/ on your PATH.
     $ cat feed.raw | batzc --raw --rate 384000    # a live feed, with your detector in place of cat
 
 It reads WAV and RF64 (16, 24 or 32-bit integers, or 32-bit floats) from files or a pipe, and with
-`--raw`, bare 16-bit little-endian samples. Rates are from 8 kHz to 8 MHz. A 12-hour night at
-384 kHz took about 30 seconds, and under 1 MB of memory.
+`--raw`, bare 16-bit little-endian samples. Rates are from 8 kHz to 8 MHz.
+
+Files are analyzed on every core, and printed in the order that you name them. Set `STET_CORES` to
+use fewer. On four cores with AVX-512, a 12-hour night of 15-second files at 384 kHz, already in the
+system's cache, took about 2 seconds and 6 MB of memory. Piped in as one feed it took about 12
+seconds, which is nearly all the pipe's own time, and 2 MB.
 
 | Option | Default | |
 |-|-|-|
@@ -48,17 +52,23 @@ of the call on either side. NOTES.md has the finer rules.
 Proved, for every input:
 - A dot's frequency is above zero, at most half the sample rate, and rounded as stated above. Calls
   take theirs from dots. Measuring a dot's samples and printing the result are only tested.
-- The fast scan finds the same number of crossings as the sample-by-sample scan, at the same places.
 - Of the calls that folding lets through for a recording, none is a harmonic or an echo of another.
   That needs pulses to be handed over on time, which is checked on every call. Finding the pulses
   is only tested.
 - The rule marks any part of a call or its harmonic that returns within the window. It spares a
   pulse that comes after both windows, or stays more than a tenth below the call. A pulse that it
   doesn't mark is accepted. That it then stays, unless it's a later call's harmonic, is only tested.
-- Decoding and analyzing a block never allocate or free. Reading input and printing lines may.
+- Decoding and analyzing a block never allocate or free. Reading input, and holding and printing
+  what's found, may.
 - No WAV header makes its reader crash.
 
-Only tested, and on made-up sound, since no field recordings were at hand: the filter, how close the
+Compared with a plain version on generated input, but not proved:
+- The fast scan finds the same number of crossings as the sample-by-sample scan, at the same places.
+- The fast way of making dots gives the same ones as taking a crossing at a time.
+- The filter puts each level on the right side of zero and of the threshold, and a block that it
+  skips as quiet has no crossings.
+
+Only tested, and on made-up sound, since no field recordings were at hand: how close the
 measurements are, that noise makes no calls, that each pulse is counted once, that the way a feed is
-cut up changes nothing, and how damaged files are reported. That the fixed buffers have room is
-tested, and checked as the program runs.
+cut up changes nothing, that files print together what they print alone, and how damaged files are
+reported. That the fixed buffers have room is tested, and checked as the program runs.

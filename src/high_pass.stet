@@ -42,7 +42,7 @@ pub fn Filter.level_count(self) -> Size { max(@filled - @width(), 0) }
 pub simd fn Filter.load(edit self, sound: [u8]) {
   require sound.size <= 2 * max_block, sound.size % 2 == 0
 
-  simd512.enable()
+  simd512.enable()  // This only adds a version for processors that have AVX-512.
   kept = min(@filled, @width())
   @samples.copy_items(@filled - kept, 0, kept)
   @filled = kept + sound.size / 2

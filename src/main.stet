@@ -1,5 +1,4 @@
-// The command: analyzes files side by side and feeds as they arrive, and prints their calls in
-// order.
+// The command: analyzes files side by side and feeds as they arrive, and prints calls in order.
 import cli
 import cores
 import io
@@ -87,8 +86,7 @@ fn analyze<E>(
   handle(edit findings)
 }
 
-// Prints findings as they come. Returns the exit code, after saying what went wrong, if anything
-// did.
+// Prints findings as they come. Returns the exit code, after reporting any problem.
 fn analyze_in_turn(name: Str, path: Path?, options: Options) -> u8 {
   {
     var recording = open(path, options), lines = List<u8>()
@@ -161,8 +159,7 @@ fn run(max_held: Size) -> u8 {
   Console.print(if options.dots { report.dot_header } else { report.call_header })
   if options.files.is_empty() { return analyze_in_turn("-", none, options) }
 
-  // Nothing is looked at until any feed before it has ended, since it may not be complete till
-  // then.
+  // A file isn't looked at until any feed before it has ended, since it may not be complete yet.
   var exit_code: u8 = 0, rest = options.files[..]
   while rest.first() is some(first) {
     count = max(rest.find_where(file => not is_regular(file)) else rest.size, 1)
