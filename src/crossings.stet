@@ -5,6 +5,8 @@
 // where its time would depend on how loud the call is.
 import masks
 
+part proofs/crossings
+
 // A *batch* is 64 levels.
 pub const batches_per_block = 64
 pub const max_block = 64 * batches_per_block
@@ -32,12 +34,57 @@ pub inline fn Signs.end_at(edit self, count: Size) {
 
 fn is_set(mask: u64, bit: masks.Lane64) -> Bool { (mask >> bit) & 1 == 1 }
 
+pub spec fn Signs.is_arming(self, at: Int) -> Bool {
+  0 <= at < max_block and has_bit(@arming[at / 64], at % 64)
+}
+
+pub spec fn Signs.is_negative(self, at: Int) -> Bool {
+  0 <= at < max_block and has_bit(@negative[at / 64], at % 64)
+}
+
+// Whether the scan is armed when it comes to a level.
+pub spec fn Signs.is_armed_at(self, was_armed: Bool, at: Int) -> Bool {
+  if at <= 0 { return was_armed }
+  @is_arming(at - 1) or (@is_negative(at - 1) and @is_armed_at(was_armed, at - 1))
+}
+
+pub spec fn Signs.is_crossing(self, was_armed: Bool, at: Int) -> Bool {
+  @is_armed_at(was_armed, at) and not @is_arming(at) and not @is_negative(at)
+}
+
+// The positions of the crossings before `end`. There's at most one for every other level.
+pub spec fn Signs.crossings(self, was_armed: Bool, end: Int) -> List<Int> {
+  claim if end >= 0 {
+    2 * result.size + Int(@is_armed_at(was_armed, end)) <= end + 1
+  }
+
+  if end <= 0 { return [] }
+  before = @crossings(was_armed, end - 1)
+  if @is_crossing(was_armed, end - 1) { before + [end - 1] } else { before }
+}
+
+pub spec fn begins_with(offsets: [Offset], positions: [Int]) -> Bool {
+  positions.size <= offsets.size and every i in 0..positions.size { offsets[i] == positions[i] }
+}
+
 // The definition of a crossing. Writes their positions to the start of `offsets`, and returns how
 // many there are. It clears the next eight, which `scan` writes on. `is_armed` carries the scan
 // from one block to the next.
 fn plain_scan(signs: Signs, edit is_armed: Bool, edit offsets: [Offset; offsets_room]) -> Size {
+  spec all = signs.crossings(old is_armed, max_block)
+  claim result == all.size and begins_with(offsets, all)
+  claim is_armed == signs.is_armed_at(old is_armed, max_block)
+  claim every i in result..offsets_room {
+    offsets[i] == if i < result + 8 { 0 } else { (old offsets)[i] }
+  }
+
   var count: Size = 0
   for at in 0..max_block {
+    invariant is_armed == signs.is_armed_at(old is_armed, at)
+    invariant count == signs.crossings(old is_armed, at).size
+    invariant begins_with(offsets, signs.crossings(old is_armed, at))
+    invariant every i in count..offsets_room { offsets[i] == (old offsets)[i] }
+
     if is_set(signs.arming[at / 64], at % 64) {
       is_armed = true
     } else if is_armed and not is_set(signs.negative[at / 64], at % 64) {
@@ -53,7 +100,11 @@ fn plain_scan(signs: Signs, edit is_armed: Bool, edit offsets: [Offset; offsets_
 
 // Does what `plain_scan` does, a batch at a time.
 pub simd fn scan(signs: Signs, edit is_armed: Bool, edit offsets: [Offset; offsets_room]) -> Size {
-  tested claim same as plain_scan
+  spec all = signs.crossings(old is_armed, max_block)
+  claim result == all.size and begins_with(offsets, all)
+  claim is_armed == signs.is_armed_at(old is_armed, max_block)
+  claim same as plain_scan
+  claim never panics
   claim never allocates
   claim never frees
 
@@ -61,18 +112,34 @@ pub simd fn scan(signs: Signs, edit is_armed: Bool, edit offsets: [Offset; offse
   arms = masks.bitmask_x64(batch => ends_armed(signs.arming[batch], signs.negative[batch], false))
   keeps = masks.bitmask_x64(batch => ends_armed(signs.arming[batch], signs.negative[batch], true))
   starts_armed = armed_before(arms, keeps, is_armed)
+  proof block_is_followed(signs, is_armed, arms, keeps)
   is_armed = ends_armed(arms, keeps, is_armed)
 
   var count: Size = 0
   var busy = starts_armed | masks.bitmask_x64(batch => signs.arming[batch] != 0)
+  spec var done = 0
   while busy != 0 {
+    invariant 0 <= done <= 64
+    invariant every k in 0..64 {
+      has_bit(busy, k) == (k >= done and (has_bit(starts_armed, k) or signs.arming[k] != 0))
+    }
+
+    invariant count == signs.crossings(old is_armed, 64 * done).size
+    invariant begins_with(offsets, signs.crossings(old is_armed, 64 * done))
+    invariant every i in count + 8..offsets_room { offsets[i] == (old offsets)[i] }
+    decreases 64 - done
+
     batch = masks.first_set_bit(busy)
     negative = signs.negative[batch] | signs.arming[batch]
     armed = armed_before(signs.arming[batch], negative, is_set(starts_armed, batch))
+    proof idle_batches_add_nothing(signs, old is_armed, done, batch)
+    proof found_are_crossings(signs, old is_armed, batch, armed)
     count = list_bits(armed & ~negative, 64 * batch, edit offsets, count)
     busy = masks.clear_first_set_bit(busy)
+    spec done = batch + 1
   }
 
+  proof idle_batches_add_nothing(signs, old is_armed, done, 64)
   offsets[count..count + 8].fill(0)
   count
 }
@@ -88,28 +155,35 @@ inline fn ends_armed(arming: u64, negative: u64, is_armed: Bool) -> Bool {
 // of an addition does: an arming level starts it, a negative one passes it on, and others end it.
 inline fn armed_before(arming: u64, negative: u64, is_armed: Bool) -> u64 {
   claim has_bit(result, 0) == is_armed by bits
-  claim every k in 0..63 {
-    has_bit(result, k + 1)
-      == if has_bit(arming, k) == has_bit(negative, k) {
-        has_bit(arming, k)
-      } else {
-        has_bit(result, k)
-      }
-  } by bits
+  claim is_carried(arming, negative, result) by bits
 
   carry: u64 = if is_armed { 1 } else { 0 }
   (arming +% negative +% carry) ^ arming ^ negative
+}
+
+spec fn is_carried(arming: u64, negative: u64, armed: u64) -> Bool {
+  every k in 0..63 {
+    has_bit(armed, k + 1)
+      == if has_bit(arming, k) == has_bit(negative, k) {
+        has_bit(arming, k)
+      } else {
+        has_bit(armed, k)
+      }
+  }
 }
 
 // Crossings are never side by side, so those in this many levels fit in a row of eight.
 const piece_bits = 11
 
 // The positions of the first eight bits that are set in each piece of a batch.
+type BitPositions { rows: [[u8; 8]; 1 << piece_bits] }
+  claim every piece in 0..1 << piece_bits { is_row_of(u64(piece), @rows[piece]) }
+
 const bit_positions = list_bit_positions()
 
-fn list_bit_positions() -> [[u8; 8]; 1 << piece_bits] {
-  var positions = [[u8(0); 8]; 1 << piece_bits]
-  for piece, edit row in positions {
+fn list_bit_positions() -> BitPositions {
+  var rows = [[u8(0); 8]; 1 << piece_bits]
+  for piece, edit row in rows {
     var rest = u64(piece)
     for edit position in row {
       position = u8(masks.first_set_bit(rest))
@@ -117,7 +191,11 @@ fn list_bit_positions() -> [[u8; 8]; 1 << piece_bits] {
     }
   }
 
-  positions
+  for piece, row in rows {
+    if not check_row(u64(piece), row) { panic("each row lists its piece's bits") }
+  }
+
+  BitPositions { rows }
 }
 
 // Writes an offset for each of a batch's crossings from `count` on, and returns the new count. It
@@ -129,12 +207,37 @@ inline fn list_bits(
   count: Size,
 ) -> Size {
   require start < max_block
+  spec bits = set_bits(found, start, 64)
+  proved require has_no_neighbors(found), count + bits.size + 8 <= offsets_room
+  claim result == count + bits.size
+  claim every i in count..result { offsets[i] == bits[i - count] }
+  claim every i in 0..offsets_room {
+    if i < count or i >= result + 8 { offsets[i] == (old offsets)[i] }
+  }
 
+  claim never panics
+
+  prove set_bits(found, start, 66) == bits by { unfold set_bits(found, start, 66) 2 }
   var end = count, starts = [u16(start); 8]
   for i in 0..6 {
+    spec listed = set_bits(found, start, piece_bits * i)
+
+    invariant every k in 0..8 { starts[k] == start + piece_bits * i }
+    invariant end == count + listed.size
+    invariant end + 8 <= offsets_room
+    invariant every j in count..end { offsets[j] == listed[j - count] }
+    invariant every j in 0..offsets_room {
+      if j < count or j >= end + 8 { offsets[j] == (old offsets)[j] }
+    }
+
     piece = Int((found >> (piece_bits * i)) % (1 << piece_bits))
+    proof piece_has_its_bits(found, i)
+    proof piece_is_next(found, start, piece_bits * i, u64(piece), piece_bits)
+    proof few_bits_are_set(u64(piece), 0, piece_bits)
+    proof set_bits_grow(found, start, piece_bits * (i + 1), 66)
+    prove is_row_of(u64(piece), bit_positions.rows[piece])
     var row = [u16(0); 8]
-    for k in 0..8 { row[k] = starts[k] +% u16(bit_positions[piece][k]) }
+    for k in 0..8 { row[k] = starts[k] +% u16(bit_positions.rows[piece][k]) }
     offsets[end..end + 8].copy_from(row)
     for k in 0..8 { starts[k] = starts[k] +% piece_bits }
     end += piece.count_ones()
