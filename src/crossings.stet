@@ -25,8 +25,20 @@ pub data Signs {
 
 // Fills out a short block with levels that change nothing.
 pub inline fn Signs.end_at(edit self, count: Size) {
+  claim every at in 0..max_block {
+    @is_arming(at) == (at < count and (old self).is_arming(at))
+      and @is_negative(at) == (at >= count or (old self).is_negative(at))
+  }
+
   for batch in count / 64..batches_per_block {
+    invariant every at in 0..max_block {
+      is_unused = count <= at < 64 * batch
+      @is_arming(at) == (not is_unused and (old self).is_arming(at))
+        and @is_negative(at) == (is_unused or (old self).is_negative(at))
+    }
+
     unused = u64.max_value() <<% max(count - 64 * batch, 0)
+    prove every k in 0..64 { has_bit(unused, k) == (64 * batch + k >= count) }
     @arming[batch] &= ~unused
     @negative[batch] |= unused
   }

@@ -6,7 +6,9 @@
 // with zero and the threshold, so that's all that is kept.
 import masks
 import cpu/simd512
-import ./crossings { Signs, max_block }
+import ./crossings { Signs, batches_per_block, max_block }
+
+part proofs/high_pass
 
 const max_reach = 2_000
 const max_width = 2 * max_reach + 1
@@ -16,6 +18,15 @@ pub type Reach = Int where 1 <= it <= max_reach
 
 // How far below zero a 16-bit sample has to go for its cycle to count.
 pub type Amplitude = Int where 0 <= it <= 32_767
+
+spec fn window_sum(samples: [i16], first: Int, width: Int) -> Int {
+  if 0 <= first <= first + width <= samples.size { samples[first..first + width].sum() } else { 0 }
+}
+
+// The definition of a level, in exact numbers, for the window that begins at `first`.
+pub spec fn level(samples: [i16], reach: Int, first: Int) -> Int {
+  (samples.get(first + reach) else 0) * (2 * reach + 1) - window_sum(samples, first, 2 * reach + 1)
+}
 
 pub type Filter {
   pub readonly reach: Reach,
@@ -28,6 +39,7 @@ pub type Filter {
   lowest: i16 = 0,
   highest: i16 = 0,
 } where 1 <= filled <= 2 * reach + 1 + max_block
+  claim every i in 0..@filled { @lowest <= @samples[i] <= @highest }
 
 pub fn Filter.new(reach: Reach, threshold: Amplitude) -> Filter { Filter { reach, threshold } }
 
@@ -38,9 +50,12 @@ fn Filter.width(self) -> Int { 2 * @reach + 1 }
 // sample at `reach`.
 pub fn Filter.level_count(self) -> Size { max(@filled - @width(), 0) }
 
+pub spec fn Filter.level_at(self, at: Int) -> Int { level(@samples, @reach, at + 1) }
+
 // Moves on to the next block, which is 16-bit little-endian samples.
 pub simd fn Filter.load(edit self, sound: [u8]) {
   require sound.size <= 2 * max_block, sound.size % 2 == 0
+  claim never panics
 
   simd512.enable()  // This only adds a version for processors that have AVX-512.
   kept = min(@filled, @width())
@@ -50,6 +65,8 @@ pub simd fn Filter.load(edit self, sound: [u8]) {
   var lowest = i16.max_value(), highest = i16.min_value()
   edit added = @samples[kept..@filled]
   for i in 0..added.size {
+    invariant every j in 0..i { lowest <= added[j] <= highest }
+
     sample = i16.wrap(sound.load_le16(2 * i))
     added[i] = sample
     lowest = min(lowest, sample)
@@ -57,7 +74,11 @@ pub simd fn Filter.load(edit self, sound: [u8]) {
   }
 
   // Whole rows are quicker, and a few samples too many can only loosen the bound.
-  for sample in @samples[..kept.round_up(32)] {
+  for i, sample in @samples[..kept.round_up(32)] {
+    invariant every j in 0..@filled {
+      if j < i or j >= kept { lowest <= @samples[j] <= highest }
+    }
+
     lowest = min(lowest, sample)
     highest = max(highest, sample)
   }
@@ -67,21 +88,40 @@ pub simd fn Filter.load(edit self, sound: [u8]) {
 
 fn Filter.range(self) -> Int { Int(@highest) - @lowest }
 
+fn Filter.midpoint(self) -> Int { @lowest + @range() / 2 }
+
 // A level below this arms the scan.
-fn Filter.floor(self) -> Int { -@threshold * @width() }
+pub fn Filter.floor(self) -> Int { -@threshold * @width() }
 
 // If this is true, no level in the block arms the scan. That's because a level is the sum of its
 // center's differences from the rest of its window.
-pub fn Filter.is_quiet(self) -> Bool { -2 * @reach * @range() >= @floor() }
+pub fn Filter.is_quiet(self) -> Bool {
+  claim if result {
+    every at in 0..@level_count() { @level_at(at) >= @floor() }
+  }
+
+  prove every at in 0..@level_count() { @level_at(at) >= -2 * @reach * @range() } by {
+    level_is_bounded(self, at)
+  }
+
+  -2 * @reach * @range() >= @floor()
+}
+
+// Hiss can be filtered in 16 bits, where twice as many samples go in a vector.
+fn Filter.is_narrow(self) -> Bool {
+  @range().ceil_div(2) * @width() <= i16.max_value() and @floor() > i16.min_value()
+}
 
 // Compares each of the block's levels with zero and the threshold.
 pub fn Filter.compare(self, edit signs: Signs) {
-  // Hiss can be filtered in 16 bits, where twice as many samples go in a vector.
-  if @range().ceil_div(2) * @width() <= i16.max_value() and @floor() > i16.min_value() {
-    @compare_narrow(edit signs)
-  } else {
-    @compare_wide(edit signs)
+  claim every at in 0..max_block {
+    signs.is_arming(at) == (at < @level_count() and @level_at(at) < @floor())
+      and signs.is_negative(at) == (at >= @level_count() or @level_at(at) < 0)
   }
+
+  claim never panics
+
+  if @is_narrow() { @compare_narrow(edit signs) } else { @compare_wide(edit signs) }
 
   signs.end_at(@level_count())
 }
@@ -93,25 +133,27 @@ pub fn Filter.compare(self, edit signs: Signs) {
 // scaled center, so both are exact even if they wrap on the way. Their difference may saturate,
 // which leaves it on the same side of zero and of the floor.
 simd fn Filter.compare_narrow(self, edit signs: Signs) {
-  (reach, width, floor) = (@reach, @width(), i16(@floor()))
-  middle = i16.wrap((@lowest + @range() / 2) * width)
+  proved require @is_narrow()
+  claim @has_compared(signs, batches_per_block)
+  claim never panics
+
+  (width, floor) = (@width(), i16(@floor()))
+  middle = i16.wrap(@midpoint() * width)
   var sums = [i16.wrap(@sum_before_block()) -% middle; 32], earlier = [[i16(0); 32]; 5]
+  prove every first in -64..=0 { @sum_at(first) == @sum_at(0) }
   for batch in 0..@level_count().ceil_div(64) {
+    invariant @has_narrow_row(64 * batch, middle, sums, earlier) and @has_compared(signs, batch)
+
     var levels = [[i16(0); 32]; 2]
     for row in 0..2 {
-      at = 64 * batch + 32 * row
-      var changes = [i16(0); 32]
-      for k in 0..32 { changes[k] = @samples[at + width + k] -% @samples[at + k] }
-      for step in 0..5 {
-        behind = delayed(edit earlier[step], changes, 1 << step)
-        for k in 0..32 { changes[k] = changes[k] +% behind[k] }
+      invariant @has_narrow_row(64 * batch + 32 * row, middle, sums, earlier)
+      invariant every k in 0..min(32 * row, @level_count() - 64 * batch) {
+        levels[k / 32][k % 32] == @level_at(64 * batch + k).clamp(-32_768, 32_767)
       }
 
-      for k in 0..32 { sums[k] = sums[k] +% changes[k] }
-      for k in 0..32 {
-        center = @samples[at + reach + 1 + k] *% i16(width) -% middle
-        levels[row][k] = center.saturating_sub(sums[k])
-      }
+      at = 64 * batch + 32 * row
+      @next_narrow_row(at, middle, edit sums, edit earlier)
+      levels[row] = @narrow_levels(at, middle, sums)
     }
 
     signs.arming[batch] = masks.bitmask_x64(k => levels[k / 32][k % 32] < floor)
@@ -119,46 +161,183 @@ simd fn Filter.compare_narrow(self, edit signs: Signs) {
   }
 }
 
+inline fn Filter.next_narrow_row(
+  self,
+  at: Size,
+  middle: i16,
+  edit sums: [i16; 32],
+  edit earlier: [[i16; 32]; 5],
+) {
+  proved require at + 32 <= max_block, @has_narrow_row(at, middle, sums, earlier)
+  claim @has_narrow_row(at + 32, middle, sums, earlier)
+
+  width = @width()
+  var changes = [i16(0); 32]
+  for k in 0..32 {
+    invariant every j in 0..k { changes[j] == low_16(@change_at(at + 1 + j, 1)) }
+
+    proof window_slides(self, at + k)
+    changes[k] = @samples[at + width + k] -% @samples[at + k]
+  }
+
+  for step in 0..5 {
+    invariant every k in 0..32 { changes[k] == low_16(@change_at(at + 1 + k, 1 << step)) }
+    invariant every other in 0..5 {
+      every k in 0..32 {
+        earlier[other][k]
+          == low_16(@change_at(at + k + if other < step { 1 } else { -31 }, 1 << other))
+      }
+    }
+
+    behind = delayed(edit earlier[step], changes, 1 << step)
+    prove every k in 0..32 {
+      behind[k] == low_16(@change_at(at + 1 + k - (1 << step), 1 << step))
+    }
+
+    add_narrow(edit changes, behind)
+  }
+
+  add_narrow(edit sums, changes)
+}
+
+inline fn add_narrow(edit row: [i16; 32], other: [i16; 32]) {
+  claim every k in 0..32 { row[k] == low_16((old row)[k] + other[k]) }
+
+  for k in 0..32 { row[k] = row[k] +% other[k] }
+}
+
+inline fn Filter.narrow_levels(self, at: Size, middle: i16, sums: [i16; 32]) -> [i16; 32] {
+  proved require at + 32 <= max_block, @is_narrow(), middle == low_16(@midpoint() * @width())
+  proved require every k in 0..32 { sums[k] == low_16(@sum_at(at + 1 + k) - middle) }
+  claim every k in 0..min(32, @level_count() - at) {
+    result[k] == @level_at(at + k).clamp(-32_768, 32_767)
+  }
+
+  var levels = [i16(0); 32]
+  for k in 0..32 {
+    invariant every j in 0..min(k, @level_count() - at) {
+      levels[j] == @level_at(at + j).clamp(-32_768, 32_767)
+    }
+
+    proof if at + k < @level_count() { narrow_level_is_exact(self, at + k, middle, sums[k]) }
+    center = @samples[at + @reach + 1 + k] *% i16(@width()) -% middle
+    levels[k] = center.saturating_sub(sums[k])
+  }
+
+  levels
+}
+
 // The same in 32 bits, where every level fits. Nothing wraps, but guards would be slow.
 simd fn Filter.compare_wide(self, edit signs: Signs) {
-  (reach, width, floor) = (@reach, @width(), i32(@floor()))
+  claim @has_compared(signs, batches_per_block)
+  claim never panics
+
+  floor = i32(@floor())
   var sums = [@sum_before_block(); 16], earlier = [[i32(0); 16]; 4]
+  prove every first in -64..=0 { @sum_at(first) == @sum_at(0) }
   for batch in 0..@level_count().ceil_div(64) {
+    invariant @has_wide_row(64 * batch, sums, earlier) and @has_compared(signs, batch)
+
     var arming: u64 = 0, negative: u64 = 0
     for row in 0..4 {
+      invariant @has_wide_row(64 * batch + 16 * row, sums, earlier)
+      invariant every k in 0..64 {
+        has_bit(arming, k) == (k < 16 * row and @level_at(64 * batch + k) < floor)
+          and has_bit(negative, k) == (k < 16 * row and @level_at(64 * batch + k) < 0)
+      }
+
       at = 64 * batch + 16 * row
-      var changes = [i32(0); 16], levels = [i32(0); 16]
-      for k in 0..16 {
-        changes[k] = i32(@samples[at + width + k]) - i32(@samples[at + k])
-      }
-
-      for step in 0..4 {
-        behind = delayed(edit earlier[step], changes, 1 << step)
-        for k in 0..16 { changes[k] = changes[k] +% behind[k] }
-      }
-
-      for k in 0..16 { sums[k] = sums[k] +% changes[k] }
-      for k in 0..16 {
-        levels[k] = i32(@samples[at + reach + 1 + k]) *% i32(width) -% sums[k]
-      }
-
-      arming |= u64(masks.bitmask_x16(k => levels[k] < floor)) << (16 * row)
-      negative |= u64(masks.bitmask_x16(k => levels[k] < 0)) << (16 * row)
+      @next_wide_row(at, edit sums, edit earlier)
+      levels = @wide_levels(at, sums)
+      arming = with_row(arming, masks.bitmask_x16(k => levels[k] < floor), row)
+      negative = with_row(negative, masks.bitmask_x16(k => levels[k] < 0), row)
     }
 
     (signs.arming[batch], signs.negative[batch]) = (arming, negative)
   }
 }
 
+inline fn Filter.next_wide_row(self, at: Size, edit sums: [i32; 16], edit earlier: [[i32; 16]; 4]) {
+  proved require at + 16 <= max_block, @has_wide_row(at, sums, earlier)
+  claim @has_wide_row(at + 16, sums, earlier)
+
+  proof sums_fit(self)
+  width = @width()
+  var changes = [i32(0); 16]
+  for k in 0..16 {
+    invariant every j in 0..k { changes[j] == @change_at(at + 1 + j, 1) }
+
+    proof window_slides(self, at + k)
+    changes[k] = i32(@samples[at + width + k]) - i32(@samples[at + k])
+  }
+
+  for step in 0..4 {
+    invariant every k in 0..16 { changes[k] == @change_at(at + 1 + k, 1 << step) }
+    invariant every other in 0..4 {
+      every k in 0..16 {
+        earlier[other][k] == @change_at(at + k + if other < step { 1 } else { -15 }, 1 << other)
+      }
+    }
+
+    behind = delayed(edit earlier[step], changes, 1 << step)
+    prove every k in 0..16 { behind[k] == @change_at(at + 1 + k - (1 << step), 1 << step) }
+    add_wide(edit changes, behind)
+  }
+
+  add_wide(edit sums, changes)
+}
+
+inline fn add_wide(edit row: [i32; 16], other: [i32; 16]) {
+  proved require every k in 0..16 { -(1 << 30) <= row[k] + other[k] <= 1 << 30 }
+  claim every k in 0..16 { row[k] == (old row)[k] + other[k] }
+
+  for k in 0..16 { row[k] = row[k] +% other[k] }
+}
+
+inline fn Filter.wide_levels(self, at: Size, sums: [i32; 16]) -> [i32; 16] {
+  proved require at + 16 <= max_block, every k in 0..16 { sums[k] == @sum_at(at + 1 + k) }
+  claim every k in 0..16 { result[k] == @level_at(at + k) }
+
+  proof sums_fit(self)
+  var levels = [i32(0); 16]
+  for k in 0..16 {
+    invariant every j in 0..k { levels[j] == @level_at(at + j) }
+
+    levels[k] = i32(@samples[at + @reach + 1 + k]) *% i32(@width()) -% sums[k]
+  }
+
+  levels
+}
+
+inline fn with_row(mask: u64, bits: u16, row: Int) -> u64 {
+  require 0 <= row < 4
+  claim every k in 0..64 {
+    has_bit(result, k) == (has_bit(mask, k) or has_bit(bits, k - 16 * row))
+  } by bits
+
+  mask | u64(bits) << (16 * row)
+}
+
 inline fn Filter.sum_before_block(self) -> i32 {
+  claim result == @sum_at(0)
+
   var sum: i32 = 0
-  for sample in @samples[..@width()] { sum += sample }
+  for at, sample in @samples[..@width()] {
+    invariant sum == window_sum(@samples, 0, at) and -32_768 * at <= sum <= 32_767 * at
+
+    sum += sample
+  }
+
   sum
 }
 
 // Takes the next row of a series, and returns the row that begins `by` items before it.
-inline fn delayed<T: Plain, n>(edit earlier: [T; n], row: [T; n], by: Size) -> [T; n] {
+inline fn delayed<T: Plain + Equal, n>(edit earlier: [T; n], row: [T; n], by: Size) -> [T; n] {
   require by <= n
+  claim earlier == row
+  claim every k in 0..n {
+    result[k] == if k >= by { row[k - by] } else { (old earlier)[n + k - by] }
+  }
 
   var behind = row
   for k in 0..n {
