@@ -1,9 +1,10 @@
 // The whole analysis, from samples to calls, a block at a time and in fixed buffers.
-import ./crossings { Offset, Signs, max_block, offsets_room }
+import ./crossings { max_block }
+import ./detector { Detector }
 import ./dots { Divider, Dot }
 import ./folding { Call, Folder }
 import ./frequency { Lowest, Rate }
-import ./high_pass { Amplitude, Filter }
+import ./high_pass { Amplitude }
 import ./kinship { EchoMicros, Windows }
 import ./pulses { Tracker }
 
@@ -15,17 +16,12 @@ pub data Tuning { threshold: Amplitude, lowest: Lowest, echo_micros: EchoMicros 
 pub fn Tuning.suits(self, rate: Rate) -> Bool { 2 * @lowest <= rate }
 
 pub type Analyzer {
-  filter: Filter,
-  is_armed: Bool = false,
+  detector: Detector,
   divider: Divider,
   tracker: Tracker,
   folder: Folder,
-  // The time of the next level to be scanned.
-  now: Size,
   // No more pulses will start before this time.
   horizon: Int = 0,
-  signs: Signs = Signs {},
-  offsets: [Offset; offsets_room] = [0; offsets_room],
   dots: [Dot; max_block_dots] = [Dot { start: 0, span: 16 }; max_block_dots],
   dot_count: Size = 0,
 }
@@ -38,8 +34,7 @@ pub fn Analyzer.new(rate: Rate, tuning: Tuning) -> Analyzer {
   longest_cycle = rate / tuning.lowest
   reach = max(longest_cycle / 4, 1)
   Analyzer {
-    filter: Filter(reach, tuning.threshold),
-    now: reach,
+    detector: Detector(reach, tuning.threshold),
     divider: Divider(longest_cycle),
     tracker: Tracker(rate),
     folder: Folder(Windows(tuning.echo_micros, rate)),
@@ -53,20 +48,14 @@ pub fn Analyzer.add_block(edit self, sound: [u8]) {
   claim never allocates
   claim never frees
 
-  @filter.load(sound)
-  @dot_count = 0
-  if @is_armed or not @filter.is_quiet() {
-    @filter.compare(edit @signs)
-    count = crossings.scan(@signs, edit @is_armed, edit @offsets)
-    @dot_count = dots.divide(edit @divider, @now, @offsets[..count], edit @dots)
-  }
-
+  start = @detector.now
+  @detector.add_block(sound)
+  @dot_count = dots.divide(edit @divider, start, @detector.latest_offsets(), edit @dots)
   for dot in @dots[..@dot_count] {
     if @tracker.add(dot) is some(pulse) { @folder.add(pulse) }
   }
 
-  @now += @filter.level_count()
-  @settle(@divider.horizon(@now))
+  @settle(@divider.horizon(@detector.now))
 }
 
 // Ends the recording, so that `next_call` gives up the calls that were still waiting.

@@ -75,6 +75,9 @@ pub spec fn Signs.crossings(self, was_armed: Bool, end: Int) -> List<Int> {
   if @is_crossing(was_armed, end - 1) { before + [end - 1] } else { before }
 }
 
+// When a block's crossings are, if offset 0 is at `now`.
+pub spec fn times_of(now: Int, offsets: [Offset]) -> [Int] { offsets.map(offset => now + offset) }
+
 pub spec fn begins_with(offsets: [Offset], positions: [Int]) -> Bool {
   positions.size <= offsets.size and every i in 0..positions.size { offsets[i] == positions[i] }
 }

@@ -28,9 +28,16 @@ pub spec fn level(samples: [i16], reach: Int, first: Int) -> Int {
   (samples.get(first + reach) else 0) * (2 * reach + 1) - window_sum(samples, first, 2 * reach + 1)
 }
 
+// A level for each window that the samples fill.
+pub spec fn level_count_of(samples: [i16], reach: Int) -> Int { max(samples.size - 2 * reach, 0) }
+
+pub spec fn samples_of(sound: [u8]) -> [i16] {
+  range_list(0, sound.size / 2).map(i => i16.wrap(sound.le16(2 * i) else 0))
+}
+
 pub type Filter {
   pub readonly reach: Reach,
-  threshold: Amplitude,
+  pub readonly threshold: Amplitude,
   // The window before the block's first, and then the sample that enters each of the block's.
   samples: [i16; max_width + max_block] = [0; max_width + max_block],
   // How many of those are in use. A recording has no window before its first, so a 0 fills it out.
@@ -38,8 +45,12 @@ pub type Filter {
   // The samples in use are all within these.
   lowest: i16 = 0,
   highest: i16 = 0,
+  pub readonly heard: ProofOnly<List<i16>> = proof_only([]),
 } where 1 <= filled <= 2 * reach + 1 + max_block
   claim every i in 0..@filled { @lowest <= @samples[i] <= @highest }
+  // It holds the end of all that it has heard.
+  claim min(@heard.size + 1, 2 * @reach + 1) <= @filled <= @heard.size + 1
+  claim every i in 1..@filled { @samples[i] == @heard[@heard.size - @filled + i] }
 
 pub fn Filter.new(reach: Reach, threshold: Amplitude) -> Filter { Filter { reach, threshold } }
 
@@ -52,9 +63,17 @@ pub fn Filter.level_count(self) -> Size { max(@filled - @width(), 0) }
 
 pub spec fn Filter.level_at(self, at: Int) -> Int { level(@samples, @reach, at + 1) }
 
+// The block's levels are those of the whole recording, from this one on.
+pub spec fn Filter.has_levels_from(self, first: Int) -> Bool {
+  first + @level_count() == level_count_of(@heard, @reach)
+    and every at in 0..@level_count() { @level_at(at) == level(@heard, @reach, first + at) }
+}
+
 // Moves on to the next block, which is 16-bit little-endian samples.
 pub simd fn Filter.load(edit self, sound: [u8]) {
   require sound.size <= 2 * max_block, sound.size % 2 == 0
+  claim @heard == old @heard + samples_of(sound)
+  claim @has_levels_from(level_count_of(old @heard, @reach))
   claim never panics
 
   simd512.enable()  // This only adds a version for processors that have AVX-512.
@@ -65,7 +84,9 @@ pub simd fn Filter.load(edit self, sound: [u8]) {
   var lowest = i16.max_value(), highest = i16.min_value()
   edit added = @samples[kept..@filled]
   for i in 0..added.size {
-    invariant every j in 0..i { lowest <= added[j] <= highest }
+    invariant every j in 0..i {
+      lowest <= added[j] <= highest and added[j] == samples_of(sound)[j]
+    }
 
     sample = i16.wrap(sound.load_le16(2 * i))
     added[i] = sample
@@ -84,6 +105,8 @@ pub simd fn Filter.load(edit self, sound: [u8]) {
   }
 
   (@lowest, @highest) = (lowest, highest)
+  @heard = proof_only(@heard + samples_of(sound))
+  proof block_ends_the_recording(self)
 }
 
 fn Filter.range(self) -> Int { Int(@highest) - @lowest }
@@ -112,13 +135,17 @@ fn Filter.is_narrow(self) -> Bool {
   @range().ceil_div(2) * @width() <= i16.max_value() and @floor() > i16.min_value()
 }
 
-// Compares each of the block's levels with zero and the threshold.
-pub fn Filter.compare(self, edit signs: Signs) {
-  claim every at in 0..max_block {
+// Past the block's end, the signs are those that change nothing.
+pub spec fn Filter.has_signs(self, signs: Signs) -> Bool {
+  every at in 0..max_block {
     signs.is_arming(at) == (at < @level_count() and @level_at(at) < @floor())
       and signs.is_negative(at) == (at >= @level_count() or @level_at(at) < 0)
   }
+}
 
+// Compares each of the block's levels with zero and the threshold.
+pub fn Filter.compare(self, edit signs: Signs) {
+  claim @has_signs(signs)
   claim never panics
 
   if @is_narrow() { @compare_narrow(edit signs) } else { @compare_wide(edit signs) }

@@ -1,6 +1,23 @@
 // Why the filter's wrapping lanes give the signs of the exact levels.
 part of high_pass
 
+pub proof fn same_windows_have_one_level(a: [i16], in_a: Int, b: [i16], in_b: Int, reach: Reach) {
+  require 0 <= in_a < level_count_of(a, reach), 0 <= in_b < level_count_of(b, reach)
+  require every i in in_a..=in_a + 2 * reach { a[i] == b[i - in_a + in_b] }
+  claim level(a, reach, in_a) == level(b, reach, in_b)
+
+  prove a[in_a..in_a + 2 * reach + 1] == b[in_b..in_b + 2 * reach + 1]
+}
+
+proof fn block_ends_the_recording(filter: Filter) {
+  spec first = level_count_of(filter.heard, filter.reach) - filter.level_count()
+  claim every at in 0..filter.level_count() {
+    filter.level_at(at) == level(filter.heard, filter.reach, first + at)
+  } by {
+    same_windows_have_one_level(filter.samples, at + 1, filter.heard, first + at, filter.reach)
+  }
+}
+
 // The sum of the window that begins at `first`. Those before the block all count as its first.
 spec fn Filter.sum_at(self, first: Int) -> Int {
   opaque

@@ -1,0 +1,92 @@
+// Finds a recording's crossings a block at a time, by filtering it and then scanning it.
+import ./crossings { Offset, Signs, max_block, offsets_room }
+import ./high_pass { Amplitude, Filter, Reach, level, level_count_of, samples_of }
+
+part proofs/detector
+
+pub spec data Scan { is_armed: Bool, times: List<Int> }
+
+// The definition of a recording's crossings, as far as its first `count` levels. It goes a sample
+// at a time, in exact numbers, and knows nothing of blocks.
+pub spec fn plain_scan(samples: [i16], reach: Reach, threshold: Amplitude, count: Int) -> Scan {
+  claim every time in result.times { reach <= time < reach + count - Int(result.is_armed) }
+  claim every i in 1..result.times.size { result.times[i - 1] + 2 <= result.times[i] }
+
+  if count <= 0 { return Scan { is_armed: false, times: [] } }
+  before = plain_scan(samples, reach, threshold, count - 1)
+  latest = level(samples, reach, count - 1)
+  if latest < -threshold * (2 * reach + 1) {
+    Scan { ..before, is_armed: true }
+  } else if before.is_armed and latest >= 0 {
+    Scan { is_armed: false, times: before.times + [reach + count - 1] }
+  } else {
+    before
+  }
+}
+
+pub spec fn scan_of(samples: [i16], reach: Reach, threshold: Amplitude) -> Scan {
+  plain_scan(samples, reach, threshold, level_count_of(samples, reach))
+}
+
+pub type Detector {
+  pub readonly filter: Filter,
+  is_armed: Bool = false,
+  // The time of the next level to be scanned.
+  pub readonly now: Size,
+  signs: Signs = Signs {},
+  offsets: [Offset; offsets_room] = [0; offsets_room],
+  count: Size = 0,
+} where count <= max_block / 2
+  claim @now == @filter.reach + level_count_of(@filter.heard, @filter.reach)
+  claim @is_armed == scan_of(@filter.heard, @filter.reach, @filter.threshold).is_armed
+
+pub fn Detector.new(reach: Reach, threshold: Amplitude) -> Detector {
+  claim result.filter.heard == [] and result.times() == []
+  claim result.filter.reach == reach and result.filter.threshold == threshold
+
+  Detector { filter: Filter(reach, threshold), now: reach }
+}
+
+// The times of the crossings that the definition finds in all that's been heard.
+pub spec fn Detector.times(self) -> [Int] {
+  scan_of(@filter.heard, @filter.reach, @filter.threshold).times
+}
+
+// The latest block's crossings, counted from what `now` was before it.
+pub fn Detector.latest_offsets(self) -> [Offset] { @offsets[..@count] }
+
+// Finds the crossings in the next 16-bit little-endian samples.
+pub fn Detector.add_block(edit self, sound: [u8]) {
+  require sound.size <= 2 * max_block, sound.size % 2 == 0
+  claim @filter.heard == old @filter.heard + samples_of(sound)
+  claim @filter.reach == old @filter.reach and @filter.threshold == old @filter.threshold
+
+  // The crossings that it finds are just those that the definition adds for these samples.
+  claim @times() == (old self).times() + crossings.times_of(old @now, @latest_offsets())
+  claim old @now <= @now and every offset in @latest_offsets() { old @now + offset < @now }
+  claim never panics except [clock_runs_out]
+
+  spec done = level_count_of(@filter.heard, @filter.reach)
+  @filter.load(sound)
+  proof later_sound_changes_nothing(
+    old @filter.heard,
+    samples_of(sound),
+    @filter.reach,
+    @filter.threshold,
+    done,
+  )
+  @count = 0
+  if @is_armed or not @filter.is_quiet() {
+    @filter.compare(edit @signs)
+    proof signs_are_followed(@filter, @signs, done, max_block)
+    @count = crossings.scan(@signs, edit @is_armed, edit @offsets)
+    prove crossings.times_of(@now, @offsets[..@count])
+      == @signs.crossings(old @is_armed, max_block).map(at => @now + at)
+  } else {
+    proof quiet_levels_add_nothing(@filter, done, @filter.level_count())
+  }
+
+  @now = Size.of(@now + @filter.level_count()) else clock_runs_out()
+}
+
+pub fn clock_runs_out() -> never { panic("a recording is under 285 years long") }

@@ -1,0 +1,45 @@
+// Why scanning a block's signs carries on the plain scan of the whole recording.
+part of detector
+
+proof fn later_sound_changes_nothing(
+  samples: [i16],
+  later: [i16],
+  reach: Reach,
+  threshold: Amplitude,
+  count: Int,
+) {
+  require 0 <= count <= level_count_of(samples, reach)
+  claim plain_scan(samples + later, reach, threshold, count)
+    == plain_scan(samples, reach, threshold, count)
+
+  if count > 0 {
+    later_sound_changes_nothing(samples, later, reach, threshold, count - 1)
+    high_pass.same_windows_have_one_level(samples + later, count - 1, samples, count - 1, reach)
+  }
+}
+
+spec fn scan_until(filter: Filter, count: Int) -> Scan {
+  plain_scan(filter.heard, filter.reach, filter.threshold, count)
+}
+
+// `done` is how many levels came before the block.
+proof fn signs_are_followed(filter: Filter, signs: Signs, done: Int, count: Int) {
+  require 0 <= done, 0 <= count <= max_block, filter.has_levels_from(done), filter.has_signs(signs)
+
+  spec before = scan_until(filter, done)
+  spec after = scan_until(filter, done + min(count, filter.level_count()))
+  claim after.is_armed == signs.is_armed_at(before.is_armed, count)
+  claim after.times
+    == before.times + signs.crossings(before.is_armed, count).map(at => filter.reach + done + at)
+  claim every at in signs.crossings(before.is_armed, count) { at < filter.level_count() }
+
+  if count > 0 { signs_are_followed(filter, signs, done, count - 1) }
+}
+
+proof fn quiet_levels_add_nothing(filter: Filter, done: Int, count: Int) {
+  require 0 <= done, 0 <= count <= filter.level_count(), filter.has_levels_from(done)
+  require filter.is_quiet(), not scan_until(filter, done).is_armed
+  claim scan_until(filter, done + count) == scan_until(filter, done)
+
+  if count > 0 { quiet_levels_add_nothing(filter, done, count - 1) }
+}
