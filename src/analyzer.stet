@@ -8,6 +8,8 @@ import ./high_pass { Amplitude }
 import ./kinship { EchoMicros, Windows }
 import ./pulses { Tracker }
 
+part proofs/analyzer
+
 // A dot takes at least 16 samples, and the first may have begun in an earlier block.
 const max_block_dots = max_block / 16 + 1
 
@@ -24,6 +26,12 @@ pub type Analyzer {
   horizon: Int = 0,
   dots: [Dot; max_block_dots] = [Dot { start: 0, span: 16 }; max_block_dots],
   dot_count: Size = 0,
+} where dot_count <= max_block_dots
+  claim @divider == @division().divider
+
+// What the plain definitions make of all that's been heard.
+pub spec fn Analyzer.division(self) -> dots.Division {
+  dots.division_of(@detector.times(), @divider.longest_cycle)
 }
 
 pub fn Analyzer.new(rate: Rate, tuning: Tuning) -> Analyzer {
@@ -45,11 +53,16 @@ pub fn Analyzer.new(rate: Rate, tuning: Tuning) -> Analyzer {
 // leave room.
 pub fn Analyzer.add_block(edit self, sound: [u8]) {
   require sound.size <= 2 * max_block, sound.size % 2 == 0
+  claim @division().dots == (old self).division().dots + @latest_dots()
   claim never allocates
   claim never frees
 
   start = @detector.now
   @detector.add_block(sound)
+  spec earlier = (old @detector).times()
+  spec times = crossings.times_of(start, @detector.latest_offsets())
+  proof block_can_be_divided(old @detector, @detector, times, @divider)
+  proof dots.division_carries_on(earlier, times, @divider.longest_cycle, times.size)
   @dot_count = dots.divide(edit @divider, start, @detector.latest_offsets(), edit @dots)
   for dot in @dots[..@dot_count] {
     if @tracker.add(dot) is some(pulse) { @folder.add(pulse) }

@@ -1,0 +1,11 @@
+// Why each stage of the analysis is given what it needs.
+part of analyzer
+
+proof fn block_can_be_divided(before: Detector, after: Detector, times: [Int], divider: Divider) {
+  require after.times() == before.times() + times
+  require divider == dots.division_of(before.times(), divider.longest_cycle).divider
+  claim divider.can_take(times)
+
+  prove Divider(divider.longest_cycle).can_take(before.times())
+  prove every i in 0..times.size { times[i] == after.times()[before.times().size + i] }
+}
