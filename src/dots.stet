@@ -97,6 +97,37 @@ pub spec fn division_of(times: [Int], longest_cycle: Cycle) -> Division {
   Divider(longest_cycle).after(times, times.size)
 }
 
+// A crossing is at `start`, and the eighth after it is `span` samples later.
+pub spec fn is_measured(times: [Int], start: Int, span: Int) -> Bool {
+  any i in 0..times.size - 8 { times[i] == start and times[i + 8] == start + span }
+}
+
+// Every dot is the time between two of the crossings.
+pub proof fn dots_are_measured(times: [Int], longest_cycle: Cycle, count: Int) {
+  require Divider(longest_cycle).can_take(times), 0 <= count <= times.size
+  claim every dot in Divider(longest_cycle).after(times, count).dots {
+    is_measured(times, dot.start, dot.span)
+  }
+
+  if count > 1 {
+    dots_are_measured(times, longest_cycle, count - 1)
+    takes_a_step(Divider(longest_cycle), times, count - 2)
+  }
+}
+
+// A steady tone isn't missed: it gives a dot for every eight cycles.
+pub proof fn tones_make_dots(times: [Int], longest_cycle: Cycle, cycles: Int) {
+  require Divider(longest_cycle).can_take(times), are_steady(times, longest_cycle, 0, cycles)
+
+  spec division = Divider(longest_cycle).after(times, cycles + 1)
+  claim division.dots.size == cycles / 8 and division.divider.grouped_cycles() == cycles % 8
+
+  if cycles > 0 {
+    tones_make_dots(times, longest_cycle, cycles - 1)
+    takes_a_step(Divider(longest_cycle), times, cycles - 1)
+  }
+}
+
 // Takes a block's crossings one by one. Writes the dots that they complete to the start of `dots`,
 // and returns how many there are. `now` is the time of offset 0.
 fn plain_divide(edit divider: Divider, now: Size, offsets: [Offset], edit dots: [Dot]) -> Size {
@@ -332,4 +363,26 @@ inline fn unsteady_pairs(offsets: [Offset]) -> u64 {
 pub fn Divider.horizon(self, now: Size) -> Size {
   last = @last_crossing else return now
   if now - last > @longest_cycle { now } else { @group?.start else last }
+}
+
+// The dots follow one another, and lie between the two times.
+pub spec fn are_between(dots: [Dot], from: Int, to: Int) -> Bool {
+  from <= to
+    and (every dot in dots { from <= dot.start and dot.end() <= to })
+    and every i in 1..dots.size { dots[i - 1].end() <= dots[i].start }
+}
+
+// The dots that are made from `now` until `later` lie between the horizons of those times.
+pub proof fn horizon_is_kept(divider: Divider, times: [Int], count: Int, now: Size, later: Size) {
+  require divider.can_take(times), 0 <= count <= times.size, now <= later
+  require if divider.last_crossing is some(last) { last <= now }
+  require every i in 0..count { now <= times[i] <= later }
+
+  spec division = divider.after(times, count)
+  claim are_between(division.dots, divider.horizon(now), division.divider.horizon(later))
+
+  if count > 0 {
+    times_rise(times, count - 1)
+    horizon_is_kept(divider, times, count - 1, now, times[count - 1])
+  }
 }

@@ -315,3 +315,10 @@ pub proof fn division_carries_on(times: [Int], later: [Int], longest_cycle: Cycl
     later_times_change_nothing(Divider(longest_cycle), times, later, times.size)
   }
 }
+
+proof fn times_rise(times: [Int], at: Int) {
+  require 0 <= at < times.size, every i in 1..times.size { times[i - 1] + 2 <= times[i] }
+  claim every i in 0..at { times[i] < times[at] }
+
+  if at > 0 { times_rise(times, at - 1) }
+}
