@@ -1,12 +1,12 @@
 // The whole analysis, from samples to calls, a block at a time and in fixed buffers.
+import ./calls { CallFinder }
 import ./crossings { max_block }
 import ./detector { Detector }
 import ./dots { Divider, Dot }
-import ./folding { Call, Folder }
+import ./folding { Call }
 import ./frequency { Lowest, Rate }
 import ./high_pass { Amplitude }
-import ./kinship { EchoMicros, Windows }
-import ./pulses { Tracker }
+import ./kinship { EchoMicros }
 
 part proofs/analyzer
 
@@ -20,14 +20,14 @@ pub fn Tuning.suits(self, rate: Rate) -> Bool { 2 * @lowest <= rate }
 pub type Analyzer {
   detector: Detector,
   divider: Divider,
-  tracker: Tracker,
-  folder: Folder,
-  // No more pulses will start before this time.
-  horizon: Int = 0,
+  finder: CallFinder,
   dots: [Dot; max_block_dots] = [Dot { start: 0, span: 16 }; max_block_dots],
   dot_count: Size = 0,
 } where dot_count <= max_block_dots
-  claim @divider == @division().divider
+  claim @divider == @division().divider and @finder.dots == @division().dots
+  claim @is_finished() or @finder.tracker.dots_from <= @divider.horizon(@detector.now)
+
+pub spec fn Analyzer.is_finished(self) -> Bool { @finder.tracker.dots_from == Int.max_value() }
 
 // What the plain definitions make of all that's been heard.
 pub spec fn Analyzer.division(self) -> dots.Division {
@@ -36,6 +36,7 @@ pub spec fn Analyzer.division(self) -> dots.Division {
 
 pub fn Analyzer.new(rate: Rate, tuning: Tuning) -> Analyzer {
   require tuning.suits(rate)
+  claim not result.is_finished()
 
   // A window of half the longest cycle passes a third of the lowest frequency, and all of its
   // double.
@@ -44,8 +45,7 @@ pub fn Analyzer.new(rate: Rate, tuning: Tuning) -> Analyzer {
   Analyzer {
     detector: Detector(reach, tuning.threshold),
     divider: Divider(longest_cycle),
-    tracker: Tracker(rate),
-    folder: Folder(Windows(tuning.echo_micros, rate)),
+    finder: CallFinder(rate, tuning.echo_micros),
   }
 }
 
@@ -53,6 +53,8 @@ pub fn Analyzer.new(rate: Rate, tuning: Tuning) -> Analyzer {
 // leave room.
 pub fn Analyzer.add_block(edit self, sound: [u8]) {
   require sound.size <= 2 * max_block, sound.size % 2 == 0
+  proved require not @is_finished()
+  claim not @is_finished()
   claim @division().dots == (old self).division().dots + @latest_dots()
   claim never allocates
   claim never frees
@@ -64,11 +66,8 @@ pub fn Analyzer.add_block(edit self, sound: [u8]) {
   proof block_can_be_divided(old @detector, @detector, times, @divider)
   proof dots.division_carries_on(earlier, times, @divider.longest_cycle, times.size)
   @dot_count = dots.divide(edit @divider, start, @detector.latest_offsets(), edit @dots)
-  for dot in @dots[..@dot_count] {
-    if @tracker.add(dot) is some(pulse) { @folder.add(pulse) }
-  }
-
-  @settle(@divider.horizon(@detector.now))
+  proof dots.horizon_is_kept(old @divider, times, times.size, start, @detector.now)
+  @finder.add(@dots[..@dot_count], @divider.horizon(@detector.now))
 }
 
 // Ends the recording, so that `next_call` gives up the calls that were still waiting.
@@ -77,21 +76,17 @@ pub fn Analyzer.finish(edit self) {
   claim never frees
 
   @dot_count = 0
-  @settle(Int.max_value())
+  @finder.add([], Int.max_value())
 }
 
 // Returns the next call that can gain no more harmonics or echoes.
 pub fn Analyzer.next_call(edit self) -> Call? {
+  claim @is_finished() == (old self).is_finished()
   claim never allocates
   claim never frees
 
-  @folder.next_finished(@horizon)
+  @finder.next_call()
 }
 
 // The dots that ended in the latest block, whether or not they belong to a call.
 pub fn Analyzer.latest_dots(self) -> [Dot] { @dots[..@dot_count] }
-
-fn Analyzer.settle(edit self, dot_horizon: Int) {
-  while @tracker.next_finished(dot_horizon) is some(pulse) { @folder.add(pulse) }
-  @horizon = @tracker.horizon(dot_horizon)
-}

@@ -70,6 +70,8 @@ fn analyze<E>(
 ) {
   var analyzer = Analyzer(recording.layout.rate, options.tuning())
   recording.each_block(options.channel, sound => {
+    invariant not analyzer.is_finished()
+
     analyzer.add_block(sound)
     findings.gather(edit analyzer)
     handle(edit findings)

@@ -6,6 +6,8 @@
 import ./dots { Dot }
 import ./frequency { Rate, Span }
 
+part proofs/pulses
+
 const min_run_dots = 3
 const min_run_micros = 500
 const max_dropout_micros = 1_000
@@ -56,27 +58,158 @@ fn Pulse.is_resumed_by(self, run: Pulse, rate: Rate) -> Bool {
   run.start - @end <= frequency.samples_in(max_gap_micros, rate)
 }
 
-type Run { pulse: Pulse, dots: Size }
+pub type Run { pulse: Pulse, dots: Size }
+  claim 16 * @dots <= @pulse.end - @pulse.start
 
-pub type Tracker { rate: Rate, run: Run? = none, older: Pulse? = none, newer: Pulse? = none }
+fn Run.is_noise(self, rate: Rate) -> Bool {
+  @dots < min_run_dots or @pulse.end - @pulse.start < frequency.samples_in(min_run_micros, rate)
+}
 
-pub fn Tracker.new(rate: Rate) -> Tracker { Tracker { rate } }
+// The definition of a recording's pulses keeps all of them, and never looks at the clock.
+pub spec data Tracking { pulses: List<Pulse>, run: Run? }
+
+// A run that has ended resumes one of the last two pulses, or starts another.
+pub spec fn Tracking.ended(self, rate: Rate) -> Tracking {
+  run = @run else return self
+  (older, newer) = (@pulses.size - 2, @pulses.size - 1)
+  pulses = if run.is_noise(rate) {
+    @pulses
+  } else if older >= 0 and @pulses[older].is_resumed_by(run.pulse, rate) {
+    @pulses.with_item_at(older, @pulses[older].joined(run.pulse))
+  } else if newer >= 0 and @pulses[newer].is_resumed_by(run.pulse, rate) {
+    @pulses.with_item_at(newer, @pulses[newer].joined(run.pulse))
+  } else {
+    @pulses + [run.pulse]
+  }
+
+  Tracking { pulses, run: none }
+}
+
+pub spec fn Tracking.with_dot(self, dot: Dot, rate: Rate) -> Tracking {
+  if @run is some(run) and run.pulse.is_extended_by(dot) {
+    Tracking { ..self, run: Run { pulse: run.pulse.joined(Pulse.of(dot)), dots: run.dots + 1 } }
+  } else {
+    Tracking { ..@ended(rate), run: Run { pulse: Pulse.of(dot), dots: 1 } }
+  }
+}
+
+// What the first `count` dots make.
+pub spec fn tracked(dots: [Dot], rate: Rate, count: Int) -> Tracking {
+  if count <= 0 or count > dots.size { return Tracking { pulses: [], run: none } }
+  tracked(dots, rate, count - 1).with_dot(dots[count - 1], rate)
+}
+
+// The fewest samples that a pulse can last.
+pub spec fn min_length(rate: Rate) -> Int {
+  max(16 * min_run_dots, rate * min_run_micros / 1_000_000)
+}
+
+// Pulses start `gap` or more apart, and no more than two are ever under way.
+pub spec fn are_spaced(pulses: [Pulse], gap: Int) -> Bool {
+  every j in 0..pulses.size {
+    every i in 0..j {
+      pulses[i].start + gap <= pulses[j].start and (j == i + 1 or pulses[i].end <= pulses[j].start)
+    }
+  }
+}
+
+pub type Tracker {
+  pub readonly rate: Rate,
+  run: Run? = none,
+  older: Pulse? = none,
+  newer: Pulse? = none,
+  // The pulses that it has returned.
+  pub readonly given: ProofOnly<List<Pulse>> = proof_only([]),
+  // No more dots will start before this time.
+  pub readonly dots_from: ProofOnly<Int> = proof_only(0),
+}
+  claim @older is not none or @newer is none
+  claim if @run is some(run) { run.pulse.end <= @dots_from }
+  claim are_spaced(@tracking().pulses, min_length(@rate))
+  claim every pulse in @tracking().pulses {
+    pulse.start + min_length(@rate) <= pulse.end <= @next_run()
+  }
+  // One of the last two pulses is only given up once no run can resume it.
+  claim every i in max(@tracking().pulses.size - 2, 0)..@given.size {
+    @given[i].end + frequency.samples_in(max_sweep_gap_micros, @rate) < @next_run()
+  }
+
+pub fn Tracker.new(rate: Rate) -> Tracker {
+  claim result.tracking() == Tracking { pulses: [], run: none }
+  claim result.rate == rate
+    and result.given == []
+    and result.dots_from == 0
+    and result.earliest() == 0
+
+  Tracker { rate }
+}
+
+pub spec fn listed(pulse: Pulse?) -> [Pulse] {
+  if pulse is some(only) { [only] } else { [] }
+}
+
+pub spec fn Tracker.tracking(self) -> Tracking {
+  Tracking { pulses: @given + listed(@older) + listed(@newer), run: @run }
+}
+
+spec fn Tracker.next_run(self) -> Int {
+  if @run is some(run) { run.pulse.start } else { @dots_from }
+}
+
+// The earliest that a pulse still to come can start.
+pub spec fn Tracker.earliest(self) -> Int {
+  if @older is some(older) { older.start } else { @next_run() }
+}
+
+// The most pulses that it could give without more dots.
+pub spec fn Tracker.open_count(self) -> Int {
+  Int(@run is not none) + Int(@older is not none) + Int(@newer is not none)
+}
+
+// From what it was, it has given just this pulse, which started no earlier than it had promised.
+pub spec fn Tracker.has_given(self, was: Tracker, pulse: Pulse?) -> Bool {
+  @rate == was.rate
+    and @given == was.given + listed(pulse)
+    and was.earliest() <= @earliest()
+    and if pulse is some(given) { was.earliest() <= given.start <= @earliest() }
+}
 
 // Takes the next dot, and returns a pulse if that finishes one. Pulses come out in the order that
 // they started.
 pub fn Tracker.add(edit self, dot: Dot) -> Pulse? {
+  proved require dot.start >= @dots_from
+  claim @tracking() == (old self).tracking().with_dot(dot, @rate)
+  claim @has_given(old self, result) and @dots_from == dot.end()
+  claim @open_count() + Int(result is not none) <= (old self).open_count() + 1
+  claim never panics
+
   if @run is some(run) and run.pulse.is_extended_by(dot) {
+    @dots_from = proof_only(dot.end())
     @run = Run { pulse: run.pulse.joined(Pulse.of(dot)), dots: run.dots + 1 }
     return none
   }
 
   finished = @end_run()
+  @dots_from = proof_only(dot.end())
   @run = Run { pulse: Pulse.of(dot), dots: 1 }
   finished
 }
 
 // Returns the next pulse that's finished, given that no more dots will start before `dot_horizon`.
 pub fn Tracker.next_finished(edit self, dot_horizon: Int) -> Pulse? {
+  proved require dot_horizon >= @dots_from
+  claim (old self).tracking().is_kept_as(@tracking(), dot_horizon, @rate)
+  claim @has_given(old self, result) and @dots_from == dot_horizon
+  claim @open_count() + Int(result is not none) <= (old self).open_count()
+
+  // At the end of a recording, it gives them all.
+  claim if result is none and dot_horizon == Int.max_value() {
+    @tracking() == Tracking { pulses: @given, run: none }
+  }
+
+  claim never panics
+
+  @dots_from = proof_only(dot_horizon)
   if @run is some(run) and run.pulse.end < dot_horizon {
     if @end_run() is some(finished) { return finished }
   }
@@ -84,21 +217,28 @@ pub fn Tracker.next_finished(edit self, dot_horizon: Int) -> Pulse? {
   older = try @older
   next_run = @run?.pulse.start else dot_horizon
   if next_run <= older.end + frequency.samples_in(max_sweep_gap_micros, @rate) { return none }
+  @given = proof_only(@given + [older])
   replace(edit @older, @newer.take())
 }
 
 // The earliest that a pulse still to come can start.
 pub fn Tracker.horizon(self, dot_horizon: Int) -> Int {
+  claim if dot_horizon == @dots_from { result == @earliest() }
+
   @older?.start else @run?.pulse.start else dot_horizon
 }
 
 // Returns the older pulse, if it has to make room.
 fn Tracker.end_run(edit self) -> Pulse? {
-  Run { pulse, dots } = try @run.take()
-  if dots < min_run_dots or pulse.end - pulse.start < frequency.samples_in(min_run_micros, @rate) {
-    return none
-  }
+  claim @tracking() == (old self).tracking().ended(@rate)
+  claim @has_given(old self, result) and @dots_from == old @dots_from
+  claim @open_count() + Int(result is not none) <= (old self).open_count()
+  claim never panics
 
+  run = try @run.take()
+  if run.is_noise(@rate) { return none }
+
+  pulse = run.pulse
   if @older is some(older) and older.is_resumed_by(pulse, @rate) {
     @older = older.joined(pulse)
   } else if @newer is some(newer) and newer.is_resumed_by(pulse, @rate) {
@@ -106,6 +246,7 @@ fn Tracker.end_run(edit self) -> Pulse? {
   } else if @older is none {
     @older = pulse
   } else if replace(edit @newer, pulse) is some(newer) {
+    @given = proof_only(@given + listed(@older))
     return replace(edit @older, newer)
   }
 
