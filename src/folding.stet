@@ -2,6 +2,8 @@
 import ./kinship { Windows, kinship }
 import ./pulses { Pulse }
 
+part proofs/folding
+
 // Pulses start at least half a millisecond and 48 samples apart. So the longest echo window holds
 // about 200 of them, and one block adds under 90.
 const capacity = 512
@@ -13,14 +15,79 @@ spec fn are_unrelated(a: Pulse, b: Pulse, windows: Windows) -> Bool {
   kinship(a, b, windows) is none and kinship(b, a, windows) is none
 }
 
+// A Call, with no limit on its counts.
+pub spec data Tally { pulse: Pulse, harmonics: Int, echoes: Int }
+
+pub spec fn Call.tally(self) -> Tally {
+  Tally { pulse: @pulse, harmonics: @harmonics, echoes: @echoes }
+}
+
+spec fn Tally.pulse_count(self) -> Int { 1 + @harmonics + @echoes }
+
+// How many pulses the calls account for.
+pub spec fn total(calls: [Tally]) -> Int { calls.sum(call => call.pulse_count()) }
+
+spec fn is_cause(call: Pulse, pulse: Pulse, windows: Windows) -> Bool {
+  kinship(call, pulse, windows) is not none
+}
+
+spec fn caused_by(pulse: Pulse, calls: [Tally], windows: Windows) -> [Tally] {
+  calls.filter(call => is_cause(pulse, call.pulse, windows))
+}
+
+spec fn spared_by(pulse: Pulse, calls: [Tally], windows: Windows) -> [Tally] {
+  calls.filter(call => not is_cause(pulse, call.pulse, windows))
+}
+
+// A pulse is counted for the earliest call that caused it. If none did, it's a call, and takes in
+// any that it caused.
+spec fn folded_in(calls: [Tally], pulse: Pulse, windows: Windows) -> [Tally] {
+  at = calls.find_where(call => is_cause(call.pulse, pulse, windows)) else {
+    harmonics = total(caused_by(pulse, calls, windows))
+    return spared_by(pulse, calls, windows) + [Tally { pulse, harmonics, echoes: 0 }]
+  }
+
+  call = calls[at]
+  calls.with_item_at(
+    at,
+    if kinship(call.pulse, pulse, windows) is some(:echo) {
+      Tally { ..call, echoes: call.echoes + 1 }
+    } else {
+      Tally { ..call, harmonics: call.harmonics + 1 }
+    },
+  )
+}
+
+// The definition of the calls that the first `count` pulses make. It keeps all of them, and never
+// looks at the clock.
+pub spec fn folded(pulses: [Pulse], windows: Windows, count: Int) -> [Tally] {
+  claim every call in result { call.harmonics >= 0 and call.echoes >= 0 }
+
+  if count <= 0 or count > pulses.size { return [] }
+  folded_in(folded(pulses, windows, count - 1), pulses[count - 1], windows)
+}
+
+// Each pulse is counted once, as a call, a harmonic or an echo.
+pub proof fn pulses_are_counted_once(pulses: [Pulse], windows: Windows, count: Int) {
+  require 0 <= count <= pulses.size
+  claim total(folded(pulses, windows, count)) == count
+
+  if count > 0 {
+    pulses_are_counted_once(pulses, windows, count - 1)
+    pulse_is_counted(folded(pulses, windows, count - 1), pulses[count - 1], windows)
+  }
+}
+
 pub type Folder {
   pub readonly windows: Windows,
   // The first `size` are waiting, in the order that they started.
   waiting: [Call; capacity],
-  size: Size = 0,
+  pub readonly size: Size = 0,
   // No more pulses will start before this time.
-  horizon: Int = 0,
-  reported: ProofOnly<List<Pulse>> = proof_only([]),
+  pub readonly horizon: Int = 0,
+  // The pulses that it has been given, and the calls that it has returned.
+  pub readonly taken: ProofOnly<List<Pulse>> = proof_only([]),
+  pub readonly reported: ProofOnly<List<Tally>> = proof_only([]),
 } where size <= capacity
   claim every i in 0..@size {
     every j in 0..i {
@@ -28,11 +95,20 @@ pub type Folder {
     }
   }
   claim every call in @reported {
-    every i in 0..@size { are_unrelated(call, @waiting[i].pulse, @windows) }
+    every i in 0..@size { are_unrelated(call.pulse, @waiting[i].pulse, @windows) }
   }
-  claim every call in @reported { @windows.last_chance(call) < @horizon }
+  claim every call in @reported { @windows.last_chance(call.pulse) < @horizon }
+  claim @reported + @tallies() == folded(@taken, @windows, @taken.size)
+
+spec fn tallies_of(calls: [Call]) -> [Tally] { calls.map(call => call.tally()) }
+
+// The calls that are waiting.
+pub spec fn Folder.tallies(self) -> [Tally] { tallies_of(@waiting[..@size]) }
 
 pub fn Folder.new(windows: Windows) -> Folder {
+  claim result.windows == windows and result.size == 0 and result.horizon == 0
+  claim result.taken == [] and result.reported == []
+
   unused = Pulse { start: 0, end: 1, first: 16, last: 16, shortest: 16, longest: 16 }
   Folder { windows, waiting: [Call { pulse: unused }; capacity] }
 }
@@ -40,19 +116,26 @@ pub fn Folder.new(windows: Windows) -> Folder {
 // Takes the next pulse. If several calls could have caused it, the earliest gets it.
 pub fn Folder.add(edit self, pulse: Pulse) {
   require pulse.start >= @horizon
-  claim @reported == old @reported and @windows == old @windows
+  claim @reported == old @reported and @windows == old @windows and @horizon == old @horizon
+  claim @taken == old @taken + [pulse] and @size <= old @size + 1
 
   // A pulse that no waiting call caused is accepted.
   claim if every i in 0..old @size { kinship((old @waiting)[i].pulse, pulse, @windows) is none } {
     @size > 0 and @waiting[@size - 1].pulse == pulse
   }
 
+  spec before = @tallies()
+  proof later_pulses_change_nothing(@taken, [pulse], @windows, @taken.size)
+  proof unrelated_calls_stay(@reported, before, pulse, @windows)
+  @taken = proof_only(@taken + [pulse])
   for i in 0..@size {
     match kinship(@waiting[i].pulse, pulse, @windows) else continue {
       :echo => @waiting[i].echoes += 1
       :harmonic => @waiting[i].harmonics += 1
     }
 
+    prove before.find_where(call => is_cause(call.pulse, pulse, @windows)) == i
+    prove @tallies() == folded_in(before, pulse, @windows)
     return
   }
 
@@ -61,11 +144,15 @@ pub fn Folder.add(edit self, pulse: Pulse) {
   for i in reverse 0..@size {
     invariant every j in 0..@size { kinship(@waiting[j].pulse, pulse, @windows) is none }
     invariant every j in i..@size { kinship(pulse, @waiting[j].pulse, @windows) is none }
+    invariant @tallies() == before[..i] + spared_by(pulse, before[i..], @windows)
+    invariant call.harmonics == total(caused_by(pulse, before[i..], @windows))
 
+    proof call_is_kept_or_absorbed(before, i, pulse, @windows)
     earlier = @waiting[i]
+    prove earlier.tally() == before[i]
     if kinship(pulse, earlier.pulse, @windows) is not none {
       call.harmonics += 1 + earlier.harmonics + earlier.echoes
-      @remove(i)
+      remove(edit @waiting, edit @size, i)
     }
   }
 
@@ -75,16 +162,18 @@ pub fn Folder.add(edit self, pulse: Pulse) {
 
   @waiting[@size] = call
   @size += 1
+  prove @tallies() == folded_in(before, pulse, @windows)
 }
 
 // Returns the next call that's complete, given that no more pulses will start before `horizon`.
 pub fn Folder.next_finished(edit self, horizon: Int) -> Call? {
-  claim @windows == old @windows
-  claim @reported == if result is some(call) { old @reported + [call.pulse] } else { old @reported }
+  claim @windows == old @windows and @taken == old @taken and @horizon == max(old @horizon, horizon)
+  claim @reported
+    == if result is some(call) { old @reported + [call.tally()] } else { old @reported }
 
   // No reported call is a harmonic or an echo of another.
   claim if result is some(call) {
-    every earlier in old @reported { are_unrelated(earlier, call.pulse, @windows) }
+    every earlier in old @reported { are_unrelated(earlier.pulse, call.pulse, @windows) }
   }
 
   // The first call is given up as soon as its windows have passed.
@@ -96,14 +185,21 @@ pub fn Folder.next_finished(edit self, horizon: Int) -> Call? {
   if @size == 0 or @windows.last_chance(@waiting[0].pulse) >= @horizon { return none }
 
   call = @waiting[0]
-  @remove(0)
-  @reported = proof_only(@reported + [call.pulse])
+  remove(edit @waiting, edit @size, 0)
+  @reported = proof_only(@reported + [call.tally()])
+  prove (old self).tallies() == [call.tally()] + @tallies()
   call
 }
 
-fn Folder.remove(edit self, at: Size) {
-  require at < @size
+fn remove(edit calls: [Call; capacity], edit size: Size, at: Size) {
+  require at < size <= capacity
+  claim size == old size - 1
+  claim every i in 0..size {
+    calls[i] == (old calls)[if i < at { i } else { i + 1 }]
+  }
 
-  @waiting.copy_items(at + 1, at, @size - at - 1)
-  @size -= 1
+  claim tallies_of(calls[..size]) == tallies_of((old calls)[..old size]).without(at)
+
+  calls.copy_items(at + 1, at, size - at - 1)
+  size -= 1
 }

@@ -1,0 +1,51 @@
+// What's true of the calls that any pulses make, and why it doesn't matter when they're asked for.
+part of folding
+
+// Calls that have nothing to do with a pulse are left as they are.
+proof fn unrelated_calls_stay(reported: [Tally], waiting: [Tally], pulse: Pulse, windows: Windows) {
+  require every call in reported { are_unrelated(call.pulse, pulse, windows) }
+  claim folded_in(reported + waiting, pulse, windows)
+    == reported + folded_in(waiting, pulse, windows)
+
+  filter_none(reported, call => is_cause(pulse, call.pulse, windows))
+  filter_all(reported, call => not is_cause(pulse, call.pulse, windows))
+}
+
+proof fn later_pulses_change_nothing(
+  pulses: [Pulse],
+  later: [Pulse],
+  windows: Windows,
+  count: Int,
+) {
+  require count <= pulses.size
+  claim folded(pulses + later, windows, count) == folded(pulses, windows, count)
+
+  if count > 0 {
+    later_pulses_change_nothing(pulses, later, windows, count - 1)
+  }
+}
+
+proof fn pulse_is_counted(calls: [Tally], pulse: Pulse, windows: Windows) {
+  claim total(folded_in(calls, pulse, windows)) == total(calls) + 1
+
+  calls_are_kept_or_absorbed(calls, pulse, windows)
+}
+
+proof fn calls_are_kept_or_absorbed(calls: [Tally], pulse: Pulse, windows: Windows) {
+  claim total(spared_by(pulse, calls, windows)) + total(caused_by(pulse, calls, windows))
+    == total(calls)
+}
+
+// The definition, taken a waiting call at a time from the last, as `add` takes it.
+proof fn call_is_kept_or_absorbed(calls: [Tally], at: Int, pulse: Pulse, windows: Windows) {
+  require 0 <= at < calls.size
+
+  spec is_absorbed = is_cause(pulse, calls[at].pulse, windows)
+  claim spared_by(pulse, calls[at..], windows)
+    == (if is_absorbed { [] } else { [calls[at]] }) + spared_by(pulse, calls[at + 1..], windows)
+  claim total(caused_by(pulse, calls[at..], windows))
+    == (if is_absorbed { calls[at].pulse_count() } else { 0 })
+      + total(caused_by(pulse, calls[at + 1..], windows))
+
+  prove calls[at..] == [calls[at]] + calls[at + 1..]
+}
