@@ -1,6 +1,6 @@
 // Folds harmonics and echoes into their calls, and holds each call until no more can come.
 import ./kinship { Windows, kinship }
-import ./pulses { Pulse }
+import ./pulses { Pulse, are_spaced }
 
 part proofs/folding
 
@@ -75,6 +75,48 @@ pub proof fn pulses_are_counted_once(pulses: [Pulse], windows: Windows, count: I
   if count > 0 {
     pulses_are_counted_once(pulses, windows, count - 1)
     pulse_is_counted(folded(pulses, windows, count - 1), pulses[count - 1], windows)
+  }
+}
+
+// Each call is one of the pulses, and they come in order, so none is reported twice.
+pub proof fn calls_are_pulses(pulses: [Pulse], windows: Windows, count: Int, gap: Int) {
+  require 0 <= count <= pulses.size, are_spaced(pulses, gap)
+
+  spec calls = folded(pulses, windows, count)
+  claim every call in calls {
+    any i in 0..count { call.pulse == pulses[i] }
+  }
+
+  claim start_apart(calls, gap)
+
+  calls_come_from_pulses(pulses, windows, count)
+  if count > 0 {
+    calls_are_pulses(pulses, windows, count - 1, gap)
+    spared_calls_stay_apart(folded(pulses, windows, count - 1), pulses[count - 1], windows, gap)
+  }
+}
+
+pub spec fn start_apart(calls: [Tally], gap: Int) -> Bool {
+  every j in 0..calls.size {
+    every i in 0..j { calls[i].pulse.start + gap <= calls[j].pulse.start }
+  }
+}
+
+// No call is lost: a pulse that's no harmonic or echo of any other is a call in the end.
+pub proof fn lone_pulses_are_calls(pulses: [Pulse], windows: Windows, count: Int, at: Int) {
+  require 0 <= at < count <= pulses.size
+  require every i, other in pulses { i == at or not is_cause(other, pulses[at], windows) }
+  claim any call in folded(pulses, windows, count) { call.pulse == pulses[at] }
+
+  before = folded(pulses, windows, count - 1)
+  if count == at + 1 {
+    calls_come_from_pulses(pulses, windows, at)
+    prove folded(pulses, windows, count).last() is some(call) and call.pulse == pulses[at]
+  } else {
+    lone_pulses_are_calls(pulses, windows, count - 1, at)
+    if before.find_where(call => call.pulse == pulses[at]) is some(i) {
+      call_stays(before, i, pulses[count - 1], windows)
+    }
   }
 }
 

@@ -49,3 +49,24 @@ proof fn call_is_kept_or_absorbed(calls: [Tally], at: Int, pulse: Pulse, windows
 
   prove calls[at..] == [calls[at]] + calls[at + 1..]
 }
+
+proof fn calls_come_from_pulses(pulses: [Pulse], windows: Windows, count: Int) {
+  require 0 <= count <= pulses.size
+  claim every call in folded(pulses, windows, count) {
+    any i in 0..count { call.pulse == pulses[i] }
+  }
+
+  if count > 0 { calls_come_from_pulses(pulses, windows, count - 1) }
+}
+
+proof fn spared_calls_stay_apart(calls: [Tally], pulse: Pulse, windows: Windows, gap: Int) {
+  require start_apart(calls, gap)
+  claim start_apart(spared_by(pulse, calls, windows), gap)
+}
+
+proof fn call_stays(calls: [Tally], at: Int, pulse: Pulse, windows: Windows) {
+  require 0 <= at < calls.size, not is_cause(pulse, calls[at].pulse, windows)
+  claim any call in folded_in(calls, pulse, windows) { call.pulse == calls[at].pulse }
+
+  prove spared_by(pulse, calls, windows).has(calls[at])
+}
