@@ -27,6 +27,9 @@ pub type Analyzer {
   claim @divider == @division().divider and @finder.dots == @division().dots
   claim @is_finished() or @finder.tracker.dots_from <= @divider.horizon(@detector.now)
 
+// There's room for all the calls that a block could add.
+pub spec fn Analyzer.has_room(self) -> Bool { @finder.folder.size <= calls.max_left_waiting }
+
 pub spec fn Analyzer.is_finished(self) -> Bool { @finder.tracker.dots_from == Int.max_value() }
 
 // What the plain definitions make of all that's been heard.
@@ -36,7 +39,7 @@ pub spec fn Analyzer.division(self) -> dots.Division {
 
 pub fn Analyzer.new(rate: Rate, tuning: Tuning) -> Analyzer {
   require tuning.suits(rate)
-  claim not result.is_finished()
+  claim result.has_room() and not result.is_finished()
 
   // A window of half the longest cycle passes a third of the lowest frequency, and all of its
   // double.
@@ -53,9 +56,10 @@ pub fn Analyzer.new(rate: Rate, tuning: Tuning) -> Analyzer {
 // leave room.
 pub fn Analyzer.add_block(edit self, sound: [u8]) {
   require sound.size <= 2 * max_block, sound.size % 2 == 0
-  proved require not @is_finished()
+  proved require @has_room() and not @is_finished()
   claim not @is_finished()
   claim @division().dots == (old self).division().dots + @latest_dots()
+  claim never panics except [detector.clock_runs_out]
   claim never allocates
   claim never frees
 
@@ -72,6 +76,9 @@ pub fn Analyzer.add_block(edit self, sound: [u8]) {
 
 // Ends the recording, so that `next_call` gives up the calls that were still waiting.
 pub fn Analyzer.finish(edit self) {
+  proved require @has_room()
+  claim @is_finished()
+  claim never panics
   claim never allocates
   claim never frees
 
@@ -82,6 +89,8 @@ pub fn Analyzer.finish(edit self) {
 // Returns the next call that can gain no more harmonics or echoes.
 pub fn Analyzer.next_call(edit self) -> Call? {
   claim @is_finished() == (old self).is_finished()
+  claim if result is none { @has_room() }
+  claim never panics
   claim never allocates
   claim never frees
 

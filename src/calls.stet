@@ -1,9 +1,14 @@
 // Finds a recording's calls a few dots at a time, by joining them into pulses and folding those.
 import ./dots { Dot }
-import ./folding { Call, Folder }
+import ./folding { Call, Folder, Tally, folded, start_apart }
 import ./frequency { Rate }
 import ./kinship { EchoMicros, Windows }
-import ./pulses { Tracker, Tracking, tracked }
+import ./pulses { Pulse, Tracker, are_spaced, min_length, tracked }
+
+part proofs/calls
+
+// The most calls that can still be waiting once `next_call` has returned none.
+pub const max_left_waiting = 208
 
 pub type CallFinder {
   pub readonly tracker: Tracker,
@@ -13,7 +18,7 @@ pub type CallFinder {
   // The dots that it has been given.
   pub readonly dots: ProofOnly<List<Dot>> = proof_only([]),
 }
-  claim @horizon == @tracker.earliest()
+  claim @horizon == @tracker.earliest() and are_in_step(@tracker, @folder)
   claim follows(@tracker, @dots, @dots.size)
 
 // The tracker has the pulses that the definition makes of the first `count` dots.
@@ -23,6 +28,8 @@ spec fn follows(tracker: Tracker, dots: [Dot], count: Int) -> Bool {
 
 pub fn CallFinder.new(rate: Rate, echo_micros: EchoMicros) -> CallFinder {
   claim result.dots == [] and result.tracker.rate == rate and result.tracker.dots_from == 0
+  claim result.folder.windows == Windows(echo_micros, rate)
+  claim result.folder.size == 0 and result.folder.reported == []
 
   CallFinder { tracker: Tracker(rate), folder: Folder(Windows(echo_micros, rate)) }
 }
@@ -30,8 +37,11 @@ pub fn CallFinder.new(rate: Rate, echo_micros: EchoMicros) -> CallFinder {
 // Takes the next dots, given that no more will start before `dot_horizon`.
 pub fn CallFinder.add(edit self, added: [Dot], dot_horizon: Int) {
   proved require dots.are_between(added, @tracker.dots_from, dot_horizon)
+  proved require @folder.size + @tracker.open_count() + added.size <= folding.capacity
   claim @dots == old @dots + added and @tracker.dots_from == dot_horizon
-  claim @tracker.rate == old @tracker.rate
+  claim @tracker.rate == old @tracker.rate and @folder.windows == old @folder.windows
+  claim @folder.reported == old @folder.reported
+  claim never panics
 
   // At the end of a recording, every pulse has been handed on.
   claim if dot_horizon == Int.max_value() {
@@ -43,14 +53,22 @@ pub fn CallFinder.add(edit self, added: [Dot], dot_horizon: Int) {
   for i, dot in added {
     invariant @tracker.rate == old @tracker.rate and follows(@tracker, @dots, old @dots.size + i)
     invariant @tracker.dots_from == if i == 0 { old @tracker.dots_from } else { added[i - 1].end() }
+    invariant are_in_step(@tracker, @folder)
+    invariant @folder.windows == old @folder.windows and @folder.reported == old @folder.reported
+    invariant @folder.size + @tracker.open_count() + added.size - i <= folding.capacity
 
+    proof given_pulses_are_few(@tracker)
     if @tracker.add(dot) is some(pulse) { @folder.add(pulse) }
   }
 
   while @tracker.next_finished(dot_horizon) is some(pulse) {
     invariant @tracker.rate == old @tracker.rate and follows(@tracker, @dots, @dots.size)
-    invariant @tracker.dots_from <= dot_horizon
+    invariant @tracker.dots_from <= dot_horizon and are_in_step(@tracker, @folder)
+    invariant @folder.windows == old @folder.windows and @folder.reported == old @folder.reported
+    invariant @folder.size + @tracker.open_count() <= folding.capacity
+    decreases @tracker.open_count()
 
+    proof given_pulses_are_few(@tracker)
     @folder.add(pulse)
   }
 
@@ -60,6 +78,13 @@ pub fn CallFinder.add(edit self, added: [Dot], dot_horizon: Int) {
 // Returns the next call that can gain no more harmonics or echoes.
 pub fn CallFinder.next_call(edit self) -> Call? {
   claim @dots == old @dots and @tracker == old @tracker
+  claim @folder.windows == old @folder.windows
+  claim @folder.reported
+    == old @folder.reported + if result is some(call) { [call.tally()] } else { [] }
+  claim if result is none { @folder.size <= max_left_waiting }
+  claim never panics
 
-  @folder.next_finished(@horizon)
+  call = @folder.next_finished(@horizon)
+  proof if call is none { few_calls_wait(@tracker, @folder) }
+  call
 }

@@ -31,7 +31,11 @@ pub fn Findings.size(self) -> Int { bytes_per_call * @calls.size + @dots.size }
 
 // Takes what the latest block gave. The calls are taken even if they aren't shown, to make room.
 pub fn Findings.gather(edit self, edit analyzer: Analyzer) {
+  claim analyzer.has_room() and analyzer.is_finished() == (old analyzer).is_finished()
+
   while analyzer.next_call() is some(call) {
+    invariant analyzer.is_finished() == (old analyzer).is_finished()
+
     if not @shows_dots { @calls.push(call) }
   }
 

@@ -4,9 +4,8 @@ import ./pulses { Pulse, are_spaced }
 
 part proofs/folding
 
-// Pulses start at least half a millisecond and 48 samples apart. So the longest echo window holds
-// about 200 of them, and one block adds under 90.
-const capacity = 512
+// Room for the calls in the longest echo window, and for those that one block adds.
+pub const capacity = 512
 
 // An accepted pulse, and how many others were folded into it.
 pub data Call { pulse: Pulse, harmonics: Size = 0, echoes: Size = 0 }
@@ -158,6 +157,8 @@ pub fn Folder.new(windows: Windows) -> Folder {
 // Takes the next pulse. If several calls could have caused it, the earliest gets it.
 pub fn Folder.add(edit self, pulse: Pulse) {
   require pulse.start >= @horizon
+  proved require @size < capacity, @taken.size < 1 << 56
+  claim never panics
   claim @reported == old @reported and @windows == old @windows and @horizon == old @horizon
   claim @taken == old @taken + [pulse] and @size <= old @size + 1
 
@@ -168,9 +169,12 @@ pub fn Folder.add(edit self, pulse: Pulse) {
 
   spec before = @tallies()
   proof later_pulses_change_nothing(@taken, [pulse], @windows, @taken.size)
+  proof counts_are_bounded(self)
   proof unrelated_calls_stay(@reported, before, pulse, @windows)
   @taken = proof_only(@taken + [pulse])
   for i in 0..@size {
+    proof part_is_within_total(before, i, pulse, @windows)
+    prove @waiting[i].tally() == before[i]
     match kinship(@waiting[i].pulse, pulse, @windows) else continue {
       :echo => @waiting[i].echoes += 1
       :harmonic => @waiting[i].harmonics += 1
@@ -190,16 +194,13 @@ pub fn Folder.add(edit self, pulse: Pulse) {
     invariant call.harmonics == total(caused_by(pulse, before[i..], @windows))
 
     proof call_is_kept_or_absorbed(before, i, pulse, @windows)
+    proof part_is_within_total(before, i, pulse, @windows)
     earlier = @waiting[i]
     prove earlier.tally() == before[i]
     if kinship(pulse, earlier.pulse, @windows) is not none {
       call.harmonics += 1 + earlier.harmonics + earlier.echoes
       remove(edit @waiting, edit @size, i)
     }
-  }
-
-  if @size == capacity {
-    panic("no more calls can wait than fit in the echo window and a block")
   }
 
   @waiting[@size] = call
@@ -222,6 +223,13 @@ pub fn Folder.next_finished(edit self, horizon: Int) -> Call? {
   claim if old @size > 0 and @windows.last_chance((old @waiting)[0].pulse) < horizon {
     result == (old @waiting)[0]
   }
+
+  claim if result is none {
+    @size == 0 or @windows.last_chance(@tallies()[0].pulse) >= @horizon
+  }
+
+  claim @size == old @size - Int(result is not none)
+  claim never panics
 
   @horizon = max(@horizon, horizon)
   if @size == 0 or @windows.last_chance(@waiting[0].pulse) >= @horizon { return none }

@@ -70,7 +70,7 @@ fn analyze<E>(
 ) {
   var analyzer = Analyzer(recording.layout.rate, options.tuning())
   recording.each_block(options.channel, sound => {
-    invariant not analyzer.is_finished()
+    invariant analyzer.has_room() and not analyzer.is_finished()
 
     analyzer.add_block(sound)
     findings.gather(edit analyzer)

@@ -70,3 +70,19 @@ proof fn call_stays(calls: [Tally], at: Int, pulse: Pulse, windows: Windows) {
 
   prove spared_by(pulse, calls, windows).has(calls[at])
 }
+
+proof fn part_is_within_total(calls: [Tally], at: Int, pulse: Pulse, windows: Windows) {
+  require 0 <= at < calls.size, every call in calls { call.harmonics >= 0 and call.echoes >= 0 }
+  claim calls[at].pulse_count() <= total(calls)
+  claim total(caused_by(pulse, calls[at..], windows)) <= total(calls)
+
+  calls_are_kept_or_absorbed(calls[at..], pulse, windows)
+  prove calls == calls[..at] + calls[at..]
+}
+
+proof fn counts_are_bounded(folder: Folder) {
+  claim total(folder.tallies()) <= folder.taken.size
+
+  pulses_are_counted_once(folder.taken, folder.windows, folder.taken.size)
+  prove every call in folder.reported { call.pulse_count() >= 0 }
+}
