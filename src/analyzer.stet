@@ -1,12 +1,13 @@
 // The whole analysis, from samples to calls, a block at a time and in fixed buffers.
 import ./calls { CallFinder }
 import ./crossings { max_block }
+import ./definition { Sound }
 import ./detector { Detector }
 import ./dots { Divider, Dot }
-import ./folding { Call }
-import ./frequency { Lowest, Rate }
-import ./high_pass { Amplitude }
-import ./kinship { EchoMicros }
+import ./folding { Call, Tally }
+import ./frequency { Cycle, Lowest, Rate }
+import ./high_pass { Amplitude, Reach, samples_of }
+import ./kinship { EchoMicros, Windows }
 
 part proofs/analyzer
 
@@ -17,38 +18,62 @@ pub data Tuning { threshold: Amplitude, lowest: Lowest, echo_micros: EchoMicros 
 
 pub fn Tuning.suits(self, rate: Rate) -> Bool { 2 * @lowest <= rate }
 
+pub fn Tuning.longest_cycle(self, rate: Rate) -> Cycle {
+  require @suits(rate)
+
+  rate / @lowest
+}
+
+// A window of half the longest cycle passes a third of the lowest frequency, and all of its double.
+pub fn Tuning.reach(self, rate: Rate) -> Reach {
+  require @suits(rate)
+
+  max(@longest_cycle(rate) / 4, 1)
+}
+
 pub type Analyzer {
   detector: Detector,
   divider: Divider,
   finder: CallFinder,
   dots: [Dot; max_block_dots] = [Dot { start: 0, span: 16 }; max_block_dots],
   dot_count: Size = 0,
+  tuning: ProofOnly<Tuning>,
 } where dot_count <= max_block_dots
   claim @divider == @division().divider and @finder.dots == @division().dots
   claim @is_finished() or @finder.tracker.dots_from <= @divider.horizon(@detector.now)
+  claim @tuning.suits(@finder.tracker.rate)
+  claim @detector.filter.reach == @tuning.reach(@finder.tracker.rate)
+  claim @detector.filter.threshold == @tuning.threshold
+  claim @divider.longest_cycle == @tuning.longest_cycle(@finder.tracker.rate)
+  claim @finder.folder.windows == Windows(@tuning.echo_micros, @finder.tracker.rate)
+
+// All the blocks so far, joined up.
+pub spec fn Analyzer.sound(self) -> Sound {
+  Sound { samples: @detector.filter.heard, rate: @finder.tracker.rate, tuning: @tuning }
+}
+
+// The calls that `next_call` has returned.
+pub spec fn Analyzer.reported(self) -> [Tally] { @finder.folder.reported }
 
 // There's room for all the calls that a block could add.
 pub spec fn Analyzer.has_room(self) -> Bool { @finder.folder.size <= calls.max_left_waiting }
 
 pub spec fn Analyzer.is_finished(self) -> Bool { @finder.tracker.dots_from == Int.max_value() }
 
-// What the plain definitions make of all that's been heard.
-pub spec fn Analyzer.division(self) -> dots.Division {
+spec fn Analyzer.division(self) -> dots.Division {
   dots.division_of(@detector.times(), @divider.longest_cycle)
 }
 
 pub fn Analyzer.new(rate: Rate, tuning: Tuning) -> Analyzer {
   require tuning.suits(rate)
   claim result.has_room() and not result.is_finished()
+  claim result.sound() == Sound { samples: [], rate, tuning } and result.reported() == []
 
-  // A window of half the longest cycle passes a third of the lowest frequency, and all of its
-  // double.
-  longest_cycle = rate / tuning.lowest
-  reach = max(longest_cycle / 4, 1)
   Analyzer {
-    detector: Detector(reach, tuning.threshold),
-    divider: Divider(longest_cycle),
+    detector: Detector(tuning.reach(rate), tuning.threshold),
+    divider: Divider(tuning.longest_cycle(rate)),
     finder: CallFinder(rate, tuning.echo_micros),
+    tuning: proof_only(tuning),
   }
 }
 
@@ -58,7 +83,10 @@ pub fn Analyzer.add_block(edit self, sound: [u8]) {
   require sound.size <= 2 * max_block, sound.size % 2 == 0
   proved require @has_room() and not @is_finished()
   claim not @is_finished()
-  claim @division().dots == (old self).division().dots + @latest_dots()
+  claim @sound()
+    == Sound { ..(old self).sound(), samples: (old self).sound().samples + samples_of(sound) }
+  claim @sound().dots() == (old self).sound().dots() + @latest_dots()
+  claim @reported() == (old self).reported()
   claim never panics except [detector.clock_runs_out]
   claim never allocates
   claim never frees
@@ -77,7 +105,8 @@ pub fn Analyzer.add_block(edit self, sound: [u8]) {
 // Ends the recording, so that `next_call` gives up the calls that were still waiting.
 pub fn Analyzer.finish(edit self) {
   proved require @has_room()
-  claim @is_finished()
+  claim @is_finished() and @latest_dots() == []
+  claim @sound() == (old self).sound() and @reported() == (old self).reported()
   claim never panics
   claim never allocates
   claim never frees
@@ -89,7 +118,13 @@ pub fn Analyzer.finish(edit self) {
 // Returns the next call that can gain no more harmonics or echoes.
 pub fn Analyzer.next_call(edit self) -> Call? {
   claim @is_finished() == (old self).is_finished()
+  claim @sound() == (old self).sound() and @latest_dots() == (old self).latest_dots()
+  claim @reported()
+    == (old self).reported() + if result is some(call) { [call.tally()] } else { [] }
   claim if result is none { @has_room() }
+
+  // In the end it has returned just the calls of the whole sound, however that was cut up.
+  claim if result is none and @is_finished() { @reported() == @sound().calls() }
   claim never panics
   claim never allocates
   claim never frees

@@ -20,6 +20,11 @@ pub type CallFinder {
 }
   claim @horizon == @tracker.earliest() and are_in_step(@tracker, @folder)
   claim follows(@tracker, @dots, @dots.size)
+  // At the end of a recording, every pulse has been handed on.
+  claim if @tracker.dots_from == Int.max_value() {
+    @horizon == Int.max_value()
+      and @tracker.given == tracked(@dots, @tracker.rate, @dots.size).ended(@tracker.rate).pulses
+  }
 
 // The tracker has the pulses that the definition makes of the first `count` dots.
 spec fn follows(tracker: Tracker, dots: [Dot], count: Int) -> Bool {
@@ -42,11 +47,6 @@ pub fn CallFinder.add(edit self, added: [Dot], dot_horizon: Int) {
   claim @tracker.rate == old @tracker.rate and @folder.windows == old @folder.windows
   claim @folder.reported == old @folder.reported
   claim never panics
-
-  // At the end of a recording, every pulse has been handed on.
-  claim if dot_horizon == Int.max_value() {
-    @tracker.given == tracked(@dots, @tracker.rate, @dots.size).ended(@tracker.rate).pulses
-  }
 
   proof pulses.later_dots_change_nothing(@dots, added, @tracker.rate, @dots.size)
   @dots = proof_only(@dots + added)
@@ -82,6 +82,11 @@ pub fn CallFinder.next_call(edit self) -> Call? {
   claim @folder.reported
     == old @folder.reported + if result is some(call) { [call.tally()] } else { [] }
   claim if result is none { @folder.size <= max_left_waiting }
+  claim if result is none and @tracker.dots_from == Int.max_value() {
+    all = tracked(@dots, @tracker.rate, @dots.size).ended(@tracker.rate).pulses
+    @folder.reported == folded(all, @folder.windows, all.size)
+  }
+
   claim never panics
 
   call = @folder.next_finished(@horizon)

@@ -50,7 +50,7 @@ proof fn call_is_kept_or_absorbed(calls: [Tally], at: Int, pulse: Pulse, windows
   prove calls[at..] == [calls[at]] + calls[at + 1..]
 }
 
-proof fn calls_come_from_pulses(pulses: [Pulse], windows: Windows, count: Int) {
+pub proof fn calls_come_from_pulses(pulses: [Pulse], windows: Windows, count: Int) {
   require 0 <= count <= pulses.size
   claim every call in folded(pulses, windows, count) {
     any i in 0..count { call.pulse == pulses[i] }

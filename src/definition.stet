@@ -1,0 +1,63 @@
+// What a recording's crossings, dots, pulses and calls are, as functions of all its samples.
+//
+// Nothing here is compiled. The analyzer is proved to give these, however its input is cut into
+// blocks, so what's proved of them here is true of what it finds.
+import ./analyzer { Tuning }
+import ./detector
+import ./dots { Dot, is_measured }
+import ./folding { Tally }
+import ./frequency { Rate }
+import ./kinship { Windows }
+import ./pulses { Pulse }
+
+pub spec data Sound { samples: List<i16>, rate: Rate, tuning: Tuning } where tuning.suits(rate)
+
+pub spec fn Sound.crossings(self) -> [Int] {
+  detector.scan_of(@samples, @tuning.reach(@rate), @tuning.threshold).times
+}
+
+pub spec fn Sound.dots(self) -> [Dot] {
+  dots.division_of(@crossings(), @tuning.longest_cycle(@rate)).dots
+}
+
+pub spec fn Sound.pulses(self) -> [Pulse] {
+  pulses.tracked(@dots(), @rate, @dots().size).ended(@rate).pulses
+}
+
+pub spec fn Sound.calls(self) -> [Tally] {
+  folding.folded(@pulses(), Windows(@tuning.echo_micros, @rate), @pulses().size)
+}
+
+// Every span that becomes a frequency is the whole samples from a crossing to the eighth after it.
+// A call's first begins where the call does, and its last ends where the call does.
+pub proof fn spans_are_measured(sound: Sound) {
+  require sound.samples.size < 1 << 56
+  claim every dot in sound.dots() { is_measured(sound.crossings(), dot.start, dot.span) }
+  claim every call in sound.calls() {
+    is_measured(sound.crossings(), call.pulse.start, call.pulse.first)
+      and is_measured(sound.crossings(), call.pulse.end - call.pulse.last, call.pulse.last)
+  }
+
+  dots.dots_are_measured(
+    sound.crossings(),
+    sound.tuning.longest_cycle(sound.rate),
+    sound.crossings().size,
+  )
+  pulses.pulses_are_made_of_dots(sound.dots(), sound.rate, sound.dots().size)
+  folding.calls_come_from_pulses(
+    sound.pulses(),
+    Windows(sound.tuning.echo_micros, sound.rate),
+    sound.pulses().size,
+  )
+}
+
+// The calls, with their harmonics and echoes, add up to the pulses.
+pub proof fn pulses_are_accounted_for(sound: Sound) {
+  claim sound.calls().sum(call => 1 + call.harmonics + call.echoes) == sound.pulses().size
+
+  folding.pulses_are_counted_once(
+    sound.pulses(),
+    Windows(sound.tuning.echo_micros, sound.rate),
+    sound.pulses().size,
+  )
+}
