@@ -1,25 +1,85 @@
 // Measures calls in a surveyor's units, and writes them and their dots as lines of CSV.
 import csv
 import ./dots { Dot }
-import ./folding { Call }
-import ./frequency { Rate, hertz }
+import ./folding { Call, Tally }
+import ./frequency { Rate, Span, hertz }
+
+part proofs/report
 
 pub const call_header =
   "file,time_s,start_khz,end_khz,slope_khz_per_ms,duration_ms,interval_ms,harmonics,echoes"
 
 pub const dot_header = "file,time_s,khz"
 
+// A count of thousandths, such as -3.200.
+spec fn thousandths(count: Int) -> [u8] {
+  size = max(count, -count)
+  (if count < 0 { ['-'] } else { [] })
+    + decimal(size / 1_000)
+    + ['.']
+    + zero_padded(size % 1_000, 3)
+}
+
+// A frequency in kilohertz, to the hertz.
+spec fn khz(span: Span, rate: Rate) -> [u8] { thousandths(hertz(span, rate)) }
+
+// The cells for the file and the time in seconds.
+spec fn first_cells(name_cell: [u8], rate: Rate, time: Size) -> [u8] {
+  name_cell
+    + [',']
+    + decimal(time / rate)
+    + ['.']
+    + zero_padded(time % rate * 1_000_000 / rate, 6)
+    + [',']
+}
+
+pub spec fn line_of_dot(name_cell: [u8], rate: Rate, dot: Dot) -> [u8] {
+  opaque
+  first_cells(name_cell, rate, dot.start) + khz(dot.span, rate) + ['\n']
+}
+
+// `previous` is when the call before it started.
+pub spec fn line_of_call(name_cell: [u8], rate: Rate, call: Tally, previous: Size?) -> [u8] {
+  opaque
+  pulse = call.pulse
+  duration = pulse.end - pulse.start
+  slope = (hertz(pulse.last, rate) - hertz(pulse.first, rate)) * rate / duration / 1_000
+  first_cells(name_cell, rate, pulse.start)
+    + khz(pulse.first, rate)
+    + [',']
+    + khz(pulse.last, rate)
+    + [',']
+    + thousandths(slope)
+    + [',']
+    + thousandths(duration * 1_000_000 / rate)
+    + [',']
+    + (if previous is some(start) {
+      thousandths((pulse.start - start) * 1_000_000 / rate)
+    } else {
+      []
+    })
+    + [',']
+    + signed_decimal(call.harmonics)
+    + [',']
+    + signed_decimal(call.echoes)
+    + ['\n']
+}
+
 // The report on one recording.
 pub type Report {
-  name_cell: Text,
-  rate: Rate,
-  previous_start: Size? = none,
+  pub readonly name_cell: Text,
+  pub readonly rate: Rate,
+  pub readonly previous_start: Size? = none,
   // The time of the latest line's whole second, and what every line in that second begins with.
   second_start: Size = 0,
   line_start: Text,
 }
+  claim @second_start % @rate == 0
+  claim @line_start.bytes == @name_cell.bytes + [','] + decimal(@second_start / @rate) + ['.']
 
 pub fn Report.new(name: Str, rate: Rate) -> Report {
+  claim result.rate == rate and result.previous_start is none
+
   var row = ""
   csv.add_exact_row(edit row, [name], ',', :lf)
   name_cell = row.trim_suffix("\n")
@@ -29,6 +89,9 @@ pub fn Report.new(name: Str, rate: Rate) -> Report {
 // Adds a line to `out`. Takes the calls in order, since an interval runs from the start of the one
 // before.
 pub fn Report.add_call(edit self, edit out: List<u8>, call: Call) {
+  claim out == old out + line_of_call(@name_cell, @rate, call.tally(), old @previous_start)
+  claim @previous_start == call.pulse.start
+
   pulse = call.pulse
   start_hz = hertz(pulse.first, @rate)
   end_hz = hertz(pulse.last, @rate)
@@ -36,11 +99,10 @@ pub fn Report.add_call(edit self, edit out: List<u8>, call: Call) {
   hz_per_ms = (end_hz - start_hz) * @rate / duration / 1_000
 
   @begin_line(edit out, pulse.start)
-  for count in [start_hz, end_hz, hz_per_ms, @micros(duration)] {
-    add_thousandths(edit out, count)
-    out.push(',')
-  }
-
+  add_cell(edit out, start_hz)
+  add_cell(edit out, end_hz)
+  add_cell(edit out, hz_per_ms)
+  add_cell(edit out, @micros(duration))
   if replace(edit @previous_start, pulse.start) is some(previous) {
     add_thousandths(edit out, @micros(pulse.start - previous))
   }
@@ -50,40 +112,78 @@ pub fn Report.add_call(edit self, edit out: List<u8>, call: Call) {
 
 // Adds a line to `out`.
 pub inline fn Report.add_dot(edit self, edit out: List<u8>, dot: Dot) {
+  claim out == old out + line_of_dot(@name_cell, @rate, dot)
+
   @begin_line(edit out, dot.start)
   add_thousandths(edit out, hertz(dot.span, @rate))
   out.push('\n')
 }
 
-// Adds the cells for the file and the time in seconds.
 inline fn Report.begin_line(edit self, edit out: List<u8>, time: Size) {
+  claim out == old out + first_cells(@name_cell, @rate, time)
+
   if not (0 <= time - @second_start < @rate) { @move_to_second(time / @rate) }
   micros = (time - @second_start) * 1_000_000 / @rate
+  prove @second_start / @rate == time / @rate and time - @second_start == time % @rate
+  proof time_is_packed(micros, digits(micros / 1_000), digits(micros % 1_000))
   out.extend(@line_start)
   out.put_le64(digits(micros / 1_000) | digits(micros % 1_000) << 24 | u64(',') << 48)
   out.truncate(out.size - 1)
 }
 
 fn Report.move_to_second(edit self, second: Size) {
+  claim @second_start == second * @rate
+
   @second_start = second * @rate
   @line_start = "{@name_cell},{second}."
 }
 
+fn add_cell(edit out: List<u8>, count: Int) {
+  claim out == old out + thousandths(count) + [',']
+
+  add_thousandths(edit out, count)
+  out.push(',')
+}
+
 inline fn add_thousandths(edit out: List<u8>, count: Int) {
+  claim out == old out + thousandths(count)
+
   if count < 0 { out.push('-') }
   (whole, fraction) = (count.abs() / 1_000, count.abs() % 1_000)
   if whole >= 1_000 { out.extend_number(whole / 1_000, 10) }
 
   zeros = Int(whole < 100) + Int(whole < 10)
+  proof number_is_packed(whole, fraction, digits(whole % 1_000), digits(fraction))
   out.put_le64((digits(whole % 1_000) | u64('.') << 24 | digits(fraction) << 32) >> (8 * zeros))
   out.truncate(out.size - 1 - zeros)
 }
 
-const digit_table = List.filled_by(1_000, n => u32("{n.zero_pad(3)}".bytes.load_le64_padded()))
+type DigitTable { words: [u32; 1_000] }
+  claim every n in 0..1_000 { holds_digits(@words[n], n) }
+
+const digit_table = list_digits()
+
+fn list_digits() -> DigitTable {
+  var words = [u32(0); 1_000]
+  for n in 0..1_000 {
+    invariant every done in 0..n { holds_digits(words[done], done) }
+
+    words[n] = u32(0x30_3030 + n / 100 + 0x100 * (n / 10 % 10) + 0x1_0000 * (n % 10))
+  }
+
+  DigitTable { words }
+}
 
 // Three digits, with the first in the lowest byte.
-inline fn digits(n: Int) -> u64 { digit_table[n] }
+inline fn digits(n: Int) -> u64 {
+  require 0 <= n < 1_000
+  claim holds_digits(result, n)
+
+  digit_table.words[n]
+}
 
 fn Report.micros(self, samples: Size) -> Int {
+  claim result == samples * 1_000_000 / @rate
+
   samples.mul_div(1_000_000, @rate, :floor) else panic("a recording is under 290,000 years long")
 }
