@@ -2,9 +2,11 @@
 import leb128
 import ./analyzer { Analyzer }
 import ./dots { Dot }
-import ./folding { Call }
+import ./folding { Call, Tally, tallies_of }
 import ./frequency { Rate }
-import ./report { Report }
+import ./report { Report, last_start, lines_of_calls, lines_of_dots }
+
+part proofs/findings
 
 // Lines are written once about this many bytes of them are ready.
 const piece_size = 32 * 1024
@@ -12,17 +14,49 @@ const piece_size = 32 * 1024
 const bytes_per_call = 64
 
 pub type Findings {
-  report: Report,
-  shows_dots: Bool,
+  pub readonly report: Report,
+  pub readonly shows_dots: Bool,
   calls: List<Call> = [],
   // Each dot's gap from the end of the one before, and its span. In a call that's two bytes.
   dots: List<u8> = [],
   // The ends of the latest dot that was gathered, and of the latest that was printed.
   gathered_until: Int = 0,
   printed_until: Int = 0,
+  held_dots: ProofOnly<List<Dot>> = proof_only([]),
+  printed_dots: ProofOnly<List<Dot>> = proof_only([]),
+  printed_calls: ProofOnly<List<Tally>> = proof_only([]),
+}
+  claim @dots == packed(@held_dots, @printed_until)
+  claim follow(@held_dots, @printed_until) and @gathered_until == end_of(@held_dots, @printed_until)
+  claim @printed_until >= 0 and @report.previous_start == last_start(@printed_calls)
+  claim if @shows_dots { @calls.is_empty() } else { @held_dots.is_empty() }
+
+// The dots and the calls that have been gathered, whether or not they've been printed yet.
+pub spec fn Findings.all_dots(self) -> [Dot] { @printed_dots + @held_dots }
+
+pub spec fn Findings.all_calls(self) -> [Tally] { @printed_calls + tallies_of(@calls) }
+
+pub spec fn Findings.lines_of(self, dots: [Dot], calls: [Tally]) -> [u8] {
+  if @shows_dots {
+    lines_of_dots(@report.name_cell, @report.rate, dots)
+  } else {
+    lines_of_calls(@report.name_cell, @report.rate, calls)
+  }
+}
+
+pub spec fn Findings.printed_lines(self) -> [u8] { @lines_of(@printed_dots, @printed_calls) }
+
+// It prints the same kind of line as it did, for the same recording.
+pub spec fn Findings.is_like(self, was: Findings) -> Bool {
+  @shows_dots == was.shows_dots
+    and @report.name_cell == was.report.name_cell
+    and @report.rate == was.report.rate
 }
 
 pub fn Findings.new(name: Str, rate: Rate, shows_dots: Bool) -> Findings {
+  claim result.shows_dots == shows_dots and result.report.rate == rate
+  claim result.all_dots() == [] and result.all_calls() == [] and result.printed_lines() == []
+
   Findings { report: Report(name, rate), shows_dots }
 }
 
@@ -32,41 +66,115 @@ pub fn Findings.size(self) -> Int { bytes_per_call * @calls.size + @dots.size }
 // Takes what the latest block gave. The calls are taken even if they aren't shown, to make room.
 pub fn Findings.gather(edit self, edit analyzer: Analyzer) {
   claim analyzer.has_room() and analyzer.is_finished() == (old analyzer).is_finished()
+  claim analyzer.sound() == (old analyzer).sound()
+  claim @is_like(old self) and @printed_lines() == (old self).printed_lines()
+  claim if @shows_dots {
+    @all_dots() == (old self).all_dots() + (old analyzer).latest_dots()
+  }
+
+  claim if not @shows_dots and (old self).all_calls() == (old analyzer).reported() {
+    @all_calls() == analyzer.reported()
+  }
+
+  claim if analyzer.is_finished() { analyzer.reported() == analyzer.sound().calls() }
 
   while analyzer.next_call() is some(call) {
     invariant analyzer.is_finished() == (old analyzer).is_finished()
+    invariant analyzer.sound() == (old analyzer).sound()
+    invariant analyzer.latest_dots() == (old analyzer).latest_dots()
+    invariant if @shows_dots {
+      @calls.is_empty()
+    } else if (old self).all_calls() == (old analyzer).reported() {
+      @all_calls() == analyzer.reported()
+    }
 
     if not @shows_dots { @calls.push(call) }
   }
 
   if not @shows_dots { return }
-  for dot in analyzer.latest_dots() {
+  for i, dot in analyzer.latest_dots() {
+    invariant @held_dots == old @held_dots + analyzer.latest_dots()[..i]
+    invariant @dots == packed(@held_dots, @printed_until)
+    invariant follow(@held_dots, @printed_until)
+      and @gathered_until == end_of(@held_dots, @printed_until)
+
     leb128.put(edit @dots, u64(dot.start - @gathered_until))
     leb128.put(edit @dots, u64(dot.span))
+    proof dot_is_packed_last(@held_dots, @printed_until, dot)
     @gathered_until = dot.end()
+    @held_dots = proof_only(@held_dots + [dot])
   }
 }
 
 // Prints all that's waiting. `lines` is a buffer to reuse, which is left empty.
 pub fn Findings.print(edit self, edit lines: List<u8>) {
-  for call in @calls {
+  proved require lines.is_empty()
+  claim lines.is_empty() and @is_like(old self)
+  claim @all_dots() == (old self).all_dots() and @all_calls() == (old self).all_calls()
+
+  // It prints just the lines that were still owed.
+  claim @printed_lines() == @lines_of(@all_dots(), @all_calls())
+  claim (old self).printed_lines() + written() == @printed_lines()
+
+  for i, call in @calls {
+    invariant @is_like(old self) and @report.previous_start == last_start(@printed_calls)
+    invariant @printed_calls == old @printed_calls + tallies_of(@calls[..i])
+    invariant (old self).printed_lines() + written() + lines == @printed_lines()
+
     @report.add_call(edit lines, call)
+    @printed_calls = proof_only(@printed_calls + [call.tally()])
+    prove @printed_calls[..@printed_calls.size - 1] == old @printed_calls + tallies_of(@calls[..i])
     if lines.size >= piece_size { write(edit lines) }
   }
 
   var at = 0
-  while leb128.read(@dots, edit at) is some(gap) {
-    span = leb128.read(@dots, edit at) else panic("a gap is followed by a span")
-    dot = Dot { start: @printed_until + Int(gap), span: Int(span) }
+  spec var count = 0
+  while at < @dots.size {
+    invariant @is_like(old self) and @report.previous_start == last_start(@printed_calls)
+    invariant 0 <= count <= @held_dots.size
+      and @printed_dots == old @printed_dots + @held_dots[..count]
+    invariant @printed_until == end_of(@held_dots[..count], old @printed_until)
+    invariant 0 <= at <= @dots.size and @dots[at..] == packed(@held_dots[count..], @printed_until)
+    invariant (old self).printed_lines() + written() + lines == @printed_lines()
+
+    dot = unpack(@dots, edit at, @printed_until, proof_only(@held_dots[count..]))
     @printed_until = dot.end()
     @report.add_dot(edit lines, dot)
+    @printed_dots = proof_only(@printed_dots + [dot])
+    spec count += 1
     if lines.size >= piece_size { write(edit lines) }
   }
 
   if not lines.is_empty() { write(edit lines) }
   @calls.clear()
   @dots.clear()
+  @held_dots = proof_only([])
 }
+
+// Reads the next dot, given the end of the one before. `held` are the dots from there on.
+inline fn unpack(bytes: [u8], edit at: Int, from: Int, held: ProofOnly<List<Dot>>) -> Dot {
+  proved require 0 <= at < bytes.size, bytes[at..] == packed(held, from)
+  proved require held.size > 0, 0 <= from <= held[0].start
+  claim result == held[0]
+    and 0 <= at <= bytes.size
+    and bytes[at..] == packed(held[1..], result.end())
+  claim never panics
+
+  spec rest = packed(held[1..], held[0].end())
+  proof number_is_read_back(
+    bytes,
+    at,
+    u64(held[0].start - from),
+    leb128.encoding(held[0].span) + rest,
+  )
+  gap = leb128.read(bytes, edit at) else panic("a dot begins with a gap")
+  proof number_is_read_back(bytes, at, u64(held[0].span), rest)
+  span = leb128.read(bytes, edit at) else panic("a gap is followed by a span")
+  Dot { start: from + Int(gap), span: Int(span) }
+}
+
+// All that a function has written to standard output.
+pub spec fn written() -> [u8] { Stdout.write.calls.flat_map(call => call.args.data) }
 
 fn write(edit lines: List<u8>) {
   Stdout.write(lines)

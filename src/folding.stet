@@ -141,7 +141,7 @@ pub type Folder {
   claim every call in @reported { @windows.last_chance(call.pulse) < @horizon }
   claim @reported + @tallies() == folded(@taken, @windows, @taken.size)
 
-spec fn tallies_of(calls: [Call]) -> [Tally] { calls.map(call => call.tally()) }
+pub spec fn tallies_of(calls: [Call]) -> [Tally] { calls.map(call => call.tally()) }
 
 // The calls that are waiting.
 pub spec fn Folder.tallies(self) -> [Tally] { tallies_of(@waiting[..@size]) }

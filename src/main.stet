@@ -149,6 +149,7 @@ fn analyze_together(files: [cli.FileOrDash], options: Options, max_held: Size) -
 }
 
 type Printer { next: Size = 0, lines: List<u8> = [], exit_code: u8 = 0 }
+  claim @lines.is_empty()
 
 // Anything else may be live, and can't be read twice.
 fn is_regular(file: cli.FileOrDash) -> Bool {

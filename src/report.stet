@@ -65,6 +65,18 @@ pub spec fn line_of_call(name_cell: [u8], rate: Rate, call: Tally, previous: Siz
     + ['\n']
 }
 
+pub spec fn lines_of_dots(name_cell: [u8], rate: Rate, dots: [Dot]) -> [u8] {
+  dots.flat_map(dot => line_of_dot(name_cell, rate, dot))
+}
+
+pub spec fn lines_of_calls(name_cell: [u8], rate: Rate, calls: [Tally]) -> [u8] {
+  call = calls.last() else return []
+  before = calls[..calls.size - 1]
+  lines_of_calls(name_cell, rate, before) + line_of_call(name_cell, rate, call, last_start(before))
+}
+
+pub spec fn last_start(calls: [Tally]) -> Size? { calls.last()?.pulse.start }
+
 // The report on one recording.
 pub type Report {
   pub readonly name_cell: Text,
