@@ -194,9 +194,9 @@ const piece_bits = 11
 type BitPositions { rows: [[u8; 8]; 1 << piece_bits] }
   claim every piece in 0..1 << piece_bits { is_row_of(u64(piece), @rows[piece]) }
 
-const bit_positions = list_bit_positions()
+const bit_positions = list_bit_positions() else panic("each row lists its piece's bits")
 
-fn list_bit_positions() -> BitPositions {
+fn list_bit_positions() -> BitPositions? {
   var rows = [[u8(0); 8]; 1 << piece_bits]
   for piece, edit row in rows {
     var rest = u64(piece)
@@ -207,7 +207,7 @@ fn list_bit_positions() -> BitPositions {
   }
 
   for piece, row in rows {
-    if not check_row(u64(piece), row) { panic("each row lists its piece's bits") }
+    if not check_row(u64(piece), row) { return none }
   }
 
   BitPositions { rows }

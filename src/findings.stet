@@ -106,16 +106,22 @@ pub fn Findings.gather(edit self, edit analyzer: Analyzer) {
   }
 }
 
-// Prints all that's waiting. `lines` is a buffer to reuse, which is left empty.
-pub fn Findings.print(edit self, edit lines: List<u8>) {
-  proved require lines.is_empty()
-  claim lines.is_empty() and @is_like(old self)
+// Room for lines, which each print reuses.
+pub type LineBuffer { bytes: List<u8> = [] }
+  claim @bytes.is_empty()
+
+pub fn LineBuffer.new() -> LineBuffer { LineBuffer {} }
+
+// Prints all that's waiting.
+pub fn Findings.print(edit self, edit buffer: LineBuffer) {
+  claim @is_like(old self)
   claim @all_dots() == (old self).all_dots() and @all_calls() == (old self).all_calls()
 
   // It prints just the lines that were still owed.
   claim @printed_lines() == @lines_of(@all_dots(), @all_calls())
   claim (old self).printed_lines() + written() == @printed_lines()
 
+  edit lines = buffer.bytes
   for i, call in @calls {
     invariant @is_like(old self) and @report.previous_start == last_start(@printed_calls)
     invariant @printed_calls == old @printed_calls + tallies_of(@calls[..i])

@@ -4,7 +4,7 @@ import cores
 import io
 import system
 import ./analyzer { Analyzer, Tuning }
-import ./findings { Findings }
+import ./findings { Findings, LineBuffer }
 import ./frequency { Lowest, Rate }
 import ./high_pass { Amplitude }
 import ./pcm { Channel }
@@ -69,13 +69,15 @@ fn analyze<E>(
   handle: fn(edit Findings) fails E,
 ) {
   var analyzer = Analyzer(recording.layout.rate, options.tuning())
-  recording.each_block(options.channel, sound => {
-    invariant analyzer.has_room() and not analyzer.is_finished()
+  {
+    while recording.advance(options.channel) {
+      invariant analyzer.has_room() and not analyzer.is_finished()
 
-    analyzer.add_block(sound)
-    findings.gather(edit analyzer)
-    handle(edit findings)
-  }) catch e {
+      analyzer.add_block(recording.block())
+      findings.gather(edit analyzer)
+      handle(edit findings)
+    }
+  } catch e {
     // The calls before the damage are still good.
     analyzer.finish()
     findings.gather(edit analyzer)
@@ -91,7 +93,7 @@ fn analyze<E>(
 // Prints findings as they come. Returns the exit code, after reporting any problem.
 fn analyze_in_turn(name: Str, path: Path?, options: Options) -> u8 {
   {
-    var recording = open(path, options), lines = List<u8>()
+    var recording = open(path, options), lines = LineBuffer()
     var findings = Findings(name, recording.layout.rate, options.dots)
     analyze(edit recording, options, edit findings, (edit found) => found.print(edit lines))
   } catch failure {
@@ -148,8 +150,7 @@ fn analyze_together(files: [cli.FileOrDash], options: Options, max_held: Size) -
   printer.exit_code
 }
 
-type Printer { next: Size = 0, lines: List<u8> = [], exit_code: u8 = 0 }
-  claim @lines.is_empty()
+type Printer { next: Size = 0, lines: LineBuffer = LineBuffer(), exit_code: u8 = 0 }
 
 // Anything else may be live, and can't be read twice.
 fn is_regular(file: cli.FileOrDash) -> Bool {

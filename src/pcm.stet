@@ -2,6 +2,7 @@
 must not panic
 
 import ./frequency { Rate }
+import ./high_pass { samples_of }
 
 // How a sample is stored. All are little-endian.
 pub table Encoding | size: Width {
@@ -24,15 +25,64 @@ pub fn Layout.frame_size(self) -> Int { @encoding.size * @channels }
 // True if the frames are already what `decode` would write. Nearly every bat recorder's are.
 pub fn Layout.is_plain(self) -> Bool { @encoding is :int16 and @channels == 1 }
 
+// A channel's sample in the frame that begins at `at`.
+spec fn Layout.sample(self, frames: [u8], at: Int, channel: Channel) -> i16 {
+  end = at + channel * @encoding.size
+  if not (@encoding.size <= end <= frames.size) { return 0 }
+  match @encoding {
+    :int16 | :int24 | :int32 => i16.wrap(frames.load_le16(end - 2))
+    :float32 => from_float(F32.from_bits(frames.load_le32(end - 4)))
+  }
+}
+
+// A channel's samples in all the whole frames.
+pub spec fn Layout.samples(self, frames: [u8], channel: Channel) -> [i16] {
+  range_list(0, frames.size / @frame_size()).map(i => @sample(frames, i * @frame_size(), channel))
+}
+
+// It doesn't matter which frames are decoded together.
+pub proof fn samples_join(layout: Layout, frames: [u8], later: [u8], channel: Channel) {
+  require channel <= layout.channels
+  require frames.size % layout.frame_size() == 0, later.size % layout.frame_size() == 0
+  claim (frames + later).size % layout.frame_size() == 0
+  claim layout.samples(frames + later, channel)
+    == layout.samples(frames, channel) + layout.samples(later, channel)
+
+  size = layout.frame_size()
+  (count, later_count) = (frames.size / size, later.size / size)
+  prove (frames + later).size == (count + later_count) * size
+  prove (frames + later).size / size == count + later_count
+  prove channel * layout.encoding.size <= size
+  prove every i in 0..count + later_count {
+    layout.sample(frames + later, i * size, channel)
+      == if i < count {
+        layout.sample(frames, i * size, channel)
+      } else {
+        layout.sample(later, (i - count) * size, channel)
+      }
+  } by {
+    prove if i < count {
+      i * size + size <= frames.size
+    } else {
+      i * size == frames.size + (i - count) * size
+    }
+  }
+}
+
 // Fills `sound` with a 16-bit little-endian sample from each frame. Wider samples are scaled down.
 pub simd fn Layout.decode(self, frames: [u8], channel: Channel, edit sound: [u8]) {
   require channel <= @channels, sound.size / 2 * @frame_size() == frames.size
+  claim samples_of(sound) == @samples(frames, channel)
   claim never allocates
   claim never frees
 
   stride = @frame_size()
   channel_end = channel * @encoding.size
   for i in 0..sound.size / 2 {
+    invariant every j in 0..i {
+      i16.wrap(sound.load_le16(2 * j)) == @sample(frames, j * stride, channel)
+    }
+
     end = i * stride + channel_end
     sample = match @encoding {
       :int16 | :int24 | :int32 => frames.load_le16(end - 2)

@@ -1,7 +1,9 @@
 // Reads a recording, from a file or a live feed, as blocks of samples.
 import io
+import system
 import ./crossings { max_block }
 import ./frequency { Rate }
+import ./high_pass { samples_of }
 import ./pcm { Channel, Layout }
 import ./wav
 
@@ -13,36 +15,122 @@ pub program_only unique type Recording {
   input: io.Reader,
   pub readonly layout: Layout,
   // The bytes of samples that are still to come, if the header said.
-  remaining: Size? = none,
+  remaining: Size?,
+  // The frames in the latest block, which stay in the input's buffer until the next is asked for.
+  count: Size = 0,
+  decoded: [u8; 2 * max_block] = [0; 2 * max_block],
+  // Where the samples begin in the input, and how many bytes of them the header promised.
+  pub readonly start: ProofOnly<Int>,
+  pub readonly data_size: ProofOnly<Size?>,
+  // The bytes of all the blocks so far.
+  pub readonly passed: ProofOnly<List<u8>> = proof_only([]),
+} where count <= max_block
+  claim @input.end == system.no_limit and @count * @layout.frame_size() <= @input.buffered().size
+  claim @start >= 0 and @input.position() + @count * @layout.frame_size() == @start + @passed.size
+  claim @passed.size % @layout.frame_size() == 0
+  claim if @data_size is some(size) {
+    @remaining is some(left) and @passed.size + left == size
+  } else {
+    @remaining is none
+  }
+
+pub spec fn Recording.name(self) -> Str { @input.name }
+
+pub spec fn Recording.samples(self, channel: Channel) -> [i16] { @layout.samples(@passed, channel) }
+
+// It's the same recording, though more of it may have been read.
+pub spec fn Recording.is_like(self, was: Recording) -> Bool {
+  @name() == was.name()
+    and @layout == was.layout
+    and @start == was.start
+    and @data_size == was.data_size
+}
+
+// The blocks so far are the input's bytes from `start` on, with none skipped or repeated.
+pub spec fn Recording.has_come_from(self, contents: [u8]) -> Bool {
+  @passed.is_empty() or appears_at(contents, @passed, @start)
+}
+
+// They're as many as the header promised, or else all that there are.
+pub spec fn Recording.is_all_of(self, contents: [u8]) -> Bool {
+  if @data_size is some(size) {
+    @passed.size == size
+  } else {
+    @start + @passed.size >= contents.size
+  }
+}
+
+fn Recording.new(take input: io.Reader, layout: Layout, data_size: Size?) -> Recording {
+  proved require input.end == system.no_limit
+
+  spec start = input.position()
+  Recording {
+    input,
+    layout,
+    remaining: data_size,
+    start: proof_only(start),
+    data_size: proof_only(data_size),
+  }
 }
 
 // Bare 16-bit samples of one channel.
 pub fn Recording.raw(take input: io.Reader, rate: Rate) -> Recording {
-  Recording { input, layout: Layout { rate, encoding: :int16, channels: 1 } }
+  proved require input.end == system.no_limit
+  claim result.name() == input.name and result.passed == []
+
+  Recording(input, Layout { rate, encoding: :int16, channels: 1 }, none)
 }
 
 // `true_rate` overrides the header's, which is lower in a time-expanded recording.
 pub fn Recording.wav(take input: io.Reader, true_rate: Rate?) -> Recording {
+  proved require input.end == system.no_limit
+  claim if succeeds { result.name() == old input.name and result.passed == [] }
+
   header = wav.read_header(edit input, true_rate)
-  Recording { input, layout: header.layout, remaining: header.data_size }
+  Recording(input, header.layout, header.data_size)
 }
 
-// Passes a channel to `handle` as blocks of 16-bit little-endian samples. It passes on whatever has
-// arrived and doesn't wait for a full block, so that a live feed's calls aren't held up.
-pub fn Recording.each_block<E>(edit self, channel: Channel, handle: fn([u8]) fails E) {
-  frame_size = @layout.frame_size()
-  var decoded = [u8(0); 2 * max_block]
-  while @remaining != 0 {
-    buffered = @input.fill(frame_size)
-    if buffered == 0 and @remaining is none { return }
-    available = min(buffered, @remaining else buffered)
-    if available < frame_size { fail Damage.cut_short }
+// The latest block, as 16-bit little-endian samples.
+pub fn Recording.block(self) -> [u8] {
+  claim result.size <= 2 * max_block and result.size % 2 == 0
 
-    count = min(available / frame_size, max_block)
-    frames = @input.buffered()[..count * frame_size]
-    if not @layout.is_plain() { @layout.decode(frames, channel, edit decoded[..2 * count]) }
-    handle(if @layout.is_plain() { frames } else { decoded[..2 * count] })
-    @input.skip(count * frame_size)
-    if @remaining is some(left) { @remaining = left - count * frame_size }
+  if @layout.is_plain() { @input.buffered()[..2 * @count] } else { @decoded[..2 * @count] }
+}
+
+// Moves on to a channel's next block, or returns false at the end. It takes whatever has arrived
+// and doesn't wait for a full block, so that a live feed's calls aren't held up.
+pub fn Recording.advance(edit self, channel: Channel) -> Bool {
+  require channel <= @layout.channels
+  claim @is_like(old self)
+  claim if succeeds and result {
+    @samples(channel) == (old self).samples(channel) + samples_of(@block())
+  } else {
+    @passed == old @passed
   }
+
+  claim never uses files except [files.read]
+  claim every contents: List<u8> {
+    if io.holds(@name(), contents) and (old self).has_come_from(contents) {
+      @has_come_from(contents) and if succeeds and not result { @is_all_of(contents) }
+    }
+  }
+
+  frame_size = @layout.frame_size()
+  @input.skip(replace(edit @count, 0) * frame_size)
+  if @remaining == 0 { return false }
+
+  buffered = @input.fill(frame_size)
+  if buffered == 0 and @remaining is none { return false }
+  available = min(buffered, @remaining else buffered)
+  if available < frame_size { fail Damage.cut_short }
+
+  @count = min(available / frame_size, max_block)
+  frames = @input.buffered()[..@count * frame_size]
+  if @remaining is some(left) { @remaining = left - frames.size }
+  prove frames.size % frame_size == 0
+  proof pcm.samples_join(@layout, @passed, frames, channel)
+  @passed = proof_only(@passed + frames)
+  prove if @layout.is_plain() { samples_of(frames) == @layout.samples(frames, channel) }
+  if not @layout.is_plain() { @layout.decode(frames, channel, edit @decoded[..2 * @count]) }
+  true
 }

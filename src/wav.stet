@@ -70,6 +70,8 @@ fn pass_over(edit input: io.Reader, size: Int) {
 
 // Leaves `input` at the first sample. `true_rate` overrides the header's.
 pub fn read_header(edit input: io.Reader, true_rate: Rate?) -> Header {
+  claim input.name == old input.name and input.end == old input.end
+
   start = peek(edit input, 12)
   if not (start.starts_with("RIFF") or start.starts_with("RF64"))
       or start.slice(8, 12) != "WAVE".bytes {
