@@ -1,6 +1,7 @@
 // Holds what's been found in a recording, in little memory, until it can be printed.
 import leb128
 import ./analyzer { Analyzer }
+import ./definition { Sound }
 import ./dots { Dot }
 import ./folding { Call, Tally, tallies_of }
 import ./frequency { Rate }
@@ -36,7 +37,7 @@ pub spec fn Findings.all_dots(self) -> [Dot] { @printed_dots + @held_dots }
 
 pub spec fn Findings.all_calls(self) -> [Tally] { @printed_calls + tallies_of(@calls) }
 
-pub spec fn Findings.lines_of(self, dots: [Dot], calls: [Tally]) -> [u8] {
+spec fn Findings.lines_of(self, dots: [Dot], calls: [Tally]) -> [u8] {
   if @shows_dots {
     lines_of_dots(@report.name_cell, @report.rate, dots)
   } else {
@@ -44,7 +45,18 @@ pub spec fn Findings.lines_of(self, dots: [Dot], calls: [Tally]) -> [u8] {
   }
 }
 
+pub spec fn Findings.lines(self) -> [u8] { @lines_of(@all_dots(), @all_calls()) }
+
 pub spec fn Findings.printed_lines(self) -> [u8] { @lines_of(@printed_dots, @printed_calls) }
+
+pub spec fn Findings.is_new(self) -> Bool {
+  @all_dots() == [] and @all_calls() == [] and @printed_lines() == []
+}
+
+// What it shows is all that the definition finds in the sound.
+pub spec fn Findings.are_of(self, sound: Sound) -> Bool {
+  if @shows_dots { @all_dots() == sound.dots() } else { @all_calls() == sound.calls() }
+}
 
 // It prints the same kind of line as it did, for the same recording.
 pub spec fn Findings.is_like(self, was: Findings) -> Bool {
@@ -55,7 +67,7 @@ pub spec fn Findings.is_like(self, was: Findings) -> Bool {
 
 pub fn Findings.new(name: Str, rate: Rate, shows_dots: Bool) -> Findings {
   claim result.shows_dots == shows_dots and result.report.rate == rate
-  claim result.all_dots() == [] and result.all_calls() == [] and result.printed_lines() == []
+  claim result.report.name_cell == report.cell_of(name) and result.is_new()
 
   Findings { report: Report(name, rate), shows_dots }
 }
@@ -118,7 +130,7 @@ pub fn Findings.print(edit self, edit buffer: LineBuffer) {
   claim @all_dots() == (old self).all_dots() and @all_calls() == (old self).all_calls()
 
   // It prints just the lines that were still owed.
-  claim @printed_lines() == @lines_of(@all_dots(), @all_calls())
+  claim @printed_lines() == @lines()
   claim (old self).printed_lines() + written() == @printed_lines()
 
   edit lines = buffer.bytes

@@ -4,7 +4,8 @@ import cores
 import io
 import system
 import ./analyzer { Analyzer, Tuning }
-import ./findings { Findings, LineBuffer }
+import ./definition { Sound }
+import ./findings { Findings, LineBuffer, written }
 import ./frequency { Lowest, Rate }
 import ./high_pass { Amplitude }
 import ./pcm { Channel }
@@ -41,7 +42,45 @@ fn Options.tuning(self) -> Tuning {
 // A sound recording that the options don't fit.
 type Mismatch { message: Text }
 
+spec fn Options.fit(self, recording: Recording) -> Bool {
+  @channel <= recording.layout.channels and @tuning().suits(recording.layout.rate)
+}
+
+// The sound in some of a recording's bytes.
+spec fn Options.sound_in(self, recording: Recording, bytes: [u8]) -> Sound {
+  require @fit(recording)
+
+  Sound {
+    samples: recording.layout.samples(bytes, @channel),
+    rate: recording.layout.rate,
+    tuning: @tuning(),
+  }
+}
+
+// What a sound should print, by the definitions.
+spec fn Options.lines_of(self, name_cell: [u8], sound: Sound) -> [u8] {
+  if @dots {
+    report.lines_of_dots(name_cell, sound.rate, sound.dots())
+  } else {
+    report.lines_of_calls(name_cell, sound.rate, sound.calls())
+  }
+}
+
+// The recording is whole, and these are its lines. That's for whatever its input holds, so how the
+// input arrived can't matter.
+spec fn Options.are_all_lines(self, recording: Recording, name_cell: [u8], lines: [u8]) -> Bool {
+  @fit(recording) and every contents: List<u8> {
+    if io.holds(recording.name(), contents) {
+      recording.is_whole_in(contents)
+        and lines == @lines_of(name_cell, @sound_in(recording, recording.data_in(contents)))
+    }
+  }
+}
+
 fn open(path: Path?, options: Options) -> Recording {
+  claim if succeeds { options.fit(result) and result.passed == [] }
+  claim if succeeds and path is some(named) { result.name() == named.display() }
+
   input = io.reader_or_stdin(path)
   recording = if options.raw and options.rate is some(rate) {
     Recording.raw(input, rate)
@@ -61,47 +100,111 @@ fn open(path: Path?, options: Options) -> Recording {
   recording
 }
 
-// Passes the findings to `handle` after each block, and at the end.
-fn analyze<E>(
+// Findings are printed as they come, or held up to a number of bytes.
+type Delivery = print(LineBuffer) | hold(Size)
+
+type TooMuchToHold {}
+
+fn Delivery.handle(edit self, edit findings: Findings) {
+  claim (self is :print(_)) == (old self is :print(_)) and findings.is_like(old findings)
+  claim findings.all_dots() == (old findings).all_dots()
+    and findings.all_calls() == (old findings).all_calls()
+  claim (old findings).printed_lines() + written() == findings.printed_lines()
+  claim if self is :print(_) {
+    succeeds and findings.printed_lines() == findings.lines()
+  } else {
+    written() == []
+  }
+
+  match edit self {
+    :print(lines) => findings.print(edit lines)
+    :hold(max_held) => if findings.size() > max_held { fail TooMuchToHold {} }
+  }
+}
+
+// Delivers the findings after each block, and at the end.
+fn analyze(
   edit recording: Recording,
   options: Options,
   edit findings: Findings,
-  handle: fn(edit Findings) fails E,
+  take delivery: Delivery,
 ) {
+  proved require options.fit(recording), recording.passed == [], findings.is_new()
+  proved require findings.shows_dots == options.dots, findings.report.rate == recording.layout.rate
+  claim recording.is_like(old recording) and findings.is_like(old findings)
+  claim written() == findings.printed_lines()
+  claim if old delivery is :print(_) {
+    written() == findings.lines() and not fails TooMuchToHold(_)
+  } else {
+    written() == []
+  }
+
+  claim if succeeds {
+    options.are_all_lines(old recording, findings.report.name_cell, findings.lines())
+  }
+
+  // The calls before the damage are still given.
+  claim if fails Damage(_) {
+    findings.are_of(options.sound_in(recording, recording.passed))
+  }
+
   var analyzer = Analyzer(recording.layout.rate, options.tuning())
   {
     while recording.advance(options.channel) {
       invariant analyzer.has_room() and not analyzer.is_finished()
+      invariant recording.is_like(old recording) and findings.is_like(old findings)
+      invariant analyzer.sound() == options.sound_in(recording, recording.passed)
+      invariant if findings.shows_dots {
+        findings.all_dots() == analyzer.sound().dots()
+      } else {
+        findings.all_calls() == analyzer.reported()
+      }
+
+      invariant (delivery is :print(_)) == (old delivery is :print(_))
+      invariant written() == findings.printed_lines() and (delivery is :print(_) or written() == [])
+      invariant every contents: List<u8> {
+        if io.holds(recording.name(), contents) { recording.has_come_from(contents) }
+      }
 
       analyzer.add_block(recording.block())
       findings.gather(edit analyzer)
-      handle(edit findings)
+      delivery.handle(edit findings)
     }
   } catch e {
     // The calls before the damage are still good.
     analyzer.finish()
     findings.gather(edit analyzer)
-    handle(edit findings)
+    delivery.handle(edit findings)
     fail e
   }
 
   analyzer.finish()
   findings.gather(edit analyzer)
-  handle(edit findings)
+  delivery.handle(edit findings)
 }
 
 // Prints findings as they come. Returns the exit code, after reporting any problem.
 fn analyze_in_turn(name: Str, path: Path?, options: Options) -> u8 {
+  claim if result == 0 {
+    any open(opened, _) returned recording {
+      opened == path and options.are_all_lines(recording, report.cell_of(name), written())
+    }
+  }
+
+  claim result == 0 or (result == 1 and io.report called)
+  claim never fails
+
   {
-    var recording = open(path, options), lines = LineBuffer()
+    var recording = open(path, options)
     var findings = Findings(name, recording.layout.rate, options.dots)
-    analyze(edit recording, options, edit findings, (edit found) => found.print(edit lines))
+    analyze(edit recording, options, edit findings, :print(LineBuffer()))
   } catch failure {
     message: Text = match failure {
       io.Error(e) => e.unquoted()
       wav.Problem(problem) => "{name}: {problem.message}"
       Damage(damage) => "{name}: {damage.message}"
       Mismatch(mismatch) => "{name}: {mismatch.message}"
+      TooMuchToHold(_) => panic("what's printed isn't held")
     }
 
     return io.report(1, "batzc: {system.unquoted_line(message)}")
@@ -110,18 +213,21 @@ fn analyze_in_turn(name: Str, path: Path?, options: Options) -> u8 {
   0
 }
 
-type TooMuchToHold {}
-
 // Returns none if the file has to wait for its turn, because it has too much to hold or a problem
 // to report.
 fn analyze_ahead(file: cli.FileOrDash, options: Options, max_held: Size) -> Findings? {
+  claim written() == []
+  claim if result is some(findings) {
+    findings.printed_lines() == [] and any open(opened, _) returned recording {
+      opened == file.path()
+        and options.are_all_lines(recording, report.cell_of(file.text()), findings.lines())
+    }
+  }
+
   {
     var recording = open(file.path(), options)
     var findings = Findings(file.text(), recording.layout.rate, options.dots)
-    analyze(edit recording, options, edit findings, (edit found) => {
-      if found.size() > max_held { fail TooMuchToHold {} }
-    })
-
+    analyze(edit recording, options, edit findings, :hold(max_held))
     findings
   } catch _ {
     none

@@ -51,13 +51,16 @@ pub spec fn Recording.has_come_from(self, contents: [u8]) -> Bool {
   @passed.is_empty() or appears_at(contents, @passed, @start)
 }
 
-// They're as many as the header promised, or else all that there are.
-pub spec fn Recording.is_all_of(self, contents: [u8]) -> Bool {
-  if @data_size is some(size) {
-    @passed.size == size
-  } else {
-    @start + @passed.size >= contents.size
-  }
+// The bytes of samples in an input: as many as the header promised, or else all that there are.
+pub spec fn Recording.data_in(self, contents: [u8]) -> [u8] {
+  rest = contents[min(@start, contents.size)..]
+  if @data_size is some(size) { rest[..min(size, rest.size)] } else { rest }
+}
+
+// The input isn't cut short of what the header promised, or in the middle of a frame.
+pub spec fn Recording.is_whole_in(self, contents: [u8]) -> Bool {
+  size = @data_in(contents).size
+  size % @layout.frame_size() == 0 and if @data_size is some(promised) { size == promised }
 }
 
 fn Recording.new(take input: io.Reader, layout: Layout, data_size: Size?) -> Recording {
@@ -111,7 +114,8 @@ pub fn Recording.advance(edit self, channel: Channel) -> Bool {
   claim never uses files except [files.read]
   claim every contents: List<u8> {
     if io.holds(@name(), contents) and (old self).has_come_from(contents) {
-      @has_come_from(contents) and if succeeds and not result { @is_all_of(contents) }
+      @has_come_from(contents)
+        and if succeeds and not result { @is_whole_in(contents) and @passed == @data_in(contents) }
     }
   }
 

@@ -89,12 +89,17 @@ pub type Report {
   claim @second_start % @rate == 0
   claim @line_start.bytes == @name_cell.bytes + [','] + decimal(@second_start / @rate) + ['.']
 
-pub fn Report.new(name: Str, rate: Rate) -> Report {
-  claim result.rate == rate and result.previous_start is none
-
+// A name, quoted if it has to be.
+pub fn cell_of(name: Str) -> Text {
   var row = ""
   csv.add_exact_row(edit row, [name], ',', :lf)
-  name_cell = row.trim_suffix("\n")
+  row.trim_suffix("\n")
+}
+
+pub fn Report.new(name: Str, rate: Rate) -> Report {
+  claim result.name_cell == cell_of(name) and result.rate == rate and result.previous_start is none
+
+  name_cell = cell_of(name)
   Report { name_cell, rate, line_start: "{name_cell},0." }
 }
 
