@@ -234,23 +234,30 @@ fn analyze_ahead(file: cli.FileOrDash, options: Options, max_held: Size) -> Find
   }
 }
 
+spec fn has_had_turn(file: cli.FileOrDash) -> Bool {
+  (any Printer.take_turn(_, taken, _, _) returned _ { taken == file })
+    or any analyze_in_turn(name, path, _) returned _ { name == file.text() and path == file.path() }
+}
+
+// A problem that's met ahead of a file's turn is met again in its turn.
+spec fn has_had_no_problem() -> Bool {
+  every analyze_in_turn(_, _, _) returned code { code == 0 }
+}
+
 // Analyzes files on every core, and prints what `analyze_in_turn` would for each of them.
 fn analyze_together(files: [cli.FileOrDash], options: Options, max_held: Size) -> u8 {
+  claim if succeeds {
+    every file in files { has_had_turn(file) }
+  }
+
+  claim (result == 0) == has_had_no_problem()
+
   printer = cores.fold(
     files,
     :in_order,
     Printer {},
     file => analyze_ahead(file, options, max_held),
-    (edit printer, take ahead) => {
-      file = files[printer.next]
-      printer.next += 1
-      if edit ahead is some(findings) {
-        findings.print(edit printer.lines)
-      } else {
-        printer.exit_code =
-          max(printer.exit_code, analyze_in_turn(file.text(), file.path(), options))
-      }
-    },
+    (edit printer, take ahead) => printer.take_turn(files[printer.next], ahead, options),
   )
 
   printer.exit_code
@@ -258,20 +265,48 @@ fn analyze_together(files: [cli.FileOrDash], options: Options, max_held: Size) -
 
 type Printer { next: Size = 0, lines: LineBuffer = LineBuffer(), exit_code: u8 = 0 }
 
+// Prints what was found in a file ahead of its turn, or else analyzes it now.
+fn Printer.take_turn(edit self, file: cli.FileOrDash, take ahead: Findings?, options: Options) {
+  claim @next == old @next + 1
+  claim if old ahead is some(findings) {
+    findings.printed_lines() + written() == findings.lines()
+      and @exit_code == old @exit_code
+      and analyze_in_turn never called
+  } else {
+    analyze_in_turn.calls.size == 1 and every analyze_in_turn(name, path, _) returned code {
+      name == file.text() and path == file.path() and @exit_code == max(old @exit_code, code)
+    }
+  }
+
+  @next += 1
+  if edit ahead is some(findings) {
+    findings.print(edit @lines)
+  } else {
+    @exit_code = max(@exit_code, analyze_in_turn(file.text(), file.path(), options))
+  }
+}
+
 // Anything else may be live, and can't be read twice.
 fn is_regular(file: cli.FileOrDash) -> Bool {
   stat = io.stat(file.path() else return false) catch _ { none }
   stat?.kind is some(:file)
 }
 
-fn run(max_held: Size) -> u8 {
-  options = cli.read<Options>("batzc") catch e { return cli.report(e) }
-  Console.print(if options.dots { report.dot_header } else { report.call_header })
-  if options.files.is_empty() { return analyze_in_turn("-", none, options) }
+fn analyze_files(options: Options, max_held: Size) -> u8 {
+  // A file's problem always shows in the exit code, and doesn't stop the others being read.
+  claim (result == 0) == has_had_no_problem()
+  claim every file in options.files { has_had_turn(file) }
+  claim never fails
 
   // A file isn't looked at until any feed before it has ended, since it may not be complete yet.
   var exit_code: u8 = 0, rest = options.files[..]
   while rest.first() is some(first) {
+    spec done = options.files.size - rest.size
+
+    invariant 0 <= done and rest == options.files[done..]
+    invariant (exit_code == 0) == has_had_no_problem()
+    invariant every i in 0..done { has_had_turn(options.files[i]) }
+
     count = max(rest.find_where(file => not is_regular(file)) else rest.size, 1)
     exit_code = max(
       exit_code,
@@ -286,6 +321,18 @@ fn run(max_held: Size) -> u8 {
   }
 
   exit_code
+}
+
+fn run(max_held: Size) -> u8 {
+  claim if result == 0 { has_had_no_problem() }
+
+  options = cli.read<Options>("batzc") catch e { return cli.report(e) }
+  Console.print(if options.dots { report.dot_header } else { report.call_header })
+  if options.files.is_empty() {
+    analyze_in_turn("-", none, options)
+  } else {
+    analyze_files(options, max_held)
+  }
 }
 
 fn main() -> u8 { run(max_held_bytes) }
