@@ -123,6 +123,9 @@ pub fn Analyzer.next_call(edit self) -> Call? {
     == (old self).reported() + if result is some(call) { [call.tally()] } else { [] }
   claim if result is none { @has_room() }
 
+  // Each starts after those before it, so none comes twice.
+  claim folding.start_apart(@reported(), 1)
+
   // In the end it has returned just the calls of the whole sound, however that was cut up.
   claim if result is none and @is_finished() { @reported() == @sound().calls() }
   claim never panics

@@ -81,6 +81,7 @@ pub fn CallFinder.next_call(edit self) -> Call? {
   claim @folder.windows == old @folder.windows
   claim @folder.reported
     == old @folder.reported + if result is some(call) { [call.tally()] } else { [] }
+  claim start_apart(@folder.reported, 1)
   claim if result is none { @folder.size <= max_left_waiting }
   claim if result is none and @tracker.dots_from == Int.max_value() {
     all = tracked(@dots, @tracker.rate, @dots.size).ended(@tracker.rate).pulses
@@ -90,6 +91,7 @@ pub fn CallFinder.next_call(edit self) -> Call? {
   claim never panics
 
   call = @folder.next_finished(@horizon)
+  proof calls_are_in_order(@tracker, @folder)
   proof if call is none { few_calls_wait(@tracker, @folder) }
   call
 }

@@ -101,6 +101,22 @@ pub spec fn start_apart(calls: [Tally], gap: Int) -> Bool {
   }
 }
 
+// None of the calls is a harmonic or an echo of another.
+pub proof fn calls_are_unrelated(pulses: [Pulse], windows: Windows, count: Int) {
+  claim are_all_unrelated(folded(pulses, windows, count), windows)
+
+  if 0 < count <= pulses.size {
+    calls_are_unrelated(pulses, windows, count - 1)
+    spared_calls_stay_unrelated(folded(pulses, windows, count - 1), pulses[count - 1], windows)
+  }
+}
+
+pub spec fn are_all_unrelated(calls: [Tally], windows: Windows) -> Bool {
+  every j in 0..calls.size {
+    every i in 0..j { are_unrelated(calls[i].pulse, calls[j].pulse, windows) }
+  }
+}
+
 // No call is lost: a pulse that's no harmonic or echo of any other is a call in the end.
 pub proof fn lone_pulses_are_calls(pulses: [Pulse], windows: Windows, count: Int, at: Int) {
   require 0 <= at < count <= pulses.size

@@ -80,6 +80,12 @@ spec fn Options.are_all_lines(self, recording: Recording, name_cell: [u8], lines
 fn open(path: Path?, options: Options) -> Recording {
   claim if succeeds { options.fit(result) and result.passed == [] }
   claim if succeeds and path is some(named) { result.name() == named.display() }
+  claim if succeeds and options.raw {
+    result.start == 0
+      and result.data_size is none
+      and result.layout.is_plain()
+      and result.layout.rate == options.rate
+  }
 
   input = io.reader_or_stdin(path)
   recording = if options.raw and options.rate is some(rate) {
@@ -143,7 +149,13 @@ fn analyze(
     options.are_all_lines(old recording, findings.report.name_cell, findings.lines())
   }
 
-  // The calls before the damage are still given.
+  // Only a recording that isn't whole is called damaged, and its calls until then are still given.
+  claim every contents: List<u8> {
+    if fails Damage(_) and io.holds(recording.name(), contents) {
+      not recording.is_whole_in(contents)
+    }
+  }
+
   claim if fails Damage(_) {
     findings.are_of(options.sound_in(recording, recording.passed))
   }
@@ -217,6 +229,7 @@ fn analyze_in_turn(name: Str, path: Path?, options: Options) -> u8 {
 // to report.
 fn analyze_ahead(file: cli.FileOrDash, options: Options, max_held: Size) -> Findings? {
   claim written() == []
+  claim if result is some(findings) { findings.report.name_cell == report.cell_of(file.text()) }
   claim if result is some(findings) {
     findings.printed_lines() == [] and any open(opened, _) returned recording {
       opened == file.path()
@@ -251,6 +264,15 @@ fn analyze_together(files: [cli.FileOrDash], options: Options, max_held: Size) -
   }
 
   claim (result == 0) == has_had_no_problem()
+
+  // What was held is printed whole, in the turn of the file that it came from.
+  claim if succeeds {
+    every Printer.take_turn(_, file, ahead, _) returned _ {
+      if ahead is some(findings) {
+        findings.printed_lines() == [] and findings.report.name_cell == report.cell_of(file.text())
+      }
+    }
+  }
 
   printer = cores.fold(
     files,

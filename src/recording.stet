@@ -80,6 +80,8 @@ fn Recording.new(take input: io.Reader, layout: Layout, data_size: Size?) -> Rec
 pub fn Recording.raw(take input: io.Reader, rate: Rate) -> Recording {
   proved require input.end == system.no_limit
   claim result.name() == input.name and result.passed == []
+  claim result.start == input.position() and result.data_size is none
+  claim result.layout.is_plain() and result.layout.rate == rate
 
   Recording(input, Layout { rate, encoding: :int16, channels: 1 }, none)
 }
@@ -119,6 +121,12 @@ pub fn Recording.advance(edit self, channel: Channel) -> Bool {
     }
   }
 
+  claim every contents: List<u8> {
+    if fails Damage(_) and io.holds(@name(), contents) and @has_come_from(contents) {
+      not @is_whole_in(contents)
+    }
+  }
+
   frame_size = @layout.frame_size()
   @input.skip(replace(edit @count, 0) * frame_size)
   if @remaining == 0 { return false }
@@ -126,7 +134,10 @@ pub fn Recording.advance(edit self, channel: Channel) -> Bool {
   buffered = @input.fill(frame_size)
   if buffered == 0 and @remaining is none { return false }
   available = min(buffered, @remaining else buffered)
-  if available < frame_size { fail Damage.cut_short }
+  if available < frame_size {
+    prove every extra in 1..frame_size { (@passed.size + extra) % frame_size != 0 }
+    fail Damage.cut_short
+  }
 
   @count = min(available / frame_size, max_block)
   frames = @input.buffered()[..@count * frame_size]

@@ -62,3 +62,15 @@ proof fn few_calls_wait(tracker: Tracker, folder: Folder) {
     prove 10 * (folder.size - 3) * gap <= tracker.rate <= 2_050 * gap
   }
 }
+
+proof fn calls_are_in_order(tracker: Tracker, folder: Folder) {
+  require are_in_step(tracker, folder)
+  claim start_apart(folder.reported, 1)
+
+  prove every i, pulse in tracker.given { pulse == tracker.tracking().pulses[i] }
+
+  folding.calls_are_pulses(folder.taken, folder.windows, folder.taken.size, 1)
+  prove every i, call in folder.reported {
+    call == folded(folder.taken, folder.windows, folder.taken.size)[i]
+  }
+}

@@ -86,3 +86,8 @@ proof fn counts_are_bounded(folder: Folder) {
   pulses_are_counted_once(folder.taken, folder.windows, folder.taken.size)
   prove every call in folder.reported { call.pulse_count() >= 0 }
 }
+
+proof fn spared_calls_stay_unrelated(calls: [Tally], pulse: Pulse, windows: Windows) {
+  require are_all_unrelated(calls, windows)
+  claim are_all_unrelated(spared_by(pulse, calls, windows), windows)
+}
