@@ -41,6 +41,7 @@ pub type Analyzer {
 } where dot_count <= max_block_dots
   claim @divider == @division().divider and @finder.dots == @division().dots
   claim @is_finished() or @finder.tracker.dots_from <= @divider.horizon(@detector.now)
+  claim dots.are_between(@finder.dots, 0, @finder.tracker.dots_from)
   claim @tuning.suits(@finder.tracker.rate)
   claim @detector.filter.reach == @tuning.reach(@finder.tracker.rate)
   claim @detector.filter.threshold == @tuning.threshold

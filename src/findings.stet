@@ -3,7 +3,7 @@ import leb128
 import ./analyzer { Analyzer }
 import ./definition { Sound }
 import ./dots { Dot }
-import ./folding { Call, Tally, tallies_of }
+import ./folding { Call, Tally, start_apart, tallies_of }
 import ./frequency { Rate }
 import ./report { Report, last_start, lines_of_calls, lines_of_dots }
 
@@ -30,6 +30,7 @@ pub type Findings {
   claim @dots == packed(@held_dots, @printed_until)
   claim follow(@held_dots, @printed_until) and @gathered_until == end_of(@held_dots, @printed_until)
   claim @printed_until >= 0 and @report.previous_start == last_start(@printed_calls)
+  claim @printed_until == end_of(@printed_dots, 0) and start_apart(@all_calls(), 1)
   claim if @shows_dots { @calls.is_empty() } else { @held_dots.is_empty() }
 
 // The dots and the calls that have been gathered, whether or not they've been printed yet.
@@ -77,6 +78,13 @@ pub fn Findings.size(self) -> Int { bytes_per_call * @calls.size + @dots.size }
 
 // Takes what the latest block gave. The calls are taken even if they aren't shown, to make room.
 pub fn Findings.gather(edit self, edit analyzer: Analyzer) {
+  proved require if @shows_dots {
+    @all_dots() + analyzer.latest_dots() == analyzer.sound().dots()
+  } else {
+    @all_calls() == analyzer.reported()
+  }
+
+  claim never panics
   claim analyzer.has_room() and analyzer.is_finished() == (old analyzer).is_finished()
   claim analyzer.sound() == (old analyzer).sound()
   claim @is_like(old self) and @printed_lines() == (old self).printed_lines()
@@ -110,6 +118,8 @@ pub fn Findings.gather(edit self, edit analyzer: Analyzer) {
     invariant follow(@held_dots, @printed_until)
       and @gathered_until == end_of(@held_dots, @printed_until)
 
+    prove dot == analyzer.sound().dots()[@all_dots().size]
+    prove @gathered_until == end_of(analyzer.sound().dots()[..@all_dots().size], 0)
     leb128.put(edit @dots, u64(dot.start - @gathered_until))
     leb128.put(edit @dots, u64(dot.span))
     proof dot_is_packed_last(@held_dots, @printed_until, dot)
@@ -127,6 +137,7 @@ pub fn LineBuffer.new() -> LineBuffer { LineBuffer {} }
 // Prints all that's waiting.
 pub fn Findings.print(edit self, edit buffer: LineBuffer) {
   claim @is_like(old self)
+  claim never panics
   claim @all_dots() == (old self).all_dots() and @all_calls() == (old self).all_calls()
 
   // It prints just the lines that were still owed.
@@ -139,6 +150,8 @@ pub fn Findings.print(edit self, edit buffer: LineBuffer) {
     invariant @printed_calls == old @printed_calls + tallies_of(@calls[..i])
     invariant (old self).printed_lines() + written() + lines == @printed_lines()
 
+    prove call.tally() == (old self).all_calls()[@printed_calls.size]
+    prove @printed_calls == (old self).all_calls()[..@printed_calls.size]
     @report.add_call(edit lines, call)
     @printed_calls = proof_only(@printed_calls + [call.tally()])
     prove @printed_calls[..@printed_calls.size - 1] == old @printed_calls + tallies_of(@calls[..i])

@@ -5,6 +5,7 @@ import io
 import system
 import ./analyzer { Analyzer, Tuning }
 import ./definition { Sound }
+import ./detector
 import ./findings { Findings, LineBuffer, written }
 import ./frequency { Lowest, Rate }
 import ./high_pass { Amplitude }
@@ -148,6 +149,8 @@ fn analyze(
   claim if succeeds {
     options.are_all_lines(old recording, findings.report.name_cell, findings.lines())
   }
+
+  claim never panics except [detector.clock_runs_out]
 
   // Only a recording that isn't whole is called damaged, and its calls until then are still given.
   claim every contents: List<u8> {

@@ -13,9 +13,12 @@ const min_run_micros = 500
 const max_dropout_micros = 1_000
 const max_sweep_gap_micros = 3_000
 
+// The latest that a dot can end.
+const max_end = (1 << 56) + 64_000
+
 // The spans are those of its first and last dots, and of its highest and lowest in frequency.
 pub data Pulse { start: Size, end: Int, first: Span, last: Span, shortest: Span, longest: Span }
-  where start < end <= 1 << 57 and shortest <= longest
+  where start < end <= max_end and shortest <= longest
 
 fn Pulse.of(dot: Dot) -> Pulse {
   span = dot.span

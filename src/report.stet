@@ -106,6 +106,8 @@ pub fn Report.new(name: Str, rate: Rate) -> Report {
 // Adds a line to `out`. Takes the calls in order, since an interval runs from the start of the one
 // before.
 pub fn Report.add_call(edit self, edit out: List<u8>, call: Call) {
+  proved require if @previous_start is some(previous) { previous <= call.pulse.start }
+  claim never panics
   claim out == old out + line_of_call(@name_cell, @rate, call.tally(), old @previous_start)
   claim @previous_start == call.pulse.start
 
@@ -129,6 +131,7 @@ pub fn Report.add_call(edit self, edit out: List<u8>, call: Call) {
 
 // Adds a line to `out`.
 pub inline fn Report.add_dot(edit self, edit out: List<u8>, dot: Dot) {
+  claim never panics
   claim out == old out + line_of_dot(@name_cell, @rate, dot)
 
   @begin_line(edit out, dot.start)
@@ -199,7 +202,8 @@ inline fn digits(n: Int) -> u64 {
   digit_table.words[n]
 }
 
-fn Report.micros(self, samples: Size) -> Int {
+fn Report.micros(self, samples: Int) -> Int {
+  require samples >= 0
   claim result == samples * 1_000_000 / @rate
 
   samples.mul_div(1_000_000, @rate, :floor) else panic("a recording is under 290,000 years long")
