@@ -1,4 +1,5 @@
 // These tests run the real main on a simulated machine.
+import system { FakeDisk, FakeEnv, FakeLog, FakeStdout }
 import server/scenarios { CommandResult, becomes_true, run_command, start_command, write_file }
 import ./sounds { Chirp, raw_bytes }
 
@@ -282,4 +283,88 @@ test "a damaged header is read or refused, and a truncated file is always refuse
     is_refused = new_byte is none or outcome.stderr != ""
     expect outcome.stdout == header and outcome.exit_code == Int(is_refused)
   })
+}
+
+// Every kind of chunk, and 24-bit stereo frames with the sound in the second channel.
+fn elaborate_wav() -> List<u8> {
+  sound = bat_pass().flat_map(sample => concat([[u8(0); 4], u16.wrap(sample).le_bytes()]))
+  extension: List<u8> = [22, 0, 24, 0, 3, 0, 0, 0, 1, 0] + List.filled(14, u8(0))
+  concat([
+    "RF64",
+    [u8(0xff); 4],
+    "WAVE",
+    chunk("ds64", concat([[u8(0); 8], u64(sound.size).le_bytes(), [u8(0); 12]])),
+    chunk("LIST", "odd"),
+    chunk("fmt ", format(channels: 2, bits: 24, tag: 0xfffe) + extension),
+    chunk("data", sound, 0xffff_ffff),
+    chunk("guan", sound[..6_000]),
+  ])
+}
+
+test "a WAV header may arrive in pieces of any size" with scenarios {
+  piece_size = each(1, 5, 13)
+  bytes = elaborate_wav()
+  with_tool(() => {
+    process = start_command("--channel 2")
+    for piece in bytes[..150].chunks(piece_size) {
+      process.type_bytes(piece)
+      scenarios.wait(1ms)
+    }
+
+    process.type_bytes(bytes[150..])
+    process.close_input()
+    expect process.wait_for_exit(1s) == 0
+    expect process.stdout() == header + lines("-")
+  })
+}
+
+test "a WAV file that ends anywhere in its header is refused, in turn or ahead" with scenarios {
+  bytes = elaborate_wav()
+  with_tool(() => {
+    write_file("empty.wav", riff([chunk("fmt ", format()), chunk("data", [])]))
+    for size in 0..=116 {  // The samples begin at 116.
+      problem = if size < 12 {
+        "this isn't a WAV file (for bare samples, use --raw)"
+      } else if size < 116 {
+        "the WAV header is damaged"
+      } else {
+        "the recording is cut short"
+      }
+
+      write_file("cut.wav", bytes[..size])
+      expect run_command("empty.wav cut.wav empty.wav -", input: bytes[..size]) == CommandResult {
+        exit_code: 1,
+        stdout: header,
+        stderr: "batzc: cut.wav: {problem}\nbatzc: -: {problem}\n",
+      }
+    }
+  })
+}
+
+// This isn't a scene, where a fault may also lose the output that it looks at.
+test "on a failing disk, each file gives all its calls or is named in an error"
+    with Fs, Disk, FileInfo, FileControl = FakeDisk.new(),
+      Stdout, Console = FakeStdout.new(),
+      Log = FakeLog.new(),
+      Env = FakeEnv.new() {
+  names = ["a.wav", "b.wav", "c.wav"][..each(1, 3)]
+  for name in names {
+    Fs.files[name] = usual_wav()
+    Env.arguments.push(name)
+  }
+
+  exit_code = simulate(only: [:error, :slow], () => main())
+
+  // A file that fails partway has given the calls that came before.
+  var rest = Stdout.out.utf8_lossy().strip_prefix(header) else panic("the header comes first")
+  var failures = 0
+  for name in names {
+    has_failed = Log.lines.any(line => line.starts_with("batzc: {name}: "))
+    printed = rest.lines().filter(line => line.starts_with(name)).map(line => "{line}\n").join("")
+    expect rest.starts_with(printed) and (has_failed or printed == lines(name))
+    rest = rest[printed.size..]
+    failures += Int(has_failed)
+  }
+
+  expect rest == "" and Log.lines.size == failures and exit_code == min(failures, 1)
 }
