@@ -8,12 +8,12 @@ pub spec data Scan { is_armed: Bool, times: List<Int> }
 
 // The definition of a recording's crossings, as far as its first `count` levels. It goes a sample
 // at a time, in exact numbers, and knows nothing of blocks.
-pub spec fn plain_scan(samples: [i16], reach: Reach, threshold: Amplitude, count: Int) -> Scan {
+pub spec fn scanned(samples: [i16], reach: Reach, threshold: Amplitude, count: Int) -> Scan {
   claim every time in result.times { reach <= time < reach + count - Int(result.is_armed) }
   claim every i in 1..result.times.size { result.times[i - 1] + 2 <= result.times[i] }
 
   if count <= 0 { return Scan { is_armed: false, times: [] } }
-  before = plain_scan(samples, reach, threshold, count - 1)
+  before = scanned(samples, reach, threshold, count - 1)
   latest = level(samples, reach, count - 1)
   if latest < -threshold * (2 * reach + 1) {
     Scan { ..before, is_armed: true }
@@ -25,7 +25,7 @@ pub spec fn plain_scan(samples: [i16], reach: Reach, threshold: Amplitude, count
 }
 
 pub spec fn scan_of(samples: [i16], reach: Reach, threshold: Amplitude) -> Scan {
-  plain_scan(samples, reach, threshold, level_count_of(samples, reach))
+  scanned(samples, reach, threshold, level_count_of(samples, reach))
 }
 
 pub type Detector {

@@ -350,6 +350,13 @@ fn analyze_files(options: Options, max_held: Size) -> u8 {
 
 fn run(max_held: Size) -> u8 {
   claim if result == 0 { has_had_no_problem() }
+  claim after cli.read<Options>(_, _, _, _, _) returned options {
+    if options.files.is_empty() {
+      analyze_in_turn called
+    } else {
+      every file in options.files { has_had_turn(file) }
+    }
+  }
 
   options = cli.read<Options>("batzc") catch e { return cli.report(e) }
   Console.print(if options.dots { report.dot_header } else { report.call_header })

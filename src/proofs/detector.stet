@@ -9,8 +9,8 @@ proof fn later_sound_changes_nothing(
   count: Int,
 ) {
   require 0 <= count <= level_count_of(samples, reach)
-  claim plain_scan(samples + later, reach, threshold, count)
-    == plain_scan(samples, reach, threshold, count)
+  claim scanned(samples + later, reach, threshold, count)
+    == scanned(samples, reach, threshold, count)
 
   if count > 0 {
     later_sound_changes_nothing(samples, later, reach, threshold, count - 1)
@@ -19,7 +19,7 @@ proof fn later_sound_changes_nothing(
 }
 
 spec fn scan_until(filter: Filter, count: Int) -> Scan {
-  plain_scan(filter.heard, filter.reach, filter.threshold, count)
+  scanned(filter.heard, filter.reach, filter.threshold, count)
 }
 
 // `done` is how many levels came before the block.
