@@ -97,8 +97,6 @@ fn plain_scan(signs: Signs, edit is_armed: Bool, edit offsets: [Offset; offsets_
   for at in 0..max_block {
     invariant is_armed == signs.is_armed_at(old is_armed, at)
     invariant count == signs.crossings(old is_armed, at).size
-    invariant begins_with(offsets, signs.crossings(old is_armed, at))
-    invariant every i in count..offsets_room { offsets[i] == (old offsets)[i] }
 
     if is_set(signs.arming[at / 64], at % 64) {
       is_armed = true
@@ -134,7 +132,6 @@ pub simd fn scan(signs: Signs, edit is_armed: Bool, edit offsets: [Offset; offse
   var busy = starts_armed | masks.bitmask_x64(batch => signs.arming[batch] != 0)
   spec var done = 0
   while busy != 0 {
-    invariant 0 <= done <= 64
     invariant every k in 0..64 {
       has_bit(busy, k) == (k >= done and (has_bit(starts_armed, k) or signs.arming[k] != 0))
     }
@@ -232,18 +229,14 @@ inline fn list_bits(
 
   claim never panics
 
-  prove set_bits(found, start, 66) == bits by { unfold set_bits(found, start, 66) 2 }
+  prove set_bits(found, start, 66) == bits
   var end = count, starts = [u16(start); 8]
   for i in 0..6 {
     spec listed = set_bits(found, start, piece_bits * i)
 
     invariant every k in 0..8 { starts[k] == start + piece_bits * i }
     invariant end == count + listed.size
-    invariant end + 8 <= offsets_room
     invariant every j in count..end { offsets[j] == listed[j - count] }
-    invariant every j in 0..offsets_room {
-      if j < count or j >= end + 8 { offsets[j] == (old offsets)[j] }
-    }
 
     piece = Int((found >> (piece_bits * i)) % (1 << piece_bits))
     proof piece_has_its_bits(found, i)

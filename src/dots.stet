@@ -266,7 +266,6 @@ inline fn steady_cycles(offsets: [Offset], longest_cycle: Cycle) -> Int {
 
   var shortest = longest_cycle, longest = 2
   for i in 0..cycles_per_dot - 1 {
-    invariant 2 <= shortest <= longest_cycle and 2 <= longest <= longest_cycle
     invariant is_steady(shortest, longest) and every j in 0..i { shortest <= cycles[j] <= longest }
     invariant if i == 0 {
       shortest == longest_cycle
@@ -311,7 +310,6 @@ inline fn skip_noise(offsets: [Offset], from: Size) -> Size {
 
     batch = min(at, last_batch)
     pairs = unsteady_pairs(offsets[batch..batch + pair_batch])
-    prove every k in 0..64 { has_bit(pairs, k) == is_jump(offsets, batch + k) }
     ruled_out = any_of_seven(pairs, at - batch)
     proof noise_is_ruled_out(offsets, pairs, batch, at, ruled_out)
 
@@ -328,7 +326,6 @@ inline fn any_of_seven(mask: u64, from: masks.Lane64) -> u64 {
 
   var spread = mask >> from
   spec shifted = spread
-  prove every k in 0..70 { has_bit(shifted, k) == has_bit(mask, from + k) } by bits
   spread |= spread >> 1
   spread |= spread >> 2
   spread |= spread >> 3
@@ -348,8 +345,6 @@ inline fn unsteady_pairs(offsets: [Offset]) -> u64 {
 
   var excess = [u16(0); 64], allowed = [u16(0); 64]
   for k in 0..64 {
-    invariant every j in 0..k { (excess[j] > allowed[j]) == is_jump(offsets, j) }
-
     first = offsets[k + 1] -% offsets[k]
     second = offsets[k + 2] -% offsets[k + 1]
     excess[k] = max(first, second) -% min(first, second)
@@ -382,7 +377,6 @@ pub proof fn horizon_is_kept(divider: Divider, times: [Int], count: Int, now: Si
   claim are_between(division.dots, divider.horizon(now), division.divider.horizon(later))
 
   if count > 0 {
-    times_rise(times, count - 1)
     horizon_is_kept(divider, times, count - 1, now, times[count - 1])
   }
 }

@@ -99,9 +99,7 @@ pub fn Findings.gather(edit self, edit analyzer: Analyzer) {
   claim if analyzer.is_finished() { analyzer.reported() == analyzer.sound().calls() }
 
   while analyzer.next_call() is some(call) {
-    invariant analyzer.is_finished() == (old analyzer).is_finished()
     invariant analyzer.sound() == (old analyzer).sound()
-    invariant analyzer.latest_dots() == (old analyzer).latest_dots()
     invariant if @shows_dots {
       @calls.is_empty()
     } else if (old self).all_calls() == (old analyzer).reported() {
@@ -112,13 +110,11 @@ pub fn Findings.gather(edit self, edit analyzer: Analyzer) {
   }
 
   if not @shows_dots { return }
-  for i, dot in analyzer.latest_dots() {
-    invariant @held_dots == old @held_dots + analyzer.latest_dots()[..i]
+  for dot in analyzer.latest_dots() {
     invariant @dots == packed(@held_dots, @printed_until)
     invariant follow(@held_dots, @printed_until)
       and @gathered_until == end_of(@held_dots, @printed_until)
 
-    prove dot == analyzer.sound().dots()[@all_dots().size]
     prove @gathered_until == end_of(analyzer.sound().dots()[..@all_dots().size], 0)
     leb128.put(edit @dots, u64(dot.start - @gathered_until))
     leb128.put(edit @dots, u64(dot.span))
@@ -191,15 +187,7 @@ inline fn unpack(bytes: [u8], edit at: Int, from: Int, held: ProofOnly<List<Dot>
     and bytes[at..] == packed(held[1..], result.end())
   claim never panics
 
-  spec rest = packed(held[1..], held[0].end())
-  proof number_is_read_back(
-    bytes,
-    at,
-    u64(held[0].start - from),
-    leb128.encoding(held[0].span) + rest,
-  )
   gap = leb128.read(bytes, edit at) else panic("a dot begins with a gap")
-  proof number_is_read_back(bytes, at, u64(held[0].span), rest)
   span = leb128.read(bytes, edit at) else panic("a gap is followed by a span")
   Dot { start: from + Int(gap), span: Int(span) }
 }

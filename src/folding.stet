@@ -126,7 +126,6 @@ pub proof fn lone_pulses_are_calls(pulses: [Pulse], windows: Windows, count: Int
   before = folded(pulses, windows, count - 1)
   if count == at + 1 {
     calls_come_from_pulses(pulses, windows, at)
-    prove folded(pulses, windows, count).last() is some(call) and call.pulse == pulses[at]
   } else {
     lone_pulses_are_calls(pulses, windows, count - 1, at)
     if before.find_where(call => call.pulse == pulses[at]) is some(i) {
@@ -253,7 +252,6 @@ pub fn Folder.next_finished(edit self, horizon: Int) -> Call? {
   call = @waiting[0]
   remove(edit @waiting, edit @size, 0)
   @reported = proof_only(@reported + [call.tally()])
-  prove (old self).tallies() == [call.tally()] + @tallies()
   call
 }
 

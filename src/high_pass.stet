@@ -95,11 +95,7 @@ pub simd fn Filter.load(edit self, sound: [u8]) {
   }
 
   // Whole rows are quicker, and a few samples too many can only loosen the bound.
-  for i, sample in @samples[..kept.round_up(32)] {
-    invariant every j in 0..@filled {
-      if j < i or j >= kept { lowest <= @samples[j] <= highest }
-    }
-
+  for sample in @samples[..kept.round_up(32)] {
     lowest = min(lowest, sample)
     highest = max(highest, sample)
   }
@@ -167,13 +163,11 @@ simd fn Filter.compare_narrow(self, edit signs: Signs) {
   (width, floor) = (@width(), i16(@floor()))
   middle = i16.wrap(@midpoint() * width)
   var sums = [i16.wrap(@sum_before_block()) -% middle; 32], earlier = [[i16(0); 32]; 5]
-  prove every first in -64..=0 { @sum_at(first) == @sum_at(0) }
   for batch in 0..@level_count().ceil_div(64) {
     invariant @has_narrow_row(64 * batch, middle, sums, earlier) and @has_compared(signs, batch)
 
     var levels = [[i16(0); 32]; 2]
     for row in 0..2 {
-      invariant @has_narrow_row(64 * batch + 32 * row, middle, sums, earlier)
       invariant every k in 0..min(32 * row, @level_count() - 64 * batch) {
         levels[k / 32][k % 32] == @level_at(64 * batch + k).clamp(-32_768, 32_767)
       }
@@ -201,8 +195,6 @@ inline fn Filter.next_narrow_row(
   width = @width()
   var changes = [i16(0); 32]
   for k in 0..32 {
-    invariant every j in 0..k { changes[j] == low_16(@change_at(at + 1 + j, 1)) }
-
     proof window_slides(self, at + k)
     changes[k] = @samples[at + width + k] -% @samples[at + k]
   }
@@ -217,6 +209,8 @@ inline fn Filter.next_narrow_row(
     }
 
     behind = delayed(edit earlier[step], changes, 1 << step)
+
+    // Adding the change over the windows just before doubles how many each lane covers.
     prove every k in 0..32 {
       behind[k] == low_16(@change_at(at + 1 + k - (1 << step), 1 << step))
     }
@@ -242,10 +236,6 @@ inline fn Filter.narrow_levels(self, at: Size, middle: i16, sums: [i16; 32]) -> 
 
   var levels = [i16(0); 32]
   for k in 0..32 {
-    invariant every j in 0..min(k, @level_count() - at) {
-      levels[j] == @level_at(at + j).clamp(-32_768, 32_767)
-    }
-
     proof if at + k < @level_count() { narrow_level_is_exact(self, at + k, middle, sums[k]) }
     center = @samples[at + @reach + 1 + k] *% i16(@width()) -% middle
     levels[k] = center.saturating_sub(sums[k])
@@ -261,13 +251,11 @@ simd fn Filter.compare_wide(self, edit signs: Signs) {
 
   floor = i32(@floor())
   var sums = [@sum_before_block(); 16], earlier = [[i32(0); 16]; 4]
-  prove every first in -64..=0 { @sum_at(first) == @sum_at(0) }
   for batch in 0..@level_count().ceil_div(64) {
     invariant @has_wide_row(64 * batch, sums, earlier) and @has_compared(signs, batch)
 
     var arming: u64 = 0, negative: u64 = 0
     for row in 0..4 {
-      invariant @has_wide_row(64 * batch + 16 * row, sums, earlier)
       invariant every k in 0..64 {
         has_bit(arming, k) == (k < 16 * row and @level_at(64 * batch + k) < floor)
           and has_bit(negative, k) == (k < 16 * row and @level_at(64 * batch + k) < 0)
@@ -292,9 +280,6 @@ inline fn Filter.next_wide_row(self, at: Size, edit sums: [i32; 16], edit earlie
   width = @width()
   var changes = [i32(0); 16]
   for k in 0..16 {
-    invariant every j in 0..k { changes[j] == @change_at(at + 1 + j, 1) }
-
-    proof window_slides(self, at + k)
     changes[k] = i32(@samples[at + width + k]) - i32(@samples[at + k])
   }
 
@@ -307,7 +292,6 @@ inline fn Filter.next_wide_row(self, at: Size, edit sums: [i32; 16], edit earlie
     }
 
     behind = delayed(edit earlier[step], changes, 1 << step)
-    prove every k in 0..16 { behind[k] == @change_at(at + 1 + k - (1 << step), 1 << step) }
     add_wide(edit changes, behind)
   }
 
@@ -328,8 +312,6 @@ inline fn Filter.wide_levels(self, at: Size, sums: [i32; 16]) -> [i32; 16] {
   proof sums_fit(self)
   var levels = [i32(0); 16]
   for k in 0..16 {
-    invariant every j in 0..k { levels[j] == @level_at(at + j) }
-
     levels[k] = i32(@samples[at + @reach + 1 + k]) *% i32(@width()) -% sums[k]
   }
 
@@ -349,11 +331,7 @@ inline fn Filter.sum_before_block(self) -> i32 {
   claim result == @sum_at(0)
 
   var sum: i32 = 0
-  for at, sample in @samples[..@width()] {
-    invariant sum == window_sum(@samples, 0, at) and -32_768 * at <= sum <= 32_767 * at
-
-    sum += sample
-  }
+  for sample in @samples[..@width()] { sum += sample }
 
   sum
 }

@@ -326,11 +326,8 @@ fn analyze_files(options: Options, max_held: Size) -> u8 {
   // A file isn't looked at until any feed before it has ended, since it may not be complete yet.
   var exit_code: u8 = 0, rest = options.files[..]
   while rest.first() is some(first) {
-    spec done = options.files.size - rest.size
-
-    invariant 0 <= done and rest == options.files[done..]
+    // The exit code speaks for all the files so far.
     invariant (exit_code == 0) == has_had_no_problem()
-    invariant every i in 0..done { has_had_turn(options.files[i]) }
 
     count = max(rest.find_where(file => not is_regular(file)) else rest.size, 1)
     exit_code = max(

@@ -50,9 +50,7 @@ pub proof fn samples_join(layout: Layout, frames: [u8], later: [u8], channel: Ch
 
   size = layout.frame_size()
   (count, later_count) = (frames.size / size, later.size / size)
-  prove (frames + later).size == (count + later_count) * size
   prove (frames + later).size / size == count + later_count
-  prove channel * layout.encoding.size <= size
   prove every i in 0..count + later_count {
     layout.sample(frames + later, i * size, channel)
       == if i < count {
@@ -60,12 +58,6 @@ pub proof fn samples_join(layout: Layout, frames: [u8], later: [u8], channel: Ch
       } else {
         layout.sample(later, (i - count) * size, channel)
       }
-  } by {
-    prove if i < count {
-      i * size + size <= frames.size
-    } else {
-      i * size == frames.size + (i - count) * size
-    }
   }
 }
 

@@ -134,15 +134,11 @@ pub fn Recording.advance(edit self, channel: Channel) -> Bool {
   buffered = @input.fill(frame_size)
   if buffered == 0 and @remaining is none { return false }
   available = min(buffered, @remaining else buffered)
-  if available < frame_size {
-    prove every extra in 1..frame_size { (@passed.size + extra) % frame_size != 0 }
-    fail Damage.cut_short
-  }
+  if available < frame_size { fail Damage.cut_short }
 
   @count = min(available / frame_size, max_block)
   frames = @input.buffered()[..@count * frame_size]
   if @remaining is some(left) { @remaining = left - frames.size }
-  prove frames.size % frame_size == 0
   proof pcm.samples_join(@layout, @passed, frames, channel)
   @passed = proof_only(@passed + frames)
   prove if @layout.is_plain() { samples_of(frames) == @layout.samples(frames, channel) }

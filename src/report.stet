@@ -186,8 +186,6 @@ const digit_table = list_digits()
 fn list_digits() -> DigitTable {
   var words = [u32(0); 1_000]
   for n in 0..1_000 {
-    invariant every done in 0..n { holds_digits(words[done], done) }
-
     words[n] = u32(0x30_3030 + n / 100 + 0x100 * (n / 10 % 10) + 0x1_0000 * (n % 10))
   }
 

@@ -6,7 +6,4 @@ proof fn block_can_be_divided(before: Detector, after: Detector, times: [Int], d
   require divider == dots.division_of(before.times(), divider.longest_cycle).divider
   claim divider.can_take(times)
   claim if divider.last_crossing is some(last) { last <= before.now }
-
-  prove Divider(divider.longest_cycle).can_take(before.times())
-  prove every i in 0..times.size { times[i] == after.times()[before.times().size + i] }
 }

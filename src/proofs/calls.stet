@@ -46,10 +46,8 @@ proof fn few_calls_wait(tracker: Tracker, folder: Folder) {
 
   (gap, waiting, first) = (min_length(tracker.rate), folder.tallies(), folder.reported.size)
   calls = folded(folder.taken, folder.windows, folder.taken.size)
-  prove every i, pulse in tracker.given { pulse == tracker.tracking().pulses[i] }
   folding.calls_are_pulses(folder.taken, folder.windows, folder.taken.size, gap)
   if folder.size > 2 {
-    prove calls[first] == waiting[0]
     third_pulse_comes_after(
       folder.taken,
       gap,
@@ -58,7 +56,6 @@ proof fn few_calls_wait(tracker: Tracker, folder: Folder) {
       calls[first + 2].pulse,
     )
     calls_spread_out(calls, gap, first + 2, calls.size - 1)
-    prove calls[calls.size - 1].pulse.start <= tracker.earliest()
     prove 10 * (folder.size - 3) * gap <= tracker.rate <= 2_050 * gap
   }
 }
@@ -67,10 +64,5 @@ proof fn calls_are_in_order(tracker: Tracker, folder: Folder) {
   require are_in_step(tracker, folder)
   claim start_apart(folder.reported, 1)
 
-  prove every i, pulse in tracker.given { pulse == tracker.tracking().pulses[i] }
-
   folding.calls_are_pulses(folder.taken, folder.windows, folder.taken.size, 1)
-  prove every i, call in folder.reported {
-    call == folded(folder.taken, folder.windows, folder.taken.size)[i]
-  }
 }

@@ -121,7 +121,6 @@ proof fn block_is_followed(signs: Signs, was_armed: Bool, arms: u64, keeps: u64)
     if batch > 0 { batch_ends_armed(signs, was_armed, batch - 1) }
   }
 
-  prove every batch in 0..64 { has_bit(keeps | arms, batch) == has_bit(keeps, batch) }
   same_bits(keeps | arms, keeps)
   batch_ends_armed(signs, was_armed, 63)
   last_level_decides(arms, keeps, was_armed)

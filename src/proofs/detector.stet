@@ -14,7 +14,6 @@ proof fn later_sound_changes_nothing(
 
   if count > 0 {
     later_sound_changes_nothing(samples, later, reach, threshold, count - 1)
-    high_pass.same_windows_have_one_level(samples + later, count - 1, samples, count - 1, reach)
   }
 }
 

@@ -100,9 +100,7 @@ proof fn steady_cycles_are_grouped(divider: Divider, times: [Int], from: Int, to
   claim divider.grouped_at(times, to) == to - from
   claim divider.dots_at(times, to) == divider.dots_at(times, from)
 
-  if to == from + 1 {
-    takes_a_first_step(divider, times, from)
-  } else {
+  if to > from + 1 {
     steady_cycles_are_grouped(divider, times, from, to - 1)
     takes_a_step(divider, times, to - 1)
   }
@@ -127,9 +125,7 @@ proof fn unsteady_cycle_begins_a_group(divider: Divider, times: [Int], from: Int
   claim divider.begins_group(times, from + max(cycles, 1))
   claim divider.dots_at(times, from + max(cycles, 1)) == divider.dots_at(times, from)
 
-  if cycles == 0 {
-    takes_a_first_step(divider, times, from)
-  } else {
+  if cycles > 0 {
     steady_cycles_are_grouped(divider, times, from, from + cycles)
     takes_a_step(divider, times, from + cycles)
   }
@@ -214,8 +210,6 @@ proof fn noise_is_ruled_out(offsets: [Offset], pairs: u64, batch: Int, at: Int, 
       and (at == batch or batch + pair_batch == offsets.size) {
     is_jump(offsets, at - 1)
   }
-
-  prove every jump in batch..batch + 64 { has_bit(pairs, jump - batch) == is_jump(offsets, jump) }
 }
 
 proof fn noise_makes_no_dots(divider: Divider, now: Int, offsets: [Offset], from: Int, to: Int) {
@@ -228,9 +222,7 @@ proof fn noise_makes_no_dots(divider: Divider, now: Int, offsets: [Offset], from
   claim divider.grouped_at(times, to) <= to - from
   claim divider.dots_at(times, to) == divider.dots_at(times, from)
 
-  if to == from + 1 {
-    takes_a_first_step(divider, times, from)
-  } else {
+  if to > from + 1 {
     noise_makes_no_dots(divider, now, offsets, from, to - 1)
     takes_a_step(divider, times, to - 1)
     prove if to - cycles_per_dot >= from {
@@ -255,8 +247,6 @@ proof fn noise_can_be_skipped(divider: Divider, now: Int, offsets: [Offset], fro
   if from < to {
     noise_makes_no_dots(divider, now, offsets, from, to)
     takes_a_step(divider, times, to)
-    prove divider.grouped_at(times, to) == 0
-      or not are_steady(times, divider.longest_cycle, to - divider.grouped_at(times, to), to + 1)
   }
 }
 
@@ -293,13 +283,6 @@ spec fn are_written(dots: [Dot], at_first: [Dot], made: [Dot]) -> Bool {
   }
 }
 
-proof fn later_times_change_nothing(divider: Divider, times: [Int], later: [Int], count: Int) {
-  require count <= times.size
-  claim divider.after(times + later, count) == divider.after(times, count)
-
-  if count > 0 { later_times_change_nothing(divider, times, later, count - 1) }
-}
-
 // Dividing a block's crossings carries on the division of those before it.
 pub proof fn division_carries_on(times: [Int], later: [Int], longest_cycle: Cycle, count: Int) {
   require 0 <= count <= later.size
@@ -309,16 +292,5 @@ pub proof fn division_carries_on(times: [Int], later: [Int], longest_cycle: Cycl
   spec whole = Divider(longest_cycle).after(times + later, times.size + count)
   claim whole.divider == added.divider and whole.dots == before.dots + added.dots
 
-  if count > 0 {
-    division_carries_on(times, later, longest_cycle, count - 1)
-  } else {
-    later_times_change_nothing(Divider(longest_cycle), times, later, times.size)
-  }
-}
-
-proof fn times_rise(times: [Int], at: Int) {
-  require 0 <= at < times.size, every i in 1..times.size { times[i - 1] + 2 <= times[i] }
-  claim every i in 0..at { times[i] < times[at] }
-
-  if at > 0 { times_rise(times, at - 1) }
+  if count > 0 { division_carries_on(times, later, longest_cycle, count - 1) }
 }

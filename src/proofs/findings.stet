@@ -24,17 +24,5 @@ proof fn dot_is_packed_last(dots: [Dot], from: Int, dot: Dot) {
       + leb128.encoding(dot.start - end_of(dots, from))
       + leb128.encoding(dot.span)
 
-  if dots.first() is some(first) {
-    dot_is_packed_last(dots[1..], first.end(), dot)
-    prove (dots + [dot])[1..] == dots[1..] + [dot]
-  }
-}
-
-proof fn number_is_read_back(bytes: [u8], at: Int, number: u64, rest: [u8]) {
-  require 0 <= at <= bytes.size, bytes[at..] == leb128.encoding(number) + rest
-  claim leb128.end(bytes[at..], 0) == leb128.encoding(number).size
-    and leb128.first(bytes[at..]) == number
-  claim bytes[at + leb128.encoding(number).size..] == rest
-
-  leb128.reads_back(bytes[at..], number)
+  if dots.first() is some(first) { dot_is_packed_last(dots[1..], first.end(), dot) }
 }

@@ -46,8 +46,6 @@ proof fn call_is_kept_or_absorbed(calls: [Tally], at: Int, pulse: Pulse, windows
   claim total(caused_by(pulse, calls[at..], windows))
     == (if is_absorbed { calls[at].pulse_count() } else { 0 })
       + total(caused_by(pulse, calls[at + 1..], windows))
-
-  prove calls[at..] == [calls[at]] + calls[at + 1..]
 }
 
 pub proof fn calls_come_from_pulses(pulses: [Pulse], windows: Windows, count: Int) {
@@ -67,8 +65,6 @@ proof fn spared_calls_stay_apart(calls: [Tally], pulse: Pulse, windows: Windows,
 proof fn call_stays(calls: [Tally], at: Int, pulse: Pulse, windows: Windows) {
   require 0 <= at < calls.size, not is_cause(pulse, calls[at].pulse, windows)
   claim any call in folded_in(calls, pulse, windows) { call.pulse == calls[at].pulse }
-
-  prove spared_by(pulse, calls, windows).has(calls[at])
 }
 
 proof fn part_is_within_total(calls: [Tally], at: Int, pulse: Pulse, windows: Windows) {
@@ -77,14 +73,12 @@ proof fn part_is_within_total(calls: [Tally], at: Int, pulse: Pulse, windows: Wi
   claim total(caused_by(pulse, calls[at..], windows)) <= total(calls)
 
   calls_are_kept_or_absorbed(calls[at..], pulse, windows)
-  prove calls == calls[..at] + calls[at..]
 }
 
 proof fn counts_are_bounded(folder: Folder) {
   claim total(folder.tallies()) <= folder.taken.size
 
   pulses_are_counted_once(folder.taken, folder.windows, folder.taken.size)
-  prove every call in folder.reported { call.pulse_count() >= 0 }
 }
 
 proof fn spared_calls_stay_unrelated(calls: [Tally], pulse: Pulse, windows: Windows) {

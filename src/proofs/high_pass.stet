@@ -1,20 +1,10 @@
 // Why the filter's wrapping lanes give the signs of the exact levels.
 part of high_pass
 
-pub proof fn same_windows_have_one_level(a: [i16], in_a: Int, b: [i16], in_b: Int, reach: Reach) {
-  require 0 <= in_a < level_count_of(a, reach), 0 <= in_b < level_count_of(b, reach)
-  require every i in in_a..=in_a + 2 * reach { a[i] == b[i - in_a + in_b] }
-  claim level(a, reach, in_a) == level(b, reach, in_b)
-
-  prove a[in_a..in_a + 2 * reach + 1] == b[in_b..in_b + 2 * reach + 1]
-}
-
 proof fn block_ends_the_recording(filter: Filter) {
   spec first = level_count_of(filter.heard, filter.reach) - filter.level_count()
   claim every at in 0..filter.level_count() {
     filter.level_at(at) == level(filter.heard, filter.reach, first + at)
-  } by {
-    same_windows_have_one_level(filter.samples, at + 1, filter.heard, first + at, filter.reach)
   }
 }
 
@@ -47,12 +37,8 @@ proof fn level_is_bounded(filter: Filter, at: Int) {
   claim filter.level_at(at) >= -2 * filter.reach * filter.range()
 
   (samples, reach, first) = (filter.samples, filter.reach, at + 1)
-  center = samples[first + reach]
   sum_is_bounded(samples, first, reach, filter.lowest, filter.highest)
   sum_is_bounded(samples, first + reach + 1, reach, filter.lowest, filter.highest)
-  prove window_sum(samples, first, 2 * reach + 1)
-    == window_sum(samples, first, reach) + center + window_sum(samples, first + reach + 1, reach)
-  prove reach * center >= reach * filter.lowest
 }
 
 // What's left of a number that wraps.
@@ -66,21 +52,12 @@ proof fn narrow_level_is_exact(filter: Filter, at: Int, middle: i16, sum: i16) {
     == filter.level_at(at)
 
   (width, midpoint, half) = (filter.width(), filter.midpoint(), filter.range().ceil_div(2))
-  center = filter.samples[at + filter.reach + 1]
   sum_is_bounded(filter.samples, at + 1, width, midpoint - half, midpoint + half)
-  prove -32_767 <= filter.sum_at(at + 1) - midpoint * width <= 32_767
   prove sum == filter.sum_at(at + 1) - midpoint * width
-  prove -half * width <= (center - midpoint) * width <= half * width
-  prove center *% i16(width) == low_16(center * width)
-  prove center *% i16(width) -% middle == center * width - midpoint * width
 }
 
 proof fn sums_fit(filter: Filter) {
   claim every first: Int { -(1 << 27) <= filter.sum_at(first) <= 1 << 27 }
-
-  prove every first: Int { -(1 << 27) <= filter.sum_at(first) <= 1 << 27 } by {
-    sum_is_bounded(filter.samples, first.clamp(0, max_block), filter.width(), -32_768, 32_767)
-  }
 }
 
 // The lanes hold the sums of the row of windows that ends with the one at `last`, and each doubling

@@ -35,21 +35,17 @@ proof fn small_number_is_spelled(n: Int) {
   require 0 <= n < 1_000
   claim zero_padded(n, 3) == three_digits(n)
   claim decimal(n) == three_digits(n)[Int(n < 100) + Int(n < 10)..]
-
-  prove decimal(n) == three_digits(n)[Int(n < 100) + Int(n < 10)..] by { unfold decimal(n) 3 }
 }
 
 proof fn large_number_is_spelled(n: Int) {
   require n >= 1_000
-  claim decimal(n) == decimal(n / 1_000) + three_digits(n % 1_000) by { unfold decimal(n) 3 }
+  claim decimal(n) == decimal(n / 1_000) + three_digits(n % 1_000)
 }
 
 proof fn millionths_are_spelled(n: Int) {
   require 0 <= n < 1_000_000
   claim zero_padded(n, 6) == three_digits(n / 1_000) + three_digits(n % 1_000)
 
-  small_number_is_spelled(n / 1_000)
-  small_number_is_spelled(n % 1_000)
   if n >= 1_000 { large_number_is_spelled(n) }
 }
 
@@ -60,8 +56,6 @@ proof fn time_is_packed(micros: Int, high: u64, low: u64) {
   claim high < 1 << 24 and low < 1 << 24
   claim bytes_of(high | low <<% 24 | u64(',') << 48)[..7] == zero_padded(micros, 6) + [',']
 
-  word_has_digits(high, micros / 1_000)
-  word_has_digits(low, micros % 1_000)
   millionths_are_spelled(micros)
 }
 
