@@ -7,6 +7,9 @@
   The window is an option, and each call says how many pulses were folded into it.
 - **Are the defaults right for the field?** SPEC.md gives no numbers, so the windows, the threshold
   and the limits below come from typical calls, and haven't met a real night's recordings.
+- **Does rule 7 cover damage that looks like a valid file?** A WAV with a header and no samples, or
+  with floats that aren't numbers, is taken as a quiet night. So is any sound past a data size that's
+  too small, since that's where other chunks go. Refusing these could refuse good files too.
 
 ## Rules that must always hold
 1. Every frequency that I'm shown is above zero and at most half the sample rate. It comes from a

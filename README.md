@@ -49,26 +49,43 @@ its band comes within a tenth of twice the call's, and it's timed as an echo is,
 of the call on either side. NOTES.md has the finer rules.
 
 ## What's proved, and what's tested
-Proved, for every input:
-- A dot's frequency is above zero, at most half the sample rate, and rounded as stated above. Calls
-  take theirs from dots. Measuring a dot's samples and printing the result are only tested.
-- Of the calls that folding lets through for a recording, none is a harmonic or an echo of another.
-  That needs pulses to be handed over on time, which is checked on every call. Finding the pulses
-  is only tested.
-- The rule marks any part of a call or its harmonic that returns within the window. It spares a
-  pulse that comes after both windows, or stays more than a tenth below the call. A pulse that it
-  doesn't mark is accepted. That it then stays, unless it's a later call's harmonic, is only tested.
-- Decoding and analyzing a block never allocate or free. Reading input, and holding and printing
-  what's found, may.
-- No WAV header makes its reader crash.
+src/definition.stet defines a recording's crossings, dots, pulses and calls from all of its samples,
+one step at a time and with no blocks. The fast code is proved to give just those. The numbers
+below are those of the rules in NOTES.md, and `stet prove --list-claims` lists the claims.
 
-Compared with a plain version on generated input, but not proved:
-- The fast scan finds the same number of crossings as the sample-by-sample scan, at the same places.
-- The fast way of making dots gives the same ones as taking a crossing at a time.
-- The filter puts each level on the right side of zero and of the threshold, and a block that it
-  skips as quiet has no crossings.
+Proved, for every input:
+1. **Frequencies.** Each is above zero, at most half the sample rate, and rounded as stated above.
+   Its span is the whole samples from one of the recording's crossings to the eighth after it. A
+   held dot is unpacked as it was packed, and a line's digits spell its numbers.
+2. **Crossings.** The fast filter and scan find the very crossings that a sample-by-sample scan
+   finds in exact numbers. That covers both 16 and 32 bits, and the blocks that are skipped as
+   quiet. The fast way of making dots gives the plain way's, and a steady tone's crossings give a
+   dot for every eight cycles.
+3. **Folding.** Of a recording's calls, none is a harmonic or an echo of another. The rule marks any
+   part of a call or its harmonic that returns within the window. It spares a pulse that comes after
+   both windows, or stays more than a tenth below the call.
+4. **No call is lost.** The calls, with their harmonics and echoes, add up to the pulses. None comes
+   twice, and a pulse that's no harmonic or echo of any other is reported.
+5. **Live feeds.** Decoding and analyzing a block never allocate or free. Reading input, and holding
+   and printing what's found, may. The fixed buffers always have room, and nothing from reading a
+   block to printing its lines can crash, unless memory runs out or a feed lasts 285 years.
+6. **Cutting up.** Given the format and the extent of its samples, the lines for a recording that
+   gave no error depend only on its name, its bytes and the options. That's so for a file or a
+   pipe, in its turn or ahead of it.
+7. **Damage.** A recording whose samples are cut short gives an error, and a whole one is never
+   called cut short. Every file that's named has its turn, and the exit code is 0 only if none gave
+   an error in its turn. No WAV header makes its reader crash.
+
+Where those proofs stop:
+- They begin after the WAV header. What it says of the format and the samples' extent is only
+  tested, and so is refusing a damaged one, from a file and from a pipe.
+- The definitions use the program's own rules for steady cycles (`Divider.add`), for what extends or
+  resumes a pulse, and for harmonics and echoes (`kinship`). They also share its way of turning
+  options into windows, scaling floats and quoting names. Beyond what's listed above, that those are
+  the right rules is only tested.
+- They suppose that a file doesn't change while it's read, and that Stet's `cores.fold` has the
+  result of a plain loop. They end where lines are handed to standard output.
 
 Only tested, and on made-up sound, since no field recordings were at hand: how close the
-measurements are, that noise makes no calls, that each pulse is counted once, that the way a feed is
-cut up changes nothing, that files print together what they print alone, and how damaged files are
-reported. That the fixed buffers have room is tested, and checked as the program runs.
+measurements are, that noise makes no calls, that a live call is printed without delay, that files
+print in the order that they're named, what errors say, and what a failing disk does.
