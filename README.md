@@ -81,8 +81,8 @@ Where those proofs stop:
   tested, and so is refusing a damaged one, from a file and from a pipe.
 - The definitions use the program's own rules for steady cycles (`Divider.add`), for what extends or
   resumes a pulse, and for harmonics and echoes (`kinship`). They also share its way of turning
-  options into windows, scaling floats and quoting names. Beyond what's listed above, that those are
-  the right rules is only tested.
+  options into windows, sizing frames, scaling floats and quoting names. Beyond what's listed above,
+  that those are the right rules is only tested.
 - They suppose that a file doesn't change while it's read, and that Stet's `cores.fold` has the
   result of a plain loop. They end where lines are handed to standard output.
 
