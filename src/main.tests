@@ -67,6 +67,14 @@ test "the options tune the analysis" with scenarios {
   })
 }
 
+test "a call that stays above --lowest is measured to its end" with scenarios {
+  // Its last dot is at 24.774 kHz, where some cycles take seven samples and some take eight.
+  with_tool(() => {
+    expect run_command("--raw --rate 192000 a.raw --lowest 24500")
+      == CommandResult { stdout: header + lines("a.raw") }
+  })
+}
+
 test "a file that can't be read doesn't stop the others" with scenarios {
   with_tool(() => {
     write_file("cut.raw", raw_bytes(bat_pass()) + [u8(0)])
