@@ -94,6 +94,24 @@ test "a harmonic that shows before, inside and after its call leaves one call" {
   expect_match(call, Chirp { at: 3.0, length: 6.0, from: 62.0, to: 38.0 }, 384_000)
 }
 
+test "a tone is heard whole if it's above the lowest frequency, and not at all below it" (
+  seed: u32,
+) {
+  var rng = random.new(Int(seed))
+  rate = 96_000 + rng.below(400_000)
+  tuning = Tuning { ..usual, lowest: 8_000 + rng.below(rate * 2 / 5 - 8_000) }
+
+  // Each is a sample and a half away from the span of eight cycles at that frequency.
+  span = 8.0 * F64(rate) / F64(tuning.lowest)
+  for (tone_span, count) in [(span - 1.5, 1), (span + 1.5, 0)] {
+    khz = 8.0 * F64(rate) / tone_span / 1000.0
+    tone = Chirp { at: 1.0, length: 6.0, from: khz, to: khz }
+    calls = calls_in(recording(rate, 8.0, [tone], hiss: 50), rate, max_block, tuning)
+    expect calls.size == count
+    for call in calls { expect_match(call, tone, rate) }
+  }
+}
+
 test "a call that the recording cuts off is still reported" {
   call = only_call(recording(384_000, 4.5, [pipistrelle]), 384_000)
   expect_match(call, Chirp { ..pipistrelle, length: 2.5, to: 57.5 }, 384_000)

@@ -51,6 +51,20 @@ pub proof fn spans_are_measured(sound: Sound) {
   )
 }
 
+// A steady tone that measures no lower than `lowest` gives a dot for every eight cycles.
+pub proof fn tones_are_heard(sound: Sound) {
+  spec times = sound.crossings()
+
+  require sound.samples.size < 1 << 56, dots.is_tone(sound.crossings())
+  require every i in 0..sound.crossings().size - 8 {
+    (sound.crossings()[i + 8] - sound.crossings()[i]) * sound.tuning.lowest <= 8 * sound.rate
+  }
+
+  claim sound.dots().size == (times.size - 1) / 8
+
+  dots.tones_make_dots(times, sound.tuning.longest_cycle(sound.rate), times.size - 1)
+}
+
 // The calls, with their harmonics and echoes, add up to the pulses.
 pub proof fn pulses_are_accounted_for(sound: Sound) {
   claim sound.calls().sum(call => 1 + call.harmonics + call.echoes) == sound.pulses().size

@@ -115,6 +115,15 @@ pub proof fn dots_are_measured(times: [Int], longest_cycle: Cycle, count: Int) {
   }
 }
 
+// The crossings have eight cycles or more between them, all of nearly one length.
+pub spec fn is_tone(times: [Int]) -> Bool {
+  times.size > cycles_per_dot and every i in 1..times.size {
+    every j in 1..times.size {
+      is_steady_pair(times[i] - times[i - 1], times[j] - times[j - 1])
+    }
+  }
+}
+
 // A steady tone isn't missed: it gives a dot for every eight cycles.
 pub proof fn tones_make_dots(times: [Int], longest_cycle: Cycle, cycles: Int) {
   require Divider(longest_cycle).can_take(times), are_steady(times, longest_cycle, 0, cycles)
