@@ -24,6 +24,8 @@
 ## Other rules
 - Sound well below `--lowest` is filtered out before the scan. The threshold applies after that, to
   the top 16 bits of each sample, and a call has to be louder the nearer it is to `--lowest`.
+- A dot is dropped just if its own frequency is below `--lowest`, so a sound within one reading of
+  that limit may come out in pieces.
 - A dot's longest cycle is at most a quarter and one sample longer than its shortest. Up to seven
   cycles at the end of a call make no dot, so a steep call's end frequency reads high.
 - Dots count toward a pulse only if at least three touch, and last at least 0.5 ms.

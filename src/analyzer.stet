@@ -5,7 +5,7 @@ import ./definition { Sound }
 import ./detector { Detector }
 import ./dots { Divider, Dot }
 import ./folding { Call, Tally }
-import ./frequency { Cycle, Lowest, Rate }
+import ./frequency { Lowest, Rate, Span, cycles_per_dot }
 import ./high_pass { Amplitude, Reach, samples_of }
 import ./kinship { EchoMicros, Windows }
 
@@ -18,17 +18,18 @@ pub data Tuning { threshold: Amplitude, lowest: Lowest, echo_micros: EchoMicros 
 
 pub fn Tuning.suits(self, rate: Rate) -> Bool { 2 * @lowest <= rate }
 
-pub fn Tuning.longest_cycle(self, rate: Rate) -> Cycle {
+// Any longer span measures below the lowest frequency.
+pub fn Tuning.longest_span(self, rate: Rate) -> Span {
   require @suits(rate)
 
-  rate / @lowest
+  cycles_per_dot * rate / @lowest
 }
 
-// A window of half the longest cycle passes a third of the lowest frequency, and all of its double.
+// A window of half the lowest frequency's cycle passes a third of it, and all of its double.
 pub fn Tuning.reach(self, rate: Rate) -> Reach {
   require @suits(rate)
 
-  max(@longest_cycle(rate) / 4, 1)
+  max(rate / @lowest / 4, 1)
 }
 
 pub type Analyzer {
@@ -45,7 +46,7 @@ pub type Analyzer {
   claim @tuning.suits(@finder.tracker.rate)
   claim @detector.filter.reach == @tuning.reach(@finder.tracker.rate)
   claim @detector.filter.threshold == @tuning.threshold
-  claim @divider.longest_cycle == @tuning.longest_cycle(@finder.tracker.rate)
+  claim @divider.longest_span == @tuning.longest_span(@finder.tracker.rate)
   claim @finder.folder.windows == Windows(@tuning.echo_micros, @finder.tracker.rate)
 
 // All the blocks so far, joined up.
@@ -62,7 +63,7 @@ pub spec fn Analyzer.has_room(self) -> Bool { @finder.folder.size <= calls.max_l
 pub spec fn Analyzer.is_finished(self) -> Bool { @finder.tracker.dots_from == Int.max_value() }
 
 spec fn Analyzer.division(self) -> dots.Division {
-  dots.division_of(@detector.times(), @divider.longest_cycle)
+  dots.division_of(@detector.times(), @divider.longest_span)
 }
 
 pub fn Analyzer.new(rate: Rate, tuning: Tuning) -> Analyzer {
@@ -72,7 +73,7 @@ pub fn Analyzer.new(rate: Rate, tuning: Tuning) -> Analyzer {
 
   Analyzer {
     detector: Detector(tuning.reach(rate), tuning.threshold),
-    divider: Divider(tuning.longest_cycle(rate)),
+    divider: Divider(tuning.longest_span(rate)),
     finder: CallFinder(rate, tuning.echo_micros),
     tuning: proof_only(tuning),
   }
@@ -97,7 +98,7 @@ pub fn Analyzer.add_block(edit self, sound: [u8]) {
   spec earlier = (old @detector).times()
   spec times = crossings.times_of(start, @detector.latest_offsets())
   proof block_can_be_divided(old @detector, @detector, times, @divider)
-  proof dots.division_carries_on(earlier, times, @divider.longest_cycle, times.size)
+  proof dots.division_carries_on(earlier, times, @divider.longest_span, times.size)
   @dot_count = dots.divide(edit @divider, start, @detector.latest_offsets(), edit @dots)
   proof dots.horizon_is_kept(old @divider, times, times.size, start, @detector.now)
   @finder.add(@dots[..@dot_count], @divider.horizon(@detector.now))

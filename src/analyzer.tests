@@ -108,7 +108,11 @@ test "a tone is heard whole if it's above the lowest frequency, and not at all b
     tone = Chirp { at: 1.0, length: 6.0, from: khz, to: khz }
     calls = calls_in(recording(rate, 8.0, [tone], hiss: 50), rate, max_block, tuning)
     expect calls.size == count
-    for call in calls { expect_match(call, tone, rate) }
+    for call in calls {
+      for (time, true_ms) in [(Int(call.pulse.start), 1.0), (call.pulse.end, 7.0)] {
+        expect (1000.0 * F64(time) / F64(rate) - true_ms).abs() <= 0.1 + 8.0 / khz
+      }
+    }
   }
 }
 
@@ -130,8 +134,8 @@ test "the size of the blocks changes nothing" (drawn: [(u8, u8, u8); 4], block_s
 
 // The dots of a whole recording, found a sample at a time and with no blocks.
 fn plain_dots(samples: [i16], rate: Rate, tuning: Tuning) -> List<Dot> {
-  longest_cycle = rate / tuning.lowest
-  reach = max(longest_cycle / 4, 1)
+  reach = max(rate / tuning.lowest / 4, 1)
+  silence = 1 + rate / tuning.lowest * 5 / 4
   var is_armed = false, found = List<Dot>(), last: Int? = none, cycles = List<Int>()
   for at in reach..samples.size - reach {
     level = samples[at - reach..at + reach + 1].sum(other => Int(samples[at]) - other)
@@ -141,9 +145,10 @@ fn plain_dots(samples: [i16], rate: Rate, tuning: Tuning) -> List<Dot> {
     is_armed = false
     cycle = at - (replace(edit last, at) else continue)
     if cycles.any(other => (cycle - other).abs() > 1 + min(cycle, other) / 4) { cycles.clear() }
-    if cycle > longest_cycle { cycles.clear() } else { cycles.push(cycle) }
+    if cycle > silence { cycles.clear() } else { cycles.push(cycle) }
     if cycles.size == 8 {
-      found.push(Dot { start: at - cycles.sum(), span: cycles.sum() })
+      span = cycles.sum()
+      if 8 * rate / span >= tuning.lowest { found.push(Dot { start: at - span, span }) }
       cycles.clear()
     }
   }

@@ -6,7 +6,7 @@ import ./analyzer { Tuning }
 import ./detector
 import ./dots { Dot, is_measured }
 import ./folding { Tally }
-import ./frequency { Rate }
+import ./frequency { Rate, hertz }
 import ./kinship { Windows }
 import ./pulses { Pulse }
 
@@ -17,7 +17,7 @@ pub spec fn Sound.crossings(self) -> [Int] {
 }
 
 pub spec fn Sound.dots(self) -> [Dot] {
-  dots.division_of(@crossings(), @tuning.longest_cycle(@rate)).dots
+  dots.division_of(@crossings(), @tuning.longest_span(@rate)).dots
 }
 
 pub spec fn Sound.pulses(self) -> [Pulse] {
@@ -40,7 +40,7 @@ pub proof fn spans_are_measured(sound: Sound) {
 
   dots.dots_are_measured(
     sound.crossings(),
-    sound.tuning.longest_cycle(sound.rate),
+    sound.tuning.longest_span(sound.rate),
     sound.crossings().size,
   )
   pulses.pulses_are_made_of_dots(sound.dots(), sound.rate, sound.dots().size)
@@ -62,7 +62,19 @@ pub proof fn tones_are_heard(sound: Sound) {
 
   claim sound.dots().size == (times.size - 1) / 8
 
-  dots.tones_make_dots(times, sound.tuning.longest_cycle(sound.rate), times.size - 1)
+  dots.tones_make_dots(times, sound.tuning.longest_span(sound.rate), times.size - 1)
+}
+
+// No dot measures lower than `lowest`.
+pub proof fn low_sound_is_ignored(sound: Sound) {
+  require sound.samples.size < 1 << 56
+  claim every dot in sound.dots() { hertz(dot.span, sound.rate) >= sound.tuning.lowest }
+
+  dots.dots_are_measured(
+    sound.crossings(),
+    sound.tuning.longest_span(sound.rate),
+    sound.crossings().size,
+  )
 }
 
 // The calls, with their harmonics and echoes, add up to the pulses.

@@ -2,7 +2,7 @@
 // of nearly one length, which noise seldom makes.
 import masks
 import ./crossings { Offset, times_of }
-import ./frequency { Cycle, Span, cycles_per_dot }
+import ./frequency { Cycle, Span, cycles_per_dot, max_cycle }
 
 part proofs/dots
 
@@ -13,11 +13,11 @@ pub fn Dot.end(self) -> Int { @start + @span }
 
 // The cycles of a dot that isn't complete.
 type Group { start: Size, cycles: Int, span: Int, shortest: Cycle, longest: Cycle }
-  where 1 <= cycles < cycles_per_dot and 2 * cycles <= span <= 8_000 * cycles
+  where 1 <= cycles < cycles_per_dot and 2 * cycles <= span <= max_cycle * cycles
 
 pub type Divider {
-  // A longer wait for the next crossing is a silence.
-  pub readonly longest_cycle: Cycle,
+  // Eight cycles that take longer are too low in frequency to make a dot.
+  pub readonly longest_span: Span,
   pub readonly last_crossing: Size? = none,
   group: Group? = none,
 }
@@ -25,11 +25,17 @@ pub type Divider {
     @last_crossing is some(last) and last == group.start + group.span
   }
 
-pub fn Divider.new(longest_cycle: Cycle) -> Divider { Divider { longest_cycle } }
+pub fn Divider.new(longest_span: Span) -> Divider { Divider { longest_span } }
 
 // Allows a quarter for the sweep, and one sample since crossings fall between samples. A missed
 // crossing doubles a cycle, and never passes.
 fn is_steady(shortest: Cycle, longest: Cycle) -> Bool { longest - shortest <= 1 + shortest / 4 }
+
+// No dot has a longer cycle, so a longer wait for the next crossing is a silence.
+fn Divider.longest_cycle(self) -> Cycle {
+  mean = @longest_span / cycles_per_dot
+  mean + 1 + mean / 4
+}
 
 // Takes the next crossing, and returns the dot that it completes.
 fn Divider.add(edit self, at: Size) -> Dot? {
@@ -40,14 +46,17 @@ fn Divider.add(edit self, at: Size) -> Dot? {
   before = @group.take()
   previous = try replace(edit @last_crossing, at)
   cycle = at - previous
-  if cycle > @longest_cycle { return none }
+  if cycle > @longest_cycle() { return none }
 
   if before is some(group) {
     shortest = min(group.shortest, cycle)
     longest = max(group.longest, cycle)
     if is_steady(shortest, longest) {
       span = group.span + cycle
-      if group.cycles + 1 == cycles_per_dot { return Dot { start: group.start, span } }
+      if group.cycles + 1 == cycles_per_dot {
+        return if span <= @longest_span { Dot { start: group.start, span } } else { none }
+      }
+
       @group = Group { start: group.start, cycles: group.cycles + 1, span, shortest, longest }
       return none
     }
@@ -77,7 +86,7 @@ pub spec data Division { divider: Divider, dots: List<Dot> }
 
 // What comes of adding the first `count` of these crossings one by one.
 pub spec fn Divider.after(self, times: [Int], count: Int) -> Division {
-  claim result.divider.longest_cycle == @longest_cycle
+  claim result.divider.longest_span == @longest_span
   claim if @can_take(times) and 0 < count <= times.size {
     result.divider.last_crossing is some(last) and last == times[count - 1]
   }
@@ -93,8 +102,8 @@ pub spec fn Divider.after(self, times: [Int], count: Int) -> Division {
 }
 
 // The definition of a recording's dots, from all of its crossings.
-pub spec fn division_of(times: [Int], longest_cycle: Cycle) -> Division {
-  Divider(longest_cycle).after(times, times.size)
+pub spec fn division_of(times: [Int], longest_span: Span) -> Division {
+  Divider(longest_span).after(times, times.size)
 }
 
 // A crossing is at `start`, and the eighth after it is `span` samples later.
@@ -102,16 +111,16 @@ pub spec fn is_measured(times: [Int], start: Int, span: Int) -> Bool {
   any i in 0..times.size - 8 { times[i] == start and times[i + 8] == start + span }
 }
 
-// Every dot is the time between two of the crossings.
-pub proof fn dots_are_measured(times: [Int], longest_cycle: Cycle, count: Int) {
-  require Divider(longest_cycle).can_take(times), 0 <= count <= times.size
-  claim every dot in Divider(longest_cycle).after(times, count).dots {
-    is_measured(times, dot.start, dot.span)
+// Every dot is the time between two of the crossings, and none is too low.
+pub proof fn dots_are_measured(times: [Int], longest_span: Span, count: Int) {
+  require Divider(longest_span).can_take(times), 0 <= count <= times.size
+  claim every dot in Divider(longest_span).after(times, count).dots {
+    is_measured(times, dot.start, dot.span) and dot.span <= longest_span
   }
 
   if count > 1 {
-    dots_are_measured(times, longest_cycle, count - 1)
-    takes_a_step(Divider(longest_cycle), times, count - 2)
+    dots_are_measured(times, longest_span, count - 1)
+    takes_a_step(Divider(longest_span), times, count - 2)
   }
 }
 
@@ -125,15 +134,17 @@ pub spec fn is_tone(times: [Int]) -> Bool {
 }
 
 // A steady tone isn't missed: it gives a dot for every eight cycles.
-pub proof fn tones_make_dots(times: [Int], longest_cycle: Cycle, cycles: Int) {
-  require Divider(longest_cycle).can_take(times), are_steady(times, longest_cycle, 0, cycles)
+pub proof fn tones_make_dots(times: [Int], longest_span: Span, cycles: Int) {
+  require Divider(longest_span).can_take(times), is_tone(times), 0 <= cycles < times.size
+  require every i in 0..times.size - 8 { times[i + 8] - times[i] <= longest_span }
 
-  spec division = Divider(longest_cycle).after(times, cycles + 1)
+  spec division = Divider(longest_span).after(times, cycles + 1)
   claim division.dots.size == cycles / 8 and division.divider.grouped_cycles() == cycles % 8
 
   if cycles > 0 {
-    tones_make_dots(times, longest_cycle, cycles - 1)
-    takes_a_step(Divider(longest_cycle), times, cycles - 1)
+    tones_make_dots(times, longest_span, cycles - 1)
+    tone_has_no_silence(Divider(longest_span), times)
+    takes_a_step(Divider(longest_span), times, cycles - 1)
   }
 }
 
@@ -201,15 +212,17 @@ pub simd fn divide(edit divider: Divider, now: Size, offsets: [Offset], edit dot
     decreases offsets.size - at
 
     ahead = offsets[at..at + cycles_per_dot + 1]
-    cycles = steady_cycles(ahead, divider.longest_cycle)
-    proof cycles_are_the_same(now, offsets, divider.longest_cycle, at, cycles)
+    cycles = steady_cycles(ahead, divider.longest_cycle())
+    proof cycles_are_the_same(now, offsets, divider.longest_cycle(), at, cycles)
     if cycles == cycles_per_dot {
-      proof steady_span_fits(times, divider.longest_cycle, at, at + cycles_per_dot)
-      dot = Dot { start: now + ahead[0], span: Int(ahead[cycles_per_dot]) - ahead[0] }
-      proof eight_cycles_make_a_dot(first, times, at, dot)
+      span = Int(ahead[cycles_per_dot]) - ahead[0]
+      proof eight_cycles_make_a_dot(first, times, at)
       proof dots_only_grow(first, times, at + cycles_per_dot + 1, times.size)
-      dots[count] = dot
-      count += 1
+      if span <= divider.longest_span {
+        dots[count] = Dot { start: now + ahead[0], span }
+        count += 1
+      }
+
       at += cycles_per_dot
     } else {
       proof unsteady_cycle_begins_a_group(first, times, at, cycles)
@@ -220,10 +233,10 @@ pub simd fn divide(edit divider: Divider, now: Size, offsets: [Offset], edit dot
   }
 
   // The rest are too few for a dot, until the next block.
-  divider = Divider(divider.longest_cycle)
+  divider = Divider(divider.longest_span)
   prove divider.can_take(times[at..])
   for i, offset in offsets[at..] {
-    invariant divider == Divider(first.longest_cycle).after(times[at..], i).divider
+    invariant divider == Divider(first.longest_span).after(times[at..], i).divider
 
     _ = divider.add(now + offset)
   }
@@ -366,7 +379,7 @@ inline fn unsteady_pairs(offsets: [Offset]) -> u64 {
 // The earliest that a dot still to come can start, once every crossing before `now` is added.
 pub fn Divider.horizon(self, now: Size) -> Size {
   last = @last_crossing else return now
-  if now - last > @longest_cycle { now } else { @group?.start else last }
+  if now - last > @longest_cycle() { now } else { @group?.start else last }
 }
 
 // The dots follow one another, and lie between the two times.

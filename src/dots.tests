@@ -2,7 +2,7 @@ import random
 
 // Returns the dots of crossings that begin at sample 100, and are these lengths apart.
 fn dots_of(cycles: [Int]) -> List<Dot> {
-  var divider = Divider(48), at = 100, dots = List<Dot>()
+  var divider = Divider(384), at = 100, dots = List<Dot>()
   _ = divider.add(at)
   for cycle in cycles {
     at += cycle
@@ -27,12 +27,16 @@ test "a missed crossing starts the dot again" {
 test "a sound below the lowest frequency makes no dots" {
   expect dots_of(List.filled(8, 48)) == [Dot { start: 100, span: 384 }]
   expect dots_of(List.filled(8, 49)) == []
+
+  // It's all eight that count, and not each cycle.
+  expect dots_of(List.filled_by(8, i => 47 + i % 2 * 2)) == [Dot { start: 100, span: 384 }]
+  expect dots_of(List.filled(7, 48) + [49]) == []
 }
 
 test "a dot is the time between two crossings eight apart, and never starts before a horizon" (
   jitters: List<u8>,
 ) {
-  var divider = Divider(7), at = 0, horizon = 0, times = List<Int>()
+  var divider = Divider(56), at = 0, horizon = 0, times = List<Int>()
   for jitter in jitters {
     for _ in 0..1 + jitter / 16 {
       at += 2 + jitter % 8
@@ -47,17 +51,17 @@ test "a dot is the time between two crossings eight apart, and never starts befo
 }
 
 test "a silence moves the horizon up to now" {
-  var divider = Divider(48)
+  var divider = Divider(384)
   for at in [100, 110, 120] { _ = divider.add(at) }
-  expect divider.horizon(168) == 100
-  expect divider.horizon(169) == 169
+  expect divider.horizon(181) == 100
+  expect divider.horizon(182) == 182
 }
 
 // Each stretch is a steady tone, a wavering one or noise, and some go below the lowest frequency.
 fn any_crossings(seed: u32, size: Size) -> List<Int> {
   var rng = random.new(Int(seed)), times = List<Int>(), at = 0
   while times.size < size {
-    shortest = 2 + rng.below(if rng.below(4) == 0 { 50 } else { 8 })
+    shortest = 2 + rng.below(if rng.below(4) == 0 { 64 } else { 8 })
     spread = [1, 2, 2 + shortest / 4, 3 + shortest / 4, 12][rng.below(5)]
     for _ in 0..1 + rng.below(if spread == 12 { 150 } else { 20 }) {
       at += shortest + rng.below(spread)
@@ -70,7 +74,7 @@ fn any_crossings(seed: u32, size: Size) -> List<Int> {
 
 test "the fast divider agrees with the plain one, after every block" (seed: u32, block: u16) {
   block_size = 1 + Int(block) * 37 % 4_000
-  var fast = Divider(48), plain = Divider(48)
+  var fast = Divider(384), plain = Divider(384)
   for times in any_crossings(seed, 800).chunks_by(time => time / block_size) {
     now = times[0].round_down(block_size)
     offsets = times.map(time => u16(time - now))
@@ -91,7 +95,7 @@ test "a lone dot is found wherever it lies in noise" {
     offsets.push(u16(at))
   }
 
-  var divider = Divider(48), dots = [Dot { start: 0, span: 16 }; 2]
+  var divider = Divider(384), dots = [Dot { start: 0, span: 16 }; 2]
   expect divide(edit divider, 0, offsets, edit dots) == 1
   expect dots[0] == Dot { start: noise[..before].sum(), span: 96 }
 }

@@ -10,7 +10,10 @@ pub type Rate = Int where 8_000 <= it <= 8_000_000
 pub type Lowest = Int where 1_000 <= it <= 4_000_000
 
 // The samples from one rising crossing to the next. There's a trough between them, so it's never 1.
-pub type Cycle = Int where 2 <= it <= 8_000
+pub type Cycle = Int where 2 <= it <= max_cycle
+
+// The longest that a steady cycle can be, in a dot of the longest span.
+pub const max_cycle = 10_001
 
 // Each frequency is measured over this many cycles: a zero-crossing detector's division ratio.
 pub const cycles_per_dot = 8

@@ -68,10 +68,12 @@ test "the options tune the analysis" with scenarios {
 }
 
 test "a call that stays above --lowest is measured to its end" with scenarios {
-  // Its last dot is at 24.774 kHz, where some cycles take seven samples and some take eight.
+  // Its last dot is at 25.6 kHz, where some cycles take seven samples and some take eight.
   with_tool(() => {
-    expect run_command("--raw --rate 192000 a.raw --lowest 24500")
-      == CommandResult { stdout: header + lines("a.raw") }
+    expect run_command("--raw --rate 192000 a.raw --lowest 24500").stdout.lines()[1..] == [
+      "a.raw,0.001005,48.000,25.600,-5.614,3.989,,0,1",
+      "a.raw,0.041005,48.000,25.600,-5.614,3.989,40.000,0,0",
+    ]
   })
 }
 

@@ -3,7 +3,7 @@ part of analyzer
 
 proof fn block_can_be_divided(before: Detector, after: Detector, times: [Int], divider: Divider) {
   require after.times() == before.times() + times
-  require divider == dots.division_of(before.times(), divider.longest_cycle).divider
+  require divider == dots.division_of(before.times(), divider.longest_span).divider
   claim divider.can_take(times)
   claim if divider.last_crossing is some(last) { last <= before.now }
 }

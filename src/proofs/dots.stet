@@ -38,7 +38,7 @@ spec fn Divider.dots_at(self, times: [Int], at: Int) -> [Dot] { @after(times, at
 proof fn group_is_the_latest_cycles(divider: Divider, times: [Int], at: Int) {
   require divider.can_take(times), 0 <= at < times.size
   claim if divider.after(times, at + 1).divider.group is some(group) and group.cycles <= at {
-    group.ends_at(times, divider.longest_cycle, at)
+    group.ends_at(times, divider.longest_cycle(), at)
   }
 
   if at > 0 { group_is_the_latest_cycles(divider, times, at - 1) }
@@ -49,16 +49,18 @@ proof fn takes_a_step(divider: Divider, times: [Int], at: Int) {
   require divider.can_take(times), 0 <= at < times.size - 1, divider.grouped_at(times, at) <= at
 
   spec cycles = divider.grouped_at(times, at)
-  spec grows = are_steady(times, divider.longest_cycle, at - cycles, at + 1)
-  claim are_steady(times, divider.longest_cycle, at - cycles, at)
+  spec grows = are_steady(times, divider.longest_cycle(), at - cycles, at + 1)
+  claim are_steady(times, divider.longest_cycle(), at - cycles, at)
   claim divider.grouped_at(times, at + 1)
     == if grows {
       (cycles + 1) % cycles_per_dot
     } else {
-      Int(times[at + 1] - times[at] <= divider.longest_cycle)
+      Int(times[at + 1] - times[at] <= divider.longest_cycle())
     }
 
-  claim if grows and cycles == cycles_per_dot - 1 {
+  claim if grows
+      and cycles == cycles_per_dot - 1
+      and times[at + 1] - times[at - cycles] <= divider.longest_span {
     divider.dots_at(times, at + 1).last() is some(dot)
       and dot.start == times[at - cycles]
       and dot.end() == times[at + 1]
@@ -75,12 +77,13 @@ spec fn Divider.begins_group(self, times: [Int], at: Int) -> Bool {
   0 <= at < times.size
     and (@grouped_at(times, at) == 0
       or at + 1 < times.size
-        and (@grouped_at(times, at + 1) == 1 or times[at + 1] - times[at] > @longest_cycle))
+        and (@grouped_at(times, at + 1) == 1 or times[at + 1] - times[at] > @longest_cycle()))
 }
 
 proof fn takes_a_first_step(divider: Divider, times: [Int], at: Int) {
   require divider.can_take(times), divider.begins_group(times, at), at + 1 < times.size
-  claim divider.grouped_at(times, at + 1) == Int(times[at + 1] - times[at] <= divider.longest_cycle)
+  claim divider.grouped_at(times, at + 1)
+    == Int(times[at + 1] - times[at] <= divider.longest_cycle())
   claim divider.dots_at(times, at + 1) == divider.dots_at(times, at)
 }
 
@@ -96,7 +99,7 @@ proof fn group_has_a_beginning(divider: Divider, times: [Int], at: Int) {
 
 proof fn steady_cycles_are_grouped(divider: Divider, times: [Int], from: Int, to: Int) {
   require divider.can_take(times), divider.begins_group(times, from)
-  require from < to < from + cycles_per_dot, are_steady(times, divider.longest_cycle, from, to)
+  require from < to < from + cycles_per_dot, are_steady(times, divider.longest_cycle(), from, to)
   claim divider.grouped_at(times, to) == to - from
   claim divider.dots_at(times, to) == divider.dots_at(times, from)
 
@@ -106,12 +109,16 @@ proof fn steady_cycles_are_grouped(divider: Divider, times: [Int], from: Int, to
   }
 }
 
-proof fn eight_cycles_make_a_dot(divider: Divider, times: [Int], from: Int, dot: Dot) {
+proof fn eight_cycles_make_a_dot(divider: Divider, times: [Int], from: Int) {
   require divider.can_take(times), divider.begins_group(times, from)
-  require are_steady(times, divider.longest_cycle, from, from + cycles_per_dot)
-  require dot.start == times[from], dot.end() == times[from + cycles_per_dot]
+  require are_steady(times, divider.longest_cycle(), from, from + cycles_per_dot)
+
+  spec span = times[from + cycles_per_dot] - times[from]
   claim divider.begins_group(times, from + cycles_per_dot)
-  claim divider.dots_at(times, from + cycles_per_dot) == divider.dots_at(times, from) + [dot]
+  claim span >= 2 * cycles_per_dot
+  claim divider.dots_at(times, from + cycles_per_dot)
+    == divider.dots_at(times, from)
+      + if span <= divider.longest_span { [Dot { start: times[from], span }] } else { [] }
 
   steady_cycles_are_grouped(divider, times, from, from + cycles_per_dot - 1)
   takes_a_step(divider, times, from + cycles_per_dot - 1)
@@ -120,8 +127,8 @@ proof fn eight_cycles_make_a_dot(divider: Divider, times: [Int], from: Int, dot:
 proof fn unsteady_cycle_begins_a_group(divider: Divider, times: [Int], from: Int, cycles: Int) {
   require divider.can_take(times), divider.begins_group(times, from)
   require 0 <= cycles < cycles_per_dot, from + cycles_per_dot < times.size
-  require are_steady(times, divider.longest_cycle, from, from + cycles)
-  require not are_steady(times, divider.longest_cycle, from, from + cycles + 1)
+  require are_steady(times, divider.longest_cycle(), from, from + cycles)
+  require not are_steady(times, divider.longest_cycle(), from, from + cycles + 1)
   claim divider.begins_group(times, from + max(cycles, 1))
   claim divider.dots_at(times, from + max(cycles, 1)) == divider.dots_at(times, from)
 
@@ -131,12 +138,12 @@ proof fn unsteady_cycle_begins_a_group(divider: Divider, times: [Int], from: Int
   }
 }
 
-proof fn steady_span_fits(times: [Int], longest_cycle: Cycle, from: Int, to: Int) {
-  require are_steady(times, longest_cycle, from, to),
-    every i in 1..times.size { times[i - 1] + 2 <= times[i] }
-  claim 2 * (to - from) <= times[to] - times[from] <= 8_000 * (to - from)
+// One of a dot's cycles is no longer than their mean, and the others are steady beside it.
+proof fn tone_has_no_silence(divider: Divider, times: [Int]) {
+  require is_tone(times), times[cycles_per_dot] - times[0] <= divider.longest_span
+  claim are_steady(times, divider.longest_cycle(), 0, times.size - 1)
 
-  if from < to { steady_span_fits(times, longest_cycle, from, to - 1) }
+  prove any i in 1..=8 { times[i] - times[i - 1] <= divider.longest_span / 8 }
 }
 
 // The first `cycles` could share a group.
@@ -226,7 +233,7 @@ proof fn noise_makes_no_dots(divider: Divider, now: Int, offsets: [Offset], from
     noise_makes_no_dots(divider, now, offsets, from, to - 1)
     takes_a_step(divider, times, to - 1)
     prove if to - cycles_per_dot >= from {
-      not are_steady(times, divider.longest_cycle, to - cycles_per_dot, to)
+      not are_steady(times, divider.longest_cycle(), to - cycles_per_dot, to)
     } by {
       prove is_noise(offsets, to - cycles_per_dot)
     }
@@ -256,13 +263,13 @@ proof fn new_divider_catches_up(divider: Divider, times: [Int], from: Int, count
   require divider.can_take(times), divider.begins_group(times, from)
   require 2 <= count <= cycles_per_dot, from + count <= times.size
 
-  spec fresh = Divider(divider.longest_cycle).after(times[from..], count).divider
+  spec fresh = Divider(divider.longest_span).after(times[from..], count).divider
   claim fresh == divider.after(times, from + count).divider and fresh.grouped_cycles() < count
   claim divider.after(times, from + count).dots == divider.dots_at(times, from)
 
   if count == 2 {
     takes_a_first_step(divider, times, from)
-    prove Divider(divider.longest_cycle).after(times[from..], 1).divider.group is none
+    prove Divider(divider.longest_span).after(times[from..], 1).divider.group is none
   } else {
     new_divider_catches_up(divider, times, from, count - 1)
   }
@@ -284,13 +291,13 @@ spec fn are_written(dots: [Dot], at_first: [Dot], made: [Dot]) -> Bool {
 }
 
 // Dividing a block's crossings carries on the division of those before it.
-pub proof fn division_carries_on(times: [Int], later: [Int], longest_cycle: Cycle, count: Int) {
+pub proof fn division_carries_on(times: [Int], later: [Int], longest_span: Span, count: Int) {
   require 0 <= count <= later.size
 
-  spec before = division_of(times, longest_cycle)
+  spec before = division_of(times, longest_span)
   spec added = before.divider.after(later, count)
-  spec whole = Divider(longest_cycle).after(times + later, times.size + count)
+  spec whole = Divider(longest_span).after(times + later, times.size + count)
   claim whole.divider == added.divider and whole.dots == before.dots + added.dots
 
-  if count > 0 { division_carries_on(times, later, longest_cycle, count - 1) }
+  if count > 0 { division_carries_on(times, later, longest_span, count - 1) }
 }
