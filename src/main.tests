@@ -255,6 +255,16 @@ test "a WAV file that's cut short gives its calls, and an error" with scenarios 
   )
 }
 
+const runs_on = "there's more after the samples that the WAV header counts, and it wasn't analyzed"
+
+test "sound past a data size that's too small is an error, and not a quiet night" with scenarios {
+  with_tool(() => expect_wav(usual_wav(100), "", false, runs_on))
+}
+
+test "a second WAV file that's joined to the first is an error" with scenarios {
+  with_tool(() => expect_wav(usual_wav() + usual_wav(), "", true, runs_on))
+}
+
 test "what can't be analyzed is refused, with the reason" with scenarios {
   data = chunk("data", [0, 0])
   damaged = "the WAV header is damaged"
