@@ -265,6 +265,42 @@ test "a second WAV file that's joined to the first is an error" with scenarios {
   with_tool(() => expect_wav(usual_wav() + usual_wav(), "", true, runs_on))
 }
 
+type Extra = notes(u8) | unpadded_notes(u8) | zeros(u8) | bare_sound | data_chunk | second_wav
+
+fn Extra.bytes(self) -> List<u8> {
+  match self {
+    :notes(size) => chunk("guan", List.filled(size, u8('a')))
+    :unpadded_notes(size) => Extra.notes(size).bytes()[..8 + Int(size)]
+    :zeros(size) => List.filled(size, u8(0))
+    :bare_sound => raw_bytes(bat_pass())
+    :data_chunk => chunk("data", raw_bytes(bat_pass()))
+    :second_wav => usual_wav()
+  }
+}
+
+test "a WAV file passes only if all of its calls were given, whatever its size says or follows it" (
+  wrong_size: u16?,
+  extras: (Extra?, Extra?),
+) with scenarios {
+  var bytes = usual_wav(wrong_size.map(size => 1 + Int(size) % 18_000)), call_count = 2
+  for extra in [extras.0, extras.1].filter_map(extra => extra) {
+    bytes.append(extra.bytes())
+    if extra is :bare_sound | :data_chunk | :second_wav { call_count += 2 }
+  }
+
+  with_tool(() => {
+    write_file("a.wav", bytes)
+    for (names, copies) in [("-", 1), ("a.wav", 1), ("a.wav a.wav", 2)] {
+      outcome = run_command(names, input: bytes)
+      if outcome.exit_code == 0 {
+        expect outcome.stdout.lines().size == 1 + copies * call_count
+      }
+
+      if wrong_size is none and call_count == 2 { expect outcome.exit_code == 0 }
+    }
+  })
+}
+
 test "what can't be analyzed is refused, with the reason" with scenarios {
   data = chunk("data", [0, 0])
   damaged = "the WAV header is damaged"
