@@ -8,8 +8,8 @@
 - **Are the defaults right for the field?** SPEC.md gives no numbers, so the windows, the threshold
   and the limits below come from typical calls, and haven't met a real night's recordings.
 - **Does rule 7 cover damage that looks like a valid file?** A WAV with a header and no samples, or
-  with floats that aren't numbers, is taken as a quiet night. So is any sound past a data size that's
-  too small, since that's where other chunks go. Refusing these could refuse good files too.
+  with floats that aren't numbers, is taken as a quiet night. Neither hides a call, but either may
+  mean that the recorder failed. The alternative is an error for each.
 
 ## Rules that must always hold
 1. Every frequency that I'm shown is above zero and at most half the sample rate. It comes from a
@@ -46,5 +46,7 @@
   A steady tone is one long call, which is printed when it stops.
 - A WAV whose data size is 0 or all ones is read to its end, and so is a piped one that gives about
   2 GB or more, unless an RF64 header has the real size.
+- Only zeros and whole chunks of metadata may follow the samples that a WAV header counts. Anything
+  else, such as more sound, a second WAV or a loose ID3 tag, gives the calls so far and then an error.
 - A recording that's cut short still gives its calls, and then an error. One whose rate is under
   twice `--lowest` is an error.

@@ -206,6 +206,7 @@ fn analyze_in_turn(name: Str, path: Path?, options: Options) -> u8 {
     }
   }
 
+  claim if result == 0 { Recording.close returned _ }
   claim result == 0 or (result == 1 and io.report called)
   claim never fails
 
@@ -213,6 +214,7 @@ fn analyze_in_turn(name: Str, path: Path?, options: Options) -> u8 {
     var recording = open(path, options)
     var findings = Findings(name, recording.layout.rate, options.dots)
     analyze(edit recording, options, edit findings, :print(LineBuffer()))
+    recording.close()
   } catch failure {
     message: Text = match failure {
       io.Error(e) => e.unquoted()
@@ -232,6 +234,7 @@ fn analyze_in_turn(name: Str, path: Path?, options: Options) -> u8 {
 // to report.
 fn analyze_ahead(file: cli.FileOrDash, options: Options, max_held: Size) -> Findings? {
   claim written() == []
+  claim if result is not none { Recording.close returned _ }
   claim if result is some(findings) { findings.report.name_cell == report.cell_of(file.text()) }
   claim if result is some(findings) {
     findings.printed_lines() == [] and any open(opened, _) returned recording {
@@ -244,6 +247,7 @@ fn analyze_ahead(file: cli.FileOrDash, options: Options, max_held: Size) -> Find
     var recording = open(file.path(), options)
     var findings = Findings(file.text(), recording.layout.rate, options.dots)
     analyze(edit recording, options, edit findings, :hold(max_held))
+    recording.close()
     findings
   } catch _ {
     none

@@ -145,3 +145,12 @@ pub fn Recording.advance(edit self, channel: Channel) -> Bool {
   if not @layout.is_plain() { @layout.decode(frames, channel, edit @decoded[..2 * @count]) }
   true
 }
+
+// Call this once `advance` has returned false. It fails if there's more sound than the header
+// counted.
+pub fn Recording.close(take self) {
+  if @remaining is none { return }
+
+  var input = take @input
+  wav.read_trailer(edit input)
+}

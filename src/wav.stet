@@ -1,4 +1,5 @@
-// Reads the header of a WAV file, in order, so that it can come down a pipe.
+// Reads what comes before and after a WAV file's samples, in order, so that it can come down a
+// pipe.
 must not panic
 
 import io
@@ -17,6 +18,7 @@ pub table Problem  | message: Str {
   bad_header       | "the WAV header is damaged"
   unknown_encoding | "the samples aren't 16, 24 or 32-bit integers, or 32-bit floats"
   bad_rate         | "the sample rate isn't from 8000 to 8000000 Hz"
+  runs_on          | "there's more after the samples that the WAV header counts, and it wasn't analyzed"
 }
 
 // `data_size` is in bytes, and is none if the samples go on to the end of the input.
@@ -63,20 +65,20 @@ fn peek(edit input: io.Reader, size: Size) -> List<u8> {
   input.buffered().first_items(size)
 }
 
-fn pass_over(edit input: io.Reader, size: Int) {
-  offset = input.position().checked_add(size) else fail Problem.bad_header
-  if not input.seek(Size.of(offset) else fail Problem.bad_header) { fail Problem.bad_header }
+// Fails with `problem` if the input ends first.
+fn pass_over(edit input: io.Reader, size: Int, problem: Problem = :bad_header) {
+  offset = input.position().checked_add(size) else fail problem
+  if not input.seek(Size.of(offset) else fail problem) { fail problem }
 }
+
+fn is_riff(start: [u8]) -> Bool { start.starts_with("RIFF") or start.starts_with("RF64") }
 
 // Leaves `input` at the first sample. `true_rate` overrides the header's.
 pub fn read_header(edit input: io.Reader, true_rate: Rate?) -> Header {
   claim input.name == old input.name and input.end == old input.end
 
   start = peek(edit input, 12)
-  if not (start.starts_with("RIFF") or start.starts_with("RF64"))
-      or start.slice(8, 12) != "WAVE".bytes {
-    fail Problem.not_wav
-  }
+  if not is_riff(start) or start.slice(8, 12) != "WAVE".bytes { fail Problem.not_wav }
 
   pass_over(edit input, 12)
   var layout: Layout? = none, rf64_size: Size? = none
@@ -105,4 +107,25 @@ pub fn read_header(edit input: io.Reader, true_rate: Rate?) -> Header {
 
     pass_over(edit input, Int(size).round_up(2))
   }
+}
+
+// Reads from the last sample to the end of the input, and fails if there may be sound in that. Only
+// whole chunks of metadata may follow, and zeros, which pad a chunk or fill out a file.
+pub fn read_trailer(edit input: io.Reader) {
+  while input.fill(1) > 0 {
+    zeros = input.buffered().find_where(byte => byte != 0) else input.buffered().size
+    if zeros > 0 {
+      input.skip(zeros)
+      continue
+    }
+
+    chunk_header = peek(edit input, 8)
+    size = chunk_header.le32(4) else fail Problem.runs_on
+    if not is_metadata(chunk_header[..4]) { fail Problem.runs_on }
+    pass_over(edit input, 8 + Int(size), :runs_on)
+  }
+}
+
+fn is_metadata(id: [u8]) -> Bool {
+  id.all(byte => byte is ' '..='~') and not (is_riff(id) or id.starts_with("data"))
 }
