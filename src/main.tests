@@ -255,6 +255,10 @@ test "a WAV file that's cut short gives its calls, and an error" with scenarios 
   )
 }
 
+test "a 3 GB file that's cut short is an error from a pipe too" with scenarios {
+  with_tool(() => expect_wav(usual_wav(3_000_000_000), "", true, "the recording is cut short"))
+}
+
 const runs_on = "there's more after the samples that the WAV header counts, and it wasn't analyzed"
 
 test "sound past a data size that's too small is an error, and not a quiet night" with scenarios {
