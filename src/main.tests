@@ -259,6 +259,14 @@ test "a 3 GB file that's cut short is an error from a pipe too" with scenarios {
   with_tool(() => expect_wav(usual_wav(3_000_000_000), "", true, "the recording is cut short"))
 }
 
+test "a WAV file that's short of its size is an error, unless that's a stand-in near 2 or 4 GB" (
+  megabytes: u16,
+) with scenarios {
+  size = (1 + Int(megabytes) * 1_001 % 4_096) << 20
+  if size % (1 << 31) == 0 { return }
+  with_tool(() => expect_wav(usual_wav(size), "", true, "the recording is cut short"))
+}
+
 const runs_on = "there's more after the samples that the WAV header counts, and it wasn't analyzed"
 
 test "sound past a data size that's too small is an error, and not a quiet night" with scenarios {

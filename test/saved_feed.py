@@ -1,24 +1,25 @@
 #!/usr/bin/env python3
 # A feed that was saved on its way, as by tee, still has the size that its writer put in for want of
-# the real one. This one outgrows that size, and has to give the same calls as a file and as a feed.
+# the real one. Once it outgrows that size, it has to give the same calls as a file and as a feed.
 import math, os, signal, struct, subprocess, tempfile
 
 signal.alarm(120)
 program = os.environ["PROGRAM"]
-rate, placeholder = 384_000, 0x7FFF_F000
+rate = 384_000
 tone = [round(9000 * math.sin(2 * math.pi * (i + 0.5) / 8)) for i in range(rate // 200)]
 call = struct.pack(f"<{len(tone)}h", *tone) + bytes(rate // 5)
 
-with tempfile.NamedTemporaryFile() as file:
-    file.write(struct.pack("<4sI4s", b"RIFF", 36 + placeholder, b"WAVE"))
-    file.write(struct.pack("<4sIHHIIHH", b"fmt ", 16, 1, 1, rate, 2 * rate, 2, 16))
-    file.write(struct.pack("<4sI", b"data", placeholder) + call)
-    file.seek(placeholder, os.SEEK_CUR)  # The silence takes no room on the disk.
-    file.write(call)
-    file.flush()
+for placeholder in [0, 0x7FFF_F000, 0x7FFF_FFFF, 0x8000_0000, 0xFFFF_FFDB, 0xFFFF_FFFF]:
+    with tempfile.NamedTemporaryFile() as file:
+        file.write(struct.pack("<4sI4s", b"RIFF", min(36 + placeholder, 0xFFFF_FFFF), b"WAVE"))
+        file.write(struct.pack("<4sIHHIIHH", b"fmt ", 16, 1, 1, rate, 2 * rate, 2, 16))
+        file.write(struct.pack("<4sI", b"data", placeholder) + call)
+        file.seek(placeholder // 2 * 2, os.SEEK_CUR)  # This silence takes no disk space.
+        file.write(call)
+        file.flush()
 
-    with subprocess.Popen(["cat", file.name], stdout=subprocess.PIPE) as cat:
-        piped = subprocess.check_output([program], stdin=cat.stdout, text=True)
-    assert len(piped.splitlines()) == 3, piped
-    saved = subprocess.check_output([program, file.name], text=True)
-    assert saved.replace(file.name, "-") == piped, saved
+        with subprocess.Popen(["cat", file.name], stdout=subprocess.PIPE) as cat:
+            piped = subprocess.check_output([program], stdin=cat.stdout, text=True)
+        assert len(piped.splitlines()) == 3, piped
+        saved = subprocess.check_output([program, file.name], text=True)
+        assert saved.replace(file.name, "-") == piped, saved
