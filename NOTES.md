@@ -44,8 +44,9 @@
   before them and hasn't ended.
 - A live call is printed once its echo window has passed, and any pulse that began in it has ended.
   A steady tone is one long call, which is printed when it stops.
-- A WAV whose data size is 0 or all ones is read to its end, and so is a piped one that gives about
-  2 GB or more, unless an RF64 header has the real size.
+- A WAV whose data size is 0 or all ones is read to its end, unless an RF64 header has the real size.
+  So is one whose size is within 64 KB of 2 or 4 GB, if it's piped in or is longer than its header
+  says. These can't be seen to be cut short, except in the middle of a sample.
 - Only zeros and whole chunks of metadata may follow the samples that a WAV header counts. Anything
   else, such as more sound, a second WAV or a loose ID3 tag, gives the calls so far and then an error.
 - A recording that's cut short still gives its calls, and then an error. One whose rate is under

@@ -49,8 +49,9 @@ fn parse_format(chunk: [u8], true_rate: Rate?) -> Layout {
 
 // A recorder that lost power leaves 0. A program that writes to a pipe can't know the size, and
 // puts a number near 2 or 4 GB. RF64 puts all ones, and has the real size in a chunk of its own.
-fn is_placeholder(data_size: u32, is_stream: Bool) -> Bool {
-  data_size == 0 or data_size == 0xffff_ffff or (is_stream and data_size >= 0x7fff_0000)
+fn is_placeholder(data_size: u32, may_be_feed: Bool) -> Bool {
+  is_near_limit = 0x7fff_0000 <= data_size <= 0x8000_ffff or data_size >= 0xffff_0000
+  data_size == 0 or data_size == 0xffff_ffff or (may_be_feed and is_near_limit)
 }
 
 fn parse_rf64_size(chunk: [u8]) -> Size? {
@@ -80,6 +81,10 @@ pub fn read_header(edit input: io.Reader, true_rate: Rate?) -> Header {
   start = peek(edit input, 12)
   if not is_riff(start) or start.slice(8, 12) != "WAVE".bytes { fail Problem.not_wav }
 
+  // A feed that was saved to a file may have outgrown the size that it began with.
+  riff_size = start.le32(4) else fail Problem.not_wav
+  may_be_feed = if input.size() is some(file_size) { file_size > 8 + Int(riff_size) } else { true }
+
   pass_over(edit input, 12)
   var layout: Layout? = none, rf64_size: Size? = none
   loop {
@@ -93,7 +98,7 @@ pub fn read_header(edit input: io.Reader, true_rate: Rate?) -> Header {
     if is_data {
       return Header {
         layout: layout else fail Problem.bad_header,
-        data_size: if is_placeholder(size, input.size() is none) { rf64_size } else { Int(size) },
+        data_size: if is_placeholder(size, may_be_feed) { rf64_size } else { Int(size) },
       }
     }
 
