@@ -229,7 +229,6 @@ inline fn list_bits(
 
   claim never panics
 
-  prove set_bits(found, start, 66) == bits
   var end = count, starts = [u16(start); 8]
   for i in 0..6 {
     spec listed = set_bits(found, start, piece_bits * i)

@@ -347,11 +347,9 @@ inline fn any_of_seven(mask: u64, from: masks.Lane64) -> u64 {
   claim every k in 0..64 { has_bit(result, k) == has_one_of_seven(mask, from + k) }
 
   var spread = mask >> from
-  spec shifted = spread
   spread |= spread >> 1
   spread |= spread >> 2
   spread |= spread >> 3
-  prove every k in 0..64 { has_bit(spread, k) == has_one_of_seven(shifted, k) } by bits
   spread
 }
 

@@ -99,7 +99,6 @@ pub fn Findings.gather(edit self, edit analyzer: Analyzer) {
   claim if analyzer.is_finished() { analyzer.reported() == analyzer.sound().calls() }
 
   while analyzer.next_call() is some(call) {
-    invariant analyzer.sound() == (old analyzer).sound()
     invariant if @shows_dots {
       @calls.is_empty()
     } else if (old self).all_calls() == (old analyzer).reported() {
@@ -111,7 +110,6 @@ pub fn Findings.gather(edit self, edit analyzer: Analyzer) {
 
   if not @shows_dots { return }
   for dot in analyzer.latest_dots() {
-    invariant @dots == packed(@held_dots, @printed_until)
     invariant follow(@held_dots, @printed_until)
       and @gathered_until == end_of(@held_dots, @printed_until)
 

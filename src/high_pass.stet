@@ -201,12 +201,6 @@ inline fn Filter.next_narrow_row(
 
   for step in 0..5 {
     invariant every k in 0..32 { changes[k] == low_16(@change_at(at + 1 + k, 1 << step)) }
-    invariant every other in 0..5 {
-      every k in 0..32 {
-        earlier[other][k]
-          == low_16(@change_at(at + k + if other < step { 1 } else { -31 }, 1 << other))
-      }
-    }
 
     behind = delayed(edit earlier[step], changes, 1 << step)
 

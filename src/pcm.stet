@@ -50,7 +50,6 @@ pub proof fn samples_join(layout: Layout, frames: [u8], later: [u8], channel: Ch
 
   size = layout.frame_size()
   (count, later_count) = (frames.size / size, later.size / size)
-  prove (frames + later).size / size == count + later_count
   prove every i in 0..count + later_count {
     layout.sample(frames + later, i * size, channel)
       == if i < count {
