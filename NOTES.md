@@ -4,12 +4,23 @@
 - **Should loudness count when folding?** SPEC.md calls harmonics and echoes faint, but its rule
   names only timing and frequency, so only those decide. The price is that a feeding buzz, or a
   second bat in the same band, is folded as echoes wherever its calls fall inside the echo window.
-  The window is an option, and each call says how many pulses were folded into it.
+  The window is an option, and each call says how many pulses were folded into it. A faint sound can
+  also take in a loud one: a 25 kHz whine of loudness 200 took in all ten pipistrelle calls of
+  loudness 10,000 as its harmonics, and at 35 kHz it merged with them. The alternative is never to
+  fold a pulse into a much fainter one.
+- **Should a long call that its echoes break up be joined again?** Echoes that overlap a call can
+  cancel it for over a millisecond or hide its end. The windows count from the piece that was
+  measured, so the rest can come out as a second call. That befell 7 of 120 made-up horseshoe calls
+  with three echoes each. Joining across longer gaps would also join some real calls.
+- **Should floats past full scale be kept?** They're clipped before wind is filtered out, so a call
+  is lost while wind holds a float recording past full scale. The alternative is a wider filter,
+  which is slower.
 - **Are the defaults right for the field?** SPEC.md gives no numbers, so the windows, the threshold
   and the limits below come from typical calls, and haven't met a real night's recordings.
 - **Does rule 7 cover damage that looks like a valid file?** A WAV with a header and no samples, or
   with floats that aren't numbers, is taken as a quiet night. Neither hides a call, but either may
-  mean that the recorder failed. The alternative is an error for each.
+  mean that the recorder failed. The alternative is an error for each. On the other side, a good WAV
+  with a loose tag after its last chunk gets an error, since that can't be told from lost sound.
 
 ## Rules that must always hold
 1. Every frequency that I'm shown is above zero and at most half the sample rate. It comes from a

@@ -55,30 +55,35 @@ below are those of the rules in NOTES.md, and `stet prove --list-claims` lists t
 
 Proved, for every input:
 1. **Frequencies.** Each is above zero, at most half the sample rate, and rounded as stated above.
-   Its span is the whole samples from one of the recording's crossings to the eighth after it. A
-   held dot is unpacked as it was packed, and a line's digits spell its numbers.
+   Its span is the whole samples from one of the recording's crossings to the eighth after it. No
+   dot is below `--lowest`. A held dot is unpacked as it was packed, and a line's digits spell its
+   numbers.
 2. **Crossings.** The fast filter and scan find the very crossings that a sample-by-sample scan
    finds in exact numbers. That covers both 16 and 32 bits, and the blocks that are skipped as
    quiet. The fast way of making dots gives the plain way's, and a steady tone's crossings give a
-   dot for every eight cycles.
+   dot for every eight cycles, unless they measure below `--lowest`.
 3. **Folding.** Of a recording's calls, none is a harmonic or an echo of another. The rule marks any
    part of a call or its harmonic that returns within the window. It spares a pulse that comes after
-   both windows, or stays more than a tenth below the call.
+   both windows, or stays more than a tenth below the call. All this is of calls as they were
+   measured: a long call that its echoes break up can still be reported as two.
 4. **No call is lost.** The calls, with their harmonics and echoes, add up to the pulses. None comes
-   twice, and a pulse that's no harmonic or echo of any other is reported.
+   twice, and a pulse that's no harmonic or echo of any other is reported. Loudness plays no part,
+   so a real call can be counted as the harmonic of a faint whine.
 5. **Live feeds.** Decoding and analyzing a block never allocate or free. Reading input, and holding
    and printing what's found, may. The fixed buffers always have room, and nothing from reading a
    block to printing its lines can crash, unless memory runs out or a feed lasts 285 years.
 6. **Cutting up.** Given the format and the extent of its samples, the lines for a recording that
    gave no error depend only on its name, its bytes and the options. That's so for a file or a
    pipe, in its turn or ahead of it.
-7. **Damage.** A recording whose samples are cut short gives an error, and a whole one is never
-   called cut short. Every file that's named has its turn, and the exit code is 0 only if none gave
-   an error in its turn. No WAV header makes its reader crash.
+7. **Damage.** A recording that ends short of the size in its header, or in the middle of a sample,
+   gives an error, and a whole one is never called cut short. Every file that's named has its turn,
+   and the exit code is 0 only if none gave an error in its turn. No WAV header makes its reader
+   crash.
 
 Where those proofs stop:
 - They begin after the WAV header. What it says of the format and the samples' extent is only
-  tested, and so is refusing a damaged one, from a file and from a pipe.
+  tested, and so is refusing a damaged one, from a file and from a pipe. It's proved that what
+  follows the samples is checked, but only tested that the check notices more sound there.
 - The definitions use the program's own rules for steady cycles (`Divider.add`), for what extends or
   resumes a pulse, and for harmonics and echoes (`kinship`). They also share its way of turning
   options into windows, sizing frames, scaling floats and quoting names. Beyond what's listed above,
@@ -87,5 +92,6 @@ Where those proofs stop:
   result of a plain loop. They end where lines are handed to standard output.
 
 Only tested, and on made-up sound, since no field recordings were at hand: how close the
-measurements are, that noise makes no calls, that a live call is printed without delay, that files
-print in the order that they're named, what errors say, and what a failing disk does.
+measurements are, that a tone just above `--lowest` gets through the filter, that noise makes no
+calls, that a live call is printed without delay, that files print in the order that they're named,
+what errors say, and what a failing disk does.

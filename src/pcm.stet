@@ -84,7 +84,7 @@ pub simd fn Layout.decode(self, frames: [u8], channel: Channel, edit sound: [u8]
   }
 }
 
-// A float may go past full scale. Clipping it moves no crossing.
+// A float may go past full scale, and is clipped there.
 fn from_float(sample: F32) -> i16 {
   if sample.is_nan() { return 0 }
   i16((F64(sample) * 32_768.0).to_int_clamped(-32_768, 32_767))
