@@ -1,6 +1,6 @@
 // Finds a recording's crossings a block at a time, by filtering it and then scanning it.
 import ./crossings { Offset, Signs, max_block, offsets_room }
-import ./high_pass { Amplitude, Filter, Reach, level, level_count_of, samples_of }
+import ./high_pass { Amplitude, Filter, Loudness, Reach, level, level_count_of, samples_of }
 
 part proofs/detector
 
@@ -34,6 +34,7 @@ pub type Detector {
   // The time of the next level to be scanned.
   pub readonly now: Size,
   signs: Signs = Signs {},
+  loudness: [Loudness; max_block] = [0; max_block],
   offsets: [Offset; offsets_room] = [0; offsets_room],
   count: Size = 0,
 } where count <= max_block / 2
@@ -77,7 +78,7 @@ pub fn Detector.add_block(edit self, sound: [u8]) {
   )
   @count = 0
   if @is_armed or not @filter.is_quiet() {
-    @filter.compare(edit @signs)
+    @filter.compare(edit @signs, edit @loudness)
     proof signs_are_followed(@filter, @signs, done, max_block)
     @count = crossings.scan(@signs, edit @is_armed, edit @offsets)
     prove crossings.times_of(@now, @offsets[..@count])

@@ -2,8 +2,8 @@
 //
 // From each sample it subtracts the mean of a window that's centered there. That delays no
 // frequency more than another, so it doesn't bend a sweep. To need no division or rounding, each
-// level that comes out is multiplied by the window's width. The scan only asks how a level compares
-// with zero and the threshold, so that's all that is kept.
+// level that comes out is multiplied by the window's width. What's kept of a level is how it
+// compares with zero and the threshold, for the scan, and its loudness.
 import masks
 import cpu/simd512
 import ./crossings { Signs, batches_per_block, max_block }
@@ -18,6 +18,10 @@ pub type Reach = Int where 1 <= it <= max_reach
 
 // How far below zero a 16-bit sample has to go for its cycle to count.
 pub type Amplitude = Int where 0 <= it <= 32_767
+
+// How far a level is from zero, on either side. Like a level, it's multiplied by the window's
+// width.
+pub type Loudness = u32
 
 spec fn window_sum(samples: [i16], first: Int, width: Int) -> Int {
   if 0 <= first <= first + width <= samples.size { samples[first..first + width].sum() } else { 0 }
@@ -139,12 +143,21 @@ pub spec fn Filter.has_signs(self, signs: Signs) -> Bool {
   }
 }
 
-// Compares each of the block's levels with zero and the threshold.
-pub fn Filter.compare(self, edit signs: Signs) {
-  claim @has_signs(signs)
+// The first `count` are right, as far as the block goes.
+pub spec fn Filter.has_measured(self, loudness: [Loudness; max_block], count: Int) -> Bool {
+  every at in 0..min(count, @level_count()) { loudness[at] == max(@level_at(at), -@level_at(at)) }
+}
+
+// Compares each of the block's levels with zero and the threshold, and writes its loudness.
+pub fn Filter.compare(self, edit signs: Signs, edit loudness: [Loudness; max_block]) {
+  claim @has_signs(signs) and @has_measured(loudness, max_block)
   claim never panics
 
-  if @is_narrow() { @compare_narrow(edit signs) } else { @compare_wide(edit signs) }
+  if @is_narrow() {
+    @compare_narrow(edit signs, edit loudness)
+  } else {
+    @compare_wide(edit signs, edit loudness)
+  }
 
   signs.end_at(@level_count())
 }
@@ -154,10 +167,10 @@ pub fn Filter.compare(self, edit signs: Signs) {
 //
 // Measured from the middle of the block's range, a window's sum fits in 16 bits and so does its
 // scaled center, so both are exact even if they wrap on the way. Their difference may saturate,
-// which leaves it on the same side of zero and of the floor.
-simd fn Filter.compare_narrow(self, edit signs: Signs) {
+// which leaves it on the same side of zero and of the floor. Without its sign, it fits.
+simd fn Filter.compare_narrow(self, edit signs: Signs, edit loudness: [Loudness; max_block]) {
   proved require @is_narrow()
-  claim @has_compared(signs, batches_per_block)
+  claim @has_compared(signs, batches_per_block) and @has_measured(loudness, max_block)
   claim never panics
 
   (width, floor) = (@width(), i16(@floor()))
@@ -165,16 +178,18 @@ simd fn Filter.compare_narrow(self, edit signs: Signs) {
   var sums = [i16.wrap(@sum_before_block()) -% middle; 32], earlier = [[i16(0); 32]; 5]
   for batch in 0..@level_count().ceil_div(64) {
     invariant @has_narrow_row(64 * batch, middle, sums, earlier) and @has_compared(signs, batch)
+    invariant @has_measured(loudness, 64 * batch)
 
     var levels = [[i16(0); 32]; 2]
     for row in 0..2 {
+      invariant @has_measured(loudness, 64 * batch + 32 * row)
       invariant every k in 0..min(32 * row, @level_count() - 64 * batch) {
         levels[k / 32][k % 32] == @level_at(64 * batch + k).clamp(-32_768, 32_767)
       }
 
       at = 64 * batch + 32 * row
       @next_narrow_row(at, middle, edit sums, edit earlier)
-      levels[row] = @narrow_levels(at, middle, sums)
+      levels[row] = @narrow_levels(at, middle, sums, edit loudness)
     }
 
     signs.arming[batch] = masks.bitmask_x64(k => levels[k / 32][k % 32] < floor)
@@ -221,35 +236,48 @@ inline fn add_narrow(edit row: [i16; 32], other: [i16; 32]) {
   for k in 0..32 { row[k] = row[k] +% other[k] }
 }
 
-inline fn Filter.narrow_levels(self, at: Size, middle: i16, sums: [i16; 32]) -> [i16; 32] {
+inline fn Filter.narrow_levels(
+  self,
+  at: Size,
+  middle: i16,
+  sums: [i16; 32],
+  edit loudness: [Loudness; max_block],
+) -> [i16; 32] {
   proved require at + 32 <= max_block, @is_narrow(), middle == low_16(@midpoint() * @width())
   proved require every k in 0..32 { sums[k] == low_16(@sum_at(at + 1 + k) - middle) }
+  proved require @has_measured(loudness, at)
+  claim @has_measured(loudness, at + 32)
   claim every k in 0..min(32, @level_count() - at) {
     result[k] == @level_at(at + k).clamp(-32_768, 32_767)
   }
 
-  var levels = [i16(0); 32]
+  var levels = [i16(0); 32], distances = [u16(0); 32]
   for k in 0..32 {
     proof if at + k < @level_count() { narrow_level_is_exact(self, at + k, middle, sums[k]) }
     center = @samples[at + @reach + 1 + k] *% i16(@width()) -% middle
     levels[k] = center.saturating_sub(sums[k])
+    distances[k] = u16.wrap(max(center, sums[k]) -% min(center, sums[k]))
   }
+
+  for k in 0..32 { loudness[at + k] = distances[k] }
 
   levels
 }
 
 // The same in 32 bits, where every level fits. Nothing wraps, but guards would be slow.
-simd fn Filter.compare_wide(self, edit signs: Signs) {
-  claim @has_compared(signs, batches_per_block)
+simd fn Filter.compare_wide(self, edit signs: Signs, edit loudness: [Loudness; max_block]) {
+  claim @has_compared(signs, batches_per_block) and @has_measured(loudness, max_block)
   claim never panics
 
   floor = i32(@floor())
   var sums = [@sum_before_block(); 16], earlier = [[i32(0); 16]; 4]
   for batch in 0..@level_count().ceil_div(64) {
     invariant @has_wide_row(64 * batch, sums, earlier) and @has_compared(signs, batch)
+    invariant @has_measured(loudness, 64 * batch)
 
     var arming: u64 = 0, negative: u64 = 0
     for row in 0..4 {
+      invariant @has_measured(loudness, 64 * batch + 16 * row)
       invariant every k in 0..64 {
         has_bit(arming, k) == (k < 16 * row and @level_at(64 * batch + k) < floor)
           and has_bit(negative, k) == (k < 16 * row and @level_at(64 * batch + k) < 0)
@@ -258,6 +286,7 @@ simd fn Filter.compare_wide(self, edit signs: Signs) {
       at = 64 * batch + 16 * row
       @next_wide_row(at, edit sums, edit earlier)
       levels = @wide_levels(at, sums)
+      for k in 0..16 { loudness[at + k] = u32.wrap(max(levels[k], 0 -% levels[k])) }
       arming = with_row(arming, masks.bitmask_x16(k => levels[k] < floor), row)
       negative = with_row(negative, masks.bitmask_x16(k => levels[k] < 0), row)
     }

@@ -1,32 +1,42 @@
 import random
 import ./sounds { raw_bytes }
 
-// Bit 0 is set for a level that's negative, and bit 1 for one that arms the scan.
-fn filtered(samples: [i16], reach: Reach, threshold: Amplitude, block_size: Int) -> List<u64> {
-  var filter = Filter(reach, threshold), signs = Signs {}, all = List<u64>()
+// All that's kept of a level.
+data Reading { is_negative: Bool, is_arming: Bool, loudness: Int }
+
+fn filtered(samples: [i16], reach: Reach, threshold: Amplitude, block_size: Int) -> List<Reading> {
+  var filter = Filter(reach, threshold), all = List<Reading>()
+  var signs = Signs {}, loudness = [u32(0); max_block]
   for block in raw_bytes(samples).chunks(2 * block_size) {
     filter.load(block)
-    filter.compare(edit signs)
+    filter.compare(edit signs, edit loudness)
     expect not filter.is_quiet() or signs.arming.all(batch => batch == 0)
     for at in 0..filter.level_count() {
-      arming = (signs.arming[at / 64] >> (at % 64)) & 1
-      all.push(2 * arming + ((signs.negative[at / 64] >> (at % 64)) & 1))
+      all.push(Reading {
+        is_negative: (signs.negative[at / 64] >> (at % 64)) & 1 == 1,
+        is_arming: (signs.arming[at / 64] >> (at % 64)) & 1 == 1,
+        loudness: loudness[at],
+      })
     }
   }
 
   all
 }
 
-fn sign_of(level: Int, reach: Int, threshold: Int) -> u64 {
-  if level < -threshold * (2 * reach + 1) { 3 } else if level < 0 { 1 } else { 0 }
+fn reading_of(level: Int, reach: Int, threshold: Int) -> Reading {
+  Reading {
+    is_negative: level < 0,
+    is_arming: level < -threshold * (2 * reach + 1),
+    loudness: level.abs(),
+  }
 }
 
 // Works in exact numbers, and adds up every window afresh.
-fn plain_filtered(samples: [i16], reach: Int, threshold: Int) -> List<u64> {
-  var all = List<u64>()
+fn plain_filtered(samples: [i16], reach: Int, threshold: Int) -> List<Reading> {
+  var all = List<Reading>()
   for center in reach..samples.size - reach {
     level = samples[center - reach..center + reach + 1].sum(other => Int(samples[center]) - other)
-    all.push(sign_of(level, reach, threshold))
+    all.push(reading_of(level, reach, threshold))
   }
 
   all
@@ -34,7 +44,8 @@ fn plain_filtered(samples: [i16], reach: Int, threshold: Int) -> List<u64> {
 
 test "a constant offset and a steady drift are taken out" {
   slope = each(7, -7, 3_000, -3_000)
-  expect filtered(List.filled_by(9, i => i16(1000 + slope * i)), 2, 0, 4) == [0, 0, 0, 0, 0]
+  expect filtered(List.filled_by(9, i => i16(1000 + slope * i)), 2, 0, 4)
+    == List.filled(5, reading_of(0, 2, 0))
 }
 
 test "matches the plain filter, however the samples are cut up" (
@@ -75,7 +86,7 @@ test "a block is quiet until its deepest possible level arms the scan" {
     samples[25] = i16(dip)
     filter.load(raw_bytes(samples))
     expect filter.is_quiet() == is_quiet
-    expect plain_filtered(samples, 12, 100).has(3) != is_quiet
+    expect plain_filtered(samples, 12, 100).any(level => level.is_arming) != is_quiet
   }
 }
 
@@ -85,8 +96,8 @@ test "the widest window is exact at full scale" {
 
   // The levels around the spike are -65,535, which is between these thresholds.
   threshold = each(16, 17)
-  var expected = List.filled(76_000, u64(0))
-  expected[61_536..65_537].fill(sign_of(-65_535, max_reach, threshold))
-  expected[63_536] = 0
+  var expected = List.filled(76_000, reading_of(0, max_reach, threshold))
+  expected[61_536..65_537].fill(reading_of(-65_535, max_reach, threshold))
+  expected[63_536] = reading_of(65_535 * 2 * max_reach, max_reach, threshold)
   expect filtered(samples, max_reach, threshold, max_block) == expected
 }
