@@ -8,11 +8,14 @@ import ./folding { Call, Tally }
 import ./frequency { Lowest, Rate, Span, cycles_per_dot }
 import ./high_pass { Amplitude, Reach, samples_of }
 import ./kinship { EchoMicros, Windows }
+import ./meter { Meter, MeteredDot, metered }
 
 part proofs/analyzer
 
 // A dot takes at least 16 samples, and the first may have begun in an earlier block.
 const max_block_dots = max_block / 16 + 1
+
+const unused_dot = Dot { start: 0, span: 16 }
 
 pub data Tuning { threshold: Amplitude, lowest: Lowest, echo_micros: EchoMicros }
 
@@ -35,14 +38,20 @@ pub fn Tuning.reach(self, rate: Rate) -> Reach {
 pub type Analyzer {
   detector: Detector,
   divider: Divider,
+  meter: Meter,
   finder: CallFinder,
-  dots: [Dot; max_block_dots] = [Dot { start: 0, span: 16 }; max_block_dots],
+  dots: [Dot; max_block_dots] = [unused_dot; max_block_dots],
+  metered_dots: [MeteredDot; max_block_dots] =
+    [MeteredDot { dot: unused_dot, loudness: 0 }; max_block_dots],
   dot_count: Size = 0,
   tuning: ProofOnly<Tuning>,
 } where dot_count <= max_block_dots
   claim @divider == @division().divider and @finder.dots == @division().dots
   claim @is_finished() or @finder.tracker.dots_from <= @divider.horizon(@detector.now)
   claim dots.are_between(@finder.dots, 0, @finder.tracker.dots_from)
+  claim if @divider.last_crossing is some(last) { last <= @detector.now }
+  claim @meter.starts == @divider.starts(@detector.now)
+  claim @meter.has_heard(@detector.filter.heard, @detector.filter.reach)
   claim @tuning.suits(@finder.tracker.rate)
   claim @detector.filter.reach == @tuning.reach(@finder.tracker.rate)
   claim @detector.filter.threshold == @tuning.threshold
@@ -74,6 +83,7 @@ pub fn Analyzer.new(rate: Rate, tuning: Tuning) -> Analyzer {
   Analyzer {
     detector: Detector(tuning.reach(rate), tuning.threshold),
     divider: Divider(tuning.longest_span(rate)),
+    meter: Meter(tuning.reach(rate)),
     finder: CallFinder(rate, tuning.echo_micros),
     tuning: proof_only(tuning),
   }
@@ -94,13 +104,27 @@ pub fn Analyzer.add_block(edit self, sound: [u8]) {
   claim never frees
 
   start = @detector.now
-  @detector.add_block(sound)
+  @detector.add_block(sound, @meter.starts.are_under_way())
   spec earlier = (old @detector).times()
   spec times = crossings.times_of(start, @detector.latest_offsets())
   proof block_can_be_divided(old @detector, @detector, times, @divider)
   proof dots.division_carries_on(earlier, times, @divider.longest_span, times.size)
   @dot_count = dots.divide(edit @divider, start, @detector.latest_offsets(), edit @dots)
   proof dots.horizon_is_kept(old @divider, times, times.size, start, @detector.now)
+  proof dots.starts_are_kept(old @divider, times, times.size, start, @detector.now)
+  proof meter.later_sound_changes_nothing(
+    @meter,
+    (old self).division().dots,
+    (old @detector).filter.heard,
+    samples_of(sound),
+    @detector.filter.reach,
+  )
+  @meter.add_block(
+    @detector,
+    @dots[..@dot_count],
+    @divider.starts(@detector.now),
+    edit @metered_dots[..@dot_count],
+  )
   @finder.add(@dots[..@dot_count], @divider.horizon(@detector.now))
 }
 

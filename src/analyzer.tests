@@ -132,13 +132,15 @@ test "the size of the blocks changes nothing" (drawn: [(u8, u8, u8); 4], block_s
     == calls_in(samples, 192_000, max_block, tuning)
 }
 
-// The dots of a whole recording, found a sample at a time and with no blocks.
-fn plain_dots(samples: [i16], rate: Rate, tuning: Tuning) -> List<Dot> {
+// The dots of a whole recording and their loudness, found a sample at a time and with no blocks.
+fn plain_dots(samples: [i16], rate: Rate, tuning: Tuning) -> List<MeteredDot> {
   reach = max(rate / tuning.lowest / 4, 1)
   silence = 1 + rate / tuning.lowest * 5 / 4
-  var is_armed = false, found = List<Dot>(), last: Int? = none, cycles = List<Int>()
+  var is_armed = false, found = List<MeteredDot>(), last: Int? = none, cycles = List<Int>()
+  var levels = List.filled(samples.size, 0)
   for at in reach..samples.size - reach {
     level = samples[at - reach..at + reach + 1].sum(other => Int(samples[at]) - other)
+    levels[at] = level
     if level < -tuning.threshold * (2 * reach + 1) { is_armed = true }
     if level < 0 or not is_armed { continue }
 
@@ -148,7 +150,12 @@ fn plain_dots(samples: [i16], rate: Rate, tuning: Tuning) -> List<Dot> {
     if cycle > silence { cycles.clear() } else { cycles.push(cycle) }
     if cycles.size == 8 {
       span = cycles.sum()
-      if 8 * rate / span >= tuning.lowest { found.push(Dot { start: at - span, span }) }
+      loudness =
+        u32(levels[at - span..at].map(each => each.abs()).max() else panic("a dot has levels"))
+      if 8 * rate / span >= tuning.lowest {
+        found.push(MeteredDot { dot: Dot { start: at - span, span }, loudness })
+      }
+
       cycles.clear()
     }
   }
@@ -156,11 +163,13 @@ fn plain_dots(samples: [i16], rate: Rate, tuning: Tuning) -> List<Dot> {
   found
 }
 
-fn dots_in(samples: [i16], rate: Rate, block_size: Int, tuning: Tuning) -> List<Dot> {
-  var analyzer = Analyzer(rate, tuning), found = List<Dot>()
+fn dots_in(samples: [i16], rate: Rate, block_size: Int, tuning: Tuning) -> List<MeteredDot> {
+  var analyzer = Analyzer(rate, tuning), found = List<MeteredDot>()
   for block in raw_bytes(samples).chunks(2 * block_size) {
     analyzer.add_block(block)
-    found.extend(analyzer.latest_dots())
+    for i, dot in analyzer.latest_dots() {
+      found.push(MeteredDot { dot, loudness: analyzer.metered_dots[i].loudness })
+    }
   }
 
   found
@@ -193,6 +202,16 @@ test "a crossing that was armed in one block is found in a quiet one" {
   expected = plain_dots(samples, 384_000, usual)
   expect expected.size == 1
   expect dots_in(samples, 384_000, each(1..20), usual) == expected
+}
+
+test "a dot's loudness is right across blocks that are too quiet for a crossing" {
+  // Each cycle is a click, and then the filter's window is empty for longer than a block.
+  var samples = List.filled(1_000, i16(0))
+  for i in 1..25 { samples[40 * i] = -300 }
+  samples[40 * each(1..25)] = -3_000
+  expected = plain_dots(samples, 384_000, usual)
+  expect expected.size == 2
+  expect dots_in(samples, 384_000, each(1, 7, 100), usual) == expected
 }
 
 test "a full-scale tone at half the sample rate fills every buffer" {

@@ -1,6 +1,8 @@
 // Finds a recording's crossings a block at a time, by filtering it and then scanning it.
 import ./crossings { Offset, Signs, max_block, offsets_room }
-import ./high_pass { Amplitude, Filter, Loudness, Reach, level, level_count_of, samples_of }
+import ./high_pass {
+  Amplitude, Filter, Loudness, Reach, level, level_count_of, loudness_at, samples_of,
+}
 
 part proofs/detector
 
@@ -56,8 +58,20 @@ pub spec fn Detector.times(self) -> [Int] {
 // The latest block's crossings, counted from what `now` was before it.
 pub fn Detector.latest_offsets(self) -> [Offset] { @offsets[..@count] }
 
-// Finds the crossings in the next 16-bit little-endian samples.
-pub fn Detector.add_block(edit self, sound: [u8]) {
+pub spec fn Detector.block_start(self) -> Int { @now - @filter.level_count() }
+
+// The loudness of the latest block's levels, if `has_loudness`.
+pub fn Detector.latest_loudness(self) -> [Loudness] { @loudness[..@filter.level_count()] }
+
+pub spec fn Detector.has_loudness(self) -> Bool {
+  every at, loudness in @latest_loudness() {
+    loudness == loudness_at(@filter.heard, @filter.reach, @block_start() + at)
+  }
+}
+
+// Finds the crossings in the next 16-bit little-endian samples. A block that's too quiet to have
+// any is only filtered if it `needs_loudness`.
+pub fn Detector.add_block(edit self, sound: [u8], needs_loudness: Bool) {
   require sound.size <= 2 * max_block, sound.size % 2 == 0
   claim @filter.heard == old @filter.heard + samples_of(sound)
   claim @filter.reach == old @filter.reach and @filter.threshold == old @filter.threshold
@@ -65,6 +79,8 @@ pub fn Detector.add_block(edit self, sound: [u8]) {
   // The crossings that it finds are just those that the definition adds for these samples.
   claim @times() == (old self).times() + crossings.times_of(old @now, @latest_offsets())
   claim old @now <= @now and every offset in @latest_offsets() { old @now + offset < @now }
+  claim @block_start() == old @now
+  claim if needs_loudness or @latest_offsets().size > 0 { @has_loudness() }
   claim never panics except [clock_runs_out]
 
   spec done = level_count_of(@filter.heard, @filter.reach)
@@ -77,7 +93,7 @@ pub fn Detector.add_block(edit self, sound: [u8]) {
     done,
   )
   @count = 0
-  if @is_armed or not @filter.is_quiet() {
+  if needs_loudness or @is_armed or not @filter.is_quiet() {
     @filter.compare(edit @signs, edit @loudness)
     proof signs_are_followed(@filter, @signs, done, max_block)
     @count = crossings.scan(@signs, edit @is_armed, edit @offsets)

@@ -380,6 +380,25 @@ pub fn Divider.horizon(self, now: Size) -> Size {
   if now - last > @longest_cycle() { now } else { @group?.start else last }
 }
 
+// A dot that's still to come starts at one of these times, or after `now`. It's either the group
+// that's being gathered, or one that begins with the latest cycle if that turns out to be unsteady.
+pub data Starts { group: Size, cycle: Size, now: Size } where group <= cycle <= now
+
+pub spec fn Starts.allow(self, time: Int) -> Bool {
+  time == @group or time == @cycle or time >= @now
+}
+
+// True if a dot may have started already.
+pub fn Starts.are_under_way(self) -> Bool { @group < @now }
+
+// Every crossing before `now` has to have been added.
+pub fn Divider.starts(self, now: Size) -> Starts {
+  proved require if @last_crossing is some(last) { last <= now }
+
+  group = @horizon(now)
+  Starts { group, cycle: max(group, @last_crossing else now), now }
+}
+
 // The dots follow one another, and lie between the two times.
 pub spec fn are_between(dots: [Dot], from: Int, to: Int) -> Bool {
   from <= to
@@ -398,5 +417,25 @@ pub proof fn horizon_is_kept(divider: Divider, times: [Int], count: Int, now: Si
 
   if count > 0 {
     horizon_is_kept(divider, times, count - 1, now, times[count - 1])
+  }
+}
+
+// Those dots start where `starts` allowed, and so will any that are under way after them.
+pub proof fn starts_are_kept(divider: Divider, times: [Int], count: Int, now: Size, later: Size) {
+  require divider.can_take(times), 0 <= count <= times.size, now <= later
+  require if divider.last_crossing is some(last) { last <= now }
+  require every i in 0..count { now <= times[i] <= later }
+
+  spec division = divider.after(times, count)
+  claim if division.divider.last_crossing is some(last) { last <= later }
+  claim every dot in division.dots {
+    divider.starts(now).allow(dot.start) and now <= dot.end() <= later
+  }
+
+  claim divider.starts(now).allow(division.divider.starts(later).group)
+  claim divider.starts(now).allow(division.divider.starts(later).cycle)
+
+  if count > 0 {
+    starts_are_kept(divider, times, count - 1, now, times[count - 1])
   }
 }

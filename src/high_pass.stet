@@ -32,6 +32,11 @@ pub spec fn level(samples: [i16], reach: Int, first: Int) -> Int {
   (samples.get(first + reach) else 0) * (2 * reach + 1) - window_sum(samples, first, 2 * reach + 1)
 }
 
+// The loudness of the level for the sample at `time`.
+pub spec fn loudness_at(samples: [i16], reach: Reach, time: Int) -> Loudness {
+  u32(max(level(samples, reach, time - reach), -level(samples, reach, time - reach)))
+}
+
 // A level for each window that the samples fill.
 pub spec fn level_count_of(samples: [i16], reach: Int) -> Int { max(samples.size - 2 * reach, 0) }
 
