@@ -46,9 +46,10 @@ pub type Analyzer {
   dot_count: Size = 0,
   tuning: ProofOnly<Tuning>,
 } where dot_count <= max_block_dots
-  claim @divider == @division().divider and @finder.dots == @division().dots
+  claim @divider == @division().divider
+  claim @finder.dots == metered(@division().dots, @detector.filter.heard, @detector.filter.reach)
   claim @is_finished() or @finder.tracker.dots_from <= @divider.horizon(@detector.now)
-  claim dots.are_between(@finder.dots, 0, @finder.tracker.dots_from)
+  claim dots.are_between(@division().dots, 0, @finder.tracker.dots_from)
   claim if @divider.last_crossing is some(last) { last <= @detector.now }
   claim @meter.starts == @divider.starts(@detector.now)
   claim @meter.has_heard(@detector.filter.heard, @detector.filter.reach)
@@ -125,7 +126,7 @@ pub fn Analyzer.add_block(edit self, sound: [u8]) {
     @divider.starts(@detector.now),
     edit @metered_dots[..@dot_count],
   )
-  @finder.add(@dots[..@dot_count], @divider.horizon(@detector.now))
+  @finder.add(@metered_dots[..@dot_count], @divider.horizon(@detector.now))
 }
 
 // Ends the recording, so that `next_call` gives up the calls that were still waiting.

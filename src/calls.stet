@@ -1,8 +1,9 @@
 // Finds a recording's calls a few dots at a time, by joining them into pulses and folding those.
-import ./dots { Dot }
+import ./dots
 import ./folding { Call, Folder, Tally, folded, start_apart }
 import ./frequency { Rate }
 import ./kinship { EchoMicros, Windows }
+import ./meter { MeteredDot }
 import ./pulses { Pulse, Tracker, are_spaced, min_length, tracked }
 
 part proofs/calls
@@ -16,7 +17,7 @@ pub type CallFinder {
   // No more pulses will start before this time.
   horizon: Int = 0,
   // The dots that it has been given.
-  pub readonly dots: ProofOnly<List<Dot>> = proof_only([]),
+  pub readonly dots: ProofOnly<List<MeteredDot>> = proof_only([]),
 }
   claim @horizon == @tracker.earliest() and are_in_step(@tracker, @folder)
   claim follows(@tracker, @dots, @dots.size)
@@ -27,7 +28,7 @@ pub type CallFinder {
   }
 
 // The tracker has the pulses that the definition makes of the first `count` dots.
-spec fn follows(tracker: Tracker, dots: [Dot], count: Int) -> Bool {
+spec fn follows(tracker: Tracker, dots: [MeteredDot], count: Int) -> Bool {
   tracked(dots, tracker.rate, count).is_kept_as(tracker.tracking(), tracker.dots_from, tracker.rate)
 }
 
@@ -40,8 +41,8 @@ pub fn CallFinder.new(rate: Rate, echo_micros: EchoMicros) -> CallFinder {
 }
 
 // Takes the next dots, given that no more will start before `dot_horizon`.
-pub fn CallFinder.add(edit self, added: [Dot], dot_horizon: Int) {
-  proved require dots.are_between(added, @tracker.dots_from, dot_horizon)
+pub fn CallFinder.add(edit self, added: [MeteredDot], dot_horizon: Int) {
+  proved require dots.are_between(meter.dots_of(added), @tracker.dots_from, dot_horizon)
   proved require @folder.size + @tracker.open_count() + added.size <= folding.capacity
   claim @dots == old @dots + added and @tracker.dots_from == dot_horizon
   claim @tracker.rate == old @tracker.rate and @folder.windows == old @folder.windows
@@ -52,7 +53,8 @@ pub fn CallFinder.add(edit self, added: [Dot], dot_horizon: Int) {
   @dots = proof_only(@dots + added)
   for i, dot in added {
     invariant @tracker.rate == old @tracker.rate and follows(@tracker, @dots, old @dots.size + i)
-    invariant @tracker.dots_from == if i == 0 { old @tracker.dots_from } else { added[i - 1].end() }
+    invariant @tracker.dots_from
+      == if i == 0 { old @tracker.dots_from } else { added[i - 1].dot.end() }
     invariant are_in_step(@tracker, @folder)
     invariant @folder.windows == old @folder.windows and @folder.reported == old @folder.reported
     invariant @folder.size + @tracker.open_count() + added.size - i <= folding.capacity

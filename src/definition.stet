@@ -8,6 +8,7 @@ import ./dots { Dot, is_measured }
 import ./folding { Tally }
 import ./frequency { Rate, hertz }
 import ./kinship { Windows }
+import ./meter { MeteredDot }
 import ./pulses { Pulse }
 
 pub spec data Sound { samples: List<i16>, rate: Rate, tuning: Tuning } where tuning.suits(rate)
@@ -20,8 +21,12 @@ pub spec fn Sound.dots(self) -> [Dot] {
   dots.division_of(@crossings(), @tuning.longest_span(@rate)).dots
 }
 
+pub spec fn Sound.metered_dots(self) -> [MeteredDot] {
+  meter.metered(@dots(), @samples, @tuning.reach(@rate))
+}
+
 pub spec fn Sound.pulses(self) -> [Pulse] {
-  pulses.tracked(@dots(), @rate, @dots().size).ended(@rate).pulses
+  pulses.tracked(@metered_dots(), @rate, @dots().size).ended(@rate).pulses
 }
 
 pub spec fn Sound.calls(self) -> [Tally] {
@@ -43,7 +48,7 @@ pub proof fn spans_are_measured(sound: Sound) {
     sound.tuning.longest_span(sound.rate),
     sound.crossings().size,
   )
-  pulses.pulses_are_made_of_dots(sound.dots(), sound.rate, sound.dots().size)
+  pulses.pulses_are_made_of_dots(sound.metered_dots(), sound.rate, sound.dots().size)
   folding.calls_come_from_pulses(
     sound.pulses(),
     Windows(sound.tuning.echo_micros, sound.rate),

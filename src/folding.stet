@@ -165,7 +165,7 @@ pub fn Folder.new(windows: Windows) -> Folder {
   claim result.windows == windows and result.size == 0 and result.horizon == 0
   claim result.taken == [] and result.reported == []
 
-  unused = Pulse { start: 0, end: 1, first: 16, last: 16, shortest: 16, longest: 16 }
+  unused = Pulse { start: 0, end: 1, first: 16, last: 16, shortest: 16, longest: 16, loudness: 0 }
   Folder { windows, waiting: [Call { pulse: unused }; capacity] }
 }
 

@@ -1,8 +1,8 @@
 const windows = Windows(30_000, 1_000_000)
 
 // A steady pulse. A sample is a microsecond, so a span of 200 is 40 kHz.
-fn tone(start: Int, end: Int, span: Int) -> Pulse {
-  Pulse { start, end, first: span, last: span, shortest: span, longest: span }
+fn tone(start: Int, end: Int, span: Int, loudness: u32 = 1_000) -> Pulse {
+  Pulse { start, end, first: span, last: span, shortest: span, longest: span, loudness }
 }
 
 fn calls_of(pulses: [Pulse]) -> List<Call> {

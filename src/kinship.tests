@@ -2,7 +2,11 @@ const windows = Windows(30_000, 1_000_000)
 
 // A steady pulse. A sample is a microsecond, so a span of 200 is 40 kHz.
 fn tone(start: Int, end: Int, span: Int) -> Pulse {
-  Pulse { start, end, first: span, last: span, shortest: span, longest: span }
+  Pulse { start, end, first: span, last: span, shortest: span, longest: span, loudness: 1_000 }
+}
+
+fn sweep(start: Int, end: Int, first: Int, last: Int) -> Pulse {
+  Pulse { ..tone(start, end, first), last, longest: last }
 }
 
 fn to_a_short_call(pulse: Pulse) -> Kinship? { kinship(tone(10_000, 15_000, 198), pulse, windows) }
@@ -40,20 +44,20 @@ test "a horseshoe bat's long calls aren't echoes of each other" {
 }
 
 test "a sweep of an octave isn't an echo of its own harmonic" {
-  harmonic = Pulse { start: 0, end: 10_000, first: 57, last: 133, shortest: 57, longest: 133 }
-  call = Pulse { start: 2_000, end: 8_000, first: 129, last: 210, shortest: 129, longest: 210 }
+  harmonic = sweep(0, 10_000, 57, 133)
+  call = sweep(2_000, 8_000, 129, 210)
   expect kinship(harmonic, call, windows) is none
   expect kinship(call, harmonic, windows) == :harmonic
 }
 
 test "a sweep of an octave isn't a harmonic of its own echo" {
-  call = Pulse { start: 0, end: 3_000, first: 89, last: 266, shortest: 89, longest: 266 }
-  echo = Pulse { start: 3_100, end: 4_000, first: 178, last: 266, shortest: 178, longest: 266 }
+  call = sweep(0, 3_000, 89, 266)
+  echo = sweep(3_100, 4_000, 178, 266)
   expect kinship(call, echo, windows) == :echo
 }
 
 test "a sweep isn't a harmonic of an echo that hid its end" {
-  call = Pulse { start: 0, end: 2_400, first: 84, last: 182, shortest: 84, longest: 182 }
-  echo = Pulse { start: 2_700, end: 4_300, first: 125, last: 252, shortest: 125, longest: 252 }
+  call = sweep(0, 2_400, 84, 182)
+  echo = sweep(2_700, 4_300, 125, 252)
   expect kinship(call, echo, windows) == :echo
 }

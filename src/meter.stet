@@ -23,6 +23,8 @@ pub spec fn metered(dots: [Dot], samples: [i16], reach: Reach) -> [MeteredDot] {
   dots.map(dot => MeteredDot { dot, loudness: peak(samples, reach, dot.start, dot.end()) })
 }
 
+pub spec fn dots_of(metered_dots: [MeteredDot]) -> [Dot] { metered_dots.map(each => each.dot) }
+
 // Earlier blocks' levels are gone, so it keeps their peak since each time that a dot could start.
 pub type Meter { pub readonly starts: Starts, since_group: Loudness = 0, since_cycle: Loudness = 0 }
 

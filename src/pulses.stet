@@ -5,6 +5,8 @@
 // middle of a call, and the call then carries on.
 import ./dots { Dot }
 import ./frequency { Rate, Span }
+import ./high_pass { Loudness }
+import ./meter { MeteredDot }
 
 part proofs/pulses
 
@@ -16,13 +18,29 @@ const max_sweep_gap_micros = 3_000
 // The latest that a dot can end.
 const max_end = (1 << 56) + 64_000
 
-// The spans are those of its first and last dots, and of its highest and lowest in frequency.
-pub data Pulse { start: Size, end: Int, first: Span, last: Span, shortest: Span, longest: Span }
-  where start < end <= max_end and shortest <= longest
+// The spans are those of its first and last dots, and of its highest and lowest in frequency. Its
+// loudness is that of its loudest dot.
+pub data Pulse {
+  start: Size,
+  end: Int,
+  first: Span,
+  last: Span,
+  shortest: Span,
+  longest: Span,
+  loudness: Loudness,
+} where start < end <= max_end and shortest <= longest
 
-fn Pulse.of(dot: Dot) -> Pulse {
-  span = dot.span
-  Pulse { start: dot.start, end: dot.end(), first: span, last: span, shortest: span, longest: span }
+fn Pulse.of(metered: MeteredDot) -> Pulse {
+  (dot, span) = (metered.dot, metered.dot.span)
+  Pulse {
+    start: dot.start,
+    end: dot.end(),
+    first: span,
+    last: span,
+    shortest: span,
+    longest: span,
+    loudness: metered.loudness,
+  }
 }
 
 fn Pulse.joined(self, later: Pulse) -> Pulse {
@@ -34,6 +52,7 @@ fn Pulse.joined(self, later: Pulse) -> Pulse {
     last: later.last,
     shortest: min(@shortest, later.shortest),
     longest: max(@longest, later.longest),
+    loudness: max(@loudness, later.loudness),
   }
 }
 
@@ -88,16 +107,16 @@ pub spec fn Tracking.ended(self, rate: Rate) -> Tracking {
   Tracking { pulses, run: none }
 }
 
-pub spec fn Tracking.with_dot(self, dot: Dot, rate: Rate) -> Tracking {
-  if @run is some(run) and run.pulse.is_extended_by(dot) {
-    Tracking { ..self, run: Run { pulse: run.pulse.joined(Pulse.of(dot)), dots: run.dots + 1 } }
+pub spec fn Tracking.with_dot(self, metered: MeteredDot, rate: Rate) -> Tracking {
+  if @run is some(run) and run.pulse.is_extended_by(metered.dot) {
+    Tracking { ..self, run: Run { pulse: run.pulse.joined(Pulse.of(metered)), dots: run.dots + 1 } }
   } else {
-    Tracking { ..@ended(rate), run: Run { pulse: Pulse.of(dot), dots: 1 } }
+    Tracking { ..@ended(rate), run: Run { pulse: Pulse.of(metered), dots: 1 } }
   }
 }
 
 // What the first `count` dots make.
-pub spec fn tracked(dots: [Dot], rate: Rate, count: Int) -> Tracking {
+pub spec fn tracked(dots: [MeteredDot], rate: Rate, count: Int) -> Tracking {
   if count <= 0 or count > dots.size { return Tracking { pulses: [], run: none } }
   tracked(dots, rate, count - 1).with_dot(dots[count - 1], rate)
 }
@@ -179,22 +198,22 @@ pub spec fn Tracker.has_given(self, was: Tracker, pulse: Pulse?) -> Bool {
 
 // Takes the next dot, and returns a pulse if that finishes one. Pulses come out in the order that
 // they started.
-pub fn Tracker.add(edit self, dot: Dot) -> Pulse? {
-  proved require dot.start >= @dots_from
-  claim @tracking() == (old self).tracking().with_dot(dot, @rate)
-  claim @has_given(old self, result) and @dots_from == dot.end()
+pub fn Tracker.add(edit self, metered: MeteredDot) -> Pulse? {
+  proved require metered.dot.start >= @dots_from
+  claim @tracking() == (old self).tracking().with_dot(metered, @rate)
+  claim @has_given(old self, result) and @dots_from == metered.dot.end()
   claim @open_count() + Int(result is not none) <= (old self).open_count() + 1
   claim never panics
 
-  if @run is some(run) and run.pulse.is_extended_by(dot) {
-    @dots_from = proof_only(dot.end())
-    @run = Run { pulse: run.pulse.joined(Pulse.of(dot)), dots: run.dots + 1 }
+  if @run is some(run) and run.pulse.is_extended_by(metered.dot) {
+    @dots_from = proof_only(metered.dot.end())
+    @run = Run { pulse: run.pulse.joined(Pulse.of(metered)), dots: run.dots + 1 }
     return none
   }
 
   finished = @end_run()
-  @dots_from = proof_only(dot.end())
-  @run = Run { pulse: Pulse.of(dot), dots: 1 }
+  @dots_from = proof_only(metered.dot.end())
+  @run = Run { pulse: Pulse.of(metered), dots: 1 }
   finished
 }
 

@@ -2,12 +2,12 @@
 const rate = 1_000_000
 
 // Each stretch is a gap, and then dots that touch, with these spans.
-fn dots_of(stretches: [(Int, List<Int>)]) -> List<Dot> {
-  var dots = List<Dot>(), at = 0
+fn dots_of(stretches: [(Int, List<Int>)]) -> List<MeteredDot> {
+  var dots = List<MeteredDot>(), at = 0
   for (gap, spans) in stretches {
     at += gap
     for span in spans {
-      dots.push(Dot { start: at, span })
+      dots.push(MeteredDot { dot: Dot { start: at, span }, loudness: 1_000 })
       at += span
     }
   }
@@ -15,9 +15,11 @@ fn dots_of(stretches: [(Int, List<Int>)]) -> List<Dot> {
   dots
 }
 
-fn pulses_of(stretches: [(Int, List<Int>)]) -> List<Pulse> {
+fn pulses_of(stretches: [(Int, List<Int>)]) -> List<Pulse> { pulses_in(dots_of(stretches)) }
+
+fn pulses_in(dots: [MeteredDot]) -> List<Pulse> {
   var tracker = Tracker(rate), pulses = List<Pulse>()
-  for dot in dots_of(stretches) {
+  for dot in dots {
     if tracker.add(dot) is some(pulse) { pulses.push(pulse) }
   }
 
@@ -30,8 +32,31 @@ fn first_and_last(stretches: [(Int, List<Int>)]) -> List<(Int, Int)> {
 }
 
 test "a pulse has its times, its first and last spans, and its extremes" {
-  expect pulses_of([(50, [120, 100, 160, 200, 195])])
-    == [Pulse { start: 50, end: 825, first: 120, last: 195, shortest: 100, longest: 200 }]
+  expect pulses_of([(50, [120, 100, 160, 200, 195])]) == [
+    Pulse {
+      start: 50,
+      end: 825,
+      first: 120,
+      last: 195,
+      shortest: 100,
+      longest: 200,
+      loudness: 1_000,
+    },
+  ]
+}
+
+test "a pulse is as loud as its loudest dot, whatever shows through a gap in it" {
+  // A call, its harmonic, a dot of noise, and the rest of the call.
+  var dots = dots_of([
+    (0, [160, 180, 200]),
+    (10, [102, 105, 110, 115, 120]),
+    (10, [50]),
+    (10, [250, 270, 290]),
+  ])
+  dots[each(0, 1, 2, 9, 10, 11)].loudness = 2_000
+  dots[5].loudness = 3_000
+  dots[8].loudness = 4_000
+  expect pulses_in(dots).map(pulse => pulse.loudness) == [2_000, 3_000]
 }
 
 test "a run of under three dots or half a millisecond is noise" {
@@ -75,10 +100,10 @@ test "asking early changes no pulse, and none starts before a horizon" (drawn: L
   })
 
   var tracker = Tracker(rate), pulses = List<Pulse>(), horizons: List<(Int, Int)> = []
-  for dot in dots_of(stretches) {
-    while tracker.next_finished(dot.start) is some(pulse) { pulses.push(pulse) }
-    horizons.push((pulses.size, tracker.horizon(dot.start)))
-    if tracker.add(dot) is some(pulse) { pulses.push(pulse) }
+  for metered in dots_of(stretches) {
+    while tracker.next_finished(metered.dot.start) is some(pulse) { pulses.push(pulse) }
+    horizons.push((pulses.size, tracker.horizon(metered.dot.start)))
+    if tracker.add(metered) is some(pulse) { pulses.push(pulse) }
   }
 
   while tracker.next_finished(Int.max_value()) is some(pulse) { pulses.push(pulse) }

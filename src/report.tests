@@ -9,6 +9,7 @@ fn sweep(start: Int, length: Int, first: Int, last: Int) -> Call {
       last,
       shortest: min(first, last),
       longest: max(first, last),
+      loudness: 1_000,
     },
   }
 }
