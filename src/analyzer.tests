@@ -94,6 +94,26 @@ test "a harmonic that shows before, inside and after its call leaves one call" {
   expect_match(call, Chirp { at: 3.0, length: 6.0, from: 62.0, to: 38.0 }, 384_000)
 }
 
+fn loud_calls(calls: [Call], rate: Rate, amplitude: Int) -> List<Call> {
+  calls.filter(call => call.pulse.loudness > amplitude * (2 * usual.reach(rate) + 1))
+}
+
+test "a faint cricket or whine doesn't hide a bat" {
+  (call, khz) = each(
+    (Chirp { at: 0.0, length: 5.0, from: 75.0, to: 46.0 }, 25.0),
+    (Chirp { at: 0.0, length: 10.0, from: 55.0, to: 26.0 }, 14.0),
+  )
+  bat = List.filled_by(10, i => Chirp { ..call, at: 10.0 + 85.0 * F64(i) })
+  chirp = Chirp { at: 0.0, length: 18.0, from: khz, to: khz, amplitude: 600.0 }
+  insect = each(List.filled_by(19, i => Chirp { ..chirp, at: 45.0 * F64(i) }), [
+    Chirp { ..chirp, length: 850.0 },
+  ])
+
+  calls = loud_calls(calls_in(recording(384_000, 850.0, bat + insect), 384_000), 384_000, 2_400)
+  expect calls.size == 10
+  for i, found in calls { expect_match(found, bat[i], 384_000) }
+}
+
 test "a tone is heard whole if it's above the lowest frequency, and not at all below it" (
   seed: u32,
 ) {

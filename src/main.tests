@@ -77,6 +77,65 @@ test "a call that stays above --lowest is measured to its end" with scenarios {
   })
 }
 
+// Square waves around an offset. Each is a silence, and then so many cycles of a length and height.
+fn square_waves(waves: [(Int, Int, Int, Int)]) -> List<i16> {
+  var samples = List<i16>()
+  for (silence, cycles, length, height) in waves {
+    samples.grow_by(silence, 20_560)
+    for _ in 0..cycles {
+      samples.grow_by(length / 2, i16(20_560 - height))
+      samples.grow_by(length / 2, i16(20_560 + height))
+    }
+  }
+
+  samples.grow_by(40, 20_560)
+  samples
+}
+
+fn expect_calls(waves: [(Int, Int, Int, Int)], options: Str, calls: [Str]) {
+  expect run_command("--raw --rate 200000 {options}", input: raw_bytes(square_waves(waves)))
+    == CommandResult { stdout: header + calls.map(call => "-,{call}\n").join("") }
+}
+
+test "a faint pulse gives way to a loud one an octave up, whichever came first" with scenarios {
+  with_tool(() => {
+    expect_calls([(40, 50, 8, 256), (300, 100, 4, 10_240)], "", [
+      "0.003710,50.000,50.000,0.000,1.920,,1,0",
+    ])
+    expect_calls([(40, 100, 4, 10_240), (240, 50, 8, 256)], "", [
+      "0.000210,50.000,50.000,0.000,1.920,,1,0",
+    ])
+  })
+}
+
+test "a pulse three times as loud is still an echo, but one six times as loud is the call"
+    with scenarios {
+  with_tool(() => {
+    expect_calls(
+      [(40, 50, 4, 1_024), (400, 50, 4, 3_072), (1_200, 50, 4, 1_024), (400, 50, 4, 6_144)],
+      "--echo-window 5ms",
+      ["0.000210,50.000,50.000,0.000,0.960,,0,1", "0.013210,50.000,50.000,0.000,0.960,13.000,1,0"],
+    )
+  })
+}
+
+test "a loud call takes over what a faint one had taken in, and has windows of its own"
+    with scenarios {
+  with_tool(() => {
+    expect_calls(
+      [
+        (40, 30, 16, 256),
+        (800, 50, 4, 256),
+        (300, 50, 4, 512),
+        (300, 50, 4, 10_240),
+        (300, 50, 4, 768),
+      ],
+      "--echo-window 6ms",
+      ["0.000240,12.500,12.500,0.000,1.920,,0,0", "0.011610,50.000,50.000,0.000,0.960,11.370,2,1"],
+    )
+  })
+}
+
 test "a file that can't be read doesn't stop the others" with scenarios {
   with_tool(() => {
     write_file("cut.raw", raw_bytes(bat_pass()) + [u8(0)])
