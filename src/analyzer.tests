@@ -114,6 +114,24 @@ test "a faint cricket or whine doesn't hide a bat" {
   for i, found in calls { expect_match(found, bat[i], 384_000) }
 }
 
+// Any nearer to the call, and the insect could run on from it as one pulse.
+test "a call is found over any faint insect that's well below it" (seed: u32) {
+  var rng = random.new(Int(seed))
+  call = Chirp { ..pipistrelle, at: 6.0 + rng.float(), to: 40.0 + 20.0 * rng.float() }
+  khz = call.to * (0.35 + 0.2 * rng.float())
+  insect = Chirp {
+    at: 12.0 * rng.float(),
+    length: 1.0 + 14.0 * rng.float(),
+    from: khz,
+    to: khz,
+    amplitude: 200.0 + 400.0 * rng.float(),
+  }
+
+  calls = loud_calls(calls_in(recording(384_000, 18.0, [call, insect]), 384_000), 384_000, 8_000)
+  expect calls.size == 1
+  expect_match(calls[0], call, 384_000)
+}
+
 test "a tone is heard whole if it's above the lowest frequency, and not at all below it" (
   seed: u32,
 ) {

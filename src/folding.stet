@@ -134,6 +134,19 @@ pub proof fn lone_pulses_are_calls(pulses: [Pulse], windows: Windows, count: Int
   }
 }
 
+// Nothing faint can hide a call: a pulse that's more than four times as loud as every pulse that it
+// belongs with is a call in the end.
+pub proof fn loud_pulses_are_calls(pulses: [Pulse], windows: Windows, count: Int, at: Int) {
+  require 0 <= at < count <= pulses.size
+  require every i, other in pulses {
+    i == at or are_unrelated(other, pulses[at], windows) or pulses[at].loudness > 4 * other.loudness
+  }
+
+  claim any call in folded(pulses, windows, count) { call.pulse == pulses[at] }
+
+  lone_pulses_are_calls(pulses, windows, count, at)
+}
+
 pub type Folder {
   pub readonly windows: Windows,
   // The first `size` are waiting, in the order that they started.

@@ -47,14 +47,45 @@ test "a call waits until its window has passed" {
   expect folder.next_finished(35_001) == Call { pulse: tone(0, 5_000, 200) }
 }
 
-test "every pulse is counted once, and no call is kin to another" (drawn: List<(u8, u8, u8)>) {
+// They come thick and fast, in a few bands, and many are just four times as loud as another.
+fn any_pulses(drawn: [(u8, u8, u8, u8)]) -> List<Pulse> {
   var pulses = List<Pulse>(), at = 0
-  for (gap, length, pitch) in drawn {
+  for (gap, length, pitch, volume) in drawn {
     start = at + Int(gap % 16) * if gap < 200 { 200 } else { 3_000 }
     at = start + 500 + Int(length) * 20
-    pulses.push(tone(start, at, [50, 100, 140, 200, 215, 400][pitch % 6]))
+    pulses.push(
+      tone(
+        start,
+        at,
+        [50, 100, 140, 200, 215, 400][pitch % 6],
+        [u32(100), 400, 401, 1_600, 9_000][volume % 5],
+      )
+    )
   }
 
+  pulses
+}
+
+fn belong_together(a: Pulse, b: Pulse) -> Bool {
+  a != b and (kinship(a, b, windows) else kinship(b, a, windows)) is not none
+}
+
+test "a pulse that's over four times as loud as all that it belongs with is a call" (
+  drawn: List<(u8, u8, u8, u8)>,
+) {
+  pulses = any_pulses(drawn)
+  calls = calls_of(pulses)
+  for pulse in pulses {
+    if pulses.all(
+      other => not belong_together(pulse, other) or pulse.loudness > 4 * other.loudness
+    ) {
+      expect calls.any(call => call.pulse == pulse)
+    }
+  }
+}
+
+test "every pulse is counted once, and no call is kin to another" (drawn: List<(u8, u8, u8, u8)>) {
+  pulses = any_pulses(drawn)
   calls = calls_of(pulses)
   expect calls.sum(call => 1 + call.harmonics + call.echoes) == pulses.size
   expect calls.map(call => call.pulse.start).is_sorted()
