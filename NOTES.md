@@ -1,13 +1,6 @@
 # Notes
 
 ## Open questions
-- **Should loudness count when folding?** SPEC.md calls harmonics and echoes faint, but its rule
-  names only timing and frequency, so only those decide. The price is that a feeding buzz, or a
-  second bat in the same band, is folded as echoes wherever its calls fall inside the echo window.
-  The window is an option, and each call says how many pulses were folded into it. A faint sound can
-  also take in a loud one: a 25 kHz whine of loudness 200 took in all ten pipistrelle calls of
-  loudness 10,000 as its harmonics, and at 35 kHz it merged with them. The alternative is never to
-  fold a pulse into a much fainter one.
 - **Should a long call that its echoes break up be joined again?** Echoes that overlap a call can
   cancel it for over a millisecond or hide its end. The windows count from the piece that was
   measured, so the rest can come out as a second call. That befell 7 of 120 made-up horseshoe calls
@@ -27,7 +20,8 @@
    whole number of samples between crossings, and is rounded once, down to a whole hertz.
 2. The fast scan finds the very crossings that a sample-by-sample scan finds.
 3. One bat never looks like three: no reported call is a harmonic or an echo of another.
-4. No call is lost: a pulse is reported unless it was folded into a call, and then it's counted.
+4. No call is lost: a pulse is reported unless it was folded into a call, and then it's counted, just
+   once. One that's more than four times as loud as every pulse that it belongs with is reported.
 5. A live feed can run all night: analyzing a block never allocates or frees.
 6. A recording gives the same calls from a file as from a pipe, however the pipe cuts it up.
 7. A damaged recording never passes for a quiet night, and never stops the other files being read.
@@ -47,8 +41,12 @@
   call's duration.
 - Where a pulse could be either the echo of an earlier one or its fundamental, it's the fundamental
   if it goes about an octave lower, or goes a tenth lower and didn't overtake it from above.
-- A pulse that several calls could have caused is counted for the earliest. The echo of a harmonic
-  counts as a harmonic. A folded pulse doesn't hold the window open.
+- A pulse that several calls could take in is counted for the earliest. The echo of a harmonic
+  counts as a harmonic. A folded pulse doesn't hold the window open, and takes in no others, so a
+  faint sound beside a call's echo is still reported.
+- A pulse's loudness is the furthest from zero that the filtered sound goes within its dots.
+- Loudness is compared between two pulses at a time. A pulse that's folded brings along whatever it
+  had taken in, however loud, and those all count as harmonics.
 - `--dots` shows every dot, including those of echoes, harmonics and noise.
 - Each file is timed from its own start, and nothing is folded from one file into another.
 - Files are read ahead of their turn to print, but never past a pipe or standard input that's named

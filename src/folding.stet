@@ -1,5 +1,5 @@
 // Folds harmonics and echoes into their calls, and holds each call until no more can come.
-import ./kinship { Windows, kinship }
+import ./kinship { Windows, folds_as, kinship }
 import ./pulses { Pulse, are_spaced }
 
 part proofs/folding
@@ -26,8 +26,9 @@ spec fn Tally.pulse_count(self) -> Int { 1 + @harmonics + @echoes }
 // How many pulses the calls account for.
 pub spec fn total(calls: [Tally]) -> Int { calls.sum(call => call.pulse_count()) }
 
+// The pulse can be put down to the call, as its harmonic or echo, or as a much fainter relative.
 spec fn is_cause(call: Pulse, pulse: Pulse, windows: Windows) -> Bool {
-  kinship(call, pulse, windows) is not none
+  folds_as(call, pulse, windows) is not none
 }
 
 spec fn caused_by(pulse: Pulse, calls: [Tally], windows: Windows) -> [Tally] {
@@ -49,7 +50,7 @@ spec fn folded_in(calls: [Tally], pulse: Pulse, windows: Windows) -> [Tally] {
   call = calls[at]
   calls.with_item_at(
     at,
-    if kinship(call.pulse, pulse, windows) is some(:echo) {
+    if folds_as(call.pulse, pulse, windows) is some(:echo) {
       Tally { ..call, echoes: call.echoes + 1 }
     } else {
       Tally { ..call, harmonics: call.harmonics + 1 }
@@ -117,21 +118,19 @@ pub spec fn are_all_unrelated(calls: [Tally], windows: Windows) -> Bool {
   }
 }
 
-// No call is lost: a pulse that's no harmonic or echo of any other is a call in the end.
+// No call is lost: a pulse that's no harmonic or echo of any other is a call in the end, unless it
+// belongs with one that's more than four times as loud.
 pub proof fn lone_pulses_are_calls(pulses: [Pulse], windows: Windows, count: Int, at: Int) {
   require 0 <= at < count <= pulses.size
-  require every i, other in pulses { i == at or not is_cause(other, pulses[at], windows) }
+  require every i, other in pulses {
+    i == at
+      or are_unrelated(other, pulses[at], windows)
+      or (kinship(other, pulses[at], windows) is none and other.loudness <= 4 * pulses[at].loudness)
+  }
+
   claim any call in folded(pulses, windows, count) { call.pulse == pulses[at] }
 
-  before = folded(pulses, windows, count - 1)
-  if count == at + 1 {
-    calls_come_from_pulses(pulses, windows, at)
-  } else {
-    lone_pulses_are_calls(pulses, windows, count - 1, at)
-    if before.find_where(call => call.pulse == pulses[at]) is some(i) {
-      call_stays(before, i, pulses[count - 1], windows)
-    }
-  }
+  uncaused_pulses_are_calls(pulses, windows, count, at)
 }
 
 // Nothing faint can hide a call: a pulse that's more than four times as loud as every pulse that it
@@ -144,7 +143,7 @@ pub proof fn loud_pulses_are_calls(pulses: [Pulse], windows: Windows, count: Int
 
   claim any call in folded(pulses, windows, count) { call.pulse == pulses[at] }
 
-  lone_pulses_are_calls(pulses, windows, count, at)
+  uncaused_pulses_are_calls(pulses, windows, count, at)
 }
 
 pub type Folder {
@@ -191,7 +190,7 @@ pub fn Folder.add(edit self, pulse: Pulse) {
   claim @taken == old @taken + [pulse] and @size <= old @size + 1
 
   // A pulse that no waiting call caused is accepted.
-  claim if every i in 0..old @size { kinship((old @waiting)[i].pulse, pulse, @windows) is none } {
+  claim if every i in 0..old @size { folds_as((old @waiting)[i].pulse, pulse, @windows) is none } {
     @size > 0 and @waiting[@size - 1].pulse == pulse
   }
 
@@ -203,7 +202,7 @@ pub fn Folder.add(edit self, pulse: Pulse) {
   for i in 0..@size {
     proof part_is_within_total(before, i, pulse, @windows)
     prove @waiting[i].tally() == before[i]
-    match kinship(@waiting[i].pulse, pulse, @windows) else continue {
+    match folds_as(@waiting[i].pulse, pulse, @windows) else continue {
       :echo => @waiting[i].echoes += 1
       :harmonic => @waiting[i].harmonics += 1
     }
@@ -213,11 +212,11 @@ pub fn Folder.add(edit self, pulse: Pulse) {
     return
   }
 
-  // A harmonic that showed before its call has been taken for a call until now.
+  // A harmonic or a faint sound that showed before its call has been taken for a call until now.
   var call = Call { pulse }
   for i in reverse 0..@size {
-    invariant every j in 0..@size { kinship(@waiting[j].pulse, pulse, @windows) is none }
-    invariant every j in i..@size { kinship(pulse, @waiting[j].pulse, @windows) is none }
+    invariant every j in 0..@size { folds_as(@waiting[j].pulse, pulse, @windows) is none }
+    invariant every j in i..@size { folds_as(pulse, @waiting[j].pulse, @windows) is none }
     invariant @tallies() == before[..i] + spared_by(pulse, before[i..], @windows)
     invariant call.harmonics == total(caused_by(pulse, before[i..], @windows))
 
@@ -225,7 +224,7 @@ pub fn Folder.add(edit self, pulse: Pulse) {
     proof part_is_within_total(before, i, pulse, @windows)
     earlier = @waiting[i]
     prove earlier.tally() == before[i]
-    if kinship(pulse, earlier.pulse, @windows) is not none {
+    if folds_as(pulse, earlier.pulse, @windows) is not none {
       call.harmonics += 1 + earlier.harmonics + earlier.echoes
       remove(edit @waiting, edit @size, i)
     }

@@ -40,6 +40,32 @@ test "an echo doesn't hold the window open" {
     == [Call { pulse: pulses[0], echoes: 1 }, Call { pulse: pulses[2], echoes: 1 }]
 }
 
+test "a pulse has to be more than four times as loud to become the call" {
+  first = tone(0, 5_000, 200, 100)
+  (just, over) = (tone(9_000, 14_000, 200, 400), tone(9_000, 14_000, 200, 401))
+  expect calls_of([first, just]) == [Call { pulse: first, echoes: 1 }]
+  expect calls_of([first, over]) == [Call { pulse: over, harmonics: 1 }]
+}
+
+test "a fundamental that comes last has to be a quarter as loud to become the call" {
+  first = tone(0, 5_000, 100, 400)
+  (just, under) = (tone(6_000, 9_000, 200, 100), tone(6_000, 9_000, 200, 99))
+  expect calls_of([first, just]) == [Call { pulse: just, harmonics: 1 }]
+  expect calls_of([first, under]) == [Call { pulse: first, harmonics: 1 }]
+}
+
+test "a loud call can still be folded, with what it took in" {
+  call = tone(9_000, 14_000, 200, 5_000)
+  expect calls_of([tone(0, 2_000, 100, 100), tone(4_000, 8_000, 100, 9_000), call])
+    == [Call { pulse: call, harmonics: 2 }]
+}
+
+test "a faint pulse doesn't give way to another call's echo" {
+  (call, faint) = (tone(0, 5_000, 200, 9_000), tone(10_000, 19_000, 400, 100))
+  expect calls_of([call, faint, tone(20_000, 25_000, 200, 3_000)])
+    == [Call { pulse: call, echoes: 1 }, Call { pulse: faint }]
+}
+
 test "a call waits until its window has passed" {
   var folder = Folder(windows)
   folder.add(tone(0, 5_000, 200))

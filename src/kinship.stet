@@ -1,8 +1,12 @@
-// The rule that says, from timing and frequency alone, whether a call caused a pulse.
+// The rules for folding. Timing and frequency say whether two pulses belong together, and loudness
+// can then overrule which of them is the call.
 import ./frequency { Rate }
 import ./pulses { Pulse }
 
 const harmonic_window_micros = 2_000
+
+// No harmonic or echo is more than this many times as loud as its call.
+const max_loudness_ratio = 4
 
 // The longest delay of an echo. The upper limit sizes the fixed buffer of waiting calls.
 pub type EchoMicros = Int where 0 <= it <= 100_000
@@ -52,7 +56,7 @@ fn is_fundamental_of(pulse: Pulse, other: Pulse, windows: Windows) -> Bool {
     and meets_band(pulse, other, 2)
 }
 
-// The echo of a harmonic counts as a harmonic.
+// Goes by timing and frequency alone. The echo of a harmonic counts as a harmonic.
 pub fn kinship(call: Pulse, pulse: Pulse, windows: Windows) -> Kinship? {
   if is_fundamental_of(pulse, call, windows) { return none }
 
@@ -65,7 +69,36 @@ pub fn kinship(call: Pulse, pulse: Pulse, windows: Windows) -> Kinship? {
   none
 }
 
+fn is_much_louder(pulse: Pulse, other: Pulse) -> Bool {
+  pulse.loudness > max_loudness_ratio * Int(other.loudness)
+}
+
+// What a pulse counts as, if the call can take it in. One that would have been the call but for
+// being much fainter counts as a harmonic, whatever its band.
+pub fn folds_as(call: Pulse, pulse: Pulse, windows: Windows) -> Kinship? {
+  if is_much_louder(pulse, call) { return none }
+  if kinship(call, pulse, windows) is some(kind) { return kind }
+  if is_much_louder(call, pulse) and kinship(pulse, call, windows) is not none { return :harmonic }
+
+  none
+}
+
 // The claims below are about what a surveyor would mind, and don't use the rule's helpers.
+
+// Loudness never changes whether two pulses belong together. It only decides which is the call, and
+// only if one is more than four times as loud.
+pub proof fn loudness_only_picks_the_call(a: Pulse, b: Pulse, windows: Windows) {
+  spec are_kin = kinship(a, b, windows) is not none or kinship(b, a, windows) is not none
+  claim kinship(a, b, windows)
+    == kinship(Pulse { ..a, loudness: 0 }, Pulse { ..b, loudness: 0 }, windows)
+  claim if a.loudness > 4 * b.loudness {
+    (folds_as(a, b, windows) is not none) == are_kin and folds_as(b, a, windows) is none
+  }
+
+  claim if a.loudness <= 4 * b.loudness and b.loudness <= 4 * a.loudness {
+    folds_as(a, b, windows) == kinship(a, b, windows)
+  }
+}
 
 // Any part of a call that comes back off a wall within the window is folded, and so is any part of
 // its harmonic.

@@ -67,6 +67,22 @@ proof fn call_stays(calls: [Tally], at: Int, pulse: Pulse, windows: Windows) {
   claim any call in folded_in(calls, pulse, windows) { call.pulse == calls[at].pulse }
 }
 
+proof fn uncaused_pulses_are_calls(pulses: [Pulse], windows: Windows, count: Int, at: Int) {
+  require 0 <= at < count <= pulses.size
+  require every i, other in pulses { i == at or not is_cause(other, pulses[at], windows) }
+  claim any call in folded(pulses, windows, count) { call.pulse == pulses[at] }
+
+  before = folded(pulses, windows, count - 1)
+  if count == at + 1 {
+    calls_come_from_pulses(pulses, windows, at)
+  } else {
+    uncaused_pulses_are_calls(pulses, windows, count - 1, at)
+    if before.find_where(call => call.pulse == pulses[at]) is some(i) {
+      call_stays(before, i, pulses[count - 1], windows)
+    }
+  }
+}
+
 proof fn part_is_within_total(calls: [Tally], at: Int, pulse: Pulse, windows: Windows) {
   require 0 <= at < calls.size, every call in calls { call.harmonics >= 0 and call.echoes >= 0 }
   claim calls[at].pulse_count() <= total(calls)
