@@ -114,6 +114,19 @@ test "a faint cricket or whine doesn't hide a bat" {
   for i, found in calls { expect_match(found, bat[i], 384_000) }
 }
 
+test "a whine isn't made loud by a call that begins or ends in one of its cycles" {
+  (call, khz) = each(
+    (Chirp { at: 0.0, length: 5.0, from: 75.0, to: 46.0 }, 25.0),
+    (Chirp { at: 0.0, length: 10.0, from: 55.0, to: 26.0 }, 14.0),
+  )
+
+  // The call begins at each point in one of the whine's dots.
+  moved = Chirp { ..call, at: 2.0 + 8.0 / khz * F64(each(0..100)) / 100.0 }
+  whine = Chirp { at: 0.0, length: 16.0, from: khz, to: khz, amplitude: 600.0 }
+  found = only_call(recording(384_000, 16.0, [moved, whine]), 384_000)
+  expect found.harmonics == 2 and hertz(found.pulse.longest, 384_000) > 25_500
+}
+
 // Any nearer to the call, and the insect could run on from it as one pulse.
 test "a call is found over any faint insect that's well below it" (seed: u32) {
   var rng = random.new(Int(seed))
