@@ -44,7 +44,10 @@
 - A pulse that several calls could take in is counted for the earliest. The echo of a harmonic
   counts as a harmonic. A folded pulse doesn't hold the window open, and takes in no others, so a
   faint sound beside a call's echo is still reported.
-- A pulse's loudness is the furthest from zero that the filtered sound goes within its dots.
+- A pulse's loudness is the furthest that the filtered sound goes below zero, which is the side that
+  `--threshold` goes by, at any sample from one of its dots' first crossing until just before that
+  dot's last. The filtered sound is a 16-bit sample less the mean of the window around it, which
+  reaches rate ÷ `--lowest` ÷ 4 whole samples each way, and at least one. It isn't rounded.
 - Loudness is compared between two pulses at a time. A pulse that's folded brings along whatever it
   had taken in, however loud, and those all count as harmonics.
 - `--dots` shows every dot, including those of echoes, harmonics and noise.

@@ -209,8 +209,7 @@ fn plain_dots(samples: [i16], rate: Rate, tuning: Tuning) -> List<MeteredDot> {
     if cycle > silence { cycles.clear() } else { cycles.push(cycle) }
     if cycles.size == 8 {
       span = cycles.sum()
-      loudness =
-        u32(levels[at - span..at].map(each => each.abs()).max() else panic("a dot has levels"))
+      loudness = u32(levels[at - span..at].map(each => -each).max() else panic("a dot has levels"))
       if 8 * rate / span >= tuning.lowest {
         found.push(MeteredDot { dot: Dot { start: at - span, span }, loudness })
       }

@@ -19,8 +19,9 @@ pub type Reach = Int where 1 <= it <= max_reach
 // How far below zero a 16-bit sample has to go for its cycle to count.
 pub type Amplitude = Int where 0 <= it <= 32_767
 
-// How far a level is from zero, on either side. Like a level, it's multiplied by the window's
-// width.
+// How far a level is below zero, which is the side that the threshold goes by. Crests don't count,
+// since a dot begins with one, and that may be the last of a louder sound. Like a level, it's
+// multiplied by the window's width.
 pub type Loudness = u32
 
 spec fn window_sum(samples: [i16], first: Int, width: Int) -> Int {
@@ -34,7 +35,7 @@ pub spec fn level(samples: [i16], reach: Int, first: Int) -> Int {
 
 // The loudness of the level for the sample at `time`.
 pub spec fn loudness_at(samples: [i16], reach: Reach, time: Int) -> Loudness {
-  u32(max(level(samples, reach, time - reach), -level(samples, reach, time - reach)))
+  u32(max(-level(samples, reach, time - reach), 0))
 }
 
 // A level for each window that the samples fill.
@@ -150,7 +151,7 @@ pub spec fn Filter.has_signs(self, signs: Signs) -> Bool {
 
 // The first `count` are right, as far as the block goes.
 pub spec fn Filter.has_measured(self, loudness: [Loudness; max_block], count: Int) -> Bool {
-  every at in 0..min(count, @level_count()) { loudness[at] == max(@level_at(at), -@level_at(at)) }
+  every at in 0..min(count, @level_count()) { loudness[at] == max(-@level_at(at), 0) }
 }
 
 // Compares each of the block's levels with zero and the threshold, and writes its loudness.
@@ -172,7 +173,7 @@ pub fn Filter.compare(self, edit signs: Signs, edit loudness: [Loudness; max_blo
 //
 // Measured from the middle of the block's range, a window's sum fits in 16 bits and so does its
 // scaled center, so both are exact even if they wrap on the way. Their difference may saturate,
-// which leaves it on the same side of zero and of the floor. Without its sign, it fits.
+// which leaves it on the same side of zero and of the floor. A loudness has no sign, and fits.
 simd fn Filter.compare_narrow(self, edit signs: Signs, edit loudness: [Loudness; max_block]) {
   proved require @is_narrow()
   claim @has_compared(signs, batches_per_block) and @has_measured(loudness, max_block)
@@ -256,15 +257,15 @@ inline fn Filter.narrow_levels(
     result[k] == @level_at(at + k).clamp(-32_768, 32_767)
   }
 
-  var levels = [i16(0); 32], distances = [u16(0); 32]
+  var levels = [i16(0); 32], depths = [u16(0); 32]
   for k in 0..32 {
     proof if at + k < @level_count() { narrow_level_is_exact(self, at + k, middle, sums[k]) }
     center = @samples[at + @reach + 1 + k] *% i16(@width()) -% middle
     levels[k] = center.saturating_sub(sums[k])
-    distances[k] = u16.wrap(max(center, sums[k]) -% min(center, sums[k]))
+    depths[k] = u16.wrap(max(center, sums[k]) -% center)
   }
 
-  for k in 0..32 { loudness[at + k] = distances[k] }
+  for k in 0..32 { loudness[at + k] = depths[k] }
 
   levels
 }
@@ -291,7 +292,7 @@ simd fn Filter.compare_wide(self, edit signs: Signs, edit loudness: [Loudness; m
       at = 64 * batch + 16 * row
       @next_wide_row(at, edit sums, edit earlier)
       levels = @wide_levels(at, sums)
-      for k in 0..16 { loudness[at + k] = u32.wrap(max(levels[k], 0 -% levels[k])) }
+      for k in 0..16 { loudness[at + k] = u32.wrap(max(0 -% levels[k], 0)) }
       arming = with_row(arming, masks.bitmask_x16(k => levels[k] < floor), row)
       negative = with_row(negative, masks.bitmask_x16(k => levels[k] < 0), row)
     }

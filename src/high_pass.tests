@@ -27,7 +27,7 @@ fn reading_of(level: Int, reach: Int, threshold: Int) -> Reading {
   Reading {
     is_negative: level < 0,
     is_arming: level < -threshold * (2 * reach + 1),
-    loudness: level.abs(),
+    loudness: max(-level, 0),
   }
 }
 

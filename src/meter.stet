@@ -8,7 +8,7 @@ part proofs/meter
 
 pub data MeteredDot { dot: Dot, loudness: Loudness }
 
-// The definition of how loud the sound is between two times: its level that's furthest from zero.
+// The definition of how loud the sound is between two times: its level that's furthest below zero.
 // There are no levels before `reach`.
 pub spec fn peak(samples: [i16], reach: Reach, from: Int, to: Int) -> Loudness {
   claim every time in max(from, reach)..to { loudness_at(samples, reach, time) <= result }
