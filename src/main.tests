@@ -326,6 +326,31 @@ test "a WAV file that's short of its size is an error, unless that's a stand-in 
   with_tool(() => expect_wav(usual_wav(size), "", true, "the recording is cut short"))
 }
 
+const no_samples = "the recording has no samples"
+
+test "a recording with no samples is an error, and the next is still read" with scenarios {
+  // It's the ticket's square wave, in a file at 196,608 Hz.
+  sound = raw_bytes(square_waves([(32, 48, 4, 10_240)])[..256])
+  with_tool(() => {
+    write_file("dead.wav", riff([chunk("fmt ", format(196_608)), chunk("data", [])]))
+    write_file("good.wav", riff([chunk("fmt ", format(196_608)), chunk("data", sound)]))
+    expect run_command("dead.wav good.wav") == CommandResult {
+      exit_code: 1,
+      stdout: header + "good.wav,0.000172,49.152,49.152,0.000,0.976,,0,0\n",
+      stderr: "batzc: dead.wav: {no_samples}\n",
+    }
+
+    expect run_command("--raw --rate 200000")
+      == CommandResult { exit_code: 1, stdout: header, stderr: "batzc: -: {no_samples}\n" }
+  })
+}
+
+test "samples that are all zero are a quiet night" with scenarios {
+  silence = List.filled(each(2, 64), u8(0))
+  bytes = riff([chunk("fmt ", format()), chunk("data", silence, each(silence.size, 0))])
+  with_tool(() => expect_wav(bytes, "", false))
+}
+
 const runs_on = "there's more after the samples that the WAV header counts, and it wasn't analyzed"
 
 test "sound past a data size that's too small is an error, and not a quiet night" with scenarios {
