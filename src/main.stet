@@ -67,12 +67,12 @@ spec fn Options.lines_of(self, name_cell: [u8], sound: Sound) -> [u8] {
   }
 }
 
-// The recording is whole, and these are its lines. That's for whatever its input holds, so how the
+// The recording is good, and these are its lines. That's for whatever its input holds, so how the
 // input arrived can't matter.
 spec fn Options.are_all_lines(self, recording: Recording, name_cell: [u8], lines: [u8]) -> Bool {
   @fit(recording) and every contents: List<u8> {
     if io.holds(recording.name(), contents) {
-      recording.is_whole_in(contents)
+      recording.is_good_in(contents)
         and lines == @lines_of(name_cell, @sound_in(recording, recording.data_in(contents)))
     }
   }

@@ -345,6 +345,35 @@ test "a recording with no samples is an error, and the next is still read" with 
   })
 }
 
+// Runs a recording from a pipe, in its turn, and ahead of it. Each has to give just this problem.
+fn expect_problem(bytes: [u8], options: Str, problem: Str) {
+  write_file("a.wav", bytes)
+  for names in ["-", "a.wav", "a.wav a.wav"] {
+    outcome = run_command("{options} {names}", input: bytes)
+    expect outcome.exit_code == 1
+    expect outcome.stderr == names.words().map(name => "batzc: {name}: {problem}\n").join("")
+  }
+}
+
+test "no kind of recording passes without samples" with scenarios {
+  (tag, bits) = each((u16(1), u16(16)), (1, 24), (3, 32))
+  fmt = chunk("fmt ", format(channels: each(1, 2), bits: bits, tag: tag))
+  options = each("", "--dots")
+  with_tool(() => {
+    expect_problem([], "--raw --rate 192000 {options}", no_samples)
+    for size in [0, 0xffff_ffff] {
+      expect_problem(riff([fmt, chunk("data", [], size)]), options, no_samples)
+    }
+
+    expect_problem(rf64(0)[..80], options, no_samples)
+
+    // These were errors already.
+    expect_problem([0], "--raw --rate 192000 {options}", "the recording is cut short")
+    expect_problem(riff([fmt, chunk("data", [], 24)]), options, "the recording is cut short")
+    expect_problem(riff([fmt, chunk("data", [])]), "--channel 3 {options}", "there's no channel 3")
+  })
+}
+
 test "samples that are all zero are a quiet night" with scenarios {
   silence = List.filled(each(2, 64), u8(0))
   bytes = riff([chunk("fmt ", format()), chunk("data", silence, each(silence.size, 0))])

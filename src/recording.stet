@@ -63,6 +63,11 @@ pub spec fn Recording.is_whole_in(self, contents: [u8]) -> Bool {
   size % @layout.frame_size() == 0 and if @data_size is some(promised) { size == promised }
 }
 
+// The recorder worked: the input is whole, and has at least one sample.
+pub spec fn Recording.is_good_in(self, contents: [u8]) -> Bool {
+  @is_whole_in(contents) and not @data_in(contents).is_empty()
+}
+
 fn Recording.new(take input: io.Reader, layout: Layout, data_size: Size?) -> Recording {
   proved require input.end == system.no_limit
 
@@ -117,7 +122,7 @@ pub fn Recording.advance(edit self, channel: Channel) -> Bool {
   claim every contents: List<u8> {
     if io.holds(@name(), contents) and (old self).has_come_from(contents) {
       @has_come_from(contents)
-        and if succeeds and not result { @is_whole_in(contents) and @passed == @data_in(contents) }
+        and if succeeds and not result { @is_good_in(contents) and @passed == @data_in(contents) }
     }
   }
 
