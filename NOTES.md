@@ -61,5 +61,6 @@
   says. These can't be seen to be cut short, except in the middle of a sample.
 - Only zeros and whole chunks of metadata may follow the samples that a WAV header counts. Anything
   else, such as more sound, a second WAV or a loose ID3 tag, gives the calls so far and then an error.
+- A recording with no samples is an error, unless it has another to report. Zeros are a quiet night.
 - A recording that's cut short still gives its calls, and then an error. One whose rate is under
   twice `--lowest` is an error.

@@ -152,10 +152,10 @@ fn analyze(
 
   claim never panics except [detector.clock_runs_out]
 
-  // Only a recording that isn't whole is called damaged, and its calls until then are still given.
+  // A recording is only said to have damage that it has, and its calls until then are still given.
   claim every contents: List<u8> {
-    if fails Damage(_) and io.holds(recording.name(), contents) {
-      not recording.is_whole_in(contents)
+    if fails Damage(damage) and io.holds(recording.name(), contents) {
+      recording.shows(damage, contents)
     }
   }
 

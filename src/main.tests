@@ -29,7 +29,7 @@ test "each file's calls are timed from its own start" with scenarios {
   with_tool(() => {
     expect run_command("--raw --rate 192000 a.raw -", input: raw_bytes(bat_pass()))
       == CommandResult { stdout: header + lines("a.raw") + lines("-") }
-    expect run_command("--raw --rate 192000") == CommandResult { stdout: header }
+    expect run_command("--raw --rate 192000", input: [u8(0), 0]) == CommandResult { stdout: header }
   })
 }
 
@@ -177,6 +177,7 @@ test "files that come after a live feed are read once it has ended" with scenari
     expect becomes_true(1s, () => process.stdout() == before)
 
     write_file("later.raw", raw_bytes(bat_pass()))
+    process.type_bytes([0, 0])
     process.close_input()
     expect process.wait_for_exit(1s) == 0
     expect process.stdout() == before + lines("later.raw") + lines("a.raw")
@@ -502,7 +503,7 @@ test "a WAV header may arrive in pieces of any size" with scenarios {
 test "a WAV file that ends anywhere in its header is refused, in turn or ahead" with scenarios {
   bytes = elaborate_wav()
   with_tool(() => {
-    write_file("empty.wav", riff([chunk("fmt ", format()), chunk("data", [])]))
+    write_file("quiet.wav", riff([chunk("fmt ", format()), chunk("data", [0, 0])]))
     for size in 0..=116 {  // The samples begin at 116.
       problem = if size < 12 {
         "this isn't a WAV file (for bare samples, use --raw)"
@@ -513,7 +514,7 @@ test "a WAV file that ends anywhere in its header is refused, in turn or ahead" 
       }
 
       write_file("cut.wav", bytes[..size])
-      expect run_command("empty.wav cut.wav empty.wav -", input: bytes[..size]) == CommandResult {
+      expect run_command("quiet.wav cut.wav quiet.wav -", input: bytes[..size]) == CommandResult {
         exit_code: 1,
         stdout: header,
         stderr: "batzc: cut.wav: {problem}\nbatzc: -: {problem}\n",

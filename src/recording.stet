@@ -9,6 +9,7 @@ import ./wav
 
 pub table Damage | message: Str {
   cut_short      | "the recording is cut short"
+  no_samples     | "the recording has no samples"
 }
 
 pub program_only unique type Recording {
@@ -19,6 +20,7 @@ pub program_only unique type Recording {
   // The frames in the latest block, which stay in the input's buffer until the next is asked for.
   count: Size = 0,
   decoded: [u8; 2 * max_block] = [0; 2 * max_block],
+  has_samples: Bool = false,
   // Where the samples begin in the input, and how many bytes of them the header promised.
   pub readonly start: ProofOnly<Int>,
   pub readonly data_size: ProofOnly<Size?>,
@@ -27,7 +29,7 @@ pub program_only unique type Recording {
 } where count <= max_block
   claim @input.end == system.no_limit and @count * @layout.frame_size() <= @input.buffered().size
   claim @start >= 0 and @input.position() + @count * @layout.frame_size() == @start + @passed.size
-  claim @passed.size % @layout.frame_size() == 0
+  claim @passed.size % @layout.frame_size() == 0 and @has_samples == (@passed.size > 0)
   claim if @data_size is some(size) {
     @remaining is some(left) and @passed.size + left == size
   } else {
@@ -66,6 +68,14 @@ pub spec fn Recording.is_whole_in(self, contents: [u8]) -> Bool {
 // The recorder worked: the input is whole, and has at least one sample.
 pub spec fn Recording.is_good_in(self, contents: [u8]) -> Bool {
   @is_whole_in(contents) and not @data_in(contents).is_empty()
+}
+
+// The input really has this damage.
+pub spec fn Recording.shows(self, damage: Damage, contents: [u8]) -> Bool {
+  match damage {
+    :cut_short => not @is_whole_in(contents)
+    :no_samples => @is_whole_in(contents) and @data_in(contents).is_empty()
+  }
 }
 
 fn Recording.new(take input: io.Reader, layout: Layout, data_size: Size?) -> Recording {
@@ -127,17 +137,19 @@ pub fn Recording.advance(edit self, channel: Channel) -> Bool {
   }
 
   claim every contents: List<u8> {
-    if fails Damage(_) and io.holds(@name(), contents) and @has_come_from(contents) {
-      not @is_whole_in(contents)
+    if fails Damage(damage) and io.holds(@name(), contents) and @has_come_from(contents) {
+      @shows(damage, contents)
     }
   }
 
   frame_size = @layout.frame_size()
   @input.skip(replace(edit @count, 0) * frame_size)
-  if @remaining == 0 { return false }
+  if @remaining == 0 or (@remaining is none and @input.fill(frame_size) == 0) {
+    if not @has_samples { fail Damage.no_samples }
+    return false
+  }
 
   buffered = @input.fill(frame_size)
-  if buffered == 0 and @remaining is none { return false }
   available = min(buffered, @remaining else buffered)
   if available < frame_size { fail Damage.cut_short }
 
@@ -146,6 +158,7 @@ pub fn Recording.advance(edit self, channel: Channel) -> Bool {
   if @remaining is some(left) { @remaining = left - frames.size }
   proof pcm.samples_join(@layout, @passed, frames, channel)
   @passed = proof_only(@passed + frames)
+  @has_samples = true
   prove if @layout.is_plain() { samples_of(frames) == @layout.samples(frames, channel) }
   if not @layout.is_plain() { @layout.decode(frames, channel, edit @decoded[..2 * @count]) }
   true

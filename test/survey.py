@@ -35,6 +35,7 @@ def write(name, sound):
 with tempfile.TemporaryDirectory() as folder:
     os.chdir(folder)
     sounds = {f"bat{n}": call(5 + n) * random.choice([1, 10, 100]) for n in range(10)}
+    sounds["quiet"] = bytes(1_000)
     sounds["empty"] = b""
     sounds["cut"] = call(8) * 3 + b"\0"
     sounds["whine"] = pack([9000, -9000]) * 5_000_000  # Its dots are too many to hold.
@@ -44,13 +45,13 @@ with tempfile.TemporaryDirectory() as folder:
     os.mkfifo("feed")
 
     bats = [f"bat{random.randrange(10)}" for _ in range(60)]
-    names = bats[:20] + ["whine", "empty", "cut"] + bats[20:40] + ["feed", "gone"] + bats[40:]
+    names = bats[:20] + ["whine", "quiet", "empty", "cut"] + bats[20:40] + ["feed", "gone"] + bats[40:]
     for options in [[], ["--dots"]]:
         alone = {name: run(options, [name]).stdout.split(b"\n", 1) for name in set(names)}
-        assert all(lines or name == "empty" for name, (_, lines) in alone.items())
+        assert all(lines or name == "quiet" for name, (_, lines) in alone.items())
         together = run(options, names)
         assert together.returncode == 1
-        assert together.stdout == alone["empty"][0] + b"\n" + b"".join(alone[n][1] for n in names)
+        assert together.stdout == alone["quiet"][0] + b"\n" + b"".join(alone[n][1] for n in names)
 
     tool = subprocess.Popen(command(["--dots"], bats), stdout=subprocess.PIPE)
     tool.stdout.read(100_000)
