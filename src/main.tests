@@ -381,6 +381,29 @@ test "samples that are all zero are a quiet night" with scenarios {
   with_tool(() => expect_wav(bytes, "", false))
 }
 
+const not_a_number = "a sample is not a number"
+
+fn float_wav(bits: [u32], rate: u32 = 192_000, channels: u16 = 1) -> List<u8> {
+  sound = bits.flat_map(sample => copy sample.le_bytes()[..])
+  riff([chunk("fmt ", format(rate, channels, 32, 3)), chunk("data", sound)])
+}
+
+test "a float that isn't a number is an error, after the calls that follow it" with scenarios {
+  var bits =
+    List.filled_by(256, i => if 32 <= i < 224 and i % 4 >= 2 { F32(0.5).bits() } else { 0 })
+  bits[8] = 0x7fbf_c300
+  with_tool(() => {
+    write_file("float.wav", float_wav(bits, 196_608))
+    expect run_command("float.wav") == CommandResult {
+      exit_code: 1,
+      stdout: header + "float.wav,0.000172,49.152,49.152,0.000,0.813,,0,0\n",
+      stderr: "batzc: float.wav: {not_a_number}\n",
+    }
+
+    expect_wav(float_wav(List.filled(100, 0x7fc0_0000)), "", false, not_a_number)
+  })
+}
+
 const runs_on = "there's more after the samples that the WAV header counts, and it wasn't analyzed"
 
 test "sound past a data size that's too small is an error, and not a quiet night" with scenarios {
