@@ -72,7 +72,7 @@ spec fn Options.lines_of(self, name_cell: [u8], sound: Sound) -> [u8] {
 spec fn Options.are_all_lines(self, recording: Recording, name_cell: [u8], lines: [u8]) -> Bool {
   @fit(recording) and every contents: List<u8> {
     if io.holds(recording.name(), contents) {
-      recording.is_good_in(contents)
+      recording.is_good_in(contents, @channel)
         and lines == @lines_of(name_cell, @sound_in(recording, recording.data_in(contents)))
     }
   }

@@ -1,4 +1,5 @@
 // These tests run the real main on a simulated machine.
+import random
 import system { FakeDisk, FakeEnv, FakeLog, FakeStdout }
 import server/scenarios { CommandResult, becomes_true, run_command, start_command, write_file }
 import ./sounds { Chirp, raw_bytes }
@@ -401,6 +402,41 @@ test "a float that isn't a number is an error, after the calls that follow it" w
     }
 
     expect_wav(float_wav(List.filled(100, 0x7fc0_0000)), "", false, not_a_number)
+  })
+}
+
+test "any NaN or infinity in the channel is one error, and changes no line" (seed: u32)
+    with scenarios {
+  var rng = random.new(Int(seed))
+  channel = rng.below(2)
+  options = "--channel {1 + channel} {["", "--dots"][rng.below(2)]}"
+
+  // Each is a float, and a number that's analyzed as the same sample.
+  sign = u32(rng.below(2)) << 31
+  (bad, like) = if rng.below(2) == 0 {
+    (sign | 0x7f80_0000, sign | 0x7f7f_ffff)
+  } else {
+    (sign | 0x7f80_0000 | u32(1 + rng.below(0x7f_ffff)), u32(0))
+  }
+
+  // There's more than a block of sound, and the other channel is all bad.
+  sound = bat_pass()[..4_500]
+  var bits = List.filled_by(2 * sound.size, i => if i % 2 == channel {
+    (F32(sound[i / 2]) / 32_768.0).bits()
+  } else {
+    bad
+  })
+
+  at = 2 * [0, sound.size - 1, rng.below(sound.size)][rng.below(3)] + channel
+  bits[at] = like
+  good = float_wav(bits, channels: 2)
+  bits[at] = bad
+  bytes = float_wav(bits, channels: 2)
+  with_tool(() => {
+    expected = run_command(options, input: good)
+    expect expected.exit_code == 0 and expected.stdout.lines().size > 1
+    expect run_command(options, input: bytes).stdout == expected.stdout
+    expect_problem(bytes, options, not_a_number)
   })
 }
 

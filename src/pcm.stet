@@ -40,6 +40,17 @@ pub spec fn Layout.samples(self, frames: [u8], channel: Channel) -> [i16] {
   range_list(0, frames.size / @frame_size()).map(i => @sample(frames, i * @frame_size(), channel))
 }
 
+// The channel's sample in the frame that begins at `at` is neither NaN nor infinite.
+spec fn Layout.is_number(self, frames: [u8], at: Int, channel: Channel) -> Bool {
+  end = at + channel * @encoding.size
+  if @encoding is not :float32 or not (4 <= end <= frames.size) { return true }
+  F32.from_bits(frames.load_le32(end - 4)).is_finite()
+}
+
+pub spec fn Layout.are_numbers(self, frames: [u8], channel: Channel) -> Bool {
+  every i in 0..frames.size / @frame_size() { @is_number(frames, i * @frame_size(), channel) }
+}
+
 // It doesn't matter which frames are decoded together.
 pub proof fn samples_join(layout: Layout, frames: [u8], later: [u8], channel: Channel) {
   require channel <= layout.channels

@@ -65,9 +65,11 @@ pub spec fn Recording.is_whole_in(self, contents: [u8]) -> Bool {
   size % @layout.frame_size() == 0 and if @data_size is some(promised) { size == promised }
 }
 
-// The recorder worked: the input is whole, and has at least one sample.
-pub spec fn Recording.is_good_in(self, contents: [u8]) -> Bool {
-  @is_whole_in(contents) and not @data_in(contents).is_empty()
+// The recorder worked: the input is whole, it has samples, and the channel's are all numbers.
+pub spec fn Recording.is_good_in(self, contents: [u8], channel: Channel) -> Bool {
+  @is_whole_in(contents)
+    and not @data_in(contents).is_empty()
+    and @layout.are_numbers(@data_in(contents), channel)
 }
 
 // The input really has this damage.
@@ -132,7 +134,9 @@ pub fn Recording.advance(edit self, channel: Channel) -> Bool {
   claim every contents: List<u8> {
     if io.holds(@name(), contents) and (old self).has_come_from(contents) {
       @has_come_from(contents)
-        and if succeeds and not result { @is_good_in(contents) and @passed == @data_in(contents) }
+        and if succeeds and not result {
+          @is_good_in(contents, channel) and @passed == @data_in(contents)
+        }
     }
   }
 
