@@ -25,6 +25,7 @@
 5. A live feed can run all night: analyzing a block never allocates or frees.
 6. A recording gives the same calls from a file as from a pipe, however the pipe cuts it up.
 7. A damaged recording never passes for a quiet night, and never stops the other files being read.
+   One with no samples, or with a sample that isn't a number, never exits with 0.
 
 ## Other rules
 - Sound well below `--lowest` is filtered out before the scan. The threshold applies after that, to
@@ -62,5 +63,7 @@
 - Only zeros and whole chunks of metadata may follow the samples that a WAV header counts. Anything
   else, such as more sound, a second WAV or a loose ID3 tag, gives the calls so far and then an error.
 - A recording with no samples is an error, unless it has another to report. Zeros are a quiet night.
+- A float that's NaN is analyzed as silence, and an infinite one as full scale. In the channel that's
+  analyzed, either gives one error, after all of the recording's calls.
 - A recording that's cut short still gives its calls, and then an error. One whose rate is under
   twice `--lowest` is an error.

@@ -155,7 +155,7 @@ fn analyze(
   // A recording is only said to have damage that it has, and its calls until then are still given.
   claim every contents: List<u8> {
     if fails Damage(damage) and io.holds(recording.name(), contents) {
-      recording.shows(damage, contents)
+      recording.shows(damage, contents, options.channel)
     }
   }
 
@@ -168,6 +168,7 @@ fn analyze(
     while recording.advance(options.channel) {
       invariant analyzer.has_room() and not analyzer.is_finished()
       invariant recording.is_like(old recording) and findings.is_like(old findings)
+      invariant recording.has_checked(options.channel)
       invariant analyzer.sound() == options.sound_in(recording, recording.passed)
       invariant if findings.shows_dots {
         findings.all_dots() == analyzer.sound().dots()

@@ -58,6 +58,8 @@ pub proof fn samples_join(layout: Layout, frames: [u8], later: [u8], channel: Ch
   claim (frames + later).size % layout.frame_size() == 0
   claim layout.samples(frames + later, channel)
     == layout.samples(frames, channel) + layout.samples(later, channel)
+  claim layout.are_numbers(frames + later, channel)
+    == (layout.are_numbers(frames, channel) and layout.are_numbers(later, channel))
 
   size = layout.frame_size()
   (count, later_count) = (frames.size / size, later.size / size)
@@ -69,18 +71,36 @@ pub proof fn samples_join(layout: Layout, frames: [u8], later: [u8], channel: Ch
         layout.sample(later, (i - count) * size, channel)
       }
   }
+
+  prove every i in 0..count {
+    layout.is_number(frames + later, i * size, channel)
+      == layout.is_number(frames, i * size, channel)
+  }
+
+  prove every i in 0..later_count {
+    layout.is_number(frames + later, (count + i) * size, channel)
+      == layout.is_number(later, i * size, channel)
+  }
+
+  prove every i in count..count + later_count {
+    layout.is_number(frames + later, i * size, channel)
+      == layout.is_number(later, (i - count) * size, channel)
+  }
 }
 
 // Fills `sound` with a 16-bit little-endian sample from each frame. Wider samples are scaled down.
-pub simd fn Layout.decode(self, frames: [u8], channel: Channel, edit sound: [u8]) {
+// Returns false if any was NaN or infinite.
+pub simd fn Layout.decode(self, frames: [u8], channel: Channel, edit sound: [u8]) -> Bool {
   require channel <= @channels, sound.size / 2 * @frame_size() == frames.size
-  claim samples_of(sound) == @samples(frames, channel)
+  claim samples_of(sound) == @samples(frames, channel) and result == @are_numbers(frames, channel)
   claim never allocates
   claim never frees
 
   stride = @frame_size()
   channel_end = channel * @encoding.size
+  var are_numbers = true
   for i in 0..sound.size / 2 {
+    invariant are_numbers == every j in 0..i { @is_number(frames, j * stride, channel) }
     invariant every j in 0..i {
       i16.wrap(sound.load_le16(2 * j)) == @sample(frames, j * stride, channel)
     }
@@ -88,11 +108,17 @@ pub simd fn Layout.decode(self, frames: [u8], channel: Channel, edit sound: [u8]
     end = i * stride + channel_end
     sample = match @encoding {
       :int16 | :int24 | :int32 => frames.load_le16(end - 2)
-      :float32 => u16.wrap(from_float(F32.from_bits(frames.load_le32(end - 4))))
+      :float32 => {
+        float = F32.from_bits(frames.load_le32(end - 4))
+        if not float.is_finite() { are_numbers = false }
+        u16.wrap(from_float(float))
+      }
     }
 
     sound.store_le16(2 * i, sample)
   }
+
+  are_numbers
 }
 
 // A float may go past full scale, and is clipped there.

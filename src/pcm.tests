@@ -1,7 +1,7 @@
 fn decoded(encoding: Encoding, channels: Channel, channel: Channel, bytes: [u8]) -> List<i16> {
   layout = Layout { rate: 384_000, encoding, channels }
   var sound = List.filled(2 * (bytes.size / layout.frame_size()), u8(0))
-  layout.decode(bytes, channel, edit sound)
+  _ = layout.decode(bytes, channel, edit sound)
   expect not layout.is_plain() or sound == bytes
   sound.load_le16s(sample => i16.wrap(sample))
 }

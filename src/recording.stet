@@ -10,6 +10,7 @@ import ./wav
 pub table Damage | message: Str {
   cut_short      | "the recording is cut short"
   no_samples     | "the recording has no samples"
+  not_a_number   | "a sample is not a number"
 }
 
 pub program_only unique type Recording {
@@ -21,6 +22,7 @@ pub program_only unique type Recording {
   count: Size = 0,
   decoded: [u8; 2 * max_block] = [0; 2 * max_block],
   has_samples: Bool = false,
+  has_non_number: Bool = false,
   // Where the samples begin in the input, and how many bytes of them the header promised.
   pub readonly start: ProofOnly<Int>,
   pub readonly data_size: ProofOnly<Size?>,
@@ -30,6 +32,7 @@ pub program_only unique type Recording {
   claim @input.end == system.no_limit and @count * @layout.frame_size() <= @input.buffered().size
   claim @start >= 0 and @input.position() + @count * @layout.frame_size() == @start + @passed.size
   claim @passed.size % @layout.frame_size() == 0 and @has_samples == (@passed.size > 0)
+  claim @has_samples or not @has_non_number
   claim if @data_size is some(size) {
     @remaining is some(left) and @passed.size + left == size
   } else {
@@ -53,6 +56,11 @@ pub spec fn Recording.has_come_from(self, contents: [u8]) -> Bool {
   @passed.is_empty() or appears_at(contents, @passed, @start)
 }
 
+// It knows whether the channel's samples so far are all numbers.
+pub spec fn Recording.has_checked(self, channel: Channel) -> Bool {
+  @has_non_number != @layout.are_numbers(@passed, channel)
+}
+
 // The bytes of samples in an input: as many as the header promised, or else all that there are.
 pub spec fn Recording.data_in(self, contents: [u8]) -> [u8] {
   rest = contents[min(@start, contents.size)..]
@@ -72,11 +80,12 @@ pub spec fn Recording.is_good_in(self, contents: [u8], channel: Channel) -> Bool
     and @layout.are_numbers(@data_in(contents), channel)
 }
 
-// The input really has this damage.
-pub spec fn Recording.shows(self, damage: Damage, contents: [u8]) -> Bool {
+// The input really has this damage. A sample that isn't a number didn't stop the rest being read.
+pub spec fn Recording.shows(self, damage: Damage, contents: [u8], channel: Channel) -> Bool {
   match damage {
     :cut_short => not @is_whole_in(contents)
     :no_samples => @is_whole_in(contents) and @data_in(contents).is_empty()
+    :not_a_number => @passed == @data_in(contents) and not @layout.are_numbers(@passed, channel)
   }
 }
 
@@ -123,7 +132,8 @@ pub fn Recording.block(self) -> [u8] {
 // and doesn't wait for a full block, so that a live feed's calls aren't held up.
 pub fn Recording.advance(edit self, channel: Channel) -> Bool {
   require channel <= @layout.channels
-  claim @is_like(old self)
+  proved require @has_checked(channel)
+  claim @is_like(old self) and @has_checked(channel)
   claim if succeeds and result {
     @samples(channel) == (old self).samples(channel) + samples_of(@block())
   } else {
@@ -142,7 +152,7 @@ pub fn Recording.advance(edit self, channel: Channel) -> Bool {
 
   claim every contents: List<u8> {
     if fails Damage(damage) and io.holds(@name(), contents) and @has_come_from(contents) {
-      @shows(damage, contents)
+      @shows(damage, contents, channel)
     }
   }
 
@@ -150,6 +160,7 @@ pub fn Recording.advance(edit self, channel: Channel) -> Bool {
   @input.skip(replace(edit @count, 0) * frame_size)
   if @remaining == 0 or (@remaining is none and @input.fill(frame_size) == 0) {
     if not @has_samples { fail Damage.no_samples }
+    if @has_non_number { fail Damage.not_a_number }
     return false
   }
 
@@ -164,7 +175,11 @@ pub fn Recording.advance(edit self, channel: Channel) -> Bool {
   @passed = proof_only(@passed + frames)
   @has_samples = true
   prove if @layout.is_plain() { samples_of(frames) == @layout.samples(frames, channel) }
-  if not @layout.is_plain() { @layout.decode(frames, channel, edit @decoded[..2 * @count]) }
+  if not @layout.is_plain() {
+    are_numbers = @layout.decode(frames, channel, edit @decoded[..2 * @count])
+    if not are_numbers { @has_non_number = true }
+  }
+
   true
 }
 
