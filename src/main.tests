@@ -463,6 +463,25 @@ fn Extra.bytes(self) -> List<u8> {
   }
 }
 
+test "metadata after an empty data chunk isn't taken for samples" (sizes: (u8, u8?), zeros: u8)
+    with scenarios {
+  notes = [some(sizes.0), sizes.1]
+    .filter_map(size => size)
+    .map(size => Extra.notes(size).bytes())
+    .join([])
+  trailer = notes + List.filled(2 * Int(zeros % 4), u8(0))
+  start = [chunk("fmt ", format()), chunk("data", [])]
+  with_tool(() => {
+    expect_problem(riff(start + [trailer]), "", no_samples)
+    expect_problem(rf64(0)[..80] + trailer, "--dots", no_samples)
+
+    // Sound that only begins like a chunk is still sound, and so is any raw feed.
+    expect run_command("", input: riff(start + [trailer, [1, 0]])).exit_code == 0
+    expect run_command("", input: riff(start + [notes[..notes.size - 2]])).exit_code == 0
+    expect run_command("--raw --rate 192000", input: trailer).exit_code == 0
+  })
+}
+
 test "a WAV file passes only if all of its calls were given, whatever its size says or follows it" (
   wrong_size: u16?,
   extras: (Extra?, Extra?),
