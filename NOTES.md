@@ -63,6 +63,7 @@
 - Only zeros and whole chunks of metadata may follow the samples that a WAV header counts. Anything
   else, such as more sound, a second WAV or a loose ID3 tag, gives the calls so far and then an error.
 - A recording with no samples is an error, unless it has another to report. Zeros are a quiet night.
+  A WAV with no data size has no samples if only whole chunks of metadata follow its header.
 - A float that's NaN is analyzed as silence, and an infinite one as full scale. In the channel that's
   analyzed, either gives one error, after all of the recording's calls.
 - A recording that's cut short still gives its calls, and then an error. One whose rate is under

@@ -21,6 +21,8 @@ pub program_only unique type Recording {
   // The frames in the latest block, which stay in the input's buffer until the next is asked for.
   count: Size = 0,
   decoded: [u8; 2 * max_block] = [0; 2 * max_block],
+  // This is only for a WAV whose header gave no size.
+  watch: wav.ChunkWatch?,
   has_samples: Bool = false,
   has_non_number: Bool = false,
   // Where the samples begin in the input, and how many bytes of them the header promised.
@@ -89,7 +91,12 @@ pub spec fn Recording.shows(self, damage: Damage, contents: [u8], channel: Chann
   }
 }
 
-fn Recording.new(take input: io.Reader, layout: Layout, data_size: Size?) -> Recording {
+fn Recording.new(
+  take input: io.Reader,
+  layout: Layout,
+  data_size: Size?,
+  watch: wav.ChunkWatch?,
+) -> Recording {
   proved require input.end == system.no_limit
 
   spec start = input.position()
@@ -97,6 +104,7 @@ fn Recording.new(take input: io.Reader, layout: Layout, data_size: Size?) -> Rec
     input,
     layout,
     remaining: data_size,
+    watch,
     start: proof_only(start),
     data_size: proof_only(data_size),
   }
@@ -109,7 +117,7 @@ pub fn Recording.raw(take input: io.Reader, rate: Rate) -> Recording {
   claim result.start == input.position() and result.data_size is none
   claim result.layout.is_plain() and result.layout.rate == rate
 
-  Recording(input, Layout { rate, encoding: :int16, channels: 1 }, none)
+  Recording(input, Layout { rate, encoding: :int16, channels: 1 }, none, none)
 }
 
 // `true_rate` overrides the header's, which is lower in a time-expanded recording.
@@ -118,7 +126,8 @@ pub fn Recording.wav(take input: io.Reader, true_rate: Rate?) -> Recording {
   claim if succeeds { result.name() == old input.name and result.passed == [] }
 
   header = wav.read_header(edit input, true_rate)
-  Recording(input, header.layout, header.data_size)
+  watch = if header.data_size is none { wav.ChunkWatch() } else { none }
+  Recording(input, header.layout, header.data_size, watch)
 }
 
 // The latest block, as 16-bit little-endian samples.
@@ -171,6 +180,7 @@ pub fn Recording.advance(edit self, channel: Channel) -> Bool {
   @count = min(available / frame_size, max_block)
   frames = @input.buffered()[..@count * frame_size]
   if @remaining is some(left) { @remaining = left - frames.size }
+  if edit @watch is some(watch) { watch.add(frames) }
   proof pcm.samples_join(@layout, @passed, frames, channel)
   @passed = proof_only(@passed + frames)
   @has_samples = true
@@ -184,8 +194,9 @@ pub fn Recording.advance(edit self, channel: Channel) -> Bool {
 }
 
 // Call this once `advance` has returned false. It fails if there's more sound than the header
-// counted.
+// counted, or if all that was taken for sound was metadata.
 pub fn Recording.close(take self) {
+  if @watch is some(watch) and watch.saw_only_metadata() { fail Damage.no_samples }
   if @remaining is none { return }
 
   var input = take @input

@@ -131,6 +131,42 @@ pub fn read_trailer(edit input: io.Reader) {
   }
 }
 
+// Watches what's read as samples for want of a size. A size of 0 may have been true, and then they
+// are really the chunks that follow.
+pub type ChunkWatch {
+  has_chunk: Bool = false,
+  has_sound: Bool = false,
+  // The part of a chunk's header that has come, and how much of the last one's body is still to.
+  header: [u8; 8] = [0; 8],
+  filled: Size = 0,
+  body_left: Size = 0,
+} where filled < 8
+
+pub fn ChunkWatch.new() -> ChunkWatch { ChunkWatch {} }
+
+pub fn ChunkWatch.add(edit self, bytes: [u8]) {
+  var rest = bytes
+  while not @has_sound {
+    skipped = min(@body_left, rest.size)
+    @body_left -= skipped
+    byte = rest.get(skipped) else return
+    rest = rest[skipped + 1..]
+    if byte == 0 and @has_chunk and @filled == 0 { continue }
+
+    @header[@filled] = byte
+    @filled = (@filled + 1) % 8
+    if @filled == 0 {
+      if is_metadata(@header[..4]) { @has_chunk = true } else { @has_sound = true }
+      @body_left = @header.load_le32(4)
+    }
+  }
+}
+
+// True if it has seen only whole chunks of metadata, and the zeros after them.
+pub fn ChunkWatch.saw_only_metadata(self) -> Bool {
+  @has_chunk and not @has_sound and @filled == 0 and @body_left == 0
+}
+
 fn is_metadata(id: [u8]) -> Bool {
   id.all(byte => byte is ' '..='~') and not (is_riff(id) or id.starts_with("data"))
 }
