@@ -1,27 +1,23 @@
 # Notes
 
 ## Open questions
-- **Should a long call that its echoes break up be joined again?** Echoes that overlap a call can
-  cancel it for over a millisecond or hide its end. The windows count from the piece that was
-  measured, so the rest can come out as a second call. That befell 7 of 120 made-up horseshoe calls
-  with three echoes each. Joining across longer gaps would also join some real calls.
-- **Should floats past full scale be kept?** They're clipped before wind is filtered out, so a call
-  is lost while wind holds a float recording past full scale. The alternative is a wider filter,
-  which is slower.
-- **Are the defaults right for the field?** SPEC.md gives no numbers, so the windows, the threshold
-  and the limits below come from typical calls, and haven't met a real night's recordings.
-- **Does rule 7 cover damage that looks like a valid file?** A WAV with a header and no samples, or
-  with floats that aren't numbers, is taken as a quiet night. Neither hides a call, but either may
-  mean that the recorder failed. The alternative is an error for each. On the other side, a good WAV
-  with a loose tag after its last chunk gets an error, since that can't be told from lost sound.
+- **Should loudness leave out a dot's first and last cycles?** It's the peak within the dots, as
+  asked. But an insect's dot can hold the very edge of a call, and then the insect measures loud and
+  takes the call in. Counting only troughs ended that for made-up calls that fade over 0.1 ms. With
+  no fade at all, 2 to 9 in 100 still left such a trough in a whine. Leaving out those cycles ended
+  that too in the same trial, but it would miss a peak that really lies there.
+- **Should a call answer for the loudest pulse that it took in?** Loudness is compared two pulses at
+  a time. So an echo that's four times as loud as its call can go along with that call into a much
+  fainter fundamental. The alternative changes which is the call when two are within four times.
 
 ## Rules that must always hold
 1. Every frequency that I'm shown is above zero and at most half the sample rate. It comes from a
    whole number of samples between crossings, and is rounded once, down to a whole hertz.
 2. The fast scan finds the very crossings that a sample-by-sample scan finds.
 3. One bat never looks like three: no reported call is a harmonic or an echo of another.
-4. No call is lost: a pulse is reported unless it was folded into a call, and then it's counted, just
-   once. One that's more than four times as loud as every pulse that it belongs with is reported.
+4. No call is lost: a pulse is reported unless it was folded into a call, and then it's counted,
+   just once. One that's more than four times as loud as every pulse that it belongs with is
+   reported.
 5. A live feed can run all night: analyzing a block never allocates or frees.
 6. A recording gives the same calls from a file as from a pipe, however the pipe cuts it up.
 7. A damaged recording never passes for a quiet night, and never stops the other files being read.
@@ -49,8 +45,8 @@
   `--threshold` goes by, at any sample from one of its dots' first crossing until just before that
   dot's last. The filtered sound is a 16-bit sample less the mean of the window around it, which
   reaches rate ÷ `--lowest` ÷ 4 whole samples each way, and at least one. It isn't rounded.
-- Loudness is compared between two pulses at a time. A pulse that's folded brings along whatever it
-  had taken in, however loud, and those all count as harmonics.
+- A call that's folded after all brings along whatever it had taken in, and those count as
+  harmonics.
 - `--dots` shows every dot, including those of echoes, harmonics and noise.
 - Each file is timed from its own start, and nothing is folded from one file into another.
 - Files are read ahead of their turn to print, but never past a pipe or standard input that's named
@@ -64,7 +60,7 @@
   else, such as more sound, a second WAV or a loose ID3 tag, gives the calls so far and then an error.
 - A recording with no samples is an error, unless it has another to report. Zeros are a quiet night.
   A WAV with no data size has no samples if only whole chunks of metadata follow its header.
-- A float that's NaN is analyzed as silence, and an infinite one as full scale. In the channel that's
-  analyzed, either gives one error, after all of the recording's calls.
+- A float that's NaN is analyzed as silence, and an infinite one as full scale. In the channel
+  that's analyzed, either gives one error, after all of the recording's calls.
 - A recording that's cut short still gives its calls, and then an error. One whose rate is under
   twice `--lowest` is an error.

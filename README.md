@@ -32,7 +32,8 @@ seconds, which is nearly all the pipe's own time, and 2 MB.
 | `--channel N` | 1 | The channel to analyze |
 
 It exits with 0 if all was read, with 1 if a recording couldn't be (the others still are), with
-2 for a wrong option, and with 101 if its output was lost.
+2 for a wrong option, and with 101 if its output was lost. A recording with no samples, or with a
+float that's NaN or infinite, is an error and not a quiet night.
 
 ## What the numbers mean
 Eight steady cycles make a *dot*. Its frequency is 8 × the sample rate ÷ the whole samples that
@@ -46,12 +47,30 @@ shown. `harmonics` and `echoes` count the pulses that were folded into it.
 A pulse is an **echo** if its band of frequencies comes within a tenth of the call's, and it starts
 within the echo window of the call's start, or ends within that of its end. It's a **harmonic** if
 its band comes within a tenth of twice the call's, and it's timed as an echo is, or lies within 2 ms
-of the call on either side. NOTES.md has the finer rules.
+of the call on either side.
+
+Harmonics and echoes are faint. So if one of two such pulses is **more than four times as loud** as
+the other, it's the call, whichever came first. A faint pulse that gives way like this counts among
+the call's `harmonics`, with all that it had taken in. A pulse's loudness is the peak of the
+filtered sound in its dots, on the scale of `--threshold`. NOTES.md has the exact measure and the
+finer rules.
+
+## Limits
+- A whine near a call's own frequency can run on from it as one pulse, which spoils the call's
+  measurements and can take in the next call. Raising `--threshold` above the whine helps.
+- A call that starts or stops with no fade can make the insect beside it measure as loud, and so be
+  folded into it. Raising `--threshold` helps there too.
+- A long call that its echoes break up may be reported as two, since joining it would also join real
+  horseshoe calls.
+- Floats past full scale are clipped, as a 16-bit recorder would clip them, so strong wind can hide
+  calls.
+- The defaults haven't met field recordings.
+- A loose tag after a WAV's last chunk is an error.
 
 ## What's proved, and what's tested
-src/definition.stet defines a recording's crossings, dots, pulses and calls from all of its samples,
-one step at a time and with no blocks. The fast code is proved to give just those. The numbers
-below are those of the rules in NOTES.md, and `stet prove --list-claims` lists the claims.
+src/definition.stet defines a recording's crossings, dots, loudness, pulses and calls from all of
+its samples, one step at a time and with no blocks. The fast code is proved to give just those. The
+numbers below are those of the rules in NOTES.md, and `stet prove --list-claims` lists the claims.
 
 Proved, for every input:
 1. **Frequencies.** Each is above zero, at most half the sample rate, and rounded as stated above.
@@ -62,36 +81,43 @@ Proved, for every input:
    finds in exact numbers. That covers both 16 and 32 bits, and the blocks that are skipped as
    quiet. The fast way of making dots gives the plain way's, and a steady tone's crossings give a
    dot for every eight cycles, unless they measure below `--lowest`.
-3. **Folding.** Of a recording's calls, none is a harmonic or an echo of another. The rule marks any
-   part of a call or its harmonic that returns within the window. It spares a pulse that comes after
-   both windows, or stays more than a tenth below the call. All this is of calls as they were
-   measured: a long call that its echoes break up can still be reported as two.
-4. **No call is lost.** The calls, with their harmonics and echoes, add up to the pulses. None comes
-   twice, and a pulse that's no harmonic or echo of any other is reported. Loudness plays no part,
-   so a real call can be counted as the harmonic of a faint whine.
+3. **Folding.** Of a recording's calls, none is a harmonic or an echo of another. By timing and
+   frequency, the rule marks any part of a call or its harmonic that returns within the window. It
+   doesn't mark a pulse that comes after both windows, or stays more than a tenth below the call.
+   Loudness never changes which pulses belong together. It decides which of two is the call just if
+   one is more than four times as loud. All this is of pulses as they were measured.
+4. **No call is lost.** The calls, with their harmonics and echoes, add up to the pulses, and none
+   comes twice. A pulse is reported if it's more than four times as loud as every pulse that it
+   belongs with. So is one that's no harmonic or echo of any other, unless it belongs with one
+   that's more than four times as loud. A dot's loudness is the deepest of its exact filtered
+   samples.
 5. **Live feeds.** Decoding and analyzing a block never allocate or free. Reading input, and holding
    and printing what's found, may. The fixed buffers always have room, and nothing from reading a
    block to printing its lines can crash, unless memory runs out or a feed lasts 285 years.
 6. **Cutting up.** Given the format and the extent of its samples, the lines for a recording that
    gave no error depend only on its name, its bytes and the options. That's so for a file or a
    pipe, in its turn or ahead of it.
-7. **Damage.** A recording that ends short of the size in its header, or in the middle of a sample,
-   gives an error, and a whole one is never called cut short. Every file that's named has its turn,
-   and the exit code is 0 only if none gave an error in its turn. No WAV header makes its reader
-   crash.
+7. **Damage.** A recording gives an error if it ends short of the size in its header or in the
+   middle of a sample, has no samples, or has NaN or infinity in the channel that's analyzed.
+   Reading its samples gives none of those errors falsely, and the last only once all of them are
+   analyzed. Every file that's named has its turn, and the exit code is 0 only if none gave an error
+   in its turn. No WAV header makes its reader crash.
 
 Where those proofs stop:
 - They begin after the WAV header. What it says of the format and the samples' extent is only
   tested, and so is refusing a damaged one, from a file and from a pipe. It's proved that what
-  follows the samples is checked, but only tested that the check notices more sound there.
+  follows the samples is checked, but only tested that the check notices more sound there. It's
+  also only tested that a WAV with no size and nothing but metadata is seen to have no samples.
 - The definitions use the program's own rules for steady cycles (`Divider.add`), for what extends or
-  resumes a pulse, and for harmonics and echoes (`kinship`). They also share its way of turning
-  options into windows, sizing frames, scaling floats and quoting names. Beyond what's listed above,
-  that those are the right rules is only tested.
+  resumes a pulse, for a pulse being as loud as its loudest dot, and for harmonics and echoes
+  (`kinship` and `folds_as`). They also share its way of turning options into windows, sizing
+  frames, scaling floats and quoting names. Beyond what's listed above, that those are the right
+  rules is only tested.
 - They suppose that a file doesn't change while it's read, and that Stet's `cores.fold` has the
   result of a plain loop. They end where lines are handed to standard output.
 
 Only tested, and on made-up sound, since no field recordings were at hand: how close the
 measurements are, that a tone just above `--lowest` gets through the filter, that noise makes no
-calls, that a live call is printed without delay, that files print in the order that they're named,
-what errors say, and what a failing disk does.
+calls, that a bat is measured as louder than a faint insect beside it, that a live call is printed
+without delay, that files print in the order that they're named, what errors say, and what a failing
+disk does.
