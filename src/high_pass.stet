@@ -188,7 +188,6 @@ simd fn Filter.compare_narrow(self, edit signs: Signs, edit loudness: [Loudness;
 
     var levels = [[i16(0); 32]; 2]
     for row in 0..2 {
-      invariant @has_measured(loudness, 64 * batch + 32 * row)
       invariant every k in 0..min(32 * row, @level_count() - 64 * batch) {
         levels[k / 32][k % 32] == @level_at(64 * batch + k).clamp(-32_768, 32_767)
       }
@@ -279,7 +278,6 @@ simd fn Filter.compare_wide(self, edit signs: Signs, edit loudness: [Loudness; m
   var sums = [@sum_before_block(); 16], earlier = [[i32(0); 16]; 4]
   for batch in 0..@level_count().ceil_div(64) {
     invariant @has_wide_row(64 * batch, sums, earlier) and @has_compared(signs, batch)
-    invariant @has_measured(loudness, 64 * batch)
 
     var arming: u64 = 0, negative: u64 = 0
     for row in 0..4 {

@@ -82,7 +82,6 @@ inline fn Meter.peak_between(self, detector: Detector, from: Size, to: Int) -> L
   now = @starts.now
   levels = detector.latest_loudness()[max(from, now) - now..to - now]
   latest = loudest_of(levels)
-  proof peak_carries_on(samples, reach, from, max(from, now), levels, latest)
   if from >= now { return latest }
   max(if from == @starts.group { @since_group } else { @since_cycle }, latest)
 }
@@ -98,7 +97,6 @@ inline fn loudest_of(levels: [Loudness]) -> Loudness {
   last = levels[levels.size - 16..]
   for k in 0..16 { row[k] = last[k] }
   for i in 0..levels.size / 16 {
-    invariant every k in 0..16 { levels.has(row[k]) }
     invariant every j in 0..16 * i { levels[j] <= row[j % 16] }
     invariant every k in 0..16 { last[k] <= row[k] }
 

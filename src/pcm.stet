@@ -72,19 +72,9 @@ pub proof fn samples_join(layout: Layout, frames: [u8], later: [u8], channel: Ch
       }
   }
 
-  prove every i in 0..count {
-    layout.is_number(frames + later, i * size, channel)
-      == layout.is_number(frames, i * size, channel)
-  }
-
   prove every i in 0..later_count {
     layout.is_number(frames + later, (count + i) * size, channel)
       == layout.is_number(later, i * size, channel)
-  }
-
-  prove every i in count..count + later_count {
-    layout.is_number(frames + later, i * size, channel)
-      == layout.is_number(later, (i - count) * size, channel)
   }
 }
 

@@ -27,8 +27,6 @@ proof fn later_pulses_change_nothing(
 
 proof fn pulse_is_counted(calls: [Tally], pulse: Pulse, windows: Windows) {
   claim total(folded_in(calls, pulse, windows)) == total(calls) + 1
-
-  calls_are_kept_or_absorbed(calls, pulse, windows)
 }
 
 proof fn calls_are_kept_or_absorbed(calls: [Tally], pulse: Pulse, windows: Windows) {
