@@ -20,7 +20,7 @@ It reads WAV and RF64 (16, 24 or 32-bit integers, or 32-bit floats) from files o
 
 Files are analyzed on every core, and printed in the order that you name them. Set `STET_CORES` to
 use fewer. On four cores with AVX-512, a 12-hour night of 15-second files at 384 kHz, already in the
-system's cache, took about 2 seconds and 6 MB of memory. Piped in as one feed it took about 12
+system's cache, took about 3 seconds and 7 MB of memory. Piped in as one feed it took about 12
 seconds, which is nearly all the pipe's own time, and 2 MB.
 
 | Option | Default | |
