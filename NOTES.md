@@ -1,27 +1,23 @@
 # Notes
 
 ## Open questions
-- **Should loudness leave out a dot's first and last cycles?** It's the peak within the dots, as
-  asked. But an insect's dot can hold the very edge of a call, and then the insect measures loud and
-  takes the call in. Counting only troughs ended that for made-up calls that fade over 0.1 ms. With
-  no fade at all, 2 to 9 in 100 still left such a trough in a whine. Leaving out those cycles ended
-  that too in the same trial, but it would miss a peak that really lies there.
-- **Should a call answer for the loudest pulse that it took in?** Loudness is compared two pulses at
-  a time. So an echo that's four times as loud as its call can go along with that call into a much
-  fainter fundamental. The alternative changes which is the call when two are within four times.
+None.
 
 ## Rules that must always hold
 1. Every frequency that I'm shown is above zero and at most half the sample rate. It comes from a
-   whole number of samples between crossings, and is rounded once, down to a whole hertz.
+   whole number of samples between crossings, and is rounded once, down to a whole hertz. On every
+   line, `min_khz` ≤ `char_khz` ≤ `max_khz`.
 2. The fast scan finds the very crossings that a sample-by-sample scan finds.
 3. One bat never looks like three: no reported call is a harmonic or an echo of another.
 4. No call is lost: a pulse is reported unless it was folded into a call, and then it's counted,
    just once. One that's more than four times as loud as every pulse that it belongs with is
    reported.
-5. A live feed can run all night: analyzing a block never allocates or frees.
-6. A recording gives the same calls from a file as from a pipe, however the pipe cuts it up.
+5. A live feed can run all night: analyzing a block never allocates or frees, and with `--passes`
+   its memory doesn't grow.
+6. A recording gives the same lines from a file as from a pipe, however the pipe cuts it up.
 7. A damaged recording never passes for a quiet night, and never stops the other files being read.
    One with no samples, or with a sample that isn't a number, never exits with 0.
+8. Every reported call is in exactly one pass, and no harmonic or echo is in any.
 
 ## Other rules
 - Sound well below `--lowest` is filtered out before the scan. The threshold applies after that, to
@@ -45,14 +41,21 @@
   `--threshold` goes by, at any sample from one of its dots' first crossing until just before that
   dot's last. The filtered sound is a 16-bit sample less the mean of the window around it, which
   reaches rate ÷ `--lowest` ÷ 4 whole samples each way, and at least one. It isn't rounded.
-- A call that's folded after all brings along whatever it had taken in, and those count as
-  harmonics.
+- Loudness is compared two pulses at a time. So a call that's folded after all brings along whatever
+  it had taken in, however loud, and those count as harmonics.
+- A pulse that breaks off at a jump in frequency, and resumes with no gap at all, starts a new
+  stretch there too.
+- Calls are fitted to passes by their exact starts, in samples, and by `char_khz` as it's shown.
+- Each of a pass's medians is taken by itself, so they may come from different calls.
 - `--dots` shows every dot, including those of echoes, harmonics and noise.
 - Each file is timed from its own start, and nothing is folded from one file into another.
 - Files are read ahead of their turn to print, but never past a pipe or standard input that's named
   before them and hasn't ended.
 - A live call is printed once its echo window has passed, and any pulse that began in it has ended.
   A steady tone is one long call, which is printed when it stops.
+- A live pass waits for every sound that began in time to join it, whatever its frequency, until
+  that sound is reported, folded or dropped as noise. Time is counted in samples, so a feed that
+  stalls holds its passes back.
 - A WAV whose data size is 0 or all ones is read to its end, unless an RF64 header has the real size.
   So is one whose size is within 64 KB of 2 or 4 GB, if it's piped in or is longer than its header
   says. These can't be seen to be cut short, except in the middle of a sample.
