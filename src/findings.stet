@@ -12,7 +12,7 @@ part proofs/findings
 // Lines are written once about this many bytes of them are ready.
 const piece_size = 32 * 1024
 
-const bytes_per_call = 72
+const bytes_per_call = 88
 
 pub type Findings {
   pub readonly report: Report,

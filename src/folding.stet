@@ -1,4 +1,5 @@
 // Folds harmonics and echoes into their calls, and holds each call until no more can come.
+import ./frequency { Stretch }
 import ./kinship { Windows, folds_as, kinship }
 import ./pulses { Pulse, are_spaced }
 
@@ -177,7 +178,17 @@ pub fn Folder.new(windows: Windows) -> Folder {
   claim result.windows == windows and result.size == 0 and result.horizon == 0
   claim result.taken == [] and result.reported == []
 
-  unused = Pulse { start: 0, end: 1, first: 16, last: 16, shortest: 16, longest: 16, loudness: 0 }
+  unused = Pulse {
+    start: 0,
+    end: 1,
+    first: 16,
+    last: 16,
+    shortest: 16,
+    longest: 16,
+    loudness: 0,
+    flat: Stretch { dots: 1, samples: 16 },
+  }
+
   Folder { windows, waiting: [Call { pulse: unused }; capacity] }
 }
 

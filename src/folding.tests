@@ -2,7 +2,8 @@ const windows = Windows(30_000, 1_000_000)
 
 // A steady pulse. A sample is a microsecond, so a span of 200 is 40 kHz.
 fn tone(start: Int, end: Int, span: Int, loudness: u32 = 1_000) -> Pulse {
-  Pulse { start, end, first: span, last: span, shortest: span, longest: span, loudness }
+  flat = Stretch { dots: 1, samples: span }
+  Pulse { start, end, first: span, last: span, shortest: span, longest: span, loudness, flat }
 }
 
 fn calls_of(pulses: [Pulse]) -> List<Call> {

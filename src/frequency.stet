@@ -34,6 +34,24 @@ expect hertz(67, 384_000) == 45_850  // It's 45,850.75 before rounding.
 expect hertz(16, 44_101) == 22_050
 expect hertz(64_000, 8_000) == 1
 
+// The latest that a dot can end.
+pub const max_end = (1 << 56) + 64_000
+
+// Dots that touch, and the samples that they take together.
+pub data Stretch { dots: Size, samples: Int }
+  where 1 <= dots and 2 * cycles_per_dot * dots <= samples <= max_end
+
+// The mean frequency of all its cycles, which is rounded down as a dot's is.
+pub fn Stretch.hertz(self, rate: Rate) -> Int {
+  claim result * @samples <= cycles_per_dot * @dots * rate < (result + 1) * @samples
+  claim 0 <= result and 2 * result <= rate
+
+  Int(i128(cycles_per_dot * @dots) * rate / @samples)
+}
+
+expect Stretch { dots: 2, samples: 135 }.hertz(384_000) == 45_511  // Its dots average 45,513.
+expect Stretch { dots: 1 << 52, samples: 1 << 56 }.hertz(7_999_999) == 3_999_999
+
 // The whole samples in a time of up to a second.
 pub fn samples_in(micros: Int, rate: Rate) -> Int {
   require 0 <= micros <= 1_000_000

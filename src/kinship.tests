@@ -2,7 +2,16 @@ const windows = Windows(30_000, 1_000_000)
 
 // A steady pulse. A sample is a microsecond, so a span of 200 is 40 kHz.
 fn tone(start: Int, end: Int, span: Int) -> Pulse {
-  Pulse { start, end, first: span, last: span, shortest: span, longest: span, loudness: 1_000 }
+  Pulse {
+    start,
+    end,
+    first: span,
+    last: span,
+    shortest: span,
+    longest: span,
+    loudness: 1_000,
+    flat: frequency.Stretch { dots: 1, samples: span },
+  }
 }
 
 fn sweep(start: Int, end: Int, first: Int, last: Int) -> Pulse {

@@ -14,7 +14,7 @@ import ./recording { Damage, Recording }
 import ./report
 import ./wav
 
-// The most that a file may hold while it waits for its turn to print: 14,000 calls, or about
+// The most that a file may hold while it waits for its turn to print: 12,000 calls, or about
 // 500,000 dots. One that has more is read again in its turn.
 const max_held_bytes = 1 << 20
 

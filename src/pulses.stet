@@ -3,8 +3,10 @@
 // Dots that touch make a *run*. A short run is noise, and a longer one starts a pulse or resumes
 // one. Two pulses are open at once, since a harmonic or an echo often shows through a dip in the
 // middle of a call, and the call then carries on.
+//
+// A run's dots make *stretches* of nearly one frequency. The longest is a pulse's flat part.
 import ./dots { Dot }
-import ./frequency { Rate, Span }
+import ./frequency { Rate, Span, Stretch, max_end }
 import ./high_pass { Loudness }
 import ./meter { MeteredDot }
 
@@ -15,11 +17,8 @@ const min_run_micros = 500
 const max_dropout_micros = 1_000
 const max_sweep_gap_micros = 3_000
 
-// The latest that a dot can end.
-const max_end = (1 << 56) + 64_000
-
 // The spans are those of its first and last dots, and of its highest and lowest in frequency. Its
-// loudness is that of its loudest dot.
+// loudness is that of its loudest dot, and `flat` is its longest stretch, or the latest of those.
 pub data Pulse {
   start: Size,
   end: Int,
@@ -28,7 +27,13 @@ pub data Pulse {
   shortest: Span,
   longest: Span,
   loudness: Loudness,
-} where start < end <= max_end and shortest <= longest
+  flat: Stretch,
+} where start < end <= max_end and shortest <= longest and is_between(flat, shortest, longest)
+
+// The mean of its dots' spans lies between these two.
+fn is_between(stretch: Stretch, shortest: Span, longest: Span) -> Bool {
+  i128(stretch.dots) * shortest <= stretch.samples <= i128(stretch.dots) * longest
+}
 
 fn Pulse.of(metered: MeteredDot) -> Pulse {
   (dot, span) = (metered.dot, metered.dot.span)
@@ -40,6 +45,7 @@ fn Pulse.of(metered: MeteredDot) -> Pulse {
     shortest: span,
     longest: span,
     loudness: metered.loudness,
+    flat: Stretch { dots: 1, samples: span },
   }
 }
 
@@ -53,7 +59,12 @@ fn Pulse.joined(self, later: Pulse) -> Pulse {
     shortest: min(@shortest, later.shortest),
     longest: max(@longest, later.longest),
     loudness: max(@loudness, later.loudness),
+    flat: longer(@flat, later.flat),
   }
+}
+
+fn longer(earlier: Stretch, later: Stretch) -> Stretch {
+  if later.samples >= earlier.samples { later } else { earlier }
 }
 
 // How far a span may be off while its frequency stays the same.
@@ -80,8 +91,32 @@ fn Pulse.is_resumed_by(self, run: Pulse, rate: Rate) -> Bool {
   run.start - @end <= frequency.samples_in(max_gap_micros, rate)
 }
 
-pub type Run { pulse: Pulse, dots: Size }
+// `stretch` is its latest, which began with a dot of `stretch_span`.
+pub type Run { pulse: Pulse, dots: Size, stretch: Stretch, stretch_span: Span }
   claim 16 * @dots <= @pulse.end - @pulse.start
+  claim @stretch.samples <= @pulse.end - @pulse.start
+  claim is_between(@stretch, @pulse.shortest, @pulse.longest)
+
+fn Run.of(metered: MeteredDot) -> Run {
+  pulse = Pulse.of(metered)
+  Run { pulse, dots: 1, stretch: pulse.flat, stretch_span: metered.dot.span }
+}
+
+fn joins_stretch(span: Span, first: Span) -> Bool { (span - first).abs() <= 1 + first / 32 }
+
+fn Run.extended(self, metered: MeteredDot) -> Run {
+  require metered.dot.start == @pulse.end
+
+  span = metered.dot.span
+  (stretch, stretch_span) = if joins_stretch(span, @stretch_span) {
+    (Stretch { dots: @stretch.dots + 1, samples: @stretch.samples + span }, @stretch_span)
+  } else {
+    (Stretch { dots: 1, samples: span }, span)
+  }
+
+  pulse = Pulse { ..@pulse.joined(Pulse.of(metered)), flat: longer(@pulse.flat, stretch) }
+  Run { pulse, dots: @dots + 1, stretch, stretch_span }
+}
 
 fn Run.is_noise(self, rate: Rate) -> Bool {
   @dots < min_run_dots or @pulse.end - @pulse.start < frequency.samples_in(min_run_micros, rate)
@@ -109,9 +144,9 @@ pub spec fn Tracking.ended(self, rate: Rate) -> Tracking {
 
 pub spec fn Tracking.with_dot(self, metered: MeteredDot, rate: Rate) -> Tracking {
   if @run is some(run) and run.pulse.is_extended_by(metered.dot) {
-    Tracking { ..self, run: Run { pulse: run.pulse.joined(Pulse.of(metered)), dots: run.dots + 1 } }
+    Tracking { ..self, run: run.extended(metered) }
   } else {
-    Tracking { ..@ended(rate), run: Run { pulse: Pulse.of(metered), dots: 1 } }
+    Tracking { ..@ended(rate), run: Run.of(metered) }
   }
 }
 
@@ -207,13 +242,13 @@ pub fn Tracker.add(edit self, metered: MeteredDot) -> Pulse? {
 
   if @run is some(run) and run.pulse.is_extended_by(metered.dot) {
     @dots_from = proof_only(metered.dot.end())
-    @run = Run { pulse: run.pulse.joined(Pulse.of(metered)), dots: run.dots + 1 }
+    @run = run.extended(metered)
     return none
   }
 
   finished = @end_run()
   @dots_from = proof_only(metered.dot.end())
-  @run = Run { pulse: Pulse.of(metered), dots: 1 }
+  @run = Run.of(metered)
   finished
 }
 

@@ -10,6 +10,7 @@ fn sweep(start: Int, length: Int, first: Int, last: Int) -> Call {
       shortest: min(first, last),
       longest: max(first, last),
       loudness: 1_000,
+      flat: frequency.Stretch { dots: 1, samples: last },
     },
   }
 }
