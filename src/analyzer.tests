@@ -1,5 +1,7 @@
+import math
 import random
 import ./frequency { hertz }
+import ./shape { Shape }
 import ./sounds { Chirp, raw_bytes, recording }
 
 const usual = Tuning { threshold: 100, lowest: 8_000, echo_micros: 30_000 }
@@ -56,6 +58,23 @@ test "each kind of call is measured at each usual rate" {
   call = only_call(recording(rate, 18.0, [chirp], hiss: 50), rate)
   expect_match(call, chirp, rate)
   expect call.harmonics == 0 and call.echoes == 0
+}
+
+test "a greater horseshoe bat is measured by its flat part, and not by its ends" {
+  rate = each(256_000, 384_000, 500_000)
+
+  // It rises from 68 to 82 kHz in 2 ms, stays there for 40 ms, and falls back in 2 ms.
+  var samples = List.filled(100, i16(0)), cycles = 0.0
+  for i in 0..44 * rate / 1_000 {
+    ms = 1000.0 * F64(i) / F64(rate)
+    cycles += min(82.0, 68.0 + 7.0 * min(ms, 44.0 - ms)) * 1000.0 / F64(rate)
+    samples.push(i16((10_000.0 * (math.tau * cycles).sin()).to_int_clamped(-32_768, 32_767)))
+  }
+
+  pulse = only_call(samples, rate).pulse
+  shape = Shape.of(pulse, rate)
+  expect hertz(pulse.first, rate) < 72_000 and hertz(pulse.last, rate) < 72_000
+  expect (Int(shape.char_hz) - 82_000).abs() < 100 and shape.flat_micros > 20_000
 }
 
 test "a call is found under loud wind, and in hiss above the threshold" {

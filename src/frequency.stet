@@ -61,3 +61,11 @@ pub fn samples_in(micros: Int, rate: Rate) -> Int {
 }
 
 expect samples_in(500, 384_000) == 192
+
+// The whole microseconds that some samples last.
+pub fn micros_in(samples: Int, rate: Rate) -> Int {
+  require samples >= 0
+  claim result == samples * 1_000_000 / rate
+
+  samples.mul_div(1_000_000, rate, :floor) else panic("a recording is under 290,000 years long")
+}

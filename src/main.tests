@@ -5,7 +5,8 @@ import server/scenarios { CommandResult, becomes_true, run_command, start_comman
 import ./sounds { Chirp, raw_bytes }
 
 const header =
-  "file,time_s,start_khz,end_khz,slope_khz_per_ms,duration_ms,interval_ms,harmonics,echoes\n"
+  "file,time_s,start_khz,end_khz,slope_khz_per_ms,duration_ms,interval_ms,harmonics,echoes"
+    + ",max_khz,min_khz,char_khz,flat_ms\n"
 
 // Two calls 40 ms apart, at 192 kHz. The first has an echo.
 fn bat_pass() -> List<i16> {
@@ -13,10 +14,15 @@ fn bat_pass() -> List<i16> {
   sounds.recording(192_000, 46.0, [call, call.echo(10.0), Chirp { ..call, at: 41.0 }])
 }
 
-fn first_line(name: Str) -> Text { "{name},0.001005,48.000,24.774,-5.806,4.000,,0,1\n" }
+// Its longest stretch has spans of 36, 36, 38 and 38.
+const sweep_shape = "48.000,24.774,24.774,0.770"
+
+fn first_line(name: Str) -> Text {
+  "{name},0.001005,48.000,24.774,-5.806,4.000,,0,1,{sweep_shape}\n"
+}
 
 fn lines(name: Str) -> Text {
-  "{first_line(name)}{name},0.041005,48.000,24.774,-5.806,4.000,40.000,0,0\n"
+  "{first_line(name)}{name},0.041005,48.000,24.774,-5.806,4.000,40.000,0,0,{sweep_shape}\n"
 }
 
 fn with_tool(scene: fn()) {
@@ -72,8 +78,8 @@ test "a call that stays above --lowest is measured to its end" with scenarios {
   // Its last dot is at 25.6 kHz, where some cycles take seven samples and some take eight.
   with_tool(() => {
     expect run_command("--raw --rate 192000 a.raw --lowest 24500").stdout.lines()[1..] == [
-      "a.raw,0.001005,48.000,25.600,-5.614,3.989,,0,1",
-      "a.raw,0.041005,48.000,25.600,-5.614,3.989,40.000,0,0",
+      "a.raw,0.001005,48.000,25.600,-5.614,3.989,,0,1,48.000,25.600,25.600,0.770",
+      "a.raw,0.041005,48.000,25.600,-5.614,3.989,40.000,0,0,48.000,25.600,25.600,0.770",
     ]
   })
 }
@@ -101,10 +107,10 @@ fn expect_calls(waves: [(Int, Int, Int, Int)], options: Str, calls: [Str]) {
 test "a faint pulse gives way to a loud one an octave up, whichever came first" with scenarios {
   with_tool(() => {
     expect_calls([(40, 50, 8, 256), (300, 100, 4, 10_240)], "", [
-      "0.003710,50.000,50.000,0.000,1.920,,1,0",
+      "0.003710,50.000,50.000,0.000,1.920,,1,0,50.000,50.000,50.000,1.920",
     ])
     expect_calls([(40, 100, 4, 10_240), (240, 50, 8, 256)], "", [
-      "0.000210,50.000,50.000,0.000,1.920,,1,0",
+      "0.000210,50.000,50.000,0.000,1.920,,1,0,50.000,50.000,50.000,1.920",
     ])
   })
 }
@@ -115,7 +121,10 @@ test "a pulse three times as loud is still an echo, but one six times as loud is
     expect_calls(
       [(40, 50, 4, 1_024), (400, 50, 4, 3_072), (1_200, 50, 4, 1_024), (400, 50, 4, 6_144)],
       "--echo-window 5ms",
-      ["0.000210,50.000,50.000,0.000,0.960,,0,1", "0.013210,50.000,50.000,0.000,0.960,13.000,1,0"],
+      [
+        "0.000210,50.000,50.000,0.000,0.960,,0,1,50.000,50.000,50.000,0.960",
+        "0.013210,50.000,50.000,0.000,0.960,13.000,1,0,50.000,50.000,50.000,0.960",
+      ],
     )
   })
 }
@@ -132,9 +141,69 @@ test "a loud call takes over what a faint one had taken in, and has windows of i
         (300, 50, 4, 768),
       ],
       "--echo-window 6ms",
-      ["0.000240,12.500,12.500,0.000,1.920,,0,0", "0.011610,50.000,50.000,0.000,0.960,11.370,2,1"],
+      [
+        "0.000240,12.500,12.500,0.000,1.920,,0,0,12.500,12.500,12.500,1.920",
+        "0.011610,50.000,50.000,0.000,0.960,11.370,2,1,50.000,50.000,50.000,0.960",
+      ],
     )
   })
+}
+
+// A square wave that first rises at the sample `at`, and makes dots of just these spans.
+data Burst { at: Int, spans: List<Int>, height: Int = 5_120 }
+
+fn burst(at: Int, spans: [Int]) -> Burst { Burst { at, spans: copy spans } }
+
+fn tone(at: Int, dots: Int, span: Int) -> Burst { burst(at, List.filled(dots, span)) }
+
+fn sound_of(bursts: [Burst], silence: Int = 30) -> List<u8> {
+  var samples = List<i16>()
+  for Burst { at, spans, height } in bursts {
+    (low, high) = (i16(20_560 - height), i16(20_560 + height))
+    samples.grow_to(at - 4, 20_560)
+    samples.grow_by(4, low)
+    for span in spans {
+      for k in 0..8 {
+        cycle = span * (k + 1) / 8 - span * k / 8
+        samples.grow_by(cycle / 2, high)
+        samples.grow_by(cycle - cycle / 2, low)
+      }
+    }
+
+    samples.grow_by(2, high)
+  }
+
+  samples.grow_by(silence, 20_560)
+  raw_bytes(samples)
+}
+
+fn expect_lines(bursts: [Burst], options: Str, first: Str, rest: [Str]) {
+  with_tool(() => {
+    expect run_command("--raw --rate 200000 {options}", input: sound_of(bursts))
+      == CommandResult { stdout: first + rest.map(line => "-,{line}\n").join("") }
+  })
+}
+
+test "a call's shape comes from its own dots, and not from its echo's" with scenarios {
+  call = burst(40, [40, 36, 32, 33, 32, 32, 33, 32, 32, 34, 35, 40])
+  expect_lines([call, Burst { ..tone(900, 10, 30), height: 2_048 }], "", header, [
+    "0.000200,40.000,40.000,0.000,2.055,,0,1,50.000,40.000,49.230,1.300",
+  ])
+}
+
+test "a tie takes the later stretch, a steep call goes by its lowest dot, and a gap ends a stretch"
+    with scenarios {
+  bursts = [
+    burst(40, [40, 40, 40, 40, 40, 50, 50, 50, 50, 56]),
+    burst(1_040, [40, 40, 40, 40, 39, 48]),
+    tone(1_840, 4, 40),
+    tone(2_100, 4, 40),
+  ]
+  expect_lines(bursts, "--echo-window 0ms", header, [
+    "0.000200,40.000,28.571,-5.012,2.280,,0,0,40.000,28.571,32.000,1.000",
+    "0.005200,40.000,33.333,-5.398,1.235,5.000,0,0,41.025,33.333,33.333,0.995",
+    "0.009200,40.000,40.000,0.000,2.100,4.000,0,0,40.000,40.000,40.000,0.800",
+  ])
 }
 
 test "a file that can't be read doesn't stop the others" with scenarios {
@@ -338,7 +407,8 @@ test "a recording with no samples is an error, and the next is still read" with 
     write_file("good.wav", riff([chunk("fmt ", format(196_608)), chunk("data", sound)]))
     expect run_command("dead.wav good.wav") == CommandResult {
       exit_code: 1,
-      stdout: header + "good.wav,0.000172,49.152,49.152,0.000,0.976,,0,0\n",
+      stdout: header
+        + "good.wav,0.000172,49.152,49.152,0.000,0.976,,0,0,49.152,49.152,49.152,0.976\n",
       stderr: "batzc: dead.wav: {no_samples}\n",
     }
 
@@ -397,7 +467,8 @@ test "a float that isn't a number is an error, after the calls that follow it" w
     write_file("float.wav", float_wav(bits, 196_608))
     expect run_command("float.wav") == CommandResult {
       exit_code: 1,
-      stdout: header + "float.wav,0.000172,49.152,49.152,0.000,0.813,,0,0\n",
+      stdout: header
+        + "float.wav,0.000172,49.152,49.152,0.000,0.813,,0,0,49.152,49.152,49.152,0.813\n",
       stderr: "batzc: float.wav: {not_a_number}\n",
     }
 

@@ -2,12 +2,14 @@
 import csv
 import ./dots { Dot }
 import ./folding { Call, Tally }
-import ./frequency { Rate, Span, hertz }
+import ./frequency { Rate, Span, hertz, micros_in }
+import ./shape { Shape }
 
 part proofs/report
 
 pub const call_header =
   "file,time_s,start_khz,end_khz,slope_khz_per_ms,duration_ms,interval_ms,harmonics,echoes"
+    + ",max_khz,min_khz,char_khz,flat_ms"
 
 pub const dot_header = "file,time_s,khz"
 
@@ -31,6 +33,16 @@ spec fn first_cells(name_cell: [u8], rate: Rate, time: Size) -> [u8] {
     + ['.']
     + zero_padded(time % rate * 1_000_000 / rate, 6)
     + [',']
+}
+
+spec fn shape_cells(shape: Shape) -> [u8] {
+  thousandths(shape.max_hz)
+    + [',']
+    + thousandths(shape.min_hz)
+    + [',']
+    + thousandths(shape.char_hz)
+    + [',']
+    + thousandths(shape.flat_micros)
 }
 
 pub spec fn line_of_dot(name_cell: [u8], rate: Rate, dot: Dot) -> [u8] {
@@ -62,6 +74,8 @@ pub spec fn line_of_call(name_cell: [u8], rate: Rate, call: Tally, previous: Siz
     + signed_decimal(call.harmonics)
     + [',']
     + signed_decimal(call.echoes)
+    + [',']
+    + shape_cells(Shape.of(pulse, rate))
     + ['\n']
 }
 
@@ -121,12 +135,14 @@ pub fn Report.add_call(edit self, edit out: List<u8>, call: Call) {
   add_cell(edit out, start_hz)
   add_cell(edit out, end_hz)
   add_cell(edit out, hz_per_ms)
-  add_cell(edit out, @micros(duration))
+  add_cell(edit out, micros_in(duration, @rate))
   if replace(edit @previous_start, pulse.start) is some(previous) {
-    add_thousandths(edit out, @micros(pulse.start - previous))
+    add_thousandths(edit out, micros_in(pulse.start - previous, @rate))
   }
 
-  out.extend(",{call.harmonics},{call.echoes}\n")
+  out.extend(",{call.harmonics},{call.echoes},")
+  add_shape(edit out, Shape.of(pulse, @rate))
+  out.push('\n')
 }
 
 // Adds a line to `out`.
@@ -156,6 +172,15 @@ fn Report.move_to_second(edit self, second: Size) {
 
   @second_start = second * @rate
   @line_start = "{@name_cell},{second}."
+}
+
+fn add_shape(edit out: List<u8>, shape: Shape) {
+  claim out == old out + shape_cells(shape)
+
+  add_cell(edit out, shape.max_hz)
+  add_cell(edit out, shape.min_hz)
+  add_cell(edit out, shape.char_hz)
+  add_thousandths(edit out, shape.flat_micros)
 }
 
 fn add_cell(edit out: List<u8>, count: Int) {
@@ -198,11 +223,4 @@ inline fn digits(n: Int) -> u64 {
   claim holds_digits(result, n)
 
   digit_table.words[n]
-}
-
-fn Report.micros(self, samples: Int) -> Int {
-  require samples >= 0
-  claim result == samples * 1_000_000 / @rate
-
-  samples.mul_div(1_000_000, @rate, :floor) else panic("a recording is under 290,000 years long")
 }

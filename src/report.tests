@@ -25,23 +25,23 @@ fn Report.call_line(edit self, call: Call) -> Text {
 test "a line has a call's measurements, and the interval since the one before" {
   var report = Report("a.wav", 384_000)
   expect report.call_line(Call { ..sweep(3_840, 1_920, 48, 64), harmonics: 1, echoes: 2 })
-    == "a.wav,0.010000,64.000,48.000,-3.200,5.000,,1,2"
+    == "a.wav,0.010000,64.000,48.000,-3.200,5.000,,1,2,64.000,48.000,48.000,0.166"
   expect report.call_line(sweep(38_401, 1_000, 68, 67))
-    == "a.wav,0.100002,45.176,45.850,0.258,2.604,90.002,0,0"
+    == "a.wav,0.100002,45.176,45.850,0.258,2.604,90.002,0,0,45.850,45.176,45.176,0.174"
   expect report.call_line(sweep(76_801, 1_000, 67, 68))
-    == "a.wav,0.200002,45.850,45.176,-0.258,2.604,100.000,0,0"
+    == "a.wav,0.200002,45.850,45.176,-0.258,2.604,100.000,0,0,45.850,45.176,45.176,0.177"
 }
 
 test "a year into a feed at the highest rate, times are still exact" {
   var report = Report("-", 8_000_000)
   expect report.call_line(sweep(31_536_000 * 8_000_000 + 8, 4_000, 16, 64_000))
-    == "-,31536000.000001,4000.000,1.000,-7998.000,0.500,,0,0"
+    == "-,31536000.000001,4000.000,1.000,-7998.000,0.500,,0,0,4000.000,1.000,1.000,8.000"
 }
 
 test "a name is quoted if it has to be" {
   var report = Report("north, \"B\".wav", 384_000)
   expect report.call_line(sweep(0, 384, 64, 64))
-    == `"north, ""B"".wav",0.000000,48.000,48.000,0.000,1.000,,0,0`
+    == `"north, ""B"".wav",0.000000,48.000,48.000,0.000,1.000,,0,0,48.000,48.000,48.000,0.166`
 }
 
 type Thousandths = Decimal(3)

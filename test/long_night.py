@@ -34,12 +34,13 @@ threading.Thread(target=record, daemon=True).start()
 assert tool.stdout.readline().startswith(b"file,time_s,")
 count = 0
 for line in tool.stdout:
-    _, time, start, end, slope, duration, interval, harmonics, echoes = line.decode().split(",")
+    _, time, start, end, slope, duration, interval, harmonics, echoes, *shape = line.decode().split(",")
     assert abs(float(time) - (0.01 + count / 10)) < 0.0001, line
     assert abs(float(start) - 70) < 2 and abs(float(end) - 45) < 2, line
     assert abs(float(slope) + 5) < 0.5 and abs(float(duration) - 5) < 0.25, line
     assert interval == ("100.000" if count else ""), line
     assert (int(harmonics), int(echoes)) == (0, 2), line
+    assert shape[:3] == [start, end, end] and 0 < float(shape[3]) < 1, line
     count += 1
 
 assert tool.wait() == 0
