@@ -52,10 +52,10 @@ pub fn Stretch.hertz(self, rate: Rate) -> Int {
 expect Stretch { dots: 2, samples: 135 }.hertz(384_000) == 45_511  // Its dots average 45,513.
 expect Stretch { dots: 1 << 52, samples: 1 << 56 }.hertz(7_999_999) == 3_999_999
 
-// The whole samples in a time of up to a second.
+// The whole samples in a time of up to a minute.
 pub fn samples_in(micros: Int, rate: Rate) -> Int {
-  require 0 <= micros <= 1_000_000
-  claim 0 <= result <= rate
+  require 0 <= micros <= 60_000_000
+  claim 0 <= result <= 60 * rate and if micros <= 1_000_000 { result <= rate }
 
   micros * rate / 1_000_000
 }

@@ -22,6 +22,8 @@ pub fn Shape.of(pulse: Pulse, rate: Rate) -> Shape {
   Shape { max_hz: u32(hertz(pulse.shortest, rate)), min_hz, char_hz, flat_micros }
 }
 
+pub fn Shape.is_steep(self) -> Bool { @flat_micros < min_flat_micros }
+
 pub spec fn Shape.is_possible_at(self, rate: Rate) -> Bool {
   0 < @min_hz <= @char_hz <= @max_hz and 2 * @max_hz <= rate
 }
