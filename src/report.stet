@@ -1,9 +1,10 @@
-// Measures calls in a surveyor's units, and writes them and their dots as lines of CSV.
+// Measures calls in a surveyor's units, and writes calls, dots and passes as lines of CSV.
 import csv
 import ./dots { Dot }
 import ./folding { Call, Tally }
 import ./frequency { Rate, Span, hertz, micros_in }
 import ./shape { Shape }
+import ./summary { Summary }
 
 part proofs/report
 
@@ -12,6 +13,9 @@ pub const call_header =
     + ",max_khz,min_khz,char_khz,flat_ms"
 
 pub const dot_header = "file,time_s,khz"
+
+pub const pass_header =
+  "file,time_s,length_ms,calls,max_khz,min_khz,char_khz,flat_ms,duration_ms,interval_ms"
 
 // A count of thousandths, such as -3.200.
 spec fn thousandths(count: Int) -> [u8] {
@@ -142,6 +146,18 @@ pub fn Report.add_call(edit self, edit out: List<u8>, call: Call) {
 
   out.extend(",{call.harmonics},{call.echoes},")
   add_shape(edit out, Shape.of(pulse, @rate))
+  out.push('\n')
+}
+
+// Adds a line to `out`.
+pub fn Report.add_pass(edit self, edit out: List<u8>, pass: Summary) {
+  @begin_line(edit out, pass.start)
+  add_cell(edit out, micros_in(pass.length, @rate))
+  out.extend("{pass.calls},")
+  add_shape(edit out, pass.shape)
+  out.push(',')
+  add_cell(edit out, micros_in(pass.duration, @rate))
+  if pass.interval is some(interval) { add_thousandths(edit out, micros_in(interval, @rate)) }
   out.push('\n')
 }
 

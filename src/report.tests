@@ -44,6 +44,26 @@ test "a name is quoted if it has to be" {
     == `"north, ""B"".wav",0.000000,48.000,48.000,0.000,1.000,,0,0,48.000,48.000,48.000,0.166`
 }
 
+test "a pass's line has its numbers as a call's does, and no interval for a lone call" {
+  shape = Shape { max_hz: 71_441, min_hz: 45_176, char_hz: 46_000, flat_micros: 1_005 }
+  pass = Summary {
+    start: 384_001,
+    length: 5_760_001,
+    calls: 177,
+    shape,
+    duration: 1_921,
+    interval: 32_641,
+  }
+
+  var out = List<u8>(), report = Report("a.wav", 384_000)
+  report.add_pass(edit out, pass)
+  report.add_pass(edit out, Summary { ..pass, length: 1_921, calls: 1, interval: none })
+  expect out.utf8_lossy().lines() == [
+    "a.wav,1.000002,15000.002,177,71.441,45.176,46.000,1.005,5.002,85.002",
+    "a.wav,1.000002,5.002,1,71.441,45.176,46.000,1.005,5.002,",
+  ]
+}
+
 type Thousandths = Decimal(3)
 type Millionths = Decimal(6)
 
