@@ -162,5 +162,8 @@ pub fn Analyzer.next_call(edit self) -> Call? {
   @finder.next_call()
 }
 
+// The earliest that a call still to come from `next_call` can start. It moves on in silence too.
+pub fn Analyzer.horizon(self) -> Int { @finder.call_horizon() }
+
 // The dots that ended in the latest block, whether or not they belong to a call.
 pub fn Analyzer.latest_dots(self) -> [Dot] { @dots[..@dot_count] }

@@ -210,6 +210,26 @@ test "the size of the blocks changes nothing" (drawn: [(u8, u8, u8); 4], block_s
     == calls_in(samples, 192_000, max_block, tuning)
 }
 
+test "no call starts before an earlier horizon, which catches up in silence" (
+  drawn: [(u8, u8, u8); 4],
+  block_size: u8,
+) {
+  chirps = drawn.map(((at, from, to)) => {
+    Chirp { at: F64(at) / 20.0, length: 2.0, from: 15.0 + F64(from % 64), to: 15.0 + F64(to % 64) }
+  })
+
+  samples = recording(192_000, 19.0, chirps)
+  var analyzer = Analyzer(192_000, Tuning { ..usual, echo_micros: 3_000 }), horizon = 0
+  for block in raw_bytes(samples).chunks(2 + 2 * Int(block_size)) {
+    analyzer.add_block(block)
+    while analyzer.next_call() is some(call) { expect call.pulse.start >= horizon }
+    expect analyzer.horizon() >= horizon
+    horizon = analyzer.horizon()
+  }
+
+  expect horizon == samples.size - usual.reach(192_000)
+}
+
 // The dots of a whole recording and their loudness, found a sample at a time and with no blocks.
 fn plain_dots(samples: [i16], rate: Rate, tuning: Tuning) -> List<MeteredDot> {
   reach = max(rate / tuning.lowest / 4, 1)

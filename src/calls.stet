@@ -97,3 +97,6 @@ pub fn CallFinder.next_call(edit self) -> Call? {
   proof if call is none { few_calls_wait(@tracker, @folder) }
   call
 }
+
+// The earliest that a call still to be returned can start.
+pub fn CallFinder.call_horizon(self) -> Int { @folder.first_start() else @horizon }

@@ -278,6 +278,11 @@ pub fn Folder.next_finished(edit self, horizon: Int) -> Call? {
   call
 }
 
+// When the first of the waiting calls started.
+pub fn Folder.first_start(self) -> Size? {
+  if @size > 0 { @waiting[0].pulse.start } else { none }
+}
+
 fn remove(edit calls: [Call; capacity], edit size: Size, at: Size) {
   require at < size <= capacity
   claim size == old size - 1
