@@ -5,7 +5,9 @@ import ./definition { Sound }
 import ./dots { Dot }
 import ./folding { Call, Tally, start_apart, tallies_of }
 import ./frequency { Rate }
+import ./passes { Grouper, Limits, Member, Timing }
 import ./report { Report, last_start, lines_of_calls, lines_of_dots }
+import ./summary { Summary }
 
 part proofs/findings
 
@@ -13,11 +15,22 @@ part proofs/findings
 const piece_size = 32 * 1024
 
 const bytes_per_call = 88
+const bytes_per_pass = 72
+
+// What there's a line for.
+pub table View | header: Str {
+  calls        | report.call_header
+  dots         | report.dot_header
+  passes       | report.pass_header
+}
 
 pub type Findings {
   pub readonly report: Report,
-  pub readonly shows_dots: Bool,
+  pub readonly view: View,
   calls: List<Call> = [],
+  // The passes that are under way, and those that are complete.
+  grouper: Grouper,
+  passes: List<Summary> = [],
   // Each dot's gap from the end of the one before, and its span. In a call that's two bytes.
   dots: List<u8> = [],
   // The ends of the latest dot that was gathered, and of the latest that was printed.
@@ -31,7 +44,7 @@ pub type Findings {
   claim follow(@held_dots, @printed_until) and @gathered_until == end_of(@held_dots, @printed_until)
   claim @printed_until >= 0 and @report.previous_start == last_start(@printed_calls)
   claim @printed_until == end_of(@printed_dots, 0) and start_apart(@all_calls(), 1)
-  claim if @shows_dots { @calls.is_empty() } else { @held_dots.is_empty() }
+  claim (@view is :calls or @calls.is_empty()) and (@view is :dots or @held_dots.is_empty())
 
 // The dots and the calls that have been gathered, whether or not they've been printed yet.
 pub spec fn Findings.all_dots(self) -> [Dot] { @printed_dots + @held_dots }
@@ -39,7 +52,7 @@ pub spec fn Findings.all_dots(self) -> [Dot] { @printed_dots + @held_dots }
 pub spec fn Findings.all_calls(self) -> [Tally] { @printed_calls + tallies_of(@calls) }
 
 spec fn Findings.lines_of(self, dots: [Dot], calls: [Tally]) -> [u8] {
-  if @shows_dots {
+  if @view is :dots {
     lines_of_dots(@report.name_cell, @report.rate, dots)
   } else {
     lines_of_calls(@report.name_cell, @report.rate, calls)
@@ -56,29 +69,31 @@ pub spec fn Findings.is_new(self) -> Bool {
 
 // What it shows is all that the definition finds in the sound.
 pub spec fn Findings.are_of(self, sound: Sound) -> Bool {
-  if @shows_dots { @all_dots() == sound.dots() } else { @all_calls() == sound.calls() }
+  if @view is :dots { @all_dots() == sound.dots() } else { @all_calls() == sound.calls() }
 }
 
 // It prints the same kind of line as it did, for the same recording.
 pub spec fn Findings.is_like(self, was: Findings) -> Bool {
-  @shows_dots == was.shows_dots
+  @view == was.view
     and @report.name_cell == was.report.name_cell
     and @report.rate == was.report.rate
 }
 
-pub fn Findings.new(name: Str, rate: Rate, shows_dots: Bool) -> Findings {
-  claim result.shows_dots == shows_dots and result.report.rate == rate
+pub fn Findings.new(name: Str, rate: Rate, view: View, timing: Timing) -> Findings {
+  claim result.view == view and result.report.rate == rate
   claim result.report.name_cell == report.cell_of(name) and result.is_new()
 
-  Findings { report: Report(name, rate), shows_dots }
+  Findings { report: Report(name, rate), view, grouper: Grouper(Limits(timing, rate)) }
 }
 
 // About how many bytes are waiting to be printed.
-pub fn Findings.size(self) -> Int { bytes_per_call * @calls.size + @dots.size }
+pub fn Findings.size(self) -> Int {
+  bytes_per_call * @calls.size + bytes_per_pass * @passes.size + @dots.size
+}
 
 // Takes what the latest block gave. The calls are taken even if they aren't shown, to make room.
 pub fn Findings.gather(edit self, edit analyzer: Analyzer) {
-  proved require if @shows_dots {
+  proved require if @view is :dots {
     @all_dots() + analyzer.latest_dots() == analyzer.sound().dots()
   } else {
     @all_calls() == analyzer.reported()
@@ -88,27 +103,35 @@ pub fn Findings.gather(edit self, edit analyzer: Analyzer) {
   claim analyzer.has_room() and analyzer.is_finished() == (old analyzer).is_finished()
   claim analyzer.sound() == (old analyzer).sound()
   claim @is_like(old self) and @printed_lines() == (old self).printed_lines()
-  claim if @shows_dots {
+  claim if @view is :dots {
     @all_dots() == (old self).all_dots() + (old analyzer).latest_dots()
   }
 
-  claim if not @shows_dots and (old self).all_calls() == (old analyzer).reported() {
+  claim if @view is :calls and (old self).all_calls() == (old analyzer).reported() {
     @all_calls() == analyzer.reported()
   }
 
   claim if analyzer.is_finished() { analyzer.reported() == analyzer.sound().calls() }
 
   while analyzer.next_call() is some(call) {
-    invariant if @shows_dots {
+    invariant if @view is :dots {
       @calls.is_empty()
     } else if (old self).all_calls() == (old analyzer).reported() {
       @all_calls() == analyzer.reported()
     }
 
-    if not @shows_dots { @calls.push(call) }
+    match @view {
+      :calls => @calls.push(call)
+      :dots => {}
+      :passes => @grouper.add(Member.of(call.pulse, @report.rate))
+    }
   }
 
-  if not @shows_dots { return }
+  if @view is :passes {
+    for pass in @grouper.take_finished(analyzer.horizon()) { @passes.push(Summary.of(pass)) }
+  }
+
+  if @view is not :dots { return }
   for dot in analyzer.latest_dots() {
     invariant follow(@held_dots, @printed_until)
       and @gathered_until == end_of(@held_dots, @printed_until)
@@ -152,6 +175,11 @@ pub fn Findings.print(edit self, edit buffer: LineBuffer) {
     if lines.size >= piece_size { write(edit lines) }
   }
 
+  for pass in @passes {
+    @report.add_pass(edit lines, pass)
+    if lines.size >= piece_size { write(edit lines) }
+  }
+
   var at = 0
   spec var count = 0
   while at < @dots.size {
@@ -172,6 +200,7 @@ pub fn Findings.print(edit self, edit buffer: LineBuffer) {
 
   if not lines.is_empty() { write(edit lines) }
   @calls.clear()
+  @passes.clear()
   @dots.clear()
   @held_dots = proof_only([])
 }

@@ -6,9 +6,10 @@ import system
 import ./analyzer { Analyzer, Tuning }
 import ./definition { Sound }
 import ./detector
-import ./findings { Findings, LineBuffer, written }
+import ./findings { Findings, LineBuffer, View, written }
 import ./frequency { Lowest, Rate }
 import ./high_pass { Amplitude }
+import ./passes { Timing }
 import ./pcm { Channel }
 import ./recording { Damage, Recording }
 import ./report
@@ -19,25 +20,44 @@ import ./wav
 const max_held_bytes = 1 << 20
 
 type EchoWindow = Duration where 0ms <= it <= 100ms, "has to be from 0ms to 100ms"
+type PassTime = Duration where 0ms <= it <= 60s, "has to be from 0ms to 60s"
 
 // Measures the bat calls in ultrasonic recordings, and prints them as CSV.
 data Options {
   files: List<cli.FileOrDash>,     // recordings to read (standard input if there are none)
   dots: Bool,                      // print the zero-crossing view, and not the calls
+  passes: Bool,                    // print a line for each pass, and not for each call
   raw: Bool,                       // read bare 16-bit little-endian samples, and not WAV
   rate: Rate?,                     // the true sample rate, for raw or time-expanded sound
   channel: Channel = 1,            // the channel to analyze
   threshold: Amplitude = 100,      // ignore sound that's no louder than this, out of 32767
   lowest: Lowest = 8_000,          // ignore sound below this frequency
   echo_window: EchoWindow = 30ms,  // fold echoes that are delayed by up to this long
-} where not raw or rate is not none, "--raw needs --rate"
+  pass_gap: PassTime = 1s,         // the longest from one call of a pass to the next
+  pass_length: PassTime = 15s,     // the longest from a pass's first call to its last
+}
+  where not raw or rate is not none, "--raw needs --rate",
+    not (passes and dots), "--passes can't be used with --dots"
 
 Options is cli.Cli {
-  files as "FILE", rate as "--rate HZ", lowest as "--lowest HZ", echo_window as "--echo-window TIME"
+  files as "FILE",
+  rate as "--rate HZ",
+  lowest as "--lowest HZ",
+  echo_window as "--echo-window TIME",
+  pass_gap as "--pass-gap TIME",
+  pass_length as "--pass-length TIME"
 }
 
 fn Options.tuning(self) -> Tuning {
   Tuning { threshold: @threshold, lowest: @lowest, echo_micros: @echo_window.micros() }
+}
+
+fn Options.timing(self) -> Timing {
+  Timing { gap_micros: @pass_gap.micros(), length_micros: @pass_length.micros() }
+}
+
+fn Options.view(self) -> View {
+  if @dots { :dots } else if @passes { :passes } else { :calls }
 }
 
 // A sound recording that the options don't fit.
@@ -137,7 +157,7 @@ fn analyze(
   take delivery: Delivery,
 ) {
   proved require options.fit(recording), recording.passed == [], findings.is_new()
-  proved require findings.shows_dots == options.dots, findings.report.rate == recording.layout.rate
+  proved require findings.view == options.view(), findings.report.rate == recording.layout.rate
   claim recording.is_like(old recording) and findings.is_like(old findings)
   claim written() == findings.printed_lines()
   claim if old delivery is :print(_) {
@@ -170,7 +190,7 @@ fn analyze(
       invariant recording.is_like(old recording) and findings.is_like(old findings)
       invariant recording.has_checked(options.channel)
       invariant analyzer.sound() == options.sound_in(recording, recording.passed)
-      invariant if findings.shows_dots {
+      invariant if findings.view is :dots {
         findings.all_dots() == analyzer.sound().dots()
       } else {
         findings.all_calls() == analyzer.reported()
@@ -213,7 +233,7 @@ fn analyze_in_turn(name: Str, path: Path?, options: Options) -> u8 {
 
   {
     var recording = open(path, options)
-    var findings = Findings(name, recording.layout.rate, options.dots)
+    var findings = Findings(name, recording.layout.rate, options.view(), options.timing())
     analyze(edit recording, options, edit findings, :print(LineBuffer()))
     recording.close()
   } catch failure {
@@ -246,7 +266,7 @@ fn analyze_ahead(file: cli.FileOrDash, options: Options, max_held: Size) -> Find
 
   {
     var recording = open(file.path(), options)
-    var findings = Findings(file.text(), recording.layout.rate, options.dots)
+    var findings = Findings(file.text(), recording.layout.rate, options.view(), options.timing())
     analyze(edit recording, options, edit findings, :hold(max_held))
     recording.close()
     findings
@@ -361,7 +381,7 @@ fn run(max_held: Size) -> u8 {
   }
 
   options = cli.read<Options>("batzc") catch e { return cli.report(e) }
-  Console.print(if options.dots { report.dot_header } else { report.call_header })
+  Console.print(options.view().header)
   if options.files.is_empty() {
     analyze_in_turn("-", none, options)
   } else {
