@@ -284,6 +284,44 @@ test "a damaged recording gives its passes and its error, and no pass spans two"
   })
 }
 
+test "a live pass is printed once no call can join it or an earlier pass, though silence follows"
+    with scenarios {
+  // Calls may join the first pass until the sample 3,040, and the second until 2,540.
+  feed = sound_of([tone(40, 5, 40), tone(540, 7, 32), tone(1_040, 5, 40)], 4_000)
+  with_tool(() => {
+    process = start_command("--raw --rate 200000 --passes --echo-window 0ms --pass-gap 10ms")
+    process.type_bytes(feed[..2 * 3_046])  // The filter is six samples behind.
+    scenarios.wait(1s)
+    expect process.stdout() == pass_header
+
+    process.type_bytes(feed[2 * 3_046..2 * 3_047])
+    expected = pass_header
+      + "-,0.000200,6.000,2,40.000,40.000,40.000,1.000,1.000,5.000\n"
+      + "-,0.002700,1.120,1,50.000,50.000,50.000,1.120,1.120,\n"
+    expect becomes_true(1s, () => process.stdout() == expected)
+
+    process.close_input()
+    expect process.wait_for_exit(1s) == 0 and process.stdout() == expected
+  })
+}
+
+test "a live pass waits for a call that began in time, however long that takes to be reported"
+    with scenarios {
+  // The second call begins at the last moment, lasts 20 ms, and then waits for echoes.
+  feed = sound_of([tone(40, 5, 40), tone(2_040, 100, 40)], 3_000)
+  piece_size = each(101, 2_000)
+  with_tool(() => {
+    process = start_command("--raw --rate 200000 --passes --echo-window 5ms --pass-gap 10ms")
+    for piece in feed.chunks(piece_size) {
+      process.type_bytes(piece)
+      scenarios.wait(1ms)
+    }
+
+    expect process.stdout()
+      == pass_header + "-,0.000200,30.000,2,40.000,40.000,40.000,1.000,1.000,10.000\n"
+  })
+}
+
 test "a wrong option for passes is named" with scenarios {
   with_tool(() => {
     for (options, name) in [

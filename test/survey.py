@@ -46,7 +46,7 @@ with tempfile.TemporaryDirectory() as folder:
 
     bats = [f"bat{random.randrange(10)}" for _ in range(60)]
     names = bats[:20] + ["whine", "quiet", "empty", "cut"] + bats[20:40] + ["feed", "gone"] + bats[40:]
-    for options in [[], ["--dots"]]:
+    for options in [[], ["--dots"], ["--passes"]]:
         alone = {name: run(options, [name]).stdout.split(b"\n", 1) for name in set(names)}
         assert all(lines or name == "quiet" for name, (_, lines) in alone.items())
         together = run(options, names)
