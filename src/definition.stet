@@ -56,6 +56,31 @@ pub proof fn spans_are_measured(sound: Sound) {
   )
 }
 
+// A call's highest and lowest frequencies are those of dots within it. Its flat part is dots within
+// it too, and lasts the whole samples from one crossing to another, eight on for each dot.
+pub proof fn shapes_are_measured(sound: Sound) {
+  require sound.samples.size < 1 << 56
+  claim every call in sound.calls() { call.pulse.is_shaped_by(sound.metered_dots()) }
+  claim every call in sound.calls() { pulses.is_measured_in(call.pulse.flat, sound.crossings()) }
+
+  dots.dots_are_measured(
+    sound.crossings(),
+    sound.tuning.longest_span(sound.rate),
+    sound.crossings().size,
+  )
+  pulses.pulses_are_shaped_by_dots(sound.metered_dots(), sound.rate, sound.dots().size)
+  folding.calls_come_from_pulses(
+    sound.pulses(),
+    Windows(sound.tuning.echo_micros, sound.rate),
+    sound.pulses().size,
+  )
+  prove every call in sound.calls() {
+    pulses.is_measured_in(call.pulse.flat, sound.crossings())
+  } by {
+    pulses.flat_part_is_measured(call.pulse, sound.metered_dots(), sound.crossings())
+  }
+}
+
 // A steady tone that measures no lower than `lowest` gives a dot for every eight cycles.
 pub proof fn tones_are_heard(sound: Sound) {
   spec times = sound.crossings()

@@ -45,6 +45,7 @@ pub data Stretch { dots: Size, samples: Int }
 pub fn Stretch.hertz(self, rate: Rate) -> Int {
   claim result * @samples <= cycles_per_dot * @dots * rate < (result + 1) * @samples
   claim 0 <= result and 2 * result <= rate
+  claim never panics
 
   Int(i128(cycles_per_dot * @dots) * rate / @samples)
 }
@@ -64,8 +65,9 @@ expect samples_in(500, 384_000) == 192
 
 // The whole microseconds that some samples last.
 pub fn micros_in(samples: Int, rate: Rate) -> Int {
-  require samples >= 0
-  claim result == samples * 1_000_000 / rate
+  require 0 <= samples <= max_end
+  claim result == samples * 1_000_000 / rate and 0 <= result <= 125 * samples
+  claim never panics
 
   samples.mul_div(1_000_000, rate, :floor) else panic("a recording is under 290,000 years long")
 }

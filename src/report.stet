@@ -40,6 +40,7 @@ spec fn first_cells(name_cell: [u8], rate: Rate, time: Size) -> [u8] {
 }
 
 spec fn shape_cells(shape: Shape) -> [u8] {
+  opaque
   thousandths(shape.max_hz)
     + [',']
     + thousandths(shape.min_hz)
@@ -56,6 +57,12 @@ pub spec fn line_of_dot(name_cell: [u8], rate: Rate, dot: Dot) -> [u8] {
 
 // `previous` is when the call before it started.
 pub spec fn line_of_call(name_cell: [u8], rate: Rate, call: Tally, previous: Size?) -> [u8] {
+  opaque
+  call_cells(name_cell, rate, call, previous) + shape_cells(Shape.of(call.pulse, rate)) + ['\n']
+}
+
+// The cells that come before a call's shape.
+spec fn call_cells(name_cell: [u8], rate: Rate, call: Tally, previous: Size?) -> [u8] {
   opaque
   pulse = call.pulse
   duration = pulse.end - pulse.start
@@ -79,8 +86,6 @@ pub spec fn line_of_call(name_cell: [u8], rate: Rate, call: Tally, previous: Siz
     + [',']
     + signed_decimal(call.echoes)
     + [',']
-    + shape_cells(Shape.of(pulse, rate))
-    + ['\n']
 }
 
 pub spec fn lines_of_dots(name_cell: [u8], rate: Rate, dots: [Dot]) -> [u8] {
@@ -145,6 +150,7 @@ pub fn Report.add_call(edit self, edit out: List<u8>, call: Call) {
   }
 
   out.extend(",{call.harmonics},{call.echoes},")
+  prove out == old out + call_cells(@name_cell, @rate, call.tally(), old @previous_start)
   add_shape(edit out, Shape.of(pulse, @rate))
   out.push('\n')
 }

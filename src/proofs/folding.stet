@@ -9,6 +9,14 @@ proof fn unrelated_calls_stay(reported: [Tally], waiting: [Tally], pulse: Pulse,
 
   filter_none(reported, call => is_cause(pulse, call.pulse, windows))
   filter_all(reported, call => not is_cause(pulse, call.pulse, windows))
+  prove every call in reported { not is_cause(call.pulse, pulse, windows) }
+  prove caused_by(pulse, reported + waiting, windows) == caused_by(pulse, waiting, windows)
+  prove spared_by(pulse, reported + waiting, windows)
+    == reported + spared_by(pulse, waiting, windows)
+  prove (reported + waiting).find_where(call => is_cause(call.pulse, pulse, windows))
+    == waiting
+      .find_where(call => is_cause(call.pulse, pulse, windows))
+      .map(at => reported.size + at)
 }
 
 proof fn later_pulses_change_nothing(
