@@ -4,7 +4,7 @@ import ./dots { Dot }
 import ./folding { Call, Tally }
 import ./frequency { Rate, Span, hertz, micros_in }
 import ./shape { Shape }
-import ./summary { Summary }
+import ./summary { Figures, Summary }
 
 part proofs/report
 
@@ -39,15 +39,15 @@ spec fn first_cells(name_cell: [u8], rate: Rate, time: Size) -> [u8] {
     + [',']
 }
 
-spec fn shape_cells(shape: Shape) -> [u8] {
+spec fn shape_cells(max_hz: Int, min_hz: Int, char_hz: Int, flat_micros: Int) -> [u8] {
   opaque
-  thousandths(shape.max_hz)
+  thousandths(max_hz)
     + [',']
-    + thousandths(shape.min_hz)
+    + thousandths(min_hz)
     + [',']
-    + thousandths(shape.char_hz)
+    + thousandths(char_hz)
     + [',']
-    + thousandths(shape.flat_micros)
+    + thousandths(flat_micros)
 }
 
 pub spec fn line_of_dot(name_cell: [u8], rate: Rate, dot: Dot) -> [u8] {
@@ -58,7 +58,10 @@ pub spec fn line_of_dot(name_cell: [u8], rate: Rate, dot: Dot) -> [u8] {
 // `previous` is when the call before it started.
 pub spec fn line_of_call(name_cell: [u8], rate: Rate, call: Tally, previous: Size?) -> [u8] {
   opaque
-  call_cells(name_cell, rate, call, previous) + shape_cells(Shape.of(call.pulse, rate)) + ['\n']
+  shape = Shape.of(call.pulse, rate)
+  call_cells(name_cell, rate, call, previous)
+    + shape_cells(shape.max_hz, shape.min_hz, shape.char_hz, shape.flat_micros)
+    + ['\n']
 }
 
 // The cells that come before a call's shape.
@@ -86,6 +89,25 @@ spec fn call_cells(name_cell: [u8], rate: Rate, call: Tally, previous: Size?) ->
     + [',']
     + signed_decimal(call.echoes)
     + [',']
+}
+
+pub spec fn line_of_pass(name_cell: [u8], rate: Rate, pass: Figures) -> [u8] {
+  opaque
+  first_cells(name_cell, rate, pass.start)
+    + thousandths(pass.length * 1_000_000 / rate)
+    + [',']
+    + signed_decimal(pass.calls)
+    + [',']
+    + shape_cells(pass.max_hz, pass.min_hz, pass.char_hz, pass.flat_micros)
+    + [',']
+    + thousandths(pass.duration * 1_000_000 / rate)
+    + [',']
+    + (if pass.interval is some(interval) { thousandths(interval * 1_000_000 / rate) } else { [] })
+    + ['\n']
+}
+
+pub spec fn lines_of_passes(name_cell: [u8], rate: Rate, passes: [Figures]) -> [u8] {
+  passes.flat_map(pass => line_of_pass(name_cell, rate, pass))
 }
 
 pub spec fn lines_of_dots(name_cell: [u8], rate: Rate, dots: [Dot]) -> [u8] {
@@ -157,6 +179,9 @@ pub fn Report.add_call(edit self, edit out: List<u8>, call: Call) {
 
 // Adds a line to `out`.
 pub fn Report.add_pass(edit self, edit out: List<u8>, pass: Summary) {
+  claim never panics
+  claim out == old out + line_of_pass(@name_cell, @rate, pass.figures())
+
   @begin_line(edit out, pass.start)
   add_cell(edit out, micros_in(pass.length, @rate))
   out.extend("{pass.calls},")
@@ -197,7 +222,7 @@ fn Report.move_to_second(edit self, second: Size) {
 }
 
 fn add_shape(edit out: List<u8>, shape: Shape) {
-  claim out == old out + shape_cells(shape)
+  claim out == old out + shape_cells(shape.max_hz, shape.min_hz, shape.char_hz, shape.flat_micros)
 
   add_cell(edit out, shape.max_hz)
   add_cell(edit out, shape.min_hz)
