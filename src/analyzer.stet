@@ -78,7 +78,7 @@ spec fn Analyzer.division(self) -> dots.Division {
 
 pub fn Analyzer.new(rate: Rate, tuning: Tuning) -> Analyzer {
   require tuning.suits(rate)
-  claim result.has_room() and not result.is_finished()
+  claim result.has_room() and not result.is_finished() and result.horizon() == 0
   claim result.sound() == Sound { samples: [], rate, tuning } and result.reported() == []
 
   Analyzer {
@@ -99,7 +99,7 @@ pub fn Analyzer.add_block(edit self, sound: [u8]) {
   claim @sound()
     == Sound { ..(old self).sound(), samples: (old self).sound().samples + samples_of(sound) }
   claim @sound().dots() == (old self).sound().dots() + @latest_dots()
-  claim @reported() == (old self).reported()
+  claim @reported() == (old self).reported() and @horizon() >= (old self).horizon()
   claim never panics except [detector.clock_runs_out]
   claim never allocates
   claim never frees
@@ -134,6 +134,7 @@ pub fn Analyzer.finish(edit self) {
   proved require @has_room()
   claim @is_finished() and @latest_dots() == []
   claim @sound() == (old self).sound() and @reported() == (old self).reported()
+  claim @horizon() >= (old self).horizon()
   claim never panics
   claim never allocates
   claim never frees
@@ -149,6 +150,11 @@ pub fn Analyzer.next_call(edit self) -> Call? {
   claim @reported()
     == (old self).reported() + if result is some(call) { [call.tally()] } else { [] }
   claim if result is none { @has_room() }
+
+  // The horizon never passes a call that's still to come.
+  claim @horizon() >= (old self).horizon()
+  claim if result is some(call) { call.pulse.start == (old self).horizon() }
+  claim if result is none and @is_finished() { @horizon() == Int.max_value() }
 
   // Each starts after those before it, so none comes twice.
   claim folding.start_apart(@reported(), 1)

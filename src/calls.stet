@@ -35,7 +35,7 @@ spec fn follows(tracker: Tracker, dots: [MeteredDot], count: Int) -> Bool {
 pub fn CallFinder.new(rate: Rate, echo_micros: EchoMicros) -> CallFinder {
   claim result.dots == [] and result.tracker.rate == rate and result.tracker.dots_from == 0
   claim result.folder.windows == Windows(echo_micros, rate)
-  claim result.folder.size == 0 and result.folder.reported == []
+  claim result.folder.size == 0 and result.folder.reported == [] and result.call_horizon() == 0
 
   CallFinder { tracker: Tracker(rate), folder: Folder(Windows(echo_micros, rate)) }
 }
@@ -47,8 +47,11 @@ pub fn CallFinder.add(edit self, added: [MeteredDot], dot_horizon: Int) {
   claim @dots == old @dots + added and @tracker.dots_from == dot_horizon
   claim @tracker.rate == old @tracker.rate and @folder.windows == old @folder.windows
   claim @folder.reported == old @folder.reported
+  claim @call_horizon() >= (old self).call_horizon()
   claim never panics
 
+  spec from = @call_horizon()
+  proof first_call_is_earliest(@tracker, @folder)
   proof pulses.later_dots_change_nothing(@dots, added, @tracker.rate, @dots.size)
   @dots = proof_only(@dots + added)
   for i, dot in added {
@@ -57,6 +60,7 @@ pub fn CallFinder.add(edit self, added: [MeteredDot], dot_horizon: Int) {
       == if i == 0 { old @tracker.dots_from } else { added[i - 1].dot.end() }
     invariant are_in_step(@tracker, @folder)
     invariant @folder.windows == old @folder.windows and @folder.reported == old @folder.reported
+    invariant @folder.waits_from(from) and @tracker.earliest() >= from
     invariant @folder.size + @tracker.open_count() + added.size - i <= folding.capacity
 
     proof given_pulses_are_few(@tracker)
@@ -67,6 +71,7 @@ pub fn CallFinder.add(edit self, added: [MeteredDot], dot_horizon: Int) {
     invariant @tracker.rate == old @tracker.rate and follows(@tracker, @dots, @dots.size)
     invariant @tracker.dots_from <= dot_horizon and are_in_step(@tracker, @folder)
     invariant @folder.windows == old @folder.windows and @folder.reported == old @folder.reported
+    invariant @folder.waits_from(from) and @tracker.earliest() >= from
     invariant @folder.size + @tracker.open_count() <= folding.capacity
     decreases @tracker.open_count()
 
@@ -84,6 +89,12 @@ pub fn CallFinder.next_call(edit self) -> Call? {
   claim @folder.reported
     == old @folder.reported + if result is some(call) { [call.tally()] } else { [] }
   claim start_apart(@folder.reported, 1)
+  claim @call_horizon() >= (old self).call_horizon()
+  claim if result is some(call) { call.pulse.start == (old self).call_horizon() }
+  claim if result is none and @tracker.dots_from == Int.max_value() {
+    @call_horizon() == Int.max_value()
+  }
+
   claim if result is none { @folder.size <= max_left_waiting }
   claim if result is none and @tracker.dots_from == Int.max_value() {
     all = tracked(@dots, @tracker.rate, @dots.size).ended(@tracker.rate).pulses
@@ -92,6 +103,7 @@ pub fn CallFinder.next_call(edit self) -> Call? {
 
   claim never panics
 
+  proof first_call_is_earliest(@tracker, @folder)
   call = @folder.next_finished(@horizon)
   proof calls_are_in_order(@tracker, @folder)
   proof if call is none { few_calls_wait(@tracker, @folder) }

@@ -174,6 +174,11 @@ pub spec fn tallies_of(calls: [Call]) -> [Tally] { calls.map(call => call.tally(
 // The calls that are waiting.
 pub spec fn Folder.tallies(self) -> [Tally] { tallies_of(@waiting[..@size]) }
 
+// None of them started before this time.
+pub spec fn Folder.waits_from(self, time: Int) -> Bool {
+  every i in 0..@size { @waiting[i].pulse.start >= time }
+}
+
 pub fn Folder.new(windows: Windows) -> Folder {
   claim result.windows == windows and result.size == 0 and result.horizon == 0
   claim result.taken == [] and result.reported == []
@@ -199,6 +204,10 @@ pub fn Folder.add(edit self, pulse: Pulse) {
   claim never panics
   claim @reported == old @reported and @windows == old @windows and @horizon == old @horizon
   claim @taken == old @taken + [pulse] and @size <= old @size + 1
+
+  claim every time: Int {
+    if (old self).waits_from(time) and pulse.start >= time { @waits_from(time) }
+  }
 
   // A pulse that no waiting call caused is accepted.
   claim if every i in 0..old @size { folds_as((old @waiting)[i].pulse, pulse, @windows) is none } {
@@ -228,6 +237,10 @@ pub fn Folder.add(edit self, pulse: Pulse) {
   for i in reverse 0..@size {
     invariant every j in 0..@size { folds_as(@waiting[j].pulse, pulse, @windows) is none }
     invariant every j in i..@size { folds_as(pulse, @waiting[j].pulse, @windows) is none }
+    invariant every time: Int {
+      if (old self).waits_from(time) { @waits_from(time) }
+    }
+
     invariant @tallies() == before[..i] + spared_by(pulse, before[i..], @windows)
     invariant call.harmonics == total(caused_by(pulse, before[i..], @windows))
 
@@ -267,6 +280,11 @@ pub fn Folder.next_finished(edit self, horizon: Int) -> Call? {
   }
 
   claim @size == old @size - Int(result is not none)
+  claim if result is some(call) { call.pulse.start == (old self).first_start() }
+  claim every time: Int {
+    if (old self).waits_from(time) { @waits_from(time) }
+  }
+
   claim never panics
 
   @horizon = max(@horizon, horizon)

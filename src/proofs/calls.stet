@@ -66,3 +66,14 @@ proof fn calls_are_in_order(tracker: Tracker, folder: Folder) {
 
   folding.calls_are_pulses(folder.taken, folder.windows, folder.taken.size, 1)
 }
+
+proof fn first_call_is_earliest(tracker: Tracker, folder: Folder) {
+  require are_in_step(tracker, folder)
+  claim if folder.first_start() is some(first) {
+    folder.waits_from(first) and first <= tracker.earliest()
+  }
+
+  folding.calls_are_pulses(folder.taken, folder.windows, folder.taken.size, 1)
+  calls = folded(folder.taken, folder.windows, folder.taken.size)
+  prove every i in 0..folder.size { folder.tallies()[i] == calls[folder.reported.size + i] }
+}
