@@ -1,4 +1,4 @@
-// What a recording's crossings, dots, pulses and calls are, as functions of all its samples.
+// A recording's crossings, dots, pulses, calls and passes, as functions of all its samples.
 //
 // Nothing here is compiled. The analyzer is proved to give these, however its input is cut into
 // blocks, so what's proved of them here is true of what it finds.
@@ -9,6 +9,7 @@ import ./folding { Tally }
 import ./frequency { Rate, hertz }
 import ./kinship { Windows }
 import ./meter { MeteredDot }
+import ./passes { Limits, Member }
 import ./pulses { Pulse }
 
 pub spec data Sound { samples: List<i16>, rate: Rate, tuning: Tuning } where tuning.suits(rate)
@@ -31,6 +32,12 @@ pub spec fn Sound.pulses(self) -> [Pulse] {
 
 pub spec fn Sound.calls(self) -> [Tally] {
   folding.folded(@pulses(), Windows(@tuning.echo_micros, @rate), @pulses().size)
+}
+
+pub spec fn Sound.members(self) -> [Member] { passes.members_of(@calls(), @rate) }
+
+pub spec fn Sound.passes(self, limits: Limits) -> [List<Member>] {
+  passes.grouped(@members(), limits)
 }
 
 // Every span that becomes a frequency is the whole samples from a crossing to the eighth after it.

@@ -5,9 +5,9 @@ import ./definition { Sound }
 import ./dots { Dot }
 import ./folding { Call, Tally, start_apart, tallies_of }
 import ./frequency { Rate }
-import ./passes { Grouper, Limits, Member, Timing }
-import ./report { Report, last_start, lines_of_calls, lines_of_dots }
-import ./summary { Summary }
+import ./passes { Grouper, Limits, Member, Timing, members_of }
+import ./report { Report, last_start, lines_of_calls, lines_of_dots, lines_of_passes }
+import ./summary { Figures, Summary, figures_of_each }
 
 part proofs/findings
 
@@ -29,7 +29,7 @@ pub type Findings {
   pub readonly view: View,
   calls: List<Call> = [],
   // The passes that are under way, and those that are complete.
-  grouper: Grouper,
+  pub readonly grouper: Grouper,
   passes: List<Summary> = [],
   // Each dot's gap from the end of the one before, and its span. In a call that's two bytes.
   dots: List<u8> = [],
@@ -39,37 +39,65 @@ pub type Findings {
   held_dots: ProofOnly<List<Dot>> = proof_only([]),
   printed_dots: ProofOnly<List<Dot>> = proof_only([]),
   printed_calls: ProofOnly<List<Tally>> = proof_only([]),
+  printed_passes: ProofOnly<List<Figures>> = proof_only([]),
 }
   claim @dots == packed(@held_dots, @printed_until)
   claim follow(@held_dots, @printed_until) and @gathered_until == end_of(@held_dots, @printed_until)
   claim @printed_until >= 0 and @report.previous_start == last_start(@printed_calls)
   claim @printed_until == end_of(@printed_dots, 0) and start_apart(@all_calls(), 1)
   claim (@view is :calls or @calls.is_empty()) and (@view is :dots or @held_dots.is_empty())
+  claim @all_passes() == figures_of_each(@grouper.given)
+    and (@view is :passes or @passes.is_empty())
 
-// The dots and the calls that have been gathered, whether or not they've been printed yet.
+// The dots, calls and passes that have been gathered, whether or not they've been printed yet.
 pub spec fn Findings.all_dots(self) -> [Dot] { @printed_dots + @held_dots }
 
 pub spec fn Findings.all_calls(self) -> [Tally] { @printed_calls + tallies_of(@calls) }
 
-spec fn Findings.lines_of(self, dots: [Dot], calls: [Tally]) -> [u8] {
-  if @view is :dots {
-    lines_of_dots(@report.name_cell, @report.rate, dots)
-  } else {
-    lines_of_calls(@report.name_cell, @report.rate, calls)
+pub spec fn Findings.all_passes(self) -> [Figures] {
+  @printed_passes + @passes.map(pass => pass.figures())
+}
+
+spec fn Findings.lines_of(self, dots: [Dot], calls: [Tally], passes: [Figures]) -> [u8] {
+  match @view {
+    :calls => lines_of_calls(@report.name_cell, @report.rate, calls)
+    :dots => lines_of_dots(@report.name_cell, @report.rate, dots)
+    :passes => lines_of_passes(@report.name_cell, @report.rate, passes)
   }
 }
 
-pub spec fn Findings.lines(self) -> [u8] { @lines_of(@all_dots(), @all_calls()) }
+pub spec fn Findings.lines(self) -> [u8] { @lines_of(@all_dots(), @all_calls(), @all_passes()) }
 
-pub spec fn Findings.printed_lines(self) -> [u8] { @lines_of(@printed_dots, @printed_calls) }
+pub spec fn Findings.printed_lines(self) -> [u8] {
+  @lines_of(@printed_dots, @printed_calls, @printed_passes)
+}
 
 pub spec fn Findings.is_new(self) -> Bool {
-  @all_dots() == [] and @all_calls() == [] and @printed_lines() == []
+  @all_dots() == []
+    and @all_calls() == []
+    and @printed_lines() == []
+    and @grouper.taken == []
+    and @grouper.horizon == 0
 }
 
 // What it shows is all that the definition finds in the sound.
 pub spec fn Findings.are_of(self, sound: Sound) -> Bool {
-  if @view is :dots { @all_dots() == sound.dots() } else { @all_calls() == sound.calls() }
+  match @view {
+    :calls => @all_calls() == sound.calls()
+    :dots => @all_dots() == sound.dots()
+    :passes => @all_passes() == figures_of_each(sound.passes(@grouper.limits))
+  }
+}
+
+// If it shows calls or passes, it has every call that the analyzer has reported, and has ended no
+// pass too soon.
+pub spec fn Findings.has_calls_of(self, analyzer: Analyzer) -> Bool {
+  match @view {
+    :calls => @all_calls() == analyzer.reported()
+    :dots => true
+    :passes => @grouper.taken == members_of(analyzer.reported(), @report.rate)
+      and @grouper.horizon <= analyzer.horizon()
+  }
 }
 
 // It prints the same kind of line as it did, for the same recording.
@@ -77,11 +105,13 @@ pub spec fn Findings.is_like(self, was: Findings) -> Bool {
   @view == was.view
     and @report.name_cell == was.report.name_cell
     and @report.rate == was.report.rate
+    and @grouper.limits == was.grouper.limits
 }
 
 pub fn Findings.new(name: Str, rate: Rate, view: View, timing: Timing) -> Findings {
   claim result.view == view and result.report.rate == rate
   claim result.report.name_cell == report.cell_of(name) and result.is_new()
+  claim result.grouper.limits == Limits(timing, rate)
 
   Findings { report: Report(name, rate), view, grouper: Grouper(Limits(timing, rate)) }
 }
@@ -93,10 +123,9 @@ pub fn Findings.size(self) -> Int {
 
 // Takes what the latest block gave. The calls are taken even if they aren't shown, to make room.
 pub fn Findings.gather(edit self, edit analyzer: Analyzer) {
+  proved require @has_calls_of(analyzer), @report.rate == analyzer.sound().rate
   proved require if @view is :dots {
     @all_dots() + analyzer.latest_dots() == analyzer.sound().dots()
-  } else {
-    @all_calls() == analyzer.reported()
   }
 
   claim never panics
@@ -107,18 +136,17 @@ pub fn Findings.gather(edit self, edit analyzer: Analyzer) {
     @all_dots() == (old self).all_dots() + (old analyzer).latest_dots()
   }
 
-  claim if @view is :calls and (old self).all_calls() == (old analyzer).reported() {
-    @all_calls() == analyzer.reported()
+  claim @has_calls_of(analyzer)
+  claim if @view is :passes {
+    @grouper.horizon == analyzer.horizon() and @grouper.is_up_to_date()
   }
 
+  claim if @view is :passes and analyzer.is_finished() { @are_of(analyzer.sound()) }
   claim if analyzer.is_finished() { analyzer.reported() == analyzer.sound().calls() }
 
   while analyzer.next_call() is some(call) {
-    invariant if @view is :dots {
-      @calls.is_empty()
-    } else if (old self).all_calls() == (old analyzer).reported() {
-      @all_calls() == analyzer.reported()
-    }
+    invariant @has_calls_of(analyzer) and (@view is :calls or @calls.is_empty())
+    invariant @grouper.given == old @grouper.given and @grouper.limits == old @grouper.limits
 
     match @view {
       :calls => @calls.push(call)
@@ -128,7 +156,12 @@ pub fn Findings.gather(edit self, edit analyzer: Analyzer) {
   }
 
   if @view is :passes {
-    for pass in @grouper.take_finished(analyzer.horizon()) { @passes.push(Summary.of(pass)) }
+    finished = @grouper.take_finished(analyzer.horizon())
+    for i, pass in finished {
+      invariant @all_passes() == figures_of_each(old @grouper.given + finished[..i])
+
+      @passes.push(Summary.of(pass))
+    }
   }
 
   if @view is not :dots { return }
@@ -156,10 +189,13 @@ pub fn Findings.print(edit self, edit buffer: LineBuffer) {
   claim @is_like(old self)
   claim never panics
   claim @all_dots() == (old self).all_dots() and @all_calls() == (old self).all_calls()
+  claim @all_passes() == (old self).all_passes() and @grouper == old @grouper
 
   // It prints just the lines that were still owed.
   claim @printed_lines() == @lines()
   claim (old self).printed_lines() + written() == @printed_lines()
+
+  if @view is :passes { return @print_passes(edit buffer) }
 
   edit lines = buffer.bytes
   for i, call in @calls {
@@ -172,11 +208,6 @@ pub fn Findings.print(edit self, edit buffer: LineBuffer) {
     @report.add_call(edit lines, call)
     @printed_calls = proof_only(@printed_calls + [call.tally()])
     prove @printed_calls[..@printed_calls.size - 1] == old @printed_calls + tallies_of(@calls[..i])
-    if lines.size >= piece_size { write(edit lines) }
-  }
-
-  for pass in @passes {
-    @report.add_pass(edit lines, pass)
     if lines.size >= piece_size { write(edit lines) }
   }
 
@@ -200,9 +231,31 @@ pub fn Findings.print(edit self, edit buffer: LineBuffer) {
 
   if not lines.is_empty() { write(edit lines) }
   @calls.clear()
-  @passes.clear()
   @dots.clear()
   @held_dots = proof_only([])
+}
+
+fn Findings.print_passes(edit self, edit buffer: LineBuffer) {
+  proved require @view is :passes
+  claim @is_like(old self) and @grouper == old @grouper
+  claim never panics
+  claim @all_dots() == (old self).all_dots() and @all_calls() == (old self).all_calls()
+  claim @all_passes() == (old self).all_passes() and @printed_lines() == @lines()
+  claim (old self).printed_lines() + written() == @printed_lines()
+
+  edit lines = buffer.bytes
+  for i, pass in @passes {
+    invariant @is_like(old self) and @report.previous_start == last_start(@printed_calls)
+    invariant @printed_passes == old @printed_passes + @passes[..i].map(each => each.figures())
+    invariant (old self).printed_lines() + written() + lines == @printed_lines()
+
+    @report.add_pass(edit lines, pass)
+    @printed_passes = proof_only(@printed_passes + [pass.figures()])
+    if lines.size >= piece_size { write(edit lines) }
+  }
+
+  if not lines.is_empty() { write(edit lines) }
+  @passes.clear()
 }
 
 // Reads the next dot, given the end of the one before. `held` are the dots from there on.

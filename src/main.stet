@@ -9,10 +9,11 @@ import ./detector
 import ./findings { Findings, LineBuffer, View, written }
 import ./frequency { Lowest, Rate }
 import ./high_pass { Amplitude }
-import ./passes { Timing }
+import ./passes { Limits, Timing }
 import ./pcm { Channel }
 import ./recording { Damage, Recording }
 import ./report
+import ./summary
 import ./wav
 
 // The most that a file may hold while it waits for its turn to print: 12,000 calls, or about
@@ -82,6 +83,9 @@ spec fn Options.sound_in(self, recording: Recording, bytes: [u8]) -> Sound {
 spec fn Options.lines_of(self, name_cell: [u8], sound: Sound) -> [u8] {
   if @dots {
     report.lines_of_dots(name_cell, sound.rate, sound.dots())
+  } else if @passes {
+    passes = sound.passes(Limits(@timing(), sound.rate))
+    report.lines_of_passes(name_cell, sound.rate, summary.figures_of_each(passes))
   } else {
     report.lines_of_calls(name_cell, sound.rate, sound.calls())
   }
@@ -136,6 +140,8 @@ fn Delivery.handle(edit self, edit findings: Findings) {
   claim (self is :print(_)) == (old self is :print(_)) and findings.is_like(old findings)
   claim findings.all_dots() == (old findings).all_dots()
     and findings.all_calls() == (old findings).all_calls()
+  claim findings.all_passes() == (old findings).all_passes()
+    and findings.grouper == old findings.grouper
   claim (old findings).printed_lines() + written() == findings.printed_lines()
   claim if self is :print(_) {
     succeeds and findings.printed_lines() == findings.lines()
@@ -158,6 +164,7 @@ fn analyze(
 ) {
   proved require options.fit(recording), recording.passed == [], findings.is_new()
   proved require findings.view == options.view(), findings.report.rate == recording.layout.rate
+  proved require findings.grouper.limits == Limits(options.timing(), recording.layout.rate)
   claim recording.is_like(old recording) and findings.is_like(old findings)
   claim written() == findings.printed_lines()
   claim if old delivery is :print(_) {
@@ -190,12 +197,8 @@ fn analyze(
       invariant recording.is_like(old recording) and findings.is_like(old findings)
       invariant recording.has_checked(options.channel)
       invariant analyzer.sound() == options.sound_in(recording, recording.passed)
-      invariant if findings.view is :dots {
-        findings.all_dots() == analyzer.sound().dots()
-      } else {
-        findings.all_calls() == analyzer.reported()
-      }
-
+      invariant findings.has_calls_of(analyzer)
+      invariant if findings.view is :dots { findings.all_dots() == analyzer.sound().dots() }
       invariant (delivery is :print(_)) == (old delivery is :print(_))
       invariant written() == findings.printed_lines() and (delivery is :print(_) or written() == [])
       invariant every contents: List<u8> {

@@ -1,4 +1,5 @@
 // Groups calls into *passes*, and holds each pass until no more calls can join it.
+import ./folding { Tally }
 import ./frequency { Rate, max_end, samples_in }
 import ./pulses { Pulse }
 import ./shape { Shape }
@@ -25,6 +26,10 @@ pub data Member { start: Size, end: Int, shape: Shape } where start < end <= max
 
 pub fn Member.of(call: Pulse, rate: Rate) -> Member {
   Member { start: call.start, end: call.end, shape: Shape.of(call, rate) }
+}
+
+pub spec fn members_of(calls: [Tally], rate: Rate) -> [Member] {
+  calls.map(call => Member.of(call.pulse, rate))
 }
 
 // How far a call's characteristic frequency is from that of the pass's latest call.
@@ -149,7 +154,6 @@ fn nearest(passes: [List<Member>], call: Member, limits: Limits) -> Size? {
   best
 }
 
-// It only holds calls from the last `limits.length` samples, so its memory doesn't grow.
 pub type Grouper {
   pub readonly limits: Limits,
   // In the order that they began.
@@ -166,6 +170,15 @@ pub type Grouper {
   claim every j in 0..@waiting.size {
     every i in 0..j { @waiting[i][0].start <= @waiting[j][0].start }
   }
+
+// It keeps nothing back, unless a call is still in time for the first pass that it keeps. So
+// however long a feed runs, it only holds the calls of one pass's length.
+pub spec fn Grouper.is_up_to_date(self) -> Bool {
+  (if @waiting.first() is some(first) { is_in_time(first, @horizon, @limits) })
+    and every pass in @waiting {
+      every call in pass { @horizon - @limits.length <= call.start <= @horizon }
+    }
+}
 
 pub fn Grouper.new(limits: Limits) -> Grouper {
   claim result.limits == limits
@@ -199,15 +212,7 @@ pub fn Grouper.take_finished(edit self, horizon: Int) -> List<List<Member>> {
   proved require horizon >= @horizon
   claim @given == old @given + result and every pass in result { is_pass(pass) }
   claim @taken == old @taken and @limits == old @limits and @horizon == horizon
-
-  // It keeps nothing back, unless a call could still join the first pass that it keeps.
-  claim if @waiting.first() is some(first) { is_in_time(first, horizon, @limits) }
-
-  // So however long a feed runs, it only holds the calls of one pass's length.
-  claim every pass in @waiting {
-    every call in pass { horizon - @limits.length <= call.start <= horizon }
-  }
-
+  claim @is_up_to_date()
   claim never panics
 
   @horizon = proof_only(horizon)

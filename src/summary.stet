@@ -62,7 +62,7 @@ pub spec fn figures_of(pass: [Member]) -> Figures {
   start = pass.first()?.start else 0
   Figures {
     start,
-    length: (pass.map(call => call.end).max() else start) - start,
+    length: latest_end(pass) - start,
     calls: pass.size,
     max_hz: median_of(pass.map(call => Int(call.shape.max_hz))),
     min_hz: median_of(pass.map(call => Int(call.shape.min_hz))),
@@ -71,6 +71,19 @@ pub spec fn figures_of(pass: [Member]) -> Figures {
     duration: median_of(pass.map(call => call.end - call.start)),
     interval: if pass.size > 1 { median_of(intervals_of(pass)) } else { none },
   }
+}
+
+pub spec fn figures_of_each(passes: [List<Member>]) -> [Figures] {
+  pass = passes.last() else return []
+  figures_of_each(passes[..passes.size - 1]) + [figures_of(pass)]
+}
+
+spec fn latest_end(pass: [Member]) -> Int {
+  claim every call in pass { call.end <= result }
+  claim pass.is_empty() or any call in pass { call.end == result }
+
+  last = pass.last() else return 0
+  max(latest_end(pass[..pass.size - 1]), last.end)
 }
 
 spec fn intervals_of(pass: [Member]) -> [Int] {

@@ -13,10 +13,12 @@ proof fn unrelated_calls_stay(reported: [Tally], waiting: [Tally], pulse: Pulse,
   prove caused_by(pulse, reported + waiting, windows) == caused_by(pulse, waiting, windows)
   prove spared_by(pulse, reported + waiting, windows)
     == reported + spared_by(pulse, waiting, windows)
-  prove (reported + waiting).find_where(call => is_cause(call.pulse, pulse, windows))
-    == waiting
-      .find_where(call => is_cause(call.pulse, pulse, windows))
-      .map(at => reported.size + at)
+  found = (reported + waiting).find_where(call => is_cause(call.pulse, pulse, windows))
+  if waiting.find_where(call => is_cause(call.pulse, pulse, windows)) is some(at) {
+    prove found is some(later) and later == reported.size + at
+  } else {
+    prove found is none
+  }
 }
 
 proof fn later_pulses_change_nothing(
