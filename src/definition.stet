@@ -11,6 +11,7 @@ import ./kinship { Windows }
 import ./meter { MeteredDot }
 import ./passes { Limits, Member }
 import ./pulses { Pulse }
+import ./summary
 
 pub spec data Sound { samples: List<i16>, rate: Rate, tuning: Tuning } where tuning.suits(rate)
 
@@ -123,4 +124,24 @@ pub proof fn pulses_are_accounted_for(sound: Sound) {
     Windows(sound.tuning.echo_micros, sound.rate),
     sound.pulses().size,
   )
+}
+
+// A pass holds only reported calls, so no harmonic or echo, and its frequencies are at most half
+// the rate. `Analyzer.next_call` shows that calls are in order, and `Shape` that frequencies are.
+pub proof fn passes_are_made_of_calls(sound: Sound, limits: Limits) {
+  require folding.start_apart(sound.calls(), 1)
+  claim every pass in sound.passes(limits) {
+    every member in pass {
+      any call in sound.calls() { member == Member.of(call.pulse, sound.rate) }
+    }
+  }
+
+  claim every pass in sound.passes(limits) { 2 * summary.figures_of(pass).max_hz <= sound.rate }
+
+  passes.passes_are_bounded(sound.members(), limits)
+  prove every pass in sound.passes(limits) {
+    2 * summary.figures_of(pass).max_hz <= sound.rate
+  } by {
+    summary.highest_is_possible(pass, sound.rate)
+  }
 }

@@ -105,6 +105,30 @@ pub proof fn calls_are_grouped_once(calls: [Member], limits: Limits, call: Membe
   }
 }
 
+// No pass is empty or holds anything but these calls. None outlasts its length or bridges a longer
+// silence than its gap, and they come in the order that they began.
+pub proof fn passes_are_bounded(calls: [Member], limits: Limits) {
+  require calls.is_empty() or is_pass(calls)
+
+  spec passes = grouped(calls, limits)
+  claim every pass in passes {
+    is_pass(pass) and every call in pass { calls.has(call) }
+  }
+
+  claim every pass in passes {
+    every i in 1..pass.size {
+      pass[i].start <= pass[i - 1].start + limits.gap
+        and pass[i].start <= pass[0].start + limits.length
+    }
+  }
+
+  claim every j in 0..passes.size {
+    every i in 0..j { passes[i][0].start <= passes[j][0].start }
+  }
+
+  if calls.size > 0 { passes_are_bounded(calls[..calls.size - 1], limits) }
+}
+
 // It has calls, and they're in order.
 pub spec fn is_pass(pass: [Member]) -> Bool {
   pass.size > 0 and every j in 0..pass.size {

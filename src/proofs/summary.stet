@@ -42,3 +42,8 @@ proof fn middle_is_median(values: [Int], in_order: [Int]) {
     medians_are_in_order(values, values, middle, found)
   }
 }
+
+pub proof fn highest_is_possible(pass: [Member], rate: Int) {
+  require rate >= 0, every call in pass { 2 * call.shape.max_hz <= rate }
+  claim 2 * figures_of(pass).max_hz <= rate
+}
