@@ -1,9 +1,10 @@
 #!/usr/bin/env python3
 # Pipes hours of a calling bat through the built program, as one WAV stream, and checks every call.
-# The argument is how many hours. slow/whole_night.sh gives 12.
+# The arguments are how many hours, and then any --passes. slow/whole_night.sh gives 12.
 import math, os, random, struct, subprocess, sys, threading
 
 hours = int(sys.argv[1]) if len(sys.argv) > 1 else 1
+options = sys.argv[2:]
 rate = 384_000
 
 # A tenth of a second: hiss, and a 5 ms sweep from 70 to 45 kHz with its harmonic and two echoes.
@@ -17,7 +18,9 @@ for at_ms, amplitude in [(10, 12_000), (18, 3_000), (32, 1_500)]:
         mix[at_ms * 384 + i] += amplitude * fade * (math.sin(phase) + 0.1 * math.sin(2 * phase))
 second = struct.pack(f"<{len(mix)}h", *map(round, mix)) * 10
 
-tool = subprocess.Popen([os.environ["PROGRAM"]], stdin=subprocess.PIPE, stdout=subprocess.PIPE)
+tool = subprocess.Popen(
+    [os.environ["PROGRAM"], *options], stdin=subprocess.PIPE, stdout=subprocess.PIPE
+)
 
 
 def record():
@@ -34,6 +37,14 @@ threading.Thread(target=record, daemon=True).start()
 assert tool.stdout.readline().startswith(b"file,time_s,")
 count = 0
 for line in tool.stdout:
+    if options:
+        _, time, _, calls, high, low, char, _, _, interval = line.decode().strip().split(",")
+        assert abs(float(time) - (0.01 + count / 10)) < 0.0001, line
+        assert int(calls) == min(151, 36_000 * hours - count) and interval == "100.000", line
+        assert abs(float(high) - 70) < 2 and abs(float(low) - 45) < 2 and char == low, line
+        count += int(calls)
+        continue
+
     _, time, start, end, slope, duration, interval, harmonics, echoes, *shape = line.decode().split(",")
     assert abs(float(time) - (0.01 + count / 10)) < 0.0001, line
     assert abs(float(start) - 70) < 2 and abs(float(end) - 45) < 2, line
