@@ -1,15 +1,20 @@
 # batzc
 
 A zero-crossing analyzer for bat surveys. It reads full-spectrum recordings or a live feed, and
-prints each call's start and end frequency, slope, duration and interval as CSV. Harmonics and
-echoes are folded into the call that caused them.
+prints each call's start and end frequency, slope, duration, interval and shape as CSV. Harmonics and
+echoes are folded into the call that caused them. It can also group the calls into passes.
 
 Build it with `stet release -o out/batzc`, and put out/ on your PATH.
 
     $ batzc night/*.wav
-    file,time_s,start_khz,end_khz,slope_khz_per_ms,duration_ms,interval_ms,harmonics,echoes
-    night/2130.wav,0.010052,71.441,45.176,-3.256,8.065,,0,1
-    night/2130.wav,0.095039,73.142,45.176,-4.813,5.809,84.986,0,2
+    file,time_s,start_khz,end_khz,slope_khz_per_ms,duration_ms,interval_ms,harmonics,echoes,max_khz,min_khz,char_khz,flat_ms
+    night/2130.wav,0.010002,73.142,45.176,-4.072,6.867,,0,1,73.142,45.176,45.926,4.703
+    night/2130.wav,0.094994,73.142,45.176,-4.072,6.867,84.992,0,1,73.142,45.176,45.926,4.703
+    ...
+
+    $ batzc --passes night/*.wav
+    file,time_s,length_ms,calls,max_khz,min_khz,char_khz,flat_ms,duration_ms,interval_ms
+    night/2130.wav,0.010002,1621.718,20,73.142,45.176,45.926,4.703,6.867,84.992
     ...
 
     $ batzc --dots night/2130.wav                 # the zero-crossing view, to plot
@@ -28,6 +33,9 @@ seconds, which is nearly all the pipe's own time, and 2 MB.
 | `--threshold N` | 100 | Ignores sound that's no louder than this, out of 32767 |
 | `--lowest HZ` | 8000 | Ignores sound below this frequency. Raise it to leave out insects |
 | `--echo-window TIME` | 30ms | The longest delay of an echo, up to 100ms. **Calls that come faster than this are folded too, so use about 3ms for a feeding buzz** |
+| `--passes` | | Prints a line for each pass, in place of the calls. It can't be used with `--dots` |
+| `--pass-gap TIME` | 1s | The longest from the start of one call of a pass to the next, up to 60s |
+| `--pass-length TIME` | 15s | The longest from the start of a pass's first call to that of its last, up to 60s |
 | `--rate HZ` | the file's | The true sample rate, for raw or time-expanded sound |
 | `--channel N` | 1 | The channel to analyze |
 
@@ -44,6 +52,14 @@ difference divided by its duration, and is negative for a falling sweep. Its int
 start of the file's previous call to its own start. Times and slopes are cut off at the last digit
 shown. `harmonics` and `echoes` count the pulses that were folded into it.
 
+A call's *shape* comes from its own dots, and never from pulses that were folded into it. `max_khz`
+and `min_khz` are those of its highest and lowest dots. Its dots make *stretches*: a dot joins one
+if its samples are within one sample plus a 32nd of the stretch's first dot's. Otherwise it starts
+another, as it does wherever the call broke off and resumed. `flat_ms` is how long the longest
+stretch lasts, and on a tie the latest is taken. `char_khz`, the characteristic frequency, is that
+stretch's cycles × the rate ÷ its samples, rounded down to a whole hertz. A call whose `flat_ms` is
+under 1 is *steep*, and its `char_khz` is its `min_khz`.
+
 A pulse is an **echo** if its band of frequencies comes within a tenth of the call's, and it starts
 within the echo window of the call's start, or ends within that of its end. It's a **harmonic** if
 its band comes within a tenth of twice the call's, and it's timed as an echo is, or lies within 2 ms
@@ -54,6 +70,24 @@ the other, it's the call, whichever came first. A faint pulse that gives way lik
 the call's `harmonics`, with all that it had taken in. A pulse's loudness is the peak of the
 filtered sound in its dots, on the scale of `--threshold`. NOTES.md has the exact measure and the
 finer rules.
+
+## Passes
+**Passes count activity, and not bats.** Similar bats can share one, and a bat that changes its
+calls can make two.
+
+A call fits a pass if it starts within `--pass-gap` of the start of the pass's latest call, and
+within `--pass-length` of the start of its first. Its `char_khz` also has to be within a tenth of
+the latest call's, unless both are steep. It joins the fitting pass whose latest call is nearest in
+`char_khz`, or on a tie the one that began first. If none fits, it begins a pass. So two species at
+once make two passes, and a lone call is a pass too.
+
+`time_s` is the first call's start, and `length_ms` runs from there to the latest end of any of its
+calls. The five columns after `calls` are their medians. `interval_ms` is the median time between
+the starts of the pass's own successive calls, and is empty for a lone call. Of two middle values,
+the lower is taken.
+
+Passes print in the order that they began, and never span two recordings. On a live feed, one is
+printed once no call still to come could join it or an earlier pass, even if only silence follows.
 
 ## Limits
 - A whine near a call's own frequency can run on from it as one pulse, which spoils the call's
@@ -68,15 +102,17 @@ finer rules.
 - A loose tag after a WAV's last chunk is an error.
 
 ## What's proved, and what's tested
-src/definition.stet defines a recording's crossings, dots, loudness, pulses and calls from all of
-its samples, one step at a time and with no blocks. The fast code is proved to give just those. The
-numbers below are those of the rules in NOTES.md, and `stet prove --list-claims` lists the claims.
+src/definition.stet defines a recording's crossings, dots, loudness, pulses, calls and passes from
+all of its samples, one step at a time and with no blocks. The fast code is proved to give just
+those. The numbers below are those of the rules in NOTES.md, and `stet prove --list-claims` lists
+the claims.
 
 Proved, for every input:
 1. **Frequencies.** Each is above zero, at most half the sample rate, and rounded as stated above.
-   Its span is the whole samples from one of the recording's crossings to the eighth after it. No
-   dot is below `--lowest`. A held dot is unpacked as it was packed, and a line's digits spell its
-   numbers.
+   A dot's span is the whole samples from one of the recording's crossings to the eighth after it.
+   A call's highest and lowest frequencies are those of dots within it, and its flat part is dots
+   within it that touch. On every line, `min_khz` ≤ `char_khz` ≤ `max_khz`. No dot is below
+   `--lowest`. A held dot is unpacked as it was packed, and a line's digits spell its numbers.
 2. **Crossings.** The fast filter and scan find the very crossings that a sample-by-sample scan
    finds in exact numbers. That covers both 16 and 32 bits, and the blocks that are skipped as
    quiet. The fast way of making dots gives the plain way's, and a steady tone's crossings give a
@@ -91,9 +127,10 @@ Proved, for every input:
    belongs with. So is one that's no harmonic or echo of any other, unless it belongs with one
    that's more than four times as loud. A dot's loudness is the deepest of its exact filtered
    samples.
-5. **Live feeds.** Decoding and analyzing a block never allocate or free. Reading input, and holding
-   and printing what's found, may. The fixed buffers always have room, and nothing from reading a
-   block to printing its lines can crash, unless memory runs out or a feed lasts 285 years.
+5. **Live feeds.** Decoding and analyzing a block never allocate or free. Reading input, and holding,
+   grouping and printing what's found, may. The fixed buffers always have room, and nothing from
+   reading a block to printing its lines can crash, unless memory runs out or a feed lasts 285
+   years. After each block, the calls that wait in passes all began within one `--pass-length`.
 6. **Cutting up.** Given the format and the extent of its samples, the lines for a recording that
    gave no error depend only on its name, its bytes and the options. That's so for a file or a
    pipe, in its turn or ahead of it.
@@ -102,6 +139,9 @@ Proved, for every input:
    Reading its samples gives none of those errors falsely, and the last only once all of them are
    analyzed. Every file that's named has its turn, and the exit code is 0 only if none gave an error
    in its turn. No WAV header makes its reader crash.
+8. **Passes.** Every reported call is in exactly one, and nothing else is in any. Each call joins
+   the pass that the rule above says, and no pass is printed while a call to come could join it.
+   Passes print in the order that they began, each with the count and medians of its own calls.
 
 Where those proofs stop:
 - They begin after the WAV header. What it says of the format and the samples' extent is only
@@ -109,15 +149,15 @@ Where those proofs stop:
   follows the samples is checked, but only tested that the check notices more sound there. It's
   also only tested that a WAV with no size and nothing but metadata is seen to have no samples.
 - The definitions use the program's own rules for steady cycles (`Divider.add`), for what extends or
-  resumes a pulse, for a pulse being as loud as its loudest dot, and for harmonics and echoes
-  (`kinship` and `folds_as`). They also share its way of turning options into windows, sizing
-  frames, scaling floats and quoting names. Beyond what's listed above, that those are the right
-  rules is only tested.
+  resumes a pulse, for a pulse's loudest, highest and lowest dots and its longest stretch, and for
+  harmonics and echoes (`kinship` and `folds_as`). They also share its way of turning options into
+  windows and times for passes, sizing frames, scaling floats and quoting names. Beyond what's
+  listed above, that those are the right rules is only tested.
 - They suppose that a file doesn't change while it's read, and that Stet's `cores.fold` has the
   result of a plain loop. They end where lines are handed to standard output.
 
 Only tested, and on made-up sound, since no field recordings were at hand: how close the
 measurements are, that a tone just above `--lowest` gets through the filter, that noise makes no
-calls, that a bat is measured as louder than a faint insect beside it, that a live call is printed
-without delay, that files print in the order that they're named, what errors say, and what a failing
-disk does.
+calls, that a bat is measured as louder than a faint insect beside it, that a live call or pass is
+printed without delay, that files print in the order that they're named, what errors say, and what a
+failing disk does. Memory over a night of passes was measured by hand, and stays level.
