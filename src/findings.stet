@@ -230,6 +230,7 @@ pub fn Findings.print(edit self, edit buffer: LineBuffer) {
   }
 
   if not lines.is_empty() { write(edit lines) }
+  prove lines.is_empty()
   @calls.clear()
   @dots.clear()
   @held_dots = proof_only([])
@@ -276,6 +277,8 @@ inline fn unpack(bytes: [u8], edit at: Int, from: Int, held: ProofOnly<List<Dot>
 pub spec fn written() -> [u8] { Stdout.write.calls.flat_map(call => call.args.data) }
 
 fn write(edit lines: List<u8>) {
+  claim lines.is_empty()
+
   Stdout.write(lines)
   lines.clear()
 }

@@ -165,6 +165,7 @@ fn nearest(passes: [List<Member>], call: Member, limits: Limits) -> Size? {
 
   var best: Size? = none, least = 0
   for i, pass in passes {
+    // It has the definition's choice among the passes so far.
     invariant is_choice(best, passes, i, call, limits)
     invariant if best is some(at) { least == hertz_apart(passes[at], call) }
 
@@ -220,6 +221,7 @@ pub fn Grouper.add(edit self, call: Member) {
   claim @given == old @given and @limits == old @limits
   claim never panics
 
+  // The call is too late for the passes that were given up, so only those that wait matter.
   proof closed_passes_stay(@given, @waiting, call, @limits)
   @taken = proof_only(@taken + [call])
   @horizon = proof_only(call.start)

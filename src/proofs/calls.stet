@@ -74,6 +74,4 @@ proof fn first_call_is_earliest(tracker: Tracker, folder: Folder) {
   }
 
   folding.calls_are_pulses(folder.taken, folder.windows, folder.taken.size, 1)
-  calls = folded(folder.taken, folder.windows, folder.taken.size)
-  prove every i in 0..folder.size { folder.tallies()[i] == calls[folder.reported.size + i] }
 }

@@ -7,17 +7,10 @@ proof fn unrelated_calls_stay(reported: [Tally], waiting: [Tally], pulse: Pulse,
   claim folded_in(reported + waiting, pulse, windows)
     == reported + folded_in(waiting, pulse, windows)
 
-  filter_none(reported, call => is_cause(pulse, call.pulse, windows))
   filter_all(reported, call => not is_cause(pulse, call.pulse, windows))
-  prove every call in reported { not is_cause(call.pulse, pulse, windows) }
-  prove caused_by(pulse, reported + waiting, windows) == caused_by(pulse, waiting, windows)
-  prove spared_by(pulse, reported + waiting, windows)
-    == reported + spared_by(pulse, waiting, windows)
   found = (reported + waiting).find_where(call => is_cause(call.pulse, pulse, windows))
   if waiting.find_where(call => is_cause(call.pulse, pulse, windows)) is some(at) {
     prove found is some(later) and later == reported.size + at
-  } else {
-    prove found is none
   }
 }
 

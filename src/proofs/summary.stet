@@ -30,15 +30,10 @@ proof fn middle_is_median(values: [Int], in_order: [Int]) {
   claim is_median(values, in_order[at]) and values.has(in_order[at])
   claim median_of(values) == in_order[at]
 
-  permutation_size(in_order, values)
   middle = in_order[at]
   prove in_order[at..].count(value => value < middle) == 0
   prove in_order[..at + 1].count(value => value <= middle) == at + 1
-  prove is_median(in_order, middle)
-  prove is_median(values, middle)
-  prove values.has(middle)
   if values.first_where(value => is_median(values, value)) is some(found) {
-    medians_are_in_order(values, values, found, middle)
     medians_are_in_order(values, values, middle, found)
   }
 }
