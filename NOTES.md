@@ -1,7 +1,9 @@
 # Notes
 
 ## Open questions
-None.
+- Should `--noise-files` list a damaged recording that gives no calls? It's asked to list "each
+  recording that gives no calls", but the list is for clearing files away, and what couldn't be read
+  may hold a bat. So rule 7 wins: such a recording gives its error, and isn't listed.
 
 ## Rules that must always hold
 1. Every frequency that I'm shown is above zero and at most half the sample rate. It comes from a
@@ -18,6 +20,7 @@ None.
 7. A damaged recording never passes for a quiet night, and never stops the other files being read.
    One with no samples, or with a sample that isn't a number, never exits with 0.
 8. Every reported call is in exactly one pass, and no harmonic or echo is in any.
+9. `--noise-files` never lists a recording that has a call, or one that gives an error.
 
 ## Other rules
 - Sound well below `--lowest` is filtered out before the scan. The threshold applies after that, to
@@ -67,3 +70,7 @@ None.
   that's analyzed, either gives one error, after all of the recording's calls.
 - A recording that's cut short still gives its calls, and then an error. One whose rate is under
   twice `--lowest` is an error.
+- `--noise-files` reads each recording to its end, even after a call, so its errors and exit code are
+  those of a run without it.
+- A listed name has the very bytes that were given, even if they aren't UTF-8. Only a line feed is
+  refused.
