@@ -1,5 +1,6 @@
 // Holds what's been found in a recording, in little memory, until it can be printed.
 import leb128
+import system
 import ./analyzer { Analyzer }
 import ./definition { Sound }
 import ./dots { Dot }
@@ -18,16 +19,20 @@ const bytes_per_call = 88
 const bytes_per_pass = 72
 
 // What there's a line for.
-pub table View | header: Str {
+pub table View | header: Str? {
   calls        | report.call_header
   dots         | report.dot_header
   passes       | report.pass_header
+  noise_files  | none
 }
 
 pub type Findings {
+  pub readonly name: Text,
   pub readonly report: Report,
   pub readonly view: View,
   calls: List<Call> = [],
+  // This is all that the list of noise files keeps of the calls.
+  has_call: Bool = false,
   // The passes that are under way, and those that are complete.
   pub readonly grouper: Grouper,
   passes: List<Summary> = [],
@@ -63,6 +68,7 @@ spec fn Findings.lines_of(self, dots: [Dot], calls: [Tally], passes: [Figures]) 
     :calls => lines_of_calls(@report.name_cell, @report.rate, calls)
     :dots => lines_of_dots(@report.name_cell, @report.rate, dots)
     :passes => lines_of_passes(@report.name_cell, @report.rate, passes)
+    :noise_files => []
   }
 }
 
@@ -86,10 +92,11 @@ pub spec fn Findings.are_of(self, sound: Sound) -> Bool {
     :calls => @all_calls() == sound.calls()
     :dots => @all_dots() == sound.dots()
     :passes => @all_passes() == figures_of_each(sound.passes(@grouper.limits))
+    :noise_files => @has_call == (sound.calls() != [])
   }
 }
 
-// If it shows calls or passes, it has every call that the analyzer has reported, and has ended no
+// Unless it shows dots, it has taken every call that the analyzer has reported, and has ended no
 // pass too soon.
 pub spec fn Findings.has_calls_of(self, analyzer: Analyzer) -> Bool {
   match @view {
@@ -97,6 +104,7 @@ pub spec fn Findings.has_calls_of(self, analyzer: Analyzer) -> Bool {
     :dots => true
     :passes => @grouper.taken == members_of(analyzer.reported(), @report.rate)
       and @grouper.horizon <= analyzer.horizon()
+    :noise_files => @has_call == (analyzer.reported() != [])
   }
 }
 
@@ -113,7 +121,7 @@ pub fn Findings.new(name: Str, rate: Rate, view: View, timing: Timing) -> Findin
   claim result.report.name_cell == report.cell_of(name) and result.is_new()
   claim result.grouper.limits == Limits(timing, rate)
 
-  Findings { report: Report(name, rate), view, grouper: Grouper(Limits(timing, rate)) }
+  Findings { name, report: Report(name, rate), view, grouper: Grouper(Limits(timing, rate)) }
 }
 
 // About how many bytes are waiting to be printed.
@@ -152,6 +160,7 @@ pub fn Findings.gather(edit self, edit analyzer: Analyzer) {
       :calls => @calls.push(call)
       :dots => {}
       :passes => @grouper.add(Member.of(call.pulse, @report.rate))
+      :noise_files => @has_call = true
     }
   }
 
@@ -257,6 +266,12 @@ fn Findings.print_passes(edit self, edit buffer: LineBuffer) {
 
   if not lines.is_empty() { write(edit lines) }
   @passes.clear()
+}
+
+// Call this only once the whole recording has been read with no error, since the part that couldn't
+// be read may hold a call.
+pub fn Findings.list_if_noise(self) {
+  if @view is :noise_files and not @has_call { Stdout.write(system.raw_name_bytes(@name) + ['\n']) }
 }
 
 // Reads the next dot, given the end of the one before. `held` are the dots from there on.

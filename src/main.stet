@@ -28,6 +28,7 @@ data Options {
   files: List<cli.FileOrDash>,     // recordings to read (standard input if there are none)
   dots: Bool,                      // print the zero-crossing view, and not the calls
   passes: Bool,                    // print a line for each pass, and not for each call
+  noise_files: Bool,               // print the name of each recording that has no calls
   raw: Bool,                       // read bare 16-bit little-endian samples, and not WAV
   rate: Rate?,                     // the true sample rate, for raw or time-expanded sound
   channel: Channel = 1,            // the channel to analyze
@@ -37,7 +38,11 @@ data Options {
   pass_gap: PassTime = 1s,         // the longest from one call of a pass to the next
   pass_length: PassTime = 15s,     // the longest from a pass's first call to its last
 }
-  where not raw or rate is not none, "--raw needs --rate",
+  where not (noise_files and (dots or passes)),
+    "--noise-files can't be used with --dots or --passes",
+    not (noise_files and files.any(file => file.text().has('\n'))),
+    "--noise-files can't list a name that holds a line feed",
+    not raw or rate is not none, "--raw needs --rate",
     not (passes and dots), "--passes can't be used with --dots"
 
 Options is cli.Cli {
@@ -58,7 +63,15 @@ fn Options.timing(self) -> Timing {
 }
 
 fn Options.view(self) -> View {
-  if @dots { :dots } else if @passes { :passes } else { :calls }
+  if @dots {
+    :dots
+  } else if @passes {
+    :passes
+  } else if @noise_files {
+    :noise_files
+  } else {
+    :calls
+  }
 }
 
 // A sound recording that the options don't fit.
@@ -239,6 +252,7 @@ fn analyze_in_turn(name: Str, path: Path?, options: Options) -> u8 {
     var findings = Findings(name, recording.layout.rate, options.view(), options.timing())
     analyze(edit recording, options, edit findings, :print(LineBuffer()))
     recording.close()
+    findings.list_if_noise()
   } catch failure {
     message: Text = match failure {
       io.Error(e) => e.unquoted()
@@ -334,6 +348,7 @@ fn Printer.take_turn(edit self, file: cli.FileOrDash, take ahead: Findings?, opt
   @next += 1
   if edit ahead is some(findings) {
     findings.print(edit @lines)
+    findings.list_if_noise()
   } else {
     @exit_code = max(@exit_code, analyze_in_turn(file.text(), file.path(), options))
   }
@@ -384,7 +399,7 @@ fn run(max_held: Size) -> u8 {
   }
 
   options = cli.read<Options>("batzc") catch e { return cli.report(e) }
-  Console.print(options.view().header)
+  if options.view().header is some(header) { Console.print(header) }
   if options.files.is_empty() {
     analyze_in_turn("-", none, options)
   } else {

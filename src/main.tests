@@ -853,3 +853,84 @@ test "on a failing disk, each file gives all its calls or is named in an error"
 
   expect rest == "" and Log.lines.size == failures and exit_code == min(failures, 1)
 }
+
+const list_noise = "--raw --rate 200000 --noise-files"
+
+fn one_call() -> List<u8> { sound_of([tone(40, 5, 32)]) }
+
+fn stillness() -> List<u8> { sound_of([], 128) }
+
+// Two pairs of dots, which are too few to make a call.
+fn rustle() -> List<u8> { sound_of([tone(40, 2, 32), tone(400, 2, 40)]) }
+
+fn wav_of(sound: [u8]) -> List<u8> { riff([chunk("fmt ", format(196_608)), chunk("data", sound)]) }
+
+test "--noise-files lists the recordings that have no call, with no header" with scenarios {
+  with_tool(() => {
+    write_file("2130.wav", wav_of(sound_of([tone(40, 5, 32)], 54)))
+    write_file("2131.wav", wav_of(stillness()))
+    write_file("2132.wav", wav_of(sound_of([tone(40, 5, 32)], 54)))
+    expect run_command("--noise-files 2130.wav 2131.wav 2132.wav")
+      == CommandResult { stdout: "2131.wav\n" }
+  })
+}
+
+test "noise files are listed just as they were named, and stray dots are no call" with scenarios {
+  with_tool(() => {
+    write_file("pond, east.raw", stillness())
+    write_file("bat.raw", one_call())
+    write_file("night/a.raw", rustle())
+    expect run_command("--raw --rate 200000 --dots night/a.raw").stdout.lines().size == 1 + 4
+    expect run_command("{list_noise} 'pond, east.raw' bat.raw night/a.raw 'pond, east.raw'")
+      == CommandResult { stdout: "pond, east.raw\nnight/a.raw\npond, east.raw\n" }
+    expect run_command("{list_noise} ./night//a.raw")
+      == CommandResult { stdout: "./night//a.raw\n" }
+  })
+}
+
+test "the other options decide which files are noise" with scenarios {
+  names = "cricket.raw faint.raw bat.raw"
+  with_tool(() => {
+    write_file("cricket.raw", sound_of([tone(40, 4, 112)]))
+    write_file("faint.raw", sound_of([Burst { ..tone(40, 5, 32), height: 512 }]))
+    write_file("bat.raw", one_call())
+    expect run_command("{list_noise} {names}") == CommandResult {}
+    expect run_command("{list_noise} --lowest 20000 --threshold 1000 {names}")
+      == CommandResult { stdout: "cricket.raw\nfaint.raw\n" }
+  })
+}
+
+test "standard input is listed as -, once it has ended" with scenarios {
+  with_tool(() => {
+    expect run_command(list_noise, input: rustle()) == CommandResult { stdout: "-\n" }
+    expect run_command(list_noise, input: one_call()) == CommandResult {}
+
+    write_file("still.raw", stillness())
+    process = start_command("{list_noise} still.raw - still.raw")
+    process.type_bytes(rustle())
+    scenarios.wait(1s)
+    expect process.stdout() == "still.raw\n"
+
+    process.close_input()
+    expect process.wait_for_exit(1s) == 0 and process.stdout() == "still.raw\n-\nstill.raw\n"
+  })
+}
+
+test "--noise-files is refused with --dots, --passes or a line feed in a name" with scenarios {
+  with_tool(() => {
+    write_file("still.raw", stillness())
+    for options in [
+      "{list_noise} --passes still.raw",
+      "--raw --rate 200000 --dots --noise-files still.raw",
+      "{list_noise} --dots --passes still.raw",
+      "{list_noise} still.raw 'two\nlines.raw'",
+    ] {
+      refusal = run_command(options)
+      expect refusal.exit_code == 2 and refusal.stdout == ""
+      expect refusal.stderr.contains("--noise-files")
+    }
+
+    write_file("two\nlines.raw", stillness())
+    expect run_command("--raw --rate 200000 'two\nlines.raw'") == CommandResult { stdout: header }
+  })
+}
