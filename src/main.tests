@@ -934,3 +934,92 @@ test "--noise-files is refused with --dots, --passes or a line feed in a name" w
     expect run_command("--raw --rate 200000 'two\nlines.raw'") == CommandResult { stdout: header }
   })
 }
+
+test "a recording that gives an error is never listed, from a pipe, in its turn or ahead"
+    with scenarios {
+  fmt = chunk("fmt ", format())
+  with_tool(() => {
+    write_file("still.wav", wav_of(stillness()))
+    for (bytes, problem) in [
+      (riff([fmt, chunk("data", stillness(), 4_096)]), "the recording is cut short"),
+      (usual_wav(20_000), "the recording is cut short"),
+      (wav_of([]), no_samples),
+      (riff([fmt, chunk("data", []), chunk("guan", "note")]), no_samples),
+      (float_wav([0, 0x7fc0_0000, 0]), not_a_number),
+      (usual_wav(100), runs_on),  // Its calls come after the samples that its header counts.
+      (wav_of(stillness()) + usual_wav(), runs_on),
+      (usual_wav() + usual_wav(), runs_on),
+      (riff([fmt]), "the WAV header is damaged"),
+      (
+        riff([chunk("fmt ", format(8_000)), chunk("data", stillness())]),
+        "--lowest is more than half the sample rate of 8000 Hz",
+      ),
+    ] {
+      write_file("a.wav", bytes)
+      expect run_command("--noise-files a.wav - still.wav a.wav still.wav", input: bytes)
+        == CommandResult {
+          exit_code: 1,
+          stdout: "still.wav\nstill.wav\n",
+          stderr: ["a.wav", "-", "a.wav"].map(name => "batzc: {name}: {problem}\n").join(""),
+        }
+    }
+  })
+}
+
+type Trigger = missing | empty | heard(dots: u8, is_faint: Bool, is_cut: Bool)
+
+// A sound has up to five dots, and it takes four to make a call.
+fn Trigger.bytes(self) -> List<u8>? {
+  match self {
+    :missing => none
+    :empty => List<u8>()
+    :heard(dots, is_faint, is_cut) => {
+      sound = Burst { ..tone(40, Int(dots % 6), 32), height: if is_faint { 512 } else { 5_120 } }
+      sound_of([sound]) + List.filled(Int(is_cut), u8(0))
+    }
+  }
+}
+
+test "a recording is listed just if it gives no line and no error without --noise-files" (
+  triggers: [Trigger; 4],
+  stdin_at: u8,
+  is_deaf: Bool,
+) with scenarios {
+  options = "--raw --rate 200000 --threshold {if is_deaf { 1_000 } else { 100 }}"
+  with_tool(() => {
+    var names = List<Text>(), input = List<u8>(), expected = CommandResult {}
+    for i, trigger in triggers {
+      name = if i == Int(stdin_at % 8) { "-" } else { "{i}.raw" }
+      if trigger.bytes() is some(bytes) {
+        if name == "-" { input = bytes } else { write_file(name, bytes) }
+      }
+
+      alone = run_command("{options} {name}", input: input)
+      if alone == CommandResult { stdout: header } { expected.stdout += "{name}\n" }
+      expected.stderr += alone.stderr
+      expected.exit_code = max(expected.exit_code, alone.exit_code)
+      names.push(name)
+    }
+
+    expect run_command("{options} --noise-files {names.join(" ")}", input: input) == expected
+  })
+}
+
+test "on a failing disk, a file is listed only if it's quiet and was read to its end"
+    with Fs, Disk, FileInfo, FileControl = FakeDisk.new(),
+      Stdout, Console = FakeStdout.new(),
+      Log = FakeLog.new(),
+      Env = FakeEnv.new() {
+  names = ["still.wav", "bat.wav", "wind.wav"][..each(1, 3)]
+  Env.arguments.push("--noise-files")
+  for name in names {
+    Fs.files[name] = if name == "bat.wav" { usual_wav() } else { wav_of(rustle()) }
+    Env.arguments.push(name)
+  }
+
+  exit_code = simulate(only: [:error, :slow], () => main())
+
+  read = names.filter(name => not Log.lines.any(line => line.starts_with("batzc: {name}: ")))
+  expect Stdout.out.utf8_lossy().lines() == read.filter(name => name != "bat.wav")
+  expect Log.lines.size == names.size - read.size and exit_code == min(Log.lines.size, 1)
+}
