@@ -32,7 +32,7 @@ pub type Findings {
   pub readonly view: View,
   calls: List<Call> = [],
   // This is all that the list of noise files keeps of the calls.
-  has_call: Bool = false,
+  pub readonly has_call: Bool = false,
   // The passes that are under way, and those that are complete.
   pub readonly grouper: Grouper,
   passes: List<Summary> = [],
@@ -78,9 +78,18 @@ pub spec fn Findings.printed_lines(self) -> [u8] {
   @lines_of(@printed_dots, @printed_calls, @printed_passes)
 }
 
+// What follows its lines, if the recording turns out to be good.
+pub spec fn Findings.listing(self) -> [u8] {
+  if @view is :noise_files and not @has_call { line_of_name(@name) } else { [] }
+}
+
+// A name in the very bytes that it was given in, which needn't be UTF-8.
+pub spec fn line_of_name(name: Str) -> [u8] { system.raw_name_bytes(name) + ['\n'] }
+
 pub spec fn Findings.is_new(self) -> Bool {
   @all_dots() == []
     and @all_calls() == []
+    and not @has_call
     and @printed_lines() == []
     and @grouper.taken == []
     and @grouper.horizon == 0
@@ -111,13 +120,14 @@ pub spec fn Findings.has_calls_of(self, analyzer: Analyzer) -> Bool {
 // It prints the same kind of line as it did, for the same recording.
 pub spec fn Findings.is_like(self, was: Findings) -> Bool {
   @view == was.view
+    and @name == was.name
     and @report.name_cell == was.report.name_cell
     and @report.rate == was.report.rate
     and @grouper.limits == was.grouper.limits
 }
 
 pub fn Findings.new(name: Str, rate: Rate, view: View, timing: Timing) -> Findings {
-  claim result.view == view and result.report.rate == rate
+  claim result.name == name and result.view == view and result.report.rate == rate
   claim result.report.name_cell == report.cell_of(name) and result.is_new()
   claim result.grouper.limits == Limits(timing, rate)
 
@@ -195,7 +205,7 @@ pub fn LineBuffer.new() -> LineBuffer { LineBuffer {} }
 
 // Prints all that's waiting.
 pub fn Findings.print(edit self, edit buffer: LineBuffer) {
-  claim @is_like(old self)
+  claim @is_like(old self) and @has_call == old @has_call
   claim never panics
   claim @all_dots() == (old self).all_dots() and @all_calls() == (old self).all_calls()
   claim @all_passes() == (old self).all_passes() and @grouper == old @grouper
@@ -271,6 +281,9 @@ fn Findings.print_passes(edit self, edit buffer: LineBuffer) {
 // Call this only once the whole recording has been read with no error, since the part that couldn't
 // be read may hold a call.
 pub fn Findings.list_if_noise(self) {
+  claim written() == @listing()
+  claim never panics
+
   if @view is :noise_files and not @has_call { Stdout.write(system.raw_name_bytes(@name) + ['\n']) }
 }
 

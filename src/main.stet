@@ -6,7 +6,7 @@ import system
 import ./analyzer { Analyzer, Tuning }
 import ./definition { Sound }
 import ./detector
-import ./findings { Findings, LineBuffer, View, written }
+import ./findings { Findings, LineBuffer, View, line_of_name, written }
 import ./frequency { Lowest, Rate }
 import ./high_pass { Amplitude }
 import ./passes { Limits, Timing }
@@ -93,12 +93,14 @@ spec fn Options.sound_in(self, recording: Recording, bytes: [u8]) -> Sound {
 }
 
 // What a sound should print, by the definitions.
-spec fn Options.lines_of(self, name_cell: [u8], sound: Sound) -> [u8] {
+spec fn Options.lines_of(self, name: Str, name_cell: [u8], sound: Sound) -> [u8] {
   if @dots {
     report.lines_of_dots(name_cell, sound.rate, sound.dots())
   } else if @passes {
     passes = sound.passes(Limits(@timing(), sound.rate))
     report.lines_of_passes(name_cell, sound.rate, summary.figures_of_each(passes))
+  } else if @noise_files {
+    if sound.calls() == [] { line_of_name(name) } else { [] }
   } else {
     report.lines_of_calls(name_cell, sound.rate, sound.calls())
   }
@@ -106,11 +108,17 @@ spec fn Options.lines_of(self, name_cell: [u8], sound: Sound) -> [u8] {
 
 // The recording is good, and these are its lines. That's for whatever its input holds, so how the
 // input arrived can't matter.
-spec fn Options.are_all_lines(self, recording: Recording, name_cell: [u8], lines: [u8]) -> Bool {
+spec fn Options.are_all_lines(
+  self,
+  recording: Recording,
+  name: Str,
+  name_cell: [u8],
+  lines: [u8],
+) -> Bool {
   @fit(recording) and every contents: List<u8> {
     if io.holds(recording.name(), contents) {
       recording.is_good_in(contents, @channel)
-        and lines == @lines_of(name_cell, @sound_in(recording, recording.data_in(contents)))
+        and lines == @lines_of(name, name_cell, @sound_in(recording, recording.data_in(contents)))
     }
   }
 }
@@ -155,6 +163,7 @@ fn Delivery.handle(edit self, edit findings: Findings) {
     and findings.all_calls() == (old findings).all_calls()
   claim findings.all_passes() == (old findings).all_passes()
     and findings.grouper == old findings.grouper
+    and findings.has_call == old findings.has_call
   claim (old findings).printed_lines() + written() == findings.printed_lines()
   claim if self is :print(_) {
     succeeds and findings.printed_lines() == findings.lines()
@@ -187,7 +196,12 @@ fn analyze(
   }
 
   claim if succeeds {
-    options.are_all_lines(old recording, findings.report.name_cell, findings.lines())
+    options.are_all_lines(
+      old recording,
+      findings.name,
+      findings.report.name_cell,
+      findings.lines() + findings.listing(),
+    )
   }
 
   claim never panics except [detector.clock_runs_out]
@@ -239,13 +253,16 @@ fn analyze(
 fn analyze_in_turn(name: Str, path: Path?, options: Options) -> u8 {
   claim if result == 0 {
     any open(opened, _) returned recording {
-      opened == path and options.are_all_lines(recording, report.cell_of(name), written())
+      opened == path and options.are_all_lines(recording, name, report.cell_of(name), written())
     }
   }
 
   claim if result == 0 { Recording.close returned _ }
   claim result == 0 or (result == 1 and io.report called)
   claim never fails
+
+  // A recording that gives an error is never listed.
+  claim if options.noise_files and result != 0 { written() == [] }
 
   {
     var recording = open(path, options)
@@ -273,11 +290,19 @@ fn analyze_in_turn(name: Str, path: Path?, options: Options) -> u8 {
 fn analyze_ahead(file: cli.FileOrDash, options: Options, max_held: Size) -> Findings? {
   claim written() == []
   claim if result is not none { Recording.close returned _ }
-  claim if result is some(findings) { findings.report.name_cell == report.cell_of(file.text()) }
+  claim if result is some(findings) {
+    findings.name == file.text() and findings.report.name_cell == report.cell_of(file.text())
+  }
+
   claim if result is some(findings) {
     findings.printed_lines() == [] and any open(opened, _) returned recording {
       opened == file.path()
-        and options.are_all_lines(recording, report.cell_of(file.text()), findings.lines())
+        and options.are_all_lines(
+          recording,
+          file.text(),
+          report.cell_of(file.text()),
+          findings.lines() + findings.listing(),
+        )
     }
   }
 
@@ -314,7 +339,9 @@ fn analyze_together(files: [cli.FileOrDash], options: Options, max_held: Size) -
   claim if succeeds {
     every Printer.take_turn(_, file, ahead, _) returned _ {
       if ahead is some(findings) {
-        findings.printed_lines() == [] and findings.report.name_cell == report.cell_of(file.text())
+        findings.printed_lines() == []
+          and findings.name == file.text()
+          and findings.report.name_cell == report.cell_of(file.text())
       }
     }
   }
@@ -336,7 +363,7 @@ type Printer { next: Size = 0, lines: LineBuffer = LineBuffer(), exit_code: u8 =
 fn Printer.take_turn(edit self, file: cli.FileOrDash, take ahead: Findings?, options: Options) {
   claim @next == old @next + 1
   claim if old ahead is some(findings) {
-    findings.printed_lines() + written() == findings.lines()
+    findings.printed_lines() + written() == findings.lines() + findings.listing()
       and @exit_code == old @exit_code
       and analyze_in_turn never called
   } else {
