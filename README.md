@@ -2,7 +2,8 @@
 
 A zero-crossing analyzer for bat surveys. It reads full-spectrum recordings or a live feed, and
 prints each call's start and end frequency, slope, duration, interval and shape as CSV. Harmonics and
-echoes are folded into the call that caused them. It can also group the calls into passes.
+echoes are folded into the call that caused them. It can also group the calls into passes, or list
+the recordings that have none.
 
 Build it with `stet release -o out/batzc`, and put out/ on your PATH.
 
@@ -15,6 +16,11 @@ Build it with `stet release -o out/batzc`, and put out/ on your PATH.
     $ batzc --passes night/*.wav
     file,time_s,length_ms,calls,max_khz,min_khz,char_khz,flat_ms,duration_ms,interval_ms
     night/2130.wav,0.010002,1621.718,20,73.142,45.176,45.926,4.703,6.867,84.992
+    ...
+
+    $ batzc --noise-files night/*.wav
+    night/2131.wav
+    night/2134.wav
     ...
 
     $ batzc --dots night/2130.wav                 # the zero-crossing view, to plot
@@ -36,6 +42,7 @@ seconds, which is nearly all the pipe's own time, and 2 MB.
 | `--passes` | | Prints a line for each pass, in place of the calls. It can't be used with `--dots` |
 | `--pass-gap TIME` | 1s | The longest from the start of one call of a pass to the next, up to 60s |
 | `--pass-length TIME` | 15s | The longest from the start of a pass's first call to that of its last, up to 60s |
+| `--noise-files` | | Prints the name of each recording that has no calls, in place of the calls. It can't be used with `--dots` or `--passes` |
 | `--rate HZ` | the file's | The true sample rate, for raw or time-expanded sound |
 | `--channel N` | 1 | The channel to analyze |
 
@@ -88,6 +95,21 @@ the lower is taken.
 
 Passes print in the order that they began, and never span two recordings. On a live feed, one is
 printed once no call still to come could join it or an earlier pass, even if only silence follows.
+
+## Noise files
+`--noise-files` lists the recordings that would give no calls with the same other options. It moves
+and deletes nothing, so hand the list to a command that does. With GNU's `xargs` and `mv`:
+
+    $ mkdir noise
+    $ batzc --noise-files --lowest 15000 night/*.wav | xargs -r -d '\n' mv -t noise --
+
+Names come one to a line, in the order that you gave them and just as you gave them, with no header
+and no quotes. So a name that holds a line feed is a wrong option. Standard input is `-`, and is
+listed when it ends. An empty list isn't an error.
+
+**A recording that gives an error is never listed**, since what couldn't be read may hold a bat. The
+others still are, and the exit code is 1. But a bat that's only below `--lowest`, under `--threshold`
+or on another `--channel` gives no calls, so its recording is listed.
 
 ## Limits
 - A whine near a call's own frequency can run on from it as one pulse, which spoils the call's
@@ -142,6 +164,8 @@ Proved, for every input:
 8. **Passes.** Every reported call is in exactly one, and nothing else is in any. Each call joins
    the pass that the rule above says, and no pass is printed while a call to come could join it.
    Passes print in the order that they began, each with the count and medians of its own calls.
+9. **Noise files.** A recording's name is listed, byte for byte, just if it has no calls and gave no
+   error. That's so for a file or a pipe, in its turn or ahead of it.
 
 Where those proofs stop:
 - They begin after the WAV header. What it says of the format and the samples' extent is only
@@ -159,5 +183,6 @@ Where those proofs stop:
 Only tested, and on made-up sound, since no field recordings were at hand: how close the
 measurements are, that a tone just above `--lowest` gets through the filter, that noise makes no
 calls, that a bat is measured as louder than a faint insect beside it, that a live call or pass is
-printed without delay, that files print in the order that they're named, what errors say, and what a
-failing disk does. Memory over a night of passes was measured by hand, and stays level.
+printed without delay, that files print in the order that they're named, what errors say, which
+options are refused together, that the list of noise files has no header, and what a failing disk
+does. Memory over a night of passes, or of `--noise-files`, was measured by hand, and stays level.
