@@ -129,60 +129,63 @@ all of its samples, one step at a time and with no blocks. The fast code is prov
 those. The numbers below are those of the rules in NOTES.md, and `stet prove --list-claims` lists
 the claims.
 
+**The proofs are about pulses, and not about bats.** A *pulse* is a line of dots, and a *call* is a
+pulse that wasn't folded into another. It's only tested that each of a bat's calls makes one pulse,
+and that noise makes none. Neither always holds: hiss or an echo can split a call or hide it, and
+hiss can make false calls. REVIEWS.md has the known cases.
+
 Proved, for every input:
 1. **Frequencies.** Each is above zero, at most half the sample rate, and rounded as stated above.
-   A dot's span is the whole samples from one of the recording's crossings to the eighth after it.
-   A call's highest and lowest frequencies are those of dots within it, and its flat part is dots
-   within it that touch. On every line, `min_khz` ≤ `char_khz` ≤ `max_khz`. No dot is below
-   `--lowest`. A held dot is unpacked as it was packed, and a line's digits spell its numbers.
-2. **Crossings.** The fast filter and scan find the very crossings that a sample-by-sample scan
-   finds in exact numbers. That covers both 16 and 32 bits, and the blocks that are skipped as
-   quiet. The fast way of making dots gives the plain way's, and a steady tone's crossings give a
-   dot for every eight cycles, unless they measure below `--lowest`.
-3. **Folding.** Of a recording's calls, none is a harmonic or an echo of another. By timing and
-   frequency, the rule marks any part of a call or its harmonic that returns within the window. It
-   doesn't mark a pulse that comes after both windows, or stays more than a tenth below the call.
-   Loudness never changes which pulses belong together. It decides which of two is the call just if
-   one is more than four times as loud. All this is of pulses as they were measured.
-4. **No call is lost.** The calls, with their harmonics and echoes, add up to the pulses, and none
-   comes twice. A pulse is reported if it's more than four times as loud as every pulse that it
-   belongs with. So is one that's no harmonic or echo of any other, unless it belongs with one
-   that's more than four times as loud. A dot's loudness is the deepest of its exact filtered
-   samples.
+   A dot is measured from one of the recording's crossings to the eighth after it, and none is below
+   `--lowest`. A call's highest and lowest frequencies and its flat part come from dots within it.
+   On every line, `min_khz` ≤ `char_khz` ≤ `max_khz`, and the digits are those of what was measured.
+2. **Crossings.** The fast filter and scan find the very crossings that an exact, sample-by-sample
+   scan finds. If those are evenly spaced, and not below `--lowest`, every eight cycles give a dot.
+3. **Folding.** No reported call is a harmonic or an echo of another, as the two were measured. A
+   pulse *belongs with* a call if it's a copy of any part of the call, or of its harmonic, that
+   returns within the echo window. It isn't the call's echo or harmonic if it stays more than a
+   tenth below it, or starts after the call's end by more than both the echo window and 2 ms.
+   Loudness only decides which of two such pulses is the call, and only if one is more than four
+   times as loud.
+4. **No call is lost, once it has made a pulse.** The calls, with their harmonics and echoes, add up
+   to the pulses, and none comes twice. A pulse is reported if it's more than four times as loud as
+   every pulse that it belongs with. So is one that's no harmonic or echo of any other, unless it
+   belongs with one that's more than four times as loud.
 5. **Live feeds.** Decoding and analyzing a block never allocate or free. Reading input, and holding,
    grouping and printing what's found, may. The fixed buffers always have room, and nothing from
    reading a block to printing its lines can crash, unless memory runs out or a feed lasts 285
-   years. After each block, the calls that wait in passes all began within one `--pass-length`.
-6. **Cutting up.** Given the format and the extent of its samples, the lines for a recording that
-   gave no error depend only on its name, its bytes and the options. That's so for a file or a
-   pipe, in its turn or ahead of it.
-7. **Damage.** A recording gives an error if it ends short of the size in its header or in the
-   middle of a sample, has no samples, or has NaN or infinity in the channel that's analyzed.
-   Reading its samples gives none of those errors falsely, and the last only once all of them are
-   analyzed. Every file that's named has its turn, and the exit code is 0 only if none gave an error
-   in its turn. No WAV header makes its reader crash.
+   years. `--passes` holds back no more than one `--pass-length` of calls between blocks.
+6. **Files and pipes.** A recording that gives no error gives the same lines from a file as from a
+   pipe, however it arrives, as long as its header is read the same way.
+7. **Damage.** A recording gives an error if it's cut short, has no samples, or has NaN or infinity
+   in the channel that's analyzed. It's cut short if it ends in the middle of a sample, or before
+   the size in its header, where that's known. Every file that's named is tried, and the exit code
+   is 0 only if none gave an error. Reading a WAV header can't crash.
 8. **Passes.** Every reported call is in exactly one, and nothing else is in any. Each call joins
    the pass that the rule above says, and no pass is printed while a call to come could join it.
    Passes print in the order that they began, each with the count and medians of its own calls.
 9. **Noise files.** A recording's name is listed, byte for byte, just if it has no calls and gave no
-   error. That's so for a file or a pipe, in its turn or ahead of it.
+   error.
 
 Where those proofs stop:
-- They begin after the WAV header. What it says of the format and the samples' extent is only
-  tested, and so is refusing a damaged one, from a file and from a pipe. It's proved that what
-  follows the samples is checked, but only tested that the check notices more sound there. It's
-  also only tested that a WAV with no size and nothing but metadata is seen to have no samples.
-- The definitions use the program's own rules for steady cycles (`Divider.add`), for what extends or
-  resumes a pulse, for a pulse's loudest, highest and lowest dots and its longest stretch, and for
-  harmonics and echoes (`kinship` and `folds_as`). They also share its way of turning options into
-  windows and times for passes, sizing frames, scaling floats and quoting names. Beyond what's
-  listed above, that those are the right rules is only tested.
+- **They begin after the WAV header.** Finding the format, and where the samples begin and end, is
+  only tested. So is noticing a damaged header, or more sound after the samples that it counts.
+- **A WAV whose size isn't known is read to its end**, so it can be cut short unnoticed. That's one
+  whose header gives 0 or all ones, or about 2 or 4 GB if it's piped in. Whatever follows the header
+  is then taken for samples, unless it's all whole chunks of metadata, and that check is only tested.
+- **The definitions borrow some of the program's own rules**, so a slip in one would be in both.
+  Beyond what's listed above, these are only tested: which cycles are steady, which dots are noise
+  or join into a pulse, a pulse's loudness and shape, what counts as a harmonic or an echo, how the
+  options are applied, how samples are sized and scaled, and how names are quoted.
 - They suppose that a file doesn't change while it's read, and that Stet's `cores.fold` has the
   result of a plain loop. They end where lines are handed to standard output.
 
-Only tested, and on made-up sound, since no field recordings were at hand: how close the
-measurements are, that a tone just above `--lowest` gets through the filter, that noise makes no
-calls, that a bat is measured as louder than a faint insect beside it, that a live call or pass is
-printed without delay, that files print in the order that they're named, what errors say, which
-options are refused together, that the list of noise files has no header, and what a failing disk
-does. Memory over a night of passes, or of `--noise-files`, was measured by hand, and stays level.
+Also only tested, and on made-up sound, since no field recordings were at hand:
+- how close the measurements are, that a tone just above `--lowest` gets through the filter, and
+  that a bat is measured as louder than a faint insect beside it
+- that a good recording is read with no error, what errors say, which options are refused together,
+  and what a failing disk does
+- that a live call or pass is printed without delay, that files print in the order that they're
+  named, and that the list of noise files has no header.
+
+Memory over a night of passes, or of `--noise-files`, was measured by hand, and stays level.
