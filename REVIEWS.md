@@ -1,5 +1,83 @@
 # Reviews
 
+## 2027-01-07, at 02a5414
+This one looked where the review below didn't: insects and birds under `--lowest`, whines, two bats
+at once, harmonics with `--lowest` raised, and faint calls near half the sample rate. I found nothing
+wrong with feeding buzzes, clipped calls, hooked calls, up to 16,383 channels, the units of options,
+the order of lines and errors, or standard input as a socket, a non-blocking pipe or a file that's
+partly read. Nothing panicked or was slow. All the sound was made up.
+
+### Bugs, worst first
+`mix.py`, below, writes a second of raw sound in which each voice comes ten times. Analyze it with
+`batzc --raw --rate RATE`. `PIP` stands for a pipistrelle's `10:75 12:48 17:46`, and `SHOE` for a
+lesser horseshoe bat's `10:96 12:110 53:110 55:94`.
+
+**1. A louder sound below `--lowest` hides a bat, and `--noise-files` then lists the recording.**
+`mix.py 384000 20 "1000 0 PIP" "5000 0 0:12 60:12"` is a bat at ten times the threshold, during the
+chirps of a 12 kHz cricket. With `--lowest 15000`, as in README.md's example of clearing a card, it
+should give the ten calls that the bat gives alone, since README.md says that sound below `--lowest`
+is ignored. It gives **no calls, and is listed** with exit code 0. `--lowest 30000` gives all ten.
+- So is the bat with `"3000 0 0:25 60:25"` and `--lowest 30000`, or with a bird's `"8000 0 0:5 60:5"`
+  and the default options.
+- With no hiss and the 12 kHz cricket at 8000, there are two calls at **24 kHz**, which neither made.
+
+**2. A call above about 0.4 of the sample rate is doubled or lost, at up to six times the
+threshold.** `mix.py 250000 20 "400 0 SHOE"` should give ten calls of 45 ms at 110 kHz, as it does at
+a rate of 384000. It gives **20 calls**, in a pass at **95 kHz** with calls of 1 ms. It gives 20 at a
+rate of 256000 too. Unlike the earlier review's bug 1, it needs no hiss and no exact frequency: I
+saw it from 104 to 114 kHz, and with an 82 kHz call at a rate of 192000. At a loudness of 1000 it's
+right. `mix.py 250000 0 "200 0 SHOE"` gives none and is listed, though it gives ten at 384000.
+
+**3. A call just above the threshold can be reported at a half or a third of its frequency.**
+`mix.py 384000 10 "130 0 10:96 12:109.7 53:109.7 55:94"` should give calls at 110 kHz, or none. It
+gives 17 calls, and `--passes` has ten of them at **54.857 kHz**, which reads as a soprano
+pipistrelle. `mix.py 250000 0 "120 0 SHOE"` gives 16 calls, all from **30 to 46 kHz**. I saw it only
+at up to twice the threshold, and more hiss makes it rarer.
+
+**4. Raising `--lowest` toward a call lets its harmonic replace it.**
+`mix.py 384000 20 "8000 .4 10:20 30:18"` is a loud noctule with a harmonic 0.4 as loud, and by default
+gives ten calls near 19 kHz. It should with `--lowest 15000` too, which is below all of the call. It
+gives **eight**, three of them cut short, and one is the harmonic, at **37.399 kHz** and in a pass of
+its own. SPEC.md says that a harmonic is folded into its call. I saw none of this at 0.2 or less.
+
+**5. The `file` column changes a name that isn't UTF-8.** Analyze a bat in `$'caf\xe9.wav'`. The
+column should name that file, as `--noise-files` does. It has the bytes `f4 8f bb a9` in place of
+`e9`, which names no file, so checking a folder against the column takes it for a noise file.
+
+### For the owner to decide
+- **A whine needn't be near a call to run on from it**, though README.md's limit says "near". It can
+  be as low as 26 kHz for a 46 kHz bat. `mix.py 384000 20 "10000 0 PIP" "600 0 0:28 100:28"` gives
+  five calls of 100 ms, with a `char_khz` of 28. With a chirp, `"600 0 12:28 30:28"`, all ten read 28.
+- **Two species' calls become one** if the lower starts within 3 ms of a sweep's end, by NOTES.md's
+  rule for gaps. `mix.py 384000 20 "8000 0 PIP" "8000 0 19:33 22:27 31:25"` has 20 calls that never
+  overlap. It gives ten, from 73 to 25 kHz, with nothing counted as folded.
+- **A call that falls and quickly rises again loses its second half**, as a social call might.
+  `mix.py 384000 20 "8000 0 10:45 14:18 18:40"` has calls of 8 ms, which read as under 5 ms and an echo.
+- **`--raw` takes a WAV for bare samples with no warning**, so a 24-bit recording of a bat gives no
+  calls, and is listed as noise.
+
+### mix.py
+Its arguments are the rate, the hiss's standard deviation and the voices. A voice is a loudness, its
+harmonic's share of that, and the `ms:kHz` points that it passes through.
+
+    import math, random, struct, sys
+    rate, hiss = int(sys.argv[1]), float(sys.argv[2])
+    random.seed(1)
+    sound = [random.gauss(0, hiss) for _ in range(rate)]
+    for voice in sys.argv[3:]:
+        loud, harmonic, *points = voice.split()
+        points = [tuple(map(float, point.split(":"))) for point in points]
+        for start in range(0, rate, rate // 10):
+            phase, shift = random.uniform(0, 7), random.uniform(0, 7)
+            for (t0, f0), (t1, f1) in zip(points, points[1:]):
+                for i in range(int(t0 * rate / 1000), int(t1 * rate / 1000)):
+                    t = i * 1000 / rate
+                    fade = min(1, 2 * (t - points[0][0]), 2 * (points[-1][0] - t))
+                    wave = math.sin(phase) + float(harmonic) * math.sin(2 * phase + shift)
+                    sound[start + i] += float(loud) * fade * wave
+                    phase += 2000 * math.pi * (f0 + (f1 - f0) * (t - t0) / (t1 - t0)) / rate
+    sys.stdout.buffer.write(struct.pack(f"<{rate}h", *map(round, sound)))
+
 ## 2027-01-07, at 6c5f2bf
 I tried about 12,000 made-up calls of 14 shapes with hiss, harmonics and echoes, and hiss alone at
 seven rates. I also tried odd and damaged WAVs from files and pipes, a 5 GB RF64, odd names, links,
