@@ -1023,3 +1023,31 @@ test "on a failing disk, a file is listed only if it's quiet and was read to its
   expect Stdout.out.utf8_lossy().lines() == read.filter(name => name != "bat.wav")
   expect Log.lines.size == names.size - read.size and exit_code == min(Log.lines.size, 1)
 }
+
+const counts_none = "the WAV header counts no samples"
+
+fn uncounted_wav(rest: [u8]) -> List<u8> { wav_of([]) + rest }
+
+test "a WAV with a data size of 0 isn't listed for its loose tag, or after a loss of power"
+    with scenarios {
+  with_tool(() => {
+    write_file("tagged.wav", uncounted_wav(concat(["TAGSite 4", [u8(0); 119]])))
+    write_file("lost power.wav", uncounted_wav(sound_of([], 64)))
+    write_file("quiet.wav", wav_of(stillness()))
+    expect run_command("--noise-files tagged.wav 'lost power.wav' quiet.wav") == CommandResult {
+      exit_code: 1,
+      stdout: "quiet.wav\n",
+      stderr: "batzc: tagged.wav: {counts_none}\nbatzc: lost power.wav: {counts_none}\n",
+    }
+  })
+}
+
+test "what follows a data size of 0 gives its calls, and then the error" with scenarios {
+  with_tool(() => {
+    expect run_command("", input: uncounted_wav(sound_of([tone(64, 6, 32)], 60))) == CommandResult {
+      exit_code: 1,
+      stdout: header + "-,0.000325,49.152,49.152,0.000,0.976,,0,0,49.152,49.152,49.152,0.976\n",
+      stderr: "batzc: -: {counts_none}\n",
+    }
+  })
+}
