@@ -1051,3 +1051,29 @@ test "what follows a data size of 0 gives its calls, and then the error" with sc
     }
   })
 }
+
+test "no WAV whose header counts no samples exits with 0, or is listed" (
+  extra: Extra?,
+  rest: List<u8>,
+  is_rf64: Bool,
+  view: View,
+) with scenarios {
+  start = if is_rf64 { rf64(0)[..76] + List.filled(4, u8(0)) } else { wav_of([]) }
+  bytes = start + (extra.map(some_extra => some_extra.bytes()) else []) + rest
+  option = match view {
+    :calls => ""
+    :dots => "--dots"
+    :passes => "--passes"
+    :noise_files => "--noise-files"
+  }
+
+  with_tool(() => {
+    write_file("a.wav", bytes)
+    for names in ["-", "a.wav", "a.wav a.wav"] {
+      outcome = run_command("{option} {names}", input: bytes)
+      problem = if (bytes.size - start.size) % 2 == 0 { "no samples" } else { "cut short" }
+      expect outcome.exit_code == 1 and outcome.stderr.count(problem) == names.words().count()
+      if view is :noise_files { expect outcome.stdout == "" }
+    }
+  })
+}
