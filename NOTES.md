@@ -1,9 +1,9 @@
 # Notes
 
 ## Open questions
-- Should `--noise-files` list a damaged recording that gives no calls? It's asked to list "each
-  recording that gives no calls", but the list is for clearing files away, and what couldn't be read
-  may hold a bat. So rule 7 wins: such a recording gives its error, and isn't listed.
+- Should an RF64 file be an error if its data size is all ones and its real size is 0? That may be
+  what an RF64 recorder leaves when it loses power. But sizes of all ones were to stay as they are,
+  so it's read to its end, and is listed if it's quiet.
 
 ## Rules that must always hold
 1. Every frequency that I'm shown is above zero and at most half the sample rate. It comes from a
@@ -21,6 +21,8 @@
    One with no samples, or with a sample that isn't a number, never exits with 0.
 8. Every reported call is in exactly one pass, and no harmonic or echo is in any.
 9. `--noise-files` never lists a recording that has a call, or one that gives an error.
+10. A WAV whose header counts no samples never exits with 0, and is never listed. That's one with 0
+    for its data size, and no real size in an RF64 header.
 
 ## Other rules
 - Sound well below `--lowest` is filtered out before the scan. The threshold applies after that, to
@@ -61,11 +63,12 @@
   stalls holds its passes back.
 - A WAV whose data size is 0 or all ones is read to its end, unless an RF64 header has the real size.
   So is one whose size is within 64 KB of 2 or 4 GB, if it's piped in or is longer than its header
-  says. These can't be seen to be cut short, except in the middle of a sample.
+  says. These can't be seen to be cut short, except in the middle of a sample. A size of 0 gives the
+  calls of whatever follows, and then its error.
 - Only zeros and whole chunks of metadata may follow the samples that a WAV header counts. Anything
   else, such as more sound, a second WAV or a loose ID3 tag, gives the calls so far and then an error.
 - A recording with no samples is an error, unless it has another to report. Zeros are a quiet night.
-  A WAV with no data size has no samples if only whole chunks of metadata follow its header.
+  A WAV of unknown size has no samples if only whole chunks of metadata follow its header.
 - A float that's NaN is analyzed as silence, and an infinite one as full scale. In the channel
   that's analyzed, either gives one error, after all of the recording's calls.
 - A recording that's cut short still gives its calls, and then an error. One whose rate is under

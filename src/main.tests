@@ -512,7 +512,7 @@ test "--rate restores a time-expanded recording" with scenarios {
 
 test "a WAV file that doesn't know its size is read to its end" with scenarios {
   with_tool(() => {
-    expect_wav(usual_wav(0), "", true)
+    expect_wav(usual_wav(0), "", true, counts_none)
     expect_wav(usual_wav(0xffff_ffff), "", true)
     expect run_command("", input: usual_wav(0x7fff_f000))
       == CommandResult { stdout: header + lines("-") }
@@ -528,6 +528,7 @@ test "an RF64 file has its size in another chunk" with scenarios {
   sound = raw_bytes(bat_pass())
   with_tool(() => {
     expect_wav(rf64(u64(sound.size)) + chunk("guan", sound), "", true)
+    expect_wav(rf64(u64(sound.size))[..76] + List.filled(4, u8(0)) + sound, "", true)
     expect_wav(rf64(0), "", true)
     expect_wav(rf64(1 << 35), "", true, "the recording is cut short")
   })
@@ -552,6 +553,7 @@ test "a WAV file that's short of its size is an error, unless that's a stand-in 
 }
 
 const no_samples = "the recording has no samples"
+const counts_none = "the WAV header counts no samples"
 
 test "a recording with no samples is an error, and the next is still read" with scenarios {
   // It's the ticket's square wave, in a file at 196,608 Hz.
@@ -602,7 +604,7 @@ test "no kind of recording passes without samples" with scenarios {
 
 test "samples that are all zero are a quiet night" with scenarios {
   silence = List.filled(each(2, 64), u8(0))
-  bytes = riff([chunk("fmt ", format()), chunk("data", silence, each(silence.size, 0))])
+  bytes = riff([chunk("fmt ", format()), chunk("data", silence, each(silence.size, 0xffff_ffff))])
   with_tool(() => expect_wav(bytes, "", false))
 }
 
@@ -695,8 +697,9 @@ test "metadata after an empty data chunk isn't taken for samples" (sizes: (u8, u
     .map(size => Extra.notes(size).bytes())
     .join([])
   trailer = notes + List.filled(2 * Int(zeros % 4), u8(0))
-  start = [chunk("fmt ", format()), chunk("data", [])]
+  start = [chunk("fmt ", format()), chunk("data", [], 0xffff_ffff)]
   with_tool(() => {
+    expect_problem(uncounted_wav(trailer), "", counts_none)
     expect_problem(riff(start + [trailer]), "", no_samples)
     expect_problem(rf64(0)[..80] + trailer, "--dots", no_samples)
 
@@ -944,7 +947,7 @@ test "a recording that gives an error is never listed, from a pipe, in its turn 
       (riff([fmt, chunk("data", stillness(), 4_096)]), "the recording is cut short"),
       (usual_wav(20_000), "the recording is cut short"),
       (wav_of([]), no_samples),
-      (riff([fmt, chunk("data", []), chunk("guan", "note")]), no_samples),
+      (riff([fmt, chunk("data", []), chunk("guan", "note")]), counts_none),
       (float_wav([0, 0x7fc0_0000, 0]), not_a_number),
       (usual_wav(100), runs_on),  // Its calls come after the samples that its header counts.
       (wav_of(stillness()) + usual_wav(), runs_on),
@@ -1023,8 +1026,6 @@ test "on a failing disk, a file is listed only if it's quiet and was read to its
   expect Stdout.out.utf8_lossy().lines() == read.filter(name => name != "bat.wav")
   expect Log.lines.size == names.size - read.size and exit_code == min(Log.lines.size, 1)
 }
-
-const counts_none = "the WAV header counts no samples"
 
 fn uncounted_wav(rest: [u8]) -> List<u8> { wav_of([]) + rest }
 

@@ -10,12 +10,15 @@ import ./wav
 pub table Damage | message: Str {
   cut_short      | "the recording is cut short"
   no_samples     | "the recording has no samples"
+  counts_none    | "the WAV header counts no samples"
   not_a_number   | "a sample is not a number"
 }
 
 pub program_only unique type Recording {
   input: io.Reader,
   pub readonly layout: Layout,
+  // A WAV's header gave a size of 0, so nothing says whether what follows is sound, or all of it.
+  pub readonly counts_none: Bool,
   // The bytes of samples that are still to come, if the header said.
   remaining: Size?,
   // The frames in the latest block, which stay in the input's buffer until the next is asked for.
@@ -49,6 +52,7 @@ pub spec fn Recording.samples(self, channel: Channel) -> [i16] { @layout.samples
 pub spec fn Recording.is_like(self, was: Recording) -> Bool {
   @name() == was.name()
     and @layout == was.layout
+    and @counts_none == was.counts_none
     and @start == was.start
     and @data_size == was.data_size
 }
@@ -75,10 +79,12 @@ pub spec fn Recording.is_whole_in(self, contents: [u8]) -> Bool {
   size % @layout.frame_size() == 0 and if @data_size is some(promised) { size == promised }
 }
 
-// The recorder worked: the input is whole, it has samples, and the channel's are all numbers.
+// The recorder worked: the input is whole, it has samples and doesn't say that it has none, and the
+// channel's are all numbers.
 pub spec fn Recording.is_good_in(self, contents: [u8], channel: Channel) -> Bool {
   @is_whole_in(contents)
     and not @data_in(contents).is_empty()
+    and not @counts_none
     and @layout.are_numbers(@data_in(contents), channel)
 }
 
@@ -87,26 +93,23 @@ pub spec fn Recording.shows(self, damage: Damage, contents: [u8], channel: Chann
   match damage {
     :cut_short => not @is_whole_in(contents)
     :no_samples => @is_whole_in(contents) and @data_in(contents).is_empty()
+    :counts_none => @counts_none and @passed == @data_in(contents)
     :not_a_number => @passed == @data_in(contents) and not @layout.are_numbers(@passed, channel)
   }
 }
 
-fn Recording.new(
-  take input: io.Reader,
-  layout: Layout,
-  data_size: Size?,
-  watch: wav.ChunkWatch?,
-) -> Recording {
+fn Recording.new(take input: io.Reader, header: wav.Header, watch: wav.ChunkWatch?) -> Recording {
   proved require input.end == system.no_limit
 
   spec start = input.position()
   Recording {
     input,
-    layout,
-    remaining: data_size,
+    layout: header.layout,
+    counts_none: header.counts_none,
+    remaining: header.data_size,
     watch,
     start: proof_only(start),
-    data_size: proof_only(data_size),
+    data_size: proof_only(header.data_size),
   }
 }
 
@@ -117,7 +120,8 @@ pub fn Recording.raw(take input: io.Reader, rate: Rate) -> Recording {
   claim result.start == input.position() and result.data_size is none
   claim result.layout.is_plain() and result.layout.rate == rate
 
-  Recording(input, Layout { rate, encoding: :int16, channels: 1 }, none, none)
+  layout = Layout { rate, encoding: :int16, channels: 1 }
+  Recording(input, wav.Header { layout, data_size: none, counts_none: false }, none)
 }
 
 // `true_rate` overrides the header's, which is lower in a time-expanded recording.
@@ -127,7 +131,7 @@ pub fn Recording.wav(take input: io.Reader, true_rate: Rate?) -> Recording {
 
   header = wav.read_header(edit input, true_rate)
   watch = if header.data_size is none { wav.ChunkWatch() } else { none }
-  Recording(input, header.layout, header.data_size, watch)
+  Recording(input, header, watch)
 }
 
 // The latest block, as 16-bit little-endian samples.
@@ -169,6 +173,7 @@ pub fn Recording.advance(edit self, channel: Channel) -> Bool {
   @input.skip(replace(edit @count, 0) * frame_size)
   if @remaining == 0 or (@remaining is none and @input.fill(frame_size) == 0) {
     if not @has_samples { fail Damage.no_samples }
+    if @counts_none { fail Damage.counts_none }
     if @has_non_number { fail Damage.not_a_number }
     return false
   }

@@ -21,8 +21,9 @@ pub table Problem  | message: Str {
   runs_on          | "there's more after the samples that the WAV header counts, and it wasn't analyzed"
 }
 
-// `data_size` is in bytes, and is none if the samples go on to the end of the input.
-pub data Header { layout: Layout, data_size: Size? }
+// `data_size` is in bytes, and is none if the samples go on to the end of the input. They do if
+// it `counts_none` too, since a recorder that lost power leaves a size of 0.
+pub data Header { layout: Layout, data_size: Size?, counts_none: Bool }
 
 table encoding_of(tag: u16, bits: u16) -> Encoding? {
   wav.integer_tag | 16 => :int16
@@ -99,6 +100,7 @@ pub fn read_header(edit input: io.Reader, true_rate: Rate?) -> Header {
       return Header {
         layout: layout else fail Problem.bad_header,
         data_size: if is_placeholder(size, may_be_feed) { rf64_size } else { Int(size) },
+        counts_none: size == 0 and rf64_size is none,
       }
     }
 
@@ -131,8 +133,8 @@ pub fn read_trailer(edit input: io.Reader) {
   }
 }
 
-// Watches what's read as samples for want of a size. A size of 0 may have been true, and then they
-// are really the chunks that follow.
+// Watches what's read as samples for want of a size. There may have been none, and then they are
+// really the chunks that follow.
 pub type ChunkWatch {
   has_chunk: Bool = false,
   has_sound: Bool = false,

@@ -20,7 +20,10 @@ for placeholder in [int(size, 16) for size in sys.argv[1:]] or [0x7FFF_F000]:
         file.flush()
 
         with subprocess.Popen(["cat", file.name], stdout=subprocess.PIPE) as cat:
-            piped = subprocess.check_output([program], stdin=cat.stdout, text=True)
-        assert len(piped.splitlines()) == 3, piped
-        saved = subprocess.check_output([program, file.name], text=True)
-        assert saved.replace(file.name, "-") == piped, saved
+            piped = subprocess.run([program], stdin=cat.stdout, stdout=subprocess.PIPE, text=True)
+        assert len(piped.stdout.splitlines()) == 3, piped
+        saved = subprocess.run([program, file.name], stdout=subprocess.PIPE, text=True)
+        assert saved.stdout.replace(file.name, "-") == piped.stdout, saved
+
+        # A size of 0 gives its calls too, but is an error.
+        assert piped.returncode == saved.returncode == (1 if placeholder == 0 else 0), (piped, saved)
