@@ -2,7 +2,7 @@ import math
 import random
 import ./frequency { hertz }
 import ./shape { Shape }
-import ./sounds { Chirp, raw_bytes, recording }
+import ./sounds { Chirp, raw_bytes, recording, steady }
 
 const usual = Tuning { threshold: 100, lowest: 8_000, echo_micros: 30_000 }
 const pipistrelle = Chirp { at: 2.0, length: 5.0, from: 70.0, to: 45.0 }
@@ -192,6 +192,40 @@ test "a tone is heard whole if it's above the lowest frequency, and not at all b
       }
     }
   }
+}
+
+// The call is reported alone and whole, at its own frequency. Its fades may be lost, and a dot at
+// each end, and a span may be off by a sample or by a fiftieth.
+fn expect_whole(calls: [Call], chirp: Chirp, rate: Rate) {
+  expect calls.size == 1
+  (pulse, per_ms) = (calls[0].pulse, F64(rate) / 1000.0)
+  expect (F64(pulse.start) / per_ms - chirp.at).abs() <= chirp.fade + 8.0 / chirp.from
+  expect (F64(pulse.end) / per_ms - chirp.at - chirp.length).abs() <= chirp.fade + 8.0 / chirp.to
+  expect F64(pulse.shortest) >= 0.98 * 8.0 * per_ms / max(chirp.from, chirp.to) - 1.0
+  expect F64(pulse.longest) <= 1.02 * 8.0 * per_ms / min(chirp.from, chirp.to) + 1.0
+}
+
+// Each chirp comes ten times, at a phase of its own, and the first is the call.
+fn expect_ten_calls(chirps: [Chirp], rate: Rate, lowest: Lowest, hiss: Int) {
+  var rng = random.new(1)
+  for _ in 0..10 {
+    drawn = chirps.map(chirp => Chirp { ..chirp, phase: rng.float() })
+    length = 1.0 + (chirps.map(chirp => chirp.at + chirp.length).max() else 0.0)
+    samples = recording(rate, length, drawn, hiss)
+    expect_whole(calls_in(samples, rate, max_block, Tuning { ..usual, lowest }), chirps[0], rate)
+  }
+}
+
+test "a pipistrelle is heard over a louder cricket or bird below the lowest frequency" {
+  (lowest, khz, amplitude) =
+    each((15_000, 12.0, 5_000.0), (8_000, 5.0, 8_000.0), (15_000, 12.0, 8_000.0))
+  call = Chirp { ..pipistrelle, amplitude: 1_000.0, fade: 0.5 }
+  expect_ten_calls([call, steady(0.0, 10.0, khz, amplitude)], 384_000, lowest, 35)
+}
+
+test "a noctule isn't replaced by its harmonic when the lowest frequency is raised" {
+  call = Chirp { ..steady(1.0, 20.0, 20.0, 8_000.0), to: 18.0 }
+  expect_ten_calls([call, call.harmonic(0.4)], 384_000, each(8_000, 15_000), 35)
 }
 
 test "a call that the recording cuts off is still reported" {

@@ -2,7 +2,7 @@
 import random
 import system { FakeDisk, FakeEnv, FakeLog, FakeStdout }
 import server/scenarios { CommandResult, becomes_true, run_command, start_command, write_file }
-import ./sounds { Chirp, raw_bytes }
+import ./sounds { Chirp, raw_bytes, steady }
 
 const header =
   "file,time_s,start_khz,end_khz,slope_khz_per_ms,duration_ms,interval_ms,harmonics,echoes"
@@ -1076,5 +1076,32 @@ test "no WAV whose header counts no samples exits with 0, or is listed" (
       expect outcome.exit_code == 1 and outcome.stderr.count(problem) == names.words().count()
       if view is :noise_files { expect outcome.stdout == "" }
     }
+  })
+}
+
+fn write_sound(name: Str, rate: Int, length: F64, chirps: [Chirp], hiss: Int = 0) {
+  write_file(name, raw_bytes(sounds.recording(rate, length, chirps, hiss).map(x => x + 20_560)))
+}
+
+test "a bat isn't listed for a louder cricket or bird below --lowest, which is listed alone"
+    with scenarios {
+  (options, low) =
+    each(("--lowest 15000", steady(0.0, 6.0, 12.0, 9_000.0)), ("", steady(0.0, 6.0, 5.0, 10_000.0)))
+  bat = Chirp { ..steady(1.5, 3.0, 60.0, 1_000.0), to: 45.0 }
+  with_tool(() => {
+    write_sound("both.raw", 192_000, 6.0, [bat, low])
+    write_sound("low.raw", 192_000, 6.0, [low])
+    expect run_command(
+      "--raw --rate 192000 --noise-files --threshold 200 {options} both.raw low.raw"
+    ) == CommandResult { stdout: "low.raw\n" }
+  })
+}
+
+test "a noctule with a strong harmonic isn't listed when --lowest is raised" with scenarios {
+  noctule = Chirp { ..steady(0.5, 6.0, 18.5, 8_000.0), to: 18.0 }
+  with_tool(() => {
+    write_sound("noctule.raw", 192_000, 7.0, [noctule, noctule.harmonic(0.4, each(0.0, 0.5))])
+    expect run_command("--raw --rate 192000 --noise-files --lowest 15000 noctule.raw")
+      == CommandResult {}
   })
 }

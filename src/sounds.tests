@@ -2,18 +2,30 @@
 import math { tau }
 import random
 
-// Times are in milliseconds, and frequencies in kilohertz.
-pub data Chirp { at: F64, length: F64, from: F64, to: F64, amplitude: F64 = 10_000.0 }
+// Times are in milliseconds, frequencies in kilohertz, and the phase in cycles.
+pub data Chirp {
+  at: F64,
+  length: F64,
+  from: F64,
+  to: F64,
+  amplitude: F64 = 10_000.0,
+  phase: F64 = 0.0,
+  fade: F64 = 0.1,
+}
+
+pub fn steady(at: F64, length: F64, khz: F64, amplitude: F64) -> Chirp {
+  Chirp { at, length, from: khz, to: khz, amplitude, fade: 0.5 }
+}
 
 pub fn Chirp.echo(self, delay: F64) -> Chirp {
   Chirp { ..self, at: @at + delay, amplitude: @amplitude / 4.0 }
 }
 
-pub fn Chirp.harmonic(self) -> Chirp {
-  Chirp { ..self, from: 2.0 * @from, to: 2.0 * @to, amplitude: @amplitude / 8.0 }
+pub fn Chirp.harmonic(self, share: F64 = 0.125, phase: F64 = 0.0) -> Chirp {
+  Chirp { ..self, from: 2.0 * @from, to: 2.0 * @to, amplitude: @amplitude * share, phase }
 }
 
-// Each chirp sweeps in a straight line, and fades in and out over a tenth of a millisecond.
+// Each chirp sweeps in a straight line, and fades in and out.
 pub fn recording(rate: Int, length: F64, chirps: [Chirp], hiss: Int = 0) -> List<i16> {
   per_ms = F64(rate) / 1000.0
   var rng = random.new(1)
@@ -21,8 +33,8 @@ pub fn recording(rate: Int, length: F64, chirps: [Chirp], hiss: Int = 0) -> List
   for chirp in chirps {
     for i in sample_at(chirp.at, rate)..min(sample_at(chirp.at + chirp.length, rate), mix.size) {
       t = F64(i) / per_ms - chirp.at
-      cycles = t * (chirp.from + (chirp.to - chirp.from) * t / (2.0 * chirp.length))
-      fade = (10.0 * min(t, chirp.length - t)).clamp(0.0, 1.0)
+      cycles = chirp.phase + t * (chirp.from + (chirp.to - chirp.from) * t / (2.0 * chirp.length))
+      fade = (min(t, chirp.length - t) / chirp.fade).clamp(0.0, 1.0)
       mix[i] += chirp.amplitude * fade * (tau * cycles).sin()
     }
   }
