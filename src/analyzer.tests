@@ -228,6 +228,52 @@ test "a noctule isn't replaced by its harmonic when the lowest frequency is rais
   expect_ten_calls([call, call.harmonic(0.4)], 384_000, each(8_000, 15_000), 35)
 }
 
+// Half of the draws are at one end or the other, where a limit is hardest to keep.
+fn any_between(edit rng: random.Rng, low: F64, high: F64) -> F64 {
+  low + (high - low) * (2.0 * rng.float() - 0.5).clamp(0.0, 1.0)
+}
+
+// A steady or falling call, within these frequencies.
+fn any_call(edit rng: random.Rng, low: F64, high: F64, amplitude: F64) -> Chirp {
+  to = any_between(edit rng, low, high)
+  from = any_between(edit rng, to, min(high, 1.5 * to))
+  Chirp { at: 1.0, length: 3.0 + 40.0 / to, from, to, amplitude, phase: rng.float(), fade: 0.5 }
+}
+
+test "no tone well below the lowest frequency hides a call a tenth as loud, or is a call itself" (
+  seed: u32,
+) {
+  var rng = random.new(Int(seed))
+  rate = 96_000 + rng.below(404_001)
+  tuning = Tuning { ..usual, lowest: 5_000 + rng.below(rate / 5 - 5_000) }
+  khz = F64(tuning.lowest) / 1000.0
+  amplitude = any_between(edit rng, 400.0, 2_900.0)
+  call = any_call(edit rng, 1.05 * khz, 0.23 * F64(rate) / 1000.0, amplitude)
+  length = call.length + 2.0
+  tone = Chirp {
+    ..steady(-1.0, length + 2.0, any_between(edit rng, 0.05, 0.8 * khz), 10.0 * amplitude),
+    phase: rng.float(),
+  }
+
+  both = recording(rate, length, [call, tone], hiss: 10)
+  expect_whole(calls_in(both, rate, max_block, tuning), call, rate)
+  expect calls_in(recording(rate, length, [tone], hiss: 10), rate, max_block, tuning) == []
+}
+
+test "no harmonic up to 0.4 as loud spoils a call that's a fifth above the lowest frequency" (
+  seed: u32,
+) {
+  var rng = random.new(Int(seed))
+  rate = 96_000 + rng.below(404_001)
+  tuning = Tuning { ..usual, lowest: 5_000 + rng.below(rate / 6 - 5_000) }
+  khz = F64(tuning.lowest) / 1000.0
+  amplitude = any_between(edit rng, 1_000.0, 20_000.0)
+  call = any_call(edit rng, 1.2 * khz, 0.23 * F64(rate) / 1000.0, amplitude)
+  harmonic = call.harmonic(any_between(edit rng, 0.2, 0.4), rng.float())
+  samples = recording(rate, call.length + 2.0, [call, harmonic], hiss: 10)
+  expect_whole(calls_in(samples, rate, max_block, tuning), call, rate)
+}
+
 test "a call that the recording cuts off is still reported" {
   call = only_call(recording(384_000, 4.5, [pipistrelle]), 384_000)
   expect_match(call, Chirp { ..pipistrelle, length: 2.5, to: 57.5 }, 384_000)

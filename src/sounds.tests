@@ -31,7 +31,8 @@ pub fn recording(rate: Int, length: F64, chirps: [Chirp], hiss: Int = 0) -> List
   var rng = random.new(1)
   var mix = List.filled_by(sample_at(length, rate), _ => F64(rng.below(2 * hiss + 1) - hiss))
   for chirp in chirps {
-    for i in sample_at(chirp.at, rate)..min(sample_at(chirp.at + chirp.length, rate), mix.size) {
+    (start, end) = (sample_at(chirp.at, rate), sample_at(chirp.at + chirp.length, rate))
+    for i in max(start, 0)..min(end, mix.size) {
       t = F64(i) / per_ms - chirp.at
       cycles = chirp.phase + t * (chirp.from + (chirp.to - chirp.from) * t / (2.0 * chirp.length))
       fade = (min(t, chirp.length - t) / chirp.fade).clamp(0.0, 1.0)
