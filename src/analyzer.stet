@@ -129,6 +129,16 @@ pub fn Analyzer.add_block(edit self, sound: [u8]) {
   @finder.add(@metered_dots[..@dot_count], @divider.horizon(@detector.now))
 }
 
+// The samples to add after a recording's own, so that it's analyzed to its very end.
+pub fn Analyzer.tail(self) -> List<u8> {
+  claim result.size % 2 == 0 and samples_of(result) == @sound().tail()
+  claim never panics
+
+  last = @detector.filter.latest() else return []
+  bytes = u16.wrap(last).le_bytes()
+  List.filled_by(2 * @detector.filter.reach, i => bytes[i % 2])
+}
+
 // Ends the recording, so that `next_call` gives up the calls that were still waiting.
 pub fn Analyzer.finish(edit self) {
   proved require @has_room()

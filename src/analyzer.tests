@@ -19,6 +19,9 @@ fn calls_in(
     while analyzer.next_call() is some(call) { calls.push(call) }
   }
 
+  analyzer.add_block(analyzer.tail())
+
+  while analyzer.next_call() is some(call) { calls.push(call) }
   analyzer.finish()
   while analyzer.next_call() is some(call) { calls.push(call) }
   calls

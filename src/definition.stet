@@ -15,6 +15,14 @@ import ./summary
 
 pub spec data Sound { samples: List<i16>, rate: Rate, tuning: Tuning } where tuning.suits(rate)
 
+// The filter looks ahead, so a recording's last sample is held until the filter has passed it.
+pub spec fn Sound.tail(self) -> [i16] {
+  last = @samples.last() else return []
+  range_list(0, @tuning.reach(@rate)).map(_ => last)
+}
+
+pub spec fn Sound.with_tail(self) -> Sound { Sound { ..self, samples: @samples + @tail() } }
+
 pub spec fn Sound.crossings(self) -> [Int] {
   detector.scan_of(@samples, @tuning.reach(@rate), @tuning.threshold).times
 }

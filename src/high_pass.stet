@@ -71,6 +71,13 @@ fn Filter.width(self) -> Int { 2 * @reach + 1 }
 // sample at `reach`.
 pub fn Filter.level_count(self) -> Size { max(@filled - @width(), 0) }
 
+// The latest sample, if there has been one.
+pub fn Filter.latest(self) -> i16? {
+  claim result == @heard.last()
+
+  if @filled > 1 { @samples[@filled - 1] } else { none }
+}
+
 pub spec fn Filter.level_at(self, at: Int) -> Int { level(@samples, @reach, at + 1) }
 
 // The block's levels are those of the whole recording, from this one on.

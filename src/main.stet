@@ -4,6 +4,7 @@ import cores
 import io
 import system
 import ./analyzer { Analyzer, Tuning }
+import ./crossings { max_block }
 import ./definition { Sound }
 import ./detector
 import ./findings { Findings, LineBuffer, View, line_of_name, written }
@@ -118,7 +119,11 @@ spec fn Options.are_all_lines(
   @fit(recording) and every contents: List<u8> {
     if io.holds(recording.name(), contents) {
       recording.is_good_in(contents, @channel)
-        and lines == @lines_of(name, name_cell, @sound_in(recording, recording.data_in(contents)))
+        and lines == @lines_of(
+          name,
+          name_cell,
+          @sound_in(recording, recording.data_in(contents)).with_tail(),
+        )
     }
   }
 }
@@ -214,7 +219,7 @@ fn analyze(
   }
 
   claim if fails Damage(_) {
-    findings.are_of(options.sound_in(recording, recording.passed))
+    findings.are_of(options.sound_in(recording, recording.passed).with_tail())
   }
 
   var analyzer = Analyzer(recording.layout.rate, options.tuning())
@@ -238,15 +243,24 @@ fn analyze(
     }
   } catch e {
     // The calls before the damage are still good.
-    analyzer.finish()
-    findings.gather(edit analyzer)
+    finish(edit analyzer, edit findings)
     delivery.handle(edit findings)
     fail e
   }
 
+  finish(edit analyzer, edit findings)
+  delivery.handle(edit findings)
+}
+
+// Analyzes the end of a recording, and gathers all that's left.
+fn finish(edit analyzer: Analyzer, edit findings: Findings) {
+  for block in analyzer.tail().chunks(2 * max_block) {
+    analyzer.add_block(block)
+    findings.gather(edit analyzer)
+  }
+
   analyzer.finish()
   findings.gather(edit analyzer)
-  delivery.handle(edit findings)
 }
 
 // Prints findings as they come. Returns the exit code, after reporting any problem.

@@ -206,6 +206,15 @@ test "a tie takes the later stretch, a steep call goes by its lowest dot, and a 
   ])
 }
 
+test "a recording is analyzed to its very end, even if that's cut short" with scenarios {
+  sound = sound_of([tone(40, 5, 32)], 0)
+  line = "-,0.000200,50.000,50.000,0.000,0.800,,0,0,50.000,50.000,50.000,0.800\n"
+  with_tool(() => {
+    expect run_command("--raw --rate 200000", input: sound).stdout == header + line
+    expect run_command("--raw --rate 200000", input: sound + [u8(0)]).stdout == header + line
+  })
+}
+
 const pass_header =
   "file,time_s,length_ms,calls,max_khz,min_khz,char_khz,flat_ms,duration_ms,interval_ms\n"
 
