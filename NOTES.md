@@ -23,10 +23,17 @@
 9. `--noise-files` never lists a recording that has a call, or one that gives an error.
 10. A WAV whose header counts no samples never exits with 0, and is never listed. That's one with 0
     for its data size, and no real size in an RF64 header.
+11. Sound well below `--lowest` doesn't hide a bat. A tone at or below four fifths of it, and up to
+    ten times as loud as a call, leaves that call reported once, at its own frequency.
 
 ## Other rules
-- Sound well below `--lowest` is filtered out before the scan. The threshold applies after that, to
-  the top 16 bits of each sample, and a call has to be louder the nearer it is to `--lowest`.
+- Sound below `--lowest` is filtered out before the scan. The threshold applies after that, to the
+  top 16 bits of each sample. A call that's a fifth above `--lowest` loses nothing, and one at
+  `--lowest` has to be twice as loud.
+- A call that stays a fifth above `--lowest` is reported whole, at its own frequency, with a harmonic
+  up to 0.4 as loud.
+- The filter looks about four and a half cycles of `--lowest` each way, and a live feed waits that
+  much longer. A recording's first and last samples stand for the sound beyond its ends.
 - A dot is dropped just if its own frequency is below `--lowest`, so a sound within one reading of
   that limit may come out in pieces.
 - A dot's longest cycle is at most a quarter and one sample longer than its shortest. Up to seven
@@ -44,8 +51,8 @@
   faint sound beside a call's echo is still reported.
 - A pulse's loudness is the furthest that the filtered sound goes below zero, which is the side that
   `--threshold` goes by, at any sample from one of its dots' first crossing until just before that
-  dot's last. The filtered sound is a 16-bit sample less the mean of the window around it, which
-  reaches rate ÷ `--lowest` ÷ 4 whole samples each way, and at least one. It isn't rounded.
+  dot's last. The filtered sound is a 16-bit sample less a weighted mean of the window around it,
+  and isn't rounded.
 - Loudness is compared two pulses at a time. So a call that's folded after all brings along whatever
   it had taken in, however loud, and those count as harmonics.
 - A pulse that breaks off at a jump in frequency, and resumes with no gap at all, starts a new

@@ -1,12 +1,13 @@
 // The whole analysis, from samples to calls, a block at a time and in fixed buffers.
 import ./calls { CallFinder }
 import ./crossings { max_block }
+import ./cutoff { Cutoff }
 import ./definition { Sound }
 import ./detector { Detector }
 import ./dots { Divider, Dot }
 import ./folding { Call, Tally }
 import ./frequency { Lowest, Rate, Span, cycles_per_dot }
-import ./high_pass { Amplitude, Reach, samples_of }
+import ./high_pass { Amplitude, samples_of }
 import ./kinship { EchoMicros, Windows }
 import ./meter { Meter, MeteredDot, metered }
 
@@ -28,11 +29,10 @@ pub fn Tuning.longest_span(self, rate: Rate) -> Span {
   cycles_per_dot * rate / @lowest
 }
 
-// A window of half the lowest frequency's cycle passes a third of it, and all of its double.
-pub fn Tuning.reach(self, rate: Rate) -> Reach {
+pub fn Tuning.cutoff(self, rate: Rate) -> Cutoff {
   require @suits(rate)
 
-  max(rate / @lowest / 4, 1)
+  Cutoff { rate, lowest: @lowest }
 }
 
 pub type Analyzer {
@@ -47,14 +47,14 @@ pub type Analyzer {
   tuning: ProofOnly<Tuning>,
 } where dot_count <= max_block_dots
   claim @divider == @division().divider
-  claim @finder.dots == metered(@division().dots, @detector.filter.heard, @detector.filter.reach)
+  claim @finder.dots == metered(@division().dots, @detector.filter.heard, @detector.filter.cutoff)
   claim @is_finished() or @finder.tracker.dots_from <= @divider.horizon(@detector.now)
   claim dots.are_between(@division().dots, 0, @finder.tracker.dots_from)
   claim if @divider.last_crossing is some(last) { last <= @detector.now }
   claim @meter.starts == @divider.starts(@detector.now)
-  claim @meter.has_heard(@detector.filter.heard, @detector.filter.reach)
+  claim @meter.has_heard(@detector.filter.heard, @detector.filter.cutoff)
   claim @tuning.suits(@finder.tracker.rate)
-  claim @detector.filter.reach == @tuning.reach(@finder.tracker.rate)
+  claim @detector.filter.cutoff == @tuning.cutoff(@finder.tracker.rate)
   claim @detector.filter.threshold == @tuning.threshold
   claim @divider.longest_span == @tuning.longest_span(@finder.tracker.rate)
   claim @finder.folder.windows == Windows(@tuning.echo_micros, @finder.tracker.rate)
@@ -82,9 +82,9 @@ pub fn Analyzer.new(rate: Rate, tuning: Tuning) -> Analyzer {
   claim result.sound() == Sound { samples: [], rate, tuning } and result.reported() == []
 
   Analyzer {
-    detector: Detector(tuning.reach(rate), tuning.threshold),
+    detector: Detector(tuning.cutoff(rate), tuning.threshold),
     divider: Divider(tuning.longest_span(rate)),
-    meter: Meter(tuning.reach(rate)),
+    meter: Meter(),
     finder: CallFinder(rate, tuning.echo_micros),
     tuning: proof_only(tuning),
   }
@@ -118,7 +118,7 @@ pub fn Analyzer.add_block(edit self, sound: [u8]) {
     (old self).division().dots,
     (old @detector).filter.heard,
     samples_of(sound),
-    @detector.filter.reach,
+    @detector.filter.cutoff,
   )
   @meter.add_block(
     @detector,
@@ -136,7 +136,7 @@ pub fn Analyzer.tail(self) -> List<u8> {
 
   last = @detector.filter.latest() else return []
   bytes = u16.wrap(last).le_bytes()
-  List.filled_by(2 * @detector.filter.reach, i => bytes[i % 2])
+  List.filled_by(2 * @detector.filter.delay(), i => bytes[i % 2])
 }
 
 // Ends the recording, so that `next_call` gives up the calls that were still waiting.

@@ -2,7 +2,7 @@ import math
 import random
 import ./frequency { hertz }
 import ./shape { Shape }
-import ./sounds { Chirp, raw_bytes, recording, steady }
+import ./sounds { Chirp, plain_levels, raw_bytes, recording, steady }
 
 const usual = Tuning { threshold: 100, lowest: 8_000, echo_micros: 30_000 }
 const pipistrelle = Chirp { at: 2.0, length: 5.0, from: 70.0, to: 45.0 }
@@ -19,9 +19,11 @@ fn calls_in(
     while analyzer.next_call() is some(call) { calls.push(call) }
   }
 
-  analyzer.add_block(analyzer.tail())
+  for block in analyzer.tail().chunks(2 * max_block) {
+    analyzer.add_block(block)
+    while analyzer.next_call() is some(call) { calls.push(call) }
+  }
 
-  while analyzer.next_call() is some(call) { calls.push(call) }
   analyzer.finish()
   while analyzer.next_call() is some(call) { calls.push(call) }
   calls
@@ -116,8 +118,8 @@ test "a harmonic that shows before, inside and after its call leaves one call" {
   expect_match(call, Chirp { at: 3.0, length: 6.0, from: 62.0, to: 38.0 }, 384_000)
 }
 
-fn loud_calls(calls: [Call], rate: Rate, amplitude: Int) -> List<Call> {
-  calls.filter(call => call.pulse.loudness > amplitude * (2 * usual.reach(rate) + 1))
+fn loud_calls(calls: [Call], amplitude: Int) -> List<Call> {
+  calls.filter(call => call.pulse.loudness > amplitude * cutoff.unit)
 }
 
 test "a faint cricket or whine doesn't hide a bat" {
@@ -131,7 +133,7 @@ test "a faint cricket or whine doesn't hide a bat" {
     Chirp { ..chirp, length: 850.0 },
   ])
 
-  calls = loud_calls(calls_in(recording(384_000, 850.0, bat + insect), 384_000), 384_000, 2_400)
+  calls = loud_calls(calls_in(recording(384_000, 850.0, bat + insect), 384_000), 2_400)
   expect calls.size == 10
   for i, found in calls { expect_match(found, bat[i], 384_000) }
 }
@@ -163,7 +165,7 @@ test "a call is found over any faint insect that's well below it" (seed: u32) {
   }
 
   samples = recording(384_000, 18.0, [call, insect])
-  calls = loud_calls(calls_in(samples, 384_000), 384_000, 8_000)
+  calls = loud_calls(calls_in(samples, 384_000), 8_000)
   expect calls.size == 1
 
   // The insect can move a crossing where the call fades, so this goes by the dots that were made.
@@ -204,8 +206,15 @@ fn expect_whole(calls: [Call], chirp: Chirp, rate: Rate) {
   (pulse, per_ms) = (calls[0].pulse, F64(rate) / 1000.0)
   expect (F64(pulse.start) / per_ms - chirp.at).abs() <= chirp.fade + 8.0 / chirp.from
   expect (F64(pulse.end) / per_ms - chirp.at - chirp.length).abs() <= chirp.fade + 8.0 / chirp.to
-  expect F64(pulse.shortest) >= 0.98 * 8.0 * per_ms / max(chirp.from, chirp.to) - 1.0
-  expect F64(pulse.longest) <= 1.02 * 8.0 * per_ms / min(chirp.from, chirp.to) + 1.0
+
+  // The filter's slope takes out the lower side of a fade, so a dot in one can read higher.
+  share = if pulse.shortest == pulse.first or pulse.shortest == pulse.last { 0.96 } else { 0.98 }
+  expect F64(pulse.shortest) >= share * 8.0 * per_ms / max(chirp.from, chirp.to) - 1.0
+
+  // A dot can reach past the call, to a crossing in the hiss or in the filter's ringing.
+  overhang = max(F64(pulse.end) - (chirp.at + chirp.length) * per_ms, 0.0)
+    + max(chirp.at * per_ms - F64(pulse.start), 0.0)
+  expect F64(pulse.longest) <= 1.02 * 8.0 * per_ms / min(chirp.from, chirp.to) + 1.0 + overhang
 }
 
 // Each chirp comes ten times, at a phase of its own, and the first is the call.
@@ -310,19 +319,16 @@ test "no call starts before an earlier horizon, which catches up in silence" (
     horizon = analyzer.horizon()
   }
 
-  expect horizon == samples.size - usual.reach(192_000)
+  expect horizon == samples.size - usual.cutoff(192_000).reach()
 }
 
 // The dots of a whole recording and their loudness, found a sample at a time and with no blocks.
 fn plain_dots(samples: [i16], rate: Rate, tuning: Tuning) -> List<MeteredDot> {
-  reach = max(rate / tuning.lowest / 4, 1)
   silence = 1 + rate / tuning.lowest * 5 / 4
   var is_armed = false, found = List<MeteredDot>(), last: Int? = none, cycles = List<Int>()
-  var levels = List.filled(samples.size, 0)
-  for at in reach..samples.size - reach {
-    level = samples[at - reach..at + reach + 1].sum(other => Int(samples[at]) - other)
-    levels[at] = level
-    if level < -tuning.threshold * (2 * reach + 1) { is_armed = true }
+  levels = plain_levels(samples, Cutoff { rate, lowest: tuning.lowest }, 0, samples.size)
+  for at, level in levels {
+    if level < -tuning.threshold * cutoff.unit { is_armed = true }
     if level < 0 or not is_armed { continue }
 
     is_armed = false
@@ -331,7 +337,7 @@ fn plain_dots(samples: [i16], rate: Rate, tuning: Tuning) -> List<MeteredDot> {
     if cycle > silence { cycles.clear() } else { cycles.push(cycle) }
     if cycles.size == 8 {
       span = cycles.sum()
-      loudness = u32(levels[at - span..at].map(each => -each).max() else panic("a dot has levels"))
+      loudness = levels[at - span..at].map(each => -each).max() else panic("a dot has levels")
       if 8 * rate / span >= tuning.lowest {
         found.push(MeteredDot { dot: Dot { start: at - span, span }, loudness })
       }
@@ -347,10 +353,11 @@ fn dots_in(samples: [i16], rate: Rate, block_size: Int, tuning: Tuning) -> List<
   var analyzer = Analyzer(rate, tuning), found = List<MeteredDot>()
   for block in raw_bytes(samples).chunks(2 * block_size) {
     analyzer.add_block(block)
-    for i, dot in analyzer.latest_dots() {
-      found.push(MeteredDot { dot, loudness: analyzer.metered_dots[i].loudness })
-    }
+    found.extend(analyzer.metered_dots[..analyzer.dot_count])
   }
+
+  analyzer.add_block(analyzer.tail())
+  found.extend(analyzer.metered_dots[..analyzer.dot_count])
 
   found
 }
@@ -375,8 +382,7 @@ test "the dots are those that a plain analysis finds, in silence, hiss and calls
     == plain_dots(samples, 192_000, tuning)
 }
 
-test "a crossing that was armed in one block is found in a quiet one" {
-  // The tone stops in a trough, and a ripple holds off its last crossing until all else is quiet.
+test "a tone that stops in a trough has the same dot in blocks of any size" {
   var samples = List.filled_by(500, i => if i < 350 and i % 40 < 20 { i16(400) } else { -400 })
   samples[345] = -399
   expected = plain_dots(samples, 384_000, usual)
@@ -384,11 +390,11 @@ test "a crossing that was armed in one block is found in a quiet one" {
   expect dots_in(samples, 384_000, each(1..20), usual) == expected
 }
 
-test "a dot's loudness is right across blocks that are too quiet for a crossing" {
-  // Each cycle is a click, and then the filter's window is empty for longer than a block.
+test "a dot's loudness is right across blocks that have no crossing" {
+  // Each cycle is a click, and then a silence that's longer than a block.
   var samples = List.filled(1_000, i16(0))
   for i in 1..25 { samples[40 * i] = -300 }
-  samples[40 * each(1..25)] = -3_000
+  samples[40 * each(1..25)] = -900
   expected = plain_dots(samples, 384_000, usual)
   expect expected.size == 2
   expect dots_in(samples, 384_000, each(1, 7, 100), usual) == expected

@@ -18,13 +18,13 @@ pub spec data Sound { samples: List<i16>, rate: Rate, tuning: Tuning } where tun
 // The filter looks ahead, so a recording's last sample is held until the filter has passed it.
 pub spec fn Sound.tail(self) -> [i16] {
   last = @samples.last() else return []
-  range_list(0, @tuning.reach(@rate)).map(_ => last)
+  range_list(0, @tuning.cutoff(@rate).reach()).map(_ => last)
 }
 
 pub spec fn Sound.with_tail(self) -> Sound { Sound { ..self, samples: @samples + @tail() } }
 
 pub spec fn Sound.crossings(self) -> [Int] {
-  detector.scan_of(@samples, @tuning.reach(@rate), @tuning.threshold).times
+  detector.scan_of(@samples, @tuning.cutoff(@rate), @tuning.threshold).times
 }
 
 pub spec fn Sound.dots(self) -> [Dot] {
@@ -32,7 +32,7 @@ pub spec fn Sound.dots(self) -> [Dot] {
 }
 
 pub spec fn Sound.metered_dots(self) -> [MeteredDot] {
-  meter.metered(@dots(), @samples, @tuning.reach(@rate))
+  meter.metered(@dots(), @samples, @tuning.cutoff(@rate))
 }
 
 pub spec fn Sound.pulses(self) -> [Pulse] {

@@ -1,8 +1,7 @@
 // Finds a recording's crossings a block at a time, by filtering it and then scanning it.
 import ./crossings { Offset, Signs, max_block, offsets_room }
-import ./high_pass {
-  Amplitude, Filter, Loudness, Reach, level, level_count_of, loudness_at, samples_of,
-}
+import ./cutoff { Cutoff, unit }
+import ./high_pass { Amplitude, Filter, Loudness, level, level_count_of, loudness_at, samples_of }
 
 part proofs/detector
 
@@ -10,49 +9,49 @@ pub spec data Scan { is_armed: Bool, times: List<Int> }
 
 // The definition of a recording's crossings, as far as its first `count` levels. It goes a sample
 // at a time, in exact numbers, and knows nothing of blocks.
-pub spec fn scanned(samples: [i16], reach: Reach, threshold: Amplitude, count: Int) -> Scan {
-  claim every time in result.times { reach <= time < reach + count - Int(result.is_armed) }
+pub spec fn scanned(samples: [i16], cutoff: Cutoff, threshold: Amplitude, count: Int) -> Scan {
+  claim every time in result.times { 0 <= time < count - Int(result.is_armed) }
   claim every i in 1..result.times.size { result.times[i - 1] + 2 <= result.times[i] }
 
   if count <= 0 { return Scan { is_armed: false, times: [] } }
-  before = scanned(samples, reach, threshold, count - 1)
-  latest = level(samples, reach, count - 1)
-  if latest < -threshold * (2 * reach + 1) {
+  before = scanned(samples, cutoff, threshold, count - 1)
+  latest = level(samples, cutoff, count - 1)
+  if latest < -threshold * unit {
     Scan { ..before, is_armed: true }
   } else if before.is_armed and latest >= 0 {
-    Scan { is_armed: false, times: before.times + [reach + count - 1] }
+    Scan { is_armed: false, times: before.times + [count - 1] }
   } else {
     before
   }
 }
 
-pub spec fn scan_of(samples: [i16], reach: Reach, threshold: Amplitude) -> Scan {
-  scanned(samples, reach, threshold, level_count_of(samples, reach))
+pub spec fn scan_of(samples: [i16], cutoff: Cutoff, threshold: Amplitude) -> Scan {
+  scanned(samples, cutoff, threshold, level_count_of(samples, cutoff))
 }
 
 pub type Detector {
   pub readonly filter: Filter,
   is_armed: Bool = false,
   // The time of the next level to be scanned.
-  pub readonly now: Size,
+  pub readonly now: Size = 0,
   signs: Signs = Signs {},
   loudness: [Loudness; max_block] = [0; max_block],
   offsets: [Offset; offsets_room] = [0; offsets_room],
   count: Size = 0,
 } where count <= max_block / 2
-  claim @now == @filter.reach + level_count_of(@filter.heard, @filter.reach)
-  claim @is_armed == scan_of(@filter.heard, @filter.reach, @filter.threshold).is_armed
+  claim @now == level_count_of(@filter.heard, @filter.cutoff)
+  claim @is_armed == scan_of(@filter.heard, @filter.cutoff, @filter.threshold).is_armed
 
-pub fn Detector.new(reach: Reach, threshold: Amplitude) -> Detector {
+pub fn Detector.new(cutoff: Cutoff, threshold: Amplitude) -> Detector {
   claim result.filter.heard == [] and result.times() == []
-  claim result.filter.reach == reach and result.filter.threshold == threshold
+  claim result.filter.cutoff == cutoff and result.filter.threshold == threshold
 
-  Detector { filter: Filter(reach, threshold), now: reach }
+  Detector { filter: Filter(cutoff, threshold) }
 }
 
 // The times of the crossings that the definition finds in all that's been heard.
 pub spec fn Detector.times(self) -> [Int] {
-  scan_of(@filter.heard, @filter.reach, @filter.threshold).times
+  scan_of(@filter.heard, @filter.cutoff, @filter.threshold).times
 }
 
 // The latest block's crossings, counted from what `now` was before it.
@@ -65,7 +64,7 @@ pub fn Detector.latest_loudness(self) -> [Loudness] { @loudness[..@filter.level_
 
 pub spec fn Detector.has_loudness(self) -> Bool {
   every at, loudness in @latest_loudness() {
-    loudness == loudness_at(@filter.heard, @filter.reach, @block_start() + at)
+    loudness == loudness_at(@filter.heard, @filter.cutoff, @block_start() + at)
   }
 }
 
@@ -74,7 +73,7 @@ pub spec fn Detector.has_loudness(self) -> Bool {
 pub fn Detector.add_block(edit self, sound: [u8], needs_loudness: Bool) {
   require sound.size <= 2 * max_block, sound.size % 2 == 0
   claim @filter.heard == old @filter.heard + samples_of(sound)
-  claim @filter.reach == old @filter.reach and @filter.threshold == old @filter.threshold
+  claim @filter.cutoff == old @filter.cutoff and @filter.threshold == old @filter.threshold
 
   // The crossings that it finds are just those that the definition adds for these samples.
   claim @times() == (old self).times() + crossings.times_of(old @now, @latest_offsets())
@@ -83,12 +82,12 @@ pub fn Detector.add_block(edit self, sound: [u8], needs_loudness: Bool) {
   claim if needs_loudness or @latest_offsets().size > 0 { @has_loudness() }
   claim never panics except [clock_runs_out]
 
-  spec done = level_count_of(@filter.heard, @filter.reach)
+  spec done = level_count_of(@filter.heard, @filter.cutoff)
   @filter.load(sound)
   proof later_sound_changes_nothing(
     old @filter.heard,
     samples_of(sound),
-    @filter.reach,
+    @filter.cutoff,
     @filter.threshold,
     done,
   )

@@ -1,13 +1,21 @@
 import random
-import ./sounds { raw_bytes }
+import ./sounds { plain_levels, raw_bytes }
+
+const usual = Cutoff { rate: 384_000, lowest: 8_000 }
 
 // All that's kept of a level.
 data Reading { is_negative: Bool, is_arming: Bool, loudness: Int }
 
-fn filtered(samples: [i16], reach: Reach, threshold: Amplitude, block_size: Int) -> List<Reading> {
-  var filter = Filter(reach, threshold), all = List<Reading>()
-  var signs = Signs {}, loudness = [u32(0); max_block]
-  for block in raw_bytes(samples).chunks(2 * block_size) {
+fn filtered(
+  samples: [i16],
+  cutoff: Cutoff,
+  threshold: Amplitude,
+  block_size: Int,
+) -> List<Reading> {
+  var filter = Filter(cutoff, threshold), all = List<Reading>()
+  var signs = Signs {}, loudness = [Loudness(0); max_block]
+  tail = List.filled(filter.delay(), samples.last() else 0)
+  for block in raw_bytes(samples + tail).chunks(2 * block_size) {
     filter.load(block)
     filter.compare(edit signs, edit loudness)
     expect not filter.is_quiet() or signs.arming.all(batch => batch == 0)
@@ -23,81 +31,73 @@ fn filtered(samples: [i16], reach: Reach, threshold: Amplitude, block_size: Int)
   all
 }
 
-fn reading_of(level: Int, reach: Int, threshold: Int) -> Reading {
-  Reading {
-    is_negative: level < 0,
-    is_arming: level < -threshold * (2 * reach + 1),
-    loudness: max(-level, 0),
-  }
+fn reading_of(level: Int, threshold: Int) -> Reading {
+  Reading { is_negative: level < 0, is_arming: level < -threshold * unit, loudness: max(-level, 0) }
 }
 
-// Works in exact numbers, and adds up every window afresh.
-fn plain_filtered(samples: [i16], reach: Int, threshold: Int) -> List<Reading> {
-  var all = List<Reading>()
-  for center in reach..samples.size - reach {
-    level = samples[center - reach..center + reach + 1].sum(other => Int(samples[center]) - other)
-    all.push(reading_of(level, reach, threshold))
-  }
-
-  all
+fn plain_filtered(samples: [i16], cutoff: Cutoff, threshold: Int) -> List<Reading> {
+  plain_levels(samples, cutoff, 0, samples.size).map(level => reading_of(level, threshold))
 }
 
-test "a constant offset and a steady drift are taken out" {
-  slope = each(7, -7, 3_000, -3_000)
-  expect filtered(List.filled_by(9, i => i16(1000 + slope * i)), 2, 0, 4)
-    == List.filled(5, reading_of(0, 2, 0))
+test "a constant offset is taken out from end to end, and a steady drift between the ends" {
+  expect filtered(List.filled(9, each(i16(20_560), -32_768)), usual, 0, 4)
+    == List.filled(9, reading_of(0, 0))
+
+  slope = each(7, -7, 700, -700)
+  drift = List.filled_by(45, i => i16(1000 + slope * i))
+  expect filtered(drift, Cutoff { rate: 40_000, lowest: 12_000 }, 0, 4)[20..25]
+    == List.filled(5, reading_of(0, 0))
 }
 
 test "matches the plain filter, however the samples are cut up" (
   samples: List<i16>,
-  reach: u8,
+  lowest: u8,
   threshold: Amplitude,
   block_size: u8,
 ) {
-  expect filtered(samples, 1 + reach % 8, threshold, 1 + Int(block_size))
-    == plain_filtered(samples, 1 + reach % 8, threshold)
+  cutoff = Cutoff { rate: 16_000, lowest: 1_000 * (1 + Int(lowest) % 8) }
+  expect filtered(samples, cutoff, threshold, 1 + Int(block_size))
+    == plain_filtered(samples, cutoff, threshold)
 }
 
 test "matches the plain filter on hiss of any loudness, around any offset" (seed: u32) {
   var rng = random.new(Int(seed))
-  reach = 1 + rng.below(40)
+  cutoff = Cutoff { rate: 192_000, lowest: 8_000 + rng.below(88_001) }
   range = 1 + rng.below(2 << rng.below(15))
   lowest = rng.below(65_536 - range) - 32_768
   samples = List.filled_by(300, _ => i16(lowest + rng.below(range + 1)))
-  threshold = rng.below(range)
-  expect filtered(samples, reach, threshold, 1 + rng.below(300))
-    == plain_filtered(samples, reach, threshold)
+  threshold = rng.below(2 * range).clamp(0, 32_767)
+  expect filtered(samples, cutoff, threshold, 1 + rng.below(300))
+    == plain_filtered(samples, cutoff, threshold)
 }
 
-test "the largest levels are exact on each side of the limits of 16 bits" {
-  reach = each(1, 12, 15)  // A width of 31 divides 32,767.
-  width = 2 * reach + 1
-  range = 2 * (32_767 / width) + each(-1..=2)
-  threshold = each(0, 32_767 / width, 32_767 / width + 1, range - range.ceil_div(width))
-  lowest = each(-32_768, -range / 2, 32_767 - range)
-  samples =
-    List.filled_by(160, i => i16(if (i < 80) == (i % 80 == 40) { lowest + range } else { lowest }))
-  expect filtered(samples, reach, threshold, 80) == plain_filtered(samples, reach, threshold)
+// A window in which every sample takes the center's level as far down as it can.
+fn deepest_window(cutoff: Cutoff, low: i16, high: i16) -> List<i16> {
+  after = List.filled_by(cutoff.reach(), i => if cutoff.weight(i + 1) > 0 { high } else { low })
+  after.reversed() + [low] + after
 }
 
-test "a block is quiet until its deepest possible level arms the scan" {
-  for (dip, is_quiet) in [(-104, true), (-105, false)] {
-    var samples = List.filled(50, i16(0)), filter = Filter(12, 100)
-    samples[25] = i16(dip)
+test "the largest levels are exact" {
+  cutoff = each(usual, Cutoff { rate: 16_000, lowest: 8_000 })
+  (low, high) = each((i16(-32_768), i16(32_767)), (32_767, -32_768))
+  threshold = each(0, 32_767)
+  samples = deepest_window(cutoff, low, high)
+  expect filtered(samples, cutoff, threshold, 80) == plain_filtered(samples, cutoff, threshold)
+}
+
+test "a block of faint hiss is quiet, but none whose deepest possible level arms the scan" {
+  for range in 0..=200 {
+    samples = deepest_window(usual, 0, i16(range))
+    var filter = Filter(usual, 100)
     filter.load(raw_bytes(samples))
-    expect filter.is_quiet() == is_quiet
-    expect plain_filtered(samples, 12, 100).any(level => level.is_arming) != is_quiet
+    arms = plain_levels(samples, usual, usual.reach(), usual.reach() + 1)[0] < -100 * unit
+    if arms or range == 200 { expect arms and not filter.is_quiet() }
+    if range <= 30 { expect filter.is_quiet() }
   }
 }
 
 test "the widest window is exact at full scale" {
-  var samples = List.filled(80_000, i16.min_value())
-  samples[65_536] = i16.max_value()
-
-  // The levels around the spike are -65,535, which is between these thresholds.
-  threshold = each(16, 17)
-  var expected = List.filled(76_000, reading_of(0, max_reach, threshold))
-  expected[61_536..65_537].fill(reading_of(-65_535, max_reach, threshold))
-  expected[63_536] = reading_of(65_535 * 2 * max_reach, max_reach, threshold)
-  expect filtered(samples, max_reach, threshold, max_block) == expected
+  cutoff = Cutoff { rate: 8_000_000, lowest: 1_000 }
+  samples = deepest_window(cutoff, i16.min_value(), i16.max_value())[35_900..36_100]
+  expect filtered(samples, cutoff, 100, max_block) == plain_filtered(samples, cutoff, 100)
 }

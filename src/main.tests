@@ -14,15 +14,15 @@ fn bat_pass() -> List<i16> {
   sounds.recording(192_000, 46.0, [call, call.echo(10.0), Chirp { ..call, at: 41.0 }])
 }
 
-// Its longest stretch has spans of 36, 36, 38 and 38.
-const sweep_shape = "48.000,24.774,24.774,0.770"
+// Its longest stretch has spans of 57 and 59.
+const sweep_shape = "48.000,26.947,26.947,0.604"
 
 fn first_line(name: Str) -> Text {
-  "{name},0.001005,48.000,24.774,-5.806,4.000,,0,1,{sweep_shape}\n"
+  "{name},0.001026,48.000,26.947,-5.701,3.692,,0,1,{sweep_shape}\n"
 }
 
 fn lines(name: Str) -> Text {
-  "{first_line(name)}{name},0.041005,48.000,24.774,-5.806,4.000,40.000,0,0,{sweep_shape}\n"
+  "{first_line(name)}{name},0.041026,48.000,26.947,-5.701,3.692,40.000,0,0,{sweep_shape}\n"
 }
 
 fn with_tool(scene: fn()) {
@@ -57,11 +57,11 @@ test "a live feed's call is printed while the feed is still open" with scenarios
 test "--dots prints a time and a frequency for every eight cycles, echoes and all" with scenarios {
   with_tool(() => {
     dots = run_command("--raw --rate 192000 --dots a.raw").stdout
-    expect dots.starts_with("file,time_s,khz\na.raw,0.001005,48.000\n")
-    expect dots.ends_with("\na.raw,0.044682,24.774\n")
+    expect dots.starts_with("file,time_s,khz\na.raw,0.001026,48.000\n")
+    expect dots.ends_with("\na.raw,0.044421,26.947\n")
 
-    // Each sweep has 144 cycles, but the echo fades in and out below the threshold.
-    expect dots.lines().size == 1 + 18 + 17 + 18
+    // Each sweep has 144 cycles, and the first ends at its first crossing.
+    expect dots.lines().size == 1 + 3 * 17
   })
 }
 
@@ -78,8 +78,8 @@ test "a call that stays above --lowest is measured to its end" with scenarios {
   // Its last dot is at 25.6 kHz, where some cycles take seven samples and some take eight.
   with_tool(() => {
     expect run_command("--raw --rate 192000 a.raw --lowest 24500").stdout.lines()[1..] == [
-      "a.raw,0.001005,48.000,25.600,-5.614,3.989,,0,1,48.000,25.600,25.600,0.770",
-      "a.raw,0.041005,48.000,25.600,-5.614,3.989,40.000,0,0,48.000,25.600,25.600,0.770",
+      "a.raw,0.001020,46.545,25.600,-5.222,4.010,,0,1,46.545,25.600,25.600,0.885",
+      "a.raw,0.041020,46.545,25.600,-5.222,4.010,40.000,0,0,46.545,25.600,25.600,0.885",
     ]
   })
 }
@@ -299,11 +299,11 @@ test "a live pass is printed once no call can join it or an earlier pass, though
   feed = sound_of([tone(40, 5, 40), tone(540, 7, 32), tone(1_040, 5, 40)], 4_000)
   with_tool(() => {
     process = start_command("--raw --rate 200000 --passes --echo-window 0ms --pass-gap 10ms")
-    process.type_bytes(feed[..2 * 3_046])  // The filter is six samples behind.
+    process.type_bytes(feed[..2 * 3_153])  // The filter is 113 samples behind.
     scenarios.wait(1s)
     expect process.stdout() == pass_header
 
-    process.type_bytes(feed[2 * 3_046..2 * 3_047])
+    process.type_bytes(feed[2 * 3_153..2 * 3_154])
     expected = pass_header
       + "-,0.000200,6.000,2,40.000,40.000,40.000,1.000,1.000,5.000\n"
       + "-,0.002700,1.120,1,50.000,50.000,50.000,1.120,1.120,\n"
@@ -566,7 +566,7 @@ const counts_none = "the WAV header counts no samples"
 
 test "a recording with no samples is an error, and the next is still read" with scenarios {
   // It's the ticket's square wave, in a file at 196,608 Hz.
-  sound = raw_bytes(square_waves([(32, 48, 4, 10_240)])[..256])
+  sound = raw_bytes(square_waves([(32, 49, 4, 10_240)])[..256])
   with_tool(() => {
     write_file("dead.wav", riff([chunk("fmt ", format(196_608)), chunk("data", [])]))
     write_file("good.wav", riff([chunk("fmt ", format(196_608)), chunk("data", sound)]))
@@ -906,6 +906,12 @@ test "the other options decide which files are noise" with scenarios {
     write_file("cricket.raw", sound_of([tone(40, 4, 112)]))
     write_file("faint.raw", sound_of([Burst { ..tone(40, 5, 32), height: 512 }]))
     write_file("bat.raw", one_call())
+    expect run_command("{list_noise} {names}") == CommandResult {}
+    expect run_command("{list_noise} --lowest 20000 --threshold 1000 {names}")
+      == CommandResult { stdout: "faint.raw\n" }
+
+    // That cricket is a square wave, whose overtone is a call. A pure one has none.
+    write_sound("cricket.raw", 200_000, 2.6, [steady(0.2, 2.2, 14.3, 5_120.0)])
     expect run_command("{list_noise} {names}") == CommandResult {}
     expect run_command("{list_noise} --lowest 20000 --threshold 1000 {names}")
       == CommandResult { stdout: "cricket.raw\nfaint.raw\n" }

@@ -1,6 +1,7 @@
 // Makes the sounds that the tests listen to.
 import math { tau }
 import random
+import ./cutoff { Cutoff }
 
 // Times are in milliseconds, frequencies in kilohertz, and the phase in cycles.
 pub data Chirp {
@@ -51,4 +52,21 @@ pub fn raw_bytes(samples: [i16]) -> List<u8> {
   var bytes = List<u8>()
   for sample in samples { bytes.put_le16(u16.wrap(sample)) }
   bytes
+}
+
+// The filtered sound between two times, with every window added up afresh. The first and last
+// samples stand for those beyond them.
+pub fn plain_levels(samples: [i16], cutoff: Cutoff, from: Int, to: Int) -> List<Int> {
+  reach = cutoff.reach()
+  weights = List.filled_by(reach, i => Int(cutoff.weight(i + 1)))
+  window = weights.reversed() + [0] + weights
+  padded = List.filled_by(to - from + 2 * reach, i => {
+    Int(samples.get((from - reach + i).clamp(0, max(samples.size - 1, 0))) else 0)
+  })
+
+  List.filled_by(to - from, at => {
+    var level = 0
+    for i, weight in window { level += weight * (padded[at + reach] - padded[at + i]) }
+    level
+  })
 }

@@ -4,16 +4,16 @@ part of meter
 proof fn later_sound_changes_no_peak(
   samples: [i16],
   later: [i16],
-  reach: Reach,
+  cutoff: Cutoff,
   from: Int,
   to: Int,
 ) {
-  require to <= reach + level_count_of(samples, reach)
-  claim peak(samples + later, reach, from, to) == peak(samples, reach, from, to)
-  decreases to - reach
+  require to <= level_count_of(samples, cutoff)
+  claim peak(samples + later, cutoff, from, to) == peak(samples, cutoff, from, to)
+  decreases to - from
 
-  if to > max(from, reach) {
-    later_sound_changes_no_peak(samples, later, reach, from, to - 1)
+  if to > from {
+    later_sound_changes_no_peak(samples, later, cutoff, from, to - 1)
   }
 }
 
@@ -22,15 +22,14 @@ pub proof fn later_sound_changes_nothing(
   dots: [Dot],
   samples: [i16],
   later: [i16],
-  reach: Reach,
+  cutoff: Cutoff,
 ) {
-  require meter.has_heard(samples, reach),
-    meter.starts.now == reach + level_count_of(samples, reach)
+  require meter.has_heard(samples, cutoff), meter.starts.now == level_count_of(samples, cutoff)
   require every dot in dots { dot.end() <= meter.starts.now }
-  claim meter.has_heard(samples + later, reach)
-  claim metered(dots, samples + later, reach) == metered(dots, samples, reach)
+  claim meter.has_heard(samples + later, cutoff)
+  claim metered(dots, samples + later, cutoff) == metered(dots, samples, cutoff)
 
   // Each peak is of levels that the earlier samples had already settled.
-  later_sound_changes_no_peak(samples, later, reach, meter.starts.group, meter.starts.now)
-  later_sound_changes_no_peak(samples, later, reach, meter.starts.cycle, meter.starts.now)
+  later_sound_changes_no_peak(samples, later, cutoff, meter.starts.group, meter.starts.now)
+  later_sound_changes_no_peak(samples, later, cutoff, meter.starts.cycle, meter.starts.now)
 }
