@@ -240,6 +240,10 @@ test "a noctule isn't replaced by its harmonic when the lowest frequency is rais
   expect_ten_calls([call, call.harmonic(0.4)], 384_000, each(8_000, 15_000), 35)
 }
 
+test "a faint lesser horseshoe bat is one whole call, even near half the sample rate" {
+  expect_ten_calls([steady(1.0, 45.0, 110.0, 400.0)], each(250_000, 384_000), 8_000, 35)
+}
+
 // Half of the draws are at one end or the other, where a limit is hardest to keep.
 fn any_between(edit rng: random.Rng, low: F64, high: F64) -> F64 {
   low + (high - low) * (2.0 * rng.float() - 0.5).clamp(0.0, 1.0)

@@ -1120,3 +1120,14 @@ test "a noctule with a strong harmonic isn't listed when --lowest is raised" wit
       == CommandResult {}
   })
 }
+
+test "a lesser horseshoe bat at four times the threshold isn't listed, but a faint one is"
+    with scenarios {
+  call = Chirp { ..steady(0.5, 4.0, 110.0, 4_050.0), phase: each(0.0, 0.01, 0.02, 0.03) }
+  with_tool(() => {
+    write_sound("horseshoe.raw", 250_000, 5.0, [call])
+    write_sound("faint.raw", 250_000, 3.0, [steady(0.5, 2.0, 110.0, 500.0)])
+    expect run_command("--raw --rate 250000 --noise-files --threshold 1000 horseshoe.raw faint.raw")
+      == CommandResult { stdout: "faint.raw\n" }
+  })
+}
