@@ -290,6 +290,26 @@ test "no harmonic up to 0.4 as loud spoils a call that's a fifth above the lowes
   expect_whole(calls_in(samples, rate, max_block, tuning), call, rate)
 }
 
+test "a steady call is whole at four times the threshold, up to 0.44 of the rate, and lost below it" (
+  seed: u32,
+) {
+  var rng = random.new(Int(seed))
+  rate = 96_000 + rng.below(404_001)
+  khz = any_between(edit rng, 0.1, 0.44) * F64(rate) / 1000.0
+  tuning = Tuning {
+    ..usual,
+    threshold: 100 + rng.below(2_000),
+    lowest: any_between(edit rng, 5_000.0, 900.0 * khz).to_int_clamped(),
+  }
+
+  length = any_between(edit rng, 6.0, 12.0)
+  call = Chirp { ..steady(1.0, length, khz, 4.0 * F64(tuning.threshold)), phase: rng.float() }
+  expect_whole(calls_in(recording(rate, length + 2.0, [call]), rate, max_block, tuning), call, rate)
+
+  faint = Chirp { ..call, amplitude: 0.95 * F64(tuning.threshold) }
+  expect calls_in(recording(rate, length + 2.0, [faint]), rate, max_block, tuning) == []
+}
+
 test "a call that the recording cuts off is still reported" {
   call = only_call(recording(384_000, 4.5, [pipistrelle]), 384_000)
   expect_match(call, Chirp { ..pipistrelle, length: 2.5, to: 57.5 }, 384_000)
