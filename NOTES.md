@@ -30,6 +30,8 @@
 - Sound below `--lowest` is filtered out before the scan. The threshold applies after that, to the
   top 16 bits of each sample. A call that's a fifth above `--lowest` loses nothing, and one at
   `--lowest` has to be twice as loud.
+- The threshold is tested halfway between samples too, so a steady call that's four times as loud,
+  at up to 0.44 of the sample rate, is one whole call.
 - A call that stays a fifth above `--lowest` is reported whole, at its own frequency, with a harmonic
   up to 0.4 as loud.
 - The filter looks about four and a half cycles of `--lowest` each way, and a live feed waits that

@@ -2,7 +2,7 @@ import math
 import random
 import ./frequency { hertz }
 import ./shape { Shape }
-import ./sounds { Chirp, plain_levels, raw_bytes, recording, steady }
+import ./sounds { Chirp, plain_readings, raw_bytes, recording, steady }
 
 const usual = Tuning { threshold: 100, lowest: 8_000, echo_micros: 30_000 }
 const pipistrelle = Chirp { at: 2.0, length: 5.0, from: 70.0, to: 45.0 }
@@ -264,7 +264,7 @@ test "no tone well below the lowest frequency hides a call a tenth as loud, or i
   tuning = Tuning { ..usual, lowest: 5_000 + rng.below(rate / 5 - 5_000) }
   khz = F64(tuning.lowest) / 1000.0
   amplitude = any_between(edit rng, 400.0, 2_900.0)
-  call = any_call(edit rng, 1.05 * khz, 0.23 * F64(rate) / 1000.0, amplitude)
+  call = any_call(edit rng, 1.05 * khz, 0.44 * F64(rate) / 1000.0, amplitude)
   length = call.length + 2.0
   tone = Chirp {
     ..steady(-1.0, length + 2.0, any_between(edit rng, 0.05, 0.8 * khz), 10.0 * amplitude),
@@ -343,17 +343,17 @@ test "no call starts before an earlier horizon, which catches up in silence" (
     horizon = analyzer.horizon()
   }
 
-  expect horizon == samples.size - usual.cutoff(192_000).reach()
+  expect horizon == samples.size - usual.cutoff(192_000).reach() - 4
 }
 
 // The dots of a whole recording and their loudness, found a sample at a time and with no blocks.
 fn plain_dots(samples: [i16], rate: Rate, tuning: Tuning) -> List<MeteredDot> {
   silence = 1 + rate / tuning.lowest * 5 / 4
   var is_armed = false, found = List<MeteredDot>(), last: Int? = none, cycles = List<Int>()
-  levels = plain_levels(samples, Cutoff { rate, lowest: tuning.lowest }, 0, samples.size)
-  for at, level in levels {
-    if level < -tuning.threshold * cutoff.unit { is_armed = true }
-    if level < 0 or not is_armed { continue }
+  readings = plain_readings(samples, Cutoff { rate, lowest: tuning.lowest }, tuning.threshold)
+  for at, reading in readings {
+    if reading.is_arming { is_armed = true }
+    if reading.level < 0 or not is_armed { continue }
 
     is_armed = false
     cycle = at - (replace(edit last, at) else continue)
@@ -361,7 +361,8 @@ fn plain_dots(samples: [i16], rate: Rate, tuning: Tuning) -> List<MeteredDot> {
     if cycle > silence { cycles.clear() } else { cycles.push(cycle) }
     if cycles.size == 8 {
       span = cycles.sum()
-      loudness = levels[at - span..at].map(each => -each).max() else panic("a dot has levels")
+      loudness =
+        readings[at - span..at].map(each => -each.level).max() else panic("a dot has levels")
       if 8 * rate / span >= tuning.lowest {
         found.push(MeteredDot { dot: Dot { start: at - span, span }, loudness })
       }

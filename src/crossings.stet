@@ -1,6 +1,6 @@
 // Finds the rising zero crossings of a signal.
 //
-// A level below `-threshold` *arms* the scan, and the next level at or above zero is a crossing.
+// A trough below `-threshold` *arms* the scan, and the next level at or above zero is a crossing.
 // So hiss around zero makes no crossings, yet each one is timed at zero and not at the threshold,
 // where its time would depend on how loud the call is.
 import masks

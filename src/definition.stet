@@ -7,6 +7,7 @@ import ./detector
 import ./dots { Dot, is_measured }
 import ./folding { Tally }
 import ./frequency { Rate, hertz }
+import ./high_pass
 import ./kinship { Windows }
 import ./meter { MeteredDot }
 import ./passes { Limits, Member }
@@ -18,7 +19,7 @@ pub spec data Sound { samples: List<i16>, rate: Rate, tuning: Tuning } where tun
 // The filter looks ahead, so a recording's last sample is held until the filter has passed it.
 pub spec fn Sound.tail(self) -> [i16] {
   last = @samples.last() else return []
-  range_list(0, @tuning.cutoff(@rate).reach()).map(_ => last)
+  range_list(0, high_pass.delay_of(@tuning.cutoff(@rate))).map(_ => last)
 }
 
 pub spec fn Sound.with_tail(self) -> Sound { Sound { ..self, samples: @samples + @tail() } }

@@ -1,7 +1,9 @@
 // Finds a recording's crossings a block at a time, by filtering it and then scanning it.
 import ./crossings { Offset, Signs, max_block, offsets_room }
-import ./cutoff { Cutoff, unit }
-import ./high_pass { Amplitude, Filter, Loudness, level, level_count_of, loudness_at, samples_of }
+import ./cutoff { Cutoff }
+import ./high_pass {
+  Amplitude, Filter, Loudness, is_arming, level, level_count_of, loudness_at, samples_of,
+}
 
 part proofs/detector
 
@@ -15,10 +17,9 @@ pub spec fn scanned(samples: [i16], cutoff: Cutoff, threshold: Amplitude, count:
 
   if count <= 0 { return Scan { is_armed: false, times: [] } }
   before = scanned(samples, cutoff, threshold, count - 1)
-  latest = level(samples, cutoff, count - 1)
-  if latest < -threshold * unit {
+  if is_arming(samples, cutoff, threshold, count - 1) {
     Scan { ..before, is_armed: true }
-  } else if before.is_armed and latest >= 0 {
+  } else if before.is_armed and level(samples, cutoff, count - 1) >= 0 {
     Scan { is_armed: false, times: before.times + [count - 1] }
   } else {
     before

@@ -20,6 +20,12 @@ pub type Amplitude = Int where 0 <= it <= 32_767
 // multiplied by `unit`.
 pub type Loudness = Size
 
+// A midpoint comes from this many levels on each side of it.
+const margin = 4
+
+// Whole batches, for a block's levels and its margins.
+const levels_room = max_block + 64
+
 // It has room to be added to another.
 type Sample = i32 where -32_768 <= it <= 32_767
 
@@ -45,9 +51,29 @@ pub spec fn loudness_at(samples: [i16], cutoff: Cutoff, time: Int) -> Loudness {
   max(-level(samples, cutoff, time), 0)
 }
 
-// A level for each sample whose window has ended.
+// 64 times the sound halfway from the level before. Near half the sample rate, two levels can lie
+// on each side of a trough and show a fifth of its depth. This shows over half, at 0.44 of the
+// rate.
+spec fn midpoint(samples: [i16], cutoff: Cutoff, time: Int) -> Int {
+  40 * (level(samples, cutoff, time - 1) + level(samples, cutoff, time))
+    - 11 * (level(samples, cutoff, time - 2) + level(samples, cutoff, time + 1))
+    + 4 * (level(samples, cutoff, time - 3) + level(samples, cutoff, time + 2))
+    - (level(samples, cutoff, time - 4) + level(samples, cutoff, time + 3))
+}
+
+// A level arms the scan if it's negative, and it or its midpoint goes past the threshold.
+pub spec fn is_arming(samples: [i16], cutoff: Cutoff, threshold: Amplitude, time: Int) -> Bool {
+  level(samples, cutoff, time) < -threshold * unit
+    or (level(samples, cutoff, time) < 0
+      and midpoint(samples, cutoff, time) < -64 * threshold * unit)
+}
+
+// How many samples a level has to wait for, after its own.
+pub spec fn delay_of(cutoff: Cutoff) -> Int { cutoff.reach() + margin }
+
+// A level for each sample that has waited long enough.
 pub spec fn level_count_of(samples: [i16], cutoff: Cutoff) -> Int {
-  max(samples.size - cutoff.reach(), 0)
+  max(samples.size - delay_of(cutoff), 0)
 }
 
 pub spec fn samples_of(sound: [u8]) -> [i16] {
@@ -61,9 +87,9 @@ pub type Filter {
   weights: List<Weight>,
   // The sum of their sizes, whatever their signs.
   total_weight: Int,
-  // The windows of the block's levels, which overlap.
+  // The windows of the block's levels and those in its margins, which overlap.
   samples: List<Sample>,
-  // How many of those are in use. At first it's the part of a window that's before the recording.
+  // How many of those are in use. At first it's those that are before the recording.
   filled: Size,
   // The samples in use are all within these.
   lowest: Sample = 0,
@@ -73,7 +99,7 @@ pub type Filter {
   claim @weights.size == @cutoff.reach()
     and every i, weight in @weights { weight == @cutoff.weight(i + 1) }
   claim @total_weight == @weights.sum(weight => Int(weight).abs())
-  claim @samples.size == 2 * @delay() + max_block and @filled <= @samples.size
+  claim @samples.size == 2 * @weights.size + levels_room and @filled <= 2 * @delay() + max_block
   claim every i in 0..@filled { @lowest <= @samples[i] <= @highest }
   // It holds the end of all that it has heard.
   claim min(@heard.size, @delay()) <= @filled - @delay() <= @heard.size
@@ -86,15 +112,13 @@ pub fn Filter.new(cutoff: Cutoff, threshold: Amplitude) -> Filter {
     threshold,
     total_weight: weights.sum(weight => Int(weight).abs()),
     weights,
-    samples: List.filled(2 * cutoff.reach() + max_block, Sample(0)),
-    filled: cutoff.reach(),
+    samples: List.filled(2 * cutoff.reach() + levels_room, Sample(0)),
+    filled: cutoff.reach() + margin,
   }
 }
 
-// How many samples a level has to wait for, after its own.
-pub fn Filter.delay(self) -> Size { @weights.size }
+pub fn Filter.delay(self) -> Size { @weights.size + margin }
 
-// The block has a level for each window that it completes.
 pub fn Filter.level_count(self) -> Size { max(@filled - 2 * @delay(), 0) }
 
 // The latest sample, if there has been one.
@@ -108,6 +132,10 @@ pub fn Filter.latest(self) -> i16? {
 pub spec fn Filter.block_start(self) -> Int { @heard.size + @delay() - @filled }
 
 pub spec fn Filter.level_at(self, at: Int) -> Int { level(@heard, @cutoff, @block_start() + at) }
+
+pub spec fn Filter.is_arming_at(self, at: Int) -> Bool {
+  is_arming(@heard, @cutoff, @threshold, @block_start() + at)
+}
 
 // Moves on to the next block, which is 16-bit little-endian samples.
 pub simd fn Filter.load(edit self, sound: [u8]) {
@@ -135,23 +163,23 @@ pub simd fn Filter.load(edit self, sound: [u8]) {
   @heard = proof_only(@heard + samples_of(sound))
 }
 
-// A level below this arms the scan.
-pub fn Filter.floor(self) -> Int { -@threshold * unit }
+fn Filter.floor(self) -> Int { -@threshold * unit }
 
 // If this is true, no level in the block arms the scan. That's because a level is a weighted sum of
-// its center's differences from the rest of its window.
+// its center's differences from the rest of its window, and the sizes of a midpoint's weights add
+// up to 112.
 pub fn Filter.is_quiet(self) -> Bool {
   claim if result {
-    every at in 0..@level_count() { @level_at(at) >= @floor() }
+    every at in 0..@level_count() { not @is_arming_at(at) }
   }
 
-  -2 * @total_weight * Int(@highest - @lowest) >= @floor()
+  -112 * 2 * @total_weight * Int(@highest - @lowest) >= 64 * @floor()
 }
 
 // Past the block's end, the signs are those that change nothing.
 pub spec fn Filter.has_signs(self, signs: Signs) -> Bool {
   every at in 0..max_block {
-    signs.is_arming(at) == (at < @level_count() and @level_at(at) < @floor())
+    signs.is_arming(at) == (at < @level_count() and @is_arming_at(at))
       and signs.is_negative(at) == (at >= @level_count() or @level_at(at) < 0)
   }
 }
@@ -167,12 +195,27 @@ pub simd fn Filter.compare(self, edit signs: Signs, edit loudness: [Loudness; ma
   claim never panics
 
   simd512.enable()  // This only adds a version for processors that have AVX-512.
+  var levels = [0; levels_room]
+  for batch in 0..(@level_count() + 2 * margin).ceil_div(64) {
+    levels[64 * batch..][..64].copy_from(@levels_from(64 * batch))
+  }
+
   floor = @floor()
   for batch in 0..@level_count().ceil_div(64) {
-    levels = @levels_from(64 * batch)
-    for k in 0..64 { loudness[64 * batch + k] = max(-levels[k], 0) }
-    signs.arming[batch] = masks.bitmask_x64(k => levels[k] < floor)
-    signs.negative[batch] = masks.bitmask_x64(k => levels[k] < 0)
+    around = levels[64 * batch..][..64 + 2 * margin]
+    own = around[margin..]
+    var midpoints = [0; 64]
+    for k in 0..64 {
+      midpoints[k] = 40 * (around[k + 3] + around[k + 4])
+        - 11 * (around[k + 2] + around[k + 5])
+        + 4 * (around[k + 1] + around[k + 6])
+        - (around[k] + around[k + 7])
+    }
+
+    for k in 0..64 { loudness[64 * batch + k] = max(-own[k], 0) }
+    signs.negative[batch] = masks.bitmask_x64(k => own[k] < 0)
+    signs.arming[batch] =
+      masks.bitmask_x64(k => own[k] < 0 and min(64 * own[k], midpoints[k]) < 64 * floor)
   }
 
   signs.end_at(@level_count())

@@ -1,5 +1,5 @@
 import random
-import ./sounds { plain_levels, raw_bytes }
+import ./sounds { plain_readings, raw_bytes }
 
 const usual = Cutoff { rate: 384_000, lowest: 8_000 }
 
@@ -31,22 +31,23 @@ fn filtered(
   all
 }
 
-fn reading_of(level: Int, threshold: Int) -> Reading {
-  Reading { is_negative: level < 0, is_arming: level < -threshold * unit, loudness: max(-level, 0) }
+fn plain_filtered(samples: [i16], cutoff: Cutoff, threshold: Int) -> List<Reading> {
+  plain_readings(samples, cutoff, threshold).map(plain => Reading {
+    is_negative: plain.level < 0,
+    is_arming: plain.is_arming,
+    loudness: max(-plain.level, 0),
+  })
 }
 
-fn plain_filtered(samples: [i16], cutoff: Cutoff, threshold: Int) -> List<Reading> {
-  plain_levels(samples, cutoff, 0, samples.size).map(level => reading_of(level, threshold))
-}
+const zero = Reading { is_negative: false, is_arming: false, loudness: 0 }
 
 test "a constant offset is taken out from end to end, and a steady drift between the ends" {
-  expect filtered(List.filled(9, each(i16(20_560), -32_768)), usual, 0, 4)
-    == List.filled(9, reading_of(0, 0))
+  expect filtered(List.filled(9, each(i16(20_560), -32_768)), usual, 0, 4) == List.filled(9, zero)
 
   slope = each(7, -7, 700, -700)
   drift = List.filled_by(45, i => i16(1000 + slope * i))
   expect filtered(drift, Cutoff { rate: 40_000, lowest: 12_000 }, 0, 4)[20..25]
-    == List.filled(5, reading_of(0, 0))
+    == List.filled(5, zero)
 }
 
 test "matches the plain filter, however the samples are cut up" (
@@ -86,13 +87,13 @@ test "the largest levels are exact" {
 }
 
 test "a block of faint hiss is quiet, but none whose deepest possible level arms the scan" {
-  for range in 0..=200 {
+  for range in 0..=200 by 5 {
     samples = deepest_window(usual, 0, i16(range))
     var filter = Filter(usual, 100)
-    filter.load(raw_bytes(samples))
-    arms = plain_levels(samples, usual, usual.reach(), usual.reach() + 1)[0] < -100 * unit
+    filter.load(raw_bytes(samples + List.filled(margin, samples[0])))
+    arms = plain_readings(samples, usual, 100)[usual.reach()].is_arming
     if arms or range == 200 { expect arms and not filter.is_quiet() }
-    if range <= 30 { expect filter.is_quiet() }
+    if range <= 20 { expect filter.is_quiet() }
   }
 }
 

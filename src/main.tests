@@ -299,11 +299,11 @@ test "a live pass is printed once no call can join it or an earlier pass, though
   feed = sound_of([tone(40, 5, 40), tone(540, 7, 32), tone(1_040, 5, 40)], 4_000)
   with_tool(() => {
     process = start_command("--raw --rate 200000 --passes --echo-window 0ms --pass-gap 10ms")
-    process.type_bytes(feed[..2 * 3_153])  // The filter is 113 samples behind.
+    process.type_bytes(feed[..2 * 3_157])  // The filter is 117 samples behind.
     scenarios.wait(1s)
     expect process.stdout() == pass_header
 
-    process.type_bytes(feed[2 * 3_153..2 * 3_154])
+    process.type_bytes(feed[2 * 3_157..2 * 3_158])
     expected = pass_header
       + "-,0.000200,6.000,2,40.000,40.000,40.000,1.000,1.000,5.000\n"
       + "-,0.002700,1.120,1,50.000,50.000,50.000,1.120,1.120,\n"

@@ -1,7 +1,7 @@
 // Makes the sounds that the tests listen to.
 import math { tau }
 import random
-import ./cutoff { Cutoff }
+import ./cutoff { Cutoff, unit }
 
 // Times are in milliseconds, frequencies in kilohertz, and the phase in cycles.
 pub data Chirp {
@@ -54,9 +54,23 @@ pub fn raw_bytes(samples: [i16]) -> List<u8> {
   bytes
 }
 
+pub data Reading { level: Int, is_arming: Bool }
+
+// Each sample's level, and whether it's in a trough that goes past the threshold there or just
+// before.
+pub fn plain_readings(samples: [i16], cutoff: Cutoff, threshold: Int) -> List<Reading> {
+  levels = plain_levels(samples, cutoff, -4, samples.size + 4)
+  List.filled_by(samples.size, at => {
+    var midpoint = 0
+    for i, weight in [-1, 4, -11, 40, 40, -11, 4, -1] { midpoint += weight * levels[at + i] }
+    (level, floor) = (levels[at + 4], -threshold * unit)
+    Reading { level, is_arming: level < floor or (level < 0 and midpoint < 64 * floor) }
+  })
+}
+
 // The filtered sound between two times, with every window added up afresh. The first and last
 // samples stand for those beyond them.
-pub fn plain_levels(samples: [i16], cutoff: Cutoff, from: Int, to: Int) -> List<Int> {
+fn plain_levels(samples: [i16], cutoff: Cutoff, from: Int, to: Int) -> List<Int> {
   reach = cutoff.reach()
   weights = List.filled_by(reach, i => Int(cutoff.weight(i + 1)))
   window = weights.reversed() + [0] + weights
