@@ -244,6 +244,15 @@ test "a faint lesser horseshoe bat is one whole call, even near half the sample 
   expect_ten_calls([steady(1.0, 45.0, 110.0, 400.0)], each(250_000, 384_000), 8_000, 35)
 }
 
+test "a greater horseshoe bat is one whole call near a third of the sample rate" {
+  expect_ten_calls([steady(1.0, 50.0, each(83.2, 83.31), 500.0)], 250_000, 8_000, 52)
+}
+
+test "a loud call at a quarter of the sample rate is whole, though it crosses zero at a sample" {
+  call = steady(1.0, 50.0, 96.0, 8_000.0)
+  expect_whole(calls_in(recording(384_000, 52.0, [call], hiss: 52), 384_000), call, 384_000)
+}
+
 // Half of the draws are at one end or the other, where a limit is hardest to keep.
 fn any_between(edit rng: random.Rng, low: F64, high: F64) -> F64 {
   low + (high - low) * (2.0 * rng.float() - 0.5).clamp(0.0, 1.0)

@@ -1131,3 +1131,12 @@ test "a lesser horseshoe bat at four times the threshold isn't listed, but a fai
       == CommandResult { stdout: "faint.raw\n" }
   })
 }
+
+test "a call at a quarter or a third of the rate isn't listed, though its samples fall on its zeros"
+    with scenarios {
+  (rate, khz, phase) = each((192_000, 48.0, 0.0), (250_000, 250.0 / 3.0, 1.0 / 3.0))
+  with_tool(() => {
+    write_sound("bat.raw", rate, 5.0, [Chirp { ..steady(0.5, 4.0, khz, 8_000.0), phase }], 48)
+    expect run_command("--raw --rate {rate} --noise-files bat.raw") == CommandResult {}
+  })
+}
