@@ -319,6 +319,24 @@ test "a steady call is whole at four times the threshold, up to 0.44 of the rate
   expect calls_in(recording(rate, length + 2.0, [faint]), rate, max_block, tuning) == []
 }
 
+test "a steady call in hiss is whole at any phase, where its cycle is nearly whole samples" (
+  seed: u32,
+) {
+  var rng = random.new(Int(seed))
+  rate = 192_000 + rng.below(308_001)
+  cycle = [3.0, 4.0, 3.0, 4.0, 2.5, 5.0, 6.0][rng.below(7)]
+  khz = F64(rate) / 1000.0 / (cycle + [0.0, 0.001, 0.03][rng.below(3)] * (rng.float() - 0.5))
+
+  // It starts on a sample, so at a phase of 0 its crossings fall on samples too.
+  at = F64(300 + rng.below(12)) * 1000.0 / F64(rate)
+  call = Chirp {
+    ..steady(at, any_between(edit rng, 2.0, 10.0), khz, any_between(edit rng, 500.0, 8_000.0)),
+    phase: any_between(edit rng, 0.0, 1.0),
+  }
+
+  expect_whole(calls_in(recording(rate, call.length + 3.0, [call], hiss: 52), rate), call, rate)
+}
+
 test "a call that the recording cuts off is still reported" {
   call = only_call(recording(384_000, 4.5, [pipistrelle]), 384_000)
   expect_match(call, Chirp { ..pipistrelle, length: 2.5, to: 57.5 }, 384_000)

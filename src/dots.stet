@@ -148,6 +148,27 @@ pub proof fn tones_make_dots(times: [Int], longest_span: Span, cycles: Int) {
   }
 }
 
+// From the one crossing to the other, they're within a sample of being `beat` samples apart.
+pub spec fn keep_beat(times: [Int], beat: Int, from: Int, to: Int) -> Bool {
+  0 <= from and to < times.size and every i in from..=to {
+    every j in from..=to { (times[j] - beat * j) - (times[i] - beat * i) <= 1 }
+  }
+}
+
+// A tone whose cycle is whole samples isn't missed, though any of its crossings is a sample late.
+pub proof fn late_crossings_make_dots(times: [Int], beat: Int, longest_span: Span, cycles: Int) {
+  require Divider(longest_span).can_take(times), 0 <= cycles < times.size
+  require keep_beat(times, beat, 0, times.size - 1), 2 <= beat, 8 * beat + 1 <= longest_span
+
+  spec division = Divider(longest_span).after(times, cycles + 1)
+  claim division.dots.size == cycles / 8 and division.divider.grouped_cycles() == cycles % 8
+
+  if cycles > 0 {
+    late_crossings_make_dots(times, beat, longest_span, cycles - 1)
+    takes_a_step(Divider(longest_span), times, cycles - 1)
+  }
+}
+
 // Takes a block's crossings one by one. Writes the dots that they complete to the start of `dots`,
 // and returns how many there are. `now` is the time of offset 0.
 fn plain_divide(edit divider: Divider, now: Size, offsets: [Offset], edit dots: [Dot]) -> Size {
