@@ -1,6 +1,5 @@
 // Groups crossings into *dots*, the points of a zero-crossing view. A dot is eight cycles in a row
 // of nearly one length, which noise seldom makes.
-import masks
 import ./crossings { Offset, times_of }
 import ./frequency { Cycle, Span, cycles_per_dot, max_cycle }
 
@@ -169,21 +168,24 @@ pub proof fn late_crossings_make_dots(times: [Int], beat: Int, longest_span: Spa
   }
 }
 
-// Takes a block's crossings one by one. Writes the dots that they complete to the start of `dots`,
-// and returns how many there are. `now` is the time of offset 0.
-fn plain_divide(edit divider: Divider, now: Size, offsets: [Offset], edit dots: [Dot]) -> Size {
+// Takes a block's crossings. Writes the dots that they complete to the start of `dots`, and returns
+// how many there are. `now` is the time of offset 0.
+pub fn divide(edit divider: Divider, now: Size, offsets: [Offset], edit dots: [Dot]) -> Size {
   spec times = times_of(now, offsets)
   spec all = (old divider).after(times, times.size)
   proved require divider.can_take(times_of(now, offsets))
-  claim divider == all.divider and result == all.dots.size and are_written(dots, old dots, all.dots)
+  proved require divider.after(times_of(now, offsets), offsets.size).dots.size <= dots.size
+  claim divider == all.divider and result == all.dots.size and dots[..result] == all.dots
+  claim never panics
 
   var count: Size = 0
   for i, offset in offsets {
     spec so_far = (old divider).after(times, i)
 
     invariant divider == so_far.divider and count == so_far.dots.size
-    invariant are_written(dots, old dots, so_far.dots)
+    invariant count <= dots.size and dots[..count] == so_far.dots
 
+    proof dots_only_grow(old divider, times, i + 1, times.size)
     dot = divider.add(now + offset) else continue
     dots[count] = dot
     count += 1
@@ -192,208 +194,7 @@ fn plain_divide(edit divider: Divider, now: Size, offsets: [Offset], edit dots: 
   count
 }
 
-// Does what `plain_divide` does, but takes a dot at a time, and passes over noise.
-pub simd fn divide(edit divider: Divider, now: Size, offsets: [Offset], edit dots: [Dot]) -> Size {
-  spec times = times_of(now, offsets)
-  spec all = (old divider).after(times, times.size)
-  proved require divider.can_take(times_of(now, offsets))
-  proved require divider.after(times_of(now, offsets), offsets.size).dots.size <= dots.size
-  claim divider == all.divider and result == all.dots.size and dots[..result] == all.dots
-  claim same as plain_divide
-  claim never panics
-
-  spec first = divider
-
-  // A group that began in an earlier block has to end first.
-  var count: Size = 0, added: Size = 0
-  while divider.grouped_cycles() >= added {
-    invariant added <= offsets.size and divider == first.after(times, added).divider
-    invariant count == first.after(times, added).dots.size
-    invariant are_written(dots, old dots, first.after(times, added).dots)
-    decreases offsets.size - added
-
-    if added == offsets.size { return count }
-    added += 1
-    proof dots_only_grow(first, times, added, times.size)
-    dot = divider.add(now + offsets[added - 1]) else continue
-    dots[count] = dot
-    count += 1
-  }
-
-  // From here on, a group begins at the crossing `at`, and nothing before that matters.
-  var at = added - 1 - divider.grouped_cycles()
-  proof group_has_a_beginning(first, times, added - 1)
-  prove are_rising(offsets) by {
-    prove every i in 1..offsets.size { times[i - 1] + 2 <= times[i] }
-  }
-
-  while at + cycles_per_dot < offsets.size {
-    invariant first.begins_group(times, at) and count == first.dots_at(times, at).size
-    invariant are_written(dots, old dots, first.dots_at(times, at))
-    decreases offsets.size - at
-
-    ahead = offsets[at..at + cycles_per_dot + 1]
-    cycles = steady_cycles(ahead, divider.longest_cycle())
-    proof cycles_are_the_same(now, offsets, divider.longest_cycle(), at, cycles)
-    if cycles == cycles_per_dot {
-      span = Int(ahead[cycles_per_dot]) - ahead[0]
-      proof eight_cycles_make_a_dot(first, times, at)
-      proof dots_only_grow(first, times, at + cycles_per_dot + 1, times.size)
-      if span <= divider.longest_span {
-        dots[count] = Dot { start: now + ahead[0], span }
-        count += 1
-      }
-
-      at += cycles_per_dot
-    } else {
-      proof unsteady_cycle_begins_a_group(first, times, at, cycles)
-      from = at + max(cycles, 1)
-      at = skip_noise(offsets, from)
-      proof noise_can_be_skipped(first, now, offsets, from, at)
-    }
-  }
-
-  // The rest are too few for a dot, until the next block.
-  divider = Divider(divider.longest_span)
-  prove divider.can_take(times[at..])
-  for i, offset in offsets[at..] {
-    invariant divider == Divider(first.longest_span).after(times[at..], i).divider
-
-    _ = divider.add(now + offset)
-  }
-
-  proof if at + 1 < times.size { new_divider_catches_up(first, times, at, times.size - at) }
-  count
-}
-
-fn Divider.grouped_cycles(self) -> Int { @group?.cycles else 0 }
-
-// How many cycles a group would gather if it began at the first of these crossings.
-inline fn steady_cycles(offsets: [Offset], longest_cycle: Cycle) -> Int {
-  require offsets.size == cycles_per_dot + 1
-  proved require are_rising(offsets)
-  claim 0 <= result <= cycles_per_dot and begins_steadily(offsets, longest_cycle, result)
-  claim result == cycles_per_dot or not begins_steadily(offsets, longest_cycle, result + 1)
-  claim never panics
-
-  // The offsets only rise, so this doesn't wrap.
-  var cycles = [u16(0); cycles_per_dot]
-  for k in 0..cycles_per_dot { cycles[k] = offsets[k + 1] -% offsets[k] }
-
-  // In a call it's nearly always all of them, which one test can tell.
-  var least = u16.max_value(), most: u16 = 0
-  prove every k in 0..cycles_per_dot { cycles[k] == offsets[k + 1] - offsets[k] }
-  for k in 0..cycles_per_dot {
-    invariant every j in 0..k { least <= cycles[j] }
-    invariant if k == 0 {
-      least == u16.max_value()
-    } else {
-      any j in 0..k { least == cycles[j] }
-    }
-
-    least = min(least, cycles[k])
-  }
-
-  for k in 0..cycles_per_dot {
-    invariant every j in 0..k { most >= cycles[j] }
-    invariant if k == 0 {
-      most == 0
-    } else {
-      any j in 0..k { most == cycles[j] }
-    }
-
-    most = max(most, cycles[k])
-  }
-
-  if most <= longest_cycle and is_steady(least, most) { return cycles_per_dot }
-
-  var shortest = longest_cycle, longest = 2
-  for i in 0..cycles_per_dot - 1 {
-    invariant is_steady(shortest, longest) and every j in 0..i { shortest <= cycles[j] <= longest }
-    invariant if i == 0 {
-      shortest == longest_cycle
-    } else {
-      any j in 0..i { shortest == cycles[j] }
-    }
-
-    invariant if i == 0 {
-      longest == 2
-    } else {
-      any j in 0..i { longest == cycles[j] }
-    }
-
-    cycle = Int(cycles[i])
-    shortest = min(shortest, cycle)
-    longest = max(longest, cycle)
-    if cycle > longest_cycle or not is_steady(shortest, longest) { return i }
-  }
-
-  cycles_per_dot - 1
-}
-
-// Returns a crossing that begins a group, given that `from` does, with no dot between the two.
-//
-// Two cycles in a row that aren't steady together never share a group. So the second of them begins
-// one, whatever came before, and a dot needs seven steady pairs in a row.
-inline fn skip_noise(offsets: [Offset], from: Size) -> Size {
-  proved require are_rising(offsets)
-  claim result == from or (from < result and is_jump(offsets, result - 1))
-  claim every at in from..result { is_noise(offsets, at) }
-  claim never panics
-  claim terminates
-
-  last_batch = offsets.size - pair_batch
-  if last_batch < 0 or from + 2 >= offsets.size { return from }
-
-  var at = from
-  loop {
-    invariant from <= at < offsets.size - 2
-      and every earlier in from..at { is_noise(offsets, earlier) }
-    decreases offsets.size - at
-
-    batch = min(at, last_batch)
-    pairs = unsteady_pairs(offsets[batch..batch + pair_batch])
-    ruled_out = any_of_seven(pairs, at - batch)
-    proof noise_is_ruled_out(offsets, pairs, batch, at, ruled_out)
-
-    // The last six bits haven't seen all seven of their pairs.
-    skipped = masks.first_set_bit(~ruled_out)
-    if skipped < 58 or batch == last_batch { return at + skipped }
-    at += 58
-  }
-}
-
-// Bit k is set if one of the seven from `from + k` on is.
-inline fn any_of_seven(mask: u64, from: masks.Lane64) -> u64 {
-  claim every k in 0..64 { has_bit(result, k) == has_one_of_seven(mask, from + k) }
-
-  var spread = mask >> from
-  spread |= spread >> 1
-  spread |= spread >> 2
-  spread |= spread >> 3
-  spread
-}
-
-// The crossings that 64 pairs of cycles take.
-const pair_batch = 66
-
-// Bit k is set if the two cycles after crossing k aren't steady together. The offsets only rise, so
-// nothing here wraps.
-inline fn unsteady_pairs(offsets: [Offset]) -> u64 {
-  require offsets.size == pair_batch
-  proved require are_rising(offsets)
-  claim every k in 0..64 { has_bit(result, k) == is_jump(offsets, k) }
-
-  var excess = [u16(0); 64], allowed = [u16(0); 64]
-  for k in 0..64 {
-    first = offsets[k + 1] -% offsets[k]
-    second = offsets[k + 2] -% offsets[k + 1]
-    excess[k] = max(first, second) -% min(first, second)
-    allowed[k] = 1 + min(first, second) / 4
-  }
-
-  masks.bitmask_x64(k => excess[k] > allowed[k])
-}
+spec fn Divider.grouped_cycles(self) -> Int { @group?.cycles else 0 }
 
 // The earliest that a dot still to come can start, once every crossing before `now` is added.
 pub fn Divider.horizon(self, now: Size) -> Size {

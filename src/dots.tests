@@ -72,17 +72,15 @@ fn any_crossings(seed: u32, size: Size) -> List<Int> {
   times
 }
 
-test "the fast divider agrees with the plain one, after every block" (seed: u32, block: u16) {
+test "a block's crossings make the dots that they do one by one" (seed: u32, block: u16) {
   block_size = 1 + Int(block) * 37 % 4_000
-  var fast = Divider(384), plain = Divider(384)
+  var by_blocks = Divider(384), singly = Divider(384)
   for times in any_crossings(seed, 800).chunks_by(time => time / block_size) {
     now = times[0].round_down(block_size)
-    offsets = times.map(time => u16(time - now))
-    var fast_dots = List.filled(offsets.size / 8 + 1, Dot { start: 0, span: 16 })
-    var plain_dots = copy fast_dots
-    expect divide(edit fast, now, offsets, edit fast_dots)
-      == plain_divide(edit plain, now, offsets, edit plain_dots)
-    expect fast_dots == plain_dots and fast == plain
+    var dots = List.filled(times.size / 8 + 1, Dot { start: 0, span: 16 })
+    count = divide(edit by_blocks, now, times.map(time => u16(time - now)), edit dots)
+    expect dots[..count] == times.filter_map(time => singly.add(time))
+    expect by_blocks == singly
   }
 }
 
