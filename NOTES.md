@@ -25,6 +25,7 @@
     for its data size, and no real size in an RF64 header.
 11. Sound well below `--lowest` doesn't hide a bat. A tone at or below four fifths of it, and up to
     ten times as loud as a call, leaves that call reported once, at its own frequency.
+12. By default, plain hiss at rates of 192 kHz and up makes no calls.
 
 ## Other rules
 - Sound below `--lowest` is filtered out before the scan. The threshold applies after that, to the
@@ -38,8 +39,11 @@
   much longer. A recording's first and last samples stand for the sound beyond its ends.
 - A dot is dropped just if its own frequency is below `--lowest`, so a sound within one reading of
   that limit may come out in pieces.
-- A dot's longest cycle is at most a quarter and one sample longer than its shortest. Up to seven
-  cycles at the end of a call make no dot, so a steep call's end frequency reads high.
+- A dot's longest cycle is at most a quarter and one sample longer than its shortest, or else its
+  crossings are all within a sample of being 3, or 4, samples apart. A dot of that second kind only
+  joins dots within two samples of its own length. So a steady call near a third or a quarter of
+  the sample rate is one whole call, whatever its phase.
+- Up to seven cycles at the end of a call make no dot, so a steep call's end frequency reads high.
 - Dots count toward a pulse only if at least three touch, and last at least 0.5 ms.
 - A pulse carries on across a gap of 1 ms if it resumes no higher, or 3 ms if it's a falling sweep
   that resumes lower. A jump in frequency of 7 to 4 starts a new pulse, and so does a falling

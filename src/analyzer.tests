@@ -373,6 +373,20 @@ test "no call starts before an earlier horizon, which catches up in silence" (
   expect horizon == samples.size - usual.cutoff(192_000).reach() - 4
 }
 
+fn are_alike(cycles: [Int]) -> Bool {
+  cycles.all(a => cycles.all(b => (a - b).abs() <= 1 + min(a, b) / 4))
+}
+
+// Each cycle is within a sample of one length, and those that are over and under take turns.
+fn keep_a_beat(cycles: [Int]) -> Bool {
+  cycles.any(cycle => [cycle - 1, cycle, cycle + 1].any(beat => {
+    var odd = cycles.filter(other => other != beat)
+    count = odd.size
+    odd.dedup()
+    odd.size == count and odd.all(other => (other - beat).abs() == 1)
+  }))
+}
+
 // The dots of a whole recording and their loudness, found a sample at a time and with no blocks.
 fn plain_dots(samples: [i16], rate: Rate, tuning: Tuning) -> List<MeteredDot> {
   silence = 1 + rate / tuning.lowest * 5 / 4
@@ -384,14 +398,17 @@ fn plain_dots(samples: [i16], rate: Rate, tuning: Tuning) -> List<MeteredDot> {
 
     is_armed = false
     cycle = at - (replace(edit last, at) else continue)
-    if cycles.any(other => (cycle - other).abs() > 1 + min(cycle, other) / 4) { cycles.clear() }
+    if not are_alike(cycles + [cycle]) and not keep_a_beat(cycles + [cycle]) { cycles.clear() }
     if cycle > silence { cycles.clear() } else { cycles.push(cycle) }
     if cycles.size == 8 {
       span = cycles.sum()
       loudness =
         readings[at - span..at].map(each => -each.level).max() else panic("a dot has levels")
       if 8 * rate / span >= tuning.lowest {
-        found.push(MeteredDot { dot: Dot { start: at - span, span }, loudness })
+        found.push(MeteredDot {
+          dot: Dot { start: at - span, span, wavers: not are_alike(cycles) },
+          loudness,
+        })
       }
 
       cycles.clear()

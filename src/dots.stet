@@ -1,18 +1,68 @@
 // Groups crossings into *dots*, the points of a zero-crossing view. A dot is eight cycles in a row
 // of nearly one length, which noise seldom makes.
+//
+// Where a tone's cycle is whole samples, a sample can fall on every crossing, and then hiss decides
+// which crossings are a sample late. Cycles of 3 or 4 are too short for that to leave them alike,
+// so they make a dot if they keep that *beat*. Such a dot *wavers*.
 import ./crossings { Offset, times_of }
 import ./frequency { Cycle, Span, cycles_per_dot, max_cycle }
 
 part proofs/dots
 
 // Times are counted in samples from the start of the recording.
-pub data Dot { start: Size, span: Span }
+pub data Dot { start: Size, span: Span, wavers: Bool = false }
 
 pub fn Dot.end(self) -> Int { @start + @span }
 
-// The cycles of a dot that isn't complete.
-type Group { start: Size, cycles: Int, span: Int, shortest: Cycle, longest: Cycle }
-  where 1 <= cycles < cycles_per_dot and 2 * cycles <= span <= max_cycle * cycles
+// The least and the most that a group's crossings are behind a beat that begins with its first.
+type Lag { least: i32 = 0, most: i32 = 0 }
+
+fn Lag.with(self, lag: i32) -> Lag { Lag { least: min(@least, lag), most: max(@most, lag) } }
+
+fn Lag.keeps_beat(self) -> Bool { Int(@most) - @least <= 1 }
+
+// The cycles that may make a dot.
+type Group {
+  start: Size,
+  cycles: Int,
+  span: Int,
+  shortest: Cycle,
+  longest: Cycle,
+  threes: Lag,
+  fours: Lag,
+} where 1 <= cycles <= cycles_per_dot and 2 * cycles <= span <= max_cycle * cycles
+
+fn Group.of(start: Size, cycle: Cycle) -> Group {
+  Group {
+    start,
+    cycles: 1,
+    span: cycle,
+    shortest: cycle,
+    longest: cycle,
+    threes: Lag {}.with(i32(cycle - 3)),
+    fours: Lag {}.with(i32(cycle - 4)),
+  }
+}
+
+fn Group.with(self, cycle: Cycle) -> Group {
+  require @cycles < cycles_per_dot
+
+  (cycles, span) = (@cycles + 1, @span + cycle)
+  Group {
+    start: @start,
+    cycles,
+    span,
+    shortest: min(@shortest, cycle),
+    longest: max(@longest, cycle),
+    threes: @threes.with(i32(span - 3 * cycles)),
+    fours: @fours.with(i32(span - 4 * cycles)),
+  }
+}
+
+// Allows a quarter for the sweep, and one sample since crossings fall between samples.
+fn Group.is_alike(self) -> Bool { @longest - @shortest <= 1 + @shortest / 4 }
+
+fn Group.is_steady(self) -> Bool { @is_alike() or @threes.keeps_beat() or @fours.keeps_beat() }
 
 pub type Divider {
   // Eight cycles that take longer are too low in frequency to make a dot.
@@ -21,14 +71,12 @@ pub type Divider {
   group: Group? = none,
 }
   claim if @group is some(group) {
-    @last_crossing is some(last) and last == group.start + group.span
+    group.cycles < cycles_per_dot
+      and @last_crossing is some(last)
+      and last == group.start + group.span
   }
 
 pub fn Divider.new(longest_span: Span) -> Divider { Divider { longest_span } }
-
-// Allows a quarter for the sweep, and one sample since crossings fall between samples. A missed
-// crossing doubles a cycle, and never passes.
-fn is_steady(shortest: Cycle, longest: Cycle) -> Bool { longest - shortest <= 1 + shortest / 4 }
 
 // No dot has a longer cycle, so a longer wait for the next crossing is a silence.
 fn Divider.longest_cycle(self) -> Cycle {
@@ -47,21 +95,17 @@ fn Divider.add(edit self, at: Size) -> Dot? {
   cycle = at - previous
   if cycle > @longest_cycle() { return none }
 
-  if before is some(group) {
-    shortest = min(group.shortest, cycle)
-    longest = max(group.longest, cycle)
-    if is_steady(shortest, longest) {
-      span = group.span + cycle
-      if group.cycles + 1 == cycles_per_dot {
-        return if span <= @longest_span { Dot { start: group.start, span } } else { none }
-      }
-
-      @group = Group { start: group.start, cycles: group.cycles + 1, span, shortest, longest }
-      return none
+  group = before.map(earlier => earlier.with(cycle))
+  if group is some(grown) and grown.is_steady() {
+    if grown.cycles < cycles_per_dot {
+      @group = grown
+    } else if grown.span <= @longest_span {
+      return Dot { start: grown.start, span: grown.span, wavers: not grown.is_alike() }
     }
+  } else {
+    @group = Group.of(previous, cycle)
   }
 
-  @group = Group { start: previous, cycles: 1, span: cycle, shortest: cycle, longest: cycle }
   none
 }
 

@@ -19,9 +19,17 @@ test "every eight cycles make a dot" {
 }
 
 test "a missed crossing starts the dot again" {
-  cycle = each(2, 3, 8, 24)
-  expect dots_of([cycle, cycle, 2 * cycle] + List.filled(8, cycle))
-    == [Dot { start: 100 + 4 * cycle, span: 8 * cycle }]
+  // Cycles of 4 and 2 keep a beat of 3, so there it starts again a cycle later.
+  (cycle, later) = each((2, 1), (3, 0), (8, 0), (24, 0))
+  expect dots_of([cycle, cycle, 2 * cycle] + List.filled(8 + later, cycle))
+    == [Dot { start: 100 + (4 + later) * cycle, span: 8 * cycle }]
+}
+
+test "short cycles make a dot that wavers if they keep a beat, and none if they drift off it" {
+  beat = each(3, 4)
+  expect dots_of([0, 1, -1, 1, 0, 0, -1, 1].map(late => beat + late))
+    == [Dot { start: 100, span: 8 * beat + 1, wavers: true }]
+  expect dots_of([0, 1, -1, 1, 0, 1, -1, -1].map(late => beat + late)) == []
 }
 
 test "a sound below the lowest frequency makes no dots" {

@@ -36,7 +36,8 @@ pub type Findings {
   // The passes that are under way, and those that are complete.
   pub readonly grouper: Grouper,
   passes: List<Summary> = [],
-  // Each dot's gap from the end of the one before, and its span. In a call that's two bytes.
+  // Each dot's gap from the end of the one before, doubled and plus one if it wavers, and its span.
+  // In a call that's two bytes.
   dots: List<u8> = [],
   // The ends of the latest dot that was gathered, and of the latest that was printed.
   gathered_until: Int = 0,
@@ -189,7 +190,7 @@ pub fn Findings.gather(edit self, edit analyzer: Analyzer) {
       and @gathered_until == end_of(@held_dots, @printed_until)
 
     prove @gathered_until == end_of(analyzer.sound().dots()[..@all_dots().size], 0)
-    leb128.put(edit @dots, u64(dot.start - @gathered_until))
+    leb128.put(edit @dots, 2 * u64(dot.start - @gathered_until) + u64(Int(dot.wavers)))
     leb128.put(edit @dots, u64(dot.span))
     proof dot_is_packed_last(@held_dots, @printed_until, dot)
     @gathered_until = dot.end()
@@ -298,7 +299,7 @@ inline fn unpack(bytes: [u8], edit at: Int, from: Int, held: ProofOnly<List<Dot>
 
   gap = leb128.read(bytes, edit at) else panic("a dot begins with a gap")
   span = leb128.read(bytes, edit at) else panic("a gap is followed by a span")
-  Dot { start: from + Int(gap), span: Int(span) }
+  Dot { start: from + Int(gap / 2), span: Int(span), wavers: gap % 2 == 1 }
 }
 
 // All that a function has written to standard output.

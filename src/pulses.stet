@@ -91,15 +91,28 @@ fn Pulse.is_resumed_by(self, run: Pulse, rate: Rate) -> Bool {
   run.start - @end <= frequency.samples_in(max_gap_micros, rate)
 }
 
-// `stretch` is its latest, which began with a dot of `stretch_span`.
-pub type Run { pulse: Pulse, dots: Size, stretch: Stretch, stretch_span: Span }
+// `stretch` is its latest, which began with a dot of `stretch_span`. `wavers` is its latest dot's.
+pub type Run { pulse: Pulse, dots: Size, stretch: Stretch, stretch_span: Span, wavers: Bool }
   claim 16 * @dots <= @pulse.end - @pulse.start
   claim @stretch.samples <= @pulse.end - @pulse.start
   claim is_between(@stretch, @pulse.shortest, @pulse.longest)
 
 fn Run.of(metered: MeteredDot) -> Run {
   pulse = Pulse.of(metered)
-  Run { pulse, dots: 1, stretch: pulse.flat, stretch_span: metered.dot.span }
+  Run {
+    pulse,
+    dots: 1,
+    stretch: pulse.flat,
+    stretch_span: metered.dot.span,
+    wavers: metered.dot.wavers,
+  }
+}
+
+// Hiss makes dots that waver too, but only a steady call makes them beside others of their own
+// frequency, which are within a sample of one span.
+fn Run.is_extended_by(self, dot: Dot) -> Bool {
+  is_stray = (@wavers or dot.wavers) and (dot.span - @pulse.last).abs() > 2
+  @pulse.is_extended_by(dot) and not is_stray
 }
 
 fn joins_stretch(span: Span, first: Span) -> Bool { (span - first).abs() <= 1 + first / 32 }
@@ -115,7 +128,7 @@ fn Run.extended(self, metered: MeteredDot) -> Run {
   }
 
   pulse = Pulse { ..@pulse.joined(Pulse.of(metered)), flat: longer(@pulse.flat, stretch) }
-  Run { pulse, dots: @dots + 1, stretch, stretch_span }
+  Run { pulse, dots: @dots + 1, stretch, stretch_span, wavers: metered.dot.wavers }
 }
 
 fn Run.is_noise(self, rate: Rate) -> Bool {
@@ -143,7 +156,7 @@ pub spec fn Tracking.ended(self, rate: Rate) -> Tracking {
 }
 
 pub spec fn Tracking.with_dot(self, metered: MeteredDot, rate: Rate) -> Tracking {
-  if @run is some(run) and run.pulse.is_extended_by(metered.dot) {
+  if @run is some(run) and run.is_extended_by(metered.dot) {
     Tracking { ..self, run: run.extended(metered) }
   } else {
     Tracking { ..@ended(rate), run: Run.of(metered) }
@@ -240,7 +253,7 @@ pub fn Tracker.add(edit self, metered: MeteredDot) -> Pulse? {
   claim @open_count() + Int(result is not none) <= (old self).open_count() + 1
   claim never panics
 
-  if @run is some(run) and run.pulse.is_extended_by(metered.dot) {
+  if @run is some(run) and run.is_extended_by(metered.dot) {
     @dots_from = proof_only(metered.dot.end())
     @run = run.extended(metered)
     return none

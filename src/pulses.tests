@@ -65,6 +65,16 @@ test "a run of under three dots or half a millisecond is noise" {
   expect first_and_last([(0, [166, 167, 167])]) == [(166, 167)]
 }
 
+test "a dot that wavers only joins dots within two samples of its own span" {
+  for (span, count) in [(29, 0), (30, 1), (34, 1), (35, 0)] {
+    var dots = dots_of([(0, List.filled(8, 32) + [span] + List.filled(8, 32))])
+    expect pulses_in(dots).size == 1
+
+    dots[each(7, 8, 9)].dot.wavers = true
+    expect pulses_in(dots).size == count
+  }
+}
+
 test "a steady pulse survives a dropout of a millisecond" {
   expect first_and_last([(0, [200, 200, 200]), (1_000, [201, 201, 201])]) == [(200, 201)]
   expect pulses_of([(0, [200, 200, 200]), (1_001, [201, 201, 201])]).size == 2

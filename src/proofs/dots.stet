@@ -22,7 +22,7 @@ spec fn Group.ends_at(self, times: [Int], longest_cycle: Int, at: Int) -> Bool {
     and @start == times[from]
     and @span == times[at] - times[from]
     and @longest <= longest_cycle
-    and is_steady(@shortest, @longest)
+    and @is_steady()
     and (every i in from..at { @shortest <= times[i + 1] - times[i] <= @longest })
     and (any i in from..at { times[i + 1] - times[i] == @shortest })
     and (any i in from..at { times[i + 1] - times[i] == @longest })
