@@ -208,6 +208,7 @@ pub proof fn late_crossings_make_dots(times: [Int], beat: Int, longest_span: Spa
 
   if cycles > 0 {
     late_crossings_make_dots(times, beat, longest_span, cycles - 1)
+    beat_is_steady(Divider(longest_span), times, beat, (cycles - 1) / 8 * 8, cycles)
     takes_a_step(Divider(longest_span), times, cycles - 1)
   }
 }

@@ -118,6 +118,13 @@ pub spec fn Findings.has_calls_of(self, analyzer: Analyzer) -> Bool {
   }
 }
 
+// It has taken all that the analyzer has given so far.
+pub spec fn Findings.has_caught_up_with(self, analyzer: Analyzer) -> Bool {
+  @report.rate == analyzer.sound().rate
+    and @has_calls_of(analyzer)
+    and if @view is :dots { @all_dots() == analyzer.sound().dots() }
+}
+
 // It prints the same kind of line as it did, for the same recording.
 pub spec fn Findings.is_like(self, was: Findings) -> Bool {
   @view == was.view

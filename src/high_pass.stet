@@ -26,6 +26,8 @@ const margin = 4
 // Whole batches, for a block's levels and its margins.
 const levels_room = max_block + 64
 
+type Level = Int where -(1 << 53) <= it <= 1 << 53
+
 // It has room to be added to another.
 type Sample = i32 where -32_768 <= it <= 32_767
 
@@ -144,13 +146,18 @@ pub simd fn Filter.load(edit self, sound: [u8]) {
   claim @block_start() == level_count_of(old @heard, @cutoff)
   claim never panics
 
-  is_first = @latest() is none
+  is_first = @latest() is none and not sound.is_empty()
   kept = min(@filled, 2 * @delay())
   @samples.copy_items(@filled - kept, 0, kept)
   @filled = kept + sound.size / 2
 
   edit added = @samples[kept..@filled]
-  for i in 0..added.size { added[i] = i32(i16.wrap(sound.load_le16(2 * i))) }
+  for i in 0..added.size {
+    invariant every j in 0..i { added[j] == samples_of(sound)[j] }
+
+    added[i] = i32(i16.wrap(sound.load_le16(2 * i)))
+  }
+
   if is_first { @samples[..kept].fill(@samples[kept]) }
 
   var lowest = @samples[0], highest = @samples[0]
@@ -171,6 +178,14 @@ fn Filter.floor(self) -> Int { -@threshold * unit }
 pub fn Filter.is_quiet(self) -> Bool {
   claim if result {
     every at in 0..@level_count() { not @is_arming_at(at) }
+  }
+
+  prove every at in -margin..@level_count() + margin {
+    if @level_count() > 0 {
+      @level_at(at).abs() <= 2 * @total_weight * Int(@highest - @lowest)
+    }
+  } by {
+    if @level_count() > 0 { level_is_bounded(self, at, @weights.size) }
   }
 
   -112 * 2 * @total_weight * Int(@highest - @lowest) >= 64 * @floor()
@@ -195,13 +210,18 @@ pub simd fn Filter.compare(self, edit signs: Signs, edit loudness: [Loudness; ma
   claim never panics
 
   simd512.enable()  // This only adds a version for processors that have AVX-512.
-  var levels = [0; levels_room]
+  var levels = [Level(0); levels_room]
   for batch in 0..(@level_count() + 2 * margin).ceil_div(64) {
-    levels[64 * batch..][..64].copy_from(@levels_from(64 * batch))
+    invariant @has_levels(levels, 64 * batch)
+
+    found = @levels_from(64 * batch)
+    for k in 0..64 { levels[64 * batch + k] = found[k] }
   }
 
   floor = @floor()
   for batch in 0..@level_count().ceil_div(64) {
+    invariant @has_compared(signs, batch) and @has_measured(loudness, 64 * batch)
+
     around = levels[64 * batch..][..64 + 2 * margin]
     own = around[margin..]
     var midpoints = [0; 64]
@@ -223,10 +243,23 @@ pub simd fn Filter.compare(self, edit signs: Signs, edit loudness: [Loudness; ma
 
 // Works out a batch of levels at once. Nothing wraps, but guards would be slow.
 inline fn Filter.levels_from(self, at: Size) -> [Int; 64] {
+  proved require at + 64 <= levels_room
+  claim every k in 0..64 { result[k].abs() <= 1 << 53 }
+  claim every k in 0..64 {
+    if @has_window(at + k) { result[k] == @level_at(at + k - margin) }
+  }
+
   center = at + @weights.size
   var doubled = [i32(0); 64], levels = [0; 64]
   for k, sample in @samples[center..][..64] { doubled[k] = 2 * sample }
   for i, weight in @weights {
+    invariant every k in 0..64 { levels[k].abs() <= i * (1 << 37) }
+    invariant every k in 0..64 {
+      if @has_window(at + k) {
+        levels[k] == level_within(@heard, @cutoff, @block_start() + at + k - margin, i)
+      }
+    }
+
     (before, after) = (@samples[center - 1 - i..][..64], @samples[center + 1 + i..][..64])
     for k in 0..64 {
       levels[k] = levels[k] +% Int(weight) *% Int(doubled[k] -% before[k] -% after[k])

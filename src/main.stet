@@ -254,9 +254,30 @@ fn analyze(
 
 // Analyzes the end of a recording, and gathers all that's left.
 fn finish(edit analyzer: Analyzer, edit findings: Findings) {
-  for block in analyzer.tail().chunks(2 * max_block) {
+  proved require analyzer.has_room(),
+    not analyzer.is_finished(),
+    findings.has_caught_up_with(analyzer)
+  claim findings.are_of((old analyzer).sound().with_tail())
+  claim findings.is_like(old findings)
+    and findings.printed_lines() == (old findings).printed_lines()
+  claim never panics except [detector.clock_runs_out]
+
+  spec sound = analyzer.sound()
+  tail = analyzer.tail()
+  var at = 0
+  while at < tail.size {
+    invariant analyzer.has_room()
+      and not analyzer.is_finished()
+      and findings.has_caught_up_with(analyzer)
+    invariant 0 <= at <= tail.size and at % 2 == 0
+    invariant analyzer.sound() == Sound { ..sound, samples: sound.samples + sound.tail()[..at / 2] }
+    invariant findings.is_like(old findings)
+      and findings.printed_lines() == (old findings).printed_lines()
+
+    block = tail[at..].first_items(2 * max_block)
     analyzer.add_block(block)
     findings.gather(edit analyzer)
+    at += block.size
   }
 
   analyzer.finish()

@@ -14,6 +14,7 @@ proof fn later_sound_changes_nothing(
 
   if count > 0 {
     later_sound_changes_nothing(samples, later, cutoff, threshold, count - 1)
+    high_pass.later_sound_changes_no_level(samples, later, cutoff, count - 1)
   }
 }
 

@@ -8,12 +8,13 @@ proof fn later_sound_changes_no_peak(
   from: Int,
   to: Int,
 ) {
-  require to <= level_count_of(samples, cutoff)
+  require 0 <= from, to <= level_count_of(samples, cutoff)
   claim peak(samples + later, cutoff, from, to) == peak(samples, cutoff, from, to)
   decreases to - from
 
   if to > from {
     later_sound_changes_no_peak(samples, later, cutoff, from, to - 1)
+    high_pass.later_sound_changes_no_level(samples, later, cutoff, to - 1)
   }
 }
 
