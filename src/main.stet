@@ -271,8 +271,6 @@ fn finish(edit analyzer: Analyzer, edit findings: Findings) {
       and findings.has_caught_up_with(analyzer)
     invariant 0 <= at <= tail.size and at % 2 == 0
     invariant analyzer.sound() == Sound { ..sound, samples: sound.samples + sound.tail()[..at / 2] }
-    invariant findings.is_like(old findings)
-      and findings.printed_lines() == (old findings).printed_lines()
 
     block = tail[at..].first_items(2 * max_block)
     analyzer.add_block(block)

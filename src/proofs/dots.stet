@@ -116,7 +116,7 @@ proof fn takes_a_step(divider: Divider, times: [Int], at: Int) {
   }
 }
 
-// On a longer beat, or a shorter one, a sample either way leaves the cycles alike.
+// Crossings that keep any beat are steady.
 proof fn beat_is_steady(divider: Divider, times: [Int], beat: Int, from: Int, to: Int) {
   require divider.can_take(times), keep_beat(times, beat, 0, times.size - 1)
   require 2 <= beat, 8 * beat + 1 <= divider.longest_span, 0 <= from <= to < times.size
@@ -124,6 +124,8 @@ proof fn beat_is_steady(divider: Divider, times: [Int], beat: Int, from: Int, to
   claim times[to] - times[from] <= beat * (to - from) + 1
 
   prove every i in from..to { beat - 1 <= times[i + 1] - times[i] <= beat + 1 }
+
+  // On the other beats, a sample either way leaves the cycles alike.
   prove if beat != 3 and beat != 4 { are_alike(times, from, to) }
 }
 

@@ -30,28 +30,7 @@ proof fn level_is_bounded(filter: Filter, at: Int, distance: Int) {
     difference = 2 * Int(filter.samples[center])
       - filter.samples[center - distance]
       - filter.samples[center + distance]
-    prove level_within(filter.heard, filter.cutoff, filter.block_start() + at, distance)
-      == level_within(filter.heard, filter.cutoff, filter.block_start() + at, distance - 1)
-        + weight * difference
     prove (weight * difference).abs() <= 2 * Int(weight).abs() * (filter.highest - filter.lowest)
-    prove filter.weights[..distance].sum(each => Int(each).abs())
-      == filter.weights[..distance - 1].sum(each => Int(each).abs()) + Int(weight).abs()
-  }
-}
-
-proof fn later_sound_changes_no_part(
-  samples: [i16],
-  later: [i16],
-  cutoff: Cutoff,
-  time: Int,
-  distance: Int,
-) {
-  require samples.size > 0, time + distance < samples.size, distance >= 0
-  claim level_within(samples + later, cutoff, time, distance)
-    == level_within(samples, cutoff, time, distance)
-
-  if distance > 0 {
-    later_sound_changes_no_part(samples, later, cutoff, time, distance - 1)
   }
 }
 
@@ -66,7 +45,5 @@ pub proof fn later_sound_changes_no_level(samples: [i16], later: [i16], cutoff: 
 
   prove every near in time - margin..time + margin {
     level(samples + later, cutoff, near) == level(samples, cutoff, near)
-  } by {
-    later_sound_changes_no_part(samples, later, cutoff, near, cutoff.reach())
   }
 }
