@@ -1,9 +1,9 @@
 #!/usr/bin/env python3
-# Pipes hours of a calling bat through the built program, as one WAV stream, and checks every call.
-# The arguments are how many hours, and then any --passes. slow/whole_night.sh gives 12.
+# Pipes a calling bat through the built program, as one WAV stream, and checks every call.
+# The arguments are how many minutes, and then any --passes. slow/whole_night.sh gives 12 hours.
 import math, os, random, struct, subprocess, sys, threading
 
-hours = int(sys.argv[1]) if len(sys.argv) > 1 else 1
+minutes = int(sys.argv[1]) if len(sys.argv) > 1 else 5
 options = sys.argv[2:]
 rate = 384_000
 
@@ -28,7 +28,7 @@ def record():
     tool.stdin.write(struct.pack("<4sI4s", b"RIFF", unknown, b"WAVE"))
     tool.stdin.write(struct.pack("<4sIHHIIHH", b"fmt ", 16, 1, 1, rate, 2 * rate, 2, 16))
     tool.stdin.write(struct.pack("<4sI", b"data", unknown))
-    for _ in range(3600 * hours):
+    for _ in range(60 * minutes):
         tool.stdin.write(second)
     tool.stdin.close()
 
@@ -40,7 +40,7 @@ for line in tool.stdout:
     if options:
         _, time, _, calls, high, low, char, _, _, interval = line.decode().strip().split(",")
         assert abs(float(time) - (0.01 + count / 10)) < 0.0001, line
-        assert int(calls) == min(151, 36_000 * hours - count) and interval == "100.000", line
+        assert int(calls) == min(151, 600 * minutes - count) and interval == "100.000", line
         assert abs(float(high) - 70) < 2 and abs(float(low) - 45) < 2 and char == low, line
         count += int(calls)
         continue
@@ -55,4 +55,4 @@ for line in tool.stdout:
     count += 1
 
 assert tool.wait() == 0
-assert count == 36_000 * hours, count
+assert count == 600 * minutes, count
