@@ -4,6 +4,11 @@
 - Should an RF64 file be an error if its data size is all ones and its real size is 0? That may be
   what an RF64 recorder leaves when it loses power. But sizes of all ones were to stay as they are,
   so it's read to its end, and is listed if it's quiet.
+- Does a harmonic count as one if it's above half the sample rate, and the recorder folds it down?
+  It's taken as another sound, so one 0.4 as loud can still hide a call above 0.4 of the rate.
+- Is a false call every hour or two in loud hiss at 192 kHz near enough to rule 12? Hiss is random,
+  so it can look like the shortest call. That only keeps a file off the list of noise files, and a
+  longer shortest call would lose bats, so the shortest call stays at three dots and 0.5 ms.
 
 ## Rules that must always hold
 1. Every frequency that I'm shown is above zero and at most half the sample rate. It comes from a
@@ -33,8 +38,8 @@
   `--lowest` has to be twice as loud.
 - The threshold is tested halfway between samples too, so a steady call that's four times as loud,
   at up to 0.44 of the sample rate, is one whole call.
-- A call that stays a fifth above `--lowest` is reported whole, at its own frequency, with a harmonic
-  up to 0.4 as loud.
+- A call that stays a fifth above `--lowest` is reported whole, at its own frequency, with a
+  harmonic up to 0.4 as loud.
 - The filter looks about four and a half cycles of `--lowest` each way, and a live feed waits that
   much longer. A recording's first and last samples stand for the sound beyond its ends.
 - A dot is dropped just if its own frequency is below `--lowest`, so a sound within one reading of

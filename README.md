@@ -31,13 +31,18 @@ It reads WAV and RF64 (16, 24 or 32-bit integers, or 32-bit floats) from files o
 
 Files are analyzed on every core, and printed in the order that you name them. Set `STET_CORES` to
 use fewer. On four cores with AVX-512, a 12-hour night of 15-second files at 384 kHz, already in the
-system's cache, took about 3 seconds and 7 MB of memory. Piped in as one feed it took about 12
-seconds, which is nearly all the pipe's own time, and 2 MB.
+system's cache, took about 2 minutes and 7 MB of memory. Piped in as one feed it took about 10
+minutes, and 3 MB. A live feed at 500 kHz takes about 2% of one core, or 3% without AVX-512.
+
+Nearly all of that is the filter, whose time grows as the rate squared ÷ `--lowest`. So doubling
+`--lowest` about halves it, and `--lowest 1000` at 500 kHz takes 14% of a core. By default, one core
+can't keep up with a feed of more than about 3.5 MHz. A second at 8 MHz takes 4.5 seconds, or 35
+with `--lowest 1000`.
 
 | Option | Default | |
 |-|-|-|
 | `--threshold N` | 100 | Ignores sound that's no louder than this, out of 32767 |
-| `--lowest HZ` | 8000 | Ignores sound below this frequency. Raise it to leave out insects |
+| `--lowest HZ` | 8000 | Ignores sound below this frequency. Raise it to leave out insects, but keep it a sixth below the lowest call |
 | `--echo-window TIME` | 30ms | The longest delay of an echo, up to 100ms. **Calls that come faster than this are folded too, so use about 3ms for a feeding buzz** |
 | `--passes` | | Prints a line for each pass, in place of the calls. It can't be used with `--dots` |
 | `--pass-gap TIME` | 1s | The longest from the start of one call of a pass to the next, up to 60s |
@@ -48,7 +53,8 @@ seconds, which is nearly all the pipe's own time, and 2 MB.
 
 It exits with 0 if all was read, with 1 if a recording couldn't be (the others still are), with
 2 for a wrong option, and with 101 if its output was lost. A recording with no samples, or with a
-float that's NaN or infinite, is an error and not a quiet night.
+float that's NaN or infinite, is an error and not a quiet night. So is a WAV whose header gives a
+data size of 0, as a recorder that lost power leaves, though what follows still gives its calls.
 
 ## What the numbers mean
 Eight steady cycles make a *dot*. Its frequency is 8 × the sample rate ÷ the whole samples that
@@ -77,6 +83,12 @@ the other, it's the call, whichever came first. A faint pulse that gives way lik
 the call's `harmonics`, with all that it had taken in. A pulse's loudness is the peak of the
 filtered sound in its dots, on the scale of `--threshold`. NOTES.md has the exact measure and the
 finer rules.
+
+## Insects, birds and harmonics
+A tone at or below four fifths of `--lowest` doesn't hide a call, even if it's ten times as loud. A
+call that stays a fifth above `--lowest` is reported whole, with a harmonic up to 0.4 as loud. So
+`--lowest 15000` suits a 12 kHz cricket and a noctule at 18 kHz. A steady call is whole at up to
+0.44 of the sample rate, if it's at least four times `--threshold`.
 
 ## Passes
 **Passes count activity, and not bats.** Similar bats can share one, and a bat that changes its
@@ -108,18 +120,47 @@ and no quotes. So a name that holds a line feed is a wrong option. Standard inpu
 listed when it ends. An empty list isn't an error.
 
 **A recording that gives an error is never listed**, since what couldn't be read may hold a bat. The
-others still are, and the exit code is 1. But a bat that's only below `--lowest`, under `--threshold`
-or on another `--channel` gives no calls, so its recording is listed.
+others still are, and the exit code is 1. But a bat's recording can still be listed, in the ways
+that come first under Limits, so it's safer to move the files than to delete them.
 
 ## Limits
+`--noise-files` lists a bat's recording, with no warning, if all of its calls are lost. These are
+the known ways:
+- The bat is below `--lowest`, under `--threshold` or on another `--channel`. At `--lowest` itself,
+  a call has to be twice the threshold.
+- Its calls are under 24 cycles or 0.5 ms, such as 1 ms from 26 to 18 kHz.
+- A call is above 0.44 of the sample rate, or above about a third of it and under four times the
+  threshold. It may instead come out in pieces, or at a half or a third of its frequency.
+- Other sound drowns it and makes no call itself: hiss that's about as loud as the bat, a louder
+  tone between four fifths of `--lowest` and `--lowest`, or a lower one that's far over ten times as
+  loud.
+- A strong echo breaks it up, or a harmonic that's over 0.4 as loud does. A fainter harmonic can, if
+  the call comes within a fifth of `--lowest`.
+- A call above 0.4 of the sample rate has other sound beside it that's over a fifth as loud, such as
+  its own harmonic, if the recorder folds that down and doesn't filter it out.
+- The sound is clipped, as by strong wind. Floats past full scale are clipped too, as a 16-bit
+  recorder would clip them.
+- It's read the wrong way: a time-expanded WAV without `--rate`, a wrong `--rate`, or `--raw` on a
+  WAV that isn't 16-bit mono. WAVs that are joined after a size of all ones are read as the first
+  is.
+- The bat was in the lost part of a recording whose size isn't known, so that it can't be seen to be
+  cut short. That's raw sound, or a WAV whose size is all ones, or near 2 or 4 GB in a pipe.
+
+Other limits:
+- **An insect's overtones above `--lowest` can be calls**, though the insect is below it. Its
+  recording then isn't listed, and a loud overtone can spoil a bat's call as a whine does.
+- Loud hiss at 192 kHz makes a false call every hour or two. It makes far more at lower rates, and
+  can with `--lowest` raised.
+- A loud call near `--lowest` can ring on in the filter for a few cycles, which makes it read a
+  little longer, and its first or last dot a few percent off.
+- A steady call whose dots vary by a sample either way, as they can near a third or 0.4 of the
+  sample rate, may have too short a `flat_ms`, and so count as steep.
 - A whine near a call's own frequency can run on from it as one pulse, which spoils the call's
   measurements and can take in the next call. Raising `--threshold` above the whine helps.
 - A call that starts or stops with no fade can make the insect beside it measure as loud, and so be
   folded into it. Raising `--threshold` helps there too.
 - A long call that its echoes break up may be reported as two, since joining it would also join real
   horseshoe calls.
-- Floats past full scale are clipped, as a 16-bit recorder would clip them, so strong wind can hide
-  calls.
 - The defaults haven't met field recordings.
 - A loose tag after a WAV's last chunk is an error.
 
@@ -141,6 +182,8 @@ Proved, for every input:
    On every line, `min_khz` ≤ `char_khz` ≤ `max_khz`, and the digits are those of what was measured.
 2. **Crossings.** The fast filter and scan find the very crossings that an exact, sample-by-sample
    scan finds. If those are evenly spaced, and not below `--lowest`, every eight cycles give a dot.
+   So they do if a tone's cycle is whole samples and any of its crossings are a sample late, unless
+   it's within a reading of `--lowest`.
 3. **Folding.** No reported call is a harmonic or an echo of another, as the two were measured. A
    pulse *belongs with* a call if it's a copy of any part of the call, or of its harmonic, that
    returns within the echo window. It isn't the call's echo or harmonic if it stays more than a
@@ -159,8 +202,9 @@ Proved, for every input:
    pipe, however it arrives, as long as its header is read the same way.
 7. **Damage.** A recording gives an error if it's cut short, has no samples, or has NaN or infinity
    in the channel that's analyzed. It's cut short if it ends in the middle of a sample, or before
-   the size in its header, where that's known. Every file that's named is tried, and the exit code
-   is 0 only if none gave an error. Reading a WAV header can't crash.
+   the size in its header, where that's known. A WAV gives one too if its header was read as
+   counting no samples. Every file that's named is tried, and the exit code is 0 only if none gave
+   an error. Reading a WAV header can't crash.
 8. **Passes.** Every reported call is in exactly one, and nothing else is in any. Each call joins
    the pass that the rule above says, and no pass is printed while a call to come could join it.
    Passes print in the order that they began, each with the count and medians of its own calls.
@@ -169,18 +213,22 @@ Proved, for every input:
 
 Where those proofs stop:
 - **They begin after the WAV header.** Finding the format, and where the samples begin and end, is
-  only tested. So is noticing a damaged header, or more sound after the samples that it counts.
+  only tested. So is noticing a damaged header, a data size of 0, or more sound after the samples
+  that it counts.
 - **A WAV whose size isn't known is read to its end**, so it can be cut short unnoticed. That's one
-  whose header gives 0 or all ones, or about 2 or 4 GB if it's piped in. Whatever follows the header
+  whose header gives all ones, or about 2 or 4 GB if it's piped in. Whatever follows the header
   is then taken for samples, unless it's all whole chunks of metadata, and that check is only tested.
 - **The definitions borrow some of the program's own rules**, so a slip in one would be in both.
-  Beyond what's listed above, these are only tested: which cycles are steady, which dots are noise
-  or join into a pulse, a pulse's loudness and shape, what counts as a harmonic or an echo, how the
-  options are applied, how samples are sized and scaled, and how names are quoted.
+  Beyond what's listed above, these are only tested: the filter's weights, which cycles are steady,
+  which dots are noise or join into a pulse, a pulse's loudness and shape, what counts as a harmonic
+  or an echo, how the options are applied, how samples are sized and scaled, and how names are
+  quoted.
 - They suppose that a file doesn't change while it's read, and that Stet's `cores.fold` has the
   result of a plain loop. They end where lines are handed to standard output.
 
 Also only tested, and on made-up sound, since no field recordings were at hand:
+- all that's said under "Insects, birds and harmonics", that hiss makes no calls, and that one core
+  keeps up with a feed at 500 kHz
 - how close the measurements are, that a tone just above `--lowest` gets through the filter, and
   that a bat is measured as louder than a faint insect beside it
 - that a good recording is read with no error, what errors say, which options are refused together,

@@ -1,4 +1,7 @@
 # Reviews
+Since these were written, bugs 1, 2 and 4 of the review at 02a5414 have been fixed, and so have bugs
+1 and 4 of the one at 6c5f2bf. A WAV with a data size of 0 is now always an error. The other findings
+stand, though the filter has changed, so their examples may give other numbers.
 
 ## 2027-01-07, at 02a5414
 This one looked where the review below didn't: insects and birds under `--lowest`, whines, two bats

@@ -299,9 +299,7 @@ test "no harmonic up to 0.4 as loud spoils a call that's a fifth above the lowes
   expect_whole(calls_in(samples, rate, max_block, tuning), call, rate)
 }
 
-test "a steady call is whole at four times the threshold, up to 0.44 of the rate, and lost below it" (
-  seed: u32,
-) {
+test "a steady call is whole at four times the threshold, and isn't heard below it" (seed: u32) {
   var rng = random.new(Int(seed))
   rate = 96_000 + rng.below(404_001)
   khz = any_between(edit rng, 0.1, 0.44) * F64(rate) / 1000.0
