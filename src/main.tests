@@ -1087,8 +1087,7 @@ test "no WAV whose header counts no samples exits with 0, or is listed" (
     write_file("a.wav", bytes)
     for names in ["-", "a.wav", "a.wav a.wav"] {
       outcome = run_command("{option} {names}", input: bytes)
-      problem = if (bytes.size - start.size) % 2 == 0 { "no samples" } else { "cut short" }
-      expect outcome.exit_code == 1 and outcome.stderr.count(problem) == names.words().count()
+      expect outcome.exit_code == 1 and outcome.stderr.count("no samples") == names.words().count()
       if view is :noise_files { expect outcome.stdout == "" }
     }
   })

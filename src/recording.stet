@@ -93,7 +93,7 @@ pub spec fn Recording.shows(self, damage: Damage, contents: [u8], channel: Chann
   match damage {
     :cut_short => not @is_whole_in(contents)
     :no_samples => @is_whole_in(contents) and @data_in(contents).is_empty()
-    :counts_none => @counts_none and @passed == @data_in(contents)
+    :counts_none => @counts_none and @data_in(contents).size - @passed.size < @layout.frame_size()
     :not_a_number => @passed == @data_in(contents) and not @layout.are_numbers(@passed, channel)
   }
 }
@@ -180,7 +180,9 @@ pub fn Recording.advance(edit self, channel: Channel) -> Bool {
 
   buffered = @input.fill(frame_size)
   available = min(buffered, @remaining else buffered)
-  if available < frame_size { fail Damage.cut_short }
+  if available < frame_size {
+    fail if @counts_none { Damage.counts_none } else { Damage.cut_short }
+  }
 
   @count = min(available / frame_size, max_block)
   frames = @input.buffered()[..@count * frame_size]
