@@ -1,15 +1,5 @@
 # Notes
 
-## Open questions
-- Should an RF64 file be an error if its data size is all ones and its real size is 0? That may be
-  what an RF64 recorder leaves when it loses power. But sizes of all ones were to stay as they are,
-  so it's read to its end, and is listed if it's quiet.
-- Does a harmonic count as one if it's above half the sample rate, and the recorder folds it down?
-  It's taken as another sound, so one 0.4 as loud can still hide a call above 0.4 of the rate.
-- Is a false call every hour or two in loud hiss at 192 kHz near enough to rule 12? Hiss is random,
-  so it can look like the shortest call. That only keeps a file off the list of noise files, and a
-  longer shortest call would lose bats, so the shortest call stays at three dots and 0.5 ms.
-
 ## Rules that must always hold
 1. Every frequency that I'm shown is above zero and at most half the sample rate. It comes from a
    whole number of samples between crossings, and is rounded once, down to a whole hertz. On every
@@ -23,36 +13,35 @@
    its memory doesn't grow.
 6. A recording gives the same lines from a file as from a pipe, however the pipe cuts it up.
 7. A damaged recording never passes for a quiet night, and never stops the other files being read.
-   One with no samples, or with a sample that isn't a number, never exits with 0.
+   One with no samples, with a sample that isn't a number, or with a WAV header that counts no
+   samples never exits with 0. Such a header has 0 for its data size, and no real size from RF64.
 8. Every reported call is in exactly one pass, and no harmonic or echo is in any.
 9. `--noise-files` never lists a recording that has a call, or one that gives an error.
-10. A WAV whose header counts no samples never exits with 0, and is never listed. That's one with 0
-    for its data size, and no real size in an RF64 header.
-11. Sound well below `--lowest` doesn't hide a bat. A tone at or below four fifths of it, and up to
+10. Sound well below `--lowest` doesn't hide a bat. A tone at or below four fifths of it, and up to
     ten times as loud as a call, leaves that call reported once, at its own frequency.
-12. By default, plain hiss at rates of 192 kHz and up makes no calls.
+11. By default, plain hiss at rates of 192 kHz and up makes no calls, except that a false call every
+    hour or two is acceptable in loud hiss at 192 kHz.
 
 ## Other rules
-- Sound below `--lowest` is filtered out before the scan. The threshold applies after that, to the
-  top 16 bits of each sample. A call that's a fifth above `--lowest` loses nothing, and one at
-  `--lowest` has to be twice as loud.
-- The threshold is tested halfway between samples too, so a steady call that's four times as loud,
-  at up to 0.44 of the sample rate, is one whole call.
-- A call that stays a fifth above `--lowest` is reported whole, at its own frequency, with a
-  harmonic up to 0.4 as loud.
-- The filter looks about four and a half cycles of `--lowest` each way, and a live feed waits that
-  much longer. A recording's first and last samples stand for the sound beyond its ends.
+### From sound to dots
+- Sound below `--lowest` is filtered out before the scan, and a call that's a fifth above it loses
+  none of its loudness. The threshold applies after that, to the top 16 bits of each sample, and is
+  tested halfway between samples too.
+- A recording's first and last samples stand for the sound beyond its ends.
 - A dot is dropped just if its own frequency is below `--lowest`, so a sound within one reading of
   that limit may come out in pieces.
 - A dot's longest cycle is at most a quarter and one sample longer than its shortest, or else its
   crossings are all within a sample of being 3, or 4, samples apart. A dot of that second kind only
-  joins dots within two samples of its own length. So a steady call near a third or a quarter of
-  the sample rate is one whole call, whatever its phase.
+  joins dots within two samples of its own length.
 - Up to seven cycles at the end of a call make no dot, so a steep call's end frequency reads high.
+- `--dots` shows every dot, including those of echoes, harmonics and noise.
+
+### From dots to calls and passes
 - Dots count toward a pulse only if at least three touch, and last at least 0.5 ms.
 - A pulse carries on across a gap of 1 ms if it resumes no higher, or 3 ms if it's a falling sweep
   that resumes lower. A jump in frequency of 7 to 4 starts a new pulse, and so does a falling
-  sweep's jump back up by an eighth.
+  sweep's jump back up by an eighth. A pulse that breaks off at a jump, and resumes with no gap at
+  all, starts a new stretch there.
 - An echo that runs on from its call at the same frequency can't be told from it, and adds to the
   call's duration.
 - Where a pulse could be either the echo of an earlier one or its fundamental, it's the fundamental
@@ -65,33 +54,32 @@
   dot's last. The filtered sound is a 16-bit sample less a weighted mean of the window around it,
   and isn't rounded.
 - Loudness is compared two pulses at a time. So a call that's folded after all brings along whatever
-  it had taken in, however loud, and those count as harmonics.
-- A pulse that breaks off at a jump in frequency, and resumes with no gap at all, starts a new
-  stretch there too.
+  it had taken in, however loud.
 - Calls are fitted to passes by their exact starts, in samples, and by `char_khz` as it's shown.
 - Each of a pass's medians is taken by itself, so they may come from different calls.
-- `--dots` shows every dot, including those of echoes, harmonics and noise.
+
+### Files and feeds
 - Each file is timed from its own start, and nothing is folded from one file into another.
 - Files are read ahead of their turn to print, but never past a pipe or standard input that's named
   before them and hasn't ended.
 - A live call is printed once its echo window has passed, and any pulse that began in it has ended.
-  A steady tone is one long call, which is printed when it stops.
+  A steady tone is one long call, which is printed when it stops. The filter looks about four and a
+  half cycles of `--lowest` each way, so a live feed waits that much longer.
 - A live pass waits for every sound that began in time to join it, whatever its frequency, until
   that sound is reported, folded or dropped as noise. Time is counted in samples, so a feed that
   stalls holds its passes back.
-- A WAV whose data size is 0 or all ones is read to its end, unless an RF64 header has the real size.
-  So is one whose size is within 64 KB of 2 or 4 GB, if it's piped in or is longer than its header
-  says. These can't be seen to be cut short, except in the middle of a sample. A size of 0 gives the
-  calls of whatever follows, and then its error.
-- Only zeros and whole chunks of metadata may follow the samples that a WAV header counts. Anything
-  else, such as more sound, a second WAV or a loose ID3 tag, gives the calls so far and then an error.
-- A recording with no samples is an error, unless it has another to report. Zeros are a quiet night.
-  A WAV of unknown size has no samples if only whole chunks of metadata follow its header.
-- A float that's NaN is analyzed as silence, and an infinite one as full scale. In the channel
-  that's analyzed, either gives one error, after all of the recording's calls.
-- A recording that's cut short still gives its calls, and then an error. One whose rate is under
-  twice `--lowest` is an error.
 - `--noise-files` reads each recording to its end, even after a call, so its errors and exit code are
   those of a run without it.
-- A listed name has the very bytes that were given, even if they aren't UTF-8. Only a line feed is
-  refused.
+
+### Sizes and damage
+- A WAV whose data size is 0 or all ones is read to its end, unless an RF64 header has the real size.
+  So is one whose size is within 64 KB of 2 or 4 GB, if it's piped in or is longer than its header
+  says.
+- Only zeros and whole chunks of metadata may follow the samples that a WAV header counts. Anything
+  else, such as more sound, a second WAV or a loose ID3 tag, is an error.
+- A recording that's cut short, or has such an error after its samples, gives its calls first.
+- A recording with no samples gets that error only if it has no other to report. Zeros are a quiet
+  night. A WAV of unknown size has no samples if only whole chunks of metadata follow its header.
+- A float that's NaN is analyzed as silence, and an infinite one as full scale. In the channel
+  that's analyzed, either gives one error, after all of the recording's calls.
+- A recording whose rate is under twice `--lowest` is an error.

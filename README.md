@@ -124,44 +124,69 @@ others still are, and the exit code is 1. But a bat's recording can still be lis
 that come first under Limits, so it's safer to move the files than to delete them.
 
 ## Limits
+All of these were found with made-up sound. The defaults haven't met field recordings.
+
+### A bat's recording can be listed as noise
 `--noise-files` lists a bat's recording, with no warning, if all of its calls are lost. These are
 the known ways:
 - The bat is below `--lowest`, under `--threshold` or on another `--channel`. At `--lowest` itself,
   a call has to be twice the threshold.
 - Its calls are under 24 cycles or 0.5 ms, such as 1 ms from 26 to 18 kHz.
 - A call is above 0.44 of the sample rate, or above about a third of it and under four times the
-  threshold. It may instead come out in pieces, or at a half or a third of its frequency.
-- Other sound drowns it and makes no call itself: hiss that's about as loud as the bat, a louder
-  tone between four fifths of `--lowest` and `--lowest`, or a lower one that's far over ten times as
-  loud.
+  threshold. A lower one can be lost too if it's barely over the threshold. Such a call may instead
+  come out in pieces, or at a half or a third of its frequency.
+- **Hiss hides it, though the hiss is much fainter.** At 384 kHz, hiss with a standard deviation of
+  300 had 8 of 12 recordings of a noctule (loudness 1,000) listed as noise.
+- A tone drowns it and makes no call itself. That's a louder one between four fifths of `--lowest`
+  and `--lowest`, or a lower one that's far over ten times as loud.
 - A strong echo breaks it up, or a harmonic that's over 0.4 as loud does. A fainter harmonic can, if
   the call comes within a fifth of `--lowest`.
-- A call above 0.4 of the sample rate has other sound beside it that's over a fifth as loud, such as
-  its own harmonic, if the recorder folds that down and doesn't filter it out.
+- A call above 0.4 of the sample rate has another sound beside it that's over a fifth as loud. A
+  harmonic that the recorder folds down from above half the rate is another sound, and isn't taken
+  for the call's harmonic.
 - The sound is clipped, as by strong wind. Floats past full scale are clipped too, as a 16-bit
   recorder would clip them.
 - It's read the wrong way: a time-expanded WAV without `--rate`, a wrong `--rate`, or `--raw` on a
-  WAV that isn't 16-bit mono. WAVs that are joined after a size of all ones are read as the first
-  is.
-- The bat was in the lost part of a recording whose size isn't known, so that it can't be seen to be
-  cut short. That's raw sound, or a WAV whose size is all ones, or near 2 or 4 GB in a pipe.
+  WAV that isn't 16-bit mono. WAVs that are joined after a size of all ones are all read at the
+  first one's rate and in its format.
+- The bat was in the lost part of a recording whose size isn't known. That's raw sound, or a WAV
+  whose size is all ones, or near 2 or 4 GB in a pipe. These are read to their end, and can only be
+  seen to be cut short in the middle of a sample.
+- An RF64 whose data size is all ones and whose real size is 0 is read to its end in the same way,
+  with no error, though a recorder that lost power might leave one.
 
-Other limits:
-- **An insect's overtones above `--lowest` can be calls**, though the insect is below it. Its
-  recording then isn't listed, and a loud overtone can spoil a bat's call as a whine does.
-- Loud hiss at 192 kHz makes a false call every hour or two. It makes far more at lower rates, and
-  can with `--lowest` raised.
+### Calls can be missed, doubled or measured wrongly
+- **A cricket above `--lowest` can take in a bat that's up to four times as loud**, whose calls then
+  count as its harmonics. At 384 kHz, chirps at 14 kHz (loudness 1,700) left 2 of 12 serotine calls
+  (loudness 6,000), and `--lowest 18000` gave all 12.
+- A call that starts or stops with no fade can make an even fainter insect beside it measure as
+  loud, and so be folded into it. Raising `--threshold` above the insect helps.
+- A whine or a chirp can run on from a call as one pulse, even if it's as low as 26 kHz beside a
+  46 kHz bat. That spoils the call's measurements, and can take in the next call. Raising
+  `--threshold` helps there too.
+- Two species' calls become one if the lower starts within 3 ms of the end of the other's sweep.
+- A call that falls and quickly rises again, as a social call might, loses its second half, which
+  counts as an echo.
+- A call that its echoes break up may be reported as two, since joining it would also join real
+  horseshoe calls. That happens to sweeps too, whose two parts can then read as two species.
+- Rarely, a sweep is folded into the tail of its own echo, if that overlaps it and is about half as
+  loud or more. The call then starts late and low, and counts the sweep as its harmonic.
 - A loud call near `--lowest` can ring on in the filter for a few cycles, which makes it read a
   little longer, and its first or last dot a few percent off.
 - A steady call whose dots vary by a sample either way, as they can near a third or 0.4 of the
   sample rate, may have too short a `flat_ms`, and so count as steep.
-- A whine near a call's own frequency can run on from it as one pulse, which spoils the call's
-  measurements and can take in the next call. Raising `--threshold` above the whine helps.
-- A call that starts or stops with no fade can make the insect beside it measure as loud, and so be
-  folded into it. Raising `--threshold` helps there too.
-- A long call that its echoes break up may be reported as two, since joining it would also join real
-  horseshoe calls.
-- The defaults haven't met field recordings.
+
+### Other sound can make calls
+- **An insect's overtones above `--lowest` can be calls**, though the insect is below it. Its
+  recording then isn't listed, and a loud overtone can spoil a bat's call as a whine does.
+- Loud hiss at 192 kHz makes a false call every hour or two. It makes far more at lower rates, or
+  with `--lowest` raised: at 192 kHz, `--lowest 30000` gave four in a minute.
+
+### Files and feeds
+- Ctrl-C on a live `--passes` feed drops the passes that are under way. Ending the feed prints them.
+- The `file` column changes a name that isn't UTF-8, so that it no longer names the file.
+  `--noise-files` keeps such a name's very bytes.
+- An RF64 whose real size is all ones is refused as having a damaged header, and gives no calls.
 - A loose tag after a WAV's last chunk is an error.
 
 ## What's proved, and what's tested
@@ -173,7 +198,7 @@ the claims.
 **The proofs are about pulses, and not about bats.** A *pulse* is a line of dots, and a *call* is a
 pulse that wasn't folded into another. It's only tested that each of a bat's calls makes one pulse,
 and that noise makes none. Neither always holds: hiss or an echo can split a call or hide it, and
-hiss can make false calls. REVIEWS.md has the known cases.
+hiss can make false calls. The known cases are under Limits.
 
 Proved, for every input:
 1. **Frequencies.** Each is above zero, at most half the sample rate, and rounded as stated above.
