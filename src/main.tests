@@ -2,7 +2,7 @@
 import random
 import system { FakeDisk, FakeEnv, FakeLog, FakeStdout }
 import server/scenarios { CommandResult, becomes_true, run_command, start_command, write_file }
-import ./sounds { Chirp, raw_bytes, steady }
+import ./sounds { Burst, Chirp, burst, raw_bytes, sound_of, steady, tone }
 
 const header =
   "file,time_s,start_khz,end_khz,slope_khz_per_ms,duration_ms,interval_ms,harmonics,echoes"
@@ -84,97 +84,43 @@ test "a call that stays above --lowest is measured to its end" with scenarios {
   })
 }
 
-// Square waves around an offset. Each is a silence, and then so many cycles of a length and height.
-fn square_waves(waves: [(Int, Int, Int, Int)]) -> List<i16> {
-  var samples = List<i16>()
-  for (silence, cycles, length, height) in waves {
-    samples.grow_by(silence, 20_560)
-    for _ in 0..cycles {
-      samples.grow_by(length / 2, i16(20_560 - height))
-      samples.grow_by(length / 2, i16(20_560 + height))
-    }
-  }
-
-  samples.grow_by(40, 20_560)
-  samples
-}
-
-fn expect_calls(waves: [(Int, Int, Int, Int)], options: Str, calls: [Str]) {
-  expect run_command("--raw --rate 200000 {options}", input: raw_bytes(square_waves(waves)))
-    == CommandResult { stdout: header + calls.map(call => "-,{call}\n").join("") }
-}
-
 test "a faint pulse gives way to a loud one an octave up, whichever came first" with scenarios {
-  with_tool(() => {
-    expect_calls([(40, 50, 8, 256), (300, 100, 4, 10_240)], "", [
-      "0.003710,50.000,50.000,0.000,1.920,,1,0,50.000,50.000,50.000,1.920",
-    ])
-    expect_calls([(40, 100, 4, 10_240), (240, 50, 8, 256)], "", [
-      "0.000210,50.000,50.000,0.000,1.920,,1,0,50.000,50.000,50.000,1.920",
-    ])
-  })
+  (bursts, time) = each(
+    ([tone(44, 6, 64, 256), tone(742, 12, 32, 10_240)], "0.003710"),
+    ([tone(42, 12, 32, 10_240), tone(684, 6, 64, 256)], "0.000210"),
+  )
+  expect_lines(bursts, "", header, [
+    "{time},50.000,50.000,0.000,1.920,,1,0,50.000,50.000,50.000,1.920",
+  ])
 }
 
 test "a pulse three times as loud is still an echo, but one six times as loud is the call"
     with scenarios {
-  with_tool(() => {
-    expect_calls(
-      [(40, 50, 4, 1_024), (400, 50, 4, 3_072), (1_200, 50, 4, 1_024), (400, 50, 4, 6_144)],
-      "--echo-window 5ms",
-      [
-        "0.000210,50.000,50.000,0.000,0.960,,0,1,50.000,50.000,50.000,0.960",
-        "0.013210,50.000,50.000,0.000,0.960,13.000,1,0,50.000,50.000,50.000,0.960",
-      ],
-    )
-  })
+  bursts = [
+    tone(42, 6, 32, 1_024),
+    tone(642, 6, 32, 3_072),
+    tone(2_042, 6, 32, 1_024),
+    tone(2_642, 6, 32, 6_144),
+  ]
+  expect_lines(bursts, "--echo-window 5ms", header, [
+    "0.000210,50.000,50.000,0.000,0.960,,0,1,50.000,50.000,50.000,0.960",
+    "0.013210,50.000,50.000,0.000,0.960,13.000,1,0,50.000,50.000,50.000,0.960",
+  ])
 }
 
 test "a loud call takes over what a faint one had taken in, and has windows of its own"
     with scenarios {
-  with_tool(() => {
-    expect_calls(
-      [
-        (40, 30, 16, 256),
-        (800, 50, 4, 256),
-        (300, 50, 4, 512),
-        (300, 50, 4, 10_240),
-        (300, 50, 4, 768),
-      ],
-      "--echo-window 6ms",
-      [
-        "0.000240,12.500,12.500,0.000,1.920,,0,0,12.500,12.500,12.500,1.920",
-        "0.011610,50.000,50.000,0.000,0.960,11.370,2,1,50.000,50.000,50.000,0.960",
-      ],
-    )
-  })
-}
-
-// A square wave that first rises at the sample `at`, and makes dots of just these spans.
-data Burst { at: Int, spans: List<Int>, height: Int = 5_120 }
-
-fn burst(at: Int, spans: [Int]) -> Burst { Burst { at, spans: copy spans } }
-
-fn tone(at: Int, dots: Int, span: Int) -> Burst { burst(at, List.filled(dots, span)) }
-
-fn sound_of(bursts: [Burst], silence: Int = 30) -> List<u8> {
-  var samples = List<i16>()
-  for Burst { at, spans, height } in bursts {
-    (low, high) = (i16(20_560 - height), i16(20_560 + height))
-    samples.grow_to(at - 4, 20_560)
-    samples.grow_by(4, low)
-    for span in spans {
-      for k in 0..8 {
-        cycle = span * (k + 1) / 8 - span * k / 8
-        samples.grow_by(cycle / 2, high)
-        samples.grow_by(cycle - cycle / 2, low)
-      }
-    }
-
-    samples.grow_by(2, high)
-  }
-
-  samples.grow_by(silence, 20_560)
-  raw_bytes(samples)
+  bursts = [
+    tone(48, 3, 128, 256),
+    tone(1_322, 6, 32, 256),
+    tone(1_822, 6, 32, 512),
+    tone(2_322, 6, 32, 10_240),
+    tone(2_822, 6, 32, 768),
+  ]
+  expect_lines(bursts, "--echo-window 6ms", header, [
+    "0.000240,12.500,12.500,0.000,1.920,,0,0,12.500,12.500,12.500,1.920",
+    "0.011610,50.000,50.000,0.000,0.960,11.370,2,1,50.000,50.000,50.000,0.960",
+  ])
 }
 
 fn expect_lines(bursts: [Burst], options: Str, first: Str, rest: [Str]) {
@@ -186,7 +132,7 @@ fn expect_lines(bursts: [Burst], options: Str, first: Str, rest: [Str]) {
 
 test "a call's shape comes from its own dots, and not from its echo's" with scenarios {
   call = burst(40, [40, 36, 32, 33, 32, 32, 33, 32, 32, 34, 35, 40])
-  expect_lines([call, Burst { ..tone(900, 10, 30), height: 2_048 }], "", header, [
+  expect_lines([call, tone(900, 10, 30, 2_048)], "", header, [
     "0.000200,40.000,40.000,0.000,2.055,,0,1,50.000,40.000,49.230,1.300",
   ])
 }
@@ -235,7 +181,7 @@ test "a pass has the medians of its calls, and ends a sample past --pass-gap" wi
 test "two species at once make two passes, and an echo is in neither" with scenarios {
   bursts = [
     tone(40, 5, 40),
-    Burst { ..tone(540, 6, 39), height: 2_048 },
+    tone(540, 6, 39, 2_048),
     tone(1_040, 7, 32),
     tone(1_540, 6, 40),
     tone(2_040, 8, 32),
@@ -565,8 +511,7 @@ const no_samples = "the recording has no samples"
 const counts_none = "the WAV header counts no samples"
 
 test "a recording with no samples is an error, and the next is still read" with scenarios {
-  // It's the ticket's square wave, in a file at 196,608 Hz.
-  sound = raw_bytes(square_waves([(32, 49, 4, 10_240)])[..256])
+  sound = sound_of([tone(34, 6, 32, 10_240)])
   with_tool(() => {
     write_file("dead.wav", riff([chunk("fmt ", format(196_608)), chunk("data", [])]))
     write_file("good.wav", riff([chunk("fmt ", format(196_608)), chunk("data", sound)]))
@@ -604,7 +549,7 @@ test "no kind of recording passes without samples" with scenarios {
 
     expect_problem(rf64(0)[..80], options, no_samples)
 
-    // These were errors already.
+    // A recording that has another error gets that one.
     expect_problem([0], "--raw --rate 192000 {options}", "the recording is cut short")
     expect_problem(riff([fmt, chunk("data", [], 24)]), options, "the recording is cut short")
     expect_problem(riff([fmt, chunk("data", [])]), "--channel 3 {options}", "there's no channel 3")
@@ -904,7 +849,7 @@ test "the other options decide which files are noise" with scenarios {
   names = "cricket.raw faint.raw bat.raw"
   with_tool(() => {
     write_file("cricket.raw", sound_of([tone(40, 4, 112)]))
-    write_file("faint.raw", sound_of([Burst { ..tone(40, 5, 32), height: 512 }]))
+    write_file("faint.raw", sound_of([tone(40, 5, 32, 512)]))
     write_file("bat.raw", one_call())
     expect run_command("{list_noise} {names}") == CommandResult {}
     expect run_command("{list_noise} --lowest 20000 --threshold 1000 {names}")
@@ -992,7 +937,7 @@ fn Trigger.bytes(self) -> List<u8>? {
     :missing => none
     :empty => List<u8>()
     :heard(dots, is_faint, is_cut) => {
-      sound = Burst { ..tone(40, Int(dots % 6), 32), height: if is_faint { 512 } else { 5_120 } }
+      sound = tone(40, Int(dots % 6), 32, if is_faint { 512 } else { 5_120 })
       sound_of([sound]) + List.filled(Int(is_cut), u8(0))
     }
   }
@@ -1094,7 +1039,10 @@ test "no WAV whose header counts no samples exits with 0, or is listed" (
 }
 
 fn write_sound(name: Str, rate: Int, length: F64, chirps: [Chirp], hiss: Int = 0) {
-  write_file(name, raw_bytes(sounds.recording(rate, length, chirps, hiss).map(x => x + 20_560)))
+  write_file(
+    name,
+    raw_bytes(sounds.recording(rate, length, chirps, hiss).map(x => x + sounds.offset)),
+  )
 }
 
 test "a bat isn't listed for a louder cricket or bird below --lowest, which is listed alone"

@@ -54,6 +54,43 @@ pub fn raw_bytes(samples: [i16]) -> List<u8> {
   bytes
 }
 
+// A constant level under a sound, which the filter has to take out. The cases in examples.jsonl
+// have this one, whose bytes spell "PP", so that their sound can be written as text.
+pub const offset = 0x5050
+
+const usual_height = 5_120
+
+// A square wave that first rises at the sample `at`, and makes dots of just these spans.
+pub data Burst { at: Int, spans: List<Int>, height: Int = usual_height }
+
+pub fn burst(at: Int, spans: [Int]) -> Burst { Burst { at, spans: copy spans } }
+
+pub fn tone(at: Int, dots: Int, span: Int, height: Int = usual_height) -> Burst {
+  Burst { at, spans: List.filled(dots, span), height }
+}
+
+// Raw sound, which ends with `silence` samples at the offset.
+pub fn sound_of(bursts: [Burst], silence: Int = 30) -> List<u8> {
+  var samples = List<i16>()
+  for Burst { at, spans, height } in bursts {
+    (low, high) = (i16(offset - height), i16(offset + height))
+    samples.grow_to(at - 4, offset)
+    samples.grow_by(4, low)
+    for span in spans {
+      for k in 0..8 {
+        cycle = span * (k + 1) / 8 - span * k / 8
+        samples.grow_by(cycle / 2, high)
+        samples.grow_by(cycle - cycle / 2, low)
+      }
+    }
+
+    samples.grow_by(2, high)
+  }
+
+  samples.grow_by(silence, offset)
+  raw_bytes(samples)
+}
+
 pub data Reading { level: Int, is_arming: Bool }
 
 // Each sample's level, and whether it's in a trough that goes past the threshold there or just
