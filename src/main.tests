@@ -3,6 +3,9 @@ import random
 import system { FakeDisk, FakeEnv, FakeLog, FakeStdout }
 import server/scenarios { CommandResult, becomes_true, run_command, start_command, write_file }
 import ./sounds { Burst, Chirp, burst, raw_bytes, sound_of, steady, tone }
+import ./wavs {
+  Format, Wav, all_ones, chunk, extensible_stereo, extensible_tag, riff, stereo_frames,
+}
 
 const header =
   "file,time_s,start_khz,end_khz,slope_khz_per_ms,duration_ms,interval_ms,harmonics,echoes"
@@ -224,11 +227,10 @@ test "steep calls share a pass, until --pass-length" with scenarios {
 }
 
 test "a damaged recording gives its passes and its error, and no pass spans two" with scenarios {
-  fmt = chunk("fmt ", format(196_608))
   cut = sound_of([tone(48, 7, 32), tone(560, 8, 32)])
   with_tool(() => {
-    write_file("cut.wav", riff([fmt, chunk("data", cut, 4_096)]))
-    write_file("good.wav", riff([fmt, chunk("data", sound_of([tone(48, 7, 32)], 110))]))
+    write_file("cut.wav", Wav { ..wav_of(cut), data_size: 4_096 }.bytes())
+    write_file("good.wav", wav_of(sound_of([tone(48, 7, 32)], 110)).bytes())
     expect run_command("--passes --echo-window 0ms cut.wav good.wav") == CommandResult {
       exit_code: 1,
       stdout: pass_header
@@ -390,26 +392,12 @@ test "a reader that goes away ends the tool with 141" with scenarios {
   })
 }
 
-fn chunk(id: Str, body: [u8], size: Int? = none) -> List<u8> {
-  concat([id, u32(size else body.size).le_bytes(), body, List.filled(body.size % 2, u8(0))])
-}
+fn bat_wav(data_size: Int? = none) -> Wav { Wav { sound: raw_bytes(bat_pass()), data_size } }
 
-fn format(rate: u32 = 192_000, channels: u16 = 1, bits: u16 = 16, tag: u16 = 1) -> List<u8> {
-  frame_size = channels * bits / 8
-  concat([
-    tag.le_bytes(),
-    channels.le_bytes(),
-    rate.le_bytes(),
-    (rate * frame_size).le_bytes(),
-    frame_size.le_bytes(),
-    bits.le_bytes(),
-  ])
-}
-
-fn riff(chunks: [List<u8>]) -> List<u8> { chunk("RIFF", concat(["WAVE", chunks.join([])])) }
-
-fn usual_wav(data_size: Int? = none) -> List<u8> {
-  riff([chunk("fmt ", format()), chunk("data", raw_bytes(bat_pass()), data_size)])
+// The bat is in the second channel, and the first is silent.
+fn stereo_bat_wav() -> Wav {
+  bat = raw_bytes(bat_pass())
+  Wav { format: extensible_stereo, sound: stereo_frames(List.filled(bat.size, u8(0)), bat) }
 }
 
 // Expects the same answer from a file and from a pipe.
@@ -426,22 +414,12 @@ fn expect_wav(bytes: [u8], options: Str, has_calls: Bool, problem: Str = "") {
 
 test "a WAV file's other chunks aren't taken for sound" with scenarios {
   sound = raw_bytes(bat_pass())
-  bytes = riff([
-    chunk("LIST", "odd"),
-    chunk("fmt ", format()),
-    chunk("data", sound),
-    chunk("guan", sound),
-  ])
+  bytes = Wav { sound, before: chunk("LIST", "odd"), after: chunk("guan", sound) }.bytes()
   with_tool(() => expect_wav(bytes, "", true))
 }
 
 test "one channel of an extensible 24-bit file is analyzed" with scenarios {
-  sound = bat_pass().flat_map(sample => concat([[u8(0); 4], u16.wrap(sample).le_bytes()]))
-  extension: List<u8> = [22, 0, 24, 0, 3, 0, 0, 0, 1, 0] + List.filled(14, u8(0))
-  bytes = riff([
-    chunk("fmt ", format(channels: 2, bits: 24, tag: 0xfffe) + extension),
-    chunk("data", sound),
-  ])
+  bytes = stereo_bat_wav().bytes()
   with_tool(() => {
     expect_wav(bytes, "--channel 2", true)
     expect_wav(bytes, "", false)
@@ -450,53 +428,45 @@ test "one channel of an extensible 24-bit file is analyzed" with scenarios {
 }
 
 test "a file of floats is analyzed" with scenarios {
-  sound = bat_pass().flat_map(sample => copy (F32(sample) / 32_768.0).bits().le_bytes()[..])
-  with_tool(
-    () => expect_wav(
-      riff([chunk("fmt ", format(bits: 32, tag: 3)), chunk("data", sound)]),
-      "",
-      true,
-    )
-  )
+  bytes = Wav.of_floats(bat_pass().map(sample => (F32(sample) / 32_768.0).bits())).bytes()
+  with_tool(() => expect_wav(bytes, "", true))
 }
 
 test "--rate restores a time-expanded recording" with scenarios {
-  bytes = riff([chunk("fmt ", format(each(19_200, 0))), chunk("data", raw_bytes(bat_pass()))])
+  bytes = Wav { ..bat_wav(), format: Format { rate: each(19_200, 0) } }.bytes()
   with_tool(() => expect_wav(bytes, "--rate 192000", true))
 }
 
 test "a WAV file that doesn't know its size is read to its end" with scenarios {
   with_tool(() => {
-    expect_wav(usual_wav(0), "", true, counts_none)
-    expect_wav(usual_wav(0xffff_ffff), "", true)
-    expect run_command("", input: usual_wav(0x7fff_f000))
+    expect_wav(bat_wav(0).bytes(), "", true, counts_none)
+    expect_wav(bat_wav(all_ones).bytes(), "", true)
+    expect run_command("", input: bat_wav(0x7fff_f000).bytes())
       == CommandResult { stdout: header + lines("-") }
   })
 }
 
-fn rf64(data_size: u64) -> List<u8> {
-  sizes = chunk("ds64", concat([[u8(0); 8], data_size.le_bytes(), [u8(0); 12]]))
-  concat(["RF64", [u8(0xff); 4], "WAVE", sizes, usual_wav(0xffff_ffff)[12..]])
-}
-
 test "an RF64 file has its size in another chunk" with scenarios {
   sound = raw_bytes(bat_pass())
+  rf64 = Wav { sound, data_size: all_ones, rf64_size: sound.size }
   with_tool(() => {
-    expect_wav(rf64(u64(sound.size)) + chunk("guan", sound), "", true)
-    expect_wav(rf64(u64(sound.size))[..76] + List.filled(4, u8(0)) + sound, "", true)
-    expect_wav(rf64(0), "", true)
-    expect_wav(rf64(1 << 35), "", true, "the recording is cut short")
+    expect_wav(Wav { ..rf64, after: chunk("guan", sound) }.bytes(), "", true)
+    expect_wav(Wav { ..rf64, data_size: 0 }.bytes(), "", true)
+    expect_wav(Wav { ..rf64, rf64_size: 0 }.bytes(), "", true)
+    expect_wav(Wav { ..rf64, rf64_size: 1 << 35 }.bytes(), "", true, "the recording is cut short")
   })
 }
 
 test "a WAV file that's cut short gives its calls, and an error" with scenarios {
   with_tool(
-    () => expect_wav(usual_wav(each(20_000, 17_663)), "", true, "the recording is cut short")
+    () => expect_wav(bat_wav(each(20_000, 17_663)).bytes(), "", true, "the recording is cut short")
   )
 }
 
 test "a 3 GB file that's cut short is an error from a pipe too" with scenarios {
-  with_tool(() => expect_wav(usual_wav(3_000_000_000), "", true, "the recording is cut short"))
+  with_tool(
+    () => expect_wav(bat_wav(3_000_000_000).bytes(), "", true, "the recording is cut short")
+  )
 }
 
 test "a WAV file that's short of its size is an error, unless that's a stand-in near 2 or 4 GB" (
@@ -504,7 +474,7 @@ test "a WAV file that's short of its size is an error, unless that's a stand-in 
 ) with scenarios {
   size = (1 + Int(megabytes) * 1_001 % 4_096) << 20
   if size % (1 << 31) == 0 { return }
-  with_tool(() => expect_wav(usual_wav(size), "", true, "the recording is cut short"))
+  with_tool(() => expect_wav(bat_wav(size).bytes(), "", true, "the recording is cut short"))
 }
 
 const no_samples = "the recording has no samples"
@@ -513,8 +483,8 @@ const counts_none = "the WAV header counts no samples"
 test "a recording with no samples is an error, and the next is still read" with scenarios {
   sound = sound_of([tone(34, 6, 32, 10_240)])
   with_tool(() => {
-    write_file("dead.wav", riff([chunk("fmt ", format(196_608)), chunk("data", [])]))
-    write_file("good.wav", riff([chunk("fmt ", format(196_608)), chunk("data", sound)]))
+    write_file("dead.wav", wav_of([]).bytes())
+    write_file("good.wav", wav_of(sound).bytes())
     expect run_command("dead.wav good.wav") == CommandResult {
       exit_code: 1,
       stdout: header
@@ -539,42 +509,37 @@ fn expect_problem(bytes: [u8], options: Str, problem: Str) {
 
 test "no kind of recording passes without samples" with scenarios {
   (tag, bits) = each((u16(1), u16(16)), (1, 24), (3, 32))
-  fmt = chunk("fmt ", format(channels: each(1, 2), bits: bits, tag: tag))
+  format = Format { channels: each(1, 2), bits, tag }
   options = each("", "--dots")
   with_tool(() => {
     expect_problem([], "--raw --rate 192000 {options}", no_samples)
-    for size in [0, 0xffff_ffff] {
-      expect_problem(riff([fmt, chunk("data", [], size)]), options, no_samples)
+    for data_size in [0, all_ones] {
+      expect_problem(Wav { format, data_size }.bytes(), options, no_samples)
     }
 
-    expect_problem(rf64(0)[..80], options, no_samples)
+    expect_problem(Wav { data_size: all_ones, rf64_size: 0 }.bytes(), options, no_samples)
 
     // A recording that has another error gets that one.
     expect_problem([0], "--raw --rate 192000 {options}", "the recording is cut short")
-    expect_problem(riff([fmt, chunk("data", [], 24)]), options, "the recording is cut short")
-    expect_problem(riff([fmt, chunk("data", [])]), "--channel 3 {options}", "there's no channel 3")
+    expect_problem(Wav { format, data_size: 24 }.bytes(), options, "the recording is cut short")
+    expect_problem(Wav { format }.bytes(), "--channel 3 {options}", "there's no channel 3")
   })
 }
 
 test "samples that are all zero are a quiet night" with scenarios {
   silence = List.filled(each(2, 64), u8(0))
-  bytes = riff([chunk("fmt ", format()), chunk("data", silence, each(silence.size, 0xffff_ffff))])
+  bytes = Wav { sound: silence, data_size: each(silence.size, all_ones) }.bytes()
   with_tool(() => expect_wav(bytes, "", false))
 }
 
 const not_a_number = "a sample is not a number"
-
-fn float_wav(bits: [u32], rate: u32 = 192_000, channels: u16 = 1) -> List<u8> {
-  sound = bits.flat_map(sample => copy sample.le_bytes()[..])
-  riff([chunk("fmt ", format(rate, channels, 32, 3)), chunk("data", sound)])
-}
 
 test "a float that isn't a number is an error, after the calls that follow it" with scenarios {
   var bits =
     List.filled_by(256, i => if 32 <= i < 224 and i % 4 >= 2 { F32(0.5).bits() } else { 0 })
   bits[8] = 0x7fbf_c300
   with_tool(() => {
-    write_file("float.wav", float_wav(bits, 196_608))
+    write_file("float.wav", Wav.of_floats(bits, 196_608).bytes())
     expect run_command("float.wav") == CommandResult {
       exit_code: 1,
       stdout: header
@@ -582,7 +547,7 @@ test "a float that isn't a number is an error, after the calls that follow it" w
       stderr: "batzc: float.wav: {not_a_number}\n",
     }
 
-    expect_wav(float_wav(List.filled(100, 0x7fc0_0000)), "", false, not_a_number)
+    expect_wav(Wav.of_floats(List.filled(100, 0x7fc0_0000)).bytes(), "", false, not_a_number)
   })
 }
 
@@ -610,9 +575,9 @@ test "any NaN or infinity in the channel is one error, and changes no line" (see
 
   at = 2 * [0, sound.size - 1, rng.below(sound.size)][rng.below(3)] + channel
   bits[at] = like
-  good = float_wav(bits, channels: 2)
+  good = Wav.of_floats(bits, channels: 2).bytes()
   bits[at] = bad
-  bytes = float_wav(bits, channels: 2)
+  bytes = Wav.of_floats(bits, channels: 2).bytes()
   with_tool(() => {
     expected = run_command(options, input: good)
     expect expected.exit_code == 0 and expected.stdout.lines().size > 1
@@ -624,11 +589,11 @@ test "any NaN or infinity in the channel is one error, and changes no line" (see
 const runs_on = "there's more after the samples that the WAV header counts, and it wasn't analyzed"
 
 test "sound past a data size that's too small is an error, and not a quiet night" with scenarios {
-  with_tool(() => expect_wav(usual_wav(100), "", false, runs_on))
+  with_tool(() => expect_wav(bat_wav(100).bytes(), "", false, runs_on))
 }
 
 test "a second WAV file that's joined to the first is an error" with scenarios {
-  with_tool(() => expect_wav(usual_wav() + usual_wav(), "", true, runs_on))
+  with_tool(() => expect_wav(bat_wav().bytes() + bat_wav().bytes(), "", true, runs_on))
 }
 
 type Extra = notes(u8) | unpadded_notes(u8) | zeros(u8) | bare_sound | data_chunk | second_wav
@@ -640,7 +605,7 @@ fn Extra.bytes(self) -> List<u8> {
     :zeros(size) => List.filled(size, u8(0))
     :bare_sound => raw_bytes(bat_pass())
     :data_chunk => chunk("data", raw_bytes(bat_pass()))
-    :second_wav => usual_wav()
+    :second_wav => bat_wav().bytes()
   }
 }
 
@@ -651,15 +616,17 @@ test "metadata after an empty data chunk isn't taken for samples" (sizes: (u8, u
     .map(size => Extra.notes(size).bytes())
     .join([])
   trailer = notes + List.filled(2 * Int(zeros % 4), u8(0))
-  start = [chunk("fmt ", format()), chunk("data", [], 0xffff_ffff)]
+  sizeless = Wav { data_size: all_ones, after: trailer }
   with_tool(() => {
-    expect_problem(uncounted_wav(trailer), "", counts_none)
-    expect_problem(riff(start + [trailer]), "", no_samples)
-    expect_problem(rf64(0)[..80] + trailer, "--dots", no_samples)
+    expect_problem(wav_of([]).bytes() + trailer, "", counts_none)
+    expect_problem(sizeless.bytes(), "", no_samples)
+    expect_problem(Wav { ..sizeless, rf64_size: 0 }.bytes(), "--dots", no_samples)
 
     // Sound that only begins like a chunk is still sound, and so is any raw feed.
-    expect run_command("", input: riff(start + [trailer, [1, 0]])).exit_code == 0
-    expect run_command("", input: riff(start + [notes[..notes.size - 2]])).exit_code == 0
+    for after in [trailer + [u8(1), 0], copy notes[..notes.size - 2]] {
+      expect run_command("", input: Wav { ..sizeless, after }.bytes()).exit_code == 0
+    }
+
     expect run_command("--raw --rate 192000", input: trailer).exit_code == 0
   })
 }
@@ -668,7 +635,7 @@ test "a WAV file passes only if all of its calls were given, whatever its size s
   wrong_size: u16?,
   extras: (Extra?, Extra?),
 ) with scenarios {
-  var bytes = usual_wav(wrong_size.map(size => 1 + Int(size) % 18_000)), call_count = 2
+  var bytes = bat_wav(wrong_size.map(size => 1 + Int(size) % 18_000)).bytes(), call_count = 2
   for extra in [extras.0, extras.1].filter_map(extra => extra) {
     bytes.append(extra.bytes())
     if extra is :bare_sound | :data_chunk | :second_wav { call_count += 2 }
@@ -688,21 +655,26 @@ test "a WAV file passes only if all of its calls were given, whatever its size s
 }
 
 test "what can't be analyzed is refused, with the reason" with scenarios {
-  data = chunk("data", [0, 0])
+  sound: List<u8> = [0, 0]
+  data = chunk("data", sound)
+  format = Format {}.bytes()
   damaged = "the WAV header is damaged"
   with_tool(() => {
     for (bytes, problem) in [
       (List<u8>(), "this isn't a WAV file (for bare samples, use --raw)"),
       (chunk("RIFF", "AVI "), "this isn't a WAV file (for bare samples, use --raw)"),
-      (riff([data]), damaged),
-      (riff([chunk("fmt ", format())]), damaged),
-      (riff([chunk("fmt ", format()[..14]), data]), damaged),
-      (riff([chunk("fmt ", format(channels: 0)), data]), damaged),
-      (riff([chunk("fmt ", format(tag: 0xfffe)), data]), damaged),
-      (riff([chunk("junk", [], 0xffff_ffff), data]), damaged),
-      (riff([chunk("fmt ", format(0)), data]), "the sample rate isn't from 8000 to 8000000 Hz"),
+      (riff(data), damaged),
+      (riff(chunk("fmt ", format)), damaged),
+      (riff(chunk("fmt ", format[..format.size - 2]) + data), damaged),
+      (Wav { format: Format { channels: 0 }, sound }.bytes(), damaged),
+      (Wav { format: Format { tag: extensible_tag }, sound }.bytes(), damaged),
+      (riff(chunk("junk", [], all_ones) + data), damaged),
       (
-        riff([chunk("fmt ", format(bits: 8)), data]),
+        Wav { format: Format { rate: 0 }, sound }.bytes(),
+        "the sample rate isn't from 8000 to 8000000 Hz",
+      ),
+      (
+        Wav { format: Format { bits: 8 }, sound }.bytes(),
         "the samples aren't 16, 24 or 32-bit integers, or 32-bit floats",
       ),
     ] {
@@ -717,7 +689,7 @@ test "a damaged header is read or refused, and a truncated file is always refuse
   position: u8,
   new_byte: u8?,
 ) with scenarios {
-  var bytes = riff([chunk("fmt ", format()), chunk("data", List.filled(8, u8(0)))])
+  var bytes = Wav { sound: List.filled(8, u8(0)) }.bytes()
   at = Int(position) % bytes.size
   if new_byte is some(byte) { bytes[at] = byte } else { bytes.truncate(at) }
   with_tool(() => {
@@ -728,32 +700,29 @@ test "a damaged header is read or refused, and a truncated file is always refuse
 }
 
 // Every kind of chunk, and 24-bit stereo frames with the sound in the second channel.
-fn elaborate_wav() -> List<u8> {
-  sound = bat_pass().flat_map(sample => concat([[u8(0); 4], u16.wrap(sample).le_bytes()]))
-  extension: List<u8> = [22, 0, 24, 0, 3, 0, 0, 0, 1, 0] + List.filled(14, u8(0))
-  concat([
-    "RF64",
-    [u8(0xff); 4],
-    "WAVE",
-    chunk("ds64", concat([[u8(0); 8], u64(sound.size).le_bytes(), [u8(0); 12]])),
-    chunk("LIST", "odd"),
-    chunk("fmt ", format(channels: 2, bits: 24, tag: 0xfffe) + extension),
-    chunk("data", sound, 0xffff_ffff),
-    chunk("guan", sound[..6_000]),
-  ])
+fn elaborate_wav() -> Wav {
+  stereo = stereo_bat_wav()
+  Wav {
+    ..stereo,
+    data_size: all_ones,
+    rf64_size: stereo.sound.size,
+    before: chunk("LIST", "odd"),
+    after: chunk("guan", stereo.sound[..6_000]),
+  }
 }
 
 test "a WAV header may arrive in pieces of any size" with scenarios {
   piece_size = each(1, 5, 13)
-  bytes = elaborate_wav()
+  bytes = elaborate_wav().bytes()
+  slow_size = elaborate_wav().header_size() + 34  // This ends inside the sixth frame.
   with_tool(() => {
     process = start_command("--channel 2")
-    for piece in bytes[..150].chunks(piece_size) {
+    for piece in bytes[..slow_size].chunks(piece_size) {
       process.type_bytes(piece)
       scenarios.wait(1ms)
     }
 
-    process.type_bytes(bytes[150..])
+    process.type_bytes(bytes[slow_size..])
     process.close_input()
     expect process.wait_for_exit(1s) == 0
     expect process.stdout() == header + lines("-")
@@ -761,13 +730,14 @@ test "a WAV header may arrive in pieces of any size" with scenarios {
 }
 
 test "a WAV file that ends anywhere in its header is refused, in turn or ahead" with scenarios {
-  bytes = elaborate_wav()
+  bytes = elaborate_wav().bytes()
+  header_size = elaborate_wav().header_size()
   with_tool(() => {
-    write_file("quiet.wav", riff([chunk("fmt ", format()), chunk("data", [0, 0])]))
-    for size in 0..=116 {  // The samples begin at 116.
-      problem = if size < 12 {
+    write_file("quiet.wav", Wav { sound: [0, 0] }.bytes())
+    for size in 0..=header_size {
+      problem = if size < riff([]).size {
         "this isn't a WAV file (for bare samples, use --raw)"
-      } else if size < 116 {
+      } else if size < header_size {
         "the WAV header is damaged"
       } else {
         "the recording is cut short"
@@ -791,7 +761,7 @@ test "on a failing disk, each file gives all its calls or is named in an error"
       Env = FakeEnv.new() {
   names = ["a.wav", "b.wav", "c.wav"][..each(1, 3)]
   for name in names {
-    Fs.files[name] = usual_wav()
+    Fs.files[name] = bat_wav().bytes()
     Env.arguments.push(name)
   }
 
@@ -820,13 +790,14 @@ fn stillness() -> List<u8> { sound_of([], 128) }
 // Two pairs of dots, which are too few to make a call.
 fn rustle() -> List<u8> { sound_of([tone(40, 2, 32), tone(400, 2, 40)]) }
 
-fn wav_of(sound: [u8]) -> List<u8> { riff([chunk("fmt ", format(196_608)), chunk("data", sound)]) }
+// At this rate, a dot of 32 samples is at 49.152 kHz.
+fn wav_of(sound: [u8]) -> Wav { Wav { format: Format { rate: 196_608 }, sound } }
 
 test "--noise-files lists the recordings that have no call, with no header" with scenarios {
   with_tool(() => {
-    write_file("2130.wav", wav_of(sound_of([tone(40, 5, 32)], 54)))
-    write_file("2131.wav", wav_of(stillness()))
-    write_file("2132.wav", wav_of(sound_of([tone(40, 5, 32)], 54)))
+    write_file("2130.wav", wav_of(sound_of([tone(40, 5, 32)], 54)).bytes())
+    write_file("2131.wav", wav_of(stillness()).bytes())
+    write_file("2132.wav", wav_of(sound_of([tone(40, 5, 32)], 54)).bytes())
     expect run_command("--noise-files 2130.wav 2131.wav 2132.wav")
       == CommandResult { stdout: "2131.wav\n" }
   })
@@ -900,21 +871,20 @@ test "--noise-files is refused with --dots, --passes or a line feed in a name" w
 
 test "a recording that gives an error is never listed, from a pipe, in its turn or ahead"
     with scenarios {
-  fmt = chunk("fmt ", format())
   with_tool(() => {
-    write_file("still.wav", wav_of(stillness()))
+    write_file("still.wav", wav_of(stillness()).bytes())
     for (bytes, problem) in [
-      (riff([fmt, chunk("data", stillness(), 4_096)]), "the recording is cut short"),
-      (usual_wav(20_000), "the recording is cut short"),
-      (wav_of([]), no_samples),
-      (riff([fmt, chunk("data", []), chunk("guan", "note")]), counts_none),
-      (float_wav([0, 0x7fc0_0000, 0]), not_a_number),
-      (usual_wav(100), runs_on),  // Its calls come after the samples that its header counts.
-      (wav_of(stillness()) + usual_wav(), runs_on),
-      (usual_wav() + usual_wav(), runs_on),
-      (riff([fmt]), "the WAV header is damaged"),
+      (Wav { sound: stillness(), data_size: 4_096 }.bytes(), "the recording is cut short"),
+      (bat_wav(20_000).bytes(), "the recording is cut short"),
+      (wav_of([]).bytes(), no_samples),
+      (Wav { after: chunk("guan", "note") }.bytes(), counts_none),
+      (Wav.of_floats([0, 0x7fc0_0000, 0]).bytes(), not_a_number),
+      (bat_wav(100).bytes(), runs_on),  // Its calls come after the samples that its header counts.
+      (wav_of(stillness()).bytes() + bat_wav().bytes(), runs_on),
+      (bat_wav().bytes() + bat_wav().bytes(), runs_on),
+      (riff(chunk("fmt ", Format {}.bytes())), "the WAV header is damaged"),
       (
-        riff([chunk("fmt ", format(8_000)), chunk("data", stillness())]),
+        Wav { format: Format { rate: 8_000 }, sound: stillness() }.bytes(),
         "--lowest is more than half the sample rate of 8000 Hz",
       ),
     ] {
@@ -976,7 +946,7 @@ test "on a failing disk, a file is listed only if it's quiet and was read to its
   names = ["still.wav", "bat.wav", "wind.wav"][..each(1, 3)]
   Env.arguments.push("--noise-files")
   for name in names {
-    Fs.files[name] = if name == "bat.wav" { usual_wav() } else { wav_of(rustle()) }
+    Fs.files[name] = if name == "bat.wav" { bat_wav().bytes() } else { wav_of(rustle()).bytes() }
     Env.arguments.push(name)
   }
 
@@ -987,14 +957,12 @@ test "on a failing disk, a file is listed only if it's quiet and was read to its
   expect Log.lines.size == names.size - read.size and exit_code == min(Log.lines.size, 1)
 }
 
-fn uncounted_wav(rest: [u8]) -> List<u8> { wav_of([]) + rest }
-
 test "a WAV with a data size of 0 isn't listed for its loose tag, or after a loss of power"
     with scenarios {
   with_tool(() => {
-    write_file("tagged.wav", uncounted_wav(concat(["TAGSite 4", [u8(0); 119]])))
-    write_file("lost power.wav", uncounted_wav(sound_of([], 64)))
-    write_file("quiet.wav", wav_of(stillness()))
+    write_file("tagged.wav", wav_of([]).bytes() + concat(["TAGSite 4", [u8(0); 119]]))
+    write_file("lost power.wav", wav_of([]).bytes() + sound_of([], 64))
+    write_file("quiet.wav", wav_of(stillness()).bytes())
     expect run_command("--noise-files tagged.wav 'lost power.wav' quiet.wav") == CommandResult {
       exit_code: 1,
       stdout: "quiet.wav\n",
@@ -1005,11 +973,12 @@ test "a WAV with a data size of 0 isn't listed for its loose tag, or after a los
 
 test "what follows a data size of 0 gives its calls, and then the error" with scenarios {
   with_tool(() => {
-    expect run_command("", input: uncounted_wav(sound_of([tone(64, 6, 32)], 60))) == CommandResult {
-      exit_code: 1,
-      stdout: header + "-,0.000325,49.152,49.152,0.000,0.976,,0,0,49.152,49.152,49.152,0.976\n",
-      stderr: "batzc: -: {counts_none}\n",
-    }
+    expect run_command("", input: wav_of([]).bytes() + sound_of([tone(64, 6, 32)], 60))
+      == CommandResult {
+        exit_code: 1,
+        stdout: header + "-,0.000325,49.152,49.152,0.000,0.976,,0,0,49.152,49.152,49.152,0.976\n",
+        stderr: "batzc: -: {counts_none}\n",
+      }
   })
 }
 
@@ -1019,8 +988,8 @@ test "no WAV whose header counts no samples exits with 0, or is listed" (
   is_rf64: Bool,
   view: View,
 ) with scenarios {
-  start = if is_rf64 { rf64(0)[..76] + List.filled(4, u8(0)) } else { wav_of([]) }
-  bytes = start + (extra.map(some_extra => some_extra.bytes()) else []) + rest
+  start = if is_rf64 { Wav { rf64_size: 0 } } else { wav_of([]) }
+  bytes = start.bytes() + (extra.map(some_extra => some_extra.bytes()) else []) + rest
   option = match view {
     :calls => ""
     :dots => "--dots"
