@@ -236,7 +236,7 @@ test "a damaged recording gives its passes and its error, and no pass spans two"
       stdout: pass_header
         + "cut.wav,0.000244,3.906,2,49.152,49.152,49.152,1.139,1.139,2.604\n"
         + "good.wav,0.000244,1.139,1,49.152,49.152,49.152,1.139,1.139,\n",
-      stderr: "batzc: cut.wav: the recording is cut short\n",
+      stderr: "batzc: cut.wav: {cut_short}\n",
     }
   })
 }
@@ -322,7 +322,7 @@ test "a file that can't be read doesn't stop the others" with scenarios {
     expect run_command("--raw --rate 192000 gone.raw cut.raw a.raw") == CommandResult {
       exit_code: 1,
       stdout: header + lines("cut.raw") + lines("a.raw"),
-      stderr: "batzc: gone.raw: no such file or folder\nbatzc: cut.raw: the recording is cut short\n",
+      stderr: "batzc: gone.raw: no such file or folder\nbatzc: cut.raw: {cut_short}\n",
     }
   })
 }
@@ -400,16 +400,44 @@ fn stereo_bat_wav() -> Wav {
   Wav { format: extensible_stereo, sound: stereo_frames(List.filled(bat.size, u8(0)), bat) }
 }
 
-// Expects the same answer from a file and from a pipe.
-fn expect_wav(bytes: [u8], options: Str, has_calls: Bool, problem: Str = "") {
+const cut_short = "the recording is cut short"
+const no_samples = "the recording has no samples"
+const counts_none = "the WAV header counts no samples"
+const not_a_number = "a sample is not a number"
+const runs_on = "there's more after the samples that the WAV header counts, and it wasn't analyzed"
+const bad_header = "the WAV header is damaged"
+const not_wav = "this isn't a WAV file (for bare samples, use --raw)"
+
+// Runs a recording in each way that it can be read: from a pipe, as a lone file in its turn, and as
+// two files, which are read ahead of their turns. `check` gets the names that each run was given.
+fn run_each_way(bytes: [u8], options: Str, check: fn([Str], CommandResult)) {
   write_file("a.wav", bytes)
-  for (name, input) in [("a.wav", bytes[..0]), ("-", bytes)] {
-    expect run_command("{options} {name}", input: input) == CommandResult {
-      exit_code: if problem == "" { 0 } else { 1 },
-      stdout: if has_calls { header + lines(name) } else { header },
-      stderr: if problem == "" { "" } else { "batzc: {name}: {problem}\n" },
-    }
+  for names in ["-", "a.wav", "a.wav a.wav"] {
+    input = if names == "-" { bytes } else { [] }
+    check(names.words().list(), run_command("{options} {names}", input: input))
   }
+}
+
+fn errors(names: [Str], problem: Str) -> Text {
+  names.map(name => "batzc: {name}: {problem}\n").join("")
+}
+
+// However it's read, it gives the calls of `bat_pass` or none, and just this problem.
+fn expect_wav(bytes: [u8], options: Str, has_calls: Bool, problem: Str = "") {
+  run_each_way(bytes, options, (names, outcome) => {
+    expect outcome == CommandResult {
+      exit_code: if problem == "" { 0 } else { 1 },
+      stdout: if has_calls { header + names.map(name => lines(name)).join("") } else { header },
+      stderr: if problem == "" { "" } else { errors(names, problem) },
+    }
+  })
+}
+
+// However it's read, it gives just this problem, whatever its lines are.
+fn expect_problem(bytes: [u8], options: Str, problem: Str) {
+  run_each_way(bytes, options, (names, outcome) => {
+    expect outcome.exit_code == 1 and outcome.stderr == errors(names, problem)
+  })
 }
 
 test "a WAV file's other chunks aren't taken for sound" with scenarios {
@@ -453,20 +481,16 @@ test "an RF64 file has its size in another chunk" with scenarios {
     expect_wav(Wav { ..rf64, after: chunk("guan", sound) }.bytes(), "", true)
     expect_wav(Wav { ..rf64, data_size: 0 }.bytes(), "", true)
     expect_wav(Wav { ..rf64, rf64_size: 0 }.bytes(), "", true)
-    expect_wav(Wav { ..rf64, rf64_size: 1 << 35 }.bytes(), "", true, "the recording is cut short")
+    expect_wav(Wav { ..rf64, rf64_size: 1 << 35 }.bytes(), "", true, cut_short)
   })
 }
 
 test "a WAV file that's cut short gives its calls, and an error" with scenarios {
-  with_tool(
-    () => expect_wav(bat_wav(each(20_000, 17_663)).bytes(), "", true, "the recording is cut short")
-  )
+  with_tool(() => expect_wav(bat_wav(each(20_000, 17_663)).bytes(), "", true, cut_short))
 }
 
 test "a 3 GB file that's cut short is an error from a pipe too" with scenarios {
-  with_tool(
-    () => expect_wav(bat_wav(3_000_000_000).bytes(), "", true, "the recording is cut short")
-  )
+  with_tool(() => expect_wav(bat_wav(3_000_000_000).bytes(), "", true, cut_short))
 }
 
 test "a WAV file that's short of its size is an error, unless that's a stand-in near 2 or 4 GB" (
@@ -474,11 +498,8 @@ test "a WAV file that's short of its size is an error, unless that's a stand-in 
 ) with scenarios {
   size = (1 + Int(megabytes) * 1_001 % 4_096) << 20
   if size % (1 << 31) == 0 { return }
-  with_tool(() => expect_wav(bat_wav(size).bytes(), "", true, "the recording is cut short"))
+  with_tool(() => expect_wav(bat_wav(size).bytes(), "", true, cut_short))
 }
-
-const no_samples = "the recording has no samples"
-const counts_none = "the WAV header counts no samples"
 
 test "a recording with no samples is an error, and the next is still read" with scenarios {
   sound = sound_of([tone(34, 6, 32, 10_240)])
@@ -497,16 +518,6 @@ test "a recording with no samples is an error, and the next is still read" with 
   })
 }
 
-// Runs a recording from a pipe, in its turn, and ahead of it. Each has to give just this problem.
-fn expect_problem(bytes: [u8], options: Str, problem: Str) {
-  write_file("a.wav", bytes)
-  for names in ["-", "a.wav", "a.wav a.wav"] {
-    outcome = run_command("{options} {names}", input: bytes)
-    expect outcome.exit_code == 1
-    expect outcome.stderr == names.words().map(name => "batzc: {name}: {problem}\n").join("")
-  }
-}
-
 test "no kind of recording passes without samples" with scenarios {
   (tag, bits) = each((u16(1), u16(16)), (1, 24), (3, 32))
   format = Format { channels: each(1, 2), bits, tag }
@@ -520,8 +531,8 @@ test "no kind of recording passes without samples" with scenarios {
     expect_problem(Wav { data_size: all_ones, rf64_size: 0 }.bytes(), options, no_samples)
 
     // A recording that has another error gets that one.
-    expect_problem([0], "--raw --rate 192000 {options}", "the recording is cut short")
-    expect_problem(Wav { format, data_size: 24 }.bytes(), options, "the recording is cut short")
+    expect_problem([0], "--raw --rate 192000 {options}", cut_short)
+    expect_problem(Wav { format, data_size: 24 }.bytes(), options, cut_short)
     expect_problem(Wav { format }.bytes(), "--channel 3 {options}", "there's no channel 3")
   })
 }
@@ -531,8 +542,6 @@ test "samples that are all zero are a quiet night" with scenarios {
   bytes = Wav { sound: silence, data_size: each(silence.size, all_ones) }.bytes()
   with_tool(() => expect_wav(bytes, "", false))
 }
-
-const not_a_number = "a sample is not a number"
 
 test "a float that isn't a number is an error, after the calls that follow it" with scenarios {
   var bits =
@@ -585,8 +594,6 @@ test "any NaN or infinity in the channel is one error, and changes no line" (see
     expect_problem(bytes, options, not_a_number)
   })
 }
-
-const runs_on = "there's more after the samples that the WAV header counts, and it wasn't analyzed"
 
 test "sound past a data size that's too small is an error, and not a quiet night" with scenarios {
   with_tool(() => expect_wav(bat_wav(100).bytes(), "", false, runs_on))
@@ -642,15 +649,13 @@ test "a WAV file passes only if all of its calls were given, whatever its size s
   }
 
   with_tool(() => {
-    write_file("a.wav", bytes)
-    for (names, copies) in [("-", 1), ("a.wav", 1), ("a.wav a.wav", 2)] {
-      outcome = run_command(names, input: bytes)
+    run_each_way(bytes, "", (names, outcome) => {
       if outcome.exit_code == 0 {
-        expect outcome.stdout.lines().size == 1 + copies * call_count
+        expect outcome.stdout.lines().size == 1 + names.size * call_count
       }
 
       if wrong_size is none and call_count == 2 { expect outcome.exit_code == 0 }
-    }
+    })
   })
 }
 
@@ -658,17 +663,16 @@ test "what can't be analyzed is refused, with the reason" with scenarios {
   sound: List<u8> = [0, 0]
   data = chunk("data", sound)
   format = Format {}.bytes()
-  damaged = "the WAV header is damaged"
   with_tool(() => {
     for (bytes, problem) in [
-      (List<u8>(), "this isn't a WAV file (for bare samples, use --raw)"),
-      (chunk("RIFF", "AVI "), "this isn't a WAV file (for bare samples, use --raw)"),
-      (riff(data), damaged),
-      (riff(chunk("fmt ", format)), damaged),
-      (riff(chunk("fmt ", format[..format.size - 2]) + data), damaged),
-      (Wav { format: Format { channels: 0 }, sound }.bytes(), damaged),
-      (Wav { format: Format { tag: extensible_tag }, sound }.bytes(), damaged),
-      (riff(chunk("junk", [], all_ones) + data), damaged),
+      (List<u8>(), not_wav),
+      (chunk("RIFF", "AVI "), not_wav),
+      (riff(data), bad_header),
+      (riff(chunk("fmt ", format)), bad_header),
+      (riff(chunk("fmt ", format[..format.size - 2]) + data), bad_header),
+      (Wav { format: Format { channels: 0 }, sound }.bytes(), bad_header),
+      (Wav { format: Format { tag: extensible_tag }, sound }.bytes(), bad_header),
+      (riff(chunk("junk", [], all_ones) + data), bad_header),
       (
         Wav { format: Format { rate: 0 }, sound }.bytes(),
         "the sample rate isn't from 8000 to 8000000 Hz",
@@ -736,11 +740,11 @@ test "a WAV file that ends anywhere in its header is refused, in turn or ahead" 
     write_file("quiet.wav", Wav { sound: [0, 0] }.bytes())
     for size in 0..=header_size {
       problem = if size < riff([]).size {
-        "this isn't a WAV file (for bare samples, use --raw)"
+        not_wav
       } else if size < header_size {
-        "the WAV header is damaged"
+        bad_header
       } else {
-        "the recording is cut short"
+        cut_short
       }
 
       write_file("cut.wav", bytes[..size])
@@ -874,15 +878,15 @@ test "a recording that gives an error is never listed, from a pipe, in its turn 
   with_tool(() => {
     write_file("still.wav", wav_of(stillness()).bytes())
     for (bytes, problem) in [
-      (Wav { sound: stillness(), data_size: 4_096 }.bytes(), "the recording is cut short"),
-      (bat_wav(20_000).bytes(), "the recording is cut short"),
+      (Wav { sound: stillness(), data_size: 4_096 }.bytes(), cut_short),
+      (bat_wav(20_000).bytes(), cut_short),
       (wav_of([]).bytes(), no_samples),
       (Wav { after: chunk("guan", "note") }.bytes(), counts_none),
       (Wav.of_floats([0, 0x7fc0_0000, 0]).bytes(), not_a_number),
       (bat_wav(100).bytes(), runs_on),  // Its calls come after the samples that its header counts.
       (wav_of(stillness()).bytes() + bat_wav().bytes(), runs_on),
       (bat_wav().bytes() + bat_wav().bytes(), runs_on),
-      (riff(chunk("fmt ", Format {}.bytes())), "the WAV header is damaged"),
+      (riff(chunk("fmt ", Format {}.bytes())), bad_header),
       (
         Wav { format: Format { rate: 8_000 }, sound: stillness() }.bytes(),
         "--lowest is more than half the sample rate of 8000 Hz",
@@ -893,7 +897,7 @@ test "a recording that gives an error is never listed, from a pipe, in its turn 
         == CommandResult {
           exit_code: 1,
           stdout: "still.wav\nstill.wav\n",
-          stderr: ["a.wav", "-", "a.wav"].map(name => "batzc: {name}: {problem}\n").join(""),
+          stderr: errors(["a.wav", "-", "a.wav"], problem),
         }
     }
   })
@@ -998,12 +1002,10 @@ test "no WAV whose header counts no samples exits with 0, or is listed" (
   }
 
   with_tool(() => {
-    write_file("a.wav", bytes)
-    for names in ["-", "a.wav", "a.wav a.wav"] {
-      outcome = run_command("{option} {names}", input: bytes)
-      expect outcome.exit_code == 1 and outcome.stderr.count("no samples") == names.words().count()
+    run_each_way(bytes, option, (names, outcome) => {
+      expect outcome.exit_code == 1 and outcome.stderr.count("no samples") == names.size
       if view is :noise_files { expect outcome.stdout == "" }
-    }
+    })
   })
 }
 
