@@ -1,18 +1,33 @@
-// These tests run the real main on a simulated machine.
+// Runs the real main on a simulated machine. Here are the helpers for that, and the tests of how
+// several files are read. The command's other tests are in scenes/, with a file for each subject.
 import random
 import system { FakeDisk, FakeEnv, FakeLog, FakeStdout }
 import server/scenarios { CommandResult, becomes_true, run_command, start_command, write_file }
-import ./sounds { Burst, Chirp, burst, raw_bytes, sound_of, steady, tone }
+import ./sounds { Burst, Chirp, raw_bytes, recording, sound_of, steady, tone }
 import ./wavs {
   Format, Wav, all_ones, chunk, extensible_stereo, extensible_tag, riff, stereo_frames,
 }
 
-const header =
+pub const header =
   "file,time_s,start_khz,end_khz,slope_khz_per_ms,duration_ms,interval_ms,harmonics,echoes"
     + ",max_khz,min_khz,char_khz,flat_ms\n"
 
+pub const pass_header =
+  "file,time_s,length_ms,calls,max_khz,min_khz,char_khz,flat_ms,duration_ms,interval_ms\n"
+
+pub const cut_short = "the recording is cut short"
+pub const no_samples = "the recording has no samples"
+pub const counts_none = "the WAV header counts no samples"
+pub const not_a_number = "a sample is not a number"
+
+pub const runs_on =
+  "there's more after the samples that the WAV header counts, and it wasn't analyzed"
+
+pub const bad_header = "the WAV header is damaged"
+pub const not_wav = "this isn't a WAV file (for bare samples, use --raw)"
+
 // Two calls 40 ms apart, at 192 kHz. The first has an echo.
-fn bat_pass() -> List<i16> {
+pub fn bat_pass() -> List<i16> {
   call = Chirp { at: 1.0, length: 4.0, from: 48.0, to: 24.0 }
   sounds.recording(192_000, 46.0, [call, call.echo(10.0), Chirp { ..call, at: 41.0 }])
 }
@@ -20,299 +35,65 @@ fn bat_pass() -> List<i16> {
 // Its longest stretch has spans of 57 and 59.
 const sweep_shape = "48.000,26.947,26.947,0.604"
 
-fn first_line(name: Str) -> Text {
+pub fn first_line(name: Str) -> Text {
   "{name},0.001026,48.000,26.947,-5.701,3.692,,0,1,{sweep_shape}\n"
 }
 
-fn lines(name: Str) -> Text {
+// What `bat_pass` prints.
+pub fn lines(name: Str) -> Text {
   "{first_line(name)}{name},0.041026,48.000,26.947,-5.701,3.692,40.000,0,0,{sweep_shape}\n"
 }
 
-fn with_tool(scene: fn()) {
+pub fn bat_wav(data_size: Int? = none) -> Wav { Wav { sound: raw_bytes(bat_pass()), data_size } }
+
+// At this rate, a dot of 32 samples is at 49.152 kHz.
+pub fn wav_of(sound: [u8]) -> Wav { Wav { format: Format { rate: 196_608 }, sound } }
+
+// Runs a scene on a machine where a.raw holds `bat_pass`.
+pub fn with_tool(scene: fn()) {
   scenarios.run(main, autostart: false, () => {
     write_file("a.raw", raw_bytes(bat_pass()))
     scene()
   })
 }
 
-test "each file's calls are timed from its own start" with scenarios {
-  with_tool(() => {
-    expect run_command("--raw --rate 192000 a.raw -", input: raw_bytes(bat_pass()))
-      == CommandResult { stdout: header + lines("a.raw") + lines("-") }
-    expect run_command("--raw --rate 192000", input: [u8(0), 0]) == CommandResult { stdout: header }
-  })
-}
-
-test "a live feed's call is printed while the feed is still open" with scenarios {
-  with_tool(() => {
-    feed = raw_bytes(bat_pass())
-    process = start_command("--raw --rate 192000")
-    process.type_bytes(feed[..14_001])  // This ends inside a sample, 31 ms after the first call.
-    expect becomes_true(1s, () => process.stdout() == header + first_line("-"))
-
-    process.type_bytes(feed[14_001..])
-    process.close_input()
-    expect process.wait_for_exit(1s) == 0
-    expect process.stdout() == header + lines("-")
-  })
-}
-
-test "--dots prints a time and a frequency for every eight cycles, echoes and all" with scenarios {
-  with_tool(() => {
-    dots = run_command("--raw --rate 192000 --dots a.raw").stdout
-    expect dots.starts_with("file,time_s,khz\na.raw,0.001026,48.000\n")
-    expect dots.ends_with("\na.raw,0.044421,26.947\n")
-
-    // Each sweep has 144 cycles, and the first ends at its first crossing.
-    expect dots.lines().size == 1 + 3 * 17
-  })
-}
-
-test "the options tune the analysis" with scenarios {
-  with_tool(() => {
-    expect run_command("--raw --rate 192000 a.raw --threshold 20000").stdout == header
-    expect run_command("--raw --rate 192000 a.raw --lowest 60000").stdout == header
-    expect run_command("--raw --rate 192000 a.raw --echo-window 5ms").stdout.lines().size == 4
-    expect run_command("--raw --rate 192000 a.raw --echo-window 100ms").stdout.lines().size == 2
-  })
-}
-
-test "a call that stays above --lowest is measured to its end" with scenarios {
-  // Its last dot is at 25.6 kHz, where some cycles take seven samples and some take eight.
-  with_tool(() => {
-    expect run_command("--raw --rate 192000 a.raw --lowest 24500").stdout.lines()[1..] == [
-      "a.raw,0.001020,46.545,25.600,-5.222,4.010,,0,1,46.545,25.600,25.600,0.885",
-      "a.raw,0.041020,46.545,25.600,-5.222,4.010,40.000,0,0,46.545,25.600,25.600,0.885",
-    ]
-  })
-}
-
-test "a faint pulse gives way to a loud one an octave up, whichever came first" with scenarios {
-  (bursts, time) = each(
-    ([tone(44, 6, 64, 256), tone(742, 12, 32, 10_240)], "0.003710"),
-    ([tone(42, 12, 32, 10_240), tone(684, 6, 64, 256)], "0.000210"),
-  )
-  expect_lines(bursts, "", header, [
-    "{time},50.000,50.000,0.000,1.920,,1,0,50.000,50.000,50.000,1.920",
-  ])
-}
-
-test "a pulse three times as loud is still an echo, but one six times as loud is the call"
-    with scenarios {
-  bursts = [
-    tone(42, 6, 32, 1_024),
-    tone(642, 6, 32, 3_072),
-    tone(2_042, 6, 32, 1_024),
-    tone(2_642, 6, 32, 6_144),
-  ]
-  expect_lines(bursts, "--echo-window 5ms", header, [
-    "0.000210,50.000,50.000,0.000,0.960,,0,1,50.000,50.000,50.000,0.960",
-    "0.013210,50.000,50.000,0.000,0.960,13.000,1,0,50.000,50.000,50.000,0.960",
-  ])
-}
-
-test "a loud call takes over what a faint one had taken in, and has windows of its own"
-    with scenarios {
-  bursts = [
-    tone(48, 3, 128, 256),
-    tone(1_322, 6, 32, 256),
-    tone(1_822, 6, 32, 512),
-    tone(2_322, 6, 32, 10_240),
-    tone(2_822, 6, 32, 768),
-  ]
-  expect_lines(bursts, "--echo-window 6ms", header, [
-    "0.000240,12.500,12.500,0.000,1.920,,0,0,12.500,12.500,12.500,1.920",
-    "0.011610,50.000,50.000,0.000,0.960,11.370,2,1,50.000,50.000,50.000,0.960",
-  ])
-}
-
-fn expect_lines(bursts: [Burst], options: Str, first: Str, rest: [Str]) {
+// Pipes the bursts in at 200 kHz, where a sample is 5 microseconds.
+pub fn expect_lines(bursts: [Burst], options: Str, first: Str, rest: [Str]) {
   with_tool(() => {
     expect run_command("--raw --rate 200000 {options}", input: sound_of(bursts))
       == CommandResult { stdout: first + rest.map(line => "-,{line}\n").join("") }
   })
 }
 
-test "a call's shape comes from its own dots, and not from its echo's" with scenarios {
-  call = burst(40, [40, 36, 32, 33, 32, 32, 33, 32, 32, 34, 35, 40])
-  expect_lines([call, tone(900, 10, 30, 2_048)], "", header, [
-    "0.000200,40.000,40.000,0.000,2.055,,0,1,50.000,40.000,49.230,1.300",
-  ])
+// Runs a recording in each way that it can be read: from a pipe, as a lone file in its turn, and as
+// two files, which are read ahead of their turns. `check` gets the names that each run was given.
+pub fn run_each_way(bytes: [u8], options: Str, check: fn([Str], CommandResult)) {
+  write_file("a.wav", bytes)
+  for names in ["-", "a.wav", "a.wav a.wav"] {
+    input = if names == "-" { bytes } else { [] }
+    check(names.words().list(), run_command("{options} {names}", input: input))
+  }
 }
 
-test "a tie takes the later stretch, a steep call goes by its lowest dot, and a gap ends a stretch"
-    with scenarios {
-  bursts = [
-    burst(40, [40, 40, 40, 40, 40, 50, 50, 50, 50, 56]),
-    burst(1_040, [40, 40, 40, 40, 39, 48]),
-    tone(1_840, 4, 40),
-    tone(2_100, 4, 40),
-  ]
-  expect_lines(bursts, "--echo-window 0ms", header, [
-    "0.000200,40.000,28.571,-5.012,2.280,,0,0,40.000,28.571,32.000,1.000",
-    "0.005200,40.000,33.333,-5.398,1.235,5.000,0,0,41.025,33.333,33.333,0.995",
-    "0.009200,40.000,40.000,0.000,2.100,4.000,0,0,40.000,40.000,40.000,0.800",
-  ])
+pub fn errors(names: [Str], problem: Str) -> Text {
+  names.map(name => "batzc: {name}: {problem}\n").join("")
 }
 
-test "a recording is analyzed to its very end, even if that's cut short" with scenarios {
-  sound = sound_of([tone(40, 5, 32)], 0)
-  line = "-,0.000200,50.000,50.000,0.000,0.800,,0,0,50.000,50.000,50.000,0.800\n"
-  with_tool(() => {
-    expect run_command("--raw --rate 200000", input: sound).stdout == header + line
-    expect run_command("--raw --rate 200000", input: sound + [u8(0)]).stdout == header + line
-  })
-}
-
-const pass_header =
-  "file,time_s,length_ms,calls,max_khz,min_khz,char_khz,flat_ms,duration_ms,interval_ms\n"
-
-test "a pass has the medians of its calls, and ends a sample past --pass-gap" with scenarios {
-  bursts = [
-    burst(40, [36, 40, 40, 40, 40, 40]),
-    burst(840, [32, 41, 41, 41, 41, 41, 41, 41, 41, 50]),
-    tone(1_840, 7, 39),
-    burst(2_440, [35, 42, 42, 42, 42, 42, 42, 48]),
-    tone(3_441, 5, 40),
-  ]
-  expect_lines(bursts, "--passes --echo-window 0ms --pass-gap 5ms", pass_header, [
-    "0.000200,13.675,4,44.444,33.333,39.024,1.260,1.365,4.000",
-    "0.017205,1.000,1,40.000,40.000,40.000,1.000,1.000,",
-  ])
-}
-
-test "two species at once make two passes, and an echo is in neither" with scenarios {
-  bursts = [
-    tone(40, 5, 40),
-    tone(540, 6, 39, 2_048),
-    tone(1_040, 7, 32),
-    tone(1_540, 6, 40),
-    tone(2_040, 8, 32),
-    tone(2_640, 7, 40),
-  ]
-  expect_lines(bursts, "--passes --echo-window 3ms", pass_header, [
-    "0.000200,14.400,3,40.000,40.000,40.000,1.200,1.200,5.500",
-    "0.005200,6.280,2,50.000,50.000,50.000,1.120,1.120,5.000",
-  ])
-}
-
-test "a call joins the pass whose latest call is nearest" with scenarios {
-  bursts = [
-    tone(40, 5, 40),
-    burst(540, [33, 33, 33, 33, 34, 34]),
-    burst(1_040, [36, 36, 36, 36, 36, 36, 36, 37, 37, 37, 37]),
-    tone(1_740, 6, 34),
-    tone(2_240, 5, 41),
-  ]
-  expect_lines(bursts, "--passes --echo-window 0ms", pass_header, [
-    "0.000200,7.000,2,40.000,40.000,40.000,1.000,1.000,5.000",
-    "0.002700,7.020,2,47.058,47.058,47.058,1.000,1.000,6.000",
-    "0.011200,1.025,1,39.024,39.024,39.024,1.025,1.025,",
-  ])
-}
-
-test "steep calls share a pass, until --pass-length" with scenarios {
-  bursts = [
-    burst(40, [40, 48, 56, 64]),
-    tone(740, 8, 26),
-    burst(1_440, [36, 40, 44, 48]),
-    burst(2_240, [48, 56, 68, 80]),
-    burst(3_040, [40, 48, 56, 64]),
-  ]
-  expect_lines(bursts, "--passes --echo-window 0ms --pass-length 11ms", pass_header, [
-    "0.000200,12.260,3,40.000,25.000,25.000,0.320,1.040,4.000",
-    "0.003700,1.040,1,61.538,61.538,61.538,1.040,1.040,",
-    "0.015200,1.040,1,40.000,25.000,25.000,0.320,1.040,",
-  ])
-}
-
-test "a damaged recording gives its passes and its error, and no pass spans two" with scenarios {
-  cut = sound_of([tone(48, 7, 32), tone(560, 8, 32)])
-  with_tool(() => {
-    write_file("cut.wav", Wav { ..wav_of(cut), data_size: 4_096 }.bytes())
-    write_file("good.wav", wav_of(sound_of([tone(48, 7, 32)], 110)).bytes())
-    expect run_command("--passes --echo-window 0ms cut.wav good.wav") == CommandResult {
-      exit_code: 1,
-      stdout: pass_header
-        + "cut.wav,0.000244,3.906,2,49.152,49.152,49.152,1.139,1.139,2.604\n"
-        + "good.wav,0.000244,1.139,1,49.152,49.152,49.152,1.139,1.139,\n",
-      stderr: "batzc: cut.wav: {cut_short}\n",
+// However it's read, it gives the calls of `bat_pass` or none, and just this problem.
+pub fn expect_wav(bytes: [u8], options: Str, has_calls: Bool, problem: Str = "") {
+  run_each_way(bytes, options, (names, outcome) => {
+    expect outcome == CommandResult {
+      exit_code: if problem == "" { 0 } else { 1 },
+      stdout: if has_calls { header + names.map(name => lines(name)).join("") } else { header },
+      stderr: if problem == "" { "" } else { errors(names, problem) },
     }
   })
 }
 
-test "a live pass is printed once no call can join it or an earlier pass, though silence follows"
-    with scenarios {
-  // Calls may join the first pass until the sample 3,040, and the second until 2,540.
-  feed = sound_of([tone(40, 5, 40), tone(540, 7, 32), tone(1_040, 5, 40)], 4_000)
-  with_tool(() => {
-    process = start_command("--raw --rate 200000 --passes --echo-window 0ms --pass-gap 10ms")
-    process.type_bytes(feed[..2 * 3_157])  // The filter is 117 samples behind.
-    scenarios.wait(1s)
-    expect process.stdout() == pass_header
-
-    process.type_bytes(feed[2 * 3_157..2 * 3_158])
-    expected = pass_header
-      + "-,0.000200,6.000,2,40.000,40.000,40.000,1.000,1.000,5.000\n"
-      + "-,0.002700,1.120,1,50.000,50.000,50.000,1.120,1.120,\n"
-    expect becomes_true(1s, () => process.stdout() == expected)
-
-    process.close_input()
-    expect process.wait_for_exit(1s) == 0 and process.stdout() == expected
-  })
-}
-
-test "a live pass waits for a call that began in time, however long that takes to be reported"
-    with scenarios {
-  // The second call begins at the last moment, lasts 20 ms, and then waits for echoes.
-  feed = sound_of([tone(40, 5, 40), tone(2_040, 100, 40)], 3_000)
-  piece_size = each(101, 2_000)
-  with_tool(() => {
-    process = start_command("--raw --rate 200000 --passes --echo-window 5ms --pass-gap 10ms")
-    for piece in feed.chunks(piece_size) {
-      process.type_bytes(piece)
-      scenarios.wait(1ms)
-    }
-
-    expect process.stdout()
-      == pass_header + "-,0.000200,30.000,2,40.000,40.000,40.000,1.000,1.000,10.000\n"
-  })
-}
-
-test "a wrong option for passes is named" with scenarios {
-  with_tool(() => {
-    for (options, name) in [
-      ("--passes --dots", "--passes"),
-      ("--passes --pass-gap 60001ms", "--pass-gap"),
-      ("--pass-gap -1ms", "--pass-gap"),
-      ("--pass-length 60001ms", "--pass-length"),
-      ("--passes --pass-length -1ms", "--pass-length"),
-    ] {
-      refusal = run_command("--raw --rate 200000 {options}", input: sound_of([tone(40, 5, 40)]))
-      expect refusal.exit_code == 2 and refusal.stdout == "" and refusal.stderr.contains(name)
-    }
-  })
-}
-
-test "the times for passes take 0ms to 60s, and do nothing without --passes" with scenarios {
-  with_tool(() => {
-    for (gap, length, count) in [("0ms", "60s", 2), ("60s", "0ms", 2), ("60s", "60s", 1)] {
-      command = "--raw --rate 192000 a.raw --pass-gap {gap} --pass-length {length}"
-      expect run_command(command) == CommandResult { stdout: header + lines("a.raw") }
-      expect run_command("{command} --passes").stdout.lines().size == 1 + count
-    }
-  })
-}
-
-test "by default, calls a second apart share a pass for 15 seconds" with scenarios {
-  calls = List.filled_by(17, i => tone(40 + 8_000 * i, 3, 32)) + [tone(40 + 8_000 * 17 + 1, 3, 32)]
-  with_tool(() => {
-    outcome = run_command("--raw --rate 8000 --lowest 1000 --passes", input: sound_of(calls))
-    expect outcome.stdout.lines()[1..] == [
-      "-,0.005000,15012.000,16,2.000,2.000,2.000,12.000,12.000,1000.000",
-      "-,16.005000,12.000,1,2.000,2.000,2.000,12.000,12.000,",
-      "-,17.005125,12.000,1,2.000,2.000,2.000,12.000,12.000,",
-    ]
+// However it's read, it gives just this problem, whatever its lines are.
+pub fn expect_problem(bytes: [u8], options: Str, problem: Str) {
+  run_each_way(bytes, options, (names, outcome) => {
+    expect outcome.exit_code == 1 and outcome.stderr == errors(names, problem)
   })
 }
 
@@ -365,25 +146,6 @@ test "files that come after a live feed are read once it has ended" with scenari
   })
 }
 
-test "a rate that's too low to hold a call is an error, and not a quiet night" with scenarios {
-  with_tool(() => {
-    expect run_command("--raw --rate 8000 a.raw") == CommandResult {
-      exit_code: 1,
-      stdout: header,
-      stderr: "batzc: a.raw: --lowest is more than half the sample rate of 8000 Hz\n",
-    }
-  })
-}
-
-test "options out of range are refused" with scenarios {
-  with_tool(() => {
-    for option in ["--rate 0", "--threshold 32768", "--lowest 999", "--echo-window 101ms"] {
-      refusal = run_command("--raw --rate 192000 a.raw {option}")
-      expect refusal.exit_code == 2 and refusal.stdout == ""
-    }
-  })
-}
-
 test "a reader that goes away ends the tool with 141" with scenarios {
   with_tool(() => {
     process = start_command("--raw --rate 192000 a.raw")
@@ -392,52 +154,10 @@ test "a reader that goes away ends the tool with 141" with scenarios {
   })
 }
 
-fn bat_wav(data_size: Int? = none) -> Wav { Wav { sound: raw_bytes(bat_pass()), data_size } }
-
 // The bat is in the second channel, and the first is silent.
 fn stereo_bat_wav() -> Wav {
   bat = raw_bytes(bat_pass())
   Wav { format: extensible_stereo, sound: stereo_frames(List.filled(bat.size, u8(0)), bat) }
-}
-
-const cut_short = "the recording is cut short"
-const no_samples = "the recording has no samples"
-const counts_none = "the WAV header counts no samples"
-const not_a_number = "a sample is not a number"
-const runs_on = "there's more after the samples that the WAV header counts, and it wasn't analyzed"
-const bad_header = "the WAV header is damaged"
-const not_wav = "this isn't a WAV file (for bare samples, use --raw)"
-
-// Runs a recording in each way that it can be read: from a pipe, as a lone file in its turn, and as
-// two files, which are read ahead of their turns. `check` gets the names that each run was given.
-fn run_each_way(bytes: [u8], options: Str, check: fn([Str], CommandResult)) {
-  write_file("a.wav", bytes)
-  for names in ["-", "a.wav", "a.wav a.wav"] {
-    input = if names == "-" { bytes } else { [] }
-    check(names.words().list(), run_command("{options} {names}", input: input))
-  }
-}
-
-fn errors(names: [Str], problem: Str) -> Text {
-  names.map(name => "batzc: {name}: {problem}\n").join("")
-}
-
-// However it's read, it gives the calls of `bat_pass` or none, and just this problem.
-fn expect_wav(bytes: [u8], options: Str, has_calls: Bool, problem: Str = "") {
-  run_each_way(bytes, options, (names, outcome) => {
-    expect outcome == CommandResult {
-      exit_code: if problem == "" { 0 } else { 1 },
-      stdout: if has_calls { header + names.map(name => lines(name)).join("") } else { header },
-      stderr: if problem == "" { "" } else { errors(names, problem) },
-    }
-  })
-}
-
-// However it's read, it gives just this problem, whatever its lines are.
-fn expect_problem(bytes: [u8], options: Str, problem: Str) {
-  run_each_way(bytes, options, (names, outcome) => {
-    expect outcome.exit_code == 1 and outcome.stderr == errors(names, problem)
-  })
 }
 
 test "a WAV file's other chunks aren't taken for sound" with scenarios {
@@ -793,9 +513,6 @@ fn stillness() -> List<u8> { sound_of([], 128) }
 
 // Two pairs of dots, which are too few to make a call.
 fn rustle() -> List<u8> { sound_of([tone(40, 2, 32), tone(400, 2, 40)]) }
-
-// At this rate, a dot of 32 samples is at 49.152 kHz.
-fn wav_of(sound: [u8]) -> Wav { Wav { format: Format { rate: 196_608 }, sound } }
 
 test "--noise-files lists the recordings that have no call, with no header" with scenarios {
   with_tool(() => {
