@@ -53,6 +53,15 @@ pub fn bat_wav(data_size: Int? = none) -> Wav { Wav { sound: raw_bytes(bat_pass(
 // At this rate, a dot of 32 samples is at 49.152 kHz.
 pub fn wav_of(sound: [u8]) -> Wav { Wav { format: Format { rate: 196_608 }, sound } }
 
+// Two calls of one length, which `wav_of` puts at 49.152 and 32.768 kHz.
+pub fn high_call() -> List<u8> { sound_of([tone(32, 6, 32)]) }
+
+pub fn low_call() -> List<u8> { sound_of([tone(48, 4, 48)], 14) }
+
+pub fn high_line(name: Str) -> Text {
+  "{name},0.000162,49.152,49.152,0.000,0.976,,0,0,49.152,49.152,49.152,0.976\n"
+}
+
 // Runs a scene on a machine where a.raw holds `bat_pass`.
 pub fn with_tool(scene: fn()) {
   scenarios.run(main, autostart: false, () => {

@@ -1,6 +1,6 @@
 // What the command prints for calls and dots.
 import server/scenarios { CommandResult, becomes_true, run_command, start_command }
-import ../main { bat_pass, expect_lines, first_line, header, lines, with_tool }
+import ../main { bat_pass, cut_short, errors, expect_lines, first_line, header, lines, with_tool }
 import ../sounds { burst, raw_bytes, sound_of, tone }
 
 test "each file's calls are timed from its own start" with scenarios {
@@ -16,7 +16,8 @@ test "a recording is analyzed to its very end, even if that's cut short" with sc
   line = "-,0.000200,50.000,50.000,0.000,0.800,,0,0,50.000,50.000,50.000,0.800\n"
   with_tool(() => {
     expect run_command("--raw --rate 200000", input: sound).stdout == header + line
-    expect run_command("--raw --rate 200000", input: sound + [u8(0)]).stdout == header + line
+    expect run_command("--raw --rate 200000", input: sound + [u8(0)])
+      == CommandResult { exit_code: 1, stdout: header + line, stderr: errors(["-"], cut_short) }
   })
 }
 
@@ -104,4 +105,16 @@ test "--dots prints a time and a frequency for every eight cycles, echoes and al
     // Each sweep has 144 cycles, and the first ends at its first crossing.
     expect dots.lines().size == 1 + 3 * 17
   })
+}
+
+test "--dots shows a sweep's dots, and those that are too few to make a call" with scenarios {
+  bursts = [burst(40, [32, 32, 36, 40]), tone(500, 2, 48, 2_048)]
+  expect_lines(bursts, "--dots", "file,time_s,khz\n", [
+    "0.000200,50.000",
+    "0.000360,50.000",
+    "0.000520,44.444",
+    "0.000700,40.000",
+    "0.002500,33.333",
+    "0.002740,33.333",
+  ])
 }

@@ -3,8 +3,8 @@ import random
 import server/scenarios { CommandResult, run_command, write_file }
 import ../findings { View }
 import ../main {
-  bat_pass, bat_wav, counts_none, cut_short, expect_problem, expect_wav, header, no_samples,
-  not_a_number, run_each_way, runs_on, wav_of, with_tool,
+  bat_pass, bat_wav, counts_none, cut_short, errors, expect_problem, expect_wav, header, high_call,
+  high_line, low_call, no_samples, not_a_number, run_each_way, runs_on, wav_of, with_tool,
 }
 import ../sounds { raw_bytes, sound_of, tone }
 import ../wavs { Format, Wav, all_ones, chunk }
@@ -194,7 +194,15 @@ test "sound past a data size that's too small is an error, and not a quiet night
 }
 
 test "a second WAV file that's joined to the first is an error" with scenarios {
-  with_tool(() => expect_wav(bat_wav().bytes() + bat_wav().bytes(), "", true, runs_on))
+  with_tool(() => {
+    expect_wav(bat_wav().bytes() + bat_wav().bytes(), "", true, runs_on)
+    expect run_command("", input: wav_of(high_call()).bytes() + wav_of(low_call()).bytes())
+      == CommandResult {
+        exit_code: 1,
+        stdout: header + high_line("-"),
+        stderr: errors(["-"], runs_on),
+      }
+  })
 }
 
 test "a WAV file passes only if all of its calls were given, whatever its size says or follows it" (

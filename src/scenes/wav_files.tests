@@ -1,10 +1,10 @@
 // The kinds of WAV file that are read, and the headers that are refused.
 import server/scenarios { CommandResult, run_command, start_command, write_file }
 import ../main {
-  bad_header, bat_pass, bat_wav, counts_none, cut_short, expect_wav, header, lines, not_wav,
-  with_tool,
+  bad_header, bat_pass, bat_wav, counts_none, cut_short, errors, expect_wav, header, high_call,
+  high_line, lines, low_call, not_wav, stillness, wav_of, with_tool,
 }
-import ../sounds { raw_bytes }
+import ../sounds { raw_bytes, sound_of, tone }
 import ../wavs {
   Format, Wav, all_ones, chunk, extensible_stereo, extensible_tag, riff, stereo_frames,
 }
@@ -33,12 +33,44 @@ test "a WAV file's other chunks aren't taken for sound" with scenarios {
   with_tool(() => expect_wav(bytes, "", true))
 }
 
+test "a name is quoted if it has to be, and a call in a chunk of metadata isn't heard"
+    with scenarios {
+  wav = Wav {
+    ..wav_of(high_call()),
+    before: chunk("LIST", "odd"),
+    after: chunk("guan", low_call()),
+  }
+
+  with_tool(() => {
+    write_file(`pond, "east".wav`, wav.bytes())
+    expect run_command(`'pond, "east".wav'`)
+      == CommandResult { stdout: header + high_line(`"pond, ""east"".wav"`) }
+  })
+}
+
 test "one channel of an extensible 24-bit file is analyzed" with scenarios {
   bytes = stereo_bat_wav().bytes()
   with_tool(() => {
     expect_wav(bytes, "--channel 2", true)
     expect_wav(bytes, "", false)
     expect_wav(bytes, "--channel 3", false, "there's no channel 3")
+  })
+}
+
+test "--channel picks one of two calls, and is an error for a file that lacks it" with scenarios {
+  stereo = Wav {
+    format: Format { rate: 196_608, channels: 2, bits: 24 },
+    sound: stereo_frames(low_call(), high_call()),
+  }
+
+  with_tool(() => {
+    write_file("mono.wav", wav_of(low_call()).bytes())
+    write_file("stereo.wav", stereo.bytes())
+    expect run_command("--channel 2 mono.wav stereo.wav") == CommandResult {
+      exit_code: 1,
+      stdout: header + high_line("stereo.wav"),
+      stderr: errors(["mono.wav"], "there's no channel 2"),
+    }
   })
 }
 
@@ -50,6 +82,23 @@ test "a file of floats is analyzed" with scenarios {
 test "--rate restores a time-expanded recording" with scenarios {
   bytes = Wav { ..bat_wav(), format: Format { rate: each(19_200, 0) } }.bytes()
   with_tool(() => expect_wav(bytes, "--rate 192000", true))
+}
+
+test "a time-expanded recording at a low rate needs --rate, and isn't listed without it"
+    with scenarios {
+  slow = Wav { format: Format { rate: 12_288 }, sound: sound_of([tone(40, 5, 40)], 14) }
+  with_tool(() => {
+    write_file("slow.wav", slow.bytes())
+    write_file("quiet.wav", wav_of(stillness()).bytes())
+    line = "slow.wav,0.000325,24.576,24.576,0.000,1.627,,0,0,24.576,24.576,24.576,1.627\n"
+    expect run_command("--rate 122880 slow.wav") == CommandResult { stdout: header + line }
+    expect run_command("--noise-files slow.wav gone.wav quiet.wav") == CommandResult {
+      exit_code: 1,
+      stdout: "quiet.wav\n",
+      stderr: errors(["slow.wav"], "--lowest is more than half the sample rate of 12288 Hz")
+        + errors(["gone.wav"], "no such file or folder"),
+    }
+  })
 }
 
 test "a WAV file that doesn't know its size is read to its end" with scenarios {
@@ -69,6 +118,22 @@ test "an RF64 file has its size in another chunk" with scenarios {
     expect_wav(Wav { ..rf64, data_size: 0 }.bytes(), "", true)
     expect_wav(Wav { ..rf64, rf64_size: 0 }.bytes(), "", true)
     expect_wav(Wav { ..rf64, rf64_size: 1 << 35 }.bytes(), "", true, cut_short)
+  })
+}
+
+test "an RF64 file's samples end at its real size, even if its data size is 0" with scenarios {
+  sound = high_call()
+  wav = Wav {
+    ..wav_of(sound),
+    data_size: 0,
+    rf64_size: sound.size,
+    after: chunk("guan", low_call()),
+  }
+
+  with_tool(() => {
+    write_file("big.wav", wav.bytes())
+    expect run_command("big.wav -", input: wav.bytes())
+      == CommandResult { stdout: header + high_line("big.wav") + high_line("-") }
   })
 }
 
