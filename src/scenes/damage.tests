@@ -225,3 +225,29 @@ test "a WAV file passes only if all of its calls were given, whatever its size s
     })
   })
 }
+
+test "a recording with several kinds of damage gets one error" with scenarios {
+  nan = Wav.of_floats([0x7fc0_0000])
+  (uncounted, sizeless) = (Wav { data_size: 0 }.bytes(), Wav { data_size: all_ones }.bytes())
+  notes = chunk("guan", nan.sound)
+  stray: List<u8> = [1]
+  with_tool(() => {
+    for (bytes, problem) in [
+      (uncounted, no_samples),
+      (uncounted + stray, counts_none),
+      (uncounted + notes, counts_none),
+      (Wav { ..nan, data_size: 0 }.bytes(), counts_none),
+      (Wav { ..nan, data_size: 0 }.bytes() + stray, counts_none),
+      (Wav { data_size: 2 }.bytes(), cut_short),
+      (sizeless + stray, cut_short),
+      (sizeless + notes + stray, cut_short),
+      (Wav { ..nan, data_size: 3 }.bytes(), cut_short),
+      (Wav { ..nan, data_size: 8 }.bytes(), cut_short),
+      (Wav { ..nan, data_size: all_ones }.bytes() + stray, cut_short),
+      (nan.bytes() + stray, not_a_number),
+      (Wav { format: nan.format, data_size: all_ones }.bytes() + notes, not_a_number),
+    ] {
+      expect_wav(bytes, "", false, problem)
+    }
+  })
+}

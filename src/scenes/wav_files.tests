@@ -155,6 +155,15 @@ test "a WAV header may arrive in pieces of any size" with scenarios {
   })
 }
 
+test "a piped WAV's last call is printed once all its samples are in, though the pipe stays open"
+    with scenarios {
+  with_tool(() => {
+    process = start_command("")
+    process.type_bytes(bat_wav().bytes())
+    expect scenarios.becomes_true(1s, () => process.stdout() == header + lines("-"))
+  })
+}
+
 test "what can't be analyzed is refused, with the reason" with scenarios {
   sound: List<u8> = [0, 0]
   data = chunk("data", sound)
