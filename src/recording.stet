@@ -5,7 +5,7 @@ import ./crossings { max_block }
 import ./frequency { Rate }
 import ./high_pass { samples_of }
 import ./pcm { Channel, Layout }
-import ./wav
+import ./wav { Extent }
 
 pub table Damage | message: Str {
   cut_short      | "the recording is cut short"
@@ -14,18 +14,29 @@ pub table Damage | message: Str {
   not_a_number   | "a sample is not a number"
 }
 
+// The one error that a recording gets when its samples run out, which is the first that fits. It
+// `is_whole` if it ends between frames, with nothing that was counted still to come. If none fits,
+// `Recording.close` may yet find one.
+table damage_at_end(
+  extent: Extent,
+  is_whole: Bool,
+  has_samples: Bool,
+  has_non_number: Bool,
+) -> Damage? {
+  _     | true  | false | _    => :no_samples
+  :zero | _     | _     | _    => :counts_none
+  _     | false | _     | _    => :cut_short
+  _     | _     | _     | true => :not_a_number
+  _     | _     | _     | _    => none
+}
+
 pub program_only unique type Recording {
   input: io.Reader,
   pub readonly layout: Layout,
-  // A WAV's header gave a size of 0, so nothing says whether what follows is sound, or all of it.
-  pub readonly counts_none: Bool,
-  // The bytes of samples that are still to come, if the header said.
-  remaining: Size?,
+  extent: Extent,
   // The frames in the latest block, which stay in the input's buffer until the next is asked for.
   count: Size = 0,
   decoded: [u8; 2 * max_block] = [0; 2 * max_block],
-  // This is only for a WAV whose header gave no size.
-  watch: wav.ChunkWatch?,
   has_samples: Bool = false,
   has_non_number: Bool = false,
   // Where the samples begin in the input, and how many bytes of them the header promised.
@@ -39,12 +50,14 @@ pub program_only unique type Recording {
   claim @passed.size % @layout.frame_size() == 0 and @has_samples == (@passed.size > 0)
   claim @has_samples or not @has_non_number
   claim if @data_size is some(size) {
-    @remaining is some(left) and @passed.size + left == size
+    @extent is :counted(left) and @passed.size + left == size
   } else {
-    @remaining is none
+    @extent is not :counted(_)
   }
 
 pub spec fn Recording.name(self) -> Str { @input.name }
+
+pub spec fn Recording.counts_none(self) -> Bool { @extent is :zero }
 
 pub spec fn Recording.samples(self, channel: Channel) -> [i16] { @layout.samples(@passed, channel) }
 
@@ -52,7 +65,7 @@ pub spec fn Recording.samples(self, channel: Channel) -> [i16] { @layout.samples
 pub spec fn Recording.is_like(self, was: Recording) -> Bool {
   @name() == was.name()
     and @layout == was.layout
-    and @counts_none == was.counts_none
+    and @counts_none() == was.counts_none()
     and @start == was.start
     and @data_size == was.data_size
 }
@@ -84,7 +97,7 @@ pub spec fn Recording.is_whole_in(self, contents: [u8]) -> Bool {
 pub spec fn Recording.is_good_in(self, contents: [u8], channel: Channel) -> Bool {
   @is_whole_in(contents)
     and not @data_in(contents).is_empty()
-    and not @counts_none
+    and not @counts_none()
     and @layout.are_numbers(@data_in(contents), channel)
 }
 
@@ -93,23 +106,21 @@ pub spec fn Recording.shows(self, damage: Damage, contents: [u8], channel: Chann
   match damage {
     :cut_short => not @is_whole_in(contents)
     :no_samples => @is_whole_in(contents) and @data_in(contents).is_empty()
-    :counts_none => @counts_none and @data_in(contents).size - @passed.size < @layout.frame_size()
+    :counts_none => @counts_none() and @data_in(contents).size - @passed.size < @layout.frame_size()
     :not_a_number => @passed == @data_in(contents) and not @layout.are_numbers(@passed, channel)
   }
 }
 
-fn Recording.new(take input: io.Reader, header: wav.Header, watch: wav.ChunkWatch?) -> Recording {
+fn Recording.new(take input: io.Reader, layout: Layout, extent: Extent) -> Recording {
   proved require input.end == system.no_limit
 
   spec start = input.position()
   Recording {
     input,
-    layout: header.layout,
-    counts_none: header.counts_none,
-    remaining: header.data_size,
-    watch,
+    layout,
+    extent,
     start: proof_only(start),
-    data_size: proof_only(header.data_size),
+    data_size: proof_only(extent.bytes_left()),
   }
 }
 
@@ -121,7 +132,7 @@ pub fn Recording.raw(take input: io.Reader, rate: Rate) -> Recording {
   claim result.layout.is_plain() and result.layout.rate == rate
 
   layout = Layout { rate, encoding: :int16, channels: 1 }
-  Recording(input, wav.Header { layout, data_size: none, counts_none: false }, none)
+  Recording(input, layout, :raw)
 }
 
 // `true_rate` overrides the header's, which is lower in a time-expanded recording.
@@ -130,8 +141,7 @@ pub fn Recording.wav(take input: io.Reader, true_rate: Rate?) -> Recording {
   claim if succeeds { result.name() == old input.name and result.passed == [] }
 
   header = wav.read_header(edit input, true_rate)
-  watch = if header.data_size is none { wav.ChunkWatch() } else { none }
-  Recording(input, header, watch)
+  Recording(input, header.layout, header.extent)
 }
 
 // The latest block, as 16-bit little-endian samples.
@@ -171,23 +181,20 @@ pub fn Recording.advance(edit self, channel: Channel) -> Bool {
 
   frame_size = @layout.frame_size()
   @input.skip(replace(edit @count, 0) * frame_size)
-  if @remaining == 0 or (@remaining is none and @input.fill(frame_size) == 0) {
-    if not @has_samples { fail Damage.no_samples }
-    if @counts_none { fail Damage.counts_none }
-    if @has_non_number { fail Damage.not_a_number }
-    return false
-  }
 
-  buffered = @input.fill(frame_size)
-  available = min(buffered, @remaining else buffered)
+  // Once all that was counted has come, a pipe that stays open mustn't hold up the last calls.
+  left = @extent.bytes_left()
+  buffered = if left == 0 { 0 } else { @input.fill(frame_size) }
+  available = min(buffered, left else buffered)
   if available < frame_size {
-    fail if @counts_none { Damage.counts_none } else { Damage.cut_short }
+    is_whole = (left else available) == 0
+    damage = damage_at_end(@extent, is_whole, @has_samples, @has_non_number) else return false
+    fail damage
   }
 
   @count = min(available / frame_size, max_block)
   frames = @input.buffered()[..@count * frame_size]
-  if @remaining is some(left) { @remaining = left - frames.size }
-  if edit @watch is some(watch) { watch.add(frames) }
+  @extent.pass(frames)
   proof pcm.samples_join(@layout, @passed, frames, channel)
   @passed = proof_only(@passed + frames)
   @has_samples = true
@@ -203,9 +210,10 @@ pub fn Recording.advance(edit self, channel: Channel) -> Bool {
 // Call this once `advance` has returned false. It fails if there's more sound than the header
 // counted, or if all that was taken for sound was metadata.
 pub fn Recording.close(take self) {
-  if @watch is some(watch) and watch.saw_only_metadata() { fail Damage.no_samples }
-  if @remaining is none { return }
-
   var input = take @input
-  wav.read_trailer(edit input)
+  match @extent {
+    :counted(_) => wav.read_trailer(edit input)
+    :unknown(watch) => if watch.saw_only_metadata() { fail Damage.no_samples }
+    :zero | :raw => {}
+  }
 }

@@ -21,9 +21,29 @@ pub table Problem  | message: Str {
   runs_on          | "there's more after the samples that the WAV header counts, and it wasn't analyzed"
 }
 
-// `data_size` is in bytes, and is none if the samples go on to the end of the input. They do if
-// it `counts_none` too, since a recorder that lost power leaves a size of 0.
-pub data Header { layout: Layout, data_size: Size?, counts_none: Bool }
+pub data Header { layout: Layout, extent: Extent }
+
+// How far a recording's samples go. Unless they're counted, it's to the end of the input.
+pub type Extent =
+  | counted(Size)        // This many bytes of them are still to come.
+  | unknown(ChunkWatch)  // The header has a placeholder, so what follows may be only metadata.
+  | zero                 // The header counts none, as a recorder that lost power leaves it.
+  | raw                  // There's no header.
+
+pub fn Extent.bytes_left(self) -> Size? {
+  if self is :counted(left) { left } else { none }
+}
+
+// Moves past some bytes that were read as samples.
+pub fn Extent.pass(edit self, bytes: [u8]) {
+  proved require if self is :counted(left) { bytes.size <= left }
+
+  match edit self {
+    :counted(left) => left -= bytes.size
+    :unknown(watch) => watch.add(bytes)
+    :zero | :raw => {}
+  }
+}
 
 table encoding_of(tag: u16, bits: u16) -> Encoding? {
   wav.integer_tag | 16 => :int16
@@ -48,11 +68,24 @@ fn parse_format(chunk: [u8], true_rate: Rate?) -> Layout {
   layout
 }
 
-// A recorder that lost power leaves 0. A program that writes to a pipe can't know the size, and
-// puts a number near 2 or 4 GB. RF64 puts all ones, and has the real size in a chunk of its own.
+// A program that writes to a pipe can't know the size, and puts a number near 2 or 4 GB. RF64 puts
+// all ones, and has the real size in a chunk of its own.
 fn is_placeholder(data_size: u32, may_be_feed: Bool) -> Bool {
   is_near_limit = 0x7fff_0000 <= data_size <= 0x8000_ffff or data_size >= 0xffff_0000
-  data_size == 0 or data_size == 0xffff_ffff or (may_be_feed and is_near_limit)
+  data_size == 0xffff_ffff or (may_be_feed and is_near_limit)
+}
+
+// RF64's size only counts if the data chunk has no real one.
+fn extent_of(data_size: u32, rf64_size: Size?, may_be_feed: Bool) -> Extent {
+  uncounted: Extent = if data_size == 0 {
+    :zero
+  } else if is_placeholder(data_size, may_be_feed) {
+    :unknown(ChunkWatch())
+  } else {
+    return :counted(Int(data_size))
+  }
+
+  if rf64_size is some(size) { :counted(size) } else { uncounted }
 }
 
 fn parse_rf64_size(chunk: [u8]) -> Size? {
@@ -99,8 +132,7 @@ pub fn read_header(edit input: io.Reader, true_rate: Rate?) -> Header {
     if is_data {
       return Header {
         layout: layout else fail Problem.bad_header,
-        data_size: if is_placeholder(size, may_be_feed) { rf64_size } else { Int(size) },
-        counts_none: size == 0 and rf64_size is none,
+        extent: extent_of(size, rf64_size, may_be_feed),
       }
     }
 
@@ -144,9 +176,9 @@ pub type ChunkWatch {
   body_left: Size = 0,
 } where filled < 8
 
-pub fn ChunkWatch.new() -> ChunkWatch { ChunkWatch {} }
+fn ChunkWatch.new() -> ChunkWatch { ChunkWatch {} }
 
-pub fn ChunkWatch.add(edit self, bytes: [u8]) {
+fn ChunkWatch.add(edit self, bytes: [u8]) {
   var rest = bytes
   while not @has_sound {
     skipped = min(@body_left, rest.size)
