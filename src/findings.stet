@@ -5,7 +5,7 @@ import ./analyzer { Analyzer }
 import ./definition { Sound }
 import ./dots { Dot }
 import ./folding { Call, Tally, start_apart, tallies_of }
-import ./frequency { Rate }
+import ./frequency { Rate, Span }
 import ./passes { Grouper, Limits, Member, Timing, members_of }
 import ./report { Report, last_start, lines_of_calls, lines_of_dots, lines_of_passes }
 import ./summary { Figures, Summary, figures_of_each }
@@ -36,8 +36,8 @@ pub type Findings {
   // The passes that are under way, and those that are complete.
   pub readonly grouper: Grouper,
   passes: List<Summary> = [],
-  // Each dot's gap from the end of the one before, doubled and plus one if it wavers, and its span.
-  // In a call that's two bytes.
+  // Each dot's gap from the end of the one before, and its span, which are all that its line
+  // needs. In a call that's two bytes.
   dots: List<u8> = [],
   // The ends of the latest dot that was gathered, and of the latest that was printed.
   gathered_until: Int = 0,
@@ -106,23 +106,20 @@ pub spec fn Findings.are_of(self, sound: Sound) -> Bool {
   }
 }
 
-// Unless it shows dots, it has taken every call that the analyzer has reported, and has ended no
-// pass too soon.
-pub spec fn Findings.has_calls_of(self, analyzer: Analyzer) -> Bool {
-  match @view {
+// It has all that its view needs of what the analyzer has given, but for these last dots, and has
+// ended no pass too soon.
+pub spec fn Findings.has_all_but(self, dots: [Dot], analyzer: Analyzer) -> Bool {
+  @report.rate == analyzer.sound().rate and match @view {
     :calls => @all_calls() == analyzer.reported()
-    :dots => true
+    :dots => @all_dots() + dots == analyzer.sound().dots()
     :passes => @grouper.taken == members_of(analyzer.reported(), @report.rate)
       and @grouper.horizon <= analyzer.horizon()
     :noise_files => @has_call == (analyzer.reported() != [])
   }
 }
 
-// It has taken all that the analyzer has given so far.
 pub spec fn Findings.has_caught_up_with(self, analyzer: Analyzer) -> Bool {
-  @report.rate == analyzer.sound().rate
-    and @has_calls_of(analyzer)
-    and if @view is :dots { @all_dots() == analyzer.sound().dots() }
+  @has_all_but([], analyzer)
 }
 
 // It prints the same kind of line as it did, for the same recording.
@@ -132,6 +129,17 @@ pub spec fn Findings.is_like(self, was: Findings) -> Bool {
     and @report.name_cell == was.report.name_cell
     and @report.rate == was.report.rate
     and @grouper.limits == was.grouper.limits
+}
+
+// It has gathered just what it had, and none of that is left to print.
+pub spec fn Findings.has_printed_all_of(self, was: Findings) -> Bool {
+  @is_like(was)
+    and @all_calls() == was.all_calls()
+    and @all_dots() == was.all_dots()
+    and @all_passes() == was.all_passes()
+    and @grouper == was.grouper
+    and @has_call == was.has_call
+    and @printed_lines() == @lines()
 }
 
 pub fn Findings.new(name: Str, rate: Rate, view: View, timing: Timing) -> Findings {
@@ -147,61 +155,84 @@ pub fn Findings.size(self) -> Int {
   bytes_per_call * @calls.size + bytes_per_pass * @passes.size + @dots.size
 }
 
-// Takes what the latest block gave. The calls are taken even if they aren't shown, to make room.
+// Takes what the latest block gave.
 pub fn Findings.gather(edit self, edit analyzer: Analyzer) {
-  proved require @has_calls_of(analyzer), @report.rate == analyzer.sound().rate
-  proved require if @view is :dots {
-    @all_dots() + analyzer.latest_dots() == analyzer.sound().dots()
-  }
-
+  proved require @has_all_but(analyzer.latest_dots(), analyzer)
   claim never panics
   claim analyzer.has_room() and analyzer.is_finished() == (old analyzer).is_finished()
   claim analyzer.sound() == (old analyzer).sound()
   claim @is_like(old self) and @printed_lines() == (old self).printed_lines()
-  claim if @view is :dots {
-    @all_dots() == (old self).all_dots() + (old analyzer).latest_dots()
-  }
-
-  claim @has_calls_of(analyzer)
+  claim @has_caught_up_with(analyzer)
   claim if @view is :passes {
     @grouper.horizon == analyzer.horizon() and @grouper.is_up_to_date()
   }
 
-  claim if @view is :passes and analyzer.is_finished() { @are_of(analyzer.sound()) }
+  claim if analyzer.is_finished() { @are_of(analyzer.sound()) }
   claim if analyzer.is_finished() { analyzer.reported() == analyzer.sound().calls() }
 
+  match @view {
+    :calls => @gather_calls(edit analyzer)
+    :dots => @gather_dots(edit analyzer)
+    :passes => @gather_passes(edit analyzer)
+    :noise_files => @gather_any_call(edit analyzer)
+  }
+}
+
+fn Findings.gather_calls(edit self, edit analyzer: Analyzer) {
+  proved require @view is :calls, @has_caught_up_with(analyzer)
+
   while analyzer.next_call() is some(call) {
-    invariant @has_calls_of(analyzer) and (@view is :calls or @calls.is_empty())
-    invariant @grouper.given == old @grouper.given and @grouper.limits == old @grouper.limits
+    invariant @has_caught_up_with(analyzer)
 
-    match @view {
-      :calls => @calls.push(call)
-      :dots => {}
-      :passes => @grouper.add(Member.of(call.pulse, @report.rate))
-      :noise_files => @has_call = true
-    }
+    @calls.push(call)
   }
+}
 
-  if @view is :passes {
-    finished = @grouper.take_finished(analyzer.horizon())
-    for i, pass in finished {
-      invariant @all_passes() == figures_of_each(old @grouper.given + finished[..i])
+fn Findings.gather_dots(edit self, edit analyzer: Analyzer) {
+  proved require @view is :dots, @has_all_but(analyzer.latest_dots(), analyzer)
+  claim @all_dots() == (old self).all_dots() + (old analyzer).latest_dots()
 
-      @passes.push(Summary.of(pass))
-    }
-  }
+  // The calls aren't shown, but have to be taken to make room.
+  while analyzer.next_call() is not none {}
 
-  if @view is not :dots { return }
   for dot in analyzer.latest_dots() {
     invariant follow(@held_dots, @printed_until)
       and @gathered_until == end_of(@held_dots, @printed_until)
 
     prove @gathered_until == end_of(analyzer.sound().dots()[..@all_dots().size], 0)
-    leb128.put(edit @dots, 2 * u64(dot.start - @gathered_until) + u64(Int(dot.wavers)))
+    leb128.put(edit @dots, u64(dot.start - @gathered_until))
     leb128.put(edit @dots, u64(dot.span))
     proof dot_is_packed_last(@held_dots, @printed_until, dot)
     @gathered_until = dot.end()
     @held_dots = proof_only(@held_dots + [dot])
+  }
+}
+
+fn Findings.gather_passes(edit self, edit analyzer: Analyzer) {
+  proved require @view is :passes, @has_caught_up_with(analyzer)
+
+  while analyzer.next_call() is some(call) {
+    invariant @has_caught_up_with(analyzer)
+    invariant @grouper.given == old @grouper.given and @grouper.limits == old @grouper.limits
+
+    @grouper.add(Member.of(call.pulse, @report.rate))
+  }
+
+  finished = @grouper.take_finished(analyzer.horizon())
+  for i, pass in finished {
+    invariant @all_passes() == figures_of_each(old @grouper.given + finished[..i])
+
+    @passes.push(Summary.of(pass))
+  }
+}
+
+fn Findings.gather_any_call(edit self, edit analyzer: Analyzer) {
+  proved require @view is :noise_files, @has_caught_up_with(analyzer)
+
+  while analyzer.next_call() is not none {
+    invariant @has_caught_up_with(analyzer)
+
+    @has_call = true
   }
 }
 
@@ -213,18 +244,28 @@ pub fn LineBuffer.new() -> LineBuffer { LineBuffer {} }
 
 // Prints all that's waiting.
 pub fn Findings.print(edit self, edit buffer: LineBuffer) {
-  claim @is_like(old self) and @has_call == old @has_call
+  claim @has_printed_all_of(old self)
   claim never panics
-  claim @all_dots() == (old self).all_dots() and @all_calls() == (old self).all_calls()
-  claim @all_passes() == (old self).all_passes() and @grouper == old @grouper
 
   // It prints just the lines that were still owed.
-  claim @printed_lines() == @lines()
   claim (old self).printed_lines() + written() == @printed_lines()
 
-  if @view is :passes { return @print_passes(edit buffer) }
-
   edit lines = buffer.bytes
+  match @view {
+    :calls => @print_calls(edit lines)
+    :dots => @print_dots(edit lines)
+    :passes => @print_passes(edit lines)
+    :noise_files => {}  // Its one line has to wait for `list_if_noise`.
+  }
+
+  if not lines.is_empty() { write(edit lines) }
+}
+
+// This and the next two may leave their last lines in `lines`, for `print` to write.
+fn Findings.print_calls(edit self, edit lines: List<u8>) {
+  proved require @view is :calls, lines.is_empty()
+  claim @has_printed_all_of(old self) and (old self).printed_lines() + written() + lines == @lines()
+
   for i, call in @calls {
     invariant @is_like(old self) and @report.previous_start == last_start(@printed_calls)
     invariant @printed_calls == old @printed_calls + tallies_of(@calls[..i])
@@ -238,6 +279,13 @@ pub fn Findings.print(edit self, edit buffer: LineBuffer) {
     if lines.size >= piece_size { write(edit lines) }
   }
 
+  @calls.clear()
+}
+
+fn Findings.print_dots(edit self, edit lines: List<u8>) {
+  proved require @view is :dots, lines.is_empty()
+  claim @has_printed_all_of(old self) and (old self).printed_lines() + written() + lines == @lines()
+
   var at = 0
   spec var count = 0
   while at < @dots.size {
@@ -248,30 +296,22 @@ pub fn Findings.print(edit self, edit buffer: LineBuffer) {
     invariant 0 <= at <= @dots.size and @dots[at..] == packed(@held_dots[count..], @printed_until)
     invariant (old self).printed_lines() + written() + lines == @printed_lines()
 
-    dot = unpack(@dots, edit at, @printed_until, proof_only(@held_dots[count..]))
-    @printed_until = dot.end()
-    @report.add_dot(edit lines, dot)
-    @printed_dots = proof_only(@printed_dots + [dot])
+    (start, span) = unpack(@dots, edit at, @printed_until, proof_only(@held_dots[count..]))
+    @printed_until = start + span
+    @report.add_dot(edit lines, start, span)
+    @printed_dots = proof_only(@printed_dots + [@held_dots[count]])
     spec count += 1
     if lines.size >= piece_size { write(edit lines) }
   }
 
-  if not lines.is_empty() { write(edit lines) }
-  prove lines.is_empty()
-  @calls.clear()
   @dots.clear()
   @held_dots = proof_only([])
 }
 
-fn Findings.print_passes(edit self, edit buffer: LineBuffer) {
-  proved require @view is :passes
-  claim @is_like(old self) and @grouper == old @grouper
-  claim never panics
-  claim @all_dots() == (old self).all_dots() and @all_calls() == (old self).all_calls()
-  claim @all_passes() == (old self).all_passes() and @printed_lines() == @lines()
-  claim (old self).printed_lines() + written() == @printed_lines()
+fn Findings.print_passes(edit self, edit lines: List<u8>) {
+  proved require @view is :passes, lines.is_empty()
+  claim @has_printed_all_of(old self) and (old self).printed_lines() + written() + lines == @lines()
 
-  edit lines = buffer.bytes
   for i, pass in @passes {
     invariant @is_like(old self) and @report.previous_start == last_start(@printed_calls)
     invariant @printed_passes == old @printed_passes + @passes[..i].map(each => each.figures())
@@ -282,7 +322,6 @@ fn Findings.print_passes(edit self, edit buffer: LineBuffer) {
     if lines.size >= piece_size { write(edit lines) }
   }
 
-  if not lines.is_empty() { write(edit lines) }
   @passes.clear()
 }
 
@@ -295,18 +334,19 @@ pub fn Findings.list_if_noise(self) {
   if @view is :noise_files and not @has_call { Stdout.write(system.raw_name_bytes(@name) + ['\n']) }
 }
 
-// Reads the next dot, given the end of the one before. `held` are the dots from there on.
-inline fn unpack(bytes: [u8], edit at: Int, from: Int, held: ProofOnly<List<Dot>>) -> Dot {
+// Reads the next dot's start and span, given the end of the one before. `held` are the dots from
+// there on.
+inline fn unpack(bytes: [u8], edit at: Int, from: Int, held: ProofOnly<List<Dot>>) -> (Size, Span) {
   proved require 0 <= at < bytes.size, bytes[at..] == packed(held, from)
   proved require held.size > 0, 0 <= from <= held[0].start
-  claim result == held[0]
+  claim result == (held[0].start, held[0].span)
     and 0 <= at <= bytes.size
-    and bytes[at..] == packed(held[1..], result.end())
+    and bytes[at..] == packed(held[1..], held[0].end())
   claim never panics
 
   gap = leb128.read(bytes, edit at) else panic("a dot begins with a gap")
   span = leb128.read(bytes, edit at) else panic("a gap is followed by a span")
-  Dot { start: from + Int(gap / 2), span: Int(span), wavers: gap % 2 == 1 }
+  (from + Int(gap), Int(span))
 }
 
 // All that a function has written to standard output.

@@ -229,8 +229,7 @@ fn analyze(
       invariant recording.is_like(old recording) and findings.is_like(old findings)
       invariant recording.has_checked(options.channel)
       invariant analyzer.sound() == options.sound_in(recording, recording.passed)
-      invariant findings.has_calls_of(analyzer)
-      invariant if findings.view is :dots { findings.all_dots() == analyzer.sound().dots() }
+      invariant findings.has_caught_up_with(analyzer)
       invariant (delivery is :print(_)) == (old delivery is :print(_))
       invariant written() == findings.printed_lines() and (delivery is :print(_) or written() == [])
       invariant every contents: List<u8> {

@@ -50,9 +50,9 @@ spec fn shape_cells(max_hz: Int, min_hz: Int, char_hz: Int, flat_micros: Int) ->
     + thousandths(flat_micros)
 }
 
-pub spec fn line_of_dot(name_cell: [u8], rate: Rate, dot: Dot) -> [u8] {
+pub spec fn line_of_dot(name_cell: [u8], rate: Rate, start: Size, span: Span) -> [u8] {
   opaque
-  first_cells(name_cell, rate, dot.start) + khz(dot.span, rate) + ['\n']
+  first_cells(name_cell, rate, start) + khz(span, rate) + ['\n']
 }
 
 // `previous` is when the call before it started.
@@ -111,7 +111,7 @@ pub spec fn lines_of_passes(name_cell: [u8], rate: Rate, passes: [Figures]) -> [
 }
 
 pub spec fn lines_of_dots(name_cell: [u8], rate: Rate, dots: [Dot]) -> [u8] {
-  dots.flat_map(dot => line_of_dot(name_cell, rate, dot))
+  dots.flat_map(dot => line_of_dot(name_cell, rate, dot.start, dot.span))
 }
 
 pub spec fn lines_of_calls(name_cell: [u8], rate: Rate, calls: [Tally]) -> [u8] {
@@ -193,12 +193,12 @@ pub fn Report.add_pass(edit self, edit out: List<u8>, pass: Summary) {
 }
 
 // Adds a line to `out`.
-pub inline fn Report.add_dot(edit self, edit out: List<u8>, dot: Dot) {
+pub inline fn Report.add_dot(edit self, edit out: List<u8>, start: Size, span: Span) {
   claim never panics
-  claim out == old out + line_of_dot(@name_cell, @rate, dot)
+  claim out == old out + line_of_dot(@name_cell, @rate, start, span)
 
-  @begin_line(edit out, dot.start)
-  add_thousandths(edit out, hertz(dot.span, @rate))
+  @begin_line(edit out, start)
+  add_thousandths(edit out, hertz(span, @rate))
   out.push('\n')
 }
 

@@ -82,7 +82,7 @@ test "a dot's line is the one that Decimals and exact arithmetic make" (
   start = Int(seconds) * rate + samples
   time = Millionths.units(Int(i128(start) * 1_000_000 / rate))
   var out = List<u8>(), report = Report("a.wav", rate)
-  report.add_dot(edit out, Dot { start, span })
+  report.add_dot(edit out, start, span)
   expect out.utf8_lossy() == "a.wav,{time},{Thousandths.units(8 * rate / span)}\n"
 }
 
@@ -90,7 +90,7 @@ test "a line's time doesn't depend on the line before" (times: List<u16>) {
   var report = Report("a", 8_000)
   for time in times {
     var out = List<u8>()
-    report.add_dot(edit out, Dot { start: Int(time) / 4 * 1_000, span: 16 })
+    report.add_dot(edit out, Int(time) / 4 * 1_000, 16)
     expect out.utf8_lossy() == "a,{Millionths.units(Int(time) / 4 * 125_000)},4.000\n"
   }
 }

@@ -1,4 +1,4 @@
-// Why a dot is unpacked as it was packed.
+// Why a dot's start and span are unpacked as they were packed.
 part of findings
 
 spec fn end_of(dots: [Dot], from: Int) -> Int {
@@ -12,7 +12,7 @@ spec fn follow(dots: [Dot], from: Int) -> Bool {
 
 spec fn packed(dots: [Dot], from: Int) -> [u8] {
   dot = dots.first() else return []
-  leb128.encoding(2 * max(dot.start - from, 0) + Int(dot.wavers))
+  leb128.encoding(max(dot.start - from, 0))
     + leb128.encoding(dot.span)
     + packed(dots[1..], dot.end())
 }
@@ -21,7 +21,7 @@ proof fn dot_is_packed_last(dots: [Dot], from: Int, dot: Dot) {
   require end_of(dots, from) <= dot.start
   claim packed(dots + [dot], from)
     == packed(dots, from)
-      + leb128.encoding(2 * (dot.start - end_of(dots, from)) + Int(dot.wavers))
+      + leb128.encoding(dot.start - end_of(dots, from))
       + leb128.encoding(dot.span)
 
   if dots.first() is some(first) { dot_is_packed_last(dots[1..], first.end(), dot) }
