@@ -44,11 +44,15 @@ pub type Analyzer {
   metered_dots: [MeteredDot; max_block_dots] =
     [MeteredDot { dot: unused_dot, loudness: 0 }; max_block_dots],
   dot_count: Size = 0,
+  // How many times the recording's last sample has been repeated, to get it through the filter.
+  tail_size: Size = 0,
+  pub readonly is_finished: Bool = false,
   tuning: ProofOnly<Tuning>,
 } where dot_count <= max_block_dots
   claim @divider == @division().divider
   claim @finder.dots == metered(@division().dots, @detector.filter.heard, @detector.filter.cutoff)
-  claim @is_finished() or @finder.tracker.dots_from <= @divider.horizon(@detector.now)
+  claim @is_finished == (@finder.tracker.dots_from == Int.max_value())
+  claim @is_finished or @finder.tracker.dots_from <= @divider.horizon(@detector.now)
   claim dots.are_between(@division().dots, 0, @finder.tracker.dots_from)
   claim if @divider.last_crossing is some(last) { last <= @detector.now }
   claim @meter.starts == @divider.starts(@detector.now)
@@ -58,11 +62,21 @@ pub type Analyzer {
   claim @detector.filter.threshold == @tuning.threshold
   claim @divider.longest_span == @tuning.longest_span(@finder.tracker.rate)
   claim @finder.folder.windows == Windows(@tuning.echo_micros, @finder.tracker.rate)
+  claim @tail_size <= @detector.filter.delay() and has_tail(@detector.filter.heard, @tail_size)
+  claim if @is_finished { @detector.filter.heard == @sound().heard() }
 
 // All the blocks so far, joined up.
 pub spec fn Analyzer.sound(self) -> Sound {
-  Sound { samples: @detector.filter.heard, rate: @finder.tracker.rate, tuning: @tuning }
+  heard = @detector.filter.heard
+  Sound {
+    samples: heard[..max(heard.size - @tail_size, 0)],
+    rate: @finder.tracker.rate,
+    tuning: @tuning,
+  }
 }
+
+// The dots that `latest_dots` has had.
+pub spec fn Analyzer.all_dots(self) -> [Dot] { @division().dots }
 
 // The calls that `next_call` has returned.
 pub spec fn Analyzer.reported(self) -> [Tally] { @finder.folder.reported }
@@ -70,7 +84,8 @@ pub spec fn Analyzer.reported(self) -> [Tally] { @finder.folder.reported }
 // There's room for all the calls that a block could add.
 pub spec fn Analyzer.has_room(self) -> Bool { @finder.folder.size <= calls.max_left_waiting }
 
-pub spec fn Analyzer.is_finished(self) -> Bool { @finder.tracker.dots_from == Int.max_value() }
+// It hasn't begun to wind down.
+pub spec fn Analyzer.is_listening(self) -> Bool { @tail_size == 0 and not @is_finished }
 
 spec fn Analyzer.division(self) -> dots.Division {
   dots.division_of(@detector.times(), @divider.longest_span)
@@ -78,7 +93,7 @@ spec fn Analyzer.division(self) -> dots.Division {
 
 pub fn Analyzer.new(rate: Rate, tuning: Tuning) -> Analyzer {
   require tuning.suits(rate)
-  claim result.has_room() and not result.is_finished() and result.horizon() == 0
+  claim result.has_room() and result.is_listening() and result.horizon() == 0
   claim result.sound() == Sound { samples: [], rate, tuning } and result.reported() == []
 
   Analyzer {
@@ -94,15 +109,74 @@ pub fn Analyzer.new(rate: Rate, tuning: Tuning) -> Analyzer {
 // leave room.
 pub fn Analyzer.add_block(edit self, sound: [u8]) {
   require sound.size <= 2 * max_block, sound.size % 2 == 0
-  proved require @has_room() and not @is_finished()
-  claim not @is_finished()
+  proved require @has_room() and @is_listening()
+  claim @is_listening()
   claim @sound()
     == Sound { ..(old self).sound(), samples: (old self).sound().samples + samples_of(sound) }
-  claim @sound().dots() == (old self).sound().dots() + @latest_dots()
+  claim @all_dots() == (old self).all_dots() + @latest_dots()
   claim @reported() == (old self).reported() and @horizon() >= (old self).horizon()
   claim never panics except [detector.clock_runs_out]
   claim never allocates
   claim never frees
+
+  @hear(sound)
+}
+
+// Ends the recording, which may take several blocks. Call it until it returns false, and each time
+// that it returns true, take its dots and calls as after `add_block`.
+pub fn Analyzer.wind_down(edit self) -> Bool {
+  proved require @has_room()
+  claim result != (old self).is_finished and (result or self == old self)
+  claim if result { @all_dots() == (old self).all_dots() + @latest_dots() }
+  claim if @is_finished { @all_dots() == @sound().dots() }
+  claim @sound() == (old self).sound() and @reported() == (old self).reported()
+  claim @horizon() >= (old self).horizon()
+  claim never panics except [detector.clock_runs_out]
+  claim never allocates
+  claim never frees
+
+  if @is_finished { return false }
+
+  count = min(@detector.filter.delay() - @tail_size, max_block)
+  if count > 0 and @detector.filter.latest() is some(last) {
+    var block = [u8(0); 2 * max_block]
+    for i in 0..count {
+      invariant every j in 0..i { i16.wrap(block.load_le16(2 * j)) == last }
+
+      block.store_le16(2 * i, u16.wrap(last))
+    }
+
+    @hear(block[..2 * count])
+    @tail_size += count
+  } else {
+    @release_calls()
+  }
+
+  true
+}
+
+// Has `next_call` give up the calls that were still waiting for more sound.
+fn Analyzer.release_calls(edit self) {
+  proved require @has_room(), @detector.filter.heard == @sound().heard()
+  claim @is_finished and @latest_dots() == []
+  claim never panics
+
+  @dot_count = 0
+  @is_finished = true
+  @finder.add([], Int.max_value())
+}
+
+// Passes a block of the recording, or of its tail, through every stage.
+fn Analyzer.hear(edit self, sound: [u8]) {
+  require sound.size <= 2 * max_block, sound.size % 2 == 0
+  proved require @has_room() and not @is_finished
+  proved require @tail_size == 0
+    or every sample in samples_of(sound) { sample == @detector.filter.heard.last() }
+  claim not @is_finished
+  claim @detector.filter.heard == old @detector.filter.heard + samples_of(sound)
+  claim @all_dots() == (old self).all_dots() + @latest_dots()
+  claim @reported() == (old self).reported() and @horizon() >= (old self).horizon()
+  claim never panics except [detector.clock_runs_out]
 
   start = @detector.now
   @detector.add_block(sound, @meter.starts.are_under_way())
@@ -129,33 +203,9 @@ pub fn Analyzer.add_block(edit self, sound: [u8]) {
   @finder.add(@metered_dots[..@dot_count], @divider.horizon(@detector.now))
 }
 
-// The samples to add after a recording's own, so that it's analyzed to its very end.
-pub fn Analyzer.tail(self) -> List<u8> {
-  claim result.size % 2 == 0 and samples_of(result) == @sound().tail()
-  claim never panics
-
-  last = @detector.filter.latest() else return []
-  bytes = u16.wrap(last).le_bytes()
-  List.filled_by(2 * @detector.filter.delay(), i => bytes[i % 2])
-}
-
-// Ends the recording, so that `next_call` gives up the calls that were still waiting.
-pub fn Analyzer.finish(edit self) {
-  proved require @has_room()
-  claim @is_finished() and @latest_dots() == []
-  claim @sound() == (old self).sound() and @reported() == (old self).reported()
-  claim @horizon() >= (old self).horizon()
-  claim never panics
-  claim never allocates
-  claim never frees
-
-  @dot_count = 0
-  @finder.add([], Int.max_value())
-}
-
 // Returns the next call that can gain no more harmonics or echoes.
 pub fn Analyzer.next_call(edit self) -> Call? {
-  claim @is_finished() == (old self).is_finished()
+  claim @is_finished == (old self).is_finished
   claim @sound() == (old self).sound() and @latest_dots() == (old self).latest_dots()
   claim @reported()
     == (old self).reported() + if result is some(call) { [call.tally()] } else { [] }
@@ -164,13 +214,13 @@ pub fn Analyzer.next_call(edit self) -> Call? {
   // The horizon never passes a call that's still to come.
   claim @horizon() >= (old self).horizon()
   claim if result is some(call) { call.pulse.start == (old self).horizon() }
-  claim if result is none and @is_finished() { @horizon() == Int.max_value() }
+  claim if result is none and @is_finished { @horizon() == Int.max_value() }
 
   // Each starts after those before it, so none comes twice.
   claim folding.start_apart(@reported(), 1)
 
   // In the end it has returned just the calls of the whole sound, however that was cut up.
-  claim if result is none and @is_finished() { @reported() == @sound().calls() }
+  claim if result is none and @is_finished { @reported() == @sound().calls() }
   claim never panics
   claim never allocates
   claim never frees

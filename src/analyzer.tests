@@ -7,26 +7,31 @@ import ./sounds { Chirp, plain_readings, raw_bytes, recording, steady }
 const usual = Tuning { threshold: 100, lowest: 8_000, echo_micros: 30_000 }
 const pipistrelle = Chirp { at: 2.0, length: 5.0, from: 70.0, to: 45.0 }
 
+data Found { dots: List<MeteredDot> = [], calls: List<Call> = [] }
+
+fn Found.gather(edit self, edit analyzer: Analyzer) {
+  @dots.extend(analyzer.metered_dots[..analyzer.dot_count])
+  while analyzer.next_call() is some(call) { @calls.push(call) }
+}
+
+fn analyze(samples: [i16], rate: Rate, block_size: Int, tuning: Tuning) -> Found {
+  var analyzer = Analyzer(rate, tuning), found = Found {}
+  for block in raw_bytes(samples).chunks(2 * block_size) {
+    analyzer.add_block(block)
+    found.gather(edit analyzer)
+  }
+
+  while analyzer.wind_down() { found.gather(edit analyzer) }
+  found
+}
+
 fn calls_in(
   samples: [i16],
   rate: Rate,
   block_size: Int = max_block,
   tuning: Tuning = usual,
 ) -> List<Call> {
-  var analyzer = Analyzer(rate, tuning), calls = List<Call>()
-  for block in raw_bytes(samples).chunks(2 * block_size) {
-    analyzer.add_block(block)
-    while analyzer.next_call() is some(call) { calls.push(call) }
-  }
-
-  for block in analyzer.tail().chunks(2 * max_block) {
-    analyzer.add_block(block)
-    while analyzer.next_call() is some(call) { calls.push(call) }
-  }
-
-  analyzer.finish()
-  while analyzer.next_call() is some(call) { calls.push(call) }
-  calls
+  analyze(samples, rate, block_size, tuning).calls
 }
 
 // A call may lose up to a dot at each end, and a span may be off by a sample.
@@ -416,19 +421,6 @@ fn plain_dots(samples: [i16], rate: Rate, tuning: Tuning) -> List<MeteredDot> {
   found
 }
 
-fn dots_in(samples: [i16], rate: Rate, block_size: Int, tuning: Tuning) -> List<MeteredDot> {
-  var analyzer = Analyzer(rate, tuning), found = List<MeteredDot>()
-  for block in raw_bytes(samples).chunks(2 * block_size) {
-    analyzer.add_block(block)
-    found.extend(analyzer.metered_dots[..analyzer.dot_count])
-  }
-
-  analyzer.add_block(analyzer.tail())
-  found.extend(analyzer.metered_dots[..analyzer.dot_count])
-
-  found
-}
-
 test "the dots are those that a plain analysis finds, in silence, hiss and calls" (seed: u32) {
   var rng = random.new(Int(seed)), samples = List<i16>()
   for _ in 0..4 {
@@ -445,7 +437,7 @@ test "the dots are those that a plain analysis finds, in silence, hiss and calls
   }
 
   tuning = Tuning { ..usual, threshold: rng.below(200), lowest: 4_000 + rng.below(30_000) }
-  expect dots_in(samples, 192_000, 1 + rng.below(16 << rng.below(9)), tuning)
+  expect analyze(samples, 192_000, 1 + rng.below(16 << rng.below(9)), tuning).dots
     == plain_dots(samples, 192_000, tuning)
 }
 
@@ -454,7 +446,7 @@ test "a tone that stops in a trough has the same dot in blocks of any size" {
   samples[345] = -399
   expected = plain_dots(samples, 384_000, usual)
   expect expected.size == 1
-  expect dots_in(samples, 384_000, each(1..20), usual) == expected
+  expect analyze(samples, 384_000, each(1..20), usual).dots == expected
 }
 
 test "a dot's loudness is right across blocks that have no crossing" {
@@ -464,7 +456,7 @@ test "a dot's loudness is right across blocks that have no crossing" {
   samples[40 * each(1..25)] = -900
   expected = plain_dots(samples, 384_000, usual)
   expect expected.size == 2
-  expect dots_in(samples, 384_000, each(1, 7, 100), usual) == expected
+  expect analyze(samples, 384_000, each(1, 7, 100), usual).dots == expected
 }
 
 test "a full-scale tone at half the sample rate fills every buffer" {

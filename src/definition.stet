@@ -14,18 +14,17 @@ import ./passes { Limits, Member }
 import ./pulses { Pulse }
 import ./summary
 
+// A whole recording, and how it's listened to.
 pub spec data Sound { samples: List<i16>, rate: Rate, tuning: Tuning } where tuning.suits(rate)
 
-// The filter looks ahead, so a recording's last sample is held until the filter has passed it.
-pub spec fn Sound.tail(self) -> [i16] {
+// The filter looks ahead, so it hears a recording's last sample held until it has passed that.
+pub spec fn Sound.heard(self) -> [i16] {
   last = @samples.last() else return []
-  range_list(0, high_pass.delay_of(@tuning.cutoff(@rate))).map(_ => last)
+  @samples + range_list(0, high_pass.delay_of(@tuning.cutoff(@rate))).map(_ => last)
 }
 
-pub spec fn Sound.with_tail(self) -> Sound { Sound { ..self, samples: @samples + @tail() } }
-
 pub spec fn Sound.crossings(self) -> [Int] {
-  detector.scan_of(@samples, @tuning.cutoff(@rate), @tuning.threshold).times
+  detector.scan_of(@heard(), @tuning.cutoff(@rate), @tuning.threshold).times
 }
 
 pub spec fn Sound.dots(self) -> [Dot] {
@@ -33,7 +32,7 @@ pub spec fn Sound.dots(self) -> [Dot] {
 }
 
 pub spec fn Sound.metered_dots(self) -> [MeteredDot] {
-  meter.metered(@dots(), @samples, @tuning.cutoff(@rate))
+  meter.metered(@dots(), @heard(), @tuning.cutoff(@rate))
 }
 
 pub spec fn Sound.pulses(self) -> [Pulse] {
@@ -53,7 +52,7 @@ pub spec fn Sound.passes(self, limits: Limits) -> [List<Member>] {
 // Every span that becomes a frequency is the whole samples from a crossing to the eighth after it.
 // A call's first begins where the call does, and its last ends where the call does.
 pub proof fn spans_are_measured(sound: Sound) {
-  require sound.samples.size < 1 << 56
+  require sound.heard().size < 1 << 56
   claim every dot in sound.dots() { is_measured(sound.crossings(), dot.start, dot.span) }
   claim every call in sound.calls() {
     is_measured(sound.crossings(), call.pulse.start, call.pulse.first)
@@ -76,7 +75,7 @@ pub proof fn spans_are_measured(sound: Sound) {
 // A call's highest and lowest frequencies are those of dots within it. Its flat part is dots within
 // it too, and lasts the whole samples from one crossing to another, eight on for each dot.
 pub proof fn shapes_are_measured(sound: Sound) {
-  require sound.samples.size < 1 << 56
+  require sound.heard().size < 1 << 56
   claim every call in sound.calls() { call.pulse.is_shaped_by(sound.metered_dots()) }
   claim every call in sound.calls() { pulses.is_measured_in(call.pulse.flat, sound.crossings()) }
 
@@ -102,7 +101,7 @@ pub proof fn shapes_are_measured(sound: Sound) {
 pub proof fn tones_are_heard(sound: Sound) {
   spec times = sound.crossings()
 
-  require sound.samples.size < 1 << 56, dots.is_tone(sound.crossings())
+  require sound.heard().size < 1 << 56, dots.is_tone(sound.crossings())
   require every i in 0..sound.crossings().size - 8 {
     (sound.crossings()[i + 8] - sound.crossings()[i]) * sound.tuning.lowest <= 8 * sound.rate
   }
@@ -114,7 +113,7 @@ pub proof fn tones_are_heard(sound: Sound) {
 
 // No dot measures lower than `lowest`.
 pub proof fn low_sound_is_ignored(sound: Sound) {
-  require sound.samples.size < 1 << 56
+  require sound.heard().size < 1 << 56
   claim every dot in sound.dots() { hertz(dot.span, sound.rate) >= sound.tuning.lowest }
 
   dots.dots_are_measured(

@@ -111,7 +111,7 @@ pub spec fn Findings.are_of(self, sound: Sound) -> Bool {
 pub spec fn Findings.has_all_but(self, dots: [Dot], analyzer: Analyzer) -> Bool {
   @report.rate == analyzer.sound().rate and match @view {
     :calls => @all_calls() == analyzer.reported()
-    :dots => @all_dots() + dots == analyzer.sound().dots()
+    :dots => @all_dots() + dots == analyzer.all_dots()
     :passes => @grouper.taken == members_of(analyzer.reported(), @report.rate)
       and @grouper.horizon <= analyzer.horizon()
     :noise_files => @has_call == (analyzer.reported() != [])
@@ -159,16 +159,17 @@ pub fn Findings.size(self) -> Int {
 pub fn Findings.gather(edit self, edit analyzer: Analyzer) {
   proved require @has_all_but(analyzer.latest_dots(), analyzer)
   claim never panics
-  claim analyzer.has_room() and analyzer.is_finished() == (old analyzer).is_finished()
+  claim analyzer.has_room() and analyzer.is_finished == (old analyzer).is_finished
   claim analyzer.sound() == (old analyzer).sound()
+    and analyzer.is_listening() == (old analyzer).is_listening()
   claim @is_like(old self) and @printed_lines() == (old self).printed_lines()
   claim @has_caught_up_with(analyzer)
   claim if @view is :passes {
     @grouper.horizon == analyzer.horizon() and @grouper.is_up_to_date()
   }
 
-  claim if analyzer.is_finished() { @are_of(analyzer.sound()) }
-  claim if analyzer.is_finished() { analyzer.reported() == analyzer.sound().calls() }
+  claim if analyzer.is_finished { @are_of(analyzer.sound()) }
+  claim if analyzer.is_finished { analyzer.reported() == analyzer.sound().calls() }
 
   match @view {
     :calls => @gather_calls(edit analyzer)
@@ -199,7 +200,7 @@ fn Findings.gather_dots(edit self, edit analyzer: Analyzer) {
     invariant follow(@held_dots, @printed_until)
       and @gathered_until == end_of(@held_dots, @printed_until)
 
-    prove @gathered_until == end_of(analyzer.sound().dots()[..@all_dots().size], 0)
+    prove @gathered_until == end_of(analyzer.all_dots()[..@all_dots().size], 0)
     leb128.put(edit @dots, u64(dot.start - @gathered_until))
     leb128.put(edit @dots, u64(dot.span))
     proof dot_is_packed_last(@held_dots, @printed_until, dot)

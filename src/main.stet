@@ -4,7 +4,6 @@ import cores
 import io
 import system
 import ./analyzer { Analyzer, Tuning }
-import ./crossings { max_block }
 import ./definition { Sound }
 import ./detector
 import ./findings { Findings, LineBuffer, View, line_of_name, written }
@@ -119,11 +118,7 @@ spec fn Options.are_all_lines(
   @fit(recording) and every contents: List<u8> {
     if io.holds(recording.name(), contents) {
       recording.is_good_in(contents, @channel)
-        and lines == @lines_of(
-          name,
-          name_cell,
-          @sound_in(recording, recording.data_in(contents)).with_tail(),
-        )
+        and lines == @lines_of(name, name_cell, @sound_in(recording, recording.data_in(contents)))
     }
   }
 }
@@ -219,13 +214,13 @@ fn analyze(
   }
 
   claim if fails Damage(_) {
-    findings.are_of(options.sound_in(recording, recording.passed).with_tail())
+    findings.are_of(options.sound_in(recording, recording.passed))
   }
 
   var analyzer = Analyzer(recording.layout.rate, options.tuning())
   {
     while recording.advance(options.channel) {
-      invariant analyzer.has_room() and not analyzer.is_finished()
+      invariant analyzer.has_room() and analyzer.is_listening()
       invariant recording.is_like(old recording) and findings.is_like(old findings)
       invariant recording.has_checked(options.channel)
       invariant analyzer.sound() == options.sound_in(recording, recording.passed)
@@ -254,31 +249,20 @@ fn analyze(
 // Analyzes the end of a recording, and gathers all that's left.
 fn finish(edit analyzer: Analyzer, edit findings: Findings) {
   proved require analyzer.has_room(),
-    not analyzer.is_finished(),
+    not analyzer.is_finished,
     findings.has_caught_up_with(analyzer)
-  claim findings.are_of((old analyzer).sound().with_tail())
+  claim findings.are_of((old analyzer).sound())
   claim findings.is_like(old findings)
     and findings.printed_lines() == (old findings).printed_lines()
   claim never panics except [detector.clock_runs_out]
 
-  spec sound = analyzer.sound()
-  tail = analyzer.tail()
-  var at = 0
-  while at < tail.size {
-    invariant analyzer.has_room()
-      and not analyzer.is_finished()
-      and findings.has_caught_up_with(analyzer)
-    invariant 0 <= at <= tail.size and at % 2 == 0
-    invariant analyzer.sound() == Sound { ..sound, samples: sound.samples + sound.tail()[..at / 2] }
+  while analyzer.wind_down() {
+    invariant analyzer.has_room() and findings.has_caught_up_with(analyzer)
+    invariant analyzer.sound() == (old analyzer).sound()
+    invariant if analyzer.is_finished { findings.are_of(analyzer.sound()) }
 
-    block = tail[at..].first_items(2 * max_block)
-    analyzer.add_block(block)
     findings.gather(edit analyzer)
-    at += block.size
   }
-
-  analyzer.finish()
-  findings.gather(edit analyzer)
 }
 
 // Prints findings as they come. Returns the exit code, after reporting any problem.

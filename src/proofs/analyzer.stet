@@ -7,3 +7,10 @@ proof fn block_can_be_divided(before: Detector, after: Detector, times: [Int], d
   claim divider.can_take(times)
   claim if divider.last_crossing is some(last) { last <= before.now }
 }
+
+// The last `size` samples repeat the one before them.
+spec fn has_tail(heard: [i16], size: Int) -> Bool {
+  size == 0
+    or (0 < size < heard.size
+      and every i in heard.size - size - 1..heard.size { heard[i] == heard[heard.size - 1] })
+}
