@@ -1,7 +1,8 @@
 #!/usr/bin/env python3
 # The filter takes longer as the rate rises and --lowest falls. One core has to keep up with a feed
 # at 500 kHz by default, and the widest filter has to reach a call at a recording's very end.
-import math, os, random, resource, signal, struct, subprocess
+import os, random, resource, signal, subprocess
+from sounds import silence, tone
 
 signal.alarm(120)
 random.seed(1)
@@ -18,8 +19,8 @@ usage = resource.getrusage(resource.RUSAGE_CHILDREN)
 assert usage.ru_utime + usage.ru_stime < seconds, usage
 
 # This call lasts 2 ms, and that filter looks 4.5 ms ahead, which is many blocks.
-samples = [0] * 80_000 + [round(9000 * math.sin(2 * math.pi * i / 160)) for i in range(16_000)]
-[line] = calls_in(struct.pack(f"<{len(samples)}h", *samples), "--rate", "8000000", "--lowest", "1000")
+sound = silence(80_000) + tone(16_000, 160)
+[line] = calls_in(sound, "--rate", "8000000", "--lowest", "1000")
 _, time, _, _, _, duration, *_, char, _ = line.split(",")
 assert abs(float(time) - 0.01) < 0.0001 and 1.8 < float(duration) <= 2, line
 assert abs(float(char) - 50) < 0.1, line

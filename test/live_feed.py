@@ -1,15 +1,13 @@
 #!/usr/bin/env python3
 # Feeds the built program through a real pipe, and waits for each line before sending the next.
-import math, os, signal, struct, subprocess
+import os, signal, subprocess
+from sounds import RATE, STEADY_CALL, silence
 
 signal.alarm(60)  # A call that's held back would otherwise hang this script.
-rate = 384_000
-tone = [round(9000 * math.sin(2 * math.pi * (i + 0.5) / 8)) for i in range(rate // 200)]
-samples = [0] * (rate // 200) + tone + [0] * (rate // 25)
-feed = struct.pack(f"<{len(samples)}h", *samples)
+feed = silence(RATE // 200) + STEADY_CALL + silence(RATE // 25)
 
 tool = subprocess.Popen(
-    [os.environ["PROGRAM"], "--raw", "--rate", str(rate)],
+    [os.environ["PROGRAM"], "--raw", "--rate", str(RATE)],
     stdin=subprocess.PIPE,
     stdout=subprocess.PIPE,
 )
@@ -29,13 +27,13 @@ assert tool.wait() == 0
 
 # Three calls make a pass, and then only silence follows.
 tool = subprocess.Popen(
-    [os.environ["PROGRAM"], "--raw", "--rate", str(rate), "--passes"],
+    [os.environ["PROGRAM"], "--raw", "--rate", str(RATE), "--passes"],
     stdin=subprocess.PIPE,
     stdout=subprocess.PIPE,
 )
 assert tool.stdout.readline().startswith(b"file,time_s,length_ms,")
 for n in range(5):
-    tool.stdin.write(3 * feed + bytes(2 * rate))
+    tool.stdin.write(3 * feed + silence(RATE))
     tool.stdin.flush()
     _, time, _, calls, _, _, char, _, _, interval = tool.stdout.readline().decode().split(",")
     assert abs(float(time) - (0.005 + 1.15 * n)) < 0.0001, time

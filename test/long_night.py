@@ -1,22 +1,18 @@
 #!/usr/bin/env python3
 # Pipes a calling bat through the built program, as one WAV stream, and checks every call.
 # The arguments are how many minutes, and then any --passes. slow/whole_night.sh gives 12 hours.
-import math, os, random, struct, subprocess, sys, threading
+import os, random, subprocess, sys, threading
+from sounds import ALL_ONES, RATE, add_sweep, pack, wav_header
 
 minutes = int(sys.argv[1]) if len(sys.argv) > 1 else 5
 options = sys.argv[2:]
-rate = 384_000
 
 # A tenth of a second: hiss, and a 5 ms sweep from 70 to 45 kHz with its harmonic and two echoes.
 random.seed(1)
-mix = [random.gauss(500, 30) for _ in range(rate // 10)]
+mix = [random.gauss(500, 30) for _ in range(RATE // 10)]
 for at_ms, amplitude in [(10, 12_000), (18, 3_000), (32, 1_500)]:
-    for i in range(5 * 384):
-        ms = i / 384
-        phase = 2 * math.pi * ms * (70 - 2.5 * ms)
-        fade = min(1, 10 * ms, 10 * (5 - ms))
-        mix[at_ms * 384 + i] += amplitude * fade * (math.sin(phase) + 0.1 * math.sin(2 * phase))
-second = struct.pack(f"<{len(mix)}h", *map(round, mix)) * 10
+    add_sweep(mix, at_ms, amplitude)
+second = pack(mix) * 10
 
 tool = subprocess.Popen(
     [os.environ["PROGRAM"], *options], stdin=subprocess.PIPE, stdout=subprocess.PIPE
@@ -24,10 +20,7 @@ tool = subprocess.Popen(
 
 
 def record():
-    unknown = 0xFFFFFFFF
-    tool.stdin.write(struct.pack("<4sI4s", b"RIFF", unknown, b"WAVE"))
-    tool.stdin.write(struct.pack("<4sIHHIIHH", b"fmt ", 16, 1, 1, rate, 2 * rate, 2, 16))
-    tool.stdin.write(struct.pack("<4sI", b"data", unknown))
+    tool.stdin.write(wav_header(ALL_ONES))
     for _ in range(60 * minutes):
         tool.stdin.write(second)
     tool.stdin.close()

@@ -1,25 +1,16 @@
 #!/usr/bin/env python3
 # Has the built program list a card's noise files, and clears them away as README.md shows. Just the
 # bats and the damaged files have to be left, whatever bytes their names hold.
-import math, os, random, signal, struct, subprocess, tempfile
+import os, random, signal, subprocess, tempfile
+from sounds import pack, tone, write
 
 signal.alarm(120)
 program = os.path.abspath(os.environ["PROGRAM"])
 command = [program, "--raw", "--rate", "384000", "--noise-files", "--"]
 random.seed(1)
 
-
-def pack(samples):
-    return struct.pack(f"<{len(samples)}h", *samples)
-
-
-def write(name, sound):
-    with open(name, "wb") as file:
-        file.write(sound)
-
-
 hiss = pack([random.randint(-200, 200) for _ in range(5_000)])
-call = pack([round(9000 * math.sin(2 * math.pi * i / 8)) for i in range(2_000)])
+call = tone(2_000, 8)
 
 with tempfile.TemporaryDirectory() as folder:
     os.chdir(folder)

@@ -1,9 +1,10 @@
 #!/usr/bin/env python3
 # Groups the built program's calls as a surveyor would by hand, and expects --passes to agree, from a
 # file and from a pipe. Then it runs a crowd of calls through the longest pass that's allowed.
-import os, random, signal, struct, subprocess, tempfile
+import os, random, signal, subprocess, tempfile
 from collections import namedtuple
 from statistics import median_low
+from sounds import pack
 
 signal.alarm(120)
 random.seed(1)
@@ -21,7 +22,7 @@ def burst(spans, silence):
             cycle = span * (k + 1) // 8 - span * k // 8
             samples += [5_000] * (cycle // 2) + [-5_000] * (cycle - cycle // 2)
     samples += [5_000] * 2 + [0] * silence
-    return struct.pack(f"<{len(samples)}h", *samples)
+    return pack(samples)
 
 
 # Each line's numbers, counted in their last digits.

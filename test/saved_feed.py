@@ -2,19 +2,16 @@
 # A feed that was saved on its way, as by tee, still has the size that its writer put in for want of
 # the real one. Once it outgrows that size, it has to give the same calls as a file and as a feed.
 # The arguments are the sizes to try, in hex. slow/saved_feeds.sh gives all the usual ones.
-import math, os, signal, struct, subprocess, sys, tempfile
+import os, signal, subprocess, sys, tempfile
+from sounds import RATE, STEADY_CALL, silence, wav_header
 
 signal.alarm(300)
 program = os.environ["PROGRAM"]
-rate = 384_000
-tone = [round(9000 * math.sin(2 * math.pi * (i + 0.5) / 8)) for i in range(rate // 200)]
-call = struct.pack(f"<{len(tone)}h", *tone) + bytes(rate // 5)
+call = STEADY_CALL + silence(RATE // 10)
 
 for placeholder in [int(size, 16) for size in sys.argv[1:]] or [0x7FFF_F000]:
     with tempfile.NamedTemporaryFile() as file:
-        file.write(struct.pack("<4sI4s", b"RIFF", min(36 + placeholder, 0xFFFF_FFFF), b"WAVE"))
-        file.write(struct.pack("<4sIHHIIHH", b"fmt ", 16, 1, 1, rate, 2 * rate, 2, 16))
-        file.write(struct.pack("<4sI", b"data", placeholder) + call)
+        file.write(wav_header(placeholder) + call)
         file.seek(placeholder // 2 * 2, os.SEEK_CUR)  # This silence takes no disk space.
         file.write(call)
         file.flush()

@@ -1,20 +1,16 @@
 #!/usr/bin/env python3
 # Runs a survey's files through the built program at once, on real cores, and expects what they give
 # one at a time, with each error in its place.
-import math, os, random, signal, struct, subprocess, tempfile, threading
+import os, random, signal, subprocess, tempfile, threading
+from sounds import pack, tone, write
 
 signal.alarm(120)
 program = os.path.abspath(os.environ["PROGRAM"])
 random.seed(1)
 
 
-def pack(samples):
-    return struct.pack(f"<{len(samples)}h", *samples)
-
-
 def call(cycle):
-    tone = [round(9000 * math.sin(2 * math.pi * i / cycle)) for i in range(2_000)]
-    return pack(tone + [random.randint(-200, 200) for _ in range(20_000)])
+    return tone(2_000, cycle) + pack([random.randint(-200, 200) for _ in range(20_000)])
 
 
 def command(options, names):
@@ -25,11 +21,6 @@ def run(options, names, stdout=subprocess.PIPE):
     if "feed" in names:
         threading.Thread(target=write, args=("feed", feed), daemon=True).start()
     return subprocess.run(command(options, names), stdout=stdout, stderr=subprocess.STDOUT)
-
-
-def write(name, sound):
-    with open(name, "wb") as file:
-        file.write(sound)
 
 
 with tempfile.TemporaryDirectory() as folder:
