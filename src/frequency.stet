@@ -3,7 +3,8 @@
 // The analysis compares whole numbers of samples throughout, and only what's reported is turned
 // into hertz. These ranges are chosen together, so that any span at any rate is a real frequency.
 
-// Samples a second. The upper limit sizes the filter's fixed buffer.
+// Samples a second. At the highest, eight cycles of the least `Lowest` make the longest `Span`, and
+// at the lowest, that span still reads as 1 Hz.
 pub type Rate = Int where 8_000 <= it <= 8_000_000
 
 // The lowest frequency to listen for, in hertz.

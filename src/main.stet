@@ -74,7 +74,7 @@ fn Options.view(self) -> View {
   }
 }
 
-// A sound recording that the options don't fit.
+// The options don't fit a recording, though there may be nothing wrong with it.
 type Mismatch { message: Text }
 
 spec fn Options.fit(self, recording: Recording) -> Bool {

@@ -1,4 +1,4 @@
-// Joins dots into *pulses*: stretches of sound that follow one line of frequency.
+// Joins dots into *pulses*: sounds that each follow one line of frequency.
 //
 // Dots that touch make a *run*. A short run is noise, and a longer one starts a pulse or resumes
 // one. Two pulses are open at once, since a harmonic or an echo often shows through a dip in the
