@@ -1,21 +1,28 @@
 import random
 
+fn dots_in_block(edit divider: Divider, now: Size, times: [Int]) -> List<Dot> {
+  var dots = List.filled(times.size / 8 + 1, Dot { start: 0, span: 16 })
+  count = divide(edit divider, now, times.map(time => u16(time - now)), edit dots)
+  dots[..count]
+}
+
 // Returns the dots of crossings that begin at sample 100, and are these lengths apart.
 fn dots_of(cycles: [Int]) -> List<Dot> {
-  var divider = Divider(384), at = 100, dots = List<Dot>()
-  _ = divider.add(at)
-  for cycle in cycles {
-    at += cycle
-    if divider.add(at) is some(dot) { dots.push(dot) }
-  }
-
-  dots
+  var divider = Divider(384)
+  dots_in_block(edit divider, 100, List.filled_by(cycles.size + 1, i => 100 + cycles[..i].sum()))
 }
 
 test "every eight cycles make a dot" {
   expect dots_of(List.filled(7, 8)) == []
   expect dots_of(List.filled_by(20, i => 8 + i % 2))
     == [Dot { start: 100, span: 68 }, Dot { start: 168, span: 68 }]
+}
+
+test "a lone dot is found wherever it lies in noise" {
+  noise = List.filled_by(140, i => if i % 2 == 0 { 2 } else { 5 })
+  at = each(0..=noise.size)
+  expect dots_of(noise[..at] + List.filled(8, 12) + noise[at..])
+    == [Dot { start: 100 + noise[..at].sum(), span: 96 }]
 }
 
 test "a missed crossing starts the dot again" {
@@ -65,14 +72,15 @@ test "a silence moves the horizon up to now" {
   expect divider.horizon(182) == 182
 }
 
-// Each stretch is a steady tone, a wavering one or noise, and some go below the lowest frequency.
-fn any_crossings(seed: u32, size: Size) -> List<Int> {
-  var rng = random.new(Int(seed)), times = List<Int>(), at = 0
+// The crossings of steady tones, unsteady ones and noise in turn. Some are too low to make dots.
+fn any_crossings(edit rng: random.Rng, size: Size) -> List<Int> {
+  var times = List<Int>(), at = 0
   while times.size < size {
     shortest = 2 + rng.below(if rng.below(4) == 0 { 64 } else { 8 })
-    spread = [1, 2, 2 + shortest / 4, 3 + shortest / 4, 12][rng.below(5)]
-    for _ in 0..1 + rng.below(if spread == 12 { 150 } else { 20 }) {
-      at += shortest + rng.below(spread)
+    most_alike = 1 + shortest / 4
+    spread = [0, 1, most_alike, most_alike + 1, 11][rng.below(5)]
+    for _ in 0..1 + rng.below(if spread > most_alike { 150 } else { 20 }) {
+      at += shortest + rng.below(spread + 1)
       times.push(at)
     }
   }
@@ -80,28 +88,12 @@ fn any_crossings(seed: u32, size: Size) -> List<Int> {
   times
 }
 
-test "a block's crossings make the dots that they do one by one" (seed: u32, block: u16) {
-  block_size = 1 + Int(block) * 37 % 4_000
-  var by_blocks = Divider(384), singly = Divider(384)
-  for times in any_crossings(seed, 800).chunks_by(time => time / block_size) {
-    now = times[0].round_down(block_size)
-    var dots = List.filled(times.size / 8 + 1, Dot { start: 0, span: 16 })
-    count = divide(edit by_blocks, now, times.map(time => u16(time - now)), edit dots)
-    expect dots[..count] == times.filter_map(time => singly.add(time))
+test "a block's crossings make the dots that they do one by one" (seed: u32) {
+  var rng = random.new(Int(seed)), by_blocks = Divider(384), singly = Divider(384)
+  block_size = 1 + rng.below(crossings.max_block >> rng.below(12))
+  for times in any_crossings(edit rng, 800).chunks_by(time => time / block_size) {
+    expect dots_in_block(edit by_blocks, times[0].round_down(block_size), times)
+      == times.filter_map(time => singly.add(time))
     expect by_blocks == singly
   }
-}
-
-test "a lone dot is found wherever it lies in noise" {
-  noise = List.filled_by(140, i => if i % 2 == 0 { 2 } else { 5 })
-  before = each(0..=140)
-  var offsets: List<Offset> = [0], at = 0
-  for cycle in noise[..before] + List.filled(8, 12) + noise[before..] {
-    at += cycle
-    offsets.push(u16(at))
-  }
-
-  var divider = Divider(384), dots = [Dot { start: 0, span: 16 }; 2]
-  expect divide(edit divider, 0, offsets, edit dots) == 1
-  expect dots[0] == Dot { start: noise[..before].sum(), span: 96 }
 }
