@@ -16,7 +16,7 @@ pub type Weight = i32 where -unit <= it <= unit
 pub type Reach = Int where 1 <= it <= 36_000
 
 // The reach in seconds, times the slope's width in tenths of a hertz. The filter's time grows with
-// this, and a 300th is barely met at 16, so 18 leaves some room. cutoff.tests checks the slope.
+// this, but under 17 it leaks more than a 300th, so 18 leaves some room.
 const reach_times_width = 18
 
 // How fast the weights fade toward the window's ends. Less lets more ripple through below the
