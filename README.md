@@ -1,43 +1,58 @@
 # batzc
 
-A zero-crossing analyzer for bat surveys. It reads full-spectrum recordings or a live feed, and
-prints each call's start and end frequency, slope, duration, interval and shape as CSV. Harmonics and
-echoes are folded into the call that caused them. It can also group the calls into passes, or list
-the recordings that have none.
+batzc is a command for bat surveyors. It reads a night's ultrasonic recordings, or a detector's live
+feed, and prints a line of CSV for each bat call, with the measurements that identification keys
+use. It finds a call's frequency by timing where the sound wave crosses zero. A call's harmonics and
+echoes are *folded* into it, which means that they're counted on its line and get none of their own,
+so that one bat doesn't look like three.
 
-Build it with `stet release -o out/batzc`, and put out/ on your PATH.
+It can also group the calls into passes, or list the recordings that have none. So far it has only
+heard made-up sound, so read [Limits](#limits) before you rely on it for a survey.
 
+## Try it
+You need Stet to build it, and Python 3 to make the example's recordings. In this folder, run:
+
+    stet release -o out/batzc
+    export PATH="$PWD/out:$PATH"
+
+The first command below writes two short recordings into night/. In one a bat calls three times,
+each with an echo, and the other has only faint hiss. The second command measures the calls.
+
+    $ python3 test/example_night.py
     $ batzc night/*.wav
     file,time_s,start_khz,end_khz,slope_khz_per_ms,duration_ms,interval_ms,harmonics,echoes,max_khz,min_khz,char_khz,flat_ms
-    night/2130.wav,0.010002,73.142,45.176,-4.072,6.867,,0,1,73.142,45.176,45.926,4.703
-    night/2130.wav,0.094994,73.142,45.176,-4.072,6.867,84.992,0,1,73.142,45.176,45.926,4.703
-    ...
+    night/2130.wav,0.100015,69.818,46.545,-4.807,4.841,,0,1,69.818,46.545,46.545,0.872
+    night/2130.wav,0.185015,69.818,46.545,-4.807,4.841,85.000,0,1,69.818,46.545,46.545,0.872
+    night/2130.wav,0.270015,69.818,46.545,-4.807,4.841,85.000,0,1,69.818,46.545,46.545,0.872
+
+So the first call comes 0.1 seconds in, falls from 69.8 to 46.5 kHz in 4.8 ms, and has one echo.
+[What the numbers mean](#what-the-numbers-mean) explains each column.
+
+`--passes` sums up a run of calls in one line, and `--noise-files` names the recordings that have no
+calls. `--dots` gives the zero-crossing view itself, as points to plot.
 
     $ batzc --passes night/*.wav
     file,time_s,length_ms,calls,max_khz,min_khz,char_khz,flat_ms,duration_ms,interval_ms
-    night/2130.wav,0.010002,1621.718,20,73.142,45.176,45.926,4.703,6.867,84.992
-    ...
-
+    night/2130.wav,0.100015,174.841,3,69.818,46.545,46.545,0.872,4.841,85.000
     $ batzc --noise-files night/*.wav
     night/2131.wav
-    night/2134.wav
-    ...
+    $ batzc --dots night/2130.wav | head -n 3
+    file,time_s,khz
+    night/2130.wav,0.100015,69.818
+    night/2130.wav,0.100130,68.266
 
-    $ batzc --dots night/2130.wav                 # the zero-crossing view, to plot
-    $ cat feed.raw | batzc --raw --rate 384000    # a live feed, with your detector in place of cat
+For a live feed, pipe the sound in, and each call is printed as it's found. Here `tail` stands in
+for a detector, by sending a recording's samples without their header.
 
+    $ tail -c +45 night/2130.wav | batzc --raw --rate 384000 | cut -d , -f 1-4
+    file,time_s,start_khz,end_khz
+    -,0.100015,69.818,46.545
+    -,0.185015,69.818,46.545
+    -,0.270015,69.818,46.545
+
+## Input, options and errors
 It reads WAV and RF64 (16, 24 or 32-bit integers, or 32-bit floats) from files or a pipe, and with
 `--raw`, bare 16-bit little-endian samples. Rates are from 8 kHz to 8 MHz.
-
-Files are analyzed on every core, and printed in the order that you name them. Set `STET_CORES` to
-use fewer. On four cores with AVX-512, a 12-hour night of 15-second files at 384 kHz, already in the
-system's cache, took about 2 minutes and 7 MB of memory. Piped in as one feed it took about 10
-minutes, and 3 MB. A live feed at 500 kHz takes about 2% of one core, or 3% without AVX-512.
-
-Nearly all of that is the filter, whose time grows as the rate squared ÷ `--lowest`. So doubling
-`--lowest` about halves it, and `--lowest 1000` at 500 kHz takes 14% of a core. By default, one core
-can't keep up with a feed of more than about 3.5 MHz. A second at 8 MHz takes 4.5 seconds, or 35
-with `--lowest 1000`.
 
 | Option | Default | |
 |-|-|-|
@@ -57,6 +72,7 @@ float that's NaN or infinite, is an error and not a quiet night. So is a WAV who
 data size of 0, as a recorder that lost power leaves, though what follows still gives its calls.
 
 ## What the numbers mean
+A *crossing* is where the wave rises through zero, and a *cycle* runs from one crossing to the next.
 Eight steady cycles make a *dot*. Its frequency is 8 × the sample rate ÷ the whole samples that
 they take, **rounded down to a whole hertz**. So at 384 kHz, readings near 45 kHz are 0.7 kHz apart.
 
@@ -114,6 +130,8 @@ and deletes nothing, so hand the list to a command that does. With GNU's `xargs`
 
     $ mkdir noise
     $ batzc --noise-files --lowest 15000 night/*.wav | xargs -r -d '\n' mv -t noise --
+    $ ls noise
+    2131.wav
 
 Names come one to a line, in the order that you gave them and just as you gave them, with no header
 and no quotes. So a name that holds a line feed is a wrong option. Standard input is `-`, and is
@@ -122,6 +140,17 @@ listed when it ends. An empty list isn't an error.
 **A recording that gives an error is never listed**, since what couldn't be read may hold a bat. The
 others still are, and the exit code is 1. But a bat's recording can still be listed, in the ways
 that come first under Limits, so it's safer to move the files than to delete them.
+
+## Speed
+Files are analyzed on every core, and printed in the order that you name them. Set `STET_CORES` to
+use fewer. On four cores with AVX-512, a 12-hour night of 15-second files at 384 kHz, already in the
+system's cache, took about 2 minutes and 7 MB of memory. Piped in as one feed it took about 10
+minutes, and 3 MB. A live feed at 500 kHz takes about 2% of one core, or 3% without AVX-512.
+
+Nearly all of that is the filter, whose time grows as the rate squared ÷ `--lowest`. So doubling
+`--lowest` about halves it, and `--lowest 1000` at 500 kHz takes 14% of a core. By default, one core
+can't keep up with a feed of more than about 3.5 MHz. A second at 8 MHz takes 4.5 seconds, or 35
+with `--lowest 1000`.
 
 ## Limits
 All of these were found with made-up sound. The defaults haven't met field recordings.
@@ -190,17 +219,21 @@ the known ways:
 - A loose tag after a WAV's last chunk is an error.
 
 ## What's proved, and what's tested
+What's *proved* has been checked by Stet's prover for every possible input. What's *tested* has only
+been tried on examples. In short, it's proved that batzc measures, folds and counts sound by its
+rules. It's only tested that those rules find bats, and that a WAV's header is read correctly.
+
 src/definition.stet defines a recording's crossings, dots, loudness, pulses, calls and passes from
-all of its samples, one step at a time and with no blocks. The fast code is proved to give just
-those. The numbers below are those of the rules in NOTES.md, and `stet prove --list-claims` lists
-the claims.
+all of its samples, one step at a time. The program works on a block of samples at once, for speed,
+and is proved to give just what those definitions do. The numbers below are those of the rules in
+NOTES.md, and `stet prove --list-claims` lists the claims.
 
 **The proofs are about pulses, and not about bats.** A *pulse* is a line of dots, and a *call* is a
 pulse that wasn't folded into another. It's only tested that each of a bat's calls makes one pulse,
 and that noise makes none. Neither always holds: hiss or an echo can split a call or hide it, and
 hiss can make false calls. The known cases are under Limits.
 
-Proved, for every input:
+These are proved for every input:
 1. **Frequencies.** Each is above zero, at most half the sample rate, and rounded as stated above.
    A dot is measured from one of the recording's crossings to the eighth after it, and none is below
    `--lowest`. A call's highest and lowest frequencies and its flat part come from dots within it.
@@ -236,7 +269,7 @@ Proved, for every input:
 9. **Noise files.** A recording's name is listed, byte for byte, just if it has no calls and gave no
    error.
 
-Where those proofs stop:
+This is where those proofs stop:
 - **They begin after the WAV header.** Finding the format, and where the samples begin and end, is
   only tested. So is noticing a damaged header, a data size of 0, or more sound after the samples
   that it counts.
@@ -251,14 +284,24 @@ Where those proofs stop:
 - They suppose that a file doesn't change while it's read, and that Stet's `cores.fold` has the
   result of a plain loop. They end where lines are handed to standard output.
 
-Also only tested, and on made-up sound, since no field recordings were at hand:
+These are also only tested, and on made-up sound, since no field recordings were at hand:
 - all that's said under "Insects, birds and harmonics", that hiss makes no calls, and that one core
   keeps up with a feed at 500 kHz
 - how close the measurements are, that a tone just above `--lowest` gets through the filter, and
   that a bat is measured as louder than a faint insect beside it
-- that a good recording is read with no error, what errors say, which options are refused together,
-  and what a failing disk does
+- that a good recording is read with no error, what errors say, which one a recording gets if it has
+  several, which options are refused together, and what a failing disk does
 - that a live call or pass is printed without delay, that files print in the order that they're
   named, and that the list of noise files has no header.
 
 Memory over a night of passes, or of `--noise-files`, was measured by hand, and stays level.
+
+## Working on it
+NOTES.md has the rules that a change has to keep. To check one, run `stet prove --thorough` and then
+`stet test --thorough --scripts`.
+
+src/main.stet is the command. It has recording.stet read blocks of samples, analyzer.stet turn them
+into dots and calls, and findings.stet hold and print those. Each module's tests are beside it, and
+its longer proofs are in src/proofs/. The tests in src/main.tests and src/scenes/ run the whole
+command on a simulated machine, and the scripts in test/ run the built program. Those in slow/ take
+minutes, so run them by hand, with the built program's path in `PROGRAM`.
