@@ -15,15 +15,15 @@ You need Stet to build it, and Python 3 to make the example's recordings. In thi
     stet release -o out/batzc
     export PATH="$PWD/out:$PATH"
 
-The first command below writes two short recordings into night/. In one a bat calls three times,
+The first command below writes two short recordings into example/. In one a bat calls three times,
 each with an echo, and the other has only faint hiss. The second command measures the calls.
 
     $ python3 test/example_night.py
-    $ batzc night/*.wav
+    $ batzc example/*.wav
     file,time_s,start_khz,end_khz,slope_khz_per_ms,duration_ms,interval_ms,harmonics,echoes,max_khz,min_khz,char_khz,flat_ms
-    night/2130.wav,0.100015,69.818,46.545,-4.807,4.841,,0,1,69.818,46.545,46.545,0.872
-    night/2130.wav,0.185015,69.818,46.545,-4.807,4.841,85.000,0,1,69.818,46.545,46.545,0.872
-    night/2130.wav,0.270015,69.818,46.545,-4.807,4.841,85.000,0,1,69.818,46.545,46.545,0.872
+    example/2130.wav,0.100015,69.818,46.545,-4.807,4.841,,0,1,69.818,46.545,46.545,0.872
+    example/2130.wav,0.185015,69.818,46.545,-4.807,4.841,85.000,0,1,69.818,46.545,46.545,0.872
+    example/2130.wav,0.270015,69.818,46.545,-4.807,4.841,85.000,0,1,69.818,46.545,46.545,0.872
 
 So the first call comes 0.1 seconds in, falls from 69.8 to 46.5 kHz in 4.8 ms, and has one echo.
 [What the numbers mean](#what-the-numbers-mean) explains each column.
@@ -31,20 +31,20 @@ So the first call comes 0.1 seconds in, falls from 69.8 to 46.5 kHz in 4.8 ms, a
 `--passes` sums up a run of calls in one line, and `--noise-files` names the recordings that have no
 calls. `--dots` gives the zero-crossing view itself, as points to plot.
 
-    $ batzc --passes night/*.wav
+    $ batzc --passes example/*.wav
     file,time_s,length_ms,calls,max_khz,min_khz,char_khz,flat_ms,duration_ms,interval_ms
-    night/2130.wav,0.100015,174.841,3,69.818,46.545,46.545,0.872,4.841,85.000
-    $ batzc --noise-files night/*.wav
-    night/2131.wav
-    $ batzc --dots night/2130.wav | head -n 3
+    example/2130.wav,0.100015,174.841,3,69.818,46.545,46.545,0.872,4.841,85.000
+    $ batzc --noise-files example/*.wav
+    example/2131.wav
+    $ batzc --dots example/2130.wav | head -n 3
     file,time_s,khz
-    night/2130.wav,0.100015,69.818
-    night/2130.wav,0.100130,68.266
+    example/2130.wav,0.100015,69.818
+    example/2130.wav,0.100130,68.266
 
 For a live feed, pipe the sound in, and each call is printed as it's found. Here `tail` stands in
 for a detector, by sending a recording's samples without their header.
 
-    $ tail -c +45 night/2130.wav | batzc --raw --rate 384000 | cut -d , -f 1-4
+    $ tail -c +45 example/2130.wav | batzc --raw --rate 384000 | cut -d , -f 1-4
     file,time_s,start_khz,end_khz
     -,0.100015,69.818,46.545
     -,0.185015,69.818,46.545
@@ -129,7 +129,7 @@ printed once no call still to come could join it or an earlier pass, even if onl
 and deletes nothing, so hand the list to a command that does. With GNU's `xargs` and `mv`:
 
     $ mkdir noise
-    $ batzc --noise-files --lowest 15000 night/*.wav | xargs -r -d '\n' mv -t noise --
+    $ batzc --noise-files --lowest 15000 example/*.wav | xargs -r -d '\n' mv -t noise --
     $ ls noise
     2131.wav
 

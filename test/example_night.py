@@ -1,4 +1,4 @@
-# Writes the made-up recordings for README.md's example into night/. readme.py runs that example.
+# Writes the made-up recordings that README.md uses into example/.
 import os, random
 from sounds import RATE, add_sweep, pack, wav_header, write
 
@@ -13,6 +13,6 @@ def recording(calls):
 
 
 random.seed(1)
-os.makedirs("night", exist_ok=True)
-write("night/2130.wav", recording([100, 185, 270]))
-write("night/2131.wav", recording([]))
+os.makedirs("example", exist_ok=True)
+write("example/2130.wav", recording([100, 185, 270]))
+write("example/2131.wav", recording([]))
