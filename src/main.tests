@@ -2,7 +2,7 @@
 // several files are read. The command's other tests are in scenes/, with a file for each subject.
 import system { FakeDisk, FakeEnv, FakeLog, FakeStdout }
 import server/scenarios { CommandResult, becomes_true, run_command, start_command, write_file }
-import ./sounds { Burst, Chirp, raw_bytes, recording, sound_of, tone }
+import ./sounds { Burst, Chirp, raw_bytes, sound_of, tone }
 import ./wavs { Format, Wav }
 
 pub const header =
